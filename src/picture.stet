@@ -1,0 +1,29 @@
+// A picture in memory.
+
+// The fixed-point arithmetic that wraps a label is sized for pictures up to this wide and high.
+pub const max_side = 65_535
+
+pub type Side = Int where 1 <= it <= max_side
+
+// A line between two rows or two columns, counted from the picture's top or left edge.
+pub type Edge = Int where 0 <= it <= max_side
+
+// Red, green and blue in sRGB, and then alpha, which the others aren't multiplied by.
+pub type Pixel = [u8; 4]
+
+pub const alpha = 3
+
+// The pixels go row by row from the top.
+pub data Picture { width: Side, height: Side, pixels: List<Pixel> }
+  where pixels.size == width * height
+
+pub fn Picture.row(self, y: Int) -> [Pixel] {
+  require 0 <= y < @height
+
+  @pixels[y * @width..(y + 1) * @width]
+}
+
+test "a row is the pixels at one height" {
+  picture = Picture { width: 2, height: 3, pixels: List.filled_by(6, i => [u8(i); 4]) }
+  expect picture.row(1) == [[2; 4], [3; 4]]
+}
