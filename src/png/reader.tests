@@ -1,0 +1,67 @@
+fn file_of(width: u32, height: u32, kind: [u8], filtered: [u8], extra: [Chunk] = []) -> List<u8> {
+  var file = copy chunks.signature[..]
+  chunks.add(edit file, "IHDR", concat([width.be_bytes(), height.be_bytes(), kind]))
+  for chunk in extra { chunks.add(edit file, chunk.kind, chunk.body) }
+  for piece in gzip.compress(filtered, :zlib).chunks(5) { chunks.add(edit file, "IDAT", piece) }
+  chunks.add(edit file, "IEND", [])
+  file
+}
+
+const gray: [u8; 5] = [8, 0, 0, 0, 0]
+const interlaced_gray: [u8; 5] = [8, 0, 0, 0, 1]
+const rgb: [u8; 5] = [8, 2, 0, 0, 0]
+
+fn grays(file: [u8]) -> List<u8> { decode(file).picture.pixels.map(pixel => pixel[0]) }
+
+test "each row is unfiltered against the one above" {
+  expect grays(file_of(2, 3, gray, [1, 5, 1, 2, 10, 10, 0, 7, 8])) == [5, 6, 15, 16, 7, 8]
+}
+
+// The standard draws the passes as this pattern, which repeats across the picture.
+const pass_numbers = [
+  "16462646", "77777777", "56565656", "77777777", "36463646", "77777777", "56565656", "77777777",
+]
+
+test "an interlaced picture of any size is put in order" {
+  (width, height) = (each(1..11), each(1..11))
+  var filtered = List<u8>()
+  for number in "1234567".bytes {
+    for y in 0..height {
+      var row = List<u8>()
+      for x in 0..width {
+        if pass_numbers[y % 8][x % 8] == number { row.push(u8(y * width + x)) }
+      }
+
+      if row.size > 0 { filtered.extend([u8(0)] + row) }
+    }
+  }
+
+  file = file_of(u32(width), u32(height), interlaced_gray, filtered)
+  expect grays(file) == List.filled_by(width * height, i => u8(i))
+}
+
+test "too few pixels, too many and an unknown filter are refused" {
+  expect decode(file_of(2, 1, gray, [0, 1])) fails :bad_pixels
+  expect decode(file_of(2, 1, gray, [0, 1, 2, 3])) fails :bad_pixels
+  expect decode(file_of(2, 1, gray, [5, 1, 2])) fails :bad_pixels
+  expect decode(file_of(65_535, 65_535, rgb, [0, 1, 2])) fails :bad_pixels
+}
+
+test "a color profile is kept, and a comment isn't" {
+  extra = [Chunk { kind: "iCCP", body: "profile" }, Chunk { kind: "tEXt", body: "comment" }]
+  kept = decode(file_of(1, 1, rgb, [0, 1, 2, 3], extra)).color_chunks
+  expect kept.contains("iCCPprofile") and not kept.contains("comment")
+  expect decode(file_of(1, 1, gray, [0, 1], extra)).color_chunks == []
+}
+
+// The checksums are right here, so the damage gets past them.
+test "no header, palette or rows make it panic" (noise: List<u8>, is_interlaced: Bool) {
+  for (depth, code) in [(1, 0), (16, 0), (8, 2), (16, 2), (2, 3), (8, 3), (16, 4), (8, 6)] {
+    kind = [u8(depth), u8(code), 0, 0, u8(Int(is_interlaced))]
+    extra = [Chunk { kind: "PLTE", body: noise.repeat(3) }]
+    for width in 1..5 {
+      file = file_of(u32(width), 1, kind, noise, extra)
+      expect (decode(file).picture.width catch _ { width }) == width
+    }
+  }
+}
