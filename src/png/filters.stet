@@ -61,3 +61,28 @@ spec fn paeth_as_specified(a: Int, b: Int, c: Int) -> Int {
   (pa, pb, pc) = ((p - a).abs(), (p - b).abs(), (p - c).abs())
   if pa <= pb and pa <= pc { a } else if pb <= pc { b } else { c }
 }
+
+// Writes a row's filter and then its filtered bytes. A row with nothing above it is filtered so
+// that it reads the same whatever is put there later.
+pub simd fn apply(step: Int, above: [u8]?, row: [u8], edit line: [u8]) {
+  require 1 <= step <= row.size, line.size == 1 + row.size
+
+  edit filtered = line[1..]
+  if above is some(upper) {
+    for i in 0..step { filtered[i] = row[i] -% upper[i] }
+    subtract_paeth(upper, row, step, edit filtered[step..])
+    line[0] = u8(Int(Filter.paeth))
+  } else {
+    filtered[..step].copy_from(row[..step])
+    for i in step..row.size { filtered[i] = row[i] -% row[i - step] }
+    line[0] = u8(Int(Filter.sub))
+  }
+}
+
+inline fn subtract_paeth(above: [u8], row: [u8], step: Int, edit filtered: [u8]) {
+  require above.size == row.size, 1 <= step <= row.size, filtered.size == row.size - step
+
+  for i in 0..filtered.size {
+    filtered[i] = row[i + step] -% paeth(row[i], above[i + step], above[i])
+  }
+}
