@@ -1,0 +1,90 @@
+// The bottle's measurements, in the photo's pixels:
+//
+//   axis 400.5       how far its center line is from the photo's left edge
+//   radius 300 180   300 pixels from the top, its radius is 180
+//   radius 720 150
+//   label 340 690    the label's top and bottom edges
+import ./lines { Line, Mistake }
+import ./picture { Edge, max_side }
+
+// Lengths on the photo are in 256ths of a pixel.
+pub const subpixels = 256
+
+pub type Length = Int where 0 <= it <= max_side * subpixels
+pub type Radius = Int where subpixels <= it <= max_side * subpixels
+
+data Measure { y: Length, radius: Radius }
+
+pub type Bottle {
+  pub readonly axis: Length,
+  pub readonly top: Edge,
+  pub readonly bottom: Edge,
+  measures: List<Measure>,  // From the top down. They reach to both of the label's edges.
+} where top < bottom
+
+pub fn parse(text: Str) -> Bottle fails Mistake {
+  var axis: Length? = none, label: (Edge, Edge)? = none, radii = Map<Length, Radius>()
+  for line in lines.entries(text) {
+    match line.words {
+      ["axis", x] => {
+        if axis is not none { fail line.mistake("there's already an axis") }
+        axis = parse_length(line, x)
+      }
+      ["label", top, bottom] => {
+        if label is not none { fail line.mistake("there's already a label") }
+        label = parse_label(line, top, bottom)
+      }
+      ["radius", height, length] => {
+        y = parse_length(line, height)
+        if radii.has(y) { fail line.mistake("there's already a radius at this height") }
+        radii[y] = Radius.of(parse_length(line, length))
+          else fail line.mistake("a radius has to be at least 1 pixel")
+      }
+      else => fail line.mistake("expected `axis X`, `radius Y RADIUS` or `label TOP BOTTOM`")
+    }
+  }
+
+  (top, bottom) = label else fail Mistake { message: "there's no `label TOP BOTTOM` line" }
+  measures = radii.map((y, radius) => Measure { y, radius }).sorted_by(measure => measure.y)
+  if not measures.any(measure => measure.y <= top * subpixels) {
+    fail Mistake { message: "a radius is needed at or above the label's top" }
+  }
+
+  if not measures.any(measure => measure.y >= bottom * subpixels) {
+    fail Mistake { message: "a radius is needed at or below the label's bottom" }
+  }
+
+  Bottle {
+    axis: axis else fail Mistake { message: "there's no `axis X` line" },
+    top,
+    bottom,
+    measures,
+  }
+}
+
+fn parse_length(line: Line, word: Str) -> Length fails Mistake {
+  if word.to_float() is some(pixels) and 0.0 <= pixels <= F64(max_side) {
+    return (pixels * F64(subpixels)).round().to_int() else panic("it's in range")
+  }
+
+  fail line.mistake("expected a number from 0 to 65535")
+}
+
+fn parse_label(line: Line, top: Str, bottom: Str) -> (Edge, Edge) fails Mistake {
+  if top.to_int() is some(from) and bottom.to_int() is some(to) and 0 <= from < to <= max_side {
+    return (from, to)
+  }
+
+  fail line.mistake("expected two whole numbers from 0 to 65535, with the top less than the bottom")
+}
+
+// The bottle's side runs straight from each measured height to the next.
+pub fn Bottle.radius_at(self, y: Int) -> Radius {
+  require @top * subpixels <= y <= @bottom * subpixels
+
+  next = @measures.partition_point(measure => measure.y < y)
+  below = @measures[next]
+  if below.y == y { return below.radius }
+  above = @measures[next - 1]
+  above.radius + (below.radius - above.radius) * (y - above.y) / (below.y - above.y)
+}
