@@ -1,0 +1,106 @@
+// The integer tables that say where each of the label's pixels is on the bottle. They depend only
+// on the bottle, so a whole batch shares them.
+//
+// The bottle is upright and far from the camera, so a point that's x to the right of its axis is
+// asin(x / radius) around from the middle of its front.
+import math { tau }
+import parallel
+import ./bottle { Bottle, Radius, subpixels }
+import ./lines { Mistake }
+import ./picture { Edge, Side }
+
+pub const turn_bits = 22
+pub const full_turn = 1 << turn_bits
+
+// How far around the bottle a point is from its left horizon. The back has no Angle.
+pub type Angle = u32 where it <= full_turn / 2
+
+// How much of a pixel the bottle covers, in subpixels.
+pub type Coverage = Int where 1 <= it <= subpixels
+
+// One row of the photo, from the bottle's left horizon to its right.
+pub data Row {
+  left: Edge,           // The first column that the bottle reaches into.
+  angles: List<Angle>,  // The angle at each pixel's left edge, and then at the last one's right.
+  first_coverage: Coverage,
+  last_coverage: Coverage,
+  radius: Radius,
+  from: Size,  // How far down the bottle's side the row starts, from the label's top.
+  to: Size,    // This is more than a pixel further if the side slopes.
+} where angles.size >= 3, from < to
+
+pub fn Row.width(self) -> Int { @angles.size - 1 }
+pub fn Row.right(self) -> Int { @left + @width() }
+
+pub inline fn Row.coverage(self, x: Int) -> Coverage {
+  if x == 0 { @first_coverage } else if x == @width() - 1 { @last_coverage } else { subpixels }
+}
+
+pub type Surface {
+  pub readonly top: Edge,
+  pub readonly rows: List<Row>,
+  pub readonly widest: Radius,
+  pub readonly length: Size where it > 0,  // The label's height, measured along the bottle's side.
+}
+
+pub fn Surface.new(bottle: Bottle, photo_width: Side, photo_height: Side) -> Surface fails Mistake {
+  if bottle.bottom > photo_height {
+    fail Mistake { message: "the label goes below the photo, which is {photo_height} pixels high" }
+  }
+
+  count = bottle.bottom - bottle.top
+  radii = List.filled_by(count, i => bottle.radius_at((bottle.top + i) * subpixels + subpixels / 2))
+  widest = radii.max() else panic("a label has a row")
+  if widest > bottle.axis or bottle.axis + widest > photo_width * subpixels {
+    fail Mistake {
+      message: "the bottle goes outside the photo, which is {photo_width} pixels wide",
+    }
+  }
+
+  depths = depths_along_side(bottle)
+  rows = parallel.filled_by(count, i => map_row(bottle.axis, radii[i], depths[i], depths[i + 1]))
+  Surface { top: bottle.top, rows, widest, length: depths[count] }
+}
+
+pub fn Surface.bottom(self) -> Int { @top + @rows.size }
+
+// Returns the distance from the label's top to each row's top, and then to the label's bottom.
+fn depths_along_side(bottle: Bottle) -> List<Size> {
+  var depths: List<Size> = [0], depth = 0
+  for y in bottle.top..bottle.bottom {
+    flare = bottle.radius_at((y + 1) * subpixels) - bottle.radius_at(y * subpixels)
+    depth += (subpixels * subpixels + flare * flare).isqrt()
+    depths.push(depth)
+  }
+
+  depths
+}
+
+fn map_row(axis: Int, radius: Radius, from: Size, to: Size) -> Row {
+  left = (axis - radius) / subpixels
+  right = (axis + radius).ceil_div(subpixels)
+  Row {
+    left,
+    angles: List.filled_by(right - left + 1, i => angle_at((left + i) * subpixels - axis, radius)),
+    first_coverage: (left + 1) * subpixels - (axis - radius),
+    last_coverage: axis + radius - (right - 1) * subpixels,
+    radius,
+    from,
+    to,
+  }
+}
+
+// The outer edge of the first or last pixel may be beyond the horizon, and then gets its angle.
+fn angle_at(x: Int, radius: Radius) -> Angle {
+  if x <= -radius { return 0 }
+  if x >= radius { return full_turn / 2 }
+  turns = (F64(x) / F64(radius)).asin() / tau
+  u32(full_turn / 4 + ((turns * F64(full_turn)).round().to_int() else panic("the sine is below 1")))
+}
+
+// Returns how many columns would go once around the bottle, in artwork with this many rows. The
+// artwork is as high as the label, and has its true proportions where the bottle is widest.
+pub fn Surface.girth(self, artwork_height: Side) -> Int {
+  columns = tau * F64(@widest) * F64(artwork_height) / F64(@length)
+  columns.ceil().to_int() else panic("all three numbers are positive and bounded")
+}
