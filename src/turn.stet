@@ -1,0 +1,47 @@
+// Turns a label so that its wording is in the middle of the bottle.
+import ./lines { Mistake }
+import ./picture { Side }
+import ./wording { Mark }
+
+// The number of artwork columns that go once around the bottle. The most is that of the highest
+// artwork, on a label that's one pixel high, around the widest bottle.
+pub type Girth = Int where 1 <= it <= 1 << 35
+
+pub data Turn {
+  girth: Girth,
+  outer_width: Side,  // Any columns after these are tucked under the label's left end.
+  middle: Size,       // The point that faces the camera, in half columns from the left end.
+} where outer_width <= girth, middle < 2 * girth
+
+// Centers the shortest stretch of the label that holds all of the wording. On a label that goes
+// most of the way around, that may cross the seam. With no wording, it centers the artwork.
+pub fn Turn.new(marks: [Mark], artwork_width: Side, girth: Girth) -> Turn fails Mistake {
+  outer_width = min(artwork_width, girth)
+  if marks.first_where(mark => mark.left + mark.width > outer_width) is some(buried) {
+    fail Mistake {
+      message: "\"{buried.name}\" is under the seam, since only {girth} columns go around the bottle",
+    }
+  }
+
+  first = marks.min_by(mark => stretch_from(mark.left, marks, girth))
+    else return Turn { girth, outer_width, middle: outer_width }
+  middle = 2 * first.left + stretch_from(first.left, marks, girth)
+  Turn { girth, outer_width, middle: middle % (2 * girth) }
+}
+
+// Returns how many columns it takes to pass all of the wording, going right from `start`.
+fn stretch_from(start: Int, marks: [Mark], girth: Girth) -> Int {
+  var longest = 0
+  for mark in marks {
+    lap = if mark.left < start { girth } else { 0 }
+    longest = max(longest, lap + mark.left + mark.width - start)
+  }
+
+  longest
+}
+
+// Returns how far the mark's outer end is from the middle of the bottle, in half columns.
+pub fn Turn.reach(self, mark: Mark) -> Int {
+  apart = (2 * mark.left + mark.width - @middle).abs()
+  min(apart, 2 * @girth - apart) + mark.width
+}
