@@ -1,0 +1,24 @@
+// Returns each patch's offset and columns, for artwork in which a pixel's red is its column.
+fn seen(width: Int, girth: Girth, middle: Size) -> List<(Int, List<u8>)> {
+  pixels = List<Pixel>.filled_by(2 * width, i => [u8(i % width), 0, 0, 255])
+  turn = Turn { girth, outer_width: min(width, girth), middle }
+  Front(Picture { width, height: 2, pixels }, turn).patches
+    .map(patch => { (patch.offset, patch.picture.row(1).map(pixel => pixel[0])) })
+}
+
+test "half of a full wrap is in view" { expect seen(8, 8, 8) == [(0, [2, 3, 4, 5])] }
+
+test "a column that a horizon crosses is in view" {
+  expect seen(8, 8, 7) == [(-2, [1, 2, 3, 4, 5])]
+}
+
+test "a short label starts some way from the horizon" { expect seen(2, 40, 2) == [(36, [0, 1])] }
+
+test "the label's other end is in view across the seam" {
+  expect seen(11, 12, 2) == [(0, [10]), (8, [0, 1, 2, 3])]
+  expect seen(11, 12, 22) == [(0, [8, 9, 10]), (16, [0, 1])]
+}
+
+test "an overlap is tucked under the left end" {
+  expect seen(10, 8, 14) == [(0, [5, 6, 7]), (12, [0])]
+}
