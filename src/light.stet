@@ -1,0 +1,37 @@
+// Converts between sRGB and amounts of light. Only amounts of light can be averaged or added: in
+// sRGB, fine black and white stripes would come out too dark.
+import arrays
+
+pub const full = 65_535
+
+// From 0 for black to `full` for white.
+pub type Light = u16
+
+const lights: [Light; 256] = arrays.filled_by(code => light_of(F64(code)))
+const codes: [u8; full + 1] = nearest_codes()
+
+fn light_of(code: F64) -> Light {
+  level = code / 255.0
+  share = if level <= 0.04045 { level / 12.92 } else { ((level + 0.055) / 1.055).pow(2.4) }
+  u16((share * F64(full)).round().to_int() else panic("a share is from 0 to 1"))
+}
+
+fn nearest_codes() -> [u8; full + 1] {
+  var nearest = [u8(255); full + 1], from = 0
+  for code in 0..255 {
+    to = Int(light_of(F64(code) + 0.5))
+    nearest[from..to].fill(u8(code))
+    from = to
+  }
+
+  nearest
+}
+
+pub inline fn from_srgb(code: u8) -> Light { lights[code] }
+pub inline fn to_srgb(light: Light) -> u8 { codes[light] }
+
+test "every sRGB code survives the trip" {
+  for code in 0..256 { expect to_srgb(from_srgb(u8(code))) == code }
+}
+
+expect from_srgb(0) == 0 and from_srgb(255) == full and to_srgb(full / 2) == 188
