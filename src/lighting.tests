@@ -1,0 +1,55 @@
+import ./bottle
+
+// Measures a photo of one row of 40 pixels.
+fn lighting_of(color: fn(Int) -> Pixel, radius: Str = "20") -> List<Lit> {
+  surface = Surface(bottle.parse("axis 20\nradius 0 {radius}\nradius 1 {radius}\nlabel 0 1"), 40, 1)
+  measure(Picture { width: 40, height: 1, pixels: List.filled_by(40, color) }, surface)[0]
+}
+
+fn gray(level: Int) -> Pixel { [u8(level), u8(level), u8(level), 255] }
+
+const plain = Lit { shade: light.full, shine: [0; 3] }
+
+test "an evenly lit bottle of any color leaves the label as it is" (color: Pixel) {
+  expect lighting_of(_ => color).all(lit => lit == plain)
+}
+
+test "a streak is shine, on a dark bottle or a pale one" {
+  body = each(0, 90, 220)
+  for x, lit in lighting_of(x => gray(if 10 <= x < 19 { 255 } else { body })) {
+    expect (lit.shine[0] > light.full / 5) == (10 <= x < 19)
+    expect (lit.shine == [0; 3]) == not (10 <= x < 19)
+  }
+}
+
+test "a highlight keeps its color" {
+  lit = lighting_of(x => if x == 7 { [255, 188, 0, 255] } else { gray(0) })[7]
+  expect lit.shine == [light.full, light.from_srgb(188), 0]
+}
+
+test "a side that's in shadow is shade, and grain isn't shine" {
+  lits = lighting_of(x => gray(if x < 25 { 220 + x % 2 * 6 } else { 160 }))
+  expect lits.all(lit => lit.shine == [0; 3])
+  expect lits[1].shade == light.full
+  expect Int(lits[30].shade) * 100 / light.full == 46  // 160 is 46% of the light of 226.
+}
+
+test "the background beside a horizon isn't shine" {
+  expect lighting_of(x => gray(if 1 <= x < 39 { 50 } else { 255 }), "19.5").all(lit => lit == plain)
+}
+
+test "an opening matches its definition" (first: Pixel, rest: List<Pixel>, choice: u8) {
+  pixels = [first] + rest
+  width = Int(choice) % pixels.size + 1
+  for x, opened in open(pixels, width) {
+    for k in 0..4 {
+      var highest = u8(0)
+      for start in max(x - width + 1, 0)..=min(x, pixels.size - width) {
+        highest =
+          max(highest, pixels[start..start + width].map(p => p[k]).min() else panic("empty"))
+      }
+
+      expect opened[k] == highest
+    }
+  }
+}
