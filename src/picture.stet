@@ -23,6 +23,12 @@ pub fn Picture.row(self, y: Int) -> [Pixel] {
   @pixels[y * @width..(y + 1) * @width]
 }
 
+pub fn Picture.rows(self, from: Int, to: Int) -> [Pixel] {
+  require 0 <= from <= to <= @height
+
+  @pixels[from * @width..to * @width]
+}
+
 test "a row is the pixels at one height" {
   picture = Picture { width: 2, height: 3, pixels: List.filled_by(6, i => [u8(i); 4]) }
   expect picture.row(1) == [[2; 4], [3; 4]]

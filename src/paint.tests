@@ -1,0 +1,150 @@
+import math { tau }
+import random
+import ./bottle
+import ./lighting
+import ./turn { Turn }
+
+const gray: Pixel = [120, 120, 120, 255]
+const photo_width = 40
+
+// A bottle with straight sides, whose label is all of the photo's 4 rows.
+data Jar { axis: F64, top_radius: F64, flare: F64 }
+
+fn Jar.surface(self) -> Surface {
+  radii = "radius 0 {@top_radius}\nradius 4 {@top_radius + 4.0 * @flare}"
+  Surface(bottle.parse("axis {@axis}\nlabel 0 4\n{radii}"), photo_width, 4)
+}
+
+fn photo_of(color: fn(Int) -> Pixel) -> Picture {
+  Picture { width: photo_width, height: 4, pixels: List.filled_by(4 * photo_width, color) }
+}
+
+fn noise(width: Int, height: Int, seed: Int) -> Picture {
+  var rng = random.new(seed)
+  pixels = List<Pixel>.filled_by(width * height, _ => {
+    [u8(rng.below(256)), u8(rng.below(256)), u8(rng.below(256)), u8(min(rng.below(512), 255))]
+  })
+
+  Picture { width, height, pixels }
+}
+
+fn wrap(photo: Picture, jar: Jar, artwork: Picture, middle: Int) -> List<Pixel> {
+  surface = jar.surface()
+  girth = surface.girth(artwork.height)
+  turn = Turn { girth, outer_width: min(artwork.width, girth), middle }
+  label_rows(photo, surface, lighting.measure(photo, surface), Front(artwork, turn))
+}
+
+// The plain version works in floats, and visits every pixel of the artwork for each of the photo's.
+// It's for an evenly lit gray bottle.
+fn plain_pixel(jar: Jar, artwork: Picture, middle: F64, x: F64, y: F64) -> [F64; 3] {
+  radius = jar.top_radius + jar.flare * (y + 0.5)
+  covered = overlap(x, x + 1.0, jar.axis - radius, jar.axis + radius)
+  if covered == 0.0 { return [120.0; 3] }
+
+  girth = plain_girth(jar, artwork.height)
+  left = middle + girth * ((x - jar.axis) / radius).clamp(-1.0, 1.0).asin() / tau
+  right = middle + girth * ((x + 1.0 - jar.axis) / radius).clamp(-1.0, 1.0).asin() / tau
+  (top, bottom) = (y * F64(artwork.height) / 4.0, (y + 1.0) * F64(artwork.height) / 4.0)
+
+  var mixed = [decoded(120); 3]
+  for i, pixel in artwork.pixels {
+    (column, row) = (F64(i % artwork.width), F64(i / artwork.width))
+    if column >= girth { continue }
+    across = [-girth, 0.0, girth].sum(lap => overlap(column + lap, column + lap + 1.0, left, right))
+    share = across / (right - left) * overlap(row, row + 1.0, top, bottom) / (bottom - top)
+    for k in 0..3 {
+      mixed[k] += covered * share * F64(pixel[3]) / 255.0 * (decoded(pixel[k]) - decoded(120))
+    }
+  }
+
+  [encoded(mixed[0]), encoded(mixed[1]), encoded(mixed[2])]
+}
+
+fn plain_girth(jar: Jar, artwork_height: Int) -> F64 {
+  widest = jar.top_radius + max(0.5 * jar.flare, 3.5 * jar.flare)
+  (tau * widest * F64(artwork_height) / (4.0 * (1.0 + jar.flare * jar.flare).sqrt())).ceil()
+}
+
+fn overlap(a: F64, b: F64, c: F64, d: F64) -> F64 { max(min(b, d) - max(a, c), 0.0) }
+
+fn decoded(code: u8) -> F64 {
+  if code <= 10 { F64(code) / 3294.6 } else { ((F64(code) + 14.025) / 269.025).pow(2.4) }
+}
+
+fn encoded(share: F64) -> F64 {
+  if share <= 0.0031308 { share * 3294.6 } else { 269.025 * share.pow(1.0 / 2.4) - 14.025 }
+}
+
+// These lengths and slopes are exact in 256ths of a pixel, so both versions see the same bottle.
+fn any_jar(seed: Int) -> Jar {
+  var rng = random.new(seed)
+  Jar {
+    axis: 19.0 + F64(rng.below(32)) / 16.0,
+    top_radius: 9.0 + F64(rng.below(32)) / 16.0,
+    flare: [0.0, 0.75, -0.75, 1.875, -1.875][rng.below(5)],
+  }
+}
+
+type ArtworkHeight = Int where 1 <= it <= 9
+
+test "every pixel is within one level of the plain version's" (
+  seed: Int,
+  width: u8,
+  height: ArtworkHeight,
+  choice: u16,
+) {
+  (jar, artwork) = (any_jar(seed), noise(Int(width) % 150 + 1, height, seed))
+  middle = Int(choice) % (2 * jar.surface().girth(height))
+  for i, pixel in wrap(photo_of(_ => gray), jar, artwork, middle) {
+    plain = plain_pixel(jar, artwork, F64(middle) / 2.0, F64(i % photo_width), F64(i / photo_width))
+    for k in 0..3 { expect (F64(pixel[k]) - plain[k]).abs() < 1.0 }
+  }
+}
+
+test "repainting the back changes nothing" (seed: Int, height: ArtworkHeight, choice: u16) {
+  (jar, photo) = (any_jar(seed), noise(photo_width, 4, seed))
+  girth = jar.surface().girth(height)
+  (artwork, middle) = (noise(girth, height, seed), Int(choice) % (2 * girth))
+  var repainted = copy artwork
+  for i in 0..artwork.pixels.size {
+    // A column is on the back if both of its edges are a quarter turn or more from the middle.
+    is_behind = [i % girth, i % girth + 1].all(edge => {
+      girth <= 2 * (2 * edge - middle).floor_mod(2 * girth) <= 3 * girth
+    })
+
+    if is_behind { repainted.pixels[i] = [255, 0, 255, 255] }
+  }
+
+  expect repainted != artwork
+  expect wrap(photo, jar, repainted, middle) == wrap(photo, jar, artwork, middle)
+}
+
+const can = Jar { axis: 20.0, top_radius: 16.0, flare: 0.0 }
+
+fn flat(width: Int, color: Pixel) -> Picture {
+  Picture { width, height: 4, pixels: List.filled(4 * width, color) }
+}
+
+test "only the pixels under a short label change" (seed: Int) {
+  // 16 columns are half a radian to each side, which is 7.6 pixels.
+  photo = noise(photo_width, 4, seed)
+  for i, pixel in wrap(photo, can, flat(16, gray), 16) {
+    if not (12 <= i % photo_width < 28) { expect pixel == photo.pixels[i] }
+    expect pixel[alpha] == photo.pixels[i][alpha]
+  }
+
+  expect wrap(photo, can, flat(101, [9, 9, 9, 0]), 101) == photo.pixels
+}
+
+test "a highlight shines on black ink" {
+  photo = photo_of(i => if i % photo_width == 12 { [255; 4] } else { [60, 30, 0, 255] })
+  painted = wrap(photo, can, flat(101, [0, 0, 0, 255]), 101)
+  expect painted[11..14] == [[0, 0, 0, 255], [249, 253, 255, 255], [0, 0, 0, 255]]
+}
+
+test "a shadow falls on white ink" {
+  photo = photo_of(i => if i % photo_width < 24 { [200, 200, 200, 255] } else { gray })
+  painted = wrap(photo, can, flat(101, [255; 4]), 101)
+  expect painted[23..25] == [[255; 4], [157, 157, 157, 255]]
+}
