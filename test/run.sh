@@ -18,7 +18,22 @@ expect_text() {
   grep -qF -- "$2" "$1" || { echo "expected '$2' in $1, but got: $(cat "$1")"; exit 1; }
 }
 
-expect_exit 2 "$PROGRAM" photo.png bottle.txt missing pictures
+example=$(dirname "$0")/../example
+
+expect_exit 1 "$PROGRAM" "$example/jar.png" "$example/jar.txt" "$example/labels" pictures
+diff - out <<END
+de.png: warning: "Feuchtigkeitscreme" is squeezed to 37%, and the limit is 50%
+el.png: all of the marked wording is readable
+en.png: all of the marked wording is readable
+END
+test "$(ls -A pictures | tr '\n' ' ')" = 'de.png el.png en.png '
+
+# One core makes the same files as several do.
+expect_exit 0 env STET_CORES=1 \
+  "$PROGRAM" "$example/jar.png" "$example/jar.txt" "$example/labels" again --limit 35
+diff -r pictures again
+
+expect_exit 2 "$PROGRAM" "$example/jar.png" "$example/jar.txt" missing pictures
 expect_text err 'no such file or folder'
 
 expect_exit 0 "$PROGRAM" --help
