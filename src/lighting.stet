@@ -15,6 +15,10 @@ const streaks_across = 4
 // A pixel may be this fraction brighter than its stretch, and still only be grain or shading.
 const grain_ratio = 10
 
+// Shading is averaged over this many rows to each side. Otherwise the grain of a dark bottle would
+// be magnified into stripes on a pale label.
+const smoothing_rows = 6
+
 // A black bottle says little about its shading, so this much light is added to what's compared.
 const faint = light.full / 100
 
@@ -26,56 +30,82 @@ pub data Lit {
   shine: [Light; 3],  // The red, green and blue that the surface reflects on top of that.
 }
 
+// A row of the bottle, split into its shine and the brightness of what's left.
+data Split { mattes: List<Light>, shines: List<[Light; 3]> }
+
 // Returns the lighting at each pixel of each of the surface's rows.
 pub fn measure(photo: Picture, surface: Surface) -> List<List<Lit>> {
-  var rows = parallel.filled_by(surface.rows.size, i => {
+  splits = parallel.filled_by(surface.rows.size, i => {
     row = surface.rows[i]
     split_row(photo.row(surface.top + i)[row.left..row.right()], row)
   })
 
-  // Until now, each shade has been the bottle's own brightness.
-  fully_lit = fully_lit_brightness(rows)
+  fully_lit = fully_lit_brightness(splits)
   shades = List.filled_by(light.full + 1, brightness => {
     u16((min(brightness, fully_lit) + faint) * light.full / (fully_lit + faint))
   })
 
-  rows.parallel_each((_, edit row) => {
-    for edit lit in row { lit.shade = shades[lit.shade] }
+  parallel.filled_by(splits.size, i => {
+    mattes = smooth_mattes(surface.rows, splits, i)
+    List.filled_by(mattes.size, x => Lit { shade: shades[mattes[x]], shine: splits[i].shines[x] })
   })
-
-  rows
 }
 
 // A pixel that a horizon crosses has some of the background in it, so it's lit as its neighbor is.
-fn split_row(pixels: [Pixel], row: Row) -> List<Lit> {
-  from = Int(row.first_coverage < subpixels)
-  to = pixels.size - Int(row.last_coverage < subpixels)
-  var lits = List.filled(pixels.size, Lit { shade: 0, shine: [0; 3] })
-  split(pixels[from..to], edit lits[from..to])
-  lits[0] = lits[from]
-  lits[pixels.size - 1] = lits[to - 1]
-  lits
+fn split_row(pixels: [Pixel], row: Row) -> Split {
+  var inside = copy pixels
+  if row.first_coverage < subpixels { inside[0] = pixels[1] }
+  if row.last_coverage < subpixels { inside[pixels.size - 1] = pixels[pixels.size - 2] }
+  split(inside)
 }
 
 // Red, green and blue's shares of brightness, in 256ths.
 const brightness_weights = [54, 183, 19]
 
-// Splits each pixel into its shine and the brightness of what's left.
-fn split(pixels: [Pixel], edit lits: [Lit]) {
-  require lits.size == pixels.size, pixels.size > 0
+fn split(pixels: [Pixel]) -> Split {
+  require pixels.size > 0
 
   floors = open(pixels, pixels.size.ceil_div(streaks_across))
+  var mattes = List.filled(pixels.size, u16(0)), shines = List.filled(pixels.size, [u16(0); 3])
   for x, pixel in pixels {
+    // All three channels get the same allowance, or a white highlight would be tinted.
+    floor = floors[x]
+    grain = Int(light.from_srgb(max(floor[0], max(floor[1], floor[2])))) / grain_ratio
     var brightness = 0
     for k in 0..3 {
       seen = Int(light.from_srgb(pixel[k]))
-      floor = Int(light.from_srgb(floors[x][k]))
-      matte = min(seen, floor + floor / grain_ratio)
-      lits[x].shine[k] = u16(seen - matte)
+      matte = min(seen, Int(light.from_srgb(floor[k])) + grain)
+      shines[x][k] = u16(seen - matte)
       brightness += brightness_weights[k] * matte
     }
 
-    lits[x].shade = u16(brightness / 256)
+    mattes[x] = u16(brightness / 256)
+  }
+
+  Split { mattes, shines }
+}
+
+// Averages each of a row's mattes with those that are at the same angle in the rows nearby.
+fn smooth_mattes(rows: [Row], splits: [Split], index: Int) -> List<Light> {
+  row = rows[index]
+  (from, to) = (max(index - smoothing_rows, 0), min(index + smoothing_rows + 1, rows.size))
+  var totals = List.filled(row.width(), u32(0))
+  for near in from..to {
+    // These are positions in the other row, in 65,536ths of a pixel.
+    step = (rows[near].radius << 16) / row.radius
+    first = (rows[near].inset() << 16) + (subpixels / 2 - row.inset()) * step
+    add_stretched(splits[near].mattes, first / subpixels, step, edit totals)
+  }
+
+  totals.map(total => u16(total / u32(to - from)))
+}
+
+// The middle of a pixel that a horizon crosses may be off the bottle, and then takes the row's end.
+fn add_stretched(mattes: [Light], first: Int, step: Int, edit totals: [u32]) {
+  require mattes.size > 0
+
+  for x in 0..totals.size {
+    totals[x] += u32(mattes[((first + x * step) >> 16).clamp(0, mattes.size - 1)])
   }
 }
 
@@ -120,10 +150,10 @@ simd fn lower_of_each(some_pixels: [Pixel], others: [Pixel]) -> List<Pixel> {
   lows
 }
 
-fn fully_lit_brightness(rows: [List<Lit>]) -> Int {
+fn fully_lit_brightness(rows: [Split]) -> Int {
   var counts = List.filled(light.full + 1, 0)
   for row in rows {
-    for lit in row { counts[lit.shade] += 1 }
+    for matte in row.mattes { counts[matte] += 1 }
   }
 
   var wanted = (counts.sum() * fully_lit_percentile).ceil_div(100)

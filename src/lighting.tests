@@ -53,3 +53,18 @@ test "an opening matches its definition" (first: Pixel, rest: List<Pixel>, choic
     }
   }
 }
+
+test "a white highlight on an amber bottle stays white" {
+  amber: Pixel = [150, 90, 40, 255]
+  glint = [0, 1, 2].map(k => light.to_srgb(light.from_srgb(amber[k]) + 20_000))
+  shine =
+    lighting_of(x => if x == 7 { [glint[0], glint[1], glint[2], 255] } else { amber })[7].shine
+  expect shine.all(each => (Int(each) - Int(shine[0])).abs() < 400)  // That's one sRGB level here.
+}
+
+test "the grain of a black jar doesn't stripe the label" {
+  surface = Surface(bottle.parse("axis 20\nradius 0 20\nradius 30 12\nlabel 0 30"), 40, 30)
+  pixels = List.filled_by(40 * 30, i => gray(26 + i / 40 % 2 * 4))
+  shades = measure(Picture { width: 40, height: 30, pixels }, surface).map(row => Int(row[9].shade))
+  for y in 1..30 { expect (shades[y] - shades[y - 1]).abs() < light.full / 50 }
+}

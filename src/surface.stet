@@ -32,6 +32,9 @@ pub data Row {
 pub fn Row.width(self) -> Int { @angles.size - 1 }
 pub fn Row.right(self) -> Int { @left + @width() }
 
+// How far into the first pixel the left horizon is, in subpixels.
+pub fn Row.inset(self) -> Int { subpixels - @first_coverage }
+
 pub inline fn Row.coverage(self, x: Int) -> Coverage {
   if x == 0 { @first_coverage } else if x == @width() - 1 { @last_coverage } else { subpixels }
 }
