@@ -1,0 +1,125 @@
+#!/usr/bin/env python3
+"""Runs the built program on a large batch and on the most extreme shapes that it allows.
+
+The pictures are written and read here with Python's zlib, so none of the program's code checks itself.
+"""
+import os
+import random
+import struct
+import subprocess
+import time
+import zlib
+from pathlib import Path
+
+MAX_SIDE = 65_535
+GRAY = bytes([180, 180, 180])
+TEAL = bytes([20, 140, 130])
+rng = random.Random(1)
+
+
+def chunk(kind, body):
+    return struct.pack(">I", len(body)) + kind + body + struct.pack(">I", zlib.crc32(kind + body))
+
+
+def png(rows):
+    header = struct.pack(">IIBBBBB", len(rows[0]) // 3, len(rows), 8, 2, 0, 0, 0)
+    packed = zlib.compress(b"".join(b"\0" + row for row in rows), 1)
+    chunks = chunk(b"IHDR", header) + chunk(b"IDAT", packed) + chunk(b"IEND", b"")
+    return b"\x89PNG\r\n\x1a\n" + chunks
+
+
+def filtered_lines(path):
+    data, at, packed = path.read_bytes(), 8, []
+    width, height = struct.unpack_from(">II", data, 16)
+    while at < len(data):
+        end = at + 12 + struct.unpack_from(">I", data, at)[0]
+        kind, body = data[at + 4 : at + 8], data[at + 8 : end - 4]
+        assert data[at:end] == chunk(kind, body)
+        if kind == b"IDAT":
+            packed.append(body)
+        at = end
+    lines, size = zlib.decompress(b"".join(packed)), 1 + 3 * width
+    assert len(lines) == height * size
+    return [lines[y * size : (y + 1) * size] for y in range(height)]
+
+
+def unfilter(line, above):
+    assert line[0] in (1, 4), "the program only uses Sub and Paeth"
+    row, above = bytearray(3) + line[1:], bytes(3) + above
+    for i in range(3, len(row)):
+        guess = row[i - 3]
+        if line[0] == 4:
+            estimate = guess + above[i] - above[i - 3]
+            guess = min((guess, above[i], above[i - 3]), key=lambda near: abs(estimate - near))
+        row[i] = (row[i] + guess) & 255
+    return bytes(row[3:])
+
+
+def wrap(name, photo, bottle, artwork, marks, count=1):
+    """Returns the filtered lines of the last picture."""
+    folder = Path(name)
+    (folder / "labels").mkdir(parents=True)
+    (folder / "photo.png").write_bytes(png(photo))
+    (folder / "bottle.txt").write_text(bottle)
+    artwork_file = png(artwork)
+    for number in range(count):
+        (folder / f"labels/{number}.png").write_bytes(artwork_file)
+        (folder / f"labels/{number}.txt").write_text(marks)
+
+    start = time.monotonic()
+    command = [os.environ["PROGRAM"], "photo.png", "bottle.txt", "labels", "out", "--limit", "0"]
+    subprocess.run(command, cwd=folder, check=True, stdout=subprocess.DEVNULL)
+    print(f"{name}: {time.monotonic() - start:.2f} s")
+
+    assert len({path.read_bytes() for path in (folder / "out").iterdir()}) == 1
+    assert len(list((folder / "out").iterdir())) == count
+    return filtered_lines(folder / f"out/{count - 1}.png")
+
+
+def grain(pixels, level):
+    return rng.randbytes(3 * pixels).translate(bytes(level + byte % 4 for byte in range(256)))
+
+
+def large_batch():
+    photo = [grain(4000, 180) for _ in range(6000)]
+    bottle = "axis 2000\nradius 2000 1500\nradius 5000 1200\nlabel 2200 4800"
+    artwork = [(rng.randbytes(3) * 40 + TEAL * 60) * 90 for _ in range(260) for _ in range(10)]
+    lines = wrap("batch", photo, bottle, artwork, "100 100 2000 300 Name", count=12)
+
+    # Unfiltering it all would take Python minutes, so this samples rows that need no others.
+    sampled = [y for y, line in enumerate(lines) if line[0] == 1]
+    assert len(sampled) > 100
+    for y in sampled:
+        row = unfilter(lines[y], b"")
+        assert row[: 3 * 500] == photo[y][: 3 * 500] and row[3 * 3500 :] == photo[y][3 * 3500 :]
+        assert (row == photo[y]) == (not 2200 <= y < 4800)
+
+
+def extreme(name, photo_size, bottle, artwork_size):
+    """Wraps flat teal around an evenly lit bottle, and returns the rows."""
+    photo = [GRAY * photo_size[0]] * photo_size[1]
+    artwork = [TEAL * artwork_size[0]] * artwork_size[1]
+    rows = [bytes(3 * photo_size[0])]
+    for line in wrap(name, photo, bottle, artwork, ""):
+        rows.append(unfilter(line, rows[-1]))
+    return rows[1:]
+
+
+large_batch()
+
+widest = "axis 32767.5\nradius 0 32767.5\nradius 3 32767.5\nlabel 1 2"
+bare = GRAY * MAX_SIDE
+assert extreme("widest", (MAX_SIDE, 3), widest, (MAX_SIDE, 1))[::2] == [bare, bare]
+
+# With 100 columns of artwork in each pixel, 65,535 of them are 655.35 pixels wide.
+row = extreme("finest", (MAX_SIDE, 3), widest, (MAX_SIDE, 100))[1]
+edge = bytes([166, 174, 173])  # 17% teal
+assert row == GRAY * 32439 + edge + TEAL * 655 + edge + GRAY * 32439
+
+# This has the greatest girth. The artwork covers too little of any pixel to show.
+assert extreme("thinnest", (MAX_SIDE, 3), widest, (2, MAX_SIDE)) == [bare] * 3
+
+highest = f"axis 2\nradius 0 1\nradius {MAX_SIDE} 1\nlabel 0 {MAX_SIDE}"
+for artwork_size in [(1, 1), (7, MAX_SIDE)]:
+    rows = extreme(f"highest-{artwork_size[1]}", (4, MAX_SIDE), highest, artwork_size)
+    assert rows == [GRAY + TEAL * 2 + GRAY] * MAX_SIDE
