@@ -3,32 +3,32 @@
 // A pixel covers a rectangle of the artwork, which is much wider near a horizon. The rectangles of
 // one row share their top and bottom, so the artwork's rows between those are first blended into
 // one. Running totals of that then give each average in the same time, however wide it is.
-import ./front { Front, Patch }
+import arrays
+import ./front { Front }
 import ./light
 import ./picture { Picture, Pixel, alpha }
-import ./surface { Angle, Row, turn_bits }
+import ./surface { Angle, Row, full_turn }
+import ./turn { Girth }
 
 // The light that a piece of label reflects in red, green and blue, and then its opacity, all from 0
 // to `light.full`. The colors are already multiplied by the opacity.
 pub type Ink = [u16; 4]
 
-// An angle times the girth is a position in 2^22ths of a column, with no rounding.
-const column_bits = turn_bits
+// A column is this wide in the units of a position, so a position is just an angle times the girth.
+const column = full_turn
 
-// The weights of the rows that are blended add up to 2^16.
-const weight_bits = 16
-
-// The same four numbers as an Ink, times 255, and added up over some columns or rows.
-type Sums = [u64; 4]
+// The four numbers of an Ink, added up over some columns. As floats they're one vector with no
+// guards, and have far more precision than an Ink needs.
+type Sums = [F64; 4]
 
 // Returns the average ink in each of the row's pixels.
 pub fn average(front: Front, row: Row, label_length: Size) -> List<Ink> {
-  var areas = List<Sums>.filled(row.width(), [0; 4])
+  var areas = List<Sums>.filled(row.width(), [0.0; 4])
   for patch in front.patches {
-    var totals = List<Sums>.filled(patch.picture.width + 1, [0; 4])
+    var totals = List<Sums>.filled(patch.picture.width + 1, [0.0; 4])
     blend_rows(patch.picture, row, label_length, edit totals[1..])
     accumulate(edit totals)
-    add_areas(totals, patch.offset * (1 << (column_bits - 2)), row.angles, front.girth, edit areas)
+    add_areas(totals, patch.offset * (column / 4), row.angles, front.girth, edit areas)
   }
 
   var inks = List<Ink>.filled(row.width(), [0; 4])
@@ -41,38 +41,38 @@ pub fn average(front: Front, row: Row, label_length: Size) -> List<Ink> {
 fn blend_rows(artwork: Picture, row: Row, label_length: Size, edit blended: [Sums]) {
   // In these units, a row of the artwork is `label_length` high.
   (from, to) = (row.from * artwork.height, row.to * artwork.height)
-
-  // Rounding the running total, and not each weight, makes the weights add up exactly.
-  var given = 0
   for y in from / label_length..to.ceil_div(label_length) {
-    due = ((min((y + 1) * label_length, to) - from) << weight_bits) / (to - from)
-    add_row(artwork.row(y), due - given, edit blended)
-    given = due
+    covered = min((y + 1) * label_length, to) - max(y * label_length, from)
+    add_row(artwork.row(y), F64(covered) / F64(to - from), edit blended)
   }
 }
 
-simd fn add_row(pixels: [Pixel], weight: Int, edit blended: [Sums]) {
-  require blended.size == pixels.size, 0 <= weight <= 1 << weight_bits
+const lights: [F64; 256] = arrays.filled_by(code => F64(light.from_srgb(u8(code))))
+
+simd fn add_row(pixels: [Pixel], weight: F64, edit blended: [Sums]) {
+  require blended.size == pixels.size
 
   for x, pixel in pixels {
-    share = u64(weight * Int(pixel[alpha]))
-    for k in 0..3 { blended[x][k] += share * u64(light.from_srgb(pixel[k])) }
-    blended[x][alpha] += share * light.full
+    share = weight / 255.0 * F64(pixel[alpha])
+    opaque = [lights[pixel[0]], lights[pixel[1]], lights[pixel[2]], F64(light.full)]
+    var sums = blended[x]
+    for k in 0..4 { sums[k] += share * opaque[k] }
+    blended[x] = sums
   }
 }
 
 // Replaces each blended column with the total of it and those before it.
 simd fn accumulate(edit columns: [Sums]) {
-  var total = [u64(0); 4]
-  for edit column in columns {
-    for k in 0..4 { total[k] += column[k] >> weight_bits }
-    column = total
+  var total = [0.0; 4]
+  for edit sums in columns {
+    for k in 0..4 { total[k] += sums[k] }
+    sums = total
   }
 }
 
 // Adds the ink between each pixel's two edges. The patch begins at `start` from the left horizon.
-simd fn add_areas(totals: [Sums], start: Int, angles: [Angle], girth: Int, edit areas: [Sums]) {
-  require angles.size == areas.size + 1
+simd fn add_areas(totals: [Sums], start: Int, angles: [Angle], girth: Girth, edit areas: [Sums]) {
+  require totals.size >= 2, angles.size == areas.size + 1
 
   var before = ink_before(totals, Int(angles[0]) * girth - start)
   for x in 0..areas.size {
@@ -84,24 +84,27 @@ simd fn add_areas(totals: [Sums], start: Int, angles: [Angle], girth: Int, edit 
 
 // Returns all the ink to the left of a position, which may be on the bare bottle beside the patch.
 inline fn ink_before(totals: [Sums], position: Int) -> Sums {
-  columns = totals.size - 1
-  inside = position.clamp(0, columns << column_bits)
-  column = min(inside >> column_bits, columns - 1)
-  part = u64(inside - (column << column_bits))
-  var sums = [u64(0); 4]
-  for k in 0..4 {
-    sums[k] =
-      (totals[column][k] << column_bits) + (totals[column + 1][k] - totals[column][k]) * part
-  }
+  require totals.size >= 2
 
+  inside = position.clamp(0, (totals.size - 1) * column)
+  whole = min(inside / column, totals.size - 2)
+  part = F64(inside - whole * column) / F64(column)
+  (left, right) = (totals[whole], totals[whole + 1])
+  var sums = [0.0; 4]
+  for k in 0..4 { sums[k] = left[k] + (right[k] - left[k]) * part }
   sums
 }
 
-simd fn divide(areas: [Sums], angles: [Angle], girth: Int, edit inks: [Ink]) {
+simd fn divide(areas: [Sums], angles: [Angle], girth: Girth, edit inks: [Ink]) {
   require angles.size == areas.size + 1, inks.size == areas.size
 
   for x, area in areas {
-    whole = u64(angles[x + 1] - angles[x]) * u64(girth) * 255
-    for k in 0..4 { inks[x][k] = u16((area[k] + whole / 2) / whole) }
+    per_column = F64(column) / F64((Int(angles[x + 1]) - Int(angles[x])) * girth)
+    var ink = [u16(0); 4]
+    for k in 0..4 {
+      ink[k] = u16((area[k] * per_column + 0.5).to_int_clamped(0, light.full))
+    }
+
+    inks[x] = ink
   }
 }

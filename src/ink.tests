@@ -34,8 +34,8 @@ test "fine stripes become half of the light" {
 }
 
 test "a hairline is never skipped, wherever it is on the front" {
-  for column in 0..78 {
-    for inks in wrapped(20, (x, _) => if x == column { [255; 4] } else { [0, 0, 0, 255] }) {
+  for line in 0..78 {
+    for inks in wrapped(20, (x, _) => if x == line { [255; 4] } else { [0, 0, 0, 255] }) {
       expect inks.any(ink => ink[0] > 0)
     }
   }

@@ -9,8 +9,8 @@ import ./bottle { Bottle, Radius, subpixels }
 import ./lines { Mistake }
 import ./picture { Edge, Side }
 
-pub const turn_bits = 22
-pub const full_turn = 1 << turn_bits
+// Angles are in these parts of a turn, of which even the widest bottle has 20 in each pixel.
+pub const full_turn = 1 << 22
 
 // How far around the bottle a point is from its left horizon. The back has no Angle.
 pub type Angle = u32 where it <= full_turn / 2
