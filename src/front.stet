@@ -16,12 +16,45 @@ pub type Front { pub readonly girth: Girth, pub readonly patches: List<Patch> }
 pub fn Front.new(artwork: Picture, turn: Turn) -> Front {
   require turn.outer_width <= artwork.width
 
+  // A patch has the artwork's own pixels, and only from columns that face the camera.
+  claim every patch in result.patches {
+    is_copied(patch.picture, artwork, patch.first_column)
+      and every x in patch.first_column..patch.first_column + patch.picture.width {
+        faces_camera(x, turn)
+      }
+  }
+
+  // No column that faces the camera is left out.
+  claim every x in 0..turn.outer_width {
+    if faces_camera(x, turn) {
+      any patch in result.patches { 0 <= x - patch.first_column < patch.picture.width }
+    }
+  }
+
   var patches = List<Patch>()
   for lap in -1..=1 {
     if cut(artwork, turn, lap) is some(patch) { patches.push(patch) }
   }
 
   Front { girth: turn.girth, patches }
+}
+
+// Whether any of the column is less than a quarter turn from the middle, going either way around.
+// The lengths are in quarter columns.
+spec fn faces_camera(column: Int, turn: Turn) -> Bool {
+  apart = (4 * column + 2 - 2 * turn.middle).abs()
+  min(apart, 4 * turn.girth - apart) - 2 < turn.girth
+}
+
+spec fn is_copied(piece: Picture, artwork: Picture, from: Int) -> Bool {
+  piece.height == artwork.height
+    and 0 <= from
+    and from + piece.width <= artwork.width
+    and every y in 0..piece.height {
+      every x in 0..piece.width {
+        piece.pixels[y * piece.width + x] == artwork.pixels[y * artwork.width + from + x]
+      }
+    }
 }
 
 // Returns what's between the horizons when the artwork is moved this many times around the bottle.
@@ -37,9 +70,20 @@ fn cut(artwork: Picture, turn: Turn, lap: Int) -> Patch? {
 
 fn crop(artwork: Picture, from: Int, to: Int) -> Picture {
   require 0 <= from < to <= artwork.width
+  claim result.width == to - from and is_copied(result, artwork, from)
 
   var pixels = List<Pixel>()
   pixels.reserve((to - from) * artwork.height)
-  for y in 0..artwork.height { pixels.extend(artwork.row(y)[from..to]) }
+  for y in 0..artwork.height {
+    invariant pixels.size == y * (to - from)
+    invariant every done in 0..y {
+      every x in 0..to - from {
+        pixels[done * (to - from) + x] == artwork.pixels[done * artwork.width + from + x]
+      }
+    }
+
+    pixels.extend(artwork.row(y)[from..to])
+  }
+
   Picture { width: to - from, height: artwork.height, pixels }
 }

@@ -15,6 +15,17 @@ pub fn label_rows(
   lits: [List<Lit>],
   front: Front,
 ) -> List<Pixel> {
+  claim result.size == surface.rows.size * photo.width
+
+  // Pixels beside the bottle are exactly as photographed.
+  claim every i, row in surface.rows {
+    every x in 0..photo.width {
+      if x < row.left or x >= row.right() {
+        result[i * photo.width + x] == photo.pixels[(surface.top + i) * photo.width + x]
+      }
+    }
+  }
+
   var pixels = copy photo.rows(surface.top, surface.bottom())
   parallel.each_index(surface.rows.size, i => {
     row = surface.rows[i]
@@ -32,6 +43,13 @@ pub fn label_rows(
 // `pixels` is a whole row of the photo.
 fn paint_row(edit pixels: [Pixel], row: Row, inks: [Ink], lits: [Lit]) {
   require row.right() <= pixels.size, inks.size == row.width(), lits.size == row.width()
+
+  // A pixel changes only if it's on the bottle and has some ink.
+  claim every x in 0..pixels.size {
+    if x < row.left or x >= row.right() or inks[x - row.left][alpha] == 0 {
+      pixels[x] == (old pixels)[x]
+    }
+  }
 
   for x in 0..row.width() {
     pixels[row.left + x] = paint_pixel(pixels[row.left + x], inks[x], row.coverage(x), lits[x])
@@ -55,6 +73,9 @@ inline fn paint_pixel(photographed: Pixel, ink: Ink, coverage: Coverage, lit: Li
 // The ink is shaded and has the shine on top, and the bottle shows through as far as the ink is
 // clear. A highlight on pale ink can add up to more than white, and then burns out as in a camera.
 inline fn under_ink(bare: Light, color: Light, opacity: u16, shade: Light, shine: Light) -> Light {
+  // No ink dims a highlight.
+  claim result >= min(shine, bare)
+
   total =
     Int(color) * Int(shade) + Int(shine) * Int(opacity) + Int(bare) * (light.full - Int(opacity))
   u16(min(total / light.full, light.full))

@@ -19,9 +19,23 @@ pub fn check(
   artwork_height: Side,
   limit: Percent,
 ) -> Trouble? {
+  require mark.left + mark.width <= turn.girth
+
+  // Whatever the limit, wording is called out of sight exactly when some of it is.
+  claim (result is some(:out_of_sight)) == not is_between_horizons(mark, turn)
+  claim if result is some(:squeezed(size)) { size < limit }
+
   if 2 * turn.reach(mark) >= turn.girth { return :out_of_sight }
   size = smallest_size(mark, turn, surface, artwork_height)
   if size < limit { :squeezed(size) } else { none }
+}
+
+// The horizons are a quarter turn to each side of the middle. The lengths are in quarter columns.
+spec fn is_between_horizons(mark: Mark, turn: Turn) -> Bool {
+  (left, right) = (4 * mark.left - 2 * turn.middle, 4 * (mark.left + mark.width) - 2 * turn.middle)
+  [-4 * turn.girth, 0, 4 * turn.girth].any(
+    lap => -turn.girth < left + lap and right + lap < turn.girth
+  )
 }
 
 // The curve narrows the wording most at its outer end. A row that's narrower than the widest

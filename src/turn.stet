@@ -16,6 +16,20 @@ pub data Turn {
 // Centers the shortest stretch of the label that holds all of the wording. On a label that goes
 // most of the way around, that may cross the seam. With no wording, it centers the artwork.
 pub fn Turn.new(marks: [Mark], artwork_width: Side, girth: Girth) -> Turn fails Mistake {
+  claim fails == marks.any(mark => mark.left + mark.width > min(artwork_width, girth))
+  claim if succeeds {
+    result.girth == girth and result.outer_width == min(artwork_width, girth)
+  }
+
+  claim if succeeds and marks.size > 0 {
+    any first in marks {
+      result.middle == (2 * first.left + stretch_from(first.left, marks, girth)) % (2 * girth)
+        and every other in marks {
+          stretch_from(first.left, marks, girth) <= stretch_from(other.left, marks, girth)
+        }
+    }
+  }
+
   outer_width = min(artwork_width, girth)
   if marks.first_where(mark => mark.left + mark.width > outer_width) is some(buried) {
     fail Mistake {
@@ -31,6 +45,9 @@ pub fn Turn.new(marks: [Mark], artwork_width: Side, girth: Girth) -> Turn fails 
 
 // Returns how many columns it takes to pass all of the wording, going right from `start`.
 fn stretch_from(start: Int, marks: [Mark], girth: Girth) -> Int {
+  claim every mark in marks { columns_to_pass(mark, start, girth) <= result }
+  claim result == 0 or any mark in marks { columns_to_pass(mark, start, girth) == result }
+
   var longest = 0
   for mark in marks {
     lap = if mark.left < start { girth } else { 0 }
@@ -38,6 +55,14 @@ fn stretch_from(start: Int, marks: [Mark], girth: Girth) -> Int {
   }
 
   longest
+}
+
+spec fn columns_to_pass(mark: Mark, start: Int, girth: Int) -> Int {
+  if mark.left >= start {
+    mark.left - start + mark.width
+  } else {
+    girth - start + mark.left + mark.width
+  }
 }
 
 // Returns how far the mark's outer end is from the middle of the bottle, in half columns.
