@@ -2,6 +2,8 @@
 import server/scenarios {
   CommandResult, check_all_or_nothing, check_concurrent, read_file_bytes, run_command, write_file,
 }
+import gzip
+import ./png/chunks
 import ./picture { Picture, Pixel }
 import ./png/writer { Format }
 
@@ -132,6 +134,23 @@ test "a bad photo, bottle or folder stops the batch" with scenarios {
 
     expect run_command("{command} --limit 101").exit_code == 2
     expect read_file_bytes("out/en.png") is none
+  })
+}
+
+test "16 bits are refused in a photo, and rounded in artwork" with scenarios {
+  var deep = copy chunks.signature[..]
+  chunks.add(edit deep, "IHDR", [0, 0, 0, 1, 0, 0, 0, 1, 16, 2, 0, 0, 0])
+  chunks.add(edit deep, "IDAT", gzip.compress([0, 255, 250, 0, 5, 0, 5], :zlib))
+  chunks.add(edit deep, "IEND", [])
+  with_shop(() => {
+    write_file("deep/en.png", deep)
+    expect_refusal(
+      "deep/en.png bottle.txt labels out",
+      "deep/en.png: its pixels can't be kept exactly: save it with 8 bits per channel",
+    )
+
+    expect run_command("photo.png bottle.txt deep out").exit_code == 0
+    expect saved("out/en.png").row(3)[12] == red
   })
 }
 

@@ -44,5 +44,6 @@ pub fn Studio.wrap(self, artwork: Picture, marks: [Mark], limit: Percent) -> Fin
     Warning { name: mark.name, trouble }
   })
 
+  // allow(slow-guard): counting the strips' rows is nothing beside compressing them.
   Finished { png: @format.assemble([@above, labeled, @below]), warnings }
 }
