@@ -19,6 +19,7 @@ pub fn Front.new(artwork: Picture, turn: Turn) -> Front {
   // A patch has the artwork's own pixels, and only from columns that face the camera.
   claim every patch in result.patches {
     is_copied(patch.picture, artwork, patch.first_column)
+      and patch.first_column + patch.picture.width <= turn.outer_width
       and every x in patch.first_column..patch.first_column + patch.picture.width {
         faces_camera(x, turn)
       }
