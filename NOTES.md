@@ -14,3 +14,18 @@
 5. Artwork that crowds into one pixel is averaged, so no thin line is skipped.
 6. The photo's highlights still shine on the label.
 7. Each label gets one picture, whatever else is in the batch, and no picture replaces an input.
+
+## Other rules that a user would notice
+- A photo or a piece of artwork can be at most 65,535 pixels wide and high, because the integer tables need a bound.
+- A 16-bit photo is refused, since its pixels couldn't be kept. 16-bit artwork is rounded to 8 bits.
+- A picture keeps the photo's transparency, color profile and resolution, but not its other metadata or a gray profile. Colors are mixed as if both files were sRGB, and the artwork's profile is ignored.
+- The label's rows, and the bottle's whole width at those rows, have to be inside the photo.
+- A highlight is a streak that's narrower than a quarter of the bottle, and more than a tenth brighter than what's around it. Anything else that's light or dark on the blank bottle, such as the level of a liquid, shows on the label as shading.
+- A label has the artwork's own colors where the bottle is best lit, and is darker elsewhere.
+- Artwork isn't smoothed when it's enlarged, so it looks blocky if it has far fewer rows than the label has in the photo.
+- Artwork that's longer than the bottle is round has its right end tucked under its left. A label with wording marked under that seam is refused.
+- If the boxes are nearer to each other across the seam, the seam is turned to the front.
+- A label with no NAME.txt, or no boxes in it, is centered on its artwork. The report says that nothing was checked, and the exit code isn't affected.
+- Files in LABELS whose names begin with a dot are ignored, and a folder with no artwork is an error.
+- A picture from an earlier run is replaced, but it stays if its label is now refused.
+- OUT can't be the same folder as LABELS.
