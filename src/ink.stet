@@ -3,7 +3,6 @@
 // A pixel covers a rectangle of the artwork, which is much wider near a horizon. The rectangles of
 // one row share their top and bottom, so the artwork's rows between those are first blended into
 // one. Running totals of that then give each average in the same time, however wide it is.
-import arrays
 import ./front { Front }
 import ./light
 import ./picture { Picture, Pixel, alpha }
@@ -47,7 +46,13 @@ fn blend_rows(artwork: Picture, row: Row, label_length: Size, edit blended: [Sum
   }
 }
 
-const lights: [F64; 256] = arrays.filled_by(code => F64(light.from_srgb(u8(code))))
+const lights: [F64; 256] = lights_as_floats()
+
+fn lights_as_floats() -> [F64; 256] {
+  var floats = [0.0; 256]
+  for code in 0..256 { floats[code] = F64(light.from_srgb(u8(code))) }
+  floats
+}
 
 simd fn add_row(pixels: [Pixel], weight: F64, edit blended: [Sums]) {
   require blended.size == pixels.size

@@ -1,19 +1,24 @@
 // Converts between sRGB and amounts of light. Only amounts of light can be averaged or added: in
 // sRGB, fine black and white stripes would come out too dark.
-import arrays
 
 pub const full = 65_535
 
 // From 0 for black to `full` for white.
 pub type Light = u16
 
-const lights: [Light; 256] = arrays.filled_by(code => light_of(F64(code)))
+const lights: [Light; 256] = all_lights()
 const codes: [u8; full + 1] = nearest_codes()
 
 fn light_of(code: F64) -> Light {
   level = code / 255.0
   share = if level <= 0.04045 { level / 12.92 } else { ((level + 0.055) / 1.055).pow(2.4) }
   u16((share * F64(full)).round().to_int() else panic("a share is from 0 to 1"))
+}
+
+fn all_lights() -> [Light; 256] {
+  var all = [u16(0); 256]
+  for code in 0..256 { all[code] = light_of(F64(code)) }
+  all
 }
 
 fn nearest_codes() -> [u8; full + 1] {
