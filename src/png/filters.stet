@@ -6,6 +6,8 @@ pub type Filter = unfiltered | sub | up | average | paeth
 // Turns a filtered row back into its bytes. `step` is the number of bytes in a pixel, or 1 if a
 // pixel has less than a byte.
 pub fn undo(filter: Filter, step: Int, above: [u8], edit row: [u8]) {
+  require above.size == row.size
+
   match step {
     1 => undo_pixels<1>(filter, above, edit row)
     2 => undo_pixels<2>(filter, above, edit row)
