@@ -1,10 +1,7 @@
 # Notes
 
 ## Open questions about the spec
-- **Where is the readability limit?** The spec gives no number. Here it's 50% of the wording's flat size, and `--limit` changes it.
-- **How does a rectangle go around a tapered jar?** Here it's treated as a label that's cut to fit the jar: its columns run straight down the jar's side, so it has its true proportions at the widest row and narrows with the jar.
-- **Which photos?** The spec maps "each visible row", so the bottle is taken to be upright, and seen level and from far away. A photo from above, in which a label's edges would curve, isn't modeled.
-- **Which formats?** Only PNG, since a picture that's saved as a JPEG can't keep its pixels exactly.
+None.
 
 ## Rules that must always hold
 1. Every pixel outside the label is exactly as it was photographed.
@@ -16,6 +13,8 @@
 7. Each label gets one picture, whatever else is in the batch, and no picture replaces an input.
 
 ## Other rules that a user would notice
+- On a tapered jar, a label's columns run straight down the jar's side, so it has its true proportions at the widest row and narrows with the jar.
+- The camera is level and far away, so a label's top and bottom edges are straight.
 - A photo or a piece of artwork can be at most 65,535 pixels wide and high, because the integer tables need a bound.
 - A 16-bit photo is refused, since its pixels couldn't be kept. 16-bit artwork is rounded to 8 bits.
 - A picture keeps the photo's transparency, color profile and resolution, but not its other metadata or a gray profile. Colors are mixed as if both files were sRGB, and the artwork's profile is ignored.
