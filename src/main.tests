@@ -137,6 +137,26 @@ test "a bad photo, bottle or folder stops the batch" with scenarios {
   })
 }
 
+test "each kind of bad input is named in the refusal" with scenarios {
+  (last_radius, label, options, word) = each(
+    (20, "white.png", "", "PNG"),
+    (19, "white.png", "", "radius"),
+    (20, "white.txt", "", "labels"),
+    (20, "white.png", " --limit 101", "--limit"),
+  )
+
+  scenarios.run(main, autostart: false, () => {
+    write_file("photo.png", "not a picture\n")
+    write_file("bottle.txt", "axis 50\nradius 0 50\nradius {last_radius} 50\nlabel 0 20\n")
+    write_file(
+      "labels/{label}",
+      if label == "white.txt" { "0 0 10 10 Name\n" } else { "not a picture\n" },
+    )
+    ran = run_command("{command}{options}")
+    expect ran.exit_code == 2 and ran.stdout == "" and ran.stderr.contains(word)
+  })
+}
+
 test "16 bits are refused in a photo, and rounded in artwork" with scenarios {
   var deep = copy chunks.signature[..]
   chunks.add(edit deep, "IHDR", [0, 0, 0, 1, 0, 0, 0, 1, 16, 2, 0, 0, 0])
@@ -160,4 +180,52 @@ test "whatever fails, a picture is saved whole or not at all" with scenarios {
 
 test "two runs may share an output folder" with scenarios {
   with_shop(() => check_concurrent(command, command))
+}
+
+type Color = [u8; 3]
+
+// How a white label and a black one come out, in a stripe on the bottle and beside it.
+data Striped { white_in: Color, white_beside: Color, black_in: Color }
+
+// The bottle is 100 pixels wide, and the stripe includes its first and last columns.
+fn wrap_striped(body: Color, stripe: Color, first: Int, last: Int) -> Striped {
+  write_file("photo.png", png_of(100, 20, (x, _) => {
+    color = if first <= x <= last { stripe } else { body }
+    [color[0], color[1], color[2], 255]
+  }))
+
+  write_file("bottle.txt", "axis 50\nradius 0 50\nradius 20 50\nlabel 0 20\n")
+  write_file("labels/white.png", png_of(200, 20, (_, _) => [255; 4]))
+  write_file("labels/black.png", png_of(200, 20, (_, _) => [0, 0, 0, 255]))
+  expect run_command(command).exit_code == 0
+  (white, black) = (saved("out/white.png"), saved("out/black.png"))
+  Striped {
+    white_in: color_at(white, 35),
+    white_beside: color_at(white, 90),
+    black_in: color_at(black, 35),
+  }
+}
+
+fn color_at(picture: Picture, x: Int) -> Color {
+  pixel = picture.row(10)[x]
+  [pixel[0], pixel[1], pixel[2]]
+}
+
+fn is_within(levels: Int, color: Color, wanted: Color) -> Bool {
+  [0, 1, 2].all(k => (Int(color[k]) - Int(wanted[k])).abs() <= levels)
+}
+
+test "a lit side, or a broad band with less than twice the light, is shading" with scenarios {
+  scenarios.run(main, autostart: false, () => {
+    side = wrap_striped([120; 3], [220; 3], 0, 39)
+    expect is_within(3, side.white_beside, [143; 3]) and side.black_in == [0; 3]
+    band = wrap_striped([190; 3], [220; 3], 20, 59)
+    expect is_within(3, band.white_beside, [221; 3]) and band.black_in == [0; 3]
+  })
+}
+
+test "an orange lamp's highlight stays orange" with scenarios {
+  scenarios.run(main, autostart: false, () => {
+    expect is_within(8, wrap_striped([20; 3], [255, 170, 60], 30, 39).black_in, [255, 170, 60])
+  })
 }
