@@ -229,3 +229,16 @@ test "an orange lamp's highlight stays orange" with scenarios {
     expect is_within(8, wrap_striped([20; 3], [255, 170, 60], 30, 39).black_in, [255, 170, 60])
   })
 }
+
+test "a gray tube in golden oil only shades the label" with scenarios {
+  scenarios.run(main, autostart: false, () => {
+    tube = wrap_striped([205, 150, 55], [125; 3], 33, 36)
+    expect tube.black_in == [0; 3]
+    expect spread(tube.white_in) <= 1
+    expect [0, 1, 2].all(k => tube.white_in[k] < tube.white_beside[k])
+  })
+}
+
+fn spread(color: Color) -> u8 {
+  max(color[0], max(color[1], color[2])) - min(color[0], min(color[1], color[2]))
+}
