@@ -148,3 +148,43 @@ test "a shadow falls on white ink" {
   painted = wrap(photo, can, flat(101, [255; 4]), 101)
   expect painted[23..25] == [[255; 4], [157, 157, 157, 255]]
 }
+
+// This bottle fills the photo.
+const wide_can = Jar { axis: 20.0, top_radius: 20.0, flare: 0.0 }
+const black: Pixel = [0, 0, 0, 255]
+const white: Pixel = [255; 4]
+
+// Returns a row of a label in one ink, on a bottle with one color in each column.
+fn lit_label(ink: Pixel, columns: [Pixel], jar: Jar = wide_can) -> List<Pixel> {
+  painted = wrap(photo_of(i => columns[i % photo_width]), jar, flat(101, ink), 101)
+  copy painted[..photo_width]
+}
+
+// Channels are often at their ends, or nearly, since that's where a photo is hardest to read.
+fn any_color(edit rng: random.Rng) -> Pixel {
+  var color = black
+  for k in 0..3 { color[k] = u8((rng.below(320) - 32).clamp(0, 255)) }
+  color
+}
+
+// The amount of light in a color, by the sRGB standard.
+fn luminance(color: Pixel) -> F64 {
+  0.2126 * decoded(color[0]) + 0.7152 * decoded(color[1]) + 0.0722 * decoded(color[2])
+}
+
+fn is_neutral(color: Pixel) -> Bool { color[0] == color[1] and color[1] == color[2] }
+
+fn striped(body: Pixel, stripe: Pixel, from: Int, to: Int) -> List<Pixel> {
+  List.filled_by(photo_width, x => if from <= x < to { stripe } else { body })
+}
+
+test "a streak of any color that's no brighter than the bottle only shades it" (seed: Int) {
+  var rng = random.new(seed)
+  (one, other) = (any_color(edit rng), any_color(edit rng))
+  (body, streak) = if luminance(one) >= luminance(other) { (one, other) } else { (other, one) }
+  width = 1 + rng.below(photo_width - 1)
+  from = rng.below(photo_width - width + 1)
+  columns = striped(body, streak, from, from + width)
+  expect lit_label(black, columns)[from..from + width].all(pixel => pixel == black)
+  expect lit_label(white, columns)[from..from + width].all(pixel => is_neutral(pixel))
+}
