@@ -19,7 +19,7 @@ None.
 - A 16-bit photo is refused, since its pixels couldn't be kept. 16-bit artwork is rounded to 8 bits.
 - A picture keeps the photo's transparency, color profile and resolution, but not its other metadata or a gray profile. Colors are mixed as if both files were sRGB, and the artwork's profile is ignored.
 - The label's rows, and the bottle's whole width at those rows, have to be inside the photo.
-- A highlight is a streak that's narrower than a quarter of the bottle, and more than a tenth brighter than what's around it. Anything else that's light or dark on the blank bottle, such as the level of a liquid, shows on the label as shading.
+- A highlight is a streak that's narrower than a quarter of the bottle, and more than a tenth brighter than what's around it. Anything else that's light or dark on the blank bottle, such as the level of a liquid or a pump's tube of any color, shows on the label as shading.
 - A label has the artwork's own colors where the bottle is best lit, and is darker elsewhere.
 - Artwork isn't smoothed when it's enlarged, so it looks blocky if it has far fewer rows than the label has in the photo.
 - Artwork that's longer than the bottle is round has its right end tucked under its left. A label with wording marked under that seam is refused.

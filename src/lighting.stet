@@ -1,8 +1,8 @@
 // Measures how the blank bottle is lit, so that a label can be lit the same way.
 //
-// Shading changes slowly across a bottle, while a highlight is a bright streak. So the matte color
-// at a pixel is the brightest level that some wide stretch around it stays above (a morphological
-// opening), and whatever is well above that level is shine.
+// Shading changes slowly across a bottle, while a highlight is a bright streak. So a pixel's floor
+// is the highest level that some wide stretch around it stays above (a morphological opening), and
+// a pixel has shine only if it's well brighter than its floor.
 import parallel
 import ./bottle { subpixels }
 import ./light { Light }
@@ -59,30 +59,53 @@ fn split_row(pixels: [Pixel], row: Row) -> Split {
   split(inside)
 }
 
-// Red, green and blue's shares of brightness, in 256ths.
-const brightness_weights = [54, 183, 19]
+// The light in a pixel's red, green and blue, and then its brightness.
+type Levels = [Light; 4]
+
+const bright = 3
+
+fn levels_of(pixel: Pixel) -> Levels {
+  color = [light.from_srgb(pixel[0]), light.from_srgb(pixel[1]), light.from_srgb(pixel[2])]
+  [color[0], color[1], color[2], brightness_of(color)]
+}
+
+// The weights are red, green and blue's shares of brightness, in 256ths.
+fn brightness_of(color: [Light; 3]) -> Light {
+  u16((54 * Int(color[0]) + 183 * Int(color[1]) + 19 * Int(color[2])) / 256)
+}
 
 fn split(pixels: [Pixel]) -> Split {
   require pixels.size > 0
 
-  floors = open(pixels, pixels.size.ceil_div(streaks_across))
+  levels = pixels.map(levels_of)
+  floors = open(levels, pixels.size.ceil_div(streaks_across))
   var mattes = List.filled(pixels.size, u16(0)), shines = List.filled(pixels.size, [u16(0); 3])
-  for x, pixel in pixels {
+  for x, seen in levels {
     // All three channels get the same allowance, or a white highlight would be tinted.
     floor = floors[x]
-    grain = Int(light.from_srgb(max(floor[0], max(floor[1], floor[2])))) / grain_ratio
-    var brightness = 0
-    for k in 0..3 {
-      seen = Int(light.from_srgb(pixel[k]))
-      matte = min(seen, Int(light.from_srgb(floor[k])) + grain)
-      shines[x][k] = u16(seen - matte)
-      brightness += brightness_weights[k] * matte
-    }
+    grain = Int(max(floor[0], max(floor[1], floor[2]))) / grain_ratio
+    mattes[x] = u16(min(Int(seen[bright]), Int(floor[bright]) + grain))
+    if mattes[x] == seen[bright] { continue }
 
-    mattes[x] = u16(brightness / 256)
+    var gains = [u16(0); 3]
+    for k in 0..3 { gains[k] = u16(max(Int(seen[k]) - Int(floor[k]) - grain, 0)) }
+
+    // One channel can gain a lot while the others lose. So the shine is only as bright as the share
+    // of the way to white that the pixel has gone, and fades in as a streak gets brighter.
+    rise = Int(seen[bright] - mattes[x]) * light.full / (light.full - Int(floor[bright]))
+    shines[x] = dimmed_to(gains, rise)
   }
 
   Split { mattes, shines }
+}
+
+fn dimmed_to(color: [Light; 3], limit: Size) -> [Light; 3] {
+  brightness = Int(brightness_of(color))
+  if brightness <= limit { return color }
+
+  var dimmed = color
+  for k in 0..3 { dimmed[k] = u16(Int(color[k]) * limit / brightness) }
+  dimmed
 }
 
 // Averages each of a row's mattes with those that are at the same angle in the rows nearby.
@@ -111,22 +134,22 @@ fn add_stretched(mattes: [Light], first: Int, step: Int, edit totals: [u32]) {
 
 // Returns, for each channel of each pixel, the highest level that some run of `width` pixels that
 // includes it stays at or above.
-fn open(pixels: [Pixel], width: Int) -> List<Pixel> {
+fn open(pixels: [Levels], width: Int) -> List<Levels> {
   require 1 <= width <= pixels.size
 
   lows = lowest_in_runs(pixels, width)
 
   // The highest of some levels is the lowest of their complements. The margins stand for runs that
   // would go past a horizon, and are never the lowest.
-  margin = List<Pixel>.filled(width - 1, [255; 4])
+  margin = List<Levels>.filled(width - 1, [light.full; 4])
   lowest_in_runs(margin + lows.map(complement) + margin, width).map(complement)
 }
 
-fn complement(pixel: Pixel) -> Pixel { [~pixel[0], ~pixel[1], ~pixel[2], ~pixel[3]] }
+fn complement(pixel: Levels) -> Levels { [~pixel[0], ~pixel[1], ~pixel[2], ~pixel[3]] }
 
 // Returns each channel's lowest level in each run of `width` pixels. Each pass doubles the length
 // of the runs, until the last.
-fn lowest_in_runs(pixels: [Pixel], width: Int) -> List<Pixel> {
+fn lowest_in_runs(pixels: [Levels], width: Int) -> List<Levels> {
   require 1 <= width <= pixels.size
 
   var lows = copy pixels, covered = 1
@@ -139,10 +162,10 @@ fn lowest_in_runs(pixels: [Pixel], width: Int) -> List<Pixel> {
   lows
 }
 
-simd fn lower_of_each(some_pixels: [Pixel], others: [Pixel]) -> List<Pixel> {
+simd fn lower_of_each(some_pixels: [Levels], others: [Levels]) -> List<Levels> {
   require some_pixels.size == others.size
 
-  var lows = List<Pixel>.filled(others.size, [0; 4])
+  var lows = List<Levels>.filled(others.size, [0; 4])
   for x in 0..lows.size {
     for k in 0..4 { lows[x][k] = min(some_pixels[x][k], others[x][k]) }
   }

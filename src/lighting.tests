@@ -38,12 +38,12 @@ test "the background beside a horizon isn't shine" {
   expect lighting_of(x => gray(if 1 <= x < 39 { 50 } else { 255 }), "19.5").all(lit => lit == plain)
 }
 
-test "an opening matches its definition" (first: Pixel, rest: List<Pixel>, choice: u8) {
+test "an opening matches its definition" (first: Levels, rest: List<Levels>, choice: u8) {
   pixels = [first] + rest
   width = Int(choice) % pixels.size + 1
   for x, opened in open(pixels, width) {
     for k in 0..4 {
-      var highest = u8(0)
+      var highest = u16(0)
       for start in max(x - width + 1, 0)..=min(x, pixels.size - width) {
         highest =
           max(highest, pixels[start..start + width].map(p => p[k]).min() else panic("empty"))
