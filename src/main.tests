@@ -242,3 +242,20 @@ test "a gray tube in golden oil only shades the label" with scenarios {
 fn spread(color: Color) -> u8 {
   max(color[0], max(color[1], color[2])) - min(color[0], min(color[1], color[2]))
 }
+
+test "a white highlight is white or pale gray on a yellow or coral bottle" with scenarios {
+  body: Color = each([240, 200, 40], [240, 125, 110])
+  stripe: Color = each([255; 3], [250, 248, 245])
+  scenarios.run(main, autostart: false, () => {
+    shine = wrap_striped(body, stripe, 30, 39).black_in
+    expect shine.all(level => level >= 150) and spread(shine) <= 6
+  })
+}
+
+test "a pink highlight on a coral bottle isn't turquoise" with scenarios {
+  scenarios.run(main, autostart: false, () => {
+    shine = wrap_striped([240, 125, 110], [255, 200, 190], 30, 39).black_in
+    expect shine.all(level => level >= 120)
+    expect Int(max(shine[1], shine[2])) <= Int(shine[0]) + 3
+  })
+}
