@@ -30,6 +30,14 @@ pub data Lit {
   shine: [Light; 3],  // The red, green and blue that the surface reflects on top of that.
 }
 
+// A shine has no color that the photo lacks: no channel is brighter than in the photo, and one
+// outshines another only if it does so there.
+spec fn is_true_to(shine: [Light; 3], seen: Levels) -> Bool {
+  every j in 0..3 {
+    shine[j] <= seen[j] and every k in 0..3 { if shine[j] > shine[k] { seen[j] > seen[k] } }
+  }
+}
+
 // A row of the bottle, split into its shine and the brightness of what's left.
 data Split { mattes: List<Light>, shines: List<[Light; 3]> }
 
@@ -53,6 +61,9 @@ pub fn measure(photo: Picture, surface: Surface) -> List<List<Lit>> {
 
 // A pixel that a horizon crosses has some of the background in it, so it's lit as its neighbor is.
 fn split_row(pixels: [Pixel], row: Row) -> Split {
+  claim result.shines.size == pixels.size
+  claim every x, pixel in pixels { is_true_to(result.shines[x], levels_of(pixel)) }
+
   var inside = copy pixels
   if row.first_coverage < subpixels { inside[0] = pixels[1] }
   if row.last_coverage < subpixels { inside[pixels.size - 1] = pixels[pixels.size - 2] }

@@ -188,3 +188,50 @@ test "a streak of any color that's no brighter than the bottle only shades it" (
   expect lit_label(black, columns)[from..from + width].all(pixel => pixel == black)
   expect lit_label(white, columns)[from..from + width].all(pixel => is_neutral(pixel))
 }
+
+// A color is a mix of white and another if each channel is the same amount of light plus the same
+// share of the other's. `tinted` may be off by a level in each channel, since it was rounded.
+fn is_mix_of_white_and(color: Pixel, tinted: Pixel) -> Bool {
+  [low, middle, high] = [0, 1, 2].sorted_by(k => color[k]) else panic("there are three")
+  if color[low] == color[high] { return is_neutral(tinted) }
+
+  least = [0, 1, 2].map(k => decoded(tinted[k].saturating_sub(1)))
+  most = [0, 1, 2].map(k => decoded(tinted[k].saturating_add(1)))
+  seen = [0, 1, 2].map(k => decoded(color[k]))
+  along = (seen[middle] - seen[low]) / (seen[high] - seen[low])
+  has_its_hue = least[middle] <= most[low] + along * (most[high] - most[low])
+    and most[middle] >= least[low] + along * (least[high] - least[low])
+  is_no_deeper = most[low] * seen[high] >= least[high] * seen[low]
+  tinted[low] <= tinted[middle] <= tinted[high] and has_its_hue and is_no_deeper
+}
+
+// The photo is stripes of any widths and colors, and the horizons may cross a pixel.
+test "black ink only ever takes on the color that the photo has there" (seed: Int) {
+  var rng = random.new(seed), columns = List<Pixel>()
+  while columns.size < photo_width {
+    columns.grow_by(1 + rng.below(1 << rng.below(5)), any_color(edit rng))
+  }
+
+  jar = Jar { ..wide_can, top_radius: 20.0 - F64(rng.below(4)) / 4.0 }
+  for x, pixel in lit_label(black, columns, jar) {
+    expect is_mix_of_white_and(columns[x], pixel)
+    expect [0, 1, 2].all(k => pixel[k] <= columns[x][k])
+  }
+}
+
+// The highlight adds white light, more toward its middle, until the camera clips it.
+test "a white highlight with soft edges is white or gray on a bottle of any color" (seed: Int) {
+  var rng = random.new(seed)
+  body = any_color(edit rng)
+  var columns = List.filled(photo_width, body)
+  for i, added in [0.05, 0.2, 0.5, 1.0, 0.7, 0.3, 0.1] {
+    for k in 0..3 {
+      columns[10 + i][k] = u8((encoded(decoded(body[k]) + added) + 0.5).to_int_clamped(0, 255))
+    }
+  }
+
+  label = lit_label(black, columns)
+  for x in 10..17 { expect is_mix_of_white_and(columns[x], label[x]) }
+  expect is_neutral(label[13])
+  if luminance(body) < 0.8 { expect label[13][0] >= 120 }
+}
