@@ -10,7 +10,8 @@ None.
 4. Wording that's squeezed past the limit, or out of sight, is always reported, and no other wording is.
 5. Artwork that crowds into one pixel is averaged, so no thin line is skipped.
 6. The photo's highlights still shine on the label.
-7. Each label gets one picture, whatever else is in the batch, and no picture replaces an input.
+7. The photo's light never gives black ink a color that the photo doesn't have there.
+8. Each label gets one picture, whatever else is in the batch, and no picture replaces an input.
 
 ## Other rules that a user would notice
 - On a tapered jar, a label's columns run straight down the jar's side, so it has its true proportions at the widest row and narrows with the jar.
@@ -20,6 +21,7 @@ None.
 - A picture keeps the photo's transparency, color profile and resolution, but not its other metadata or a gray profile. Colors are mixed as if both files were sRGB, and the artwork's profile is ignored.
 - The label's rows, and the bottle's whole width at those rows, have to be inside the photo.
 - A highlight is a streak that's narrower than a quarter of the bottle, and more than a tenth brighter than what's around it. Anything else that's light or dark on the blank bottle, such as the level of a liquid or a pump's tube of any color, shows on the label as shading.
+- On black ink, a highlight is neutral or has the hue of the photo at that pixel. It's never more deeply colored than the photo is there, nor brighter in any channel.
 - A label has the artwork's own colors where the bottle is best lit, and is darker elsewhere.
 - Artwork isn't smoothed when it's enlarged, so it looks blocky if it has far fewer rows than the label has in the photo.
 - Artwork that's longer than the bottle is round has its right end tucked under its left. A label with wording marked under that seam is refused.

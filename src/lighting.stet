@@ -32,9 +32,11 @@ pub data Lit {
 
 // A shine has no color that the photo lacks: no channel is brighter than in the photo, and one
 // outshines another only if it does so there.
-spec fn is_true_to(shine: [Light; 3], seen: Levels) -> Bool {
+spec fn is_true_to(shine: [Light; 3], seen: [Light; 3]) -> Bool {
   every j in 0..3 {
-    shine[j] <= seen[j] and every k in 0..3 { if shine[j] > shine[k] { seen[j] > seen[k] } }
+    shine[j] <= seen[j] and every k in 0..3 {
+      if shine[j] > shine[k] { seen[j] > seen[k] }
+    }
   }
 }
 
@@ -59,15 +61,21 @@ pub fn measure(photo: Picture, surface: Surface) -> List<List<Lit>> {
   })
 }
 
-// A pixel that a horizon crosses has some of the background in it, so it's lit as its neighbor is.
+// A pixel that a horizon crosses has some of the background in it, so it's lit as its neighbor is,
+// though in its own color.
 fn split_row(pixels: [Pixel], row: Row) -> Split {
   claim result.shines.size == pixels.size
-  claim every x, pixel in pixels { is_true_to(result.shines[x], levels_of(pixel)) }
+  claim every x, pixel in pixels { is_true_to(result.shines[x], color_of(pixel)) }
 
-  var inside = copy pixels
-  if row.first_coverage < subpixels { inside[0] = pixels[1] }
-  if row.last_coverage < subpixels { inside[pixels.size - 1] = pixels[pixels.size - 2] }
-  split(inside)
+  var inside = pixels.map(levels_of)
+  if row.first_coverage < subpixels { inside[0] = levels_of(pixels[1]) }
+  if row.last_coverage < subpixels { inside[pixels.size - 1] = levels_of(pixels[pixels.size - 2]) }
+
+  floors = open(inside, pixels.size.ceil_div(streaks_across))
+  Split {
+    mattes: List.filled_by(pixels.size, x => matte_of(inside[x], floors[x])),
+    shines: List.filled_by(pixels.size, x => shine_of(inside[x], floors[x], pixels[x])),
+  }
 }
 
 // The light in a pixel's red, green and blue, and then its brightness.
@@ -75,8 +83,12 @@ type Levels = [Light; 4]
 
 const bright = 3
 
+fn color_of(pixel: Pixel) -> [Light; 3] {
+  [light.from_srgb(pixel[0]), light.from_srgb(pixel[1]), light.from_srgb(pixel[2])]
+}
+
 fn levels_of(pixel: Pixel) -> Levels {
-  color = [light.from_srgb(pixel[0]), light.from_srgb(pixel[1]), light.from_srgb(pixel[2])]
+  color = color_of(pixel)
   [color[0], color[1], color[2], brightness_of(color)]
 }
 
@@ -85,37 +97,72 @@ fn brightness_of(color: [Light; 3]) -> Light {
   u16((54 * Int(color[0]) + 183 * Int(color[1]) + 19 * Int(color[2])) / 256)
 }
 
-fn split(pixels: [Pixel]) -> Split {
-  require pixels.size > 0
+// How far a pixel may be above this floor, and have no shine.
+fn grain_over(floor: Levels) -> Int { Int(max(floor[0], max(floor[1], floor[2]))) / grain_ratio }
 
-  levels = pixels.map(levels_of)
-  floors = open(levels, pixels.size.ceil_div(streaks_across))
-  var mattes = List.filled(pixels.size, u16(0)), shines = List.filled(pixels.size, [u16(0); 3])
-  for x, seen in levels {
-    // All three channels get the same allowance, or a white highlight would be tinted.
-    floor = floors[x]
-    grain = Int(max(floor[0], max(floor[1], floor[2]))) / grain_ratio
-    mattes[x] = u16(min(Int(seen[bright]), Int(floor[bright]) + grain))
-    if mattes[x] == seen[bright] { continue }
-
-    var gains = [u16(0); 3]
-    for k in 0..3 { gains[k] = u16(max(Int(seen[k]) - Int(floor[k]) - grain, 0)) }
-
-    // One channel can gain a lot while the others lose. So the shine is only as bright as the share
-    // of the way to white that the pixel has gone, and fades in as a streak gets brighter.
-    rise = Int(seen[bright] - mattes[x]) * light.full / (light.full - Int(floor[bright]))
-    shines[x] = dimmed_to(gains, rise)
-  }
-
-  Split { mattes, shines }
+fn matte_of(seen: Levels, floor: Levels) -> Light {
+  u16(min(Int(seen[bright]), Int(floor[bright]) + grain_over(floor)))
 }
 
-fn dimmed_to(color: [Light; 3], limit: Size) -> [Light; 3] {
-  brightness = Int(brightness_of(color))
-  if brightness <= limit { return color }
+fn shine_of(seen: Levels, floor: Levels, photographed: Pixel) -> [Light; 3] {
+  claim is_true_to(result, color_of(photographed))
+
+  excess = Int(seen[bright]) - Int(matte_of(seen, floor))
+  if excess == 0 { return [0; 3] }
+
+  var gains = [u16(0); 3]
+  for k in 0..3 {
+    gains[k] = u16(max(Int(seen[k]) - Int(floor[k]) - grain_over(floor), 0))
+  }
+
+  // One channel can gain a lot while the others lose. So the shine is only as bright as the share
+  // of the way to white that the pixel has gone, and fades in as a streak gets brighter.
+  rise = excess * light.full / (light.full - Int(floor[bright]))
+  shine = tinted_as(color_of(photographed), gains)
+  brightness = Int(brightness_of(shine))
+  if brightness <= rise { shine } else { scaled(shine, rise, brightness) }
+}
+
+// Returns the mix of white and the pixel's color that's most like the gains, and as strong as the
+// greatest. The gains won't do as they are: a channel that's near full on the bottle has no room to
+// gain, so under a white highlight they're the opposite of the bottle's color.
+fn tinted_as(seen: [Light; 3], gains: [Light; 3]) -> [Light; 3] {
+  claim is_true_to(result, seen)
+
+  (dimmest, brightest) = (Int(min(seen[0], min(seen[1], seen[2]))), strongest(seen))
+  high = min(strongest(gains), brightest)
+  if dimmest == brightest { return [u16(high); 3] }
+
+  // The tint is no deeper than the pixel's, and has no more white in it than the pixel has.
+  fitted = high - fitted_gap(seen, gains, brightest - dimmest)
+  low = min(max(fitted, high * dimmest / brightest), min(high, dimmest))
+  above = [seen[0] - u16(dimmest), seen[1] - u16(dimmest), seen[2] - u16(dimmest)]
+  tint = scaled(above, high - low, brightest - dimmest)
+  [u16(low) + tint[0], u16(low) + tint[1], u16(low) + tint[2]]
+}
+
+fn strongest(color: [Light; 3]) -> Int { Int(max(color[0], max(color[1], color[2]))) }
+
+// Returns how far apart the gains are for two channels that are `gap` apart in the pixel. It's a
+// least-squares fit to all three, so that grain can't make it jump when two are nearly tied.
+fn fitted_gap(seen: [Light; 3], gains: [Light; 3], gap: Int) -> Int {
+  total = Int(seen[0]) + Int(seen[1]) + Int(seen[2])
+  var covariance = 0, variance = 0
+  for k in 0..3 {
+    lead = 3 * Int(seen[k]) - total
+    covariance += lead * Int(gains[k])
+    variance += lead * Int(seen[k])
+  }
+
+  gap * covariance / variance
+}
+
+fn scaled(color: [Light; 3], part: Int, whole: Int) -> [Light; 3] {
+  require 0 <= part <= whole, 0 < whole <= light.full
+  claim is_true_to(result, color)
 
   var dimmed = color
-  for k in 0..3 { dimmed[k] = u16(Int(color[k]) * limit / brightness) }
+  for k in 0..3 { dimmed[k] = u16(Int(color[k]) * part / whole) }
   dimmed
 }
 

@@ -140,7 +140,7 @@ test "only the pixels under a short label change" (seed: Int) {
 test "a highlight shines on black ink" {
   photo = photo_of(i => if i % photo_width == 12 { [255; 4] } else { [60, 30, 0, 255] })
   painted = wrap(photo, can, flat(101, [0, 0, 0, 255]), 101)
-  expect painted[11..14] == [[0, 0, 0, 255], [249, 253, 254, 255], [0, 0, 0, 255]]
+  expect painted[11..14] == [[0, 0, 0, 255], [254, 254, 254, 255], [0, 0, 0, 255]]
 }
 
 test "a shadow falls on white ink" {
