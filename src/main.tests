@@ -259,3 +259,13 @@ test "a pink highlight on a coral bottle isn't turquoise" with scenarios {
     expect Int(max(shine[1], shine[2])) <= Int(shine[0]) + 3
   })
 }
+
+test "a softbox's reflection shines on the label, and doesn't blacken the rest" with scenarios {
+  (body, stripe): (Color, Color) = each(([20; 3], [150; 3]), ([100, 55, 15], [175, 160, 150]))
+  last = each(39, 49, 68)
+  scenarios.run(main, autostart: false, () => {
+    reflected = wrap_striped(body, stripe, 20, last)
+    expect reflected.white_beside.all(level => level >= 230)
+    expect is_within(8, reflected.black_in, [148; 3])
+  })
+}
