@@ -68,3 +68,22 @@ test "the grain of a black jar doesn't stripe the label" {
   shades = measure(Picture { width: 40, height: 30, pixels }, surface).map(row => Int(row[9].shade))
   for y in 1..30 { expect (shades[y] - shades[y - 1]).abs() < light.full / 50 }
 }
+
+test "a glint doesn't make a highlight of the lit band that it's on" {
+  lits = lighting_of(x => gray(if 14 <= x < 18 { 255 } else if 8 <= x < 24 { 80 } else { 60 }))
+  for x, lit in lits { expect (lit.shine == [0; 3]) == not (14 <= x < 18) }
+}
+
+test "a highlight doesn't make one of a lit band that's beside it" {
+  lits = lighting_of(x => gray(if 4 <= x < 10 { 255 } else if 11 <= x < 22 { 80 } else { 60 }))
+  for x, lit in lits { expect (lit.shine == [0; 3]) == not (4 <= x < 10) }
+}
+
+test "a band turns from shading into a highlight gradually, so grain can't stripe the label" {
+  rows = List.filled_by(156, i => lighting_of(x => gray(if 10 <= x < 25 { 100 + i } else { 100 })))
+  expect rows[0][15].shine == [0; 3] and Int(rows[155][15].shine[0]) > light.full * 4 / 5
+  for i in 1..rows.size {
+    expect (Int(rows[i][15].shine[0]) - Int(rows[i - 1][15].shine[0])).abs() < light.full / 40
+    expect (Int(rows[i][30].shade) - Int(rows[i - 1][30].shade)).abs() < light.full / 10
+  }
+}

@@ -235,3 +235,58 @@ test "a white highlight with soft edges is white or gray on a bottle of any colo
   expect is_neutral(label[13])
   if luminance(body) < 0.8 { expect label[13][0] >= 120 }
 }
+
+// Returns a dim color, and one with from `least` to `most` times its light.
+fn dim_and_bright(least: F64, most: F64, edit rng: random.Rng) -> (Pixel, Pixel) {
+  loop {
+    (dim, bright) = (any_color(edit rng), any_color(edit rng))
+    if least * luminance(dim) <= luminance(bright) < most * luminance(dim) { return (dim, bright) }
+  }
+}
+
+test "a band within the limit shines, and the label beside it keeps its color" (seed: Int) {
+  var rng = random.new(seed)
+  (body, band) = dim_and_bright(3.0, each(3.1, 1e6), edit rng)
+  width = 1 + rng.below(photo_width / 2 - 1)
+  from = 1 + rng.below(photo_width - width - 1)
+  columns = striped(body, band, from, from + width)
+  (on_black, on_white) = (lit_label(black, columns), lit_label(white, columns))
+  for x in 0..photo_width {
+    expect on_white[x].all(level => level >= 230)
+    if from <= x < from + width {
+      expect on_black[x][..3].any(level => decoded(level) >= luminance(band) / 2.0)
+    } else {
+      expect on_black[x] == black
+    }
+  }
+}
+
+test "a band with soft edges is a highlight all the way across" (body: u8) {
+  // It rises in a bell, from columns 8 and 26 to at least four times the bottle's light.
+  (base, rise) = (decoded(body / 2), max(3.0 * decoded(body / 2), each(0.0, 0.3, 0.7)))
+  columns = List<Pixel>.filled_by(photo_width, x => {
+    bell = if 8 < x < 26 { (1.0 - (tau * F64(x - 8) / 18.0).cos()) / 2.0 } else { 0.0 }
+    level = u8((encoded(base + rise * bell) + 0.5).to_int_clamped(0, 255))
+    [level, level, level, 255]
+  })
+
+  expect lit_label(white, columns).all(pixel => pixel[0] >= 230)
+  expect decoded(lit_label(black, columns)[17][0]) >= 0.8 * rise
+}
+
+type LitBand = faint | faint_on_one_side | to_the_edge | over_half
+
+test "a broad band that's outside the limit is shading" (seed: Int, kind: LitBand) {
+  var rng = random.new(seed)
+  is_faint = kind is :faint | :faint_on_one_side
+  (body, band) = dim_and_bright(1.1, if is_faint { 2.0 } else { 1e6 }, edit rng)
+  width = if kind is :over_half { 21 + rng.below(19) } else { 10 + rng.below(10) }
+  from = if kind is :to_the_edge { 0 } else { 1 + rng.below(photo_width - width) }
+  var columns = striped(body, band, from, from + width)
+  if kind is :faint_on_one_side { columns[from + width..].fill(black) }
+
+  is_mirrored = rng.below(2) == 0
+  if is_mirrored { columns.reverse() }
+  expect lit_label(black, columns).all(pixel => pixel == black)
+  for x, pixel in lit_label(white, columns) { expect (pixel == white) == (columns[x] == band) }
+}
