@@ -9,7 +9,7 @@ None.
 3. The marked wording is in the middle of the bottle.
 4. Wording that's squeezed past the limit, or out of sight, is always reported, and no other wording is.
 5. Artwork that crowds into one pixel is averaged, so no thin line is skipped.
-6. The photo's highlights still shine on the label.
+6. A highlight within the limit that README.md gives shines on the label, and doesn't blacken the rest of it.
 7. The photo's light never gives black ink a color that the photo doesn't have there.
 8. Each label gets one picture, whatever else is in the batch, and no picture replaces an input.
 
@@ -20,7 +20,8 @@ None.
 - A 16-bit photo is refused, since its pixels couldn't be kept. 16-bit artwork is rounded to 8 bits.
 - A picture keeps the photo's transparency, color profile and resolution, but not its other metadata or a gray profile. Colors are mixed as if both files were sRGB, and the artwork's profile is ignored.
 - The label's rows, and the bottle's whole width at those rows, have to be inside the photo.
-- A highlight is a streak that's narrower than a quarter of the bottle, and more than a tenth brighter than what's around it. Anything else that's light or dark on the blank bottle, such as the level of a liquid or a pump's tube of any color, shows on the label as shading.
+- Whatever is light or dark on the blank bottle and isn't a highlight, such as the level of a liquid or a pump's tube of any color, shows on the label as shading.
+- A band's light is the most that it keeps up across an eighth of the bottle, so a narrower glint doesn't turn a lit band into a highlight. A band that's exactly half of the bottle is shading.
 - On black ink, a highlight is neutral or has the hue of the photo at that pixel. It's never more deeply colored than the photo is there, nor brighter in any channel.
 - A label has the artwork's own colors where the bottle is best lit, and is darker elsewhere.
 - Artwork isn't smoothed when it's enlarged, so it looks blocky if it has far fewer rows than the label has in the photo.

@@ -36,6 +36,18 @@ Wording is reported if any of it is narrower or lower than 50% of its flat size,
 
 It exits with 0 if all is well, 1 if it made every picture but reported some wording, and 2 if it couldn't make some picture. A bad label doesn't stop the others.
 
+## How to light the bottle
+
+A highlight shines on top of the ink, and anything else that's light or dark shades the label. A photo can't always tell a reflection from a lit side, so the two are told apart in each row by width and light:
+
+- A streak that's narrower than a quarter of the bottle is a highlight if it's more than a tenth brighter than what's around it.
+- A band that's narrower than half of the bottle is a highlight if it has at least three times the light of the bottle on each side of it.
+- A broad band is shading if it has less than twice that light, or runs to the bottle's edge, or is wider than half. Between two and three times, it's some of each.
+
+These are amounts of light, and not the numbers in the file: 168,168,168 has three times the light of 100,100,100.
+
+A reflection that's past the limit is taken for the bottle's lit side, and the rest of the label comes out dark. To stay inside it, move the softbox back or mask it down until its reflection, soft edges included, covers less than half of the bottle's width at every height of the label. Bring it round toward the camera until some bare bottle shows on both sides of the reflection. On a pale bottle, where nothing can be three times as bright, keep the reflection under a quarter of the width.
+
 ## How it works
 
 Once for the batch, it builds an integer table of the angle at each pixel's edge (src/surface.stet), splits the photo into shading and shine (src/lighting.stet), and compresses the rows above and below the label (src/png/writer.stet). For each label, it chooses the turn (src/turn.stet), cuts out the half that faces the camera (src/front.stet), averages what falls in each pixel (src/ink.stet) and lights it (src/paint.stet).

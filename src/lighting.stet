@@ -2,7 +2,8 @@
 //
 // Shading changes slowly across a bottle, while a highlight is a bright streak. So a pixel's floor
 // is the highest level that some wide stretch around it stays above (a morphological opening), and
-// a pixel has shine only if it's well brighter than its floor.
+// a pixel has shine only if it's well brighter than its floor. Under a broad band that's far
+// brighter than the bottle on both sides of it, the floor is lowered to the level of those sides.
 import parallel
 import ./bottle { subpixels }
 import ./light { Light }
@@ -11,6 +12,15 @@ import ./surface { Row, Surface }
 
 // A streak is a highlight if it's narrower than this fraction of the bottle.
 const streaks_across = 4
+
+// A broader band, up to half of the bottle, turns from shading into a highlight between these many
+// eighths of the light beside it. They're just inside two and three times, to allow for grain.
+const shading_eighths = 17
+const highlight_eighths = 23
+
+// A band's light is what it keeps up for this fraction of the bottle, so a glint on it doesn't
+// count.
+const cores_across = 8
 
 // A pixel may be this fraction brighter than its stretch, and still only be grain or shading.
 const grain_ratio = 10
@@ -71,7 +81,7 @@ fn split_row(pixels: [Pixel], row: Row) -> Split {
   if row.first_coverage < subpixels { inside[0] = levels_of(pixels[1]) }
   if row.last_coverage < subpixels { inside[pixels.size - 1] = levels_of(pixels[pixels.size - 2]) }
 
-  floors = open(inside, pixels.size.ceil_div(streaks_across))
+  floors = floors_of(inside, row.radius.ceil_div(subpixels))
   Split {
     mattes: List.filled_by(pixels.size, x => matte_of(inside[x], floors[x])),
     shines: List.filled_by(pixels.size, x => shine_of(inside[x], floors[x], pixels[x])),
@@ -95,6 +105,56 @@ fn levels_of(pixel: Pixel) -> Levels {
 // The weights are red, green and blue's shares of brightness, in 256ths.
 fn brightness_of(color: [Light; 3]) -> Light {
   u16((54 * Int(color[0]) + 183 * Int(color[1]) + 19 * Int(color[2])) / 256)
+}
+
+// Returns the light that each pixel would have with no highlight on it.
+fn floors_of(levels: [Levels], half_width: Int) -> List<Levels> {
+  var floors = open(levels, levels.size.ceil_div(streaks_across))
+  (sides, peaks) = (band_sides(floors, half_width), band_peaks(levels, floors))
+  for x, side in sides {
+    past_shading = 8 * Int(peaks[x]) - shading_eighths * Int(side[bright])
+    if past_shading <= 0 { continue }
+
+    ramp = max((highlight_eighths - shading_eighths) * Int(side[bright]), past_shading)
+    for k in 0..4 {
+      floors[x][k] -= u16(Int(floors[x][k] - side[k]) * past_shading / ramp)
+    }
+  }
+
+  floors
+}
+
+// Cuts each band that's narrower than `width` down to the higher of its two sides. One that runs to
+// a horizon has no side there, and stays as it is.
+fn band_sides(levels: [Levels], width: Int) -> List<Levels> {
+  var sides = open(levels, width), from_left = levels[0], from_right = levels[levels.size - 1]
+  for x in 0..width {
+    mirrored = levels.size - 1 - x
+    for k in 0..4 {
+      from_left[k] = min(from_left[k], levels[x][k])
+      from_right[k] = min(from_right[k], levels[mirrored][k])
+      sides[x][k] = max(sides[x][k], from_left[k])
+      sides[mirrored][k] = max(sides[mirrored][k], from_right[k])
+    }
+  }
+
+  sides
+}
+
+// Returns the brightness of the band that each pixel is in. It's spread from the band's core, so
+// that soft edges count as part of the highlight. At each pixel it's held to what would still be
+// shading over that pixel's floor, so it can't cross the bare bottle and reach another band.
+fn band_peaks(levels: [Levels], floors: [Levels]) -> List<Light> {
+  var peaks = open(levels, levels.size.ceil_div(cores_across)).map(core => core[bright])
+  var carried = 0
+  for x in 0..peaks.size { carried = carry(edit peaks[x], carried, floors[x]) }
+  for x in reverse 0..peaks.size { carried = carry(edit peaks[x], carried, floors[x]) }
+  peaks
+}
+
+inline fn carry(edit peak: Light, carried: Int, floor: Levels) -> Int {
+  peak = u16(min(max(Int(peak), carried), Int(floor[bright]) * shading_eighths / 8))
+  Int(peak)
 }
 
 // How far a pixel may be above this floor, and have no shine.
