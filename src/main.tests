@@ -269,3 +269,11 @@ test "a softbox's reflection shines on the label, and doesn't blacken the rest" 
     expect is_within(8, reflected.black_in, [148; 3])
   })
 }
+
+test "a highlight doesn't gray the label on a cobalt or red bottle" with scenarios {
+  body: Color = each([20, 40, 200], [200, 20, 20])
+  last = each(39, 59)
+  scenarios.run(main, autostart: false, () => {
+    expect wrap_striped(body, [255; 3], 20, last).white_beside.all(level => level >= 230)
+  })
+}
