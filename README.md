@@ -40,7 +40,7 @@ It exits with 0 if all is well, 1 if it made every picture but reported some wor
 
 A highlight shines on top of the ink, and anything else that's light or dark shades the label. A photo can't always tell a reflection from a lit side, so the two are told apart in each row by width and light:
 
-- A streak that's narrower than a quarter of the bottle is a highlight if it's more than a tenth brighter than what's around it.
+- A streak that's narrower than a quarter of the bottle is a highlight if it's more than a tenth brighter than what's around it. On a strongly colored bottle, it may take up to a quarter.
 - A band that's narrower than half of the bottle is a highlight if it has at least three times the light of the bottle on each side of it.
 - A broad band is shading if it has less than twice that light, or runs to the bottle's edge, or is wider than half. Between two and three times, it's some of each.
 

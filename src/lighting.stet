@@ -22,8 +22,13 @@ const highlight_eighths = 23
 // count.
 const cores_across = 8
 
-// A pixel may be this fraction brighter than its stretch, and still only be grain or shading.
+// A pixel may be above its floor by this fraction of the floor's strongest channel, and still only
+// be grain or shading.
 const grain_ratio = 10
+
+// That much of a highlight passes for shading too, and dims the rest of the label. So it's never
+// more than this fraction of the floor's brightness, which in a deep blue is far below its blue.
+const dimming_ratio = 4
 
 // Shading is averaged over this many rows to each side. Otherwise the grain of a dark bottle would
 // be magnified into stripes on a pale label.
@@ -158,7 +163,9 @@ inline fn carry(edit peak: Light, carried: Int, floor: Levels) -> Int {
 }
 
 // How far a pixel may be above this floor, and have no shine.
-fn grain_over(floor: Levels) -> Int { Int(max(floor[0], max(floor[1], floor[2]))) / grain_ratio }
+fn grain_over(floor: Levels) -> Int {
+  min(strongest([floor[0], floor[1], floor[2]]) / grain_ratio, Int(floor[bright]) / dimming_ratio)
+}
 
 fn matte_of(seen: Levels, floor: Levels) -> Light {
   u16(min(Int(seen[bright]), Int(floor[bright]) + grain_over(floor)))
