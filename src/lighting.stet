@@ -174,17 +174,17 @@ fn matte_of(seen: Levels, floor: Levels) -> Light {
 fn shine_of(seen: Levels, floor: Levels, photographed: Pixel) -> [Light; 3] {
   claim is_true_to(result, color_of(photographed))
 
-  excess = Int(seen[bright]) - Int(matte_of(seen, floor))
-  if excess == 0 { return [0; 3] }
+  // Lemon yellow is so bright that even pure white would be within its allowance for grain.
+  (grain, room) = (grain_over(floor), light.full - Int(floor[bright]))
+  excess = Int(seen[bright]) - Int(floor[bright]) - min(grain, room / 2)
+  if excess <= 0 { return [0; 3] }
 
   var gains = [u16(0); 3]
-  for k in 0..3 {
-    gains[k] = u16(max(Int(seen[k]) - Int(floor[k]) - grain_over(floor), 0))
-  }
+  for k in 0..3 { gains[k] = u16(max(Int(seen[k]) - Int(floor[k]) - grain, 0)) }
 
   // One channel can gain a lot while the others lose. So the shine is only as bright as the share
   // of the way to white that the pixel has gone, and fades in as a streak gets brighter.
-  rise = excess * light.full / (light.full - Int(floor[bright]))
+  rise = excess * light.full / room
   shine = tinted_as(color_of(photographed), gains)
   brightness = Int(brightness_of(shine))
   if brightness <= rise { shine } else { scaled(shine, rise, brightness) }

@@ -234,6 +234,12 @@ test "a white highlight with soft edges is white or gray on a bottle of any colo
   for x in 10..17 { expect is_mix_of_white_and(columns[x], label[x]) }
   expect is_neutral(label[13])
   if luminance(body) < 0.8 { expect label[13][0] >= 120 }
+  if body.any(level => level <= 190) { expect label[13][0] >= 150 }
+}
+
+test "a white highlight shows on lemon yellow, which is nearly as bright" {
+  shine = lit_label(black, striped([255, 255, 0, 255], white, 12, 16))[14]
+  expect is_neutral(shine) and shine[0] >= 150
 }
 
 // Returns a dim color, and one with from `least` to `most` times its light.
