@@ -115,6 +115,8 @@ fn brightness_of(color: [Light; 3]) -> Light {
 // Returns the light that each pixel would have with no highlight on it.
 fn floors_of(levels: [Levels], half_width: Int) -> List<Levels> {
   var floors = open(levels, levels.size.ceil_div(streaks_across))
+  if not has_contrast_for_a_band(levels) { return floors }
+
   (sides, peaks) = (band_sides(floors, half_width), band_peaks(levels, floors))
   for x, side in sides {
     past_shading = 8 * Int(peaks[x]) - shading_eighths * Int(side[bright])
@@ -127,6 +129,17 @@ fn floors_of(levels: [Levels], half_width: Int) -> List<Levels> {
   }
 
   floors
+}
+
+// This only saves time, on a bottle that's lit fairly evenly.
+simd fn has_contrast_for_a_band(levels: [Levels]) -> Bool {
+  var dimmest = u16(light.full), brightest = u16(0)
+  for level in levels {
+    dimmest = min(dimmest, level[bright])
+    brightest = max(brightest, level[bright])
+  }
+
+  8 * Int(brightest) > shading_eighths * Int(dimmest)
 }
 
 // Cuts each band that's narrower than `width` down to the higher of its two sides. One that runs to
