@@ -119,6 +119,12 @@ assert row == GRAY * 32439 + edge + TEAL * 655 + edge + GRAY * 32439
 # This has the greatest girth. The artwork covers too little of any pixel to show.
 assert extreme("thinnest", (MAX_SIDE, 3), widest, (2, MAX_SIDE)) == [bare] * 3
 
+# This is the broadest highlight, on the widest bottle. The black label is 655 pixels wide.
+glare = bytes([20] * 3) * 16384 + bytes([150] * 3) * 32767 + bytes([20] * 3) * 16384
+lines = wrap("glare", [glare] * 3, widest, [bytes(3) * MAX_SIDE] * 100, "")
+row = unfilter(lines[1], unfilter(lines[0], b""))
+assert row[3 * 32440 : 3 * 33095] == bytes([148] * 3) * 655
+
 highest = f"axis 2\nradius 0 1\nradius {MAX_SIDE} 1\nlabel 0 {MAX_SIDE}"
 for artwork_size in [(1, 1), (7, MAX_SIDE)]:
     rows = extreme(f"highest-{artwork_size[1]}", (4, MAX_SIDE), highest, artwork_size)
