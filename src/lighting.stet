@@ -60,6 +60,13 @@ data Split { mattes: List<Light>, shines: List<[Light; 3]> }
 
 // Returns the lighting at each pixel of each of the surface's rows.
 pub fn measure(photo: Picture, surface: Surface) -> List<List<Lit>> {
+  // The light never gives ink a color that the photo doesn't have there.
+  claim every i, row in surface.rows {
+    every x in 0..row.width() {
+      is_true_to(result[i][x].shine, color_of(photo.row(surface.top + i)[row.left + x]))
+    }
+  }
+
   splits = parallel.filled_by(surface.rows.size, i => {
     row = surface.rows[i]
     split_row(photo.row(surface.top + i)[row.left..row.right()], row)
