@@ -1,7 +1,7 @@
 # Notes
 
 ## Open questions about the spec
-None.
+- **Does a thin dark line count as "the bottle on each side"?** Here it does, since the gap between two softboxes looks the same. So the part of a pale bottle between a dark tube and a dark edge, or between two tubes, is a highlight if it's narrower than half and has three times their light. So is a strip that's narrower than a quarter, between any dark streak and the bottle's edge.
 
 ## Rules that must always hold
 1. Every pixel outside the label is exactly as it was photographed.

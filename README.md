@@ -44,7 +44,9 @@ A highlight shines on top of the ink, and anything else that's light or dark sha
 - A band that's narrower than half of the bottle is a highlight if it has at least three times the light of the bottle on each side of it.
 - A broad band is shading if it has less than twice that light, or runs to the bottle's edge, or is wider than half. Between two and three times, it's some of each.
 
-These are amounts of light, and not the numbers in the file: 168,168,168 has three times the light of 100,100,100.
+On black ink, a highlight is neutral or tinted toward the photo's color there.
+
+The ratios are of amounts of light, and not the numbers in the file: 168,168,168 has three times the light of 100,100,100.
 
 A reflection that's past the limit is taken for the bottle's lit side, and the rest of the label comes out dark. To stay inside it, move the softbox back or mask it down until its reflection, soft edges included, covers less than half of the bottle's width at every height of the label. Bring it round toward the camera until some bare bottle shows on both sides of the reflection. On a pale bottle, where nothing can be three times as bright, keep the reflection under a quarter of the width.
 
@@ -60,12 +62,14 @@ On four cores, twelve labels of 9,000 by 2,600 pixels on a 24-megapixel photo ta
 - The artwork that's cut out for painting is exactly the columns that are at least partly less than a quarter turn from the middle, and not under the seam. Painting is given nothing else of it. Where each column lands is only tested.
 - The turn centers a stretch of the label that holds all of the marked wording, and no shorter stretch from the start of any box would hold it.
 - Wording is called out of sight exactly when some of it is a quarter turn or more from the middle, and is called squeezed only with a percentage below the limit. Working out that percentage, and printing the warnings, are only tested.
-- Ink never makes a point darker than the shine that was measured there, or than the bare bottle if that's less. Measuring the shine, and turning the result into a pixel, are only tested.
+- Ink never makes a point darker than the shine that was measured there, or than the bare bottle if that's less. Turning the result into a pixel is only tested.
+- The shine that's measured at a pixel has no more red, green or blue than the photo has there, and has more of one than of another only if the photo does. So it's neutral where the photo is. Its exact hue, how strong it is and where there is any are only tested.
 - The PNG Paeth filter guesses as the standard says.
 
 ## What's only tested
 
 - On an evenly lit bottle, every pixel is within one level of a slow version in floats. Repainting the back of a label changes nothing, and no hairline on the front is skipped.
+- On bottles and bands of random colors, a band within the limit shines on black ink and leaves a white label at 230 or more. A broad band past the limit, or a streak that's no brighter than the bottle, only shades the label. Black ink comes out as a mix of white and the photo's color.
 - Saved pictures have the photo's pixels outside the label, on bottles of any shape. Python's zlib reads back a 24-megapixel batch, and pictures of the greatest width and height.
 - A label's picture doesn't depend on the rest of the batch, doesn't replace an input, and is saved whole or not at all.
 - Damaged files are refused with a message. Indexes and arithmetic that aren't proved safe are checked as the program runs.
