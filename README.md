@@ -46,7 +46,7 @@ A highlight shines on top of the ink, and anything else that's light or dark sha
 
 On black ink, a highlight is neutral or tinted toward the photo's color there.
 
-The ratios are of amounts of light, and not the numbers in the file: 168,168,168 has three times the light of 100,100,100.
+The ratios are of amounts of light, and not the numbers in the file: 168,168,168 has just over three times the light of 100,100,100.
 
 A reflection that's past the limit is taken for the bottle's lit side, and the rest of the label comes out dark. To stay inside it, move the softbox back or mask it down until its reflection, soft edges included, covers less than half of the bottle's width at every height of the label. Bring it round toward the camera until some bare bottle shows on both sides of the reflection. On a pale bottle, where nothing can be three times as bright, keep the reflection under a quarter of the width.
 
