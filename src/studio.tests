@@ -1,6 +1,10 @@
 import random
 import ./picture { Pixel }
+import ./plain/front as plain_front
+import ./plain/lighting as plain_lighting
+import ./plain/paint as plain_paint
 import ./png/reader
+import ./samples
 
 fn noise(width: Int, height: Int, edit rng: random.Rng) -> Picture {
   pixels = List<Pixel>.filled_by(width * height, _ => u32(rng.below(1 << 32)).le_bytes())
@@ -40,4 +44,41 @@ test "a picture keeps the photo's color chunks" {
   studio =
     Studio(noise(4, 2, edit rng), srgb, bottle.parse("axis 2\nlabel 0 1\nradius 0 1\nradius 1 1"))
   expect reader.decode(studio.wrap(noise(3, 3, edit rng), [], 50).png).color_chunks == srgb
+}
+
+fn plain_picture(photo: Picture, measured: Bottle, artwork: Picture, marks: [Mark]) -> Picture {
+  surface = Surface(measured, photo.width, photo.height)
+  turn = Turn(marks, artwork.width, surface.girth(artwork.height))
+  lits = plain_lighting.measure(photo, surface)
+  labeled = plain_paint.label_rows(photo, surface, lits, plain_front.Front(artwork, turn))
+  pixels = photo.rows(0, surface.top) + labeled + photo.rows(surface.bottom(), photo.height)
+  Picture { ..photo, pixels }
+}
+
+fn expect_plain_picture(photo: Picture, measured: Bottle, artwork: Picture, marks: [Mark]) {
+  saved = reader.decode(Studio(photo, [], measured).wrap(artwork, marks, 50).png).picture
+  expect saved == plain_picture(photo, measured, artwork, marks)
+}
+
+// The artwork may be short or overlap itself, and any of its columns may face the camera.
+test "a picture is exactly the plain version's" (seed: Int) {
+  var rng = random.new(seed)
+  photo = samples.any_photo(4 + rng.below(1 << rng.below(9)), 1 + rng.below(20), edit rng)
+  measured = samples.any_bottle(photo, edit rng)
+  height = 1 + rng.below(1 << rng.below(6))
+  girth = Surface(measured, photo.width, photo.height).girth(height)
+  artwork = samples.any_artwork(1 + rng.below(min(girth * 3 / 2, 1000)), height, edit rng)
+  mark = Mark { name: "dot", left: rng.below(min(artwork.width, girth)), top: 0, width: 1, height }
+  expect_plain_picture(photo, measured, artwork, [mark])
+}
+
+const example_photo: [u8] = embed "../example/jar.png"
+const example_artwork: [u8] = embed "../example/labels/de.png"
+
+test "the example's picture is exactly the plain version's" {
+  set_time_limit(120s)
+  measured = bottle.parse("axis 260\nradius 190 180\nradius 560 140\nlabel 230 520")
+  (photo, artwork) = (reader.decode(example_photo), reader.decode(example_artwork))
+  mark = Mark { name: "Name", left: 170, top: 200, width: 700, height: 60 }
+  expect_plain_picture(photo.picture, measured, artwork.picture, [mark])
 }

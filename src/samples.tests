@@ -1,0 +1,68 @@
+// Draws the photos, bottles and artwork on which the tests compare the program with src/plain.
+import random
+import ./bottle { Bottle }
+import ./picture { Picture, Pixel }
+
+// Channels are often at their ends, and so is the opacity.
+pub fn any_pixel(edit rng: random.Rng, is_opaque: Bool = false) -> Pixel {
+  var pixel = [u8(255); 4]
+  for k in 0..3 { pixel[k] = u8((rng.below(320) - 32).clamp(0, 255)) }
+  if not is_opaque { pixel[3] = u8((rng.below(768) - 128).clamp(0, 255)) }
+  pixel
+}
+
+// Upright stripes of any widths and colors, with no grain, a little or nothing else.
+pub fn any_photo(width: Int, height: Int, edit rng: random.Rng) -> Picture {
+  (body, grain) = (any_pixel(edit rng, true), [0, 2, 8, 255][rng.below(4)])
+  var columns = List.filled(width, body)
+  is_opaque = rng.below(3) > 0
+  for _ in 0..rng.below(5) {
+    from = rng.below(width)
+    to = min(from + 1 + rng.below(width.ceil_div(1 << rng.below(4))), width)
+    columns[from..to].fill(any_pixel(edit rng, is_opaque))
+  }
+
+  pixels = List.filled_by(width * height, i => {
+    var pixel = columns[i % width]
+    for k in 0..3 {
+      pixel[k] = u8((pixel[k] + rng.below(2 * grain + 1) - grain).clamp(0, 255))
+    }
+
+    pixel
+  })
+
+  Picture { width, height, pixels }
+}
+
+// Its side may be straight, tapered, or jump about from row to row.
+pub fn any_bottle(photo: Picture, edit rng: random.Rng) -> Bottle {
+  require photo.width >= 4
+
+  axis = 128 * photo.width - rng.below(2) * rng.below(64 * photo.width)
+  (widest, step) = (256 + (axis - 256) / (1 + rng.below(2)), [1, photo.height][rng.below(2)])
+  (top, flare) = (rng.below(photo.height) / 2, rng.below(widest - 255) >> rng.below(10))
+  bottom = photo.height - rng.below(photo.height - top) / 2
+  var text = "axis {F64(axis) / 256.0}\nlabel {top} {bottom}\n"
+  for i in 0..=photo.height / step {
+    text.add("radius {i * step} {F64(widest - rng.below(flare + 1)) / 256.0}\n")
+  }
+
+  bottle.parse(text) catch e { panic("{e}") }
+}
+
+// Boxes, rules and specks on a ground, any of which may be partly or wholly transparent.
+pub fn any_artwork(width: Int, height: Int, edit rng: random.Rng) -> Picture {
+  var pixels = List.filled(width * height, any_pixel(edit rng))
+  for _ in 0..rng.below(1 << rng.below(6)) {
+    (color, is_speckled) = (any_pixel(edit rng), rng.below(4) == 0)
+    (left, top) = (rng.below(width) * rng.below(2), rng.below(height))
+    right = min(left + 1 + (rng.below(2 * width) >> rng.below(6)), width)
+    for y in top..=top + rng.below(height - top) {
+      for x in left..right {
+        pixels[y * width + x] = if is_speckled { any_pixel(edit rng) } else { color }
+      }
+    }
+  }
+
+  Picture { width, height, pixels }
+}
