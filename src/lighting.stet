@@ -4,7 +4,10 @@
 // is the highest level that some wide stretch around it stays above (a morphological opening), and
 // a pixel has shine only if it's well brighter than its floor. Under a broad band that's far
 // brighter than the bottle on both sides of it, the floor is lowered to the level of those sides.
+import arrays
+import masks
 import parallel
+import cpu/simd512
 import ./bottle { subpixels }
 import ./light { Light }
 import ./picture { Picture, Pixel }
@@ -40,9 +43,14 @@ const faint = light.full / 100
 // The label has its own colors where the bottle is this bright, among its matte pixels.
 const fully_lit_percentile = 90
 
+// A pixel of a row, and the red, green and blue that the surface reflects on top of the label
+// there.
+pub data Glint { x: u16, shine: [Light; 3] }
+
+// How one row of the bottle is lit.
 pub data Lit {
-  shade: Light,       // The share of its own color that the label has here.
-  shine: [Light; 3],  // The red, green and blue that the surface reflects on top of that.
+  shades: List<Light>,  // The share of its own color that the label has at each pixel.
+  glints: List<Glint>,  // From left to right. The other pixels have no shine.
 }
 
 // A shine has no color that the photo lacks: no channel is brighter than in the photo, and one
@@ -56,14 +64,14 @@ spec fn is_true_to(shine: [Light; 3], seen: [Light; 3]) -> Bool {
 }
 
 // A row of the bottle, split into its shine and the brightness of what's left.
-data Split { mattes: List<Light>, shines: List<[Light; 3]> }
+data Split { mattes: List<Light>, glints: List<Glint> }
 
-// Returns the lighting at each pixel of each of the surface's rows.
-pub fn measure(photo: Picture, surface: Surface) -> List<List<Lit>> {
+// Returns the lighting of each of the surface's rows.
+pub fn measure(photo: Picture, surface: Surface) -> List<Lit> {
   // The light never gives ink a color that the photo doesn't have there.
-  claim every i, row in surface.rows {
-    every x in 0..row.width() {
-      is_true_to(result[i][x].shine, color_of(photo.row(surface.top + i)[row.left + x]))
+  tested claim every i, row in surface.rows {
+    every glint in result[i].glints {
+      is_true_to(glint.shine, color_of(photo.row(surface.top + i)[row.left + glint.x]))
     }
   }
 
@@ -73,30 +81,43 @@ pub fn measure(photo: Picture, surface: Surface) -> List<List<Lit>> {
   })
 
   fully_lit = fully_lit_brightness(splits)
-  shades = List.filled_by(light.full + 1, brightness => {
-    u16((min(brightness, fully_lit) + faint) * light.full / (fully_lit + faint))
+  var shade_of = List.filled(light.full + 1, u16(light.full))
+  for matte in 0..fully_lit {
+    shade_of[matte] = u16((matte + faint) * light.full / (fully_lit + faint))
+  }
+
+  var shades = parallel.filled_by(splits.size, i => {
+    smooth_mattes(surface.rows, splits, i).map(matte => shade_of[matte])
   })
 
-  parallel.filled_by(splits.size, i => {
-    mattes = smooth_mattes(surface.rows, splits, i)
-    List.filled_by(mattes.size, x => Lit { shade: shades[mattes[x]], shine: splits[i].shines[x] })
-  })
+  var lits = List<Lit>()
+  for split in take splits {
+    lits.push(Lit { shades: replace(edit shades[lits.size], []), glints: split.glints })
+  }
+
+  lits
 }
 
 // A pixel that a horizon crosses has some of the background in it, so it's lit as its neighbor is,
 // though in its own color.
 fn split_row(pixels: [Pixel], row: Row) -> Split {
-  claim result.shines.size == pixels.size
-  claim every x, pixel in pixels { is_true_to(result.shines[x], color_of(pixel)) }
+  tested claim every glint in result.glints {
+    glint.x < pixels.size and is_true_to(glint.shine, color_of(pixels[glint.x]))
+  }
 
-  var inside = pixels.map(levels_of)
-  if row.first_coverage < subpixels { inside[0] = levels_of(pixels[1]) }
-  if row.last_coverage < subpixels { inside[pixels.size - 1] = levels_of(pixels[pixels.size - 2]) }
+  (count, last) = (pixels.size, pixels.size - 1)
+  var seen = planes_of(pixels)
+  if row.first_coverage < subpixels { set_levels(edit seen, 0, levels_of(pixels[1])) }
+  if row.last_coverage < subpixels { set_levels(edit seen, last, levels_of(pixels[last - 1])) }
 
-  floors = floors_of(inside, row.radius.ceil_div(subpixels))
+  floors = floors_of(seen, row.radius.ceil_div(subpixels))
+  var mattes = List.filled(count, u16(0)), excesses = List.filled(count.round_up(64), u16(0))
+  find_excesses(seen[bright], floors, edit mattes, edit excesses[..count])
   Split {
-    mattes: List.filled_by(pixels.size, x => matte_of(inside[x], floors[x])),
-    shines: List.filled_by(pixels.size, x => shine_of(inside[x], floors[x], pixels[x])),
+    mattes,
+    glints: shiny_columns(excesses).map(x => {
+      Glint { x, shine: shine_of(levels_at(seen, x), levels_at(floors, x), excesses[x], pixels[x]) }
+    }),
   }
 }
 
@@ -105,7 +126,18 @@ type Levels = [Light; 4]
 
 const bright = 3
 
-fn color_of(pixel: Pixel) -> [Light; 3] {
+// The Levels of a row, with a list for each of the four, so that a vector holds many pixels.
+type Planes = [List<Light>; 4]
+
+inline fn levels_at(planes: Planes, x: Int) -> Levels {
+  [planes[0][x], planes[1][x], planes[2][x], planes[bright][x]]
+}
+
+fn set_levels(edit planes: Planes, x: Int, levels: Levels) {
+  for k in 0..4 { planes[k][x] = levels[k] }
+}
+
+inline fn color_of(pixel: Pixel) -> [Light; 3] {
   [light.from_srgb(pixel[0]), light.from_srgb(pixel[1]), light.from_srgb(pixel[2])]
 }
 
@@ -114,36 +146,60 @@ fn levels_of(pixel: Pixel) -> Levels {
   [color[0], color[1], color[2], brightness_of(color)]
 }
 
+simd fn planes_of(pixels: [Pixel]) -> Planes {
+  var reds = List.filled(pixels.size, u16(0)), greens = copy reds, blues = copy reds
+  for x, pixel in pixels {
+    color = color_of(pixel)
+    (reds[x], greens[x], blues[x]) = (color[0], color[1], color[2])
+  }
+
+  var brights = List.filled(pixels.size, u16(0))
+  for x in 0..pixels.size { brights[x] = brightness_of([reds[x], greens[x], blues[x]]) }
+  [reds, greens, blues, brights]
+}
+
 // The weights are red, green and blue's shares of brightness, in 256ths.
-fn brightness_of(color: [Light; 3]) -> Light {
-  u16((54 * Int(color[0]) + 183 * Int(color[1]) + 19 * Int(color[2])) / 256)
+inline fn brightness_of(color: [Light; 3]) -> Light {
+  u16((54 * u32(color[0]) + 183 * u32(color[1]) + 19 * u32(color[2])) / 256)
 }
 
 // Returns the light that each pixel would have with no highlight on it.
-fn floors_of(levels: [Levels], half_width: Int) -> List<Levels> {
-  var floors = open(levels, levels.size.ceil_div(streaks_across))
-  if not has_contrast_for_a_band(levels) { return floors }
+fn floors_of(seen: Planes, half_width: Int) -> Planes {
+  count = seen[bright].size
+  var floors = arrays.map(seen, levels => open(levels, count.ceil_div(streaks_across)))
+  if not has_contrast_for_a_band(seen[bright]) { return floors }
 
-  (sides, peaks) = (band_sides(floors, half_width), band_peaks(levels, floors))
-  for x, side in sides {
-    past_shading = 8 * Int(peaks[x]) - shading_eighths * Int(side[bright])
-    if past_shading <= 0 { continue }
+  (sides, cores) =
+    (band_sides(floors[bright], half_width), open(seen[bright], count.ceil_div(cores_across)))
+  if not may_have_a_band(floors[bright], sides, cores) { return floors }
 
-    ramp = max((highlight_eighths - shading_eighths) * Int(side[bright]), past_shading)
-    for k in 0..4 {
-      floors[x][k] -= u16(Int(floors[x][k] - side[k]) * past_shading / ramp)
-    }
+  peaks = band_peaks(cores, floors[bright])
+  for k in 0..4 {
+    lower_under_bands(edit floors[k], band_sides(floors[k], half_width), peaks, sides)
   }
 
   floors
 }
 
 // This only saves time, on a bottle that's lit fairly evenly.
-simd fn has_contrast_for_a_band(levels: [Levels]) -> Bool {
+simd fn has_contrast_for_a_band(brights: [Light]) -> Bool {
   var dimmest = u16(light.full), brightest = u16(0)
-  for level in levels {
-    dimmest = min(dimmest, level[bright])
-    brightest = max(brightest, level[bright])
+  for level in brights {
+    (dimmest, brightest) = (min(dimmest, level), max(brightest, level))
+  }
+
+  8 * Int(brightest) > shading_eighths * Int(dimmest)
+}
+
+// So does this. A peak is at most the brightest core, and is only past shading where the floor is
+// above the band's sides.
+simd fn may_have_a_band(floors: [Light], sides: [Light], cores: [Light]) -> Bool {
+  require sides.size == floors.size, cores.size == floors.size
+
+  var dimmest = u16(light.full), brightest = u16(0)
+  for x in 0..floors.size {
+    dimmest = min(dimmest, if floors[x] > sides[x] { sides[x] } else { light.full })
+    brightest = max(brightest, cores[x])
   }
 
   8 * Int(brightest) > shading_eighths * Int(dimmest)
@@ -151,60 +207,90 @@ simd fn has_contrast_for_a_band(levels: [Levels]) -> Bool {
 
 // Cuts each band that's narrower than `width` down to the higher of its two sides. One that runs to
 // a horizon has no side there, and stays as it is.
-fn band_sides(levels: [Levels], width: Int) -> List<Levels> {
-  var sides = open(levels, width), from_left = levels[0], from_right = levels[levels.size - 1]
-  for x in 0..width {
-    mirrored = levels.size - 1 - x
-    for k in 0..4 {
-      from_left[k] = min(from_left[k], levels[x][k])
-      from_right[k] = min(from_right[k], levels[mirrored][k])
-      sides[x][k] = max(sides[x][k], from_left[k])
-      sides[mirrored][k] = max(sides[mirrored][k], from_right[k])
-    }
-  }
-
-  sides
+fn band_sides(levels: [Light], width: Int) -> List<Light> {
+  open(levels, width, beyond: light.full)
 }
 
 // Returns the brightness of the band that each pixel is in. It's spread from the band's core, so
 // that soft edges count as part of the highlight. At each pixel it's held to what would still be
 // shading over that pixel's floor, so it can't cross the bare bottle and reach another band.
-fn band_peaks(levels: [Levels], floors: [Levels]) -> List<Light> {
-  var peaks = open(levels, levels.size.ceil_div(cores_across)).map(core => core[bright])
-  var carried = 0
+fn band_peaks(take cores: List<Light>, floors: [Light]) -> List<Light> {
+  require floors.size == cores.size
+
+  var peaks = cores, carried = 0
   for x in 0..peaks.size { carried = carry(edit peaks[x], carried, floors[x]) }
   for x in reverse 0..peaks.size { carried = carry(edit peaks[x], carried, floors[x]) }
   peaks
 }
 
-inline fn carry(edit peak: Light, carried: Int, floor: Levels) -> Int {
-  peak = u16(min(max(Int(peak), carried), Int(floor[bright]) * shading_eighths / 8))
+inline fn carry(edit peak: Light, carried: Int, floor: Light) -> Int {
+  peak = u16(min(max(Int(peak), carried), Int(floor) * shading_eighths / 8))
   Int(peak)
 }
 
+// Moves one plane's floors toward its sides, as far as the band's brightness is past shading.
+fn lower_under_bands(edit floors: [Light], sides: [Light], peaks: [Light], bright_sides: [Light]) {
+  require sides.size == floors.size, peaks.size == floors.size, bright_sides.size == floors.size
+
+  for x, side in sides {
+    past_shading = 8 * Int(peaks[x]) - shading_eighths * Int(bright_sides[x])
+    if past_shading <= 0 { continue }
+
+    ramp = (highlight_eighths - shading_eighths) * Int(bright_sides[x])
+    if past_shading >= ramp {
+      floors[x] = side
+    } else {
+      floors[x] -= u16(Int(floors[x] - side) * past_shading / ramp)
+    }
+  }
+}
+
 // How far a pixel may be above this floor, and have no shine.
-fn grain_over(floor: Levels) -> Int {
-  min(strongest([floor[0], floor[1], floor[2]]) / grain_ratio, Int(floor[bright]) / dimming_ratio)
+inline fn grain_over(floor: Levels) -> Light {
+  min(max(floor[0], max(floor[1], floor[2])) / grain_ratio, floor[bright] / dimming_ratio)
 }
 
-fn matte_of(seen: Levels, floor: Levels) -> Light {
-  u16(min(Int(seen[bright]), Int(floor[bright]) + grain_over(floor)))
+// Divides each pixel's brightness into what's matte, and the excess that makes it shine.
+simd fn find_excesses(seen: [Light], floors: Planes, edit mattes: [Light], edit excesses: [Light]) {
+  require mattes.size == seen.size, excesses.size == seen.size
+
+  (reds, greens) = (floors[0][..seen.size], floors[1][..seen.size])
+  (blues, brights) = (floors[2][..seen.size], floors[bright][..seen.size])
+  for x in 0..seen.size {
+    floor = brights[x]
+    grain = grain_over([reds[x], greens[x], blues[x], floor])
+    mattes[x] = min(seen[x], floor + min(grain, light.full - floor))
+
+    // Lemon yellow is so bright that even pure white would be within its allowance for grain.
+    excesses[x] = seen[x].saturating_sub(floor + min(grain, (light.full - floor) / 2))
+  }
 }
 
-fn shine_of(seen: Levels, floor: Levels, photographed: Pixel) -> [Light; 3] {
-  claim is_true_to(result, color_of(photographed))
+simd fn shiny_columns(excesses: [Light]) -> List<u16> {
+  var columns = List<u16>()
+  for number in 0..excesses.size / 64 {
+    block = excesses.chunk(number, 64)
+    var shiny = masks.bitmask_x64(k => block[k] > 0)
+    while shiny != 0 {
+      columns.push(u16(64 * number + masks.first_set_bit(shiny)))
+      shiny = masks.clear_first_set_bit(shiny)
+    }
+  }
 
-  // Lemon yellow is so bright that even pure white would be within its allowance for grain.
-  (grain, room) = (grain_over(floor), light.full - Int(floor[bright]))
-  excess = Int(seen[bright]) - Int(floor[bright]) - min(grain, room / 2)
-  if excess <= 0 { return [0; 3] }
+  columns
+}
+
+inline fn shine_of(seen: Levels, floor: Levels, excess: Light, photographed: Pixel) -> [Light; 3] {
+  tested claim is_true_to(result, color_of(photographed))
 
   var gains = [u16(0); 3]
-  for k in 0..3 { gains[k] = u16(max(Int(seen[k]) - Int(floor[k]) - grain, 0)) }
+  for k in 0..3 {
+    gains[k] = u16(max(Int(seen[k]) - Int(floor[k]) - Int(grain_over(floor)), 0))
+  }
 
   // One channel can gain a lot while the others lose. So the shine is only as bright as the share
   // of the way to white that the pixel has gone, and fades in as a streak gets brighter.
-  rise = excess * light.full / room
+  rise = Int(excess) * light.full / (light.full - Int(floor[bright]))
   shine = tinted_as(color_of(photographed), gains)
   brightness = Int(brightness_of(shine))
   if brightness <= rise { shine } else { scaled(shine, rise, brightness) }
@@ -254,7 +340,7 @@ fn scaled(color: [Light; 3], part: Int, whole: Int) -> [Light; 3] {
 }
 
 // Averages each of a row's mattes with those that are at the same angle in the rows nearby.
-fn smooth_mattes(rows: [Row], splits: [Split], index: Int) -> List<Light> {
+simd fn smooth_mattes(rows: [Row], splits: [Split], index: Int) -> List<Light> {
   row = rows[index]
   (from, to) = (max(index - smoothing_rows, 0), min(index + smoothing_rows + 1, rows.size))
   var totals = List.filled(row.width(), u32(0))
@@ -265,66 +351,90 @@ fn smooth_mattes(rows: [Row], splits: [Split], index: Int) -> List<Light> {
     add_stretched(splits[near].mattes, first / subpixels, step, edit totals)
   }
 
-  totals.map(total => u16(total / u32(to - from)))
+  // Dividing by a constant is far quicker, and nearly every row has all of its neighbors.
+  if to - from == 2 * smoothing_rows + 1 {
+    totals.map(total => u16.wrap(total / (2 * smoothing_rows + 1)))
+  } else {
+    totals.map(total => u16(total / u32(to - from)))
+  }
 }
 
 // The middle of a pixel that a horizon crosses may be off the bottle, and then takes the row's end.
-fn add_stretched(mattes: [Light], first: Int, step: Int, edit totals: [u32]) {
+inline fn add_stretched(mattes: [Light], first: Int, step: Int, edit totals: [u32]) {
   require mattes.size > 0
 
-  for x in 0..totals.size {
-    totals[x] += u32(mattes[((first + x * step) >> 16).clamp(0, mattes.size - 1)])
+  // The rows' widths are usually so close that long stretches line up pixel for pixel.
+  drift = step - (1 << 16)
+  var x = 0
+  while x < totals.size {
+    position = first + x * step
+    (source, within) = (position >> 16, position & 0xffff)
+    if drift.abs() < 1 << 12 and 0 <= source < mattes.size {
+      slack = if drift > 0 { 0xffff - within } else { within }
+      lined_up = if drift == 0 { totals.size } else { slack / drift.abs() + 1 }
+      count = min(lined_up, min(totals.size - x, mattes.size - source))
+      add_each(mattes[source..source + count], edit totals[x..x + count])
+      x += count
+    } else {
+      totals[x] += u32(mattes[source.clamp(0, mattes.size - 1)])
+      x += 1
+    }
   }
 }
 
-// Returns, for each channel of each pixel, the highest level that some run of `width` pixels that
-// includes it stays at or above.
-fn open(pixels: [Levels], width: Int) -> List<Levels> {
-  require 1 <= width <= pixels.size
+inline fn add_each(mattes: [Light], edit totals: [u32]) {
+  require totals.size == mattes.size
 
-  lows = lowest_in_runs(pixels, width)
-
-  // The highest of some levels is the lowest of their complements. The margins stand for runs that
-  // would go past a horizon, and are never the lowest.
-  margin = List<Levels>.filled(width - 1, [light.full; 4])
-  lowest_in_runs(margin + lows.map(complement) + margin, width).map(complement)
+  for x in 0..totals.size { totals[x] += u32(mattes[x]) }
 }
 
-fn complement(pixel: Levels) -> Levels { [~pixel[0], ~pixel[1], ~pixel[2], ~pixel[3]] }
+const lanes = 32
 
-// Returns each channel's lowest level in each run of `width` pixels. Each pass doubles the length
-// of the runs, until the last.
-fn lowest_in_runs(pixels: [Levels], width: Int) -> List<Levels> {
-  require 1 <= width <= pixels.size
+// Returns, for each pixel, the highest level that some run of `width` pixels that includes it stays
+// at or above. A run may go past a horizon, where the level is `beyond`.
+simd fn open(levels: [Light], width: Int, beyond: Light = 0) -> List<Light> {
+  require 1 <= width <= levels.size
 
-  var lows = copy pixels, covered = 1
+  simd512.enable()
+  margin = width - 1
+  var runs = List.filled(levels.size + 2 * margin + lanes, beyond)
+  runs[margin..margin + levels.size].copy_from(levels)
+  fold_runs(edit runs, levels.size + 2 * margin, width, (a, b) => min(a, b))
+  fold_runs(edit runs, levels.size + margin, width, (a, b) => max(a, b))
+  runs.truncate(levels.size)
+  runs
+}
+
+// Replaces each of the first `count` levels that begins a whole run of `width` with the one that's
+// picked from that run. Each pass doubles the length of the runs, until the last.
+inline fn fold_runs(edit levels: [Light], count: Int, width: Int, pick: fn(Light, Light) -> Light) {
+  var covered = 1
   while covered < width {
     step = min(covered, width - covered)
-    lows = lower_of_each(lows[..lows.size - step], lows[step..])
     covered += step
+    for at in 0..count - covered + 1 by lanes {
+      var picked = [u16(0); lanes]
+      (here, ahead) = (levels[at..at + lanes], levels[at + step..at + step + lanes])
+      for k in 0..lanes { picked[k] = pick(here[k], ahead[k]) }
+      levels[at..at + lanes].copy_from(picked)
+    }
   }
-
-  lows
-}
-
-simd fn lower_of_each(some_pixels: [Levels], others: [Levels]) -> List<Levels> {
-  require some_pixels.size == others.size
-
-  var lows = List<Levels>.filled(others.size, [0; 4])
-  for x in 0..lows.size {
-    for k in 0..4 { lows[x][k] = min(some_pixels[x][k], others[x][k]) }
-  }
-
-  lows
 }
 
 fn fully_lit_brightness(rows: [Split]) -> Int {
-  var counts = List.filled(light.full + 1, 0)
-  for row in rows {
-    for matte in row.mattes { counts[matte] += 1 }
-  }
+  counts = parallel.fold(
+    rows.size,
+    min(rows.size.ceil_div(256), 4),
+    List.filled(light.full + 1, u32(0)),
+    (edit counts, i) => {
+      for matte in rows[i].mattes { counts[matte] += 1 }
+    },
+    (edit counts, take more) => {
+      for matte, count in more { counts[matte] += count }
+    },
+  )
 
-  var wanted = (counts.sum() * fully_lit_percentile).ceil_div(100)
+  var wanted = (rows.sum(row => row.mattes.size) * fully_lit_percentile).ceil_div(100)
   for brightness, count in counts {
     wanted -= count
     if wanted <= 0 { return brightness }

@@ -1,14 +1,33 @@
+import random
 import ./bottle
+import ./plain/lighting as plain_lighting
+import ./samples
+
+// Returns the lighting at each pixel of each row.
+fn measure_pixels(photo: Picture, surface: Surface) -> List<List<plain_lighting.Lit>> {
+  measure(photo, surface).map(lit => {
+    var pixels = lit.shades.map(shade => plain_lighting.Lit { shade, shine: [0; 3] })
+    for glint in lit.glints { pixels[glint.x].shine = glint.shine }
+    pixels
+  })
+}
+
+test "the lighting is exactly the plain version's" (seed: Int) {
+  var rng = random.new(seed)
+  photo = samples.any_photo(4 + rng.below(1 << rng.below(10)), 1 + rng.below(20), edit rng)
+  surface = Surface(samples.any_bottle(photo, edit rng), photo.width, photo.height)
+  expect measure_pixels(photo, surface) == plain_lighting.measure(photo, surface)
+}
 
 // Measures a photo of one row of 40 pixels.
-fn lighting_of(color: fn(Int) -> Pixel, radius: Str = "20") -> List<Lit> {
+fn lighting_of(color: fn(Int) -> Pixel, radius: Str = "20") -> List<plain_lighting.Lit> {
   surface = Surface(bottle.parse("axis 20\nradius 0 {radius}\nradius 1 {radius}\nlabel 0 1"), 40, 1)
-  measure(Picture { width: 40, height: 1, pixels: List.filled_by(40, color) }, surface)[0]
+  measure_pixels(Picture { width: 40, height: 1, pixels: List.filled_by(40, color) }, surface)[0]
 }
 
 fn gray(level: Int) -> Pixel { [u8(level), u8(level), u8(level), 255] }
 
-const plain = Lit { shade: light.full, shine: [0; 3] }
+const plain = plain_lighting.Lit { shade: light.full, shine: [0; 3] }
 
 test "an evenly lit bottle of any color leaves the label as it is" (color: Pixel) {
   expect lighting_of(_ => color).all(lit => lit == plain)
@@ -38,19 +57,16 @@ test "the background beside a horizon isn't shine" {
   expect lighting_of(x => gray(if 1 <= x < 39 { 50 } else { 255 }), "19.5").all(lit => lit == plain)
 }
 
-test "an opening matches its definition" (first: Levels, rest: List<Levels>, choice: u8) {
-  pixels = [first] + rest
-  width = Int(choice) % pixels.size + 1
-  for x, opened in open(pixels, width) {
-    for k in 0..4 {
-      var highest = u16(0)
-      for start in max(x - width + 1, 0)..=min(x, pixels.size - width) {
-        highest =
-          max(highest, pixels[start..start + width].map(p => p[k]).min() else panic("empty"))
-      }
-
-      expect opened[k] == highest
+test "an opening matches its definition" (first: Light, rest: List<Light>, choice: u8) {
+  levels = [first] + rest
+  width = Int(choice) % levels.size + 1
+  for x, opened in open(levels, width) {
+    var highest = u16(0)
+    for start in max(x - width + 1, 0)..=min(x, levels.size - width) {
+      highest = max(highest, levels[start..start + width].min() else panic("empty"))
     }
+
+    expect opened == highest
   }
 }
 
@@ -65,7 +81,8 @@ test "a white highlight on an amber bottle stays white" {
 test "the grain of a black jar doesn't stripe the label" {
   surface = Surface(bottle.parse("axis 20\nradius 0 20\nradius 30 12\nlabel 0 30"), 40, 30)
   pixels = List.filled_by(40 * 30, i => gray(26 + i / 40 % 2 * 4))
-  shades = measure(Picture { width: 40, height: 30, pixels }, surface).map(row => Int(row[9].shade))
+  shades =
+    measure(Picture { width: 40, height: 30, pixels }, surface).map(row => Int(row.shades[9]))
   for y in 1..30 { expect (shades[y] - shades[y - 1]).abs() < light.full / 50 }
 }
 

@@ -9,16 +9,11 @@ import ./picture { Picture, Pixel, alpha }
 import ./surface { Coverage, Row, Surface }
 
 // Returns the photo's rows from the label's top to its bottom, with the label on them.
-pub fn label_rows(
-  photo: Picture,
-  surface: Surface,
-  lits: [List<Lit>],
-  front: Front,
-) -> List<Pixel> {
+pub fn label_rows(photo: Picture, surface: Surface, lits: [Lit], front: Front) -> List<Pixel> {
   claim result.size == surface.rows.size * photo.width
 
   // Pixels beside the bottle are exactly as photographed.
-  claim every i, row in surface.rows {
+  tested claim every i, row in surface.rows {
     every x in 0..photo.width {
       if x < row.left or x >= row.right() {
         result[i * photo.width + x] == photo.pixels[(surface.top + i) * photo.width + x]
@@ -41,28 +36,37 @@ pub fn label_rows(
 }
 
 // `pixels` is a whole row of the photo.
-fn paint_row(edit pixels: [Pixel], row: Row, inks: [Ink], lits: [Lit]) {
-  require row.right() <= pixels.size, inks.size == row.width(), lits.size == row.width()
+fn paint_row(edit pixels: [Pixel], row: Row, inks: [Ink], lit: Lit) {
+  require row.right() <= pixels.size, inks.size == row.width(), lit.shades.size == row.width()
 
   // A pixel changes only if it's on the bottle and has some ink.
-  claim every x in 0..pixels.size {
+  tested claim every x in 0..pixels.size {
     if x < row.left or x >= row.right() or inks[x - row.left][alpha] == 0 {
       pixels[x] == (old pixels)[x]
     }
   }
 
+  var shines = List.filled(row.width(), [u16(0); 3])
+  for glint in lit.glints { shines[glint.x] = glint.shine }
   for x in 0..row.width() {
-    pixels[row.left + x] = paint_pixel(pixels[row.left + x], inks[x], row.coverage(x), lits[x])
+    pixels[row.left + x] =
+      paint_pixel(pixels[row.left + x], inks[x], row.coverage(x), lit.shades[x], shines[x])
   }
 }
 
-inline fn paint_pixel(photographed: Pixel, ink: Ink, coverage: Coverage, lit: Lit) -> Pixel {
+inline fn paint_pixel(
+  photographed: Pixel,
+  ink: Ink,
+  coverage: Coverage,
+  shade: Light,
+  shine: [Light; 3],
+) -> Pixel {
   if ink[alpha] == 0 { return photographed }
 
   var painted = photographed
   for k in 0..3 {
     bare = light.from_srgb(photographed[k])
-    covered = under_ink(bare, ink[k], ink[alpha], lit.shade, lit.shine[k])
+    covered = under_ink(bare, ink[k], ink[alpha], shade, shine[k])
     mixed = (Int(covered) * coverage + Int(bare) * (subpixels - coverage)) / subpixels
     painted[k] = light.to_srgb(u16(mixed))
   }

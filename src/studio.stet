@@ -15,7 +15,7 @@ import ./wording { Mark }
 pub type Studio {
   photo: Picture,
   surface: Surface,
-  lits: List<List<Lit>>,
+  lits: List<Lit>,
   format: Format,
   above: List<Strip>,  // The photo's rows above the label, already compressed.
   below: List<Strip>,
