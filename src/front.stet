@@ -1,40 +1,41 @@
 // Cuts out the part of the artwork that faces the camera. Painting is given only this part, so it
 // has no way to show the back.
-import ./picture { Edge, Picture, Pixel }
+import masks
+import ./picture { Edge, Pixel, Side }
 import ./turn { Girth, Turn }
+
+// Pixels of one color, from the end of the run before them. Most of a label is a few long runs.
+pub data Run { end: u16, color: Pixel }
 
 // Some whole columns of the artwork.
 pub data Patch {
   first_column: Edge,
+  width: Side,
   offset: Int,  // From the left horizon to the patch's left edge, in quarter columns.
-  picture: Picture,
+  rows: List<List<Run>> = [],
 }
 
 // There are two patches if the label's seam is in view. The bottle is bare between them.
 pub type Front { pub readonly girth: Girth, pub readonly patches: List<Patch> }
 
-pub fn Front.new(artwork: Picture, turn: Turn) -> Front {
-  require turn.outer_width <= artwork.width
-
-  // A patch has the artwork's own pixels, and only from columns that face the camera.
-  claim every patch in result.patches {
-    is_copied(patch.picture, artwork, patch.first_column)
-      and patch.first_column + patch.picture.width <= turn.outer_width
-      and every x in patch.first_column..patch.first_column + patch.picture.width {
-        faces_camera(x, turn)
-      }
+// Chooses the columns. The artwork's rows are then added from the top down.
+pub fn Front.new(turn: Turn) -> Front {
+  // A patch has only columns that face the camera.
+  tested claim every patch in result.patches {
+    patch.first_column + patch.width <= turn.outer_width
+      and every x in patch.first_column..patch.first_column + patch.width { faces_camera(x, turn) }
   }
 
   // No column that faces the camera is left out.
-  claim every x in 0..turn.outer_width {
+  tested claim every x in 0..turn.outer_width {
     if faces_camera(x, turn) {
-      any patch in result.patches { 0 <= x - patch.first_column < patch.picture.width }
+      any patch in result.patches { 0 <= x - patch.first_column < patch.width }
     }
   }
 
   var patches = List<Patch>()
   for lap in -1..=1 {
-    if cut(artwork, turn, lap) is some(patch) { patches.push(patch) }
+    if cut(turn, lap) is some(patch) { patches.push(patch) }
   }
 
   Front { girth: turn.girth, patches }
@@ -47,44 +48,55 @@ spec fn faces_camera(column: Int, turn: Turn) -> Bool {
   min(apart, 4 * turn.girth - apart) - 2 < turn.girth
 }
 
-spec fn is_copied(piece: Picture, artwork: Picture, from: Int) -> Bool {
-  piece.height == artwork.height
-    and 0 <= from
-    and from + piece.width <= artwork.width
-    and every y in 0..piece.height {
-      every x in 0..piece.width {
-        piece.pixels[y * piece.width + x] == artwork.pixels[y * artwork.width + from + x]
-      }
-    }
-}
-
 // Returns what's between the horizons when the artwork is moved this many times around the bottle.
 // A column that a horizon crosses is included, and only the part in front of it is ever averaged.
-fn cut(artwork: Picture, turn: Turn, lap: Int) -> Patch? {
+fn cut(turn: Turn, lap: Int) -> Patch? {
   left_horizon = 2 * turn.middle - turn.girth - 4 * lap * turn.girth
   right_horizon = left_horizon + 2 * turn.girth
   from = max(left_horizon.floor_div(4), 0)
   to = min(right_horizon.ceil_div(4), turn.outer_width)
   if from >= to { return none }
-  Patch { first_column: from, offset: 4 * from - left_horizon, picture: crop(artwork, from, to) }
+  Patch { first_column: from, width: to - from, offset: 4 * from - left_horizon }
 }
 
-fn crop(artwork: Picture, from: Int, to: Int) -> Picture {
-  require 0 <= from < to <= artwork.width
-  claim result.width == to - from and is_copied(result, artwork, from)
+// `pixels` is a whole row of the artwork.
+pub fn Front.add_row(edit self, pixels: [Pixel]) {
+  for edit patch in @patches {
+    patch.rows.push(runs_of(pixels[patch.first_column..patch.first_column + patch.width]))
+  }
+}
 
-  var pixels = List<Pixel>()
-  pixels.reserve((to - from) * artwork.height)
-  for y in 0..artwork.height {
-    invariant pixels.size == y * (to - from)
-    invariant every done in 0..y {
-      every x in 0..to - from {
-        pixels[done * (to - from) + x] == artwork.pixels[done * artwork.width + from + x]
-      }
+simd fn runs_of(pixels: [Pixel]) -> List<Run> {
+  require 1 <= pixels.size <= u16.max_value()
+  tested claim are_runs_of(result, pixels)
+
+  var runs = List<Run>(), at: Size = 0
+  while at + 17 <= pixels.size {
+    block = pixels[at..at + 17]
+    var ends = u64(masks.bitmask_x16(k => word_of(block[k]) != word_of(block[k + 1])))
+    while ends != 0 {
+      last = at + masks.first_set_bit(ends)
+      runs.push(Run { end: u16(last + 1), color: pixels[last] })
+      ends = masks.clear_first_set_bit(ends)
     }
 
-    pixels.extend(artwork.row(y)[from..to])
+    at += 16
   }
 
-  Picture { width: to - from, height: artwork.height, pixels }
+  for end in at + 1..=pixels.size {
+    if end == pixels.size or pixels[end] != pixels[end - 1] {
+      runs.push(Run { end: u16(end), color: pixels[end - 1] })
+    }
+  }
+
+  runs
+}
+
+inline fn word_of(pixel: Pixel) -> u32 { pixel.load_le32(0) }
+
+spec fn are_runs_of(runs: [Run], pixels: [Pixel]) -> Bool {
+  runs.size > 0 and runs[runs.size - 1].end == pixels.size and every i, run in runs {
+    start = if i == 0 { 0 } else { Int(runs[i - 1].end) }
+    start < run.end <= pixels.size and every x in start..Int(run.end) { pixels[x] == run.color }
+  }
 }

@@ -1,9 +1,12 @@
+import ./picture { Picture }
+import ./samples
+
 // Returns each patch's offset and columns, for artwork in which a pixel's red is its column.
 fn seen(width: Int, girth: Girth, middle: Size) -> List<(Int, List<u8>)> {
   pixels = List<Pixel>.filled_by(2 * width, i => [u8(i % width), 0, 0, 255])
   turn = Turn { girth, outer_width: min(width, girth), middle }
-  Front(Picture { width, height: 2, pixels }, turn).patches
-    .map(patch => { (patch.offset, patch.picture.row(1).map(pixel => pixel[0])) })
+  samples.front_of(Picture { width, height: 2, pixels }, turn).patches
+    .map(patch => { (patch.offset, patch.rows[1].map(run => run.color[0])) })
 }
 
 test "half of a full wrap is in view" { expect seen(8, 8, 8) == [(0, [2, 3, 4, 5])] }
@@ -21,4 +24,11 @@ test "the label's other end is in view across the seam" {
 
 test "an overlap is tucked under the left end" {
   expect seen(10, 8, 14) == [(0, [5, 6, 7]), (12, [0])]
+}
+
+test "a run of one color ends wherever the color does" {
+  (length, clear) = (each(1..40), [u8(0); 4])
+  pixels = List.filled_by(40, x => if x < length { [0, 0, 0, 1] } else { clear })
+  expect runs_of(pixels)
+    == [Run { end: u16(length), color: [0, 0, 0, 1] }, Run { end: 40, color: clear }]
 }

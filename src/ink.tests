@@ -1,6 +1,32 @@
+import random
 import ./bottle
+import ./picture { Picture }
+import ./plain/front as plain_front
+import ./plain/ink as plain_ink
+import ./samples
 import ./surface { Surface }
 import ./turn { Turn }
+
+fn inks_of(front: Front, row: Row, label_length: Size) -> List<Ink> {
+  var inks = List<Ink>()
+  for stroke in average(front, row, label_length) { inks.grow_to(stroke.end, stroke.ink) }
+  inks
+}
+
+// An ink has 16 bits, so this sees differences that a finished picture would usually hide.
+test "every ink is exactly the plain version's" (seed: Int) {
+  var rng = random.new(seed)
+  photo = samples.any_photo(4 + rng.below(1 << rng.below(9)), 1 + rng.below(12), edit rng)
+  surface = Surface(samples.any_bottle(photo, edit rng), photo.width, photo.height)
+  height = 1 + rng.below(1 << rng.below(6))
+  girth = surface.girth(height)
+  artwork = samples.any_artwork(1 + rng.below(min(2 * girth, 1000)), height, edit rng)
+  turn = Turn { girth, outer_width: min(artwork.width, girth), middle: rng.below(2 * girth) }
+  (front, plain) = (samples.front_of(artwork, turn), plain_front.Front(artwork, turn))
+  for row in surface.rows {
+    expect inks_of(front, row, surface.length) == plain_ink.average(plain, row, surface.length)
+  }
+}
 
 const jar = "axis 30.3\nradius 0 29\nradius 7 20.5\nlabel 0 7"
 
@@ -10,8 +36,8 @@ fn wrapped(height: Int, pattern: fn(Int, Int) -> Pixel) -> List<List<Ink>> {
   width = surface.girth(height).round_up(2)  // So that stripes alternate across the seam too.
   pixels = List.filled_by(width * height, i => pattern(i % width, i / width))
   turn = Turn { girth: width, outer_width: width, middle: 3 }
-  front = Front(Picture { width, height, pixels }, turn)
-  surface.rows.map(row => average(front, row, surface.length))
+  front = samples.front_of(Picture { width, height, pixels }, turn)
+  surface.rows.map(row => inks_of(front, row, surface.length))
 }
 
 test "a flat color is the same everywhere, even across the seam" (red: u8, green: u8, blue: u8) {

@@ -2,7 +2,7 @@
 import parallel
 import ./bottle { subpixels }
 import ./front { Front }
-import ./ink { Ink }
+import ./ink { Ink, Stroke }
 import ./light { Light }
 import ./lighting { Lit }
 import ./picture { Picture, Pixel, alpha }
@@ -36,21 +36,18 @@ pub fn label_rows(photo: Picture, surface: Surface, lits: [Lit], front: Front) -
 }
 
 // `pixels` is a whole row of the photo.
-fn paint_row(edit pixels: [Pixel], row: Row, inks: [Ink], lit: Lit) {
-  require row.right() <= pixels.size, inks.size == row.width(), lit.shades.size == row.width()
+fn paint_row(edit pixels: [Pixel], row: Row, strokes: [Stroke], lit: Lit) {
+  require row.right() <= pixels.size, lit.shades.size == row.width()
 
-  // A pixel changes only if it's on the bottle and has some ink.
-  tested claim every x in 0..pixels.size {
-    if x < row.left or x >= row.right() or inks[x - row.left][alpha] == 0 {
-      pixels[x] == (old pixels)[x]
-    }
-  }
-
-  var shines = List.filled(row.width(), [u16(0); 3])
+  var shines = List.filled(row.width(), [u16(0); 3]), from = 0
   for glint in lit.glints { shines[glint.x] = glint.shine }
-  for x in 0..row.width() {
-    pixels[row.left + x] =
-      paint_pixel(pixels[row.left + x], inks[x], row.coverage(x), lit.shades[x], shines[x])
+  for stroke in strokes {
+    for x in from..Int(stroke.end) {
+      edit pixel = pixels[row.left + x]
+      pixel = paint_pixel(pixel, stroke.ink, row.coverage(x), lit.shades[x], shines[x])
+    }
+
+    from = stroke.end
   }
 }
 
@@ -61,6 +58,9 @@ inline fn paint_pixel(
   shade: Light,
   shine: [Light; 3],
 ) -> Pixel {
+  // A pixel changes only if it has some ink.
+  claim if ink[alpha] == 0 { result == photographed }
+
   if ink[alpha] == 0 { return photographed }
 
   var painted = photographed

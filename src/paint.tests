@@ -2,6 +2,7 @@ import math { tau }
 import random
 import ./bottle
 import ./lighting
+import ./samples
 import ./turn { Turn }
 
 const gray: Pixel = [120, 120, 120, 255]
@@ -32,7 +33,7 @@ fn wrap(photo: Picture, jar: Jar, artwork: Picture, middle: Int) -> List<Pixel> 
   surface = jar.surface()
   girth = surface.girth(artwork.height)
   turn = Turn { girth, outer_width: min(artwork.width, girth), middle }
-  label_rows(photo, surface, lighting.measure(photo, surface), Front(artwork, turn))
+  label_rows(photo, surface, lighting.measure(photo, surface), samples.front_of(artwork, turn))
 }
 
 // The plain version works in floats, and visits every pixel of the artwork for each of the photo's.

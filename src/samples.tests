@@ -1,7 +1,9 @@
 // Draws the photos, bottles and artwork on which the tests compare the program with src/plain.
 import random
 import ./bottle { Bottle }
+import ./front { Front }
 import ./picture { Picture, Pixel }
+import ./turn { Turn }
 
 // Channels are often at their ends, and so is the opacity.
 pub fn any_pixel(edit rng: random.Rng, is_opaque: Bool = false) -> Pixel {
@@ -65,4 +67,10 @@ pub fn any_artwork(width: Int, height: Int, edit rng: random.Rng) -> Picture {
   }
 
   Picture { width, height, pixels }
+}
+
+pub fn front_of(artwork: Picture, turn: Turn) -> Front {
+  var front = Front(turn)
+  for y in 0..artwork.height { front.add_row(artwork.row(y)) }
+  front
 }

@@ -38,7 +38,9 @@ pub fn Studio.new(take photo: Picture, color_chunks: List<u8>, bottle: Bottle) -
 pub fn Studio.wrap(self, artwork: Picture, marks: [Mark], limit: Percent) -> Finished
     fails Mistake {
   turn = Turn(marks, artwork.width, @surface.girth(artwork.height))
-  labeled = @format.compress(paint.label_rows(@photo, @surface, @lits, Front(artwork, turn)))
+  var front = Front(turn)
+  for y in 0..artwork.height { front.add_row(artwork.row(y)) }
+  labeled = @format.compress(paint.label_rows(@photo, @surface, @lits, front))
   warnings = marks.filter_map(mark => {
     trouble = try readability.check(mark, turn, @surface, artwork.height, limit)
     Warning { name: mark.name, trouble }

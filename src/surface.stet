@@ -32,6 +32,12 @@ pub data Row {
 pub fn Row.width(self) -> Int { @angles.size - 1 }
 pub fn Row.right(self) -> Int { @left + @width() }
 
+// The angle at a pixel's left edge. Past the last pixel, it's the right horizon's.
+pub inline fn Row.angle(self, x: Int) -> Int { @angles[x] }
+
+// Returns how many of the pixels' edges are less far around than this.
+pub fn Row.edges_before(self, angle: Int) -> Int { @angles.partition_point(edge => edge < angle) }
+
 // How far into the first pixel the left horizon is, in subpixels.
 pub fn Row.inset(self) -> Int { subpixels - @first_coverage }
 
