@@ -4,10 +4,11 @@
 // one row share their top and bottom, so the artwork's rows between those are first blended into
 // one. Most pixels then lie inside a stretch of one color, and just take that. Running totals give
 // the average for the rest.
+import ./angles { full_turn }
 import ./front { Front, Patch, Run }
 import ./light
 import ./picture { Pixel, alpha }
-import ./surface { Row, full_turn }
+import ./surface { Row }
 import ./turn { Girth }
 
 // The light that a piece of label reflects in red, green and blue, and then its opacity, all from 0
@@ -170,8 +171,8 @@ inline fn add_flat(
   right: Int,
   ink: Ink,
 ) {
-  from = row.edges_before(left.ceil_div(girth))
-  to = row.edges_before(right.floor_div(girth) + 1) - 1
+  from = row.angles.count_below(left.ceil_div(girth))
+  to = row.angles.count_below(right.floor_div(girth) + 1) - 1
   if from < to { flats.push(Flat { from, to, ink }) }
 }
 
@@ -193,11 +194,11 @@ simd fn add_areas(
   var tally = Tally {}, before = [0.0; 4], edge = -1
   for i, x in mixed {
     if x != edge {
-      before = tally.ink_before(blends, width, row.angle(x) * girth - start)
+      before = tally.ink_before(blends, width, row.angles.at(x) * girth - start)
     }
 
     edge = Int(x) + 1
-    after = tally.ink_before(blends, width, row.angle(edge) * girth - start)
+    after = tally.ink_before(blends, width, row.angles.at(edge) * girth - start)
     for k in 0..4 { areas[i][k] += after[k] - before[k] }
     before = after
   }
@@ -235,7 +236,7 @@ simd fn strokes_of(flats: [Flat], areas: [Sums], row: Row, girth: Girth) -> List
   strokes.reserve(flats.size + areas.size)
   for flat in flats {
     for x in done..flat.from {
-      per_column = F64(column) / F64((row.angle(x + 1) - row.angle(x)) * girth)
+      per_column = F64(column) / F64((row.angles.at(x + 1) - row.angles.at(x)) * girth)
       area = areas[next]
       var ink = no_ink
       for k in 0..4 {

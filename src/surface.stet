@@ -1,42 +1,28 @@
 // The integer tables that say where each of the label's pixels is on the bottle. They depend only
 // on the bottle, so a whole batch shares them.
-//
-// The bottle is upright and far from the camera, so a point that's x to the right of its axis is
-// asin(x / radius) around from the middle of its front.
 import math { tau }
 import parallel
+import ./angles { Angles }
 import ./bottle { Bottle, Radius, subpixels }
 import ./lines { Mistake }
 import ./picture { Edge, Side }
-
-// Angles are in these parts of a turn, of which even the widest bottle has 20 in each pixel.
-pub const full_turn = 1 << 22
-
-// How far around the bottle a point is from its left horizon. The back has no Angle.
-pub type Angle = u32 where it <= full_turn / 2
 
 // How much of a pixel the bottle covers, in subpixels.
 pub type Coverage = Int where 1 <= it <= subpixels
 
 // One row of the photo, from the bottle's left horizon to its right.
 pub data Row {
-  left: Edge,           // The first column that the bottle reaches into.
-  angles: List<Angle>,  // The angle at each pixel's left edge, and then at the last one's right.
+  left: Edge,  // The first column that the bottle reaches into.
+  angles: Angles,
   first_coverage: Coverage,
   last_coverage: Coverage,
   radius: Radius,
   from: Size,  // How far down the bottle's side the row starts, from the label's top.
   to: Size,    // This is more than a pixel further if the side slopes.
-} where angles.size >= 3, from < to
+} where from < to
 
-pub fn Row.width(self) -> Int { @angles.size - 1 }
+pub fn Row.width(self) -> Int { @angles.count - 1 }
 pub fn Row.right(self) -> Int { @left + @width() }
-
-// The angle at a pixel's left edge. Past the last pixel, it's the right horizon's.
-pub inline fn Row.angle(self, x: Int) -> Int { @angles[x] }
-
-// Returns how many of the pixels' edges are less far around than this.
-pub fn Row.edges_before(self, angle: Int) -> Int { @angles.partition_point(edge => edge < angle) }
 
 // How far into the first pixel the left horizon is, in subpixels.
 pub fn Row.inset(self) -> Int { subpixels - @first_coverage }
@@ -90,21 +76,13 @@ fn map_row(axis: Int, radius: Radius, from: Size, to: Size) -> Row {
   right = (axis + radius).ceil_div(subpixels)
   Row {
     left,
-    angles: List.filled_by(right - left + 1, i => angle_at((left + i) * subpixels - axis, radius)),
+    angles: Angles(left * subpixels - axis, right - left + 1, radius),
     first_coverage: (left + 1) * subpixels - (axis - radius),
     last_coverage: axis + radius - (right - 1) * subpixels,
     radius,
     from,
     to,
   }
-}
-
-// The outer edge of the first or last pixel may be beyond the horizon, and then gets its angle.
-fn angle_at(x: Int, radius: Radius) -> Angle {
-  if x <= -radius { return 0 }
-  if x >= radius { return full_turn / 2 }
-  turns = (F64(x) / F64(radius)).asin() / tau
-  u32(full_turn / 4 + ((turns * F64(full_turn)).round().to_int() else panic("the sine is below 1")))
 }
 
 // Returns how many columns would go once around the bottle, in artwork with this many rows. The

@@ -1,9 +1,11 @@
+import ./angles { full_turn }
+
 fn surface_of(text: Str, width: Side = 100) -> Surface { Surface(bottle.parse(text), width, 100) }
 
 test "half of the radius is 30 degrees from the middle" {
   row = surface_of("axis 10\nradius 0 2\nradius 1 2\nlabel 0 1").rows[0]
   expect (row.left, row.right()) == (8, 12)
-  expect row.angles.map(angle => (Int(angle) * 360 + full_turn / 2) / full_turn)
+  expect List.filled_by(row.angles.count, x => (row.angles.at(x) * 360 + full_turn / 2) / full_turn)
     == [0, 60, 90, 120, 180]
 }
 
@@ -21,10 +23,11 @@ test "a sloping side is longer than it is high" {
 }
 
 test "the angles rise from one horizon to the other" (radius: Radius, slack: u8) {
-  fitting = max(radius / 2, subpixels)
+  // A bottle that goes outside the widest photo is refused before its rows are mapped.
+  fitting = max((radius - Int(slack)) / 2, subpixels)
   row = map_row(fitting + Int(slack), fitting, 0, subpixels)
-  expect row.angles.first() == 0 and row.angles.last() == full_turn / 2
-  expect every x in 0..row.width() { row.angles[x] < row.angles[x + 1] }
+  expect row.angles.at(0) == 0 and row.angles.at(row.width()) == full_turn / 2
+  expect every x in 0..row.width() { row.angles.at(x) < row.angles.at(x + 1) }
   expect List.filled_by(row.width(), x => Int(row.coverage(x))).sum() == 2 * fitting
 }
 

@@ -1,8 +1,9 @@
 // The plain version of ../ink.stet, which averages every pixel in the same way.
+import ../angles { Angle, full_turn }
 import ./front { Front }
 import ../light
 import ../picture { Picture, Pixel, alpha }
-import ../surface { Angle, Row, full_turn }
+import ../surface { Row }
 import ../turn { Girth }
 
 // The light that a piece of label reflects in red, green and blue, and then its opacity, all from 0
@@ -18,16 +19,17 @@ type Sums = [F64; 4]
 
 // Returns the average ink in each of the row's pixels.
 pub fn average(front: Front, row: Row, label_length: Size) -> List<Ink> {
+  angles = List<Angle>.filled_by(row.angles.count, edge => u32(row.angles.at(edge)))
   var areas = List<Sums>.filled(row.width(), [0.0; 4])
   for patch in front.patches {
     var totals = List<Sums>.filled(patch.picture.width + 1, [0.0; 4])
     blend_rows(patch.picture, row, label_length, edit totals[1..])
     accumulate(edit totals)
-    add_areas(totals, patch.offset * (column / 4), row.angles, front.girth, edit areas)
+    add_areas(totals, patch.offset * (column / 4), angles, front.girth, edit areas)
   }
 
   var inks = List<Ink>.filled(row.width(), [0; 4])
-  divide(areas, row.angles, front.girth, edit inks)
+  divide(areas, angles, front.girth, edit inks)
   inks
 }
 
