@@ -59,10 +59,16 @@ fn cut(turn: Turn, lap: Int) -> Patch? {
   Patch { first_column: from, width: to - from, offset: 4 * from - left_horizon }
 }
 
-// `pixels` is a whole row of the artwork.
-pub fn Front.add_row(edit self, pixels: [Pixel]) {
+// `pixels` is a whole row of the artwork, which may be known to repeat the one before.
+pub fn Front.add_row(edit self, pixels: [Pixel], is_repeat: Bool = false) {
   for edit patch in @patches {
-    patch.rows.push(runs_of(pixels[patch.first_column..patch.first_column + patch.width]))
+    runs = if is_repeat {
+      patch.rows[patch.rows.size - 1]
+    } else {
+      runs_of(pixels[patch.first_column..patch.first_column + patch.width])
+    }
+
+    patch.rows.push(runs)
   }
 }
 

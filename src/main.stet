@@ -7,7 +7,9 @@ import io
 import printf
 import ./bottle
 import ./lines
-import ./png/reader
+import ./picture { Picture, Pixel }
+import ./png/chunks { Problem }
+import ./png/reader { Png }
 import ./readability { Percent }
 import ./studio { Studio, Warning }
 import ./wording
@@ -100,17 +102,32 @@ fn set_up(job: Job) -> Studio {
     fail refusal(job.bottle, "{mistake}")
   }
 
-  reader.Decoded { picture, was_rounded, color_chunks } = take read_png(job.photo)
-  if was_rounded {
-    fail refusal(job.photo, "its pixels can't be kept exactly: save it with 8 bits per channel")
-  }
+  read_png(job.photo, photo => {
+    if photo.layout.depth == 16 {
+      fail refusal(job.photo, "its pixels can't be kept exactly: save it with 8 bits per channel")
+    }
 
-  Studio(picture, color_chunks, measured) catch mistake { fail refusal(job.bottle, "{mistake}") }
+    var pixels = List<Pixel>()
+    photo.each_row((row, _) => pixels.extend(row))
+    picture = Picture { width: photo.layout.width, height: photo.layout.height, pixels }
+    Studio(picture, photo.color_chunks, measured) catch mistake {
+      fail refusal(job.bottle, "{mistake}")
+    }
+  })
 }
 
-fn read_png(path: Path) -> reader.Decoded {
+// Damage to the file is reported first, even if `use` fails before it gets to the pixels.
+fn read_png<T: Owned>(path: Path, use: fn(Png) -> T fails Problem | Refusal | io.Error) -> T {
   file = io.read(path)
-  reader.decode(file) catch problem { fail refusal(path, "{problem}") }
+  {
+    png = Png(file)
+    use(png) catch e {
+      if e is not Problem(_) { png.check() }
+      fail e
+    }
+  } catch Problem(problem) {
+    fail refusal(path, "{problem}")
+  }
 }
 
 fn make_picture(job: Job, studio: Studio, name: Str) -> Outcome {
@@ -121,18 +138,18 @@ fn make_picture(job: Job, studio: Studio, name: Str) -> Outcome {
     fail refusal(out_path, "the picture would replace an input")
   }
 
-  artwork = read_png(artwork_path).picture
-  marks_text = io.read_text(marks_path) catch io.Error { reason: :missing, .. } { "" }
-  marks = wording.parse(marks_text, artwork.width, artwork.height) catch mistake {
-    fail refusal(marks_path, "{mistake}")
-  }
-
-  finished = studio.wrap(artwork, marks, job.limit) catch mistake {
-    fail refusal(marks_path, "{mistake}")
-  }
+  (finished, is_marked) = read_png(artwork_path, artwork => {
+    marks_text = io.read_text(marks_path) catch io.Error { reason: :missing, .. } { "" }
+    {
+      marks = wording.parse(marks_text, artwork.layout.width, artwork.layout.height)
+      (studio.wrap(artwork, marks, job.limit), marks.size > 0)
+    } catch lines.Mistake(mistake) {
+      fail refusal(marks_path, "{mistake}")
+    }
+  })
 
   io.save(out_path, finished.png)
-  if marks.is_empty() { :unmarked } else { :checked(finished.warnings) }
+  if is_marked { :checked(finished.warnings) } else { :unmarked }
 }
 
 // Returns the exit code that this label calls for.

@@ -5,17 +5,15 @@ import server/scenarios {
 import gzip
 import ./png/chunks
 import ./picture { Picture, Pixel }
-import ./png/writer { Format }
+import ./png/pictures
 
 fn png_of(width: Int, height: Int, color: fn(Int, Int) -> Pixel) -> List<u8> {
-  format = Format { width, height, has_alpha: true, color_chunks: [] }
-  format.assemble([
-    format.compress(List.filled_by(width * height, i => color(i % width, i / width))),
-  ])
+  pixels = List.filled_by(width * height, i => color(i % width, i / width))
+  pictures.encode(Picture { width, height, pixels })
 }
 
 fn saved(path: Str) -> Picture {
-  reader.decode(read_file_bytes(path) else panic("not saved")).picture
+  pictures.decode(read_file_bytes(path) else panic("not saved"))
 }
 
 const red: Pixel = [255, 0, 0, 255]
@@ -171,6 +169,19 @@ test "16 bits are refused in a photo, and rounded in artwork" with scenarios {
 
     expect run_command("photo.png bottle.txt deep out").exit_code == 0
     expect saved("out/en.png").row(3)[12] == red
+  })
+}
+
+test "damaged pixels are reported before anything else that's wrong" with scenarios {
+  var damaged = copy chunks.signature[..]
+  chunks.add(edit damaged, "IHDR", [0, 0, 0, 1, 0, 0, 0, 1, each(u8(8), 16), 0, 0, 0, 0])
+  chunks.add(edit damaged, "IDAT", gzip.compress([0], :zlib))
+  chunks.add(edit damaged, "IEND", [])
+  with_shop(() => {
+    write_file("labels/en.png", damaged)
+    message = "labels/en.png: the PNG file is damaged: its pixels can't be read"
+    expect_refusal(command, message)                                // The marks go outside it, too.
+    expect_refusal("labels/en.png bottle.txt labels out", message)  // And so does the bottle.
   })
 }
 

@@ -6,6 +6,8 @@ import ./lighting { Lit }
 import ./lines { Mistake }
 import ./paint
 import ./picture { Picture, alpha }
+import ./png/chunks { Problem }
+import ./png/reader { Png }
 import ./png/writer { Format, Strip }
 import ./readability { Percent, Trouble }
 import ./surface { Surface }
@@ -35,14 +37,14 @@ pub fn Studio.new(take photo: Picture, color_chunks: List<u8>, bottle: Bottle) -
   Studio { photo, surface, lits, format, above, below }
 }
 
-pub fn Studio.wrap(self, artwork: Picture, marks: [Mark], limit: Percent) -> Finished
-    fails Mistake {
-  turn = Turn(marks, artwork.width, @surface.girth(artwork.height))
+pub fn Studio.wrap(self, artwork: Png, marks: [Mark], limit: Percent) -> Finished
+    fails Mistake | Problem {
+  turn = Turn(marks, artwork.layout.width, @surface.girth(artwork.layout.height))
   var front = Front(turn)
-  for y in 0..artwork.height { front.add_row(artwork.row(y)) }
+  artwork.each_row((pixels, is_repeat) => front.add_row(pixels, is_repeat))
   labeled = @format.compress(paint.label_rows(@photo, @surface, @lits, front))
   warnings = marks.filter_map(mark => {
-    trouble = try readability.check(mark, turn, @surface, artwork.height, limit)
+    trouble = try readability.check(mark, turn, @surface, artwork.layout.height, limit)
     Warning { name: mark.name, trouble }
   })
 

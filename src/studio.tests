@@ -3,12 +3,22 @@ import ./picture { Pixel }
 import ./plain/front as plain_front
 import ./plain/lighting as plain_lighting
 import ./plain/paint as plain_paint
-import ./png/reader
+import ./png/pictures
 import ./samples
 
 fn noise(width: Int, height: Int, edit rng: random.Rng) -> Picture {
   pixels = List<Pixel>.filled_by(width * height, _ => u32(rng.below(1 << 32)).le_bytes())
   Picture { width, height, pixels }
+}
+
+fn wrap(
+  photo: Picture,
+  measured: Bottle,
+  artwork: Picture,
+  marks: [Mark],
+  extra: [u8] = [],
+) -> List<u8> {
+  Studio(photo, copy extra, measured).wrap(Png(pictures.encode(artwork)), marks, 50).png
 }
 
 type Small = Int where 1 <= it <= 30
@@ -29,8 +39,7 @@ test "on a bottle of any shape, the file has the photo's pixels outside the labe
   for i, radius in radii { text.add("radius {F64(i) / 2.0} {radius}\n") }
 
   mark = Mark { name: "dot", left: 0, top: rng.below(height), width: 1, height: 1 }
-  finished = Studio(photo, [], bottle.parse(text)).wrap(artwork, [mark], 50)
-  for i, pixel in reader.decode(finished.png).picture.pixels {
+  for i, pixel in pictures.decode(wrap(photo, bottle.parse(text), artwork, [mark])).pixels {
     (x, y) = (F64(i % 20), i / 20)
     radius = radii[2 * y + 1]
     is_outside = y < top or y >= bottom or x + 1.0 <= axis - radius or x >= axis + radius
@@ -41,9 +50,9 @@ test "on a bottle of any shape, the file has the photo's pixels outside the labe
 test "a picture keeps the photo's color chunks" {
   var rng = random.new(1)
   srgb = concat([[0, 0, 0, 1], "sRGB", [0, 0xae, 0xce, 0x1c, 0xe9]])
-  studio =
-    Studio(noise(4, 2, edit rng), srgb, bottle.parse("axis 2\nlabel 0 1\nradius 0 1\nradius 1 1"))
-  expect reader.decode(studio.wrap(noise(3, 3, edit rng), [], 50).png).color_chunks == srgb
+  measured = bottle.parse("axis 2\nlabel 0 1\nradius 0 1\nradius 1 1")
+  file = wrap(noise(4, 2, edit rng), measured, noise(3, 3, edit rng), [], srgb)
+  expect Png(file).color_chunks == srgb
 }
 
 fn plain_picture(photo: Picture, measured: Bottle, artwork: Picture, marks: [Mark]) -> Picture {
@@ -56,7 +65,7 @@ fn plain_picture(photo: Picture, measured: Bottle, artwork: Picture, marks: [Mar
 }
 
 fn expect_plain_picture(photo: Picture, measured: Bottle, artwork: Picture, marks: [Mark]) {
-  saved = reader.decode(Studio(photo, [], measured).wrap(artwork, marks, 50).png).picture
+  saved = pictures.decode(wrap(photo, measured, artwork, marks))
   expect saved == plain_picture(photo, measured, artwork, marks)
 }
 
@@ -78,7 +87,7 @@ const example_artwork: [u8] = embed "../example/labels/de.png"
 test "the example's picture is exactly the plain version's" {
   set_time_limit(120s)
   measured = bottle.parse("axis 260\nradius 190 180\nradius 560 140\nlabel 230 520")
-  (photo, artwork) = (reader.decode(example_photo), reader.decode(example_artwork))
+  (photo, artwork) = (pictures.decode(example_photo), pictures.decode(example_artwork))
   mark = Mark { name: "Name", left: 170, top: 200, width: 700, height: 60 }
-  expect_plain_picture(photo.picture, measured, artwork.picture, [mark])
+  expect_plain_picture(photo, measured, artwork, [mark])
 }

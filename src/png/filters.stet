@@ -1,4 +1,5 @@
 // PNG's row filters, which store each byte as its difference from a guess (RFC 2083, section 6).
+import masks
 
 // The cases are in the order of their numbers in a file.
 pub type Filter = unfiltered | sub | up | average | paeth
@@ -19,43 +20,119 @@ pub fn undo(filter: Filter, step: Int, above: [u8], edit row: [u8]) {
   }
 }
 
-fn undo_pixels<step>(filter: Filter, above: [u8], edit row: [u8]) {
+simd fn undo_pixels<step>(filter: Filter, above: [u8], edit row: [u8]) {
   require above.size == row.size
 
   match filter {
     :unfiltered => {}
-    :sub => add_guesses<step>(above, edit row, (left, _, _) => left)
+    :sub => undo_sub<step>(above, edit row)
     :up => for i in 0..row.size { row[i] = row[i] +% above[i] }
-    :average => add_guesses<step>(above, edit row, (left, up, _) => u8((Int(left) + Int(up)) / 2))
-    :paeth => add_guesses<step>(above, edit row, paeth)
+    :average => _ = add_guesses<step>(above, edit row, 0, false, (left, up, _) => (left + up) >> 1)
+    :paeth => undo_paeth<step>(above, edit row)
   }
 }
 
-// Each pixel depends on the one before it, so that one is kept in registers.
-inline fn add_guesses<step>(above: [u8], edit row: [u8], guess: fn(u8, u8, u8) -> u8) {
+// Zeros repeat the pixel before them.
+inline fn undo_sub<step>(above: [u8], edit row: [u8]) {
   require above.size == row.size
 
-  var left = [u8(0); step], corner = [u8(0); step], at: Size = 0
-  while at + step <= row.size {
+  var at = 0
+  while at < row.size {
+    at = add_guesses<step>(above, edit row, at, true, (left, _, _) => left)
+    end = at + leading_zeros(row[at..]).round_down(step)
+    start = at - step
+    while at < end {
+      count = min(at - start, end - at)
+      row.copy_items(start, at, count)
+      at += count
+    }
+  }
+}
+
+// After a pixel that's the same as the one above it, zeros repeat the row above.
+inline fn undo_paeth<step>(above: [u8], edit row: [u8]) {
+  require above.size == row.size
+
+  var at = 0
+  while at < row.size {
+    at = add_guesses<step>(above, edit row, at, true, paeth)
+    if row[at - step..at] == above[at - step..at] {
+      end = at + leading_zeros(row[at..]).round_down(step)
+      row[at..end].copy_from(above[at..end])
+      at = end
+    }
+  }
+}
+
+// Returns how many zeros the bytes begin with.
+pub inline fn leading_zeros(bytes: [u8]) -> Size {
+  var at: Size = 0
+  while at + 64 <= bytes.size {
+    others = masks.bitmask_x64(k => bytes[at + k] != 0)
+    if others != 0 { return at + masks.first_set_bit(others) }
+    at += 64
+  }
+
+  while at < bytes.size and bytes[at] == 0 { at += 1 }
+  at
+}
+
+// A byte, in a lane that has room for sums and differences.
+type Wide = i16 where 0 <= it <= 255
+
+// Undoes at least the pixel at `from`, and returns where it stopped. Each pixel depends on the one
+// before it, so that one is kept in a vector, whose spare lanes work on whatever comes next.
+inline fn add_guesses<step>(
+  above: [u8],
+  edit row: [u8],
+  from: Size,
+  stops_at_zeros: Bool,
+  guess: fn(Wide, Wide, Wide) -> Wide,
+) -> Size {
+  require above.size == row.size, from + step <= row.size
+
+  var left: [Wide; 8] = [0; 8], corner: [Wide; 8] = [0; 8], at = from
+  if from >= step {
     for k in 0..step {
-      left[k] = row[at + k] +% guess(left[k], above[at + k], corner[k])
-      corner[k] = above[at + k]
-      row[at + k] = left[k]
+      (left[k], corner[k]) = (i16(row[from - step + k]), i16(above[from - step + k]))
+    }
+  }
+
+  while at + 16 <= row.size {
+    var up: [Wide; 8] = [0; 8], filtered: [Wide; 8] = [0; 8], undone = [u8(0); 8]
+    for k in 0..8 { up[k] = i16(above[at + k]) }
+    for k in 0..8 { filtered[k] = i16(row[at + k]) }
+    for k in 0..8 {
+      left[k] = (filtered[k] + guess(left[k], up[k], corner[k])) & 255
+    }
+
+    for k in 0..8 { undone[k] = u8(left[k]) }
+    row[at..at + step].copy_from(undone[..step])
+    corner = up
+    at += step
+    if stops_at_zeros and row.load_le64(at) == 0 { return at }
+  }
+
+  while at < row.size {
+    for i in at..at + step {
+      (before, diagonal) = if at == 0 { (u8(0), u8(0)) } else { (row[i - step], above[i - step]) }
+      row[i] = row[i] +% u8(guess(i16(before), i16(above[i]), i16(diagonal)))
     }
 
     at += step
   }
+
+  at
 }
 
-// Returns whichever neighbor is nearest to `left + up - corner`.
-inline fn paeth(left: u8, up: u8, corner: u8) -> u8 {
+// Returns whichever neighbor is nearest to `left + up - corner`, in few steps that wait for `left`.
+inline fn paeth(left: Wide, up: Wide, corner: Wide) -> Wide {
   claim result == paeth_as_specified(left, up, corner)
 
-  down = i16(up) - i16(corner)
-  across = i16(left) - i16(corner)
-  from_corner = (down + across).abs()
-  other = if across.abs() <= from_corner { up } else { corner }
-  if down.abs() <= min(across.abs(), from_corner) { left } else { other }
+  (low, high) = (min(left, up), max(left, up))
+  threshold = (3 * corner - up) - left
+  other = if high <= threshold { low } else { corner }
+  if threshold <= low { high } else { other }
 }
 
 spec fn paeth_as_specified(a: Int, b: Int, c: Int) -> Int {
@@ -85,6 +162,6 @@ inline fn subtract_paeth(above: [u8], row: [u8], step: Int, edit filtered: [u8])
   require above.size == row.size, 1 <= step <= row.size, filtered.size == row.size - step
 
   for i in 0..filtered.size {
-    filtered[i] = row[i + step] -% paeth(row[i], above[i + step], above[i])
+    filtered[i] = row[i + step] -% u8(paeth(i16(row[i]), i16(above[i + step]), i16(above[i])))
   }
 }

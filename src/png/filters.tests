@@ -1,3 +1,5 @@
+import random
+
 fn undone(filter: Filter, step: Int, above: [u8], filtered: [u8]) -> List<u8> {
   var row = copy filtered
   undo(filter, step, above, edit row)
@@ -11,4 +13,42 @@ test undone {
   :up, 1, [9, 8, 7], [1, 2, 255]            => [10, 10, 6]
   :average, 1, [255, 255, 0], [100, 0, 1]   => [227, 241, 121]
   :paeth, 1, [10, 50, 52, 0], [1, 40, 0, 0] => [11, 90, 90, 52]
+}
+
+fn plain_guess(filter: Filter, left: Int, up: Int, corner: Int) -> Int {
+  match filter {
+    :unfiltered => 0
+    :sub => left
+    :up => up
+    :average => (left + up) / 2
+    :paeth =>
+      [left, up, corner].min_by(near => (left + up - corner - near).abs()) else panic("three")
+  }
+}
+
+fn plain_undone(filter: Filter, step: Int, above: [u8], filtered: [u8]) -> List<u8> {
+  var row = copy filtered
+  for i in 0..row.size {
+    (left, corner) = if i < step { (u8(0), u8(0)) } else { (row[i - step], above[i - step]) }
+    row[i] = u8.wrap(row[i] + plain_guess(filter, left, above[i], corner))
+  }
+
+  row
+}
+
+// From all noise to nearly all zeros.
+fn sparse_noise(size: Int, edit rng: random.Rng) -> List<u8> {
+  rarity = 1 << rng.below(8)
+  List.filled_by(size, _ => if rng.below(rarity) == 0 { u8(rng.below(256)) } else { 0 })
+}
+
+test "each filter is undone as the standard says, with or without runs of zeros" (seed: Int) {
+  var rng = random.new(seed)
+  for step in [1, 2, 3, 4, 6, 8] {
+    size = step * (1 + rng.below(100))
+    (above, filtered) = (sparse_noise(size, edit rng), sparse_noise(size, edit rng))
+    for filter in Filter.all {
+      expect undone(filter, step, above, filtered) == plain_undone(filter, step, above, filtered)
+    }
+  }
 }

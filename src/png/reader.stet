@@ -1,14 +1,16 @@
-// Reads any PNG file.
+// Reads any PNG file, a few rows at a time.
 import gzip
-import ../picture { Picture, Pixel }
+import ../picture { Pixel }
 import ./chunks { Chunk, Problem }
 import ./filters { Filter }
 import ./layout { Layout }
 
-pub data Decoded {
-  picture: Picture,
-  was_rounded: Bool,       // Whether the file had 16 bits in each sample, and so lost some.
-  color_chunks: List<u8>,  // Whole chunks, which an RGB copy needs to look and print the same.
+// A file whose checksums and header are sound. Its pixels may still be damaged.
+pub type Png {
+  pub readonly layout: Layout,
+  // Whole chunks, which an RGB copy needs to look and print the same.
+  pub readonly color_chunks: List<u8>,
+  packed: List<[u8]>,
 }
 
 // A grid of pixels that's stored as a picture of its own. An interlaced file has seven.
@@ -35,63 +37,122 @@ fn Pass.size(self, layout: Layout) -> Int { @rows(layout) * (1 + layout.size_of(
 // Deflate can't shrink anything more than this many times.
 const best_compression = 1032
 
-pub fn decode(file: [u8]) -> Decoded fails Problem {
+// The decompressor copies its input, so it's given only this much at once.
+const piece_size = 1 << 16
+
+pub fn Png.new(file: [u8]) -> Png fails Problem {
   parts = chunks.split(file)
   layout = Layout.read(parts)
-  all_passes: List<Pass> = if layout.is_interlaced { adam7.list() } else { [whole] }
-  passes = all_passes.filter(pass => pass.columns(layout) > 0)
-  var filtered = inflate(parts, passes.sum(pass => pass.size(layout)))
-
-  (width, height) = (layout.width, layout.height)
-  var pixels = List<Pixel>.filled(width * height, [0; 4]), at = 0
-  for pass in passes {
-    read_pass(layout, pass, edit filtered[at..at + pass.size(layout)], edit pixels)
-    at += pass.size(layout)
-  }
-
-  Decoded {
-    picture: Picture { width, height, pixels },
-    was_rounded: layout.depth == 16,
-    color_chunks: color_chunks(parts, layout),
-  }
-}
-
-fn inflate(parts: [Chunk], size: Size) -> List<u8> fails Problem {
-  var packed = List<u8>()
+  var packed = List<[u8]>()
   for part in parts {
-    if part.kind == "IDAT" { packed.extend(part.body) }
+    if part.kind == "IDAT" { packed.append(part.body.chunks(piece_size).list()) }
   }
 
   // A damaged header mustn't make a small file take gigabytes.
-  if size > packed.size * best_compression { fail :bad_pixels }
-
-  var filtered = List.filled(size, u8(0))
-  written = gzip.decompress_into(packed, edit filtered, :zlib) catch _ { fail :bad_pixels }
-  if written != size { fail :bad_pixels }
-  filtered
+  if filtered_size(layout) > packed.sum(piece => piece.size) * best_compression { fail :bad_pixels }
+  color_chunks = color_chunks_of(parts, layout)
+  Png { layout, color_chunks, packed }
 }
 
-fn read_pass(layout: Layout, pass: Pass, edit filtered: [u8], edit pixels: [Pixel]) fails Problem {
-  columns = pass.columns(layout)
-  var above = List.filled(layout.size_of(columns), u8(0))
-  var scattered = List<Pixel>.filled(columns, [0; 4])
-  for number in 0..pass.rows(layout) {
-    edit line = filtered.chunk(number, 1 + above.size)
-    filter = Filter.all.get(line[0]) else fail :bad_pixels
-    filters.undo(filter, layout.size_of(1), above, edit line[1..])
-    above.copy_from(line[1..])
+fn passes(layout: Layout) -> List<Pass> {
+  if layout.is_interlaced { adam7.filter(pass => pass.columns(layout) > 0) } else { [whole] }
+}
 
-    edit row = pixels.chunk(pass.top + number * pass.down, layout.width)
-    if pass.across == 1 {
-      layout.unpack(above, edit row)
-    } else {
-      layout.unpack(above, edit scattered)
+fn filtered_size(layout: Layout) -> Size { passes(layout).sum(pass => pass.size(layout)) }
+
+// How far a file's pixels have been decompressed.
+pub type Inflater { decompressor: gzip.Decompressor, pieces_given: Size = 0, remaining: Size }
+
+pub fn Png.inflater(self) -> Inflater {
+  remaining = filtered_size(@layout)
+  Inflater { decompressor: gzip.Decompressor.new(:zlib, remaining), remaining }
+}
+
+// Appends the next `size` bytes of filtered rows. With the last, it checks that nothing is left.
+pub fn Png.inflate(self, edit inflater: Inflater, size: Size, edit lines: List<u8>) fails Problem {
+  require size <= inflater.remaining
+
+  end = lines.size + size
+  while lines.size < end {
+    if not @inflate_some(edit inflater, end - lines.size, edit lines) { fail :bad_pixels }
+  }
+
+  inflater.remaining -= size
+  if inflater.remaining == 0 {
+    if @inflate_some(edit inflater, 1, edit lines) { fail :bad_pixels }
+    inflater.decompressor.finish() catch _ { fail :bad_pixels }
+  }
+}
+
+// Returns false if there's no more.
+fn Png.inflate_some(self, edit inflater: Inflater, most: Size, edit lines: List<u8>) -> Bool
+    fails Problem {
+  loop {
+    added = inflater.decompressor.read_into(edit lines, most) catch _ { fail :bad_pixels }
+    if added > 0 { return true }
+    inflater.decompressor.push(@packed.get(inflater.pieces_given) else return false)
+    inflater.pieces_given += 1
+  }
+}
+
+// Calls `handle` with each row from the top down, and whether it's the same as the one before.
+pub fn Png.each_row(self, handle: fn([Pixel], Bool)) fails Problem {
+  var inflater = @inflater()
+  if not @layout.is_interlaced { return @read_pass(whole, edit inflater, handle) }
+
+  width = @layout.width
+  var pixels = List<Pixel>.filled(width * @layout.height, [0; 4])
+  for pass in passes(@layout) {
+    var y = pass.top
+    @read_pass(pass, edit inflater, (scattered, _) => {
+      edit row = pixels.chunk(y, width)
       for x, pixel in scattered { row[pass.left + x * pass.across] = pixel }
+      y += pass.down
+    })
+  }
+
+  for row in pixels.chunks(width) { handle(row, false) }
+}
+
+// Fails if the pixels are damaged.
+pub fn Png.check(self) fails Problem {
+  @each_row((_, _) => {})
+}
+
+// This many bytes stay in a core's cache between being decompressed and being used.
+const batch_size = 1 << 18
+
+fn Png.read_pass(self, pass: Pass, edit inflater: Inflater, handle: fn([Pixel], Bool))
+    fails Problem {
+  (columns, rows) = (pass.columns(@layout), pass.rows(@layout))
+  var above = List.filled(@layout.size_of(columns), u8(0)), lines = List<u8>()
+  var pixels = List<Pixel>.filled(columns, [0; 4])
+  line_size = 1 + above.size
+  at_once = batch_size.ceil_div(line_size)
+  for first in 0..rows by at_once {
+    count = min(at_once, rows - first)
+    lines.clear()
+    @inflate(edit inflater, count * line_size, edit lines)
+    for number in 0..count {
+      is_repeat = not advance(edit lines.chunk(number, line_size), @layout.size_of(1), edit above)
+        and first + number > 0
+      if not is_repeat { @layout.unpack(above, edit pixels) }
+      handle(pixels, is_repeat)
     }
   }
 }
 
-fn color_chunks(parts: [Chunk], layout: Layout) -> List<u8> {
+// Replaces `above` with the row that's filtered in `line`, and returns whether it differs.
+simd fn advance(edit line: [u8], step: Int, edit above: [u8]) -> Bool fails Problem {
+  filter = Filter.all.get(line[0]) else fail :bad_pixels
+  if filter is :up | :paeth and filters.leading_zeros(line[1..]) == above.size { return false }
+  filters.undo(filter, step, above, edit line[1..])
+  if line[1..] == above { return false }
+  above.copy_from(line[1..])
+  true
+}
+
+fn color_chunks_of(parts: [Chunk], layout: Layout) -> List<u8> {
   var kept = List<u8>()
   for part in parts {
     is_kept = match part.kind {

@@ -1,3 +1,5 @@
+import ./pictures { decode }
+
 fn file_of(width: u32, height: u32, kind: [u8], filtered: [u8], extra: [Chunk] = []) -> List<u8> {
   var file = copy chunks.signature[..]
   chunks.add(edit file, "IHDR", concat([width.be_bytes(), height.be_bytes(), kind]))
@@ -11,10 +13,30 @@ const gray: [u8; 5] = [8, 0, 0, 0, 0]
 const interlaced_gray: [u8; 5] = [8, 0, 0, 0, 1]
 const rgb: [u8; 5] = [8, 2, 0, 0, 0]
 
-fn grays(file: [u8]) -> List<u8> { decode(file).picture.pixels.map(pixel => pixel[0]) }
+fn grays(file: [u8]) -> List<u8> { decode(file).pixels.map(pixel => pixel[0]) }
 
 test "each row is unfiltered against the one above" {
   expect grays(file_of(2, 3, gray, [1, 5, 1, 2, 10, 10, 0, 7, 8])) == [5, 6, 15, 16, 7, 8]
+}
+
+test "a row is called a repeat only if it is one" {
+  file = file_of(2, 6, gray, [2, 0, 0, 4, 0, 0, 1, 5, 1, 0, 5, 6, 2, 0, 0, 1, 0, 0])
+  var repeats = List<Bool>()
+  Png(file).each_row((_, is_repeat) => repeats.push(is_repeat))
+  expect repeats == [false, true, false, true, true, false]
+  expect grays(file) == [0, 0, 0, 0, 5, 6, 5, 6, 5, 6, 0, 0]
+}
+
+test "compressed pixels that are cut short, changed or followed by more are refused" {
+  sound = gzip.compress([0, 1, 2], :zlib)
+  end = sound.size - 1
+  var file = copy chunks.signature[..]
+  chunks.add(edit file, "IHDR", concat([[0, 0, 0, 2, 0, 0, 0, 1], gray]))
+  chunks.add(edit file, "IDAT", sound[..end])
+  last: List<u8> = each([], [~sound[end]], [sound[end], 0])
+  chunks.add(edit file, "IDAT", last)
+  chunks.add(edit file, "IEND", [])
+  expect decode(file) fails :bad_pixels
 }
 
 // The standard draws the passes as this pattern, which repeats across the picture.
@@ -49,9 +71,10 @@ test "too few pixels, too many and an unknown filter are refused" {
 
 test "a color profile is kept, and a comment isn't" {
   extra = [Chunk { kind: "iCCP", body: "profile" }, Chunk { kind: "tEXt", body: "comment" }]
-  kept = decode(file_of(1, 1, rgb, [0, 1, 2, 3], extra)).color_chunks
+  file = file_of(1, 1, rgb, [0, 1, 2, 3], extra)
+  kept = Png(file).color_chunks
   expect kept.contains("iCCPprofile") and not kept.contains("comment")
-  expect decode(file_of(1, 1, gray, [0, 1], extra)).color_chunks == []
+  expect Png(file_of(1, 1, gray, [0, 1], extra)).color_chunks == []
 }
 
 // The checksums are right here, so the damage gets past them.
@@ -61,7 +84,7 @@ test "no header, palette or rows make it panic" (noise: List<u8>, is_interlaced:
     extra = [Chunk { kind: "PLTE", body: noise.repeat(3) }]
     for width in 1..5 {
       file = file_of(u32(width), 1, kind, noise, extra)
-      expect (decode(file).picture.width catch _ { width }) == width
+      expect (decode(file).width catch _ { width }) == width
     }
   }
 }

@@ -1,5 +1,6 @@
 import random
 import ../picture { Picture }
+import ./pictures
 import ./reader
 
 type Small = Int where 1 <= it <= 40
@@ -25,7 +26,7 @@ test "a picture reads back, wherever its strips meet" (
   format = Format { width, height, has_alpha, color_chunks: [] }
   at = Int(cut) % (height + 1) * width
   (upper, lower) = (format.compress(picture.pixels[..at]), format.compress(picture.pixels[at..]))
-  expect reader.decode(format.assemble([upper, lower])).picture == picture
+  expect pictures.decode(format.assemble([upper, lower])) == picture
 }
 
 test "a picture with several strips reads back, with its color chunks" {
@@ -35,8 +36,8 @@ test "a picture with several strips reads back, with its color chunks" {
   format = Format { width: 700, height: 400, has_alpha: false, color_chunks }
   strips = format.compress(picture.pixels)
   expect strips.size == 3
-  expect reader.decode(format.assemble([strips]))
-    == reader.Decoded { picture, was_rounded: false, color_chunks }
+  file = format.assemble([strips])
+  expect pictures.decode(file) == picture and reader.Png(file).color_chunks == color_chunks
 }
 
 test "checksums are joined" (first: List<u8>, second: List<u8>) {
