@@ -72,6 +72,26 @@ pub fn Front.add_row(edit self, pixels: [Pixel], is_repeat: Bool = false) {
   }
 }
 
+// Returns the color that more than half of the front has, or else one that's fairly common. Each
+// pixel of another color cancels one of the leader's.
+pub fn Front.commonest_color(self) -> Pixel {
+  var leader = [u8(0); 4], lead = 0
+  for patch in @patches {
+    for y in 0..patch.rows.size by patch.rows.size / sampled_rows + 1 {
+      var start = 0
+      for run in patch.rows[y] {
+        lead += if run.color == leader { run.end - start } else { start - run.end }
+        if lead < 0 { (leader, lead) = (run.color, -lead) }
+        start = run.end
+      }
+    }
+  }
+
+  leader
+}
+
+const sampled_rows = 64
+
 simd fn runs_of(pixels: [Pixel]) -> List<Run> {
   require 1 <= pixels.size <= u16.max_value()
   tested claim are_runs_of(result, pixels)

@@ -32,3 +32,11 @@ test "a run of one color ends wherever the color does" {
   expect runs_of(pixels)
     == [Run { end: u16(length), color: [0, 0, 0, 1] }, Run { end: 40, color: clear }]
 }
+
+test "the commonest color is found, wherever it is" {
+  (ground, from) = ([u8(9); 4], each(0..8))
+  pixels = List.filled_by(16, x => if from <= x < from + 9 { ground } else { [u8(x % 2); 4] })
+  turn = Turn { girth: 40, outer_width: 16, middle: 16 }
+  expect samples.front_of(Picture { width: 16, height: 1, pixels }, turn).commonest_color()
+    == ground
+}

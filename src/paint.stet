@@ -1,63 +1,196 @@
 // Lays a label's ink on the photo, and lights it as the bottle was lit.
-import parallel
+//
+// A row first gets a coat of the label's ground, which takes one lookup for each pixel. The other
+// inks and the glints are then painted over that.
 import ./bottle { subpixels }
 import ./front { Front }
-import ./ink { Ink, Stroke }
+import ./ink { Ink, Stroke, no_ink }
 import ./light { Light }
 import ./lighting { Lit }
-import ./picture { Picture, Pixel, alpha }
-import ./surface { Coverage, Row, Surface }
+import ./picture { Samples, alpha }
+import ./surface { Coverage, Row }
 
-// Returns the photo's rows from the label's top to its bottom, with the label on them.
-pub fn label_rows(photo: Picture, surface: Surface, lits: [Lit], front: Front) -> List<Pixel> {
-  claim result.size == surface.rows.size * photo.width
+type Color = [u8; 3]
 
-  // Pixels beside the bottle are exactly as photographed.
-  tested claim every i, row in surface.rows {
-    every x in 0..photo.width {
-      if x < row.left or x >= row.right() {
-        result[i * photo.width + x] == photo.pixels[(surface.top + i) * photo.width + x]
-      }
-    }
-  }
+const no_shine: [Light; 3] = [0; 3]
 
-  var pixels = copy photo.rows(surface.top, surface.bottom())
-  parallel.each_index(surface.rows.size, i => {
-    row = surface.rows[i]
-    paint_row(
-      edit pixels.chunk(i, photo.width),
-      row,
-      ink.average(front, row, surface.length),
-      lits[i],
-    )
+// An opaque ink and its color at each shade, or else no ink, for the bare bottle.
+pub type Ground { ink: Ink, colors: List<u32> }
+
+// A label with fewer pixels than this is painted in less time than its ground's colors would take.
+pub const pixels_worth_a_ground = 1 << 16
+
+pub fn Ground.bare() -> Ground { Ground { ink: no_ink, colors: [] } }
+
+pub fn Ground.new(front: Front) -> Ground {
+  commonest = ink.of_color(front.commonest_color())
+  if commonest[alpha] < light.full { return Ground.bare() }
+
+  factors = factors_of(commonest)
+  colors = List.filled_by(light.full + 1, shade => {
+    color = under_opaque_ink(factors, u16(shade), no_shine)
+    u32(color[0]) | (u32(color[1]) << 8) | (u32(color[2]) << 16)
   })
 
-  pixels
+  Ground { ink: commonest, colors }
 }
 
-// `pixels` is a whole row of the photo.
-fn paint_row(edit pixels: [Pixel], row: Row, strokes: [Stroke], lit: Lit) {
-  require row.right() <= pixels.size, lit.shades.size == row.width()
+// `bare` is the photo from one horizon to the other, and `painted` becomes that with the label on.
+pub fn paint_row(
+  edit painted: [u8],
+  bare: [u8],
+  samples: Samples,
+  row: Row,
+  strokes: [Stroke],
+  lit: Lit,
+  ground: Ground,
+) {
+  require bare.size == samples * row.width(), painted.size == bare.size
+  require lit.shades.size == row.width(), strokes.size > 0
 
-  var shines = List.filled(row.width(), [u16(0); 3]), from = 0
-  for glint in lit.glints { shines[glint.x] = glint.shine }
+  if samples == 3 {
+    paint_strokes<3>(edit painted, bare, strokes, lit, ground)
+  } else {
+    paint_strokes<4>(edit painted, bare, strokes, lit, ground)
+  }
+
+  // A horizon may cross the first pixel and the last, so they're painted again.
+  ends = [
+    (0, strokes[0], lit.glints.first()),
+    (row.width() - 1, strokes[strokes.size - 1], lit.glints.last()),
+  ]
+
+  for (x, stroke, nearest) in ends {
+    shine = if nearest is some(glint) and glint.x == x { glint.shine } else { no_shine }
+    at = samples * x
+    painted[at..at + samples].copy_from(bare[at..at + samples])
+    color = paint_pixel(color_at(bare, at), stroke.ink, row.coverage(x), lit.shades[x], shine)
+    put_color(edit painted, at, color)
+  }
+}
+
+simd fn paint_strokes<samples>(
+  edit painted: [u8],
+  bare: [u8],
+  strokes: [Stroke],
+  lit: Lit,
+  ground: Ground,
+) {
+  require bare.size == samples * lit.shades.size, painted.size == bare.size
+
+  if ground.ink == no_ink {
+    painted.copy_from(bare)
+  } else {
+    coat<samples>(edit painted, bare, lit.shades, ground.colors)
+  }
+
+  var from: Size = 0, next: Size = 0
   for stroke in strokes {
-    for x in from..Int(stroke.end) {
-      edit pixel = pixels[row.left + x]
-      pixel = paint_pixel(pixel, stroke.ink, row.coverage(x), lit.shades[x], shines[x])
+    to = Int(stroke.end)
+    is_coated = stroke.ink == ground.ink
+    if stroke.ink[alpha] == light.full {
+      factors = factors_of(stroke.ink)
+      paint_stroke<samples>(
+        edit painted,
+        lit,
+        from,
+        to,
+        is_coated,
+        edit next,
+        (_, shade, shine) => { under_opaque_ink(factors, shade, shine) },
+      )
+    } else {
+      paint_stroke<samples>(
+        edit painted,
+        lit,
+        from,
+        to,
+        is_coated,
+        edit next,
+        (at, shade, shine) => {
+          paint_pixel(color_at(bare, at), stroke.ink, subpixels, shade, shine)
+        },
+      )
     }
 
-    from = stroke.end
+    from = to
   }
+}
+
+// Leaves out the last pixel, so that each of the others can be stored as four bytes.
+inline fn coat<samples>(edit painted: [u8], bare: [u8], shades: [Light], colors: [u32]) {
+  require bare.size == samples * shades.size, painted.size == bare.size
+  require colors.size == light.full + 1
+
+  for x in 0..shades.size - 1 {
+    opacity = if samples == 4 { bare.load_le32(samples * x) & 0xff00_0000 } else { 0 }
+    painted.store_le32(samples * x, colors[shades[x]] | opacity)
+  }
+}
+
+// `next` is the first glint that's still to be painted.
+inline fn paint_stroke<samples>(
+  edit painted: [u8],
+  lit: Lit,
+  from: Size,
+  to: Size,
+  is_coated: Bool,
+  edit next: Size,
+  color_of: fn(Int, Light, [Light; 3]) -> Color,
+) {
+  require to <= lit.shades.size, painted.size == samples * lit.shades.size
+
+  if not is_coated {
+    for x in from..to {
+      put_color(edit painted, samples * x, color_of(samples * x, lit.shades[x], no_shine))
+    }
+  }
+
+  while next < lit.glints.size and lit.glints[next].x < to {
+    (x, shine) = (Int(lit.glints[next].x), lit.glints[next].shine)
+    put_color(edit painted, samples * x, color_of(samples * x, lit.shades[x], shine))
+    next += 1
+  }
+}
+
+inline fn color_at(pixels: [u8], at: Int) -> Color { [pixels[at], pixels[at + 1], pixels[at + 2]] }
+
+inline fn put_color(edit pixels: [u8], at: Int, color: Color) {
+  for k in 0..3 { pixels[at + k] = color[k] }
+}
+
+// An ink's share of full light, in 2^32nds. It's rounded up, which keeps `shaded` exact.
+type Factor = Int where 0 <= it <= 1 << 32
+
+inline fn factor_of(color: Light) -> Factor { Int(color) * (light.full + 2) + Int(color > 0) }
+
+inline fn factors_of(ink: Ink) -> [Factor; 3] {
+  [factor_of(ink[0]), factor_of(ink[1]), factor_of(ink[2])]
+}
+
+inline fn shaded(factor: Factor, shade: Light) -> Int { (factor * shade) >> 32 }
+
+tested claim every color: Light, shade: Light {
+  shaded(factor_of(color), shade) == Int(color) * Int(shade) / light.full
+}
+
+// This is `paint_pixel` for a whole pixel that the bottle doesn't show through.
+inline fn under_opaque_ink(factors: [Factor; 3], shade: Light, shine: [Light; 3]) -> Color {
+  var color = [u8(0); 3]
+  for k in 0..3 {
+    color[k] = light.to_srgb(u16(min(shaded(factors[k], shade) + shine[k], light.full)))
+  }
+
+  color
 }
 
 inline fn paint_pixel(
-  photographed: Pixel,
+  photographed: Color,
   ink: Ink,
   coverage: Coverage,
   shade: Light,
   shine: [Light; 3],
-) -> Pixel {
+) -> Color {
   // A pixel changes only if it has some ink.
   claim if ink[alpha] == 0 { result == photographed }
 

@@ -2,7 +2,12 @@ import math { tau }
 import random
 import ./bottle
 import ./lighting
+import ./picture { Picture, Pixel }
+import ./plain/front as plain_front
+import ./plain/lighting as plain_lighting
+import ./plain/paint as plain_paint
 import ./samples
+import ./surface { Surface }
 import ./turn { Turn }
 
 const gray: Pixel = [120, 120, 120, 255]
@@ -33,10 +38,46 @@ fn wrap(photo: Picture, jar: Jar, artwork: Picture, middle: Int) -> List<Pixel> 
   surface = jar.surface()
   girth = surface.girth(artwork.height)
   turn = Turn { girth, outer_width: min(artwork.width, girth), middle }
-  label_rows(photo, surface, lighting.measure(photo, surface), samples.front_of(artwork, turn))
+  label_rows(photo, surface, samples.front_of(artwork, turn), 4, Ground.bare())
 }
 
-// The plain version works in floats, and visits every pixel of the artwork for each of the photo's.
+// Returns the photo's rows from the label's top to its bottom, with the label on them.
+fn label_rows(
+  photo: Picture,
+  surface: Surface,
+  front: Front,
+  count: Samples,
+  ground: Ground,
+) -> List<Pixel> {
+  var pixels = copy photo.rows(surface.top, surface.bottom())
+  for i, lit in lighting.measure(photo, surface) {
+    row = surface.rows[i]
+    edit on_bottle = pixels.chunk(i, photo.width)[row.left..row.right()]
+    bare = on_bottle.flat_map(pixel => copy pixel[..count])
+    var painted = List.filled(bare.size, u8(99))
+    paint_row(edit painted, bare, count, row, ink.average(front, row, surface.length), lit, ground)
+    for x, edit pixel in on_bottle { pixel[..count].copy_from(painted.chunk(x, count)) }
+  }
+
+  pixels
+}
+
+test "with a ground or without, every pixel is exactly src/plain's" (seed: Int, count: Samples) {
+  var rng = random.new(seed)
+  photo = samples.any_photo(4 + rng.below(100), 1 + rng.below(8), edit rng)
+  surface = Surface(samples.any_bottle(photo, edit rng), photo.width, photo.height)
+  height = 1 + rng.below(8)
+  girth = surface.girth(height)
+  artwork = samples.any_artwork(1 + rng.below(min(2 * girth, 1000)), height, edit rng)
+  turn = Turn { girth, outer_width: min(artwork.width, girth), middle: rng.below(2 * girth) }
+  lits = plain_lighting.measure(photo, surface)
+  plain = plain_paint.label_rows(photo, surface, lits, plain_front.Front(artwork, turn))
+  front = samples.front_of(artwork, turn)
+  expect label_rows(photo, surface, front, count, Ground(front)) == plain
+  expect label_rows(photo, surface, front, count, Ground.bare()) == plain
+}
+
+// This version works in floats, and visits every pixel of the artwork for each of the photo's.
 // It's for an evenly lit gray bottle.
 fn plain_pixel(jar: Jar, artwork: Picture, middle: F64, x: F64, y: F64) -> [F64; 3] {
   radius = jar.top_radius + jar.flare * (y + 0.5)
@@ -89,7 +130,7 @@ fn any_jar(seed: Int) -> Jar {
 
 type ArtworkHeight = Int where 1 <= it <= 9
 
-test "every pixel is within one level of the plain version's" (
+test "every pixel is within one level of the version in floats" (
   seed: Int,
   width: u8,
   height: ArtworkHeight,

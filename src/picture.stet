@@ -13,6 +13,9 @@ pub type Pixel = [u8; 4]
 
 pub const alpha = 3
 
+// The bytes that a pixel takes in a finished picture's rows, which have alpha only if they need it.
+pub type Samples = Int where 3 <= it <= 4
+
 // The pixels go row by row from the top.
 pub data Picture { width: Side, height: Side, pixels: List<Pixel> }
   where pixels.size == width * height
