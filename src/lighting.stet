@@ -10,8 +10,8 @@ import parallel
 import cpu/simd512
 import ./bottle { subpixels }
 import ./light { Light }
-import ./picture { Picture, Pixel }
-import ./surface { Row, Surface }
+import ./picture { Samples }
+import ./surface { Row }
 
 // A streak is a highlight if it's narrower than this fraction of the bottle.
 const streaks_across = 4
@@ -64,21 +64,13 @@ spec fn is_true_to(shine: [Light; 3], seen: [Light; 3]) -> Bool {
 }
 
 // A row of the bottle, split into its shine and the brightness of what's left.
-data Split { mattes: List<Light>, glints: List<Glint> }
+pub data Split { mattes: List<Light>, glints: List<Glint> }
 
-// Returns the lighting of each of the surface's rows.
-pub fn measure(photo: Picture, surface: Surface) -> List<Lit> {
-  // The light never gives ink a color that the photo doesn't have there.
-  tested claim every i, row in surface.rows {
-    every glint in result[i].glints {
-      is_true_to(glint.shine, color_of(photo.row(surface.top + i)[row.left + glint.x]))
-    }
-  }
-
-  splits = parallel.filled_by(surface.rows.size, i => {
-    row = surface.rows[i]
-    split_row(photo.row(surface.top + i)[row.left..row.right()], row)
-  })
+// Returns the lighting of each row, given its split.
+pub fn measure(rows: [Row], take splits: List<Split>) -> List<Lit> {
+  require splits.size == rows.size
+  tested claim result.size == rows.size
+    and every i, lit in result { lit.glints == splits[i].glints }
 
   fully_lit = fully_lit_brightness(splits)
   var shade_of = List.filled(light.full + 1, u16(light.full))
@@ -87,7 +79,7 @@ pub fn measure(photo: Picture, surface: Surface) -> List<Lit> {
   }
 
   var shades = parallel.filled_by(splits.size, i => {
-    smooth_mattes(surface.rows, splits, i).map(matte => shade_of[matte])
+    smooth_mattes(rows, splits, i).map(matte => shade_of[matte])
   })
 
   var lits = List<Lit>()
@@ -100,15 +92,23 @@ pub fn measure(photo: Picture, surface: Surface) -> List<Lit> {
 
 // A pixel that a horizon crosses has some of the background in it, so it's lit as its neighbor is,
 // though in its own color.
-fn split_row(pixels: [Pixel], row: Row) -> Split {
+pub fn split_row(bytes: [u8], samples: Samples, row: Row) -> Split {
+  require bytes.size == samples * row.width()
+
+  // The light never gives ink a color that the photo doesn't have there.
   tested claim every glint in result.glints {
-    glint.x < pixels.size and is_true_to(glint.shine, color_of(pixels[glint.x]))
+    glint.x < row.width() and is_true_to(glint.shine, color_at(bytes, samples * glint.x))
   }
 
-  (count, last) = (pixels.size, pixels.size - 1)
-  var seen = planes_of(pixels)
-  if row.first_coverage < subpixels { set_levels(edit seen, 0, levels_of(pixels[1])) }
-  if row.last_coverage < subpixels { set_levels(edit seen, last, levels_of(pixels[last - 1])) }
+  (count, last) = (row.width(), row.width() - 1)
+  var seen = if samples == 3 { planes_of<3>(bytes) } else { planes_of<4>(bytes) }
+  if row.first_coverage < subpixels {
+    set_levels(edit seen, 0, levels_of(color_at(bytes, samples)))
+  }
+
+  if row.last_coverage < subpixels {
+    set_levels(edit seen, last, levels_of(color_at(bytes, samples * (last - 1))))
+  }
 
   floors = floors_of(seen, row.radius.ceil_div(subpixels))
   var mattes = List.filled(count, u16(0)), excesses = List.filled(count.round_up(64), u16(0))
@@ -116,7 +116,15 @@ fn split_row(pixels: [Pixel], row: Row) -> Split {
   Split {
     mattes,
     glints: shiny_columns(excesses).map(x => {
-      Glint { x, shine: shine_of(levels_at(seen, x), levels_at(floors, x), excesses[x], pixels[x]) }
+      Glint {
+        x,
+        shine: shine_of(
+          levels_at(seen, x),
+          levels_at(floors, x),
+          excesses[x],
+          color_at(bytes, samples * x),
+        ),
+      }
     }),
   }
 }
@@ -137,24 +145,22 @@ fn set_levels(edit planes: Planes, x: Int, levels: Levels) {
   for k in 0..4 { planes[k][x] = levels[k] }
 }
 
-inline fn color_of(pixel: Pixel) -> [Light; 3] {
-  [light.from_srgb(pixel[0]), light.from_srgb(pixel[1]), light.from_srgb(pixel[2])]
+inline fn color_at(bytes: [u8], at: Int) -> [Light; 3] {
+  [light.from_srgb(bytes[at]), light.from_srgb(bytes[at + 1]), light.from_srgb(bytes[at + 2])]
 }
 
-fn levels_of(pixel: Pixel) -> Levels {
-  color = color_of(pixel)
-  [color[0], color[1], color[2], brightness_of(color)]
-}
+fn levels_of(color: [Light; 3]) -> Levels { [color[0], color[1], color[2], brightness_of(color)] }
 
-simd fn planes_of(pixels: [Pixel]) -> Planes {
-  var reds = List.filled(pixels.size, u16(0)), greens = copy reds, blues = copy reds
-  for x, pixel in pixels {
-    color = color_of(pixel)
+simd fn planes_of<samples>(bytes: [u8]) -> Planes {
+  count = bytes.size / samples
+  var reds = List.filled(count, u16(0)), greens = copy reds, blues = copy reds
+  for x in 0..count {
+    color = color_at(bytes, samples * x)
     (reds[x], greens[x], blues[x]) = (color[0], color[1], color[2])
   }
 
-  var brights = List.filled(pixels.size, u16(0))
-  for x in 0..pixels.size { brights[x] = brightness_of([reds[x], greens[x], blues[x]]) }
+  var brights = List.filled(count, u16(0))
+  for x in 0..count { brights[x] = brightness_of([reds[x], greens[x], blues[x]]) }
   [reds, greens, blues, brights]
 }
 
@@ -280,8 +286,13 @@ simd fn shiny_columns(excesses: [Light]) -> List<u16> {
   columns
 }
 
-inline fn shine_of(seen: Levels, floor: Levels, excess: Light, photographed: Pixel) -> [Light; 3] {
-  tested claim is_true_to(result, color_of(photographed))
+inline fn shine_of(
+  seen: Levels,
+  floor: Levels,
+  excess: Light,
+  photographed: [Light; 3],
+) -> [Light; 3] {
+  tested claim is_true_to(result, photographed)
 
   var gains = [u16(0); 3]
   for k in 0..3 {
@@ -291,7 +302,7 @@ inline fn shine_of(seen: Levels, floor: Levels, excess: Light, photographed: Pix
   // One channel can gain a lot while the others lose. So the shine is only as bright as the share
   // of the way to white that the pixel has gone, and fades in as a streak gets brighter.
   rise = Int(excess) * light.full / (light.full - Int(floor[bright]))
-  shine = tinted_as(color_of(photographed), gains)
+  shine = tinted_as(photographed, gains)
   brightness = Int(brightness_of(shine))
   if brightness <= rise { shine } else { scaled(shine, rise, brightness) }
 }

@@ -1,11 +1,13 @@
 import random
 import ./bottle
 import ./plain/lighting as plain_lighting
+import ./picture { Picture, Pixel }
 import ./samples
+import ./surface { Surface }
 
 // Returns the lighting at each pixel of each row.
 fn measure_pixels(photo: Picture, surface: Surface) -> List<List<plain_lighting.Lit>> {
-  measure(photo, surface).map(lit => {
+  samples.lits_of(photo, surface, 3).map(lit => {
     var pixels = lit.shades.map(shade => plain_lighting.Lit { shade, shine: [0; 3] })
     for glint in lit.glints { pixels[glint.x].shine = glint.shine }
     pixels
@@ -81,8 +83,8 @@ test "a white highlight on an amber bottle stays white" {
 test "the grain of a black jar doesn't stripe the label" {
   surface = Surface(bottle.parse("axis 20\nradius 0 20\nradius 30 12\nlabel 0 30"), 40, 30)
   pixels = List.filled_by(40 * 30, i => gray(26 + i / 40 % 2 * 4))
-  shades =
-    measure(Picture { width: 40, height: 30, pixels }, surface).map(row => Int(row.shades[9]))
+  shades = samples.lits_of(Picture { width: 40, height: 30, pixels }, surface)
+    .map(row => Int(row.shades[9]))
   for y in 1..30 { expect (shades[y] - shades[y - 1]).abs() < light.full / 50 }
 }
 

@@ -7,7 +7,6 @@ import io
 import printf
 import ./bottle
 import ./lines
-import ./picture { Picture, Pixel }
 import ./png/chunks { Problem }
 import ./png/reader { Png }
 import ./readability { Percent }
@@ -107,12 +106,7 @@ fn set_up(job: Job) -> Studio {
       fail refusal(job.photo, "its pixels can't be kept exactly: save it with 8 bits per channel")
     }
 
-    var pixels = List<Pixel>()
-    photo.each_row((row, _) => pixels.extend(row))
-    picture = Picture { width: photo.layout.width, height: photo.layout.height, pixels }
-    Studio(picture, photo.color_chunks, measured) catch mistake {
-      fail refusal(job.bottle, "{mistake}")
-    }
+    Studio(photo, measured) catch lines.Mistake(mistake) { fail refusal(job.bottle, "{mistake}") }
   })
 }
 
@@ -138,7 +132,7 @@ fn make_picture(job: Job, studio: Studio, name: Str) -> Outcome {
     fail refusal(out_path, "the picture would replace an input")
   }
 
-  (finished, is_marked) = read_png(artwork_path, artwork => {
+  (wrapped, is_marked) = read_png(artwork_path, artwork => {
     marks_text = io.read_text(marks_path) catch io.Error { reason: :missing, .. } { "" }
     {
       marks = wording.parse(marks_text, artwork.layout.width, artwork.layout.height)
@@ -148,8 +142,8 @@ fn make_picture(job: Job, studio: Studio, name: Str) -> Outcome {
     }
   })
 
-  io.save(out_path, finished.png)
-  if is_marked { :checked(finished.warnings) } else { :unmarked }
+  io.save_with(out_path, add => studio.write(wrapped.front, add))
+  if is_marked { :checked(wrapped.warnings) } else { :unmarked }
 }
 
 // Returns the exit code that this label calls for.

@@ -1,7 +1,6 @@
 import math { tau }
 import random
 import ./bottle
-import ./lighting
 import ./picture { Picture, Pixel }
 import ./plain/front as plain_front
 import ./plain/lighting as plain_lighting
@@ -50,10 +49,10 @@ fn label_rows(
   ground: Ground,
 ) -> List<Pixel> {
   var pixels = copy photo.rows(surface.top, surface.bottom())
-  for i, lit in lighting.measure(photo, surface) {
+  for i, lit in samples.lits_of(photo, surface, count) {
     row = surface.rows[i]
     edit on_bottle = pixels.chunk(i, photo.width)[row.left..row.right()]
-    bare = on_bottle.flat_map(pixel => copy pixel[..count])
+    bare = samples.bytes_of(on_bottle, count)
     var painted = List.filled(bare.size, u8(99))
     paint_row(edit painted, bare, count, row, ink.average(front, row, surface.length), lit, ground)
     for x, edit pixel in on_bottle { pixel[..count].copy_from(painted.chunk(x, count)) }

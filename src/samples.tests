@@ -2,7 +2,9 @@
 import random
 import ./bottle { Bottle }
 import ./front { Front }
-import ./picture { Picture, Pixel }
+import ./lighting { Lit }
+import ./picture { Picture, Pixel, Samples }
+import ./surface { Surface }
 import ./turn { Turn }
 
 // Channels are often at their ends, and so is the opacity.
@@ -73,4 +75,19 @@ pub fn front_of(artwork: Picture, turn: Turn) -> Front {
   var front = Front(turn)
   for y in 0..artwork.height { front.add_row(artwork.row(y)) }
   front
+}
+
+pub fn bytes_of(pixels: [Pixel], count: Samples) -> List<u8> {
+  pixels.flat_map(pixel => copy pixel[..count])
+}
+
+pub fn lits_of(photo: Picture, surface: Surface, count: Samples = 4) -> List<Lit> {
+  lighting.measure(surface.rows, List.filled_by(surface.rows.size, i => {
+    row = surface.rows[i]
+    lighting.split_row(
+      bytes_of(photo.row(surface.top + i)[row.left..row.right()], count),
+      count,
+      row,
+    )
+  }))
 }

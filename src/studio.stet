@@ -1,73 +1,113 @@
 // Makes finished pictures. All that depends only on the photo and the bottle is done once, in
 // `Studio.new`, and each label of a batch only reads it.
-import parallel
+import ./backdrop { Backdrop, Bare }
 import ./bottle { Bottle }
 import ./front { Front }
 import ./ink
 import ./lighting { Lit }
 import ./lines { Mistake }
 import ./paint { Ground }
-import ./picture { Picture, Pixel, alpha }
 import ./png/chunks { Problem }
 import ./png/reader { Png }
-import ./png/writer { Format, Strip }
 import ./readability { Percent, Trouble }
 import ./surface { Surface }
 import ./turn { Turn }
 import ./wording { Mark }
 
-pub type Studio {
-  photo: Picture,
-  surface: Surface,
-  lits: List<Lit>,
-  format: Format,
-  above: List<Strip>,  // The photo's rows above the label, already compressed.
-  below: List<Strip>,
-}
+pub type Studio { surface: Surface, backdrop: Backdrop, lits: List<Lit> }
 
 pub data Warning { name: Text, trouble: Trouble }
-pub data Finished { png: List<u8>, warnings: List<Warning> }
 
-pub fn Studio.new(take photo: Picture, color_chunks: List<u8>, bottle: Bottle) -> Studio
-    fails Mistake {
-  surface = Surface(bottle, photo.width, photo.height)
-  has_alpha = photo.pixels.any(pixel => pixel[alpha] < 255)
-  format = Format { width: photo.width, height: photo.height, has_alpha, color_chunks }
-  lits = lighting.measure(photo, surface)
-  above = format.compress(photo.rows(0, surface.top))
-  below = format.compress(photo.rows(surface.bottom(), photo.height))
-  Studio { photo, surface, lits, format, above, below }
+// A label that's been turned, and is ready to paint.
+pub data Wrapped { front: Front, warnings: List<Warning> }
+
+pub fn Studio.new(photo: Png, bottle: Bottle) -> Studio fails Mistake | Problem {
+  surface = Surface(bottle, photo.layout.width, photo.layout.height)
+  (backdrop, splits) = backdrop.read(photo, surface)
+  lits = lighting.measure(surface.rows, splits)
+  Studio { surface, backdrop, lits }
 }
 
-pub fn Studio.wrap(self, artwork: Png, marks: [Mark], limit: Percent) -> Finished
+pub fn Studio.wrap(self, artwork: Png, marks: [Mark], limit: Percent) -> Wrapped
     fails Mistake | Problem {
-  turn = Turn(marks, artwork.layout.width, @surface.girth(artwork.layout.height))
+  (width, height) = (artwork.layout.width, artwork.layout.height)
+  turn = Turn(marks, width, @surface.girth(height))
   var front = Front(turn)
   artwork.each_row((pixels, is_repeat) => front.add_row(pixels, is_repeat))
-  labeled = @format.compress(@label_rows(front))
   warnings = marks.filter_map(mark => {
-    trouble = try readability.check(mark, turn, @surface, artwork.layout.height, limit)
-    Warning { name: mark.name, trouble }
+    Warning { name: mark.name, trouble: try readability.check(mark, turn, @surface, height, limit) }
   })
 
-  // allow(slow-guard): counting the strips' rows is nothing beside compressing them.
-  Finished { png: @format.assemble([@above, labeled, @below]), warnings }
+  Wrapped { front, warnings }
 }
 
-// Returns the photo's rows from the label's top to its bottom, with the label on them.
-fn Studio.label_rows(self, front: Front) -> List<Pixel> {
+// Passes the finished PNG file to `add`, a piece at a time.
+pub fn Studio.write<E>(self, front: Front, add: fn([u8]) fails E) fails E {
   is_large = @surface.rows.sum(row => row.width()) >= paint.pixels_worth_a_ground
   ground = if is_large { Ground(front) } else { Ground.bare() }
-  var pixels = copy @photo.rows(@surface.top, @surface.bottom())
-  parallel.each_index(@surface.rows.size, i => {
-    row = @surface.rows[i]
-    edit on_bottle = pixels.chunk(i, @photo.width)[row.left..row.right()]
-    var bare = List.filled(4 * row.width(), u8(0)), painted = copy bare
-    for x, pixel in on_bottle { bare.store_le32(4 * x, pixel.load_le32(0)) }
-    strokes = ink.average(front, row, @surface.length)
-    paint.paint_row(edit painted, bare, 4, row, strokes, @lits[i], ground)
-    for x, edit pixel in on_bottle { pixel = painted.load_le32(4 * x).le_bytes() }
-  })
+  samples = @backdrop.format.samples
 
-  pixels
+  // These have room for whole rows, but only the kept columns are filled in.
+  var above = copy @backdrop.above_label, current = copy above, index = 0
+  var writer = @backdrop.format.begin(add)
+  for part in @backdrop.parts {
+    match part {
+      :unlabeled(strip) => writer.add_strip(strip, add)
+      :labeled(rows, last_gap) => {
+        for bare in rows {
+          @paint_row(
+            index,
+            bare,
+            front,
+            ground,
+            edit current[bare.kept.from * samples..bare.kept.to * samples],
+          )
+          (from, to) = (bare.span.from * samples, bare.span.to * samples)
+          writer.add_gap(bare.gap, add)
+          writer.add_span(above[from..to], current[from..to])
+          swap(edit above, edit current)
+          index += 1
+        }
+
+        writer.add_gap(last_gap, add)
+      }
+    }
+  }
+
+  writer.finish(add)
+}
+
+fn Studio.paint_row(
+  self,
+  index: Int,
+  bare: Bare,
+  front: Front,
+  ground: Ground,
+  edit painted: [u8],
+) {
+  require painted.size == bare.bytes.size
+
+  // Pixels beside the bottle are exactly as photographed.
+  tested claim every at in 0..painted.size {
+    (row, samples) = (@surface.rows[index], @backdrop.format.samples)
+    if at < (row.left - bare.kept.from) * samples
+        or at >= (row.right() - bare.kept.from) * samples {
+      painted[at] == bare.bytes[at]
+    }
+  }
+
+  (row, samples) = (@surface.rows[index], @backdrop.format.samples)
+  (from, to) = ((row.left - bare.kept.from) * samples, (row.right() - bare.kept.from) * samples)
+  painted[..from].copy_from(bare.bytes[..from])
+  painted[to..].copy_from(bare.bytes[to..])
+  strokes = ink.average(front, row, @surface.length)
+  paint.paint_row(
+    edit painted[from..to],
+    bare.bytes[from..to],
+    samples,
+    row,
+    strokes,
+    @lits[index],
+    ground,
+  )
 }

@@ -1,5 +1,5 @@
 import random
-import ./picture { Pixel }
+import ./picture { Picture, Pixel }
 import ./plain/front as plain_front
 import ./plain/lighting as plain_lighting
 import ./plain/paint as plain_paint
@@ -18,7 +18,12 @@ fn wrap(
   marks: [Mark],
   extra: [u8] = [],
 ) -> List<u8> {
-  Studio(photo, copy extra, measured).wrap(Png(pictures.encode(artwork)), marks, 50).png
+  has_alpha = photo.pixels.any(pixel => pixel[3] < 255) or photo.width % 2 == 0
+  studio = Studio(Png(pictures.encode(photo, has_alpha, extra)), measured)
+  var file = List<u8>()
+  wrapped = studio.wrap(Png(pictures.encode(artwork)), marks, 50)
+  studio.write(wrapped.front, bytes => file.extend(bytes))
+  file
 }
 
 type Small = Int where 1 <= it <= 30

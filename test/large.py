@@ -44,15 +44,23 @@ def filtered_lines(path):
 
 
 def unfilter(line, above):
-    assert line[0] in (1, 4), "the program only uses Sub and Paeth"
+    assert line[0] <= 4
     row, above = bytearray(3) + line[1:], bytes(3) + above
     for i in range(3, len(row)):
-        guess = row[i - 3]
+        left, up, corner = row[i - 3], above[i], above[i - 3]
         if line[0] == 4:
-            estimate = guess + above[i] - above[i - 3]
-            guess = min((guess, above[i], above[i - 3]), key=lambda near: abs(estimate - near))
+            guess = min((left, up, corner), key=lambda near: abs(left + up - corner - near))
+        else:
+            guess = (0, left, up, (left + up) // 2)[line[0]]
         row[i] = (row[i] + guess) & 255
     return bytes(row[3:])
+
+
+def unfilter_up(line, above):
+    """Adds all of the bytes at once, as one huge number in which none carries into the next."""
+    assert line[0] == 2
+    a, b, highs = (int.from_bytes(data, "little") for data in (line[1:], above, b"\x80" * len(above)))
+    return (((a & ~highs) + (b & ~highs)) ^ ((a ^ b) & highs)).to_bytes(len(above), "little")
 
 
 def wrap(name, photo, bottle, artwork, marks, count=1):
@@ -86,13 +94,18 @@ def large_batch():
     artwork = [(rng.randbytes(3) * 40 + TEAL * 60) * 90 for _ in range(260) for _ in range(10)]
     lines = wrap("batch", photo, bottle, artwork, "100 100 2000 300 Name", count=12)
 
-    # Unfiltering it all would take Python minutes, so this samples rows that need no others.
+    # Unfiltering it all would take Python minutes, so beside the label this samples rows that need no
+    # others, and the ones just below them.
     sampled = [y for y, line in enumerate(lines) if line[0] == 1]
     assert len(sampled) > 100
     for y in sampled:
-        row = unfilter(lines[y], b"")
+        assert unfilter(lines[y], photo[y - 1]) == photo[y] and unfilter(lines[y + 1], photo[y]) == photo[y + 1]
+
+    row = photo[2199]
+    for y in range(2200, 4800):
+        row = unfilter_up(lines[y], row)
         assert row[: 3 * 500] == photo[y][: 3 * 500] and row[3 * 3500 :] == photo[y][3 * 3500 :]
-        assert (row == photo[y]) == (not 2200 <= y < 4800)
+        assert row != photo[y]
 
 
 def extreme(name, photo_size, bottle, artwork_size):
@@ -122,7 +135,7 @@ assert extreme("thinnest", (MAX_SIDE, 3), widest, (2, MAX_SIDE)) == [bare] * 3
 # This is the broadest highlight, on the widest bottle. The black label is 655 pixels wide.
 glare = bytes([20] * 3) * 16384 + bytes([150] * 3) * 32767 + bytes([20] * 3) * 16384
 lines = wrap("glare", [glare] * 3, widest, [bytes(3) * MAX_SIDE] * 100, "")
-row = unfilter(lines[1], unfilter(lines[0], b""))
+row = unfilter(lines[1], unfilter(lines[0], bytes(len(glare))))
 assert row[3 * 32440 : 3 * 33095] == bytes([148] * 3) * 655
 
 highest = f"axis 2\nradius 0 1\nradius {MAX_SIDE} 1\nlabel 0 {MAX_SIDE}"

@@ -34,10 +34,15 @@ pub fn split(file: [u8]) -> List<Chunk> fails Problem {
 }
 
 pub fn add(edit file: List<u8>, kind: [u8], body: [u8]) {
+  file.reserve(body.size + 12)
+  write(kind, body, bytes => file.extend(bytes))
+}
+
+pub fn write<E>(kind: [u8], body: [u8], sink: fn([u8]) fails E) fails E {
   require kind.size == 4, body.size < 1 << 31
 
-  file.put_be32(u32(body.size))
-  file.extend(kind)
-  file.extend(body)
-  file.put_be32(crc.crc32(crc.crc32(0, kind), body))
+  sink(u32(body.size).be_bytes())
+  sink(kind)
+  sink(body)
+  sink(crc.crc32(crc.crc32(0, kind), body).be_bytes())
 }

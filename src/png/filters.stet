@@ -27,7 +27,7 @@ simd fn undo_pixels<step>(filter: Filter, above: [u8], edit row: [u8]) {
     :unfiltered => {}
     :sub => undo_sub<step>(above, edit row)
     :up => for i in 0..row.size { row[i] = row[i] +% above[i] }
-    :average => _ = add_guesses<step>(above, edit row, 0, false, (left, up, _) => (left + up) >> 1)
+    :average => _ = add_guesses<step>(above, edit row, 0, false, average)
     :paeth => undo_paeth<step>(above, edit row)
   }
 }
@@ -125,6 +125,8 @@ inline fn add_guesses<step>(
   at
 }
 
+inline fn average(left: Wide, up: Wide, _corner: Wide) -> Wide { (left + up) >> 1 }
+
 // Returns whichever neighbor is nearest to `left + up - corner`, in few steps that wait for `left`.
 inline fn paeth(left: Wide, up: Wide, corner: Wide) -> Wide {
   claim result == paeth_as_specified(left, up, corner)
@@ -141,27 +143,55 @@ spec fn paeth_as_specified(a: Int, b: Int, c: Int) -> Int {
   if pa <= pb and pa <= pc { a } else if pb <= pc { b } else { c }
 }
 
-// Writes a row's filter and then its filtered bytes. A row with nothing above it is filtered so
-// that it reads the same whatever is put there later.
-pub simd fn apply(step: Int, above: [u8]?, row: [u8], edit line: [u8]) {
-  require 1 <= step <= row.size, line.size == 1 + row.size
+// Writes a row's filter and then its filtered bytes.
+pub simd fn apply(filter: Filter, step: Int, above: [u8], row: [u8], edit line: [u8]) {
+  require 1 <= step <= row.size, above.size == row.size, line.size == 1 + row.size
 
+  line[0] = u8(Int(filter))
   edit filtered = line[1..]
-  if above is some(upper) {
-    for i in 0..step { filtered[i] = row[i] -% upper[i] }
-    subtract_paeth(upper, row, step, edit filtered[step..])
-    line[0] = u8(Int(Filter.paeth))
-  } else {
-    filtered[..step].copy_from(row[..step])
-    for i in step..row.size { filtered[i] = row[i] -% row[i - step] }
-    line[0] = u8(Int(Filter.sub))
+  match filter {
+    :unfiltered => filtered.copy_from(row)
+    :sub => subtract_guesses(step, above, row, edit filtered, (left, _, _) => left)
+    :up => subtract_above(above, row, edit filtered)
+    :average => subtract_guesses(step, above, row, edit filtered, average)
+    :paeth => subtract_guesses(step, above, row, edit filtered, paeth)
   }
 }
 
-inline fn subtract_paeth(above: [u8], row: [u8], step: Int, edit filtered: [u8]) {
-  require above.size == row.size, 1 <= step <= row.size, filtered.size == row.size - step
+pub simd fn subtract_above(above: [u8], row: [u8], edit filtered: [u8]) {
+  require above.size == row.size, filtered.size == row.size
 
-  for i in 0..filtered.size {
-    filtered[i] = row[i + step] -% u8(paeth(i16(row[i]), i16(above[i + step]), i16(above[i])))
+  for i in 0..row.size { filtered[i] = row[i] -% above[i] }
+}
+
+inline fn subtract_guesses(
+  step: Int,
+  above: [u8],
+  row: [u8],
+  edit filtered: [u8],
+  guess: fn(Wide, Wide, Wide) -> Wide,
+) {
+  require 1 <= step <= row.size, above.size == row.size, filtered.size == row.size
+
+  for i in 0..step { filtered[i] = row[i] -% u8(guess(0, i16(above[i]), 0)) }
+  for i in 0..row.size - step {
+    filtered[i + step] =
+      row[i + step] -% u8(guess(i16(row[i]), i16(above[i + step]), i16(above[i])))
   }
+}
+
+// Returns the filter that leaves this row in the fewest bits. For grain that's usually the average.
+pub fn best(step: Int, above: [u8], row: [u8]) -> Filter {
+  var line = List.filled(1 + row.size, u8(0))
+  choices: [Filter; 5] = [:paeth, :up, :sub, :average, :unfiltered]
+  choices.min_by(filter => {
+    apply(filter, step, above, row, edit line)
+    var counts = [0; 256]
+    for byte in line[1..] { counts[byte] += 1 }
+    counts.sum(count => if count == 0 {
+      0.0
+    } else {
+      F64(count) * (F64(row.size) / F64(count)).ln()
+    })
+  }) else panic("there are five")
 }

@@ -52,3 +52,21 @@ test "each filter is undone as the standard says, with or without runs of zeros"
     }
   }
 }
+
+test "each filter that's applied can be undone" (seed: Int, filter: Filter) {
+  var rng = random.new(seed)
+  step = each(3, 4)
+  size = step * (1 + rng.below(100))
+  (above, row) = (sparse_noise(size, edit rng), sparse_noise(size, edit rng))
+  var line = List.filled(1 + size, u8(0))
+  apply(filter, step, above, row, edit line)
+  expect plain_undone(Filter.all[line[0]], step, above, line[1..]) == row
+}
+
+test "the best filter for grain on a slope is the average, and for a repeated row it's Paeth" {
+  var rng = random.new(1)
+  [above, row] = [0, 1].map(
+    _ => List.filled_by(3000, i => u8(i / 20 + rng.below(5) + rng.below(5)))
+  ) else panic("there are two")
+  expect best(3, above, row) == :average and best(3, row, row) == :paeth
+}

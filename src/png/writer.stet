@@ -1,100 +1,156 @@
-// Writes a PNG file from strips of rows. Each strip is compressed by itself, so cores can share the
-// work, and a strip that many pictures have in common is compressed only once.
+// Writes a PNG file from parts that are compressed separately, so that what many pictures have in
+// common is compressed only once. That's strips of whole rows, and the gaps between the spans of
+// pixels that differ.
 import gzip
-import parallel
-import ../picture { Pixel, Side }
+import ../picture { Samples, Side }
 import ./chunks
-import ./filters
+import ./deflate { Deflater }
+import ./filters { Filter }
 
-// Longer strips compress no better to speak of, and this many fit in a core's cache.
-const strip_pixels = 1 << 17
+pub data Format { width: Side, height: Side, samples: Samples, color_chunks: List<u8> }
 
-pub data Format { width: Side, height: Side, has_alpha: Bool, color_chunks: List<u8> }
+pub fn Format.row_size(self) -> Int { @width * @samples }
 
-pub type Strip {
-  rows: Side,
-  chunk: List<u8>,  // A whole IDAT chunk, of deflate blocks that end on a byte and aren't final.
-  adler: u32,       // The checksum of the filtered rows.
+// The Adler-32 of some filtered bytes, and how many there are.
+data Checksum { adler: u32 = 1, size: Size = 0 }
+
+fn Checksum.of(bytes: [u8]) -> Checksum {
+  Checksum { adler: gzip.adler32(bytes), size: bytes.size }
 }
 
-fn Format.samples(self) -> Int {
-  if @has_alpha { 4 } else { 3 }
+const adler_modulus = 65_521
+
+// An Adler-32's low half is 1 plus the sum of the bytes, and its high half is the sum of the low
+// half's values after each byte.
+fn Checksum.append(edit self, next: Checksum) {
+  carried = Int(@adler & 0xffff) - 1
+  low = (Int(next.adler & 0xffff) + carried).floor_mod(adler_modulus)
+  high = (Int(@adler >> 16) + Int(next.adler >> 16) + carried * next.size).floor_mod(adler_modulus)
+  @adler = u32((high << 16) | low)
+  @size += next.size
 }
 
-fn Format.line_size(self) -> Int { 1 + @width * @samples() }
+// A whole IDAT chunk, of deflate blocks that end on a byte and aren't final.
+pub type Strip { chunk: List<u8>, checksum: Checksum }
 
-// Compresses some whole rows of a picture.
-pub fn Format.compress(self, pixels: [Pixel]) -> List<Strip> {
-  require pixels.size % @width == 0
+// Compresses some whole rows, so that they read the same whatever is put above them.
+pub fn Format.compress(self, rows: [u8]) -> Strip {
+  require rows.size > 0, rows.size % @row_size() == 0
 
-  parallel.map(pixels.chunks(strip_pixels.round_up(@width)).list(), part => @compress_strip(part))
-}
-
-fn Format.compress_strip(self, pixels: [Pixel]) -> Strip {
-  rows = pixels.size / @width
-  var lines = List.filled(rows * @line_size(), u8(0))
-  var row = List.filled(@width * @samples(), u8(0)), above = copy row
-  for y in 0..rows {
-    if @has_alpha {
-      pack<4>(pixels.chunk(y, @width), edit row)
-    } else {
-      pack<3>(pixels.chunk(y, @width), edit row)
+  (size, count) = (@row_size(), rows.size / @row_size())
+  var lines = List.filled(count * (1 + size), u8(0))
+  filters.apply(:sub, @samples, rows[..size], rows[..size], edit lines[..1 + size])
+  if count > 1 {
+    filter = filters.best(@samples, rows.chunk(count / 2 - 1, size), rows.chunk(count / 2, size))
+    for y in 1..count {
+      (above, row) = (rows.chunk(y - 1, size), rows.chunk(y, size))
+      filters.apply(filter, @samples, above, row, edit lines.chunk(y, 1 + size))
     }
-
-    filters.apply(
-      @samples(),
-      if y > 0 { above[..] } else { none },
-      row,
-      edit lines.chunk(y, @line_size()),
-    )
-    swap(edit row, edit above)
   }
 
   var compressor = gzip.Compressor.new(:raw, :fast), blocks = List<u8>(), chunk = List<u8>()
   compressor.write(lines, edit blocks)
   compressor.flush(edit blocks)
   chunks.add(edit chunk, "IDAT", blocks)
-  Strip { rows, chunk, adler: gzip.adler32(lines) }
+  Strip { chunk, checksum: Checksum.of(lines) }
 }
 
-simd fn pack<samples>(pixels: [Pixel], edit row: [u8]) {
-  require row.size == samples * pixels.size
+// The pixels of a row that may differ between pictures, or be below one that does.
+pub data Span { from: Size, to: Size } where from <= to
 
-  for x in 0..pixels.size {
-    for k in 0..samples { row[samples * x + k] = pixels[x][k] }
+// The filtered bytes from the end of one span to the start of the next.
+pub type Gap { bytes: List<u8>, is_compressed: Bool, checksum: Checksum }
+
+// A shorter gap is compressed again for each picture, since splicing it in takes two more headers.
+const long_gap = 768
+
+// Returns the gap before each of these rows' spans, and then the one after the last. They're
+// filtered against the row above, which suits a label, whose shading is smoothed downward.
+pub fn Format.gaps(self, above: [u8], rows: [u8], spans: [Span]) -> List<Gap> {
+  require above.size == @row_size(), rows.size == spans.size * above.size
+
+  var gaps = List<Gap>(), deflater = Deflater(), bytes = List<u8>()
+  var line = List.filled(1 + above.size, u8(0))
+  for y, span in spans {
+    upper = if y == 0 { above } else { rows.chunk(y - 1, above.size) }
+    filters.apply(:up, @samples, upper, rows.chunk(y, above.size), edit line)
+    bytes.extend(line[..1 + span.from * @samples])
+    gaps.push(gap_of(bytes, edit deflater))
+    bytes = copy line[1 + span.to * @samples..]
   }
+
+  gaps.push(gap_of(bytes, edit deflater))
+  gaps
 }
 
-// Returns the file that has these runs of strips, from the top down.
-pub fn Format.assemble(self, runs: [[Strip]]) -> List<u8> {
-  require runs.sum(run => run.sum(strip => Int(strip.rows))) == @height
-
-  var file = copy chunks.signature[..], adler = u32(1)
-  kind: [u8; 5] = [8, if @has_alpha { 6 } else { 2 }, 0, 0, 0]
-  chunks.add(edit file, "IHDR", concat([u32(@width).be_bytes(), u32(@height).be_bytes(), kind]))
-  file.extend(@color_chunks)
-  chunks.add(edit file, "IDAT", zlib_header)
-  for run in runs {
-    for strip in run {
-      file.extend(strip.chunk)
-      adler = join_adlers(adler, strip.adler, strip.rows * @line_size())
-    }
+fn gap_of(bytes: [u8], edit deflater: Deflater) -> Gap {
+  checksum = Checksum.of(bytes)
+  if bytes.size < long_gap {
+    return Gap { bytes: copy bytes, is_compressed: false, checksum }
   }
 
-  chunks.add(edit file, "IDAT", concat([empty_final_block, adler.be_bytes()]))
-  chunks.add(edit file, "IEND", [])
-  file
+  deflater.add(bytes)
+  Gap { bytes: deflater.flush(blocks => copy blocks), is_compressed: true, checksum }
 }
+
+// A file that's being written, from the top down. Each method passes what's ready to `add`.
+pub type Writer {
+  deflater: Deflater,
+  checksum: Checksum,
+  expected_size: Size,
+  scratch: List<u8> = [],
+}
+
+// Compressed spans and gaps are passed on once there are this many bytes of them.
+const chunk_size = 1 << 18
 
 const zlib_header: [u8; 2] = [0x78, 0x01]
 const empty_final_block: [u8; 2] = [0x03, 0x00]
-const adler_modulus = 65_521
 
-// Returns the Adler-32 of two runs of bytes, one after the other. Its low half is 1 plus the sum of
-// the bytes, and its high half is the sum of the low half's values after each byte.
-fn join_adlers(first: u32, second: u32, second_size: Int) -> u32 {
-  carried = Int(first & 0xffff) - 1
-  low = (Int(second & 0xffff) + carried).floor_mod(adler_modulus)
-  high = (Int(first >> 16) + Int(second >> 16) + carried * second_size).floor_mod(adler_modulus)
-  u32((high << 16) | low)
+pub fn Format.begin<E>(self, add: fn([u8]) fails E) -> Writer fails E {
+  var head = copy chunks.signature[..]
+  kind: [u8; 5] = [8, if @samples == 4 { 6 } else { 2 }, 0, 0, 0]
+  chunks.add(edit head, "IHDR", concat([u32(@width).be_bytes(), u32(@height).be_bytes(), kind]))
+  head.extend(@color_chunks)
+  chunks.add(edit head, "IDAT", zlib_header)
+  add(head)
+  Writer { deflater: Deflater(), checksum: Checksum {}, expected_size: @height * (1 + @row_size()) }
+}
+
+pub fn Writer.add_strip<E>(edit self, strip: Strip, add: fn([u8]) fails E) fails E {
+  @flush(add)
+  add(strip.chunk)
+  @checksum.append(strip.checksum)
+}
+
+pub fn Writer.add_gap<E>(edit self, gap: Gap, add: fn([u8]) fails E) fails E {
+  if @deflater.size() >= chunk_size { @flush(add) }
+  if gap.is_compressed { @deflater.splice(gap.bytes) } else { @deflater.add(gap.bytes) }
+  @checksum.append(gap.checksum)
+}
+
+// These are the bytes of a span, and those above them.
+pub fn Writer.add_span(edit self, above: [u8], bytes: [u8]) {
+  require above.size == bytes.size
+
+  @scratch.grow_to(bytes.size, 0)
+  filters.subtract_above(above, bytes, edit @scratch[..bytes.size])
+  @deflater.add(@scratch[..bytes.size])
+  @checksum.append(Checksum.of(@scratch[..bytes.size]))
+}
+
+pub fn Writer.finish<E>(edit self, add: fn([u8]) fails E) fails E {
+  require @checksum.size == @expected_size
+
+  @flush(add)
+  var tail = List<u8>()
+  chunks.add(edit tail, "IDAT", concat([empty_final_block, @checksum.adler.be_bytes()]))
+  chunks.add(edit tail, "IEND", [])
+  add(tail)
+}
+
+fn Writer.flush<E>(edit self, add: fn([u8]) fails E) fails E {
+  @deflater.flush(blocks => {
+    if blocks.size > 0 { chunks.write("IDAT", blocks, add) }
+  })
 }

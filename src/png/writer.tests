@@ -1,5 +1,6 @@
 import random
-import ../picture { Picture }
+import ../picture { Picture, Pixel }
+import ../samples
 import ./pictures
 import ./reader
 
@@ -15,32 +16,67 @@ fn noise(width: Side, height: Side, has_alpha: Bool, seed: Int) -> Picture {
   Picture { width, height, pixels }
 }
 
-test "a picture reads back, wherever its strips meet" (
+fn format_of(picture: Picture, has_alpha: Bool, color_chunks: List<u8> = []) -> Format {
+  samples: Samples = if has_alpha { 4 } else { 3 }
+  Format { width: picture.width, height: picture.height, samples, color_chunks }
+}
+
+// Writes the rows from `top` to `bottom` as spans and gaps, and the others as strips.
+fn file_of(picture: Picture, format: Format, top: Int, spans: [Span]) -> List<u8> {
+  (size, bottom) = (format.row_size(), top + spans.size)
+  bytes = List.filled(size, u8(0)) + samples.bytes_of(picture.pixels, format.samples)
+  rows = bytes[size..]
+  var file = List<u8>(), writer = format.begin(piece => file.extend(piece))
+  if top > 0 {
+    writer.add_strip(format.compress(rows[..top * size]), piece => file.extend(piece))
+  }
+
+  for y, gap in format.gaps(bytes.chunk(top, size), rows[top * size..bottom * size], spans) {
+    writer.add_gap(gap, piece => file.extend(piece))
+    if spans.get(y) is some(span) {
+      (from, to) = (span.from * format.samples, span.to * format.samples)
+      writer.add_span(bytes.chunk(top + y, size)[from..to], rows.chunk(top + y, size)[from..to])
+    }
+  }
+
+  if bottom < format.height {
+    writer.add_strip(format.compress(rows[bottom * size..]), piece => file.extend(piece))
+  }
+
+  writer.finish(piece => file.extend(piece))
+  file
+}
+
+// The wider pictures have gaps that are long enough to be compressed by themselves.
+test "a picture reads back, wherever its strips, spans and gaps meet" (
   width: Small,
   height: Small,
-  cut: u8,
   has_alpha: Bool,
   seed: Int,
 ) {
-  picture = noise(width, height, has_alpha, seed)
-  format = Format { width, height, has_alpha, color_chunks: [] }
-  at = Int(cut) % (height + 1) * width
-  (upper, lower) = (format.compress(picture.pixels[..at]), format.compress(picture.pixels[at..]))
-  expect pictures.decode(format.assemble([upper, lower])) == picture
+  var rng = random.new(seed)
+  picture = noise(width * each(1, 10), height, has_alpha, seed)
+  top = rng.below(height + 1)
+  spans = List.filled_by(rng.below(height - top + 1), _ => {
+    from = rng.below(picture.width + 1)
+    Span { from, to: from + rng.below(picture.width - from + 1) }
+  })
+
+  expect pictures.decode(file_of(picture, format_of(picture, has_alpha), top, spans)) == picture
 }
 
-test "a picture with several strips reads back, with its color chunks" {
+test "a picture with several chunks of spans reads back, with its color chunks" {
   picture = noise(700, 400, false, 1)
   var color_chunks = List<u8>()
   chunks.add(edit color_chunks, "sRGB", [0])
-  format = Format { width: 700, height: 400, has_alpha: false, color_chunks }
-  strips = format.compress(picture.pixels)
-  expect strips.size == 3
-  file = format.assemble([strips])
+  spans = List.filled(380, Span { from: 100, to: 500 })
+  file = file_of(picture, format_of(picture, false, color_chunks), 10, spans)
+  expect chunks.split(file).count(chunk => chunk.body.size >= chunk_size) == 2
   expect pictures.decode(file) == picture and reader.Png(file).color_chunks == color_chunks
 }
 
 test "checksums are joined" (first: List<u8>, second: List<u8>) {
-  joined = join_adlers(gzip.adler32(first), gzip.adler32(second), second.size)
-  expect joined == gzip.adler32(first + second)
+  var joined = Checksum.of(first)
+  joined.append(Checksum.of(second))
+  expect joined == Checksum.of(first + second)
 }
