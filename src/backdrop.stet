@@ -1,9 +1,9 @@
 // The photo, in the form that each picture of a batch needs. Most of it is only kept compressed.
 import parallel
 import ./lighting { Split }
-import ./picture { Samples }
+import ./picture
 import ./png/chunks { Problem }
-import ./png/reader { Png }
+import ./png/reader { Inflater, Png }
 import ./png/writer { Format, Gap, Span, Strip }
 import ./surface { Surface }
 
@@ -27,41 +27,171 @@ pub data Backdrop {
 // Longer parts compress no better to speak of, and this many pixels fit in a core's cache.
 const part_pixels = 1 << 17
 
+// A part, and the light in those of its rows that have the label.
+data Digest {
+  part: Part,
+  splits: List<Split> = [],
+  above_label: List<u8> = [],  // Only the part with the label's top row has this.
+}
+
+// What stops the photo from being read in some format.
+type Trouble = damaged | needs_alpha
+
 // Also returns the light in each of the surface's rows, since it's measured as they go by.
 pub fn read(photo: Png, surface: Surface) -> (Backdrop, List<Split>) fails Problem {
-  var has_alpha = false
-  photo.each_row((row, _) => { has_alpha = has_alpha or row.any(pixel => pixel[3] < 255) })
-  samples: Samples = if has_alpha { 4 } else { 3 }
-  (width, height) = (photo.layout.width, photo.layout.height)
-  format = Format { width, height, samples, color_chunks: photo.color_chunks }
-
-  // A row of zeros comes first, to be above the top one.
-  size = format.row_size()
-  var bytes = List.filled((1 + height) * size, u8(0)), at = size
-  photo.each_row((row, _) => {
-    for pixel in row {
-      for k in 0..samples { bytes[at + k] = pixel[k] }
-      at += samples
+  // Pictures have alpha only if some pixel needs it, and one that does is usually in the first row.
+  for samples in 3..=4 {
+    (width, height) = (photo.layout.width, photo.layout.height)
+    format = Format { width, height, samples, color_chunks: photo.color_chunks }
+    digests = (if photo.layout.is_interlaced {
+      read_whole(photo, format, surface)
+    } else {
+      read_in_stages(photo, format, surface)
+    }) catch trouble {
+      if trouble is :damaged { fail :bad_pixels }
+      continue
     }
-  })
 
-  var parts = List<Part>(), splits = List<Split>()
-  digests = parallel.map(batches(format, surface), ((from, to)) => {
-    digest(
-      format,
-      surface,
-      from,
-      bytes.chunk(from, size),
-      bytes[(from + 1) * size..(to + 1) * size],
-    )
-  })
+    var parts = List<Part>(), splits = List<Split>(), above_label = List<u8>()
+    for digest in take digests {
+      parts.push(digest.part)
+      splits.append(digest.splits)
+      above_label.append(digest.above_label)
+    }
 
-  for (part, more) in take digests {
-    parts.push(part)
-    splits.append(more)
+    return (Backdrop { format, parts, above_label }, splits)
   }
 
-  (Backdrop { format, parts, above_label: copy bytes.chunk(surface.top, size) }, splits)
+  panic("every photo fits in four samples")
+}
+
+// No row of an interlaced photo is complete until most of the file has been read.
+fn read_whole(photo: Png, format: Format, surface: Surface) -> List<Digest> fails Trouble {
+  size = format.row_size()
+  var rows = List.filled(size, u8(0)), fits = true
+  photo.each_row((pixels, _) => {
+    rows.grow_by(size, 0)
+    fits &= picture.pack(pixels, format.samples, edit rows.last_items(size))
+  }) catch _ {
+    fail :damaged
+  }
+
+  if not fits { fail :needs_alpha }
+  parallel.map(batches(format, surface), ((from, to)) => {
+    digest(format, surface, from, rows.chunk(from, size), rows[(from + 1) * size..(to + 1) * size])
+  })
+}
+
+// The file's lines for one part, after one for the row above them.
+data Batch { number: Size, lines: List<u8> }
+
+// Decompressing and unfiltering each have to go in order, but can run beside each other. Any number
+// of batches can be digested at once. A stage's state is none while a job has it.
+type Stages {
+  inflater: Inflater?,
+  inflated: Size = 0,
+  filtered: Deque<Batch> = Deque(),
+  above: List<u8>?,
+  unfiltered: Deque<Batch> = Deque(),
+  digests: List<Digest?>,
+  trouble: Trouble? = none,
+}
+
+type Job = inflate(Inflater, number: Size) | unfilter(above: List<u8>, Batch) | digest(Batch)
+
+type Done =
+  | inflated(Inflater, Batch)
+  | unfiltered(above: List<u8>, Batch)
+  | digested(number: Size, Digest)
+  | stopped(Trouble)
+
+// Decompressing pauses when this many batches are waiting, to save memory.
+const most_waiting = 6
+
+const most_jobs = 16
+
+fn read_in_stages(photo: Png, format: Format, surface: Surface) -> List<Digest> fails Trouble {
+  ranges = batches(format, surface)
+  start = Stages {
+    inflater: photo.inflater(),
+    above: List.filled(photo.line_size(), u8(0)),
+    digests: List.filled_by(ranges.size, _ => none),
+  }
+
+  var end = parallel.work_through(
+    start,
+    at_once: most_jobs,
+    next: stages => stages.next_job(),
+    run: job => run(job, photo, format, surface, ranges) catch e {
+      Done.stopped(if e is Trouble(trouble) { trouble } else { :damaged })
+    },
+    finish: (stages, done) => stages.finish(done),
+  )
+
+  if end.trouble is some(trouble) { fail trouble }
+  List.filled_by(ranges.size, i => end.digests[i].take() else panic("every job was done"))
+}
+
+fn Stages.next_job(edit self) -> Job? {
+  if @trouble is not none { return none }
+  if @filtered.size > 0 and @above.take() is some(above) {
+    return :unfilter(above, try @filtered.pop_front())
+  }
+
+  has_room = @filtered.size + @unfiltered.size < most_waiting
+  if has_room and @inflated < @digests.size and @inflater.take() is some(inflater) {
+    return :inflate(inflater, @inflated)
+  }
+
+  :digest(try @unfiltered.pop_front())
+}
+
+fn Stages.finish(edit self, take done: Done) {
+  match take done {
+    :inflated(inflater, batch) => {
+      @inflater = inflater
+      @inflated += 1
+      @filtered.push_back(batch)
+    }
+    :unfiltered(above, batch) => {
+      @above = above
+      @unfiltered.push_back(batch)
+    }
+    :digested(number, digest) => @digests[number] = digest
+    :stopped(trouble) => @trouble = trouble
+  }
+}
+
+fn run(take job: Job, photo: Png, format: Format, surface: Surface, ranges: [(Int, Int)]) -> Done
+    fails Problem | Trouble {
+  line_size = photo.line_size()
+  match take job {
+    :inflate(given, number) => {
+      (from, to) = ranges[number]
+      var inflater = given, lines = List.filled(line_size, u8(0))
+      lines.reserve((to - from) * line_size)
+      photo.inflate(edit inflater, (to - from) * line_size, edit lines)
+      :inflated(inflater, Batch { number, lines })
+    }
+    :unfilter(above, given) => {
+      var batch = given
+      batch.lines[..line_size].copy_from(above)
+      photo.unfilter(edit batch.lines)
+      last = copy batch.lines.last_items(line_size)
+      :unfiltered(last, batch)
+    }
+    :digest(batch) => {
+      (top, size) = (ranges[batch.number].0, format.row_size())
+      var rows = List.filled(batch.lines.size / line_size * size, u8(0))
+      for y in Int(top == 0)..rows.size / size {
+        line = batch.lines.chunk(y, line_size)
+        fits = photo.layout.repack(line[1..], format.samples, edit rows.chunk(y, size))
+        if not fits { fail Trouble.needs_alpha }
+      }
+
+      :digested(batch.number, digest(format, surface, top, rows[..size], rows[size..]))
+    }
+  }
 }
 
 // Returns each part's first row, and the one after its last.
@@ -80,14 +210,10 @@ fn batches(format: Format, surface: Surface) -> List<(Int, Int)> {
 }
 
 // `rows` is a batch that starts at row `top` of the photo.
-fn digest(
-  format: Format,
-  surface: Surface,
-  top: Int,
-  above: [u8],
-  rows: [u8],
-) -> (Part, List<Split>) {
-  if not (surface.top <= top < surface.bottom()) { return (:unlabeled(format.compress(rows)), []) }
+fn digest(format: Format, surface: Surface, top: Int, above: [u8], rows: [u8]) -> Digest {
+  if not (surface.top <= top < surface.bottom()) {
+    return Digest { part: :unlabeled(format.compress(rows)) }
+  }
 
   (first, count, samples) = (top - surface.top, rows.size / above.size, format.samples)
   spans = List.filled_by(count, y => columns(surface, first + y - 1, first + y))
@@ -106,7 +232,11 @@ fn digest(
     splits.push(lighting.split_row(bytes[row.left * samples..row.right() * samples], samples, row))
   }
 
-  (:labeled(bares, last_gap), splits)
+  Digest {
+    part: :labeled(bares, last_gap),
+    splits,
+    above_label: if first == 0 { copy above } else { [] },
+  }
 }
 
 // Returns the columns that the label can have in any of the surface's rows from `first` to `last`.

@@ -16,6 +16,27 @@ pub const alpha = 3
 // The bytes that a pixel takes in a finished picture's rows, which have alpha only if they need it.
 pub type Samples = Int where 3 <= it <= 4
 
+// Stores each pixel in so many bytes. Returns false if that leaves out an alpha that's needed.
+pub fn pack(pixels: [Pixel], samples: Samples, edit bytes: [u8]) -> Bool {
+  require bytes.size == samples * pixels.size
+
+  if samples == 3 { return pack_opaque(pixels, edit bytes) }
+  for x, pixel in pixels { bytes.store_le32(4 * x, pixel.load_le32(0)) }
+  true
+}
+
+simd fn pack_opaque(pixels: [Pixel], edit bytes: [u8]) -> Bool {
+  require bytes.size == 3 * pixels.size
+
+  var least = u8(255)
+  for x in 0..pixels.size {
+    for k in 0..3 { bytes[3 * x + k] = pixels[x][k] }
+    least = min(least, pixels[x][alpha])
+  }
+
+  least == 255
+}
+
 // The pixels go row by row from the top.
 pub data Picture { width: Side, height: Side, pixels: List<Pixel> }
   where pixels.size == width * height

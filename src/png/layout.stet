@@ -1,5 +1,5 @@
 // How a PNG file lays its pixels out in bytes.
-import ../picture { Pixel, Side }
+import ../picture { Pixel, Samples, Side }
 import ./chunks { Chunk, Problem }
 
 pub table Colors | code: u8 | samples: Int {
@@ -90,6 +90,20 @@ pub fn Layout.unpack(self, row: [u8], edit pixels: [Pixel]) fails Problem {
   } else {
     for x in 0..pixels.size { pixels[x] = @pixel_at(row, x) }
   }
+}
+
+// Turns a whole unfiltered row into a picture's bytes, and returns what `picture.pack` does.
+pub fn Layout.repack(self, row: [u8], samples: Samples, edit bytes: [u8]) -> Bool fails Problem {
+  require row.size == @size_of(@width), bytes.size == samples * @width
+
+  if @depth == 8 and @colors.samples == samples and @clear_color.is_empty() {
+    bytes.copy_from(row)
+    return true
+  }
+
+  var pixels = List<Pixel>.filled(@width, [0; 4])
+  @unpack(row, edit pixels)
+  picture.pack(pixels, samples, edit bytes)
 }
 
 // Nearly all photos and artwork take this path.

@@ -95,6 +95,20 @@ fn Png.inflate_some(self, edit inflater: Inflater, most: Size, edit lines: List<
   }
 }
 
+// In a file that isn't interlaced, the bytes of each row and its filter.
+pub fn Png.line_size(self) -> Int { 1 + @layout.size_of(@layout.width) }
+
+// Undoes the filter of each line but the first, which has the row above them.
+pub fn Png.unfilter(self, edit lines: [u8]) fails Problem {
+  size = @line_size()
+  for at in size..lines.size by size {
+    filter = Filter.all.get(lines[at]) else fail :bad_pixels
+    lines.edit_split(at, (edit done, edit rest) => {
+      filters.undo(filter, @layout.size_of(1), done.last_items(size - 1), edit rest[1..size])
+    })
+  }
+}
+
 // Calls `handle` with each row from the top down, and whether it's the same as the one before.
 pub fn Png.each_row(self, handle: fn([Pixel], Bool)) fails Problem {
   var inflater = @inflater()
