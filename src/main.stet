@@ -5,7 +5,9 @@ import cli
 import cores
 import io
 import printf
+import tasks
 import ./bottle
+import ./front { Front }
 import ./lines
 import ./png/chunks { Problem }
 import ./png/reader { Png }
@@ -69,15 +71,7 @@ fn run(job: Job) -> u8 {
   }
 
   io.make_folders(job.out)
-  outcomes = cores.map(names, name => {
-    make_picture(job, studio, name) catch e {
-      Outcome.refused(match e {
-        Refusal(refused) => refused
-        io.Error(error) => Refusal { message: "{error.unquoted()}" }
-      })
-    }
-  })
-
+  outcomes = make_pictures(job, studio, names)
   var exit_code = all_readable
   for i, name in names { exit_code = max(exit_code, report(job, name, outcomes[i])) }
   exit_code
@@ -124,6 +118,47 @@ fn read_png<T: Owned>(path: Path, use: fn(Png) -> T fails Problem | Refusal | io
   }
 }
 
+// Which label is next, and how each one that's finished came out.
+type Progress { next: Size = 0, outcomes: List<Outcome?> }
+
+locked port Labels = Progress { take_next, record, outcomes_so_far }
+
+fn Progress.take_next(edit self) -> Size? {
+  if @next == @outcomes.size { return none }
+  @next += 1
+  @next - 1
+}
+
+fn Progress.record(edit self, index: Size, take outcome: Outcome) { @outcomes[index] = outcome }
+fn Progress.outcomes_so_far(self) -> List<Outcome?> { @outcomes }
+
+// The disk takes longer to sync a picture than a core takes to paint it. So a core starts on
+// another label while it waits, until about this many are under way.
+const most_under_way = 32
+
+fn make_pictures(job: Job, studio: Studio, names: [Text]) -> List<Outcome> {
+  core_count = min(min(cores.count(), names.size), cores.most_threads)
+  lanes = List.filled(min(names.size, most_under_way).ceil_div(core_count), ())
+  with Labels = Progress { outcomes: names.map(_ => none) } {
+    cores.each(core_count, _ => {
+      _ = tasks.map(lanes, _ => {
+        while Labels.take_next() is some(i) { Labels.record(i, outcome_of(job, studio, names[i])) }
+      })
+    })
+
+    Labels.outcomes_so_far().map(outcome => outcome else panic("every label was taken"))
+  }
+}
+
+fn outcome_of(job: Job, studio: Studio, name: Str) -> Outcome {
+  make_picture(job, studio, name) catch e {
+    :refused(match e {
+      Refusal(refused) => refused
+      io.Error(error) => Refusal { message: "{error.unquoted()}" }
+    })
+  }
+}
+
 fn make_picture(job: Job, studio: Studio, name: Str) -> Outcome {
   artwork_path: Path = "{job.labels}/{name}"
   marks_path: Path = "{job.labels}/{name[..name.size - ".png".size]}.txt"
@@ -142,7 +177,9 @@ fn make_picture(job: Job, studio: Studio, name: Str) -> Outcome {
     }
   })
 
-  io.save_with(out_path, add => studio.write(wrapped.front, add))
+  // The front is dropped once it's painted, and not kept while the file is synced.
+  var front: Front? = take wrapped.front
+  io.save_with(out_path, add => studio.write(front.take() else panic("it's filled once"), add))
   if is_marked { :checked(wrapped.warnings) } else { :unmarked }
 }
 

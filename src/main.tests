@@ -93,6 +93,21 @@ test "other labels, good or bad, don't change a label's picture" with scenarios 
   })
 }
 
+test "each of many labels gets its own picture and its own line, in order" with scenarios {
+  with_shop(() => {
+    var stdout = ""
+    for number in 10..50 {
+      write_file("many/{number}.png", png_of(9, 1, (_, _) => [u8(number), 0, 0, 255]))
+      stdout.add("{number}.png: no wording is marked, so none was checked\n")
+    }
+
+    expect run_command("photo.png bottle.txt many out") == CommandResult { stdout }
+    for number in 10..50 {
+      expect saved("out/{number}.png").row(3)[12] == [u8(number), 0, 0, 255]
+    }
+  })
+}
+
 fn expect_refusal(arguments: Str, message: Str) {
   expect run_command(arguments) == CommandResult { exit_code: 2, stderr: "labelwrap: {message}\n" }
 }
