@@ -2,7 +2,7 @@
 //
 // Once they're filtered, those are grain and runs of zeros, in which a search for repeats finds
 // next to nothing. So this only has Huffman codes and runs, and learns its codes from a sample.
-import hint
+import masks
 import ./filters
 import ./huffman { Code }
 
@@ -11,16 +11,22 @@ const end_of_block = 256
 const symbols = 286
 const longest_run = 258
 
-// Two bytes' codes, and their total length, then fit in a u32.
-const longest_code = 13
-const length_bits = 6
+// This many bits can be put at once, and so can any four codes.
+const most_bits = 56
+const longest_code = most_bits / 4
 
-// Bytes are coded in groups of this many, and a group of zeros begins a run.
-const group = 16
+// Bytes are coded this many at a time, in vectors.
+const block_size = 64
+
+// Those vectors can hold the codes of this many bytes, which are the nearest to zero.
+const near_bytes = 32
+
+// Fewer zeros than this are shorter as they are than as a run.
+const shortest_run = 8
 
 // It learns from all of the first bytes, and then from one in so many.
 const first_sample = 1 << 14
-const sample_ratio = 32
+const sample_ratio = 64
 
 // The codes are made again each time that the input doubles, within these limits.
 const shortest_lesson = 1 << 12
@@ -31,7 +37,7 @@ data Cursor { at: Size = 0, pending: u64 = 0, count: Int where 0 <= it < 8 = 0 }
 
 // It always stores eight bytes, so `bytes` needs that much room.
 inline fn Cursor.put(edit self, edit bytes: [u8], bits: u64, length: Int) {
-  require 0 <= length <= 56
+  require 0 <= length <= most_bits
 
   (word, total) = (@pending | (bits <<% @count), @count + length)
   bytes.store_le64(@at, word)
@@ -49,7 +55,8 @@ pub type Deflater {
   cursor: Cursor = Cursor {},
   is_in_block: Bool = false,
   codes: List<Code> = [],
-  pairs: List<u32> = [],  // For each two bytes, their codes above the total length.
+  // By a byte's low bits, its code above 8 bits of length.
+  near: [u32; near_bytes] = [0; near_bytes],
   header: List<u8> = [],  // The start of a block that has these codes, up to `header_end`.
   header_end: Cursor = Cursor {},
   counts: [Int; symbols] = [0; symbols],
@@ -80,7 +87,7 @@ pub fn Deflater.add(edit self, bytes: [u8]) {
     @is_in_block = true
   }
 
-  @cursor = encode(bytes, @codes, @pairs, edit @buffer, @cursor)
+  @cursor = encode(bytes, @codes, @near, edit @buffer, @cursor)
 }
 
 // Adds blocks that were compressed earlier. They end on a byte, and refer to nothing before them.
@@ -115,28 +122,14 @@ fn Deflater.end_block(edit self) {
 fn Deflater.make_codes(edit self) {
   @codes = huffman.codes_for(@counts, longest_code)
   (@header, @header_end) = header_for(@codes)
-  @pairs.grow_to(1 << 16, 0)
-  pair_up(@codes[..256], edit @pairs)
+  for difference in -near_bytes / 2..near_bytes / 2 {
+    code = @codes[u8.wrap(difference)]
+    @near[difference.floor_mod(near_bytes)] = (u32(code.bits) << 8) | u32(code.length)
+  }
 
   // Old counts fade, so that the codes follow the picture.
   while @counts.sum() > first_sample {
     for edit count in @counts { count /= 2 }
-  }
-}
-
-simd fn pair_up(codes: [Code], edit pairs: [u32]) {
-  require codes.size == 256, pairs.size == 1 << 16
-
-  var firsts = [u32(0); 256], scales = [u32(0); 256]
-  for byte, code in codes {
-    firsts[byte] = (u32(code.bits) << length_bits) | u32(code.length)
-    scales[byte] = u32(1) << (length_bits + code.length)
-  }
-
-  for second, code in codes {
-    edit row = pairs.chunk(second, 256)
-    (bits, length) = (u32(code.bits), u32(code.length))
-    for first in 0..256 { row[first] = firsts[first] + bits * scales[first] + length }
   }
 }
 
@@ -173,23 +166,49 @@ fn header_for(codes: [Code]) -> (List<u8>, Cursor) {
   (bytes, cursor)
 }
 
-inline fn is_zeros(bytes: [u8], at: Size) -> Bool {
-  require at + group <= bytes.size
+// A block of bytes, one byte, or so many copies of a zero that came just before.
+type Part = block(at: Size) | byte(u8) | run(length: Int)
 
-  (bytes.load_le64(at) | bytes.load_le64(at + 8)) == 0
-}
+inline fn each_part(bytes: [u8], handle: fn(Part)) {
+  // It takes time to go from run to run, which only pays if there's no grain.
+  most_between_runs = if 8 * count_others(bytes) < bytes.size { block_size / 4 } else { 0 }
+  var at: Size = 0
+  while at + block_size <= bytes.size {
+    others = masks.bitmask_x64(k => bytes[at + k] != 0)
+    if others.count_ones() > most_between_runs {
+      handle(:block(at))
+      at += block_size
+      continue
+    }
 
-// Passes on the length of each run that repeats the zero at `from`, and returns where they end.
-inline fn each_run(bytes: [u8], from: Size, handle: fn(Int)) -> Size {
-  var at = from + 1
-  end = from + filters.leading_zeros(bytes[from..])
-  while end - at >= 3 {
-    length = min(end - at, longest_run)
-    handle(length)
-    at += length
+    zeros = if others == 0 {
+      filters.leading_zeros(bytes[at..])
+    } else {
+      masks.first_set_bit(others)
+    }
+
+    end = at + zeros
+    handle(:byte(bytes[at]))
+    at += 1
+    while end - at >= shortest_run {
+      length = min(end - at, longest_run)
+      handle(:run(length))
+      at += length
+    }
   }
 
-  at
+  for byte in bytes[at..] { handle(:byte(byte)) }
+}
+
+// Returns about how many of the bytes aren't zero.
+inline fn count_others(bytes: [u8]) -> Int {
+  var count = 0, at: Size = 0
+  while at + block_size <= bytes.size {
+    count += 4 * masks.bitmask_x64(k => bytes[at + k] != 0).count_ones()
+    at += 4 * block_size
+  }
+
+  count
 }
 
 // Returns a run's symbol, and the number of extra bits after it that give the exact length.
@@ -202,64 +221,106 @@ inline fn run_symbol(length: Int) -> (Int, Int) {
 }
 
 simd fn count_symbols(bytes: [u8], edit counts: [Int; symbols]) {
-  var at: Size = 0
-  while at + group <= bytes.size {
-    if is_zeros(bytes, at) {
-      counts[0] += 1
-      at = each_run(bytes, at, length => { counts[run_symbol(length).0] += 1 })
-    } else {
-      for byte in bytes[at..at + group] { counts[byte] += 1 }
-      at += group
-    }
-  }
-
-  for byte in bytes[at..] { counts[byte] += 1 }
+  each_part(bytes, part => match part {
+    :block(at) => for byte in bytes[at..at + block_size] { counts[byte] += 1 }
+    :byte(byte) => counts[byte] += 1
+    :run(length) => counts[run_symbol(length).0] += 1
+  })
 }
 
-simd fn encode(bytes: [u8], codes: [Code], pairs: [u32], edit out: [u8], start: Cursor) -> Cursor {
-  require codes.size == symbols, pairs.size == 1 << 16
+simd fn encode(
+  bytes: [u8],
+  codes: [Code],
+  near: [u32; near_bytes],
+  edit out: [u8],
+  start: Cursor,
+) -> Cursor {
+  require codes.size == symbols
 
-  var cursor = start, at: Size = 0
-  while at + group <= bytes.size {
-    if is_zeros(bytes, at) {
-      cursor.put_code(edit out, codes[0])
-      at = each_run(bytes, at, length => {
-        (symbol, extra) = run_symbol(length)
-        cursor.put_code(edit out, codes[symbol])
-
-        // The 0 after the extra bits is the code for a distance of 1.
-        cursor.put(edit out, u64((length - 3) & ((1 << extra) - 1)), extra + 1)
-      })
-    } else {
-      part = bytes[at..at + group]
-      cursor.put_two(edit out, code_four(pairs, part[0..4]), code_four(pairs, part[4..8]))
-      cursor.put_two(edit out, code_four(pairs, part[8..12]), code_four(pairs, part[12..16]))
-      at += group
+  var cursor = start
+  table = near
+  each_part(bytes, part => match part {
+    :block(at) => {
+      block = bytes[at..at + block_size]
+      if not cursor.put_near_block(edit out, block, table) {
+        cursor.put_block(edit out, block, codes)
+      }
     }
-  }
+    :byte(byte) => cursor.put_code(edit out, codes[byte])
+    :run(length) => {
+      (symbol, extra) = run_symbol(length)
+      cursor.put_code(edit out, codes[symbol])
 
-  for byte in bytes[at..] { cursor.put_code(edit out, codes[byte]) }
+      // The 0 after the extra bits is the code for a distance of 1.
+      cursor.put(edit out, u64((length - 3) & ((1 << extra) - 1)), extra + 1)
+    }
+  })
+
   cursor
 }
 
-data Bits { bits: u64, length: Int where 0 <= it < 1 << length_bits }
+inline fn Cursor.put_block(edit self, edit out: [u8], block: [u8], codes: [Code]) {
+  require block.size == block_size, codes.size == symbols
 
-inline fn code_four(pairs: [u32], bytes: [u8]) -> Bits {
-  require pairs.size == 1 << 16, bytes.size == 4
+  for at in 0..block_size by 4 {
+    var bits = u64(0), length = 0
+    for k in 0..4 {
+      code = codes[block[at + k]]
+      bits |= u64(code.bits) <<% length
+      length += code.length
+    }
 
-  (first, second) = (u64(pairs[bytes.load_le16(0)]), u64(pairs[bytes.load_le16(2)]))
-  Bits {
-    bits: (first >> length_bits) | ((second >> length_bits) <<% Int(first & 63)),
-    length: Int((first + second) & 63),
+    @put(edit out, bits, length)
   }
 }
 
-inline fn Cursor.put_two(edit self, edit bytes: [u8], first: Bits, second: Bits) {
-  if first.length + second.length <= 56 {
-    @put(edit bytes, first.bits | (second.bits <<% first.length), first.length + second.length)
-  } else {
-    hint.cold_path()
-    @put(edit bytes, first.bits, first.length)
-    @put(edit bytes, second.bits, second.length)
+// Joins the codes in fours, eights and then sixteens. Returns false, having put nothing, if a byte
+// isn't near zero or the codes are too long for that.
+inline fn Cursor.put_near_block(
+  edit self,
+  edit out: [u8],
+  block: [u8],
+  near: [u32; near_bytes],
+) -> Bool {
+  require block.size == block_size
+
+  if masks.bitmask_x64(k => block[k] +% near_bytes / 2 >= near_bytes) != 0 { return false }
+
+  // Only the low byte of a sum of entries is a length. If that's too long, the bits aren't used.
+  var words = [u32(0); 16], fours = [u32(0); 16], sums = [u32(0); 16]
+  for k in 0..16 { words[k] = block.load_le32(4 * k) }
+  for j in 0..4 {
+    var entries = [u32(0); 16]
+    for k in 0..16 { entries[k] = near[(words[k] >> (8 * j)) & (near_bytes - 1)] }
+    for k in 0..16 { fours[k] |= (entries[k] >> 8) <<% Int(sums[k] & 31) }
+    for k in 0..16 { sums[k] = sums[k] +% entries[k] }
   }
+
+  for k in 0..16 { sums[k] &= 255 }
+  if masks.bitmask_x16(k => sums[k] > most_bits / 2) != 0 { return false }
+
+  var eights = [u64(0); 8], lengths = [u64(0); 8]
+  for k in 0..8 {
+    eights[k] = u64(fours[2 * k]) | (u64(fours[2 * k + 1]) <<% Int(sums[2 * k] & 63))
+  }
+
+  for k in 0..8 { lengths[k] = u64(sums[2 * k]) + u64(sums[2 * k + 1]) }
+
+  var sixteens = [u64(0); 4], totals = [u64(0); 4], too_long = u32(0)
+  for k in 0..4 {
+    sixteens[k] = eights[2 * k] | (eights[2 * k + 1] <<% Int(lengths[2 * k] & 63))
+  }
+
+  for k in 0..4 { totals[k] = lengths[2 * k] + lengths[2 * k + 1] }
+  for k in 0..4 {
+    too_long |= if totals[k] > most_bits { u32(1) << k } else { 0 }
+  }
+
+  if too_long == 0 {
+    for k in 0..4 { @put(edit out, sixteens[k], Int(totals[k])) }
+  } else {
+    for k in 0..8 { @put(edit out, eights[k], Int(lengths[k])) }
+  }
+
+  true
 }
