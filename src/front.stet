@@ -59,7 +59,12 @@ fn cut(turn: Turn, lap: Int) -> Patch? {
   Patch { first_column: from, width: to - from, offset: 4 * from - left_horizon }
 }
 
-// `pixels` is a whole row of the artwork, which may be known to repeat the one before.
+// How many of the artwork's columns it needs, from the left.
+pub fn Front.reach(self) -> Side {
+  @patches.map(patch => patch.first_column + patch.width).max() else 1
+}
+
+// `pixels` is a row of the artwork, which may be known to repeat the one before.
 pub fn Front.add_row(edit self, pixels: [Pixel], is_repeat: Bool = false) {
   for edit patch in @patches {
     runs = if is_repeat {

@@ -33,7 +33,7 @@ pub fn Studio.wrap(self, artwork: Png, marks: [Mark], limit: Percent) -> Wrapped
   (width, height) = (artwork.layout.width, artwork.layout.height)
   turn = Turn(marks, width, @surface.girth(height))
   var front = Front(turn)
-  artwork.each_row((pixels, is_repeat) => front.add_row(pixels, is_repeat))
+  artwork.each_row(front.reach(), (pixels, is_repeat) => front.add_row(pixels, is_repeat))
   warnings = marks.filter_map(mark => {
     Warning { name: mark.name, trouble: try readability.check(mark, turn, @surface, height, limit) }
   })

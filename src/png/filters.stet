@@ -57,11 +57,36 @@ inline fn undo_paeth<step>(above: [u8], edit row: [u8]) {
   while at < row.size {
     at = add_guesses<step>(above, edit row, at, true, paeth)
     if row[at - step..at] == above[at - step..at] {
-      end = at + leading_zeros(row[at..]).round_down(step)
-      row[at..end].copy_from(above[at..end])
-      at = end
+      at += copy_over_zeros(above[at..], edit row[at..], step)
     }
   }
+}
+
+// Replaces the row's first whole pixels of zeros with those above, and returns their size.
+inline fn copy_over_zeros(above: [u8], edit row: [u8], step: Int) -> Size {
+  require above.size == row.size, 1 <= step <= 8
+
+  size = leading_zeros(row).round_down(step)
+  if size + 64 > row.size {
+    row[..size].copy_from(above[..size])
+    return size
+  }
+
+  // Most runs are short, and a call to copy one would take longer than this.
+  var at: Size = 0
+  while at + 64 <= size {
+    row[at..at + 64].copy_from(above[at..at + 64])
+    at += 64
+  }
+
+  var last = [u8(0); 64]
+  (upper, lower, count) = (above[at..at + 64], row[at..at + 64], u8(size - at))
+  for k in 0..64 {
+    last[k] = if u8(k) < count { upper[k] } else { lower[k] }
+  }
+
+  row[at..at + 64].copy_from(last)
+  size
 }
 
 // Returns how many zeros the bytes begin with.
@@ -107,7 +132,15 @@ inline fn add_guesses<step>(
     }
 
     for k in 0..8 { undone[k] = u8(left[k]) }
-    row[at..at + step].copy_from(undone[..step])
+    word = undone.load_le64(0)
+    for k in 0..step by 2 {
+      if k + 2 <= step {
+        row.store_le16(at + k, u16.wrap(word >> (8 * k)))
+      } else {
+        row[at + k] = u8.wrap(word >> (8 * k))
+      }
+    }
+
     corner = up
     at += step
     if stops_at_zeros and row.load_le64(at) == 0 { return at }
@@ -133,8 +166,11 @@ inline fn paeth(left: Wide, up: Wide, corner: Wide) -> Wide {
 
   (low, high) = (min(left, up), max(left, up))
   threshold = (3 * corner - up) - left
-  other = if high <= threshold { low } else { corner }
-  if threshold <= low { high } else { other }
+
+  // Both tests pass only if `low` and `high` are equal.
+  rise = if threshold > low { 0 } else { high - corner }
+  fall = if high > threshold { 0 } else { low - corner }
+  corner + (rise | fall)
 }
 
 spec fn paeth_as_specified(a: Int, b: Int, c: Int) -> Int {

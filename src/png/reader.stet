@@ -1,6 +1,6 @@
 // Reads any PNG file, a few rows at a time.
 import gzip
-import ../picture { Pixel }
+import ../picture { Pixel, Side, max_side }
 import ./chunks { Chunk, Problem }
 import ./filters { Filter }
 import ./layout { Layout }
@@ -109,16 +109,17 @@ pub fn Png.unfilter(self, edit lines: [u8]) fails Problem {
   }
 }
 
-// Calls `handle` with each row from the top down, and whether it's the same as the one before.
-pub fn Png.each_row(self, handle: fn([Pixel], Bool)) fails Problem {
+// Calls `handle` with each row from the top down, and whether it's the same as the one before. It
+// may leave out all but the first `wanted` columns, though the whole file is still checked.
+pub fn Png.each_row(self, wanted: Side = max_side, handle: fn([Pixel], Bool)) fails Problem {
   var inflater = @inflater()
-  if not @layout.is_interlaced { return @read_pass(whole, edit inflater, handle) }
+  if not @layout.is_interlaced { return @read_pass(whole, wanted, edit inflater, handle) }
 
   width = @layout.width
   var pixels = List<Pixel>.filled(width * @layout.height, [0; 4])
   for pass in passes(@layout) {
     var y = pass.top
-    @read_pass(pass, edit inflater, (scattered, _) => {
+    @read_pass(pass, max_side, edit inflater, (scattered, _) => {
       edit row = pixels.chunk(y, width)
       for x, pixel in scattered { row[pass.left + x * pass.across] = pixel }
       y += pass.down
@@ -130,40 +131,52 @@ pub fn Png.each_row(self, handle: fn([Pixel], Bool)) fails Problem {
 
 // Fails if the pixels are damaged.
 pub fn Png.check(self) fails Problem {
-  @each_row((_, _) => {})
+  @each_row(1, (_, _) => {})
 }
 
 // This many bytes stay in a core's cache between being decompressed and being used.
 const batch_size = 1 << 18
 
-fn Png.read_pass(self, pass: Pass, edit inflater: Inflater, handle: fn([Pixel], Bool))
+fn Png.read_pass(self, pass: Pass, wanted: Side, edit inflater: Inflater, handle: fn([Pixel], Bool))
     fails Problem {
-  (columns, rows) = (pass.columns(@layout), pass.rows(@layout))
-  var above = List.filled(@layout.size_of(columns), u8(0)), lines = List<u8>()
+  (rows, line_size) = (pass.rows(@layout), 1 + @layout.size_of(pass.columns(@layout)))
+
+  // No filter looks to the right, and only an index into a palette can be invalid.
+  columns = min(pass.columns(@layout), if @layout.colors is :indexed { max_side } else { wanted })
+  (size, step) = (@layout.size_of(columns), @layout.size_of(1))
   var pixels = List<Pixel>.filled(columns, [0; 4])
-  line_size = 1 + above.size
+
+  // The first line has the row above the batch, and `latest` is the last that had a new row.
+  var lines = List.filled(line_size, u8(0))
   at_once = batch_size.ceil_div(line_size)
   for first in 0..rows by at_once {
-    count = min(at_once, rows - first)
-    lines.clear()
-    @inflate(edit inflater, count * line_size, edit lines)
-    for number in 0..count {
-      is_repeat = not advance(edit lines.chunk(number, line_size), @layout.size_of(1), edit above)
-        and first + number > 0
-      if not is_repeat { @layout.unpack(above, edit pixels) }
+    @inflate(edit inflater, min(at_once, rows - first) * line_size, edit lines)
+    var latest = 0
+    for at in line_size..lines.size by line_size {
+      is_new = lines.edit_split(at, (edit done, edit rest) => {
+        undo_if_new(edit rest[..1 + size], step, done[latest + 1..latest + 1 + size])
+      })
+
+      if is_new { latest = at }
+      is_repeat = not is_new and (first > 0 or at > line_size)
+      if not is_repeat {
+        @layout.unpack(lines[latest + 1..latest + 1 + size], edit pixels)
+      }
+
       handle(pixels, is_repeat)
     }
+
+    if latest > 0 { lines.copy_items(latest, 0, 1 + size) }
+    lines.truncate(line_size)
   }
 }
 
-// Replaces `above` with the row that's filtered in `line`, and returns whether it differs.
-simd fn advance(edit line: [u8], step: Int, edit above: [u8]) -> Bool fails Problem {
+// Returns whether the line's row differs from the one above, and if so leaves it unfiltered.
+simd fn undo_if_new(edit line: [u8], step: Int, above: [u8]) -> Bool fails Problem {
   filter = Filter.all.get(line[0]) else fail :bad_pixels
   if filter is :up | :paeth and filters.leading_zeros(line[1..]) == above.size { return false }
   filters.undo(filter, step, above, edit line[1..])
-  if line[1..] == above { return false }
-  above.copy_from(line[1..])
-  true
+  line[1..] != above
 }
 
 fn color_chunks_of(parts: [Chunk], layout: Layout) -> List<u8> {

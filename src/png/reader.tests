@@ -27,6 +27,16 @@ test "a row is called a repeat only if it is one" {
   expect grays(file) == [0, 0, 0, 0, 5, 6, 5, 6, 5, 6, 0, 0]
 }
 
+test "columns that aren't wanted are left out, unless they could be invalid" {
+  var rows = List<List<u8>>()
+  Png(file_of(3, 2, gray, [1, 5, 1, 1, 4, 1, 1, 9]))
+    .each_row(2, (pixels, _) => rows.push(pixels.map(pixel => pixel[0])))
+  expect rows == [[5, 6], [6, 7]]
+
+  indexed = file_of(2, 1, [8, 3, 0, 0, 0], [0, 0, 1], [Chunk { kind: "PLTE", body: [1, 2, 3] }])
+  expect Png(indexed).each_row(1, (_, _) => {}) fails :bad_pixels
+}
+
 test "compressed pixels that are cut short, changed or followed by more are refused" {
   sound = gzip.compress([0, 1, 2], :zlib)
   end = sound.size - 1
