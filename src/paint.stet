@@ -2,6 +2,7 @@
 //
 // A row first gets a coat of the label's ground, which takes one lookup for each pixel. The other
 // inks and the glints are then painted over that.
+import cpu/simd
 import ./bottle { subpixels }
 import ./front { Front }
 import ./ink { Ink, Stroke, no_ink }
@@ -14,8 +15,18 @@ type Color = [u8; 3]
 
 const no_shine: [Light; 3] = [0; 3]
 
-// An opaque ink and its color at each shade, or else no ink, for the bare bottle.
+// An opaque ink and its colors, or else no ink, for the bare bottle. So that more of them stay in
+// the cache, each entry is for four shades, and has the total of their codes in ten bits for each
+// channel.
 pub type Ground { ink: Ink, colors: List<u32> }
+
+const entries = (light.full + 1) / 4
+
+// A code rises by at most one within an entry, so adding the shade's place makes it carry there.
+inline fn color_in(entry: u32, shade: u32) -> u32 {
+  totals = entry +% (shade & 3) * ((1 << 20) | (1 << 10) | 1)
+  ((totals >> 2) & 0xff) | ((totals >> 4) & 0xff00) | ((totals >> 6) & 0xff_0000)
+}
 
 // A label with fewer pixels than this is painted in less time than its ground's colors would take.
 pub const pixels_worth_a_ground = 1 << 16
@@ -27,10 +38,11 @@ pub fn Ground.new(front: Front) -> Ground {
   if commonest[alpha] < light.full { return Ground.bare() }
 
   factors = factors_of(commonest)
-  colors = List.filled_by(light.full + 1, shade => {
+  var colors = List.filled(entries, u32(0))
+  for shade in 0..=light.full {
     color = under_opaque_ink(factors, u16(shade), no_shine)
-    u32(color[0]) | (u32(color[1]) << 8) | (u32(color[2]) << 16)
-  })
+    colors[shade / 4] += u32(color[0]) | (u32(color[1]) << 10) | (u32(color[2]) << 20)
+  }
 
   Ground { ink: commonest, colors }
 }
@@ -120,11 +132,23 @@ simd fn paint_strokes<samples>(
 // Leaves out the last pixel, so that each of the others can be stored as four bytes.
 inline fn coat<samples>(edit painted: [u8], bare: [u8], shades: [Light], colors: [u32]) {
   require bare.size == samples * shades.size, painted.size == bare.size
-  require colors.size == light.full + 1
+  require colors.size == entries
 
-  for x in 0..shades.size - 1 {
+  simd.enable_gathers()
+  var done: Size = 0
+  while samples == 3 and 3 * done + 64 <= painted.size {
+    var wide = [u32(0); 16], words = [u32(0); 16], bytes = [u8(0); 64], packed = [u8(0); 64]
+    for k in 0..16 { wide[k] = u32(shades[done + k]) }
+    for k in 0..16 { words[k] = colors[wide[k] / 4] }
+    for k in 0..16 { bytes.store_le32(4 * k, color_in(words[k], wide[k])) }
+    for k in 0..64 { packed[k] = bytes[(k + k / 3) % 64] }
+    painted[3 * done..3 * done + 64].copy_from(packed)
+    done += 16
+  }
+
+  for x in done..shades.size - 1 {
     opacity = if samples == 4 { bare.load_le32(samples * x) & 0xff00_0000 } else { 0 }
-    painted.store_le32(samples * x, colors[shades[x]] | opacity)
+    painted.store_le32(samples * x, color_in(colors[shades[x] / 4], u32(shades[x])) | opacity)
   }
 }
 
