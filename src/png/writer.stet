@@ -48,11 +48,29 @@ pub fn Format.compress(self, rows: [u8]) -> Strip {
     }
   }
 
-  var compressor = gzip.Compressor.new(:raw, :fast), blocks = List<u8>(), chunk = List<u8>()
-  compressor.write(lines, edit blocks)
-  compressor.flush(edit blocks)
-  chunks.add(edit chunk, "IDAT", blocks)
+  sample = lines.chunk(count / 2, 1 + size)
+  level: gzip.Level = if is_worth_searching(sample, blocks_of(sample, :fast).size) {
+    :default
+  } else {
+    :fast
+  }
+
+  var chunk = List<u8>()
+  chunks.add(edit chunk, "IDAT", blocks_of(lines, level))
   Strip { chunk, checksum: Checksum.of(lines) }
+}
+
+fn blocks_of(bytes: [u8], level: gzip.Level) -> List<u8> {
+  var compressor = gzip.Compressor.new(:raw, level), blocks = List<u8>()
+  compressor.write(bytes, edit blocks)
+  compressor.flush(edit blocks)
+  blocks
+}
+
+// A search for repeats takes several times as long, and finds none in colored grain. Where it does
+// find them, as in gray grain, every picture has less to save.
+fn is_worth_searching(sample: [u8], quick_size: Size) -> Bool {
+  8 * blocks_of(sample, :default).size < 7 * quick_size
 }
 
 // The pixels of a row that may differ between pictures, or be below one that does.
@@ -69,28 +87,31 @@ const long_gap = 768
 pub fn Format.gaps(self, above: [u8], rows: [u8], spans: [Span]) -> List<Gap> {
   require above.size == @row_size(), rows.size == spans.size * above.size
 
-  var gaps = List<Gap>(), deflater = Deflater(), bytes = List<u8>()
-  var line = List.filled(1 + above.size, u8(0))
+  var filtered = List<List<u8>>(), bytes = List<u8>(), line = List.filled(1 + above.size, u8(0))
   for y, span in spans {
     upper = if y == 0 { above } else { rows.chunk(y - 1, above.size) }
     filters.apply(:up, @samples, upper, rows.chunk(y, above.size), edit line)
     bytes.extend(line[..1 + span.from * @samples])
-    gaps.push(gap_of(bytes, edit deflater))
-    bytes = copy line[1 + span.to * @samples..]
+    filtered.push(replace(edit bytes, copy line[1 + span.to * @samples..]))
   }
 
-  gaps.push(gap_of(bytes, edit deflater))
-  gaps
+  filtered.push(bytes)
+
+  var deflater = Deflater()
+  sample = filtered[filtered.size / 2]
+  searches =
+    sample.size >= long_gap and is_worth_searching(sample, quickly(sample, edit deflater).size)
+  filtered.map(gap => {
+    checksum = Checksum.of(gap)
+    if gap.size < long_gap { return Gap { bytes: gap, is_compressed: false, checksum } }
+    blocks = if searches { blocks_of(gap, :default) } else { quickly(gap, edit deflater) }
+    Gap { bytes: copy blocks[..], is_compressed: true, checksum }
+  })
 }
 
-fn gap_of(bytes: [u8], edit deflater: Deflater) -> Gap {
-  checksum = Checksum.of(bytes)
-  if bytes.size < long_gap {
-    return Gap { bytes: copy bytes, is_compressed: false, checksum }
-  }
-
+fn quickly(bytes: [u8], edit deflater: Deflater) -> List<u8> {
   deflater.add(bytes)
-  Gap { bytes: deflater.flush(blocks => copy blocks), is_compressed: true, checksum }
+  deflater.flush(blocks => copy blocks)
 }
 
 // A file that's being written, from the top down. Each method passes what's ready to `add`.

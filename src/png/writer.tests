@@ -75,6 +75,24 @@ test "a picture with several chunks of spans reads back, with its color chunks" 
   expect pictures.decode(file) == picture and reader.Png(file).color_chunks == color_chunks
 }
 
+test "gray grain is saved in far less room than colored grain of the same strength" {
+  var rng = random.new(1)
+  grain = List.filled_by(3 * 3000 * 8, _ => u8(100 + rng.below(8)))
+  [gray, colored] = [0, 1].map(apart => {
+    pixels = List<Pixel>.filled_by(3000 * 8, i => {
+      [grain[3 * i], grain[3 * i + apart], grain[3 * i + 2 * apart], 255]
+    })
+
+    picture = Picture { width: 3000, height: 8, pixels }
+    spans = List.filled(4, Span { from: 1500, to: 1510 })
+    file = file_of(picture, format_of(picture, false), 4, spans)
+    expect pictures.decode(file) == picture
+    file.size
+  }) else panic("there are two")
+
+  expect gray < colored * 2 / 3
+}
+
 test "checksums are joined" (first: List<u8>, second: List<u8>) {
   var joined = Checksum.of(first)
   joined.append(Checksum.of(second))
