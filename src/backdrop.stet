@@ -3,6 +3,7 @@ import parallel
 import ./lighting { Split }
 import ./picture
 import ./png/chunks { Problem }
+import ./png/layout { Layout }
 import ./png/reader { Inflater, Png }
 import ./png/writer { Format, Gap, Span, Strip }
 import ./surface { Surface }
@@ -38,31 +39,37 @@ data Digest {
 type Trouble = damaged | needs_alpha
 
 // Also returns the light in each of the surface's rows, since it's measured as they go by.
-pub fn read(photo: Png, surface: Surface) -> (Backdrop, List<Split>) fails Problem {
-  // Pictures have alpha only if some pixel needs it, and one that does is usually in the first row.
-  for samples in 3..=4 {
-    (width, height) = (photo.layout.width, photo.layout.height)
-    format = Format { width, height, samples, color_chunks: photo.color_chunks }
-    digests = (if photo.layout.is_interlaced {
-      read_whole(photo, format, surface)
-    } else {
-      read_in_stages(photo, format, surface)
-    }) catch trouble {
-      if trouble is :damaged { fail :bad_pixels }
-      continue
-    }
-
-    var parts = List<Part>(), splits = List<Split>(), above_label = List<u8>()
-    for digest in take digests {
-      parts.push(digest.part)
-      splits.append(digest.splits)
-      above_label.append(digest.above_label)
-    }
-
-    return (Backdrop { format, parts, above_label }, splits)
+pub fn read(take photo: Png, surface: Surface) -> (Backdrop, List<Split>) fails Problem {
+  (width, height) = (photo.layout.width, photo.layout.height)
+  opaque = Format { width, height, samples: 3, color_chunks: photo.color_chunks }
+  if not photo.layout.may_have_alpha() {
+    return read_as(take photo, opaque, surface) catch _ { fail :bad_pixels }
   }
 
-  panic("every photo fits in four samples")
+  // Pictures have alpha only if some pixel needs it, and one that does is usually in the first row.
+  read_as(photo, opaque, surface) catch trouble {
+    if trouble is :damaged { fail :bad_pixels }
+    read_as(take photo, Format { ..opaque, samples: 4 }, surface) catch _ { fail :bad_pixels }
+  }
+}
+
+fn read_as(take photo: Png, format: Format, surface: Surface) -> (Backdrop, List<Split>)
+    fails Trouble {
+  digests = if photo.layout.is_interlaced {
+    read_whole(photo, format, surface)
+  } else {
+    (layout, inflater) = photo.into_inflater()
+    read_in_stages(layout, take inflater, format, surface)
+  }
+
+  var parts = List<Part>(), splits = List<Split>(), above_label = List<u8>()
+  for digest in take digests {
+    parts.push(digest.part)
+    splits.append(digest.splits)
+    above_label.append(digest.above_label)
+  }
+
+  (Backdrop { format, parts, above_label }, splits)
 }
 
 // No row of an interlaced photo is complete until most of the file has been read.
@@ -110,11 +117,16 @@ const most_waiting = 6
 
 const most_jobs = 16
 
-fn read_in_stages(photo: Png, format: Format, surface: Surface) -> List<Digest> fails Trouble {
+fn read_in_stages(
+  layout: Layout,
+  take inflater: Inflater,
+  format: Format,
+  surface: Surface,
+) -> List<Digest> fails Trouble {
   ranges = batches(format, surface)
   start = Stages {
-    inflater: photo.inflater(),
-    above: List.filled(photo.line_size(), u8(0)),
+    inflater,
+    above: List.filled(layout.line_size(), u8(0)),
     digests: List.filled_by(ranges.size, _ => none),
   }
 
@@ -122,7 +134,7 @@ fn read_in_stages(photo: Png, format: Format, surface: Surface) -> List<Digest> 
     start,
     at_once: most_jobs,
     next: stages => stages.next_job(),
-    run: job => run(job, photo, format, surface, ranges) catch e {
+    run: job => run(job, layout, format, surface, ranges) catch e {
       Done.stopped(if e is Trouble(trouble) { trouble } else { :damaged })
     },
     finish: (stages, done) => stages.finish(done),
@@ -162,21 +174,26 @@ fn Stages.finish(edit self, take done: Done) {
   }
 }
 
-fn run(take job: Job, photo: Png, format: Format, surface: Surface, ranges: [(Int, Int)]) -> Done
-    fails Problem | Trouble {
-  line_size = photo.line_size()
+fn run(
+  take job: Job,
+  layout: Layout,
+  format: Format,
+  surface: Surface,
+  ranges: [(Int, Int)],
+) -> Done fails Problem | Trouble {
+  line_size = layout.line_size()
   match take job {
     :inflate(given, number) => {
       (from, to) = ranges[number]
       var inflater = given, lines = List.filled(line_size, u8(0))
       lines.reserve((to - from) * line_size)
-      photo.inflate(edit inflater, (to - from) * line_size, edit lines)
+      inflater.read((to - from) * line_size, edit lines)
       :inflated(inflater, Batch { number, lines })
     }
     :unfilter(above, given) => {
       var batch = given
       batch.lines[..line_size].copy_from(above)
-      photo.unfilter(edit batch.lines)
+      layout.unfilter(edit batch.lines)
       last = copy batch.lines.last_items(line_size)
       :unfiltered(last, batch)
     }
@@ -185,7 +202,7 @@ fn run(take job: Job, photo: Png, format: Format, surface: Surface, ranges: [(In
       var rows = List.filled(batch.lines.size / line_size * size, u8(0))
       for y in Int(top == 0)..rows.size / size {
         line = batch.lines.chunk(y, line_size)
-        fits = photo.layout.repack(line[1..], format.samples, edit rows.chunk(y, size))
+        fits = layout.repack(line[1..], format.samples, edit rows.chunk(y, size))
         if not fits { fail Trouble.needs_alpha }
       }
 

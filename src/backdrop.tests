@@ -7,7 +7,7 @@ import ./png/pictures
 import ./samples
 
 fn read_file(file: [u8]) -> (Backdrop, List<Split>) {
-  photo = Png(file)
+  photo = pictures.open(file)
   measured = bottle.parse("axis 2\nradius 0 2\nradius 3 1\nlabel 1 3")
   read(photo, Surface(measured, photo.layout.width, photo.layout.height))
 }

@@ -10,9 +10,10 @@ import ./bottle
 import ./front { Front }
 import ./lines
 import ./png/chunks { Problem }
+import ./png/pieces { Pieces }
 import ./png/reader { Png }
 import ./readability { Percent }
-import ./studio { Studio, Warning }
+import ./studio { Studio, Warning, Wrapped }
 import ./wording
 
 // Wraps each PNG in the folder LABELS around a bottle, and saves the pictures in the folder OUT.
@@ -95,27 +96,45 @@ fn set_up(job: Job) -> Studio {
     fail refusal(job.bottle, "{mistake}")
   }
 
-  read_png(job.photo, photo => {
+  {
+    photo = Png(read_in_pieces(job.photo))
     if photo.layout.depth == 16 {
+      photo.check()
       fail refusal(job.photo, "its pixels can't be kept exactly: save it with 8 bits per channel")
     }
 
-    Studio(photo, measured) catch lines.Mistake(mistake) { fail refusal(job.bottle, "{mistake}") }
-  })
-}
-
-// Damage to the file is reported first, even if `use` fails before it gets to the pixels.
-fn read_png<T: Owned>(path: Path, use: fn(Png) -> T fails Problem | Refusal | io.Error) -> T {
-  file = io.read(path)
-  {
-    png = Png(file)
-    use(png) catch e {
-      if e is not Problem(_) { png.check() }
-      fail e
+    Studio(take photo, measured) catch lines.Mistake(mistake) {
+      fail refusal(job.bottle, "{mistake}")
     }
   } catch Problem(problem) {
-    fail refusal(path, "{problem}")
+    fail refusal(job.photo, "{problem}")
   }
+}
+
+const piece_size = 1 << 21
+
+// `io.read` deals with whatever else it may be, such as a pipe, or a file that changes meanwhile.
+fn read_in_pieces(path: Path) -> Pieces {
+  pieces = {
+    if io.stat(path) is some(found) and found.kind is :file and found.size > piece_size {
+      read_on_all_cores(io.open(path))
+    } else {
+      none
+    }
+  } catch _ {
+    none
+  }
+
+  Pieces(take pieces else [io.read(path)])
+}
+
+fn read_on_all_cores(file: io.File) -> List<List<u8>> {
+  file.fail_if_changed(() => {
+    size = file.size()
+    cores.map(List.filled_by(size / piece_size + 1, i => i * piece_size), at => {
+      file.read_exact(at, min(piece_size, size - at)) else fail file.error(:changed)
+    })
+  })
 }
 
 // Which label is next, and how each one that's finished came out.
@@ -167,20 +186,31 @@ fn make_picture(job: Job, studio: Studio, name: Str) -> Outcome {
     fail refusal(out_path, "the picture would replace an input")
   }
 
-  (wrapped, is_marked) = read_png(artwork_path, artwork => {
-    marks_text = io.read_text(marks_path) catch io.Error { reason: :missing, .. } { "" }
-    {
-      marks = wording.parse(marks_text, artwork.layout.width, artwork.layout.height)
-      (studio.wrap(artwork, marks, job.limit), marks.size > 0)
-    } catch lines.Mistake(mistake) {
-      fail refusal(marks_path, "{mistake}")
+  (wrapped, is_marked) = {
+    artwork = Png(Pieces([io.read(artwork_path)]))
+    wrap(studio, artwork, marks_path, job.limit) catch e {
+      if e is not Problem(_) { artwork.check() }  // Damage to it is reported before anything else.
+      fail e
     }
-  })
+  } catch Problem(problem) {
+    fail refusal(artwork_path, "{problem}")
+  }
 
   // The front is dropped once it's painted, and not kept while the file is synced.
   var front: Front? = take wrapped.front
   io.save_with(out_path, add => studio.write(front.take() else panic("it's filled once"), add))
   if is_marked { :checked(wrapped.warnings) } else { :unmarked }
+}
+
+// Also returns whether any wording is marked.
+fn wrap(studio: Studio, artwork: Png, marks_path: Path, limit: Percent) -> (Wrapped, Bool) {
+  marks_text = io.read_text(marks_path) catch io.Error { reason: :missing, .. } { "" }
+  {
+    marks = wording.parse(marks_text, artwork.layout.width, artwork.layout.height)
+    (studio.wrap(artwork, marks, limit), marks.size > 0)
+  } catch lines.Mistake(mistake) {
+    fail refusal(marks_path, "{mistake}")
+  }
 }
 
 // Returns the exit code that this label calls for.

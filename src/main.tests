@@ -187,6 +187,23 @@ test "16 bits are refused in a photo, and rounded in artwork" with scenarios {
   })
 }
 
+test "a photo that's read in several pieces gives the same picture" with scenarios {
+  with_shop(() => {
+    plain = png_of(24, 8, photographed)
+    var padded = copy plain[..33]
+    chunks.add(
+      edit padded,
+      "tEXt",
+      List.filled(each(2 * piece_size - plain.size - 12, piece_size - 60), u8(1)),
+    )
+    padded.extend(plain[33..])
+    write_file("padded.png", padded)
+    expect run_command(command).exit_code == 0
+    expect run_command("padded.png bottle.txt labels again").exit_code == 0
+    expect saved("again/en.png") == saved("out/en.png")
+  })
+}
+
 test "damaged pixels are reported before anything else that's wrong" with scenarios {
   var damaged = copy chunks.signature[..]
   chunks.add(edit damaged, "IHDR", [0, 0, 0, 1, 0, 0, 0, 1, each(u8(8), 16), 0, 0, 0, 0])

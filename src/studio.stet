@@ -21,9 +21,13 @@ pub data Warning { name: Text, trouble: Trouble }
 // A label that's been turned, and is ready to paint.
 pub data Wrapped { front: Front, warnings: List<Warning> }
 
-pub fn Studio.new(photo: Png, bottle: Bottle) -> Studio fails Mistake | Problem {
-  surface = Surface(bottle, photo.layout.width, photo.layout.height)
-  (backdrop, splits) = backdrop.read(photo, surface)
+pub fn Studio.new(take photo: Png, bottle: Bottle) -> Studio fails Mistake | Problem {
+  surface = Surface(bottle, photo.layout.width, photo.layout.height) catch mistake {
+    photo.check()  // Damage to a file is reported before anything else.
+    fail mistake
+  }
+
+  (backdrop, splits) = backdrop.read(take photo, surface)
   lits = lighting.measure(surface.rows, splits)
   Studio { surface, backdrop, lits }
 }

@@ -19,9 +19,9 @@ fn wrap(
   extra: [u8] = [],
 ) -> List<u8> {
   has_alpha = photo.pixels.any(pixel => pixel[3] < 255) or photo.width % 2 == 0
-  studio = Studio(Png(pictures.encode(photo, has_alpha, extra)), measured)
+  studio = Studio(pictures.open(pictures.encode(photo, has_alpha, extra)), measured)
   var file = List<u8>()
-  wrapped = studio.wrap(Png(pictures.encode(artwork)), marks, 50)
+  wrapped = studio.wrap(pictures.open(pictures.encode(artwork)), marks, 50)
   studio.write(wrapped.front, bytes => file.extend(bytes))
   file
 }
@@ -57,7 +57,7 @@ test "a picture keeps the photo's color chunks" {
   srgb = concat([[0, 0, 0, 1], "sRGB", [0, 0xae, 0xce, 0x1c, 0xe9]])
   measured = bottle.parse("axis 2\nlabel 0 1\nradius 0 1\nradius 1 1")
   file = wrap(noise(4, 2, edit rng), measured, noise(3, 3, edit rng), [], srgb)
-  expect Png(file).color_chunks == srgb
+  expect pictures.open(file).color_chunks == srgb
 }
 
 fn plain_picture(photo: Picture, measured: Bottle, artwork: Picture, marks: [Mark]) -> Picture {

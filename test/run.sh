@@ -33,6 +33,12 @@ expect_exit 0 env STET_CORES=1 \
   "$PROGRAM" "$example/jar.png" "$example/jar.txt" "$example/labels" again --limit 35
 diff -r pictures again
 
+# The photo can come through a pipe, which can only be read once.
+mkfifo pipe
+cat "$example/jar.png" > pipe &
+expect_exit 1 "$PROGRAM" pipe "$example/jar.txt" "$example/labels" piped
+diff -r pictures piped
+
 expect_exit 2 "$PROGRAM" "$example/jar.png" "$example/jar.txt" missing pictures
 expect_text err 'no such file or folder'
 

@@ -1,5 +1,6 @@
 // The outer layer of a PNG file: a signature, and then chunks that each have a checksum.
 import crc
+import ./pieces { Pieces }
 
 pub const signature: [u8; 8] = [0x89, 'P', 'N', 'G', '\r', '\n', 0x1a, '\n']
 
@@ -19,17 +20,23 @@ Problem is Shown {
 
 pub data Chunk { kind: [u8], body: [u8] }
 
-// Returns the chunks that come before IEND.
-pub fn split(file: [u8]) -> List<Chunk> fails Problem {
-  var rest = file.strip_prefix(signature) else fail :not_png
-  var chunks = List<Chunk>()
+// Where a chunk's body is in its file.
+pub data Place { kind: List<u8>, from: Size, to: Size }
+
+// Finds the chunks that come before IEND.
+pub fn split(file: Pieces) -> List<Place> fails Problem {
+  if file.bytes(0, signature.size) != signature.list() { fail :not_png }
+  var places = List<Place>(), at: Size = signature.size
   loop {
-    end = 8 + Int(rest.be32(0) else fail :truncated)
-    checksum = rest.be32(end) else fail :truncated
-    if checksum != crc.crc32(0, rest[4..end]) { fail :bad_checksum }
-    if rest[4..8] == "IEND" { return chunks }
-    chunks.push(Chunk { kind: rest[4..8], body: rest[8..end] })
-    rest = rest[end + 4..]
+    head = file.bytes(at, at + 8) else fail :truncated
+    end = at + 8 + Int(head.load_be32(0))
+    checksum = file.bytes(end, end + 4) else fail :truncated
+    var found = u32(0)
+    file.each_part(at + 4, end, part => { found = crc.crc32(found, part) })
+    if checksum.load_be32(0) != found { fail :bad_checksum }
+    if head[4..] == "IEND" { return places }
+    places.push(Place { kind: copy head[4..], from: at + 8, to: end })
+    at = end + 4
   }
 }
 

@@ -1,6 +1,7 @@
 // How a PNG file lays its pixels out in bytes.
 import ../picture { Pixel, Samples, Side }
 import ./chunks { Chunk, Problem }
+import ./filters { Filter }
 
 pub table Colors | code: u8 | samples: Int {
   gray           | 0        | 1
@@ -78,6 +79,27 @@ fn Layout.read_transparency(edit self, body: [u8]) fails Problem {
 
 // The bytes that this many pixels take.
 pub fn Layout.size_of(self, pixels: Int) -> Size { (pixels * @colors.samples * @depth).ceil_div(8) }
+
+// In a file that isn't interlaced, the bytes of each row and its filter.
+pub fn Layout.line_size(self) -> Int { 1 + @size_of(@width) }
+
+// Undoes the filter of each line but the first, which has the row above them.
+pub fn Layout.unfilter(self, edit lines: [u8]) fails Problem {
+  size = @line_size()
+  for at in size..lines.size by size {
+    filter = Filter.all.get(lines[at]) else fail :bad_pixels
+    lines.edit_split(at, (edit done, edit rest) => {
+      filters.undo(filter, @size_of(1), done.last_items(size - 1), edit rest[1..size])
+    })
+  }
+}
+
+// Whether a pixel could be less than opaque.
+pub fn Layout.may_have_alpha(self) -> Bool {
+  @colors is :gray_alpha | :rgb_alpha
+    or @clear_color.size > 0
+    or @palette.any(color => color[3] < 255)
+}
 
 // Turns an unfiltered row into pixels. Samples of 16 bits are rounded to 8.
 pub fn Layout.unpack(self, row: [u8], edit pixels: [Pixel]) fails Problem {

@@ -2,10 +2,16 @@
 import gzip
 import ../picture { Picture, Pixel }
 import ./chunks
+import ./pieces { Pieces }
 import ./reader { Png }
 
+// The pieces are small, so that chunks cross from one to the next.
+pub fn open(file: [u8]) -> Png {
+  Png(Pieces(List.filled_by(file.size / 100 + 1, i => copy file.chunk_up_to(i, 100))))
+}
+
 pub fn decode(file: [u8]) -> Picture {
-  png = Png(file)
+  png = open(file)
   var pixels = List<Pixel>()
   png.each_row((row, _) => pixels.extend(row))
   Picture { width: png.layout.width, height: png.layout.height, pixels }

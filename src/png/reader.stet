@@ -1,16 +1,18 @@
 // Reads any PNG file, a few rows at a time.
 import gzip
 import ../picture { Pixel, Side, max_side }
-import ./chunks { Chunk, Problem }
+import ./chunks { Chunk, Place, Problem }
 import ./filters { Filter }
 import ./layout { Layout }
+import ./pieces { Pieces }
 
 // A file whose checksums and header are sound. Its pixels may still be damaged.
 pub type Png {
   pub readonly layout: Layout,
   // Whole chunks, which an RGB copy needs to look and print the same.
   pub readonly color_chunks: List<u8>,
-  packed: List<[u8]>,
+  file: Pieces,
+  packed: List<Place>,
 }
 
 // A grid of pixels that's stored as a picture of its own. An interlaced file has seven.
@@ -38,20 +40,27 @@ fn Pass.size(self, layout: Layout) -> Int { @rows(layout) * (1 + layout.size_of(
 const best_compression = 1032
 
 // The decompressor copies its input, so it's given only this much at once.
-const piece_size = 1 << 16
+const most_given = 1 << 16
 
-pub fn Png.new(file: [u8]) -> Png fails Problem {
-  parts = chunks.split(file)
+pub fn Png.new(take file: Pieces) -> Png fails Problem {
+  places = chunks.split(file)
+  bodies = places.map(place => {
+    if place.kind == "IDAT" {
+      []
+    } else {
+      file.bytes(place.from, place.to) else panic("it was found")
+    }
+  })
+
+  parts = List.filled_by(places.size, i => Chunk { kind: places[i].kind, body: bodies[i] })
   layout = Layout.read(parts)
-  var packed = List<[u8]>()
-  for part in parts {
-    if part.kind == "IDAT" { packed.append(part.body.chunks(piece_size).list()) }
-  }
+  packed = places.filter(place => place.kind == "IDAT" and place.from < place.to)
 
   // A damaged header mustn't make a small file take gigabytes.
-  if filtered_size(layout) > packed.sum(piece => piece.size) * best_compression { fail :bad_pixels }
+  packed_size = packed.sum(place => place.to - place.from)
+  if filtered_size(layout) > packed_size * best_compression { fail :bad_pixels }
   color_chunks = color_chunks_of(parts, layout)
-  Png { layout, color_chunks, packed }
+  Png { layout, color_chunks, file, packed }
 }
 
 fn passes(layout: Layout) -> List<Pass> {
@@ -60,52 +69,50 @@ fn passes(layout: Layout) -> List<Pass> {
 
 fn filtered_size(layout: Layout) -> Size { passes(layout).sum(pass => pass.size(layout)) }
 
-// How far a file's pixels have been decompressed.
-pub type Inflater { decompressor: gzip.Decompressor, pieces_given: Size = 0, remaining: Size }
+// Decompresses a file's pixels. It frees the file as it goes, unless the Png still has that.
+pub type Inflater {
+  decompressor: gzip.Decompressor,
+  file: Pieces,
+  packed: List<Place>,  // What the decompressor hasn't been given, from last to first.
+  remaining: Size,
+}
 
-pub fn Png.inflater(self) -> Inflater {
+pub fn Png.into_inflater(take self) -> (Layout, Inflater) { (@layout, @inflater()) }
+
+fn Png.inflater(self) -> Inflater {
   remaining = filtered_size(@layout)
-  Inflater { decompressor: gzip.Decompressor.new(:zlib, remaining), remaining }
+  decompressor = gzip.Decompressor.new(:zlib, remaining)
+  Inflater { decompressor, file: @file, packed: @packed.reversed(), remaining }
 }
 
 // Appends the next `size` bytes of filtered rows. With the last, it checks that nothing is left.
-pub fn Png.inflate(self, edit inflater: Inflater, size: Size, edit lines: List<u8>) fails Problem {
-  require size <= inflater.remaining
+pub fn Inflater.read(edit self, size: Size, edit lines: List<u8>) fails Problem {
+  require size <= @remaining
 
   end = lines.size + size
   while lines.size < end {
-    if not @inflate_some(edit inflater, end - lines.size, edit lines) { fail :bad_pixels }
+    if not @read_some(end - lines.size, edit lines) { fail :bad_pixels }
   }
 
-  inflater.remaining -= size
-  if inflater.remaining == 0 {
-    if @inflate_some(edit inflater, 1, edit lines) { fail :bad_pixels }
-    inflater.decompressor.finish() catch _ { fail :bad_pixels }
+  @remaining -= size
+  if @remaining == 0 {
+    if @read_some(1, edit lines) { fail :bad_pixels }
+    @decompressor.finish() catch _ { fail :bad_pixels }
   }
 }
 
 // Returns false if there's no more.
-fn Png.inflate_some(self, edit inflater: Inflater, most: Size, edit lines: List<u8>) -> Bool
-    fails Problem {
+fn Inflater.read_some(edit self, most: Size, edit lines: List<u8>) -> Bool fails Problem {
   loop {
-    added = inflater.decompressor.read_into(edit lines, most) catch _ { fail :bad_pixels }
+    added = @decompressor.read_into(edit lines, most) catch _ { fail :bad_pixels }
     if added > 0 { return true }
-    inflater.decompressor.push(@packed.get(inflater.pieces_given) else return false)
-    inflater.pieces_given += 1
-  }
-}
 
-// In a file that isn't interlaced, the bytes of each row and its filter.
-pub fn Png.line_size(self) -> Int { 1 + @layout.size_of(@layout.width) }
-
-// Undoes the filter of each line but the first, which has the row above them.
-pub fn Png.unfilter(self, edit lines: [u8]) fails Problem {
-  size = @line_size()
-  for at in size..lines.size by size {
-    filter = Filter.all.get(lines[at]) else fail :bad_pixels
-    lines.edit_split(at, (edit done, edit rest) => {
-      filters.undo(filter, @layout.size_of(1), done.last_items(size - 1), edit rest[1..size])
-    })
+    var place = @packed.pop() else return false
+    part = @file.part(place.from, min(place.to, place.from + most_given))
+    @decompressor.push(part)
+    place.from += part.size
+    @file.drop_before(place.from)
+    if place.from < place.to { @packed.push(place) }
   }
 }
 
@@ -150,7 +157,7 @@ fn Png.read_pass(self, pass: Pass, wanted: Side, edit inflater: Inflater, handle
   var lines = List.filled(line_size, u8(0))
   at_once = batch_size.ceil_div(line_size)
   for first in 0..rows by at_once {
-    @inflate(edit inflater, min(at_once, rows - first) * line_size, edit lines)
+    inflater.read(min(at_once, rows - first) * line_size, edit lines)
     var latest = 0
     for at in line_size..lines.size by line_size {
       is_new = lines.edit_split(at, (edit done, edit rest) => {

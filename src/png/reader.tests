@@ -22,19 +22,19 @@ test "each row is unfiltered against the one above" {
 test "a row is called a repeat only if it is one" {
   file = file_of(2, 6, gray, [2, 0, 0, 4, 0, 0, 1, 5, 1, 0, 5, 6, 2, 0, 0, 1, 0, 0])
   var repeats = List<Bool>()
-  Png(file).each_row((_, is_repeat) => repeats.push(is_repeat))
+  pictures.open(file).each_row((_, is_repeat) => repeats.push(is_repeat))
   expect repeats == [false, true, false, true, true, false]
   expect grays(file) == [0, 0, 0, 0, 5, 6, 5, 6, 5, 6, 0, 0]
 }
 
 test "columns that aren't wanted are left out, unless they could be invalid" {
   var rows = List<List<u8>>()
-  Png(file_of(3, 2, gray, [1, 5, 1, 1, 4, 1, 1, 9]))
+  pictures.open(file_of(3, 2, gray, [1, 5, 1, 1, 4, 1, 1, 9]))
     .each_row(2, (pixels, _) => rows.push(pixels.map(pixel => pixel[0])))
   expect rows == [[5, 6], [6, 7]]
 
   indexed = file_of(2, 1, [8, 3, 0, 0, 0], [0, 0, 1], [Chunk { kind: "PLTE", body: [1, 2, 3] }])
-  expect Png(indexed).each_row(1, (_, _) => {}) fails :bad_pixels
+  expect pictures.open(indexed).each_row(1, (_, _) => {}) fails :bad_pixels
 }
 
 test "compressed pixels that are cut short, changed or followed by more are refused" {
@@ -82,9 +82,9 @@ test "too few pixels, too many and an unknown filter are refused" {
 test "a color profile is kept, and a comment isn't" {
   extra = [Chunk { kind: "iCCP", body: "profile" }, Chunk { kind: "tEXt", body: "comment" }]
   file = file_of(1, 1, rgb, [0, 1, 2, 3], extra)
-  kept = Png(file).color_chunks
+  kept = pictures.open(file).color_chunks
   expect kept.contains("iCCPprofile") and not kept.contains("comment")
-  expect Png(file_of(1, 1, gray, [0, 1], extra)).color_chunks == []
+  expect pictures.open(file_of(1, 1, gray, [0, 1], extra)).color_chunks == []
 }
 
 // The checksums are right here, so the damage gets past them.

@@ -2,7 +2,7 @@ import random
 import ../picture { Picture, Pixel }
 import ../samples
 import ./pictures
-import ./reader
+import ./pieces { Pieces }
 
 type Small = Int where 1 <= it <= 40
 
@@ -71,8 +71,8 @@ test "a picture with several chunks of spans reads back, with its color chunks" 
   chunks.add(edit color_chunks, "sRGB", [0])
   spans = List.filled(380, Span { from: 100, to: 500 })
   file = file_of(picture, format_of(picture, false, color_chunks), 10, spans)
-  expect chunks.split(file).count(chunk => chunk.body.size >= chunk_size) == 2
-  expect pictures.decode(file) == picture and reader.Png(file).color_chunks == color_chunks
+  expect chunks.split(Pieces([file])).count(place => place.to - place.from >= chunk_size) == 2
+  expect pictures.decode(file) == picture and pictures.open(file).color_chunks == color_chunks
 }
 
 test "gray grain is saved in far less room than colored grain of the same strength" {
