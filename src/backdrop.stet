@@ -8,32 +8,35 @@ import ./png/reader { Inflater, Png }
 import ./png/writer { Format, Gap, Span, Strip }
 import ./surface { Surface }
 
-// The photo's own pixels in some columns of a row that has the label.
+// What's kept of a row that has the label.
 pub data Bare {
   gap: Gap,
-  span: Span,       // The bottle's columns in this row and the one above.
-  kept: Span,       // Those, and its columns in the row below.
-  bytes: List<u8>,  // The kept columns.
+  span: Span,  // The bottle's columns in this row and the one above.
+  kept: Span,  // Those, and its columns in the row below.
 }
 
-// Some neighboring rows, which are all beside the label or all under it.
-pub type Part = unlabeled(Strip) | labeled(rows: List<Bare>, last_gap: Gap)
+// Some neighboring rows that have the label. One long list wastes less memory than one for each
+// row.
+pub data Band {
+  rows: List<Bare>,
+  bytes: List<u8>,  // The photo's own pixels in each row's kept columns.
+  last_gap: Gap,
+}
 
+// Each list goes from the top down.
 pub data Backdrop {
   format: Format,
-  parts: List<Part>,      // From the top down.
-  above_label: List<u8>,  // The whole row above the label, or zeros if there's none.
+  above: List<Strip> = [],
+  last_row_above: List<u8> = [],  // It's zeros if the label starts at the top.
+  bands: List<Band> = [],
+  below: List<Strip> = [],
 }
 
-// Longer parts compress no better to speak of, and this many pixels fit in a core's cache.
-const part_pixels = 1 << 17
+// Longer batches compress no better to speak of, and this many pixels fit in a core's cache.
+const batch_pixels = 1 << 17
 
-// A part, and the light in those of its rows that have the label.
-data Digest {
-  part: Part,
-  splits: List<Split> = [],
-  above_label: List<u8> = [],  // Only the part with the label's top row has this.
-}
+// What's made of a batch of rows, which all have the label or all don't.
+type Digest = unlabeled(Strip) | labeled(Band, splits: List<Split>, row_above: List<u8>)
 
 // What stops the photo from being read in some format.
 type Trouble = damaged | needs_alpha
@@ -62,14 +65,25 @@ fn read_as(take photo: Png, format: Format, surface: Surface) -> (Backdrop, List
     read_in_stages(layout, take inflater, format, surface)
   }
 
-  var parts = List<Part>(), splits = List<Split>(), above_label = List<u8>()
+  var backdrop = Backdrop { format }, all_splits = List<Split>()
   for digest in take digests {
-    parts.push(digest.part)
-    splits.append(digest.splits)
-    above_label.append(digest.above_label)
+    match take digest {
+      :unlabeled(strip) => {
+        if backdrop.bands.is_empty() {
+          backdrop.above.push(strip)
+        } else {
+          backdrop.below.push(strip)
+        }
+      }
+      :labeled(band, splits, row_above) => {
+        backdrop.bands.push(band)
+        backdrop.last_row_above.append(row_above)
+        all_splits.append(splits)
+      }
+    }
   }
 
-  (Backdrop { format, parts, above_label }, splits)
+  (backdrop, all_splits)
 }
 
 // No row of an interlaced photo is complete until most of the file has been read.
@@ -89,7 +103,7 @@ fn read_whole(photo: Png, format: Format, surface: Surface) -> List<Digest> fail
   })
 }
 
-// The file's lines for one part, after one for the row above them.
+// The file's lines for one batch, after one for the row above them.
 data Batch { number: Size, lines: List<u8> }
 
 // Decompressing and unfiltering each have to go in order, but can run beside each other. Any number
@@ -211,9 +225,9 @@ fn run(
   }
 }
 
-// Returns each part's first row, and the one after its last.
+// Returns each batch's first row, and the one after its last.
 fn batches(format: Format, surface: Surface) -> List<(Int, Int)> {
-  most = part_pixels / format.width
+  most = batch_pixels / format.width
   var found = List<(Int, Int)>(), from = 0
   for end in [surface.top, surface.bottom(), format.height] {
     while from < end {
@@ -228,32 +242,27 @@ fn batches(format: Format, surface: Surface) -> List<(Int, Int)> {
 
 // `rows` is a batch that starts at row `top` of the photo.
 fn digest(format: Format, surface: Surface, top: Int, above: [u8], rows: [u8]) -> Digest {
-  if not (surface.top <= top < surface.bottom()) {
-    return Digest { part: :unlabeled(format.compress(rows)) }
-  }
+  if not (surface.top <= top < surface.bottom()) { return :unlabeled(format.compress(rows)) }
 
   (first, count, samples) = (top - surface.top, rows.size / above.size, format.samples)
   spans = List.filled_by(count, y => columns(surface, first + y - 1, first + y))
   var gaps = format.gaps(above, rows, spans), bares = List<Bare>(), splits = List<Split>()
   last_gap = gaps.pop() else panic("there's one more gap than rows")
   for y, gap in take gaps {
-    (i, bytes) = (first + y, rows.chunk(y, above.size))
-    (row, kept) = (surface.rows[i], columns(surface, i - 1, i + 1))
-    bares.push(Bare {
-      gap,
-      span: spans[y],
-      kept,
-      bytes: copy bytes[kept.from * samples..kept.to * samples],
-    })
-
-    splits.push(lighting.split_row(bytes[row.left * samples..row.right() * samples], samples, row))
+    (i, row) = (first + y, surface.rows[first + y])
+    bares.push(Bare { gap, span: spans[y], kept: columns(surface, i - 1, i + 1) })
+    on_bottle = rows.chunk(y, above.size)[row.left * samples..row.right() * samples]
+    splits.push(lighting.split_row(on_bottle, samples, row))
   }
 
-  Digest {
-    part: :labeled(bares, last_gap),
-    splits,
-    above_label: if first == 0 { copy above } else { [] },
+  var bytes = List<u8>()
+  bytes.reserve_exact(bares.sum(bare => bare.kept.to - bare.kept.from) * samples)
+  for y, bare in bares {
+    bytes.extend(rows.chunk(y, above.size)[bare.kept.from * samples..bare.kept.to * samples])
   }
+
+  // Only the first band's row above is needed.
+  :labeled(Band { rows: bares, bytes, last_gap }, splits, if first == 0 { copy above } else { [] })
 }
 
 // Returns the columns that the label can have in any of the surface's rows from `first` to `last`.

@@ -12,7 +12,7 @@ fn read_file(file: [u8]) -> (Backdrop, List<Split>) {
   read(photo, Surface(measured, photo.layout.width, photo.layout.height))
 }
 
-// At this width, a part has only two rows.
+// At this width, a batch has only two rows.
 const wide = 50_000
 
 test "alpha is kept only if some pixel needs it, however late that comes" {
@@ -21,8 +21,9 @@ test "alpha is kept only if some pixel needs it, however late that comes" {
   if clear >= 0 { pixels[clear][3] = 254 }
   (backdrop, splits) = read_file(pictures.encode(Picture { width: wide, height: 9, pixels }))
   expect backdrop.format.samples == if clear >= 0 { 4 } else { 3 }
-  expect backdrop.above_label == samples.bytes_of(pixels[..wide], backdrop.format.samples)
-  expect backdrop.parts.size == 5 and splits.size == 2
+  expect backdrop.last_row_above == samples.bytes_of(pixels[..wide], backdrop.format.samples)
+  expect (backdrop.above.size, backdrop.bands.size, backdrop.below.size, splits.size)
+    == (1, 1, 3, 2)
 }
 
 // A row of 4 pixels takes one byte, and `indexes` has one for each row.

@@ -77,6 +77,8 @@ pub fn Front.add_row(edit self, pixels: [Pixel], is_repeat: Bool = false) {
   }
 }
 
+pub fn Front.run_count(self) -> Int { @patches.sum(patch => patch.rows.sum(runs => runs.size)) }
+
 // Returns the color that more than half of the front has, or else one that's fairly common. Each
 // pixel of another color cancels one of the leader's.
 pub fn Front.commonest_color(self) -> Pixel {
@@ -120,6 +122,7 @@ simd fn runs_of(pixels: [Pixel]) -> List<Run> {
     }
   }
 
+  runs.shrink_to_fit()
   runs
 }
 

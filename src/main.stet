@@ -3,6 +3,7 @@
 // Only this module reads and writes files.
 import cli
 import cores
+import file_changes
 import io
 import printf
 import tasks
@@ -196,10 +197,25 @@ fn make_picture(job: Job, studio: Studio, name: Str) -> Outcome {
     fail refusal(artwork_path, "{problem}")
   }
 
-  // The front is dropped once it's painted, and not kept while the file is synced.
-  var front: Front? = take wrapped.front
-  io.save_with(out_path, add => studio.write(front.take() else panic("it's filled once"), add))
+  save_picture(out_path, studio, take wrapped.front)
   if is_marked { :checked(wrapped.warnings) } else { :unmarked }
+}
+
+// The disk only gets to work when it's asked to sync, and it's the slowest part of a batch. So a
+// picture's top is synced before its label is painted, if the top is worth a sync and the front is
+// small enough to keep waiting.
+const large_top = 1 << 22
+const small_front = 1 << 19
+
+fn save_picture(path: Path, studio: Studio, take front: Front) {
+  var unpainted: Front? = front
+  file_changes.save_by_writer(path, out => {
+    // This drops the front once it's painted, and before the last sync.
+    label = unpainted.take() else panic("a file is only filled once")
+    var begun = studio.begin(bytes => out.add(bytes))
+    if out.position() >= large_top and label.run_count() <= small_front { out.sync() }
+    studio.finish(edit begun, label, bytes => out.add(bytes))
+  })
 }
 
 // Also returns whether any wording is marked.

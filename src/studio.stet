@@ -1,6 +1,6 @@
 // Makes finished pictures. All that depends only on the photo and the bottle is done once, in
 // `Studio.new`, and each label of a batch only reads it.
-import ./backdrop { Backdrop, Bare }
+import ./backdrop { Backdrop }
 import ./bottle { Bottle }
 import ./front { Front }
 import ./ink
@@ -9,6 +9,7 @@ import ./lines { Mistake }
 import ./paint { Ground }
 import ./png/chunks { Problem }
 import ./png/reader { Png }
+import ./png/writer { Writer }
 import ./readability { Percent, Trouble }
 import ./surface { Surface }
 import ./turn { Turn }
@@ -45,69 +46,70 @@ pub fn Studio.wrap(self, artwork: Png, marks: [Mark], limit: Percent) -> Wrapped
   Wrapped { front, warnings }
 }
 
-// Passes the finished PNG file to `add`, a piece at a time.
-pub fn Studio.write<E>(self, front: Front, add: fn([u8]) fails E) fails E {
+// Passes `add` the start of a finished PNG file, as far down as every picture is the same.
+pub fn Studio.begin<E>(self, add: fn([u8]) fails E) -> Writer fails E {
+  var begun = @backdrop.format.begin(add)
+  for strip in @backdrop.above { begun.add_strip(strip, add) }
+  begun
+}
+
+// Passes `add` the rest of the file, with this label on the bottle.
+pub fn Studio.finish<E>(self, edit file: Writer, front: Front, add: fn([u8]) fails E) fails E {
   is_large = @surface.rows.sum(row => row.width()) >= paint.pixels_worth_a_ground
   ground = if is_large { Ground(front) } else { Ground.bare() }
   samples = @backdrop.format.samples
 
   // These have room for whole rows, but only the kept columns are filled in.
-  var above = copy @backdrop.above_label, current = copy above, index = 0
-  var writer = @backdrop.format.begin(add)
-  for part in @backdrop.parts {
-    match part {
-      :unlabeled(strip) => writer.add_strip(strip, add)
-      :labeled(rows, last_gap) => {
-        for bare in rows {
-          @paint_row(
-            index,
-            bare,
-            front,
-            ground,
-            edit current[bare.kept.from * samples..bare.kept.to * samples],
-          )
-          (from, to) = (bare.span.from * samples, bare.span.to * samples)
-          writer.add_gap(bare.gap, add)
-          writer.add_span(above[from..to], current[from..to])
-          swap(edit above, edit current)
-          index += 1
-        }
+  var above = copy @backdrop.last_row_above, current = copy above, index = 0
+  for band in @backdrop.bands {
+    var rest = band.bytes[..]
+    for bare in band.rows {
+      edit kept = current[bare.kept.from * samples..bare.kept.to * samples]
+      @paint_row(index, bare.kept.from, rest[..kept.size], front, ground, edit kept)
+      rest = rest[kept.size..]
 
-        writer.add_gap(last_gap, add)
-      }
+      (from, to) = (bare.span.from * samples, bare.span.to * samples)
+      file.add_gap(bare.gap, add)
+      file.add_span(above[from..to], current[from..to])
+      swap(edit above, edit current)
+      index += 1
     }
+
+    file.add_gap(band.last_gap, add)
   }
 
-  writer.finish(add)
+  for strip in @backdrop.below { file.add_strip(strip, add) }
+  file.finish(add)
 }
 
+// `bare` is the photo from column `left` on, and `painted` becomes that with the label on it.
 fn Studio.paint_row(
   self,
   index: Int,
-  bare: Bare,
+  left: Int,
+  bare: [u8],
   front: Front,
   ground: Ground,
   edit painted: [u8],
 ) {
-  require painted.size == bare.bytes.size
+  require 0 <= index < @surface.rows.size, painted.size == bare.size
 
   // Pixels beside the bottle are exactly as photographed.
-  tested claim every at in 0..painted.size {
+  tested claim every at in 0..bare.size {
     (row, samples) = (@surface.rows[index], @backdrop.format.samples)
-    if at < (row.left - bare.kept.from) * samples
-        or at >= (row.right() - bare.kept.from) * samples {
-      painted[at] == bare.bytes[at]
+    if at < (row.left - left) * samples or at >= (row.right() - left) * samples {
+      painted[at] == bare[at]
     }
   }
 
   (row, samples) = (@surface.rows[index], @backdrop.format.samples)
-  (from, to) = ((row.left - bare.kept.from) * samples, (row.right() - bare.kept.from) * samples)
-  painted[..from].copy_from(bare.bytes[..from])
-  painted[to..].copy_from(bare.bytes[to..])
+  (from, to) = ((row.left - left) * samples, (row.right() - left) * samples)
+  painted[..from].copy_from(bare[..from])
+  painted[to..].copy_from(bare[to..])
   strokes = ink.average(front, row, @surface.length)
   paint.paint_row(
     edit painted[from..to],
-    bare.bytes[from..to],
+    bare[from..to],
     samples,
     row,
     strokes,

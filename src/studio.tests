@@ -22,7 +22,8 @@ fn wrap(
   studio = Studio(pictures.open(pictures.encode(photo, has_alpha, extra)), measured)
   var file = List<u8>()
   wrapped = studio.wrap(pictures.open(pictures.encode(artwork)), marks, 50)
-  studio.write(wrapped.front, bytes => file.extend(bytes))
+  var begun = studio.begin(bytes => file.extend(bytes))
+  studio.finish(edit begun, wrapped.front, bytes => file.extend(bytes))
   file
 }
 
