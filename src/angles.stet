@@ -4,6 +4,7 @@
 // asin(x / radius) around from the middle of its front.
 import masks
 import math { tau }
+import cpu/simd512
 import ./bottle { Radius, subpixels }
 
 // Angles are in these parts of a turn, of which even the widest bottle has 20 in each pixel.
@@ -91,6 +92,7 @@ fn arcsine_series() -> [F64; terms] {
 simd fn estimates(first: Int, count: Int, radius: Radius) -> List<u32> {
   require -(1 << 25) < first < 0, 0 <= count <= 1 << 16
 
+  simd512.enable()
   var angles = List.filled(count, unsure)
   (start, per_subpixel) = (F64(first), 1.0 / F64(radius))
   for i in 0..angles.size {
@@ -106,7 +108,7 @@ simd fn estimates(first: Int, count: Int, radius: Radius) -> List<u32> {
     }
 
     var sum = 0.0
-    for n in reverse 0..terms { sum = sum * (sine * sine) + series[n] }
+    for n in reverse 0..terms { sum = sum.mul_add(sine * sine, series[n]) }
     apart = if is_steep { F64(full_turn / 4) - 2.0 * sum * sine } else { sum * sine }
     angle = F64(full_turn / 4) + (if x < 0.0 { -apart } else { apart })
     nearest = (angle + 0.5).floor()

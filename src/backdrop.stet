@@ -115,15 +115,16 @@ type Stages {
   above: List<u8>?,
   unfiltered: Deque<Batch> = Deque(),
   digests: List<Digest?>,
+  spare_lines: List<List<u8>> = [],  // New memory is slow to write to.
   trouble: Trouble? = none,
 }
 
-type Job = inflate(Inflater, number: Size) | unfilter(above: List<u8>, Batch) | digest(Batch)
+type Job = inflate(Inflater, Batch) | unfilter(above: List<u8>, Batch) | digest(Batch)
 
 type Done =
   | inflated(Inflater, Batch)
   | unfiltered(above: List<u8>, Batch)
-  | digested(number: Size, Digest)
+  | digested(Batch, Digest)
   | stopped(Trouble)
 
 // Decompressing pauses when this many batches are waiting, to save memory.
@@ -160,13 +161,15 @@ fn read_in_stages(
 
 fn Stages.next_job(edit self) -> Job? {
   if @trouble is not none { return none }
-  if @filtered.size > 0 and @above.take() is some(above) {
-    return :unfilter(above, try @filtered.pop_front())
-  }
 
+  // Decompressing is the slowest stage, so the core that has just done some goes straight on.
   has_room = @filtered.size + @unfiltered.size < most_waiting
   if has_room and @inflated < @digests.size and @inflater.take() is some(inflater) {
-    return :inflate(inflater, @inflated)
+    return :inflate(inflater, Batch { number: @inflated, lines: @spare_lines.pop() else [] })
+  }
+
+  if @filtered.size > 0 and @above.take() is some(above) {
+    return :unfilter(above, try @filtered.pop_front())
   }
 
   :digest(try @unfiltered.pop_front())
@@ -183,7 +186,10 @@ fn Stages.finish(edit self, take done: Done) {
       @above = above
       @unfiltered.push_back(batch)
     }
-    :digested(number, digest) => @digests[number] = digest
+    :digested(batch, digest) => {
+      @digests[batch.number] = digest
+      @spare_lines.push(batch.lines)
+    }
     :stopped(trouble) => @trouble = trouble
   }
 }
@@ -197,12 +203,14 @@ fn run(
 ) -> Done fails Problem | Trouble {
   line_size = layout.line_size()
   match take job {
-    :inflate(given, number) => {
-      (from, to) = ranges[number]
-      var inflater = given, lines = List.filled(line_size, u8(0))
-      lines.reserve((to - from) * line_size)
-      inflater.read((to - from) * line_size, edit lines)
-      :inflated(inflater, Batch { number, lines })
+    :inflate(given, spare) => {
+      var inflater = given, batch = spare
+      (from, to) = ranges[batch.number]
+      batch.lines.grow_to(line_size, 0)
+      batch.lines.truncate(line_size)
+      batch.lines.reserve((to - from) * line_size)
+      inflater.read((to - from) * line_size, edit batch.lines)
+      :inflated(inflater, batch)
     }
     :unfilter(above, given) => {
       var batch = given
@@ -220,7 +228,7 @@ fn run(
         if not fits { fail Trouble.needs_alpha }
       }
 
-      :digested(batch.number, digest(format, surface, top, rows[..size], rows[size..]))
+      :digested(batch, digest(format, surface, top, rows[..size], rows[size..]))
     }
   }
 }

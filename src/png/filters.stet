@@ -102,6 +102,113 @@ pub inline fn leading_zeros(bytes: [u8]) -> Size {
   at
 }
 
+// Undoes the filter of each line but the first, which has the row above them. Returns false if a
+// line has no such filter.
+pub fn undo_lines(step: Int, line_size: Int, edit lines: [u8]) -> Bool {
+  require 1 <= step < line_size, lines.size % line_size == 0
+
+  var at = line_size
+  while at < lines.size {
+    filter = Filter.all.get(lines[at]) else return false
+    end = at + rows_together * line_size
+    if step is 3 | 4
+        and line_size > 16 * step
+        and end <= lines.size
+        and are_paeth(lines[at..end], line_size) {
+      edit rows = lines[at - line_size..end]
+      if step == 3 { undo_paeth_rows<3>(edit rows) } else { undo_paeth_rows<4>(edit rows) }
+      at = end
+    } else {
+      undo(filter, step, lines[at - line_size + 1..at], edit lines[at + 1..at + line_size])
+      at += line_size
+    }
+  }
+
+  true
+}
+
+const rows_together = 4
+
+fn are_paeth(lines: [u8], line_size: Int) -> Bool {
+  lines.chunks(line_size).all(line => line[0] == Int(Filter.paeth))
+}
+
+// Undoes four lines of a photo at once, below a line that's done. Each row stays a pixel behind the
+// one above it, so that what it needs of that row has only just been worked out.
+simd fn undo_paeth_rows<step>(edit lines: [u8]) {
+  size = lines.size / (1 + rows_together)
+  width = size / step
+  for row in 1..=rows_together {
+    undo_paeth_at<step>(edit lines, size, row, 0, rows_together + 1 - row)
+  }
+
+  // Each row has four lanes. Its next pixel is this far after the last row's.
+  stride = size - step
+  var left: [Wide; 16] = [0; 16], corner: [Wide; 16] = [0; 16]
+  first = 1 + (rows_together - 1) * step
+  (lefts, corners) = (pixels_at(lines, first + size, stride), pixels_at(lines, first, stride))
+  for k in 0..16 { left[k] = i16(lefts[k]) }
+  for k in 0..16 { corner[k] = i16(corners[k]) }
+
+  for x in rows_together..width - 1 {
+    at = 1 + x * step
+    (filtered, top) = (pixels_at(lines, at + size, stride), lines[at..at + 16])
+    var up: [Wide; 16] = [0; 16], undone = [u8(0); 16]
+    for k in 0..16 {
+      up[k] = if k < 4 { i16(top[k]) } else { left[(k + 12) % 16] }
+    }
+
+    for k in 0..16 {
+      left[k] = (i16(filtered[k]) + paeth(left[k], up[k], corner[k])) & 255
+    }
+
+    for k in 0..16 { undone[k] = u8(left[k]) }
+    for row in 0..rows_together {
+      store_pixel<step>(edit lines, at + size + row * stride, u64(undone.load_le32(4 * row)))
+    }
+
+    corner = up
+  }
+
+  for row in 1..=rows_together {
+    undo_paeth_at<step>(edit lines, size, row, width - row, width)
+  }
+}
+
+inline fn pixels_at(lines: [u8], at: Int, stride: Int) -> [u8; 16] {
+  var words = [u32(0); rows_together], bytes = [u8(0); 16]
+  for row in 0..rows_together { words[row] = lines.load_le32(at + row * stride) }
+  for row in 0..rows_together { bytes.store_le32(4 * row, words[row]) }
+  bytes
+}
+
+// Undoes a few of one line's pixels, at the ends where the rows are out of step.
+fn undo_paeth_at<step>(edit lines: [u8], size: Int, row: Int, from: Int, to: Int) {
+  start = row * size + 1
+  for i in start + from * step..start + to * step {
+    (left, corner) = if i < start + step {
+      (u8(0), u8(0))
+    } else {
+      (lines[i - step], lines[i - size - step])
+    }
+
+    lines[i] = lines[i] +% u8(paeth(i16(left), i16(lines[i - size]), i16(corner)))
+  }
+}
+
+inline fn store_pixel<step>(edit row: [u8], at: Int, pixel: u64) {
+  require 0 <= at, at + step <= row.size
+
+  for k in 0..step by 2 {
+    bytes = pixel >> (8 * k)
+    if k + 2 <= step {
+      row.store_le16(at + k, u16.wrap(bytes))
+    } else {
+      row[at + k] = u8.wrap(bytes)
+    }
+  }
+}
+
 // A byte, in a lane that has room for sums and differences.
 type Wide = i16 where 0 <= it <= 255
 
@@ -132,15 +239,7 @@ inline fn add_guesses<step>(
     }
 
     for k in 0..8 { undone[k] = u8(left[k]) }
-    word = undone.load_le64(0)
-    for k in 0..step by 2 {
-      if k + 2 <= step {
-        row.store_le16(at + k, u16.wrap(word >> (8 * k)))
-      } else {
-        row[at + k] = u8.wrap(word >> (8 * k))
-      }
-    }
-
+    store_pixel<step>(edit row, at, undone.load_le64(0))
     corner = up
     at += step
     if stops_at_zeros and row.load_le64(at) == 0 { return at }
@@ -167,10 +266,10 @@ inline fn paeth(left: Wide, up: Wide, corner: Wide) -> Wide {
   (low, high) = (min(left, up), max(left, up))
   threshold = (3 * corner - up) - left
 
-  // Both tests pass only if `low` and `high` are equal.
+  // Both tests pass only if all three are equal.
   rise = if threshold > low { 0 } else { high - corner }
   fall = if high > threshold { 0 } else { low - corner }
-  corner + (rise | fall)
+  corner + rise + fall
 }
 
 spec fn paeth_as_specified(a: Int, b: Int, c: Int) -> Int {

@@ -53,6 +53,23 @@ test "each filter is undone as the standard says, with or without runs of zeros"
   }
 }
 
+test "lines are undone the same, whether or not four of Paeth come together" (seed: Int) {
+  var rng = random.new(seed)
+  step = each(2, 3, 4)
+  size = step * (1 + rng.below(60))
+  var above = sparse_noise(size, edit rng)
+  var lines = [u8(0)] + above, expected = copy lines
+  for _ in 0..rng.below(15) {
+    filter = if rng.below(5) > 0 { Filter.paeth } else { Filter.all[rng.below(5)] }
+    filtered = sparse_noise(size, edit rng)
+    above = plain_undone(filter, step, above, filtered)
+    lines.extend([u8(Int(filter))] + filtered)
+    expected.extend([u8(Int(filter))] + above)
+  }
+
+  expect undo_lines(step, 1 + size, edit lines) and lines == expected
+}
+
 test "each filter that's applied can be undone" (seed: Int, filter: Filter) {
   var rng = random.new(seed)
   step = each(3, 4)

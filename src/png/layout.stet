@@ -1,7 +1,7 @@
 // How a PNG file lays its pixels out in bytes.
 import ../picture { Pixel, Samples, Side }
 import ./chunks { Chunk, Problem }
-import ./filters { Filter }
+import ./filters
 
 pub table Colors | code: u8 | samples: Int {
   gray           | 0        | 1
@@ -85,13 +85,7 @@ pub fn Layout.line_size(self) -> Int { 1 + @size_of(@width) }
 
 // Undoes the filter of each line but the first, which has the row above them.
 pub fn Layout.unfilter(self, edit lines: [u8]) fails Problem {
-  size = @line_size()
-  for at in size..lines.size by size {
-    filter = Filter.all.get(lines[at]) else fail :bad_pixels
-    lines.edit_split(at, (edit done, edit rest) => {
-      filters.undo(filter, @size_of(1), done.last_items(size - 1), edit rest[1..size])
-    })
-  }
+  if not filters.undo_lines(@size_of(1), @line_size(), edit lines) { fail :bad_pixels }
 }
 
 // Whether a pixel could be less than opaque.
