@@ -105,8 +105,8 @@ simd fn runs_of(pixels: [Pixel]) -> List<Run> {
 
   var runs = List<Run>(), at: Size = 0
   while at + 17 <= pixels.size {
-    block = pixels[at..at + 17]
-    var ends = u64(masks.bitmask_x16(k => word_of(block[k]) != word_of(block[k + 1])))
+    (block, shifted) = (words_of(pixels[at..at + 16]), words_of(pixels[at + 1..at + 17]))
+    var ends = u64(masks.bitmask_x16(k => block[k] != shifted[k]))
     while ends != 0 {
       last = at + masks.first_set_bit(ends)
       runs.push(Run { end: u16(last + 1), color: pixels[last] })
@@ -126,7 +126,14 @@ simd fn runs_of(pixels: [Pixel]) -> List<Run> {
   runs
 }
 
-inline fn word_of(pixel: Pixel) -> u32 { pixel.load_le32(0) }
+inline fn words_of(pixels: [Pixel]) -> [u32; 16] {
+  require pixels.size == 16
+
+  var bytes = [u8(0); 64], words = [u32(0); 16]
+  for k in 0..64 { bytes[k] = pixels[k / 4][k % 4] }
+  for k in 0..16 { words[k] = bytes.load_le32(4 * k) }
+  words
+}
 
 spec fn are_runs_of(runs: [Run], pixels: [Pixel]) -> Bool {
   runs.size > 0 and runs[runs.size - 1].end == pixels.size and every i, run in runs {
