@@ -38,23 +38,21 @@ data Blend {
 // Pixels that are all inside one color, or beside the label.
 data Flat { from: Int, to: Int, ink: Ink }
 
+// The angles at the two edges of a pixel that isn't in a flat.
+data Mixed { left: u32, right: u32 }
+
 // Returns the average ink in each of the row's pixels.
 pub fn average(front: Front, row: Row, label_length: Size) -> List<Stroke> {
   blended = front.patches.map(patch => blend_rows(patch, row, label_length))
   flats = find_flats(front, blended, row)
 
-  var mixed = List<u16>(), done = 0
-  for flat in flats {
-    for x in done..flat.from { mixed.push(u16(x)) }
-    done = flat.to
-  }
-
+  mixed = mixed_pixels(flats, row)
   var areas = List<Sums>.filled(mixed.size, [0.0; 4])
   for i, patch in front.patches {
-    add_areas(blended[i], start_of(patch), row, front.girth, mixed, edit areas)
+    add_areas(blended[i], start_of(patch), front.girth, mixed, edit areas)
   }
 
-  strokes_of(flats, areas, row, front.girth)
+  strokes_of(flats, mixed, areas, front.girth)
 }
 
 // A patch's position, from the left horizon.
@@ -176,68 +174,77 @@ inline fn add_flat(
   if from < to { flats.push(Flat { from, to, ink }) }
 }
 
-// The total of a patch's first `columns` columns, and which blend has the next.
-data Tally { total: Sums = [0.0; 4], columns: Int = 0, next: Int = 0 }
-
-// Adds the ink between the two edges of each mixed pixel.
-simd fn add_areas(
-  blends: [Blend],
-  start: Int,
-  row: Row,
-  girth: Girth,
-  mixed: [u16],
-  edit areas: [Sums],
-) {
-  require blends.size > 0, areas.size == mixed.size
-
-  width = Int(blends[blends.size - 1].end)
-  var tally = Tally {}, before = [0.0; 4], edge = -1
-  for i, x in mixed {
-    if x != edge {
-      before = tally.ink_before(blends, width, row.angles.at(x) * girth - start)
+simd fn mixed_pixels(flats: [Flat], row: Row) -> List<Mixed> {
+  var mixed = List<Mixed>(), done = 0
+  for flat in flats {
+    var left = u32(row.angles.at(done))
+    for x in done..flat.from {
+      right = u32(row.angles.at(x + 1))
+      mixed.push(Mixed { left, right })
+      left = right
     }
 
-    edge = Int(x) + 1
-    after = tally.ink_before(blends, width, row.angles.at(edge) * girth - start)
+    done = flat.to
+  }
+
+  mixed
+}
+
+// Adds the ink between each pixel's two edges. The patch begins at `start` from the left horizon.
+simd fn add_areas(blends: [Blend], start: Int, girth: Girth, mixed: [Mixed], edit areas: [Sums]) {
+  require blends.size > 0, areas.size == mixed.size
+
+  last = mixed.last() else return
+  needed = ((Int(last.right) * girth - start) / column + 1).clamp(1, blends[blends.size - 1].end)
+  totals = running_totals(blends, needed)
+  var before = [0.0; 4], edge = -1
+  for i, pixel in mixed {
+    if pixel.left != edge { before = ink_before(totals, Int(pixel.left) * girth - start) }
+    edge = pixel.right
+    after = ink_before(totals, Int(pixel.right) * girth - start)
     for k in 0..4 { areas[i][k] += after[k] - before[k] }
     before = after
   }
 }
 
-// Returns all the ink to the left of a position, which may be on the bare bottle beside the patch.
-// Positions have to come from left to right.
-inline fn Tally.ink_before(edit self, blends: [Blend], width: Int, position: Int) -> Sums {
-  inside = position.clamp(0, width * column)
-  whole = min(inside / column, width - 1)
-  var left = @total
-  while @columns < whole {
-    blend = blends[@next]
-    stop = min(Int(blend.end), whole)
-
-    // Multiplying would round differently, and so move an average that's exactly a half.
-    for _ in @columns..stop {
-      for k in 0..4 { left[k] += blend.sums[k] }
+// Returns the total before each of the first `count` columns, and after the last. Multiplying by a
+// blend's length would round differently, and so move an average that's exactly a half.
+inline fn running_totals(blends: [Blend], count: Int) -> List<Sums> {
+  var totals = List<Sums>(), total = [0.0; 4]
+  totals.reserve(count + 1)
+  totals.push(total)
+  for blend in blends {
+    for _ in totals.size..=min(Int(blend.end), count) {
+      for k in 0..4 { total[k] += blend.sums[k] }
+      totals.push(total)
     }
-
-    @columns = stop
-    @next += Int(stop == blend.end)
   }
 
-  @total = left
-  (part, added) = (F64(inside - whole * column) / F64(column), blends[@next].sums)
+  totals
+}
+
+// Returns all the ink to the left of a position, which may be on the bare bottle beside the patch.
+inline fn ink_before(totals: [Sums], position: Int) -> Sums {
+  require totals.size >= 2
+
+  inside = position.clamp(0, (totals.size - 1) * column)
+  whole = min(inside / column, totals.size - 2)
+  part = F64(inside - whole * column) / F64(column)
+  (left, right) = (totals[whole], totals[whole + 1])
   var sums = [0.0; 4]
-  for k in 0..4 { sums[k] = left[k] + ((left[k] + added[k]) - left[k]) * part }
+  for k in 0..4 { sums[k] = left[k] + (right[k] - left[k]) * part }
   sums
 }
 
-// `areas` is for the pixels between the flats.
-simd fn strokes_of(flats: [Flat], areas: [Sums], row: Row, girth: Girth) -> List<Stroke> {
+simd fn strokes_of(flats: [Flat], mixed: [Mixed], areas: [Sums], girth: Girth) -> List<Stroke> {
+  require areas.size == mixed.size
+
   var strokes = List<Stroke>(), done = 0, next = 0
   strokes.reserve(flats.size + areas.size)
   for flat in flats {
     for x in done..flat.from {
-      per_column = F64(column) / F64((row.angles.at(x + 1) - row.angles.at(x)) * girth)
-      area = areas[next]
+      (pixel, area) = (mixed[next], areas[next])
+      per_column = F64(column) / F64((Int(pixel.right) - Int(pixel.left)) * girth)
       var ink = no_ink
       for k in 0..4 {
         ink[k] = u16((area[k] * per_column + 0.5).to_int_clamped(0, light.full))
