@@ -6,6 +6,7 @@ import cores
 import file_changes
 import io
 import printf
+import semaphore
 import tasks
 import ./bottle
 import ./front { Front }
@@ -38,6 +39,8 @@ data Job { photo: Path, bottle: Path, labels: Path, out: Path, limit: Percent }
 data Refusal { message: Text }
 
 fn refusal(path: Path, reason: Str) -> Refusal { Refusal { message: "{path}: {reason}" } }
+
+fn refusal_for(error: io.Error) -> Refusal { Refusal { message: "{error.unquoted()}" } }
 
 type Outcome = checked(List<Warning>) | unmarked | refused(Refusal)
 
@@ -156,30 +159,60 @@ fn Progress.outcomes_so_far(self) -> List<Outcome?> { @outcomes }
 // another label while it waits, until about this many are under way.
 const most_under_way = 32
 
+// A core reads one label's artwork at a time, since that may take a lot of memory.
+shared port Reading = semaphore.Semaphore
+
 fn make_pictures(job: Job, studio: Studio, names: [Text]) -> List<Outcome> {
   core_count = min(min(cores.count(), names.size), cores.most_threads)
   lanes = List.filled(min(names.size, most_under_way).ceil_div(core_count), ())
   with Labels = Progress { outcomes: names.map(_ => none) } {
     cores.each(core_count, _ => {
-      _ = tasks.map(lanes, _ => {
-        while Labels.take_next() is some(i) { Labels.record(i, outcome_of(job, studio, names[i])) }
-      })
+      with Reading = semaphore.Semaphore.new(1) {
+        _ = tasks.map(lanes, _ => while make_next(job, studio, names) {})
+      }
     })
 
     Labels.outcomes_so_far().map(outcome => outcome else panic("every label was taken"))
   }
 }
 
-fn outcome_of(job: Job, studio: Studio, name: Str) -> Outcome {
-  make_picture(job, studio, name) catch e {
-    :refused(match e {
-      Refusal(refused) => refused
-      io.Error(error) => Refusal { message: "{error.unquoted()}" }
-    })
+// A label that's been read, and its front if its picture is still to be saved.
+data Draft { outcome: Outcome, unsaved: Front? = none }
+
+// Returns false if no label was left.
+fn make_next(job: Job, studio: Studio, names: [Text]) -> Bool {
+  next = semaphore.with_permit(Reading, () => {
+    index = try Labels.take_next()
+    draft = start_picture(job, studio, names[index]) catch e {
+      Draft {
+        outcome: :refused(match e {
+          Refusal(refused) => refused
+          io.Error(error) => refusal_for(error)
+        }),
+      }
+    }
+
+    some((index, draft))
+  }) catch _ {
+    panic("nothing cancels a batch")
   }
+
+  (index, Draft { outcome, unsaved }) = take next else return false
+  if take unsaved is some(front) {
+    save_picture("{job.out}/{names[index]}", studio, take front) catch error {
+      Labels.record(index, :refused(refusal_for(error)))
+      return true
+    }
+  }
+
+  Labels.record(index, outcome)
+  true
 }
 
-fn make_picture(job: Job, studio: Studio, name: Str) -> Outcome {
+// A front with more runs than this is painted at once, so that a core never has several waiting.
+const most_runs_waiting = 1 << 19
+
+fn start_picture(job: Job, studio: Studio, name: Str) -> Draft {
   artwork_path: Path = "{job.labels}/{name}"
   marks_path: Path = "{job.labels}/{name[..name.size - ".png".size]}.txt"
   out_path: Path = "{job.out}/{name}"
@@ -197,15 +230,18 @@ fn make_picture(job: Job, studio: Studio, name: Str) -> Outcome {
     fail refusal(artwork_path, "{problem}")
   }
 
+  outcome: Outcome = if is_marked { :checked(wrapped.warnings) } else { :unmarked }
+  if wrapped.front.run_count() <= most_runs_waiting {
+    return Draft { outcome, unsaved: wrapped.front }
+  }
+
   save_picture(out_path, studio, take wrapped.front)
-  if is_marked { :checked(wrapped.warnings) } else { :unmarked }
+  Draft { outcome }
 }
 
-// The disk only gets to work when it's asked to sync, and it's the slowest part of a batch. So a
-// picture's top is synced before its label is painted, if the top is worth a sync and the front is
-// small enough to keep waiting.
+// The disk only gets to work when it's asked to sync, and it's the slowest part of a batch. So if a
+// picture's top has this many bytes, that's synced before the label is painted.
 const large_top = 1 << 22
-const small_front = 1 << 19
 
 fn save_picture(path: Path, studio: Studio, take front: Front) {
   var unpainted: Front? = front
@@ -213,7 +249,7 @@ fn save_picture(path: Path, studio: Studio, take front: Front) {
     // This drops the front once it's painted, and before the last sync.
     label = unpainted.take() else panic("a file is only filled once")
     var begun = studio.begin(bytes => out.add(bytes))
-    if out.position() >= large_top and label.run_count() <= small_front { out.sync() }
+    if out.position() >= large_top { out.sync() }
     studio.finish(edit begun, label, bytes => out.add(bytes))
   })
 }

@@ -130,6 +130,16 @@ test "no picture replaces an input" with scenarios {
   })
 }
 
+test "a picture that can't be saved is reported, and the others are still made" with scenarios {
+  with_shop(() => {
+    write_file("labels/de.png", png_of(9, 9, (_, _) => red))
+    write_file("out/de.png/in the way", "")
+    ran = run_command(command)
+    expect ran.exit_code == 2 and ran.stdout == en_is_readable
+    expect ran.stderr.starts_with("labelwrap: out/de.png: ") and saved("out/en.png").width == 24
+  })
+}
+
 test "a bad photo, bottle or folder stops the batch" with scenarios {
   with_shop(() => {
     write_file("wide.txt", "axis 12\nradius 0 13\nradius 8 13\nlabel 2 6")

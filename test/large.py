@@ -138,6 +138,12 @@ lines = wrap("glare", [glare] * 3, widest, [bytes(3) * MAX_SIDE] * 100, "")
 row = unfilter(lines[1], unfilter(lines[0], bytes(len(glare))))
 assert row[3 * 32440 : 3 * 33095] == bytes([148] * 3) * 655
 
+# This front has too many runs to be kept waiting. Its stripes are far finer than the photo's pixels.
+stripes = (bytes(3) + b"\xff" * 3) * 1500
+lines = wrap("busy", [GRAY * 4] * 2, "axis 2\nradius 0 1\nradius 2 1\nlabel 0 2", [stripes] * 800, "", count=6)
+row = unfilter(lines[0], bytes(12))
+assert row[:3] == row[9:] == GRAY and all(187 <= level <= 188 for level in row[3:9])
+
 highest = f"axis 2\nradius 0 1\nradius {MAX_SIDE} 1\nlabel 0 {MAX_SIDE}"
 for artwork_size in [(1, 1), (7, MAX_SIDE)]:
     rows = extreme(f"highest-{artwork_size[1]}", (4, MAX_SIDE), highest, artwork_size)
