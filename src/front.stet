@@ -21,13 +21,13 @@ pub type Front { pub readonly girth: Girth, pub readonly patches: List<Patch> }
 // Chooses the columns. The artwork's rows are then added from the top down.
 pub fn Front.new(turn: Turn) -> Front {
   // A patch has only columns that face the camera.
-  tested claim every patch in result.patches {
+  claim every patch in result.patches {
     patch.first_column + patch.width <= turn.outer_width
       and every x in patch.first_column..patch.first_column + patch.width { faces_camera(x, turn) }
   }
 
   // No column that faces the camera is left out.
-  tested claim every x in 0..turn.outer_width {
+  claim every x in 0..turn.outer_width {
     if faces_camera(x, turn) {
       any patch in result.patches { 0 <= x - patch.first_column < patch.width }
     }

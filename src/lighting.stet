@@ -69,8 +69,7 @@ pub data Split { mattes: List<Light>, glints: List<Glint> }
 // Returns the lighting of each row, given its split.
 pub fn measure(rows: [Row], take splits: List<Split>) -> List<Lit> {
   require splits.size == rows.size
-  tested claim result.size == rows.size
-    and every i, lit in result { lit.glints == splits[i].glints }
+  claim result.size == rows.size and every i, lit in result { lit.glints == splits[i].glints }
 
   fully_lit = fully_lit_brightness(splits)
   var shade_of = List.filled(light.full + 1, u16(light.full))
@@ -96,7 +95,7 @@ pub fn split_row(bytes: [u8], samples: Samples, row: Row) -> Split {
   require bytes.size == samples * row.width()
 
   // The light never gives ink a color that the photo doesn't have there.
-  tested claim every glint in result.glints {
+  claim every glint in result.glints {
     glint.x < row.width() and is_true_to(glint.shine, color_at(bytes, samples * glint.x))
   }
 
@@ -292,7 +291,7 @@ inline fn shine_of(
   excess: Light,
   photographed: [Light; 3],
 ) -> [Light; 3] {
-  tested claim is_true_to(result, photographed)
+  claim is_true_to(result, photographed)
 
   var gains = [u16(0); 3]
   for k in 0..3 {

@@ -183,7 +183,7 @@ inline fn put_color(edit pixels: [u8], at: Int, color: Color) {
   for k in 0..3 { pixels[at + k] = color[k] }
 }
 
-// An ink's share of full light, in 2^32nds. It's rounded up, which keeps `shaded` exact.
+// An ink's share of full light, in 2^32nds. It's rounded up, which makes a shift do for a division.
 type Factor = Int where 0 <= it <= 1 << 32
 
 inline fn factor_of(color: Light) -> Factor { Int(color) * (light.full + 2) + Int(color > 0) }
@@ -192,17 +192,19 @@ inline fn factors_of(ink: Ink) -> [Factor; 3] {
   [factor_of(ink[0]), factor_of(ink[1]), factor_of(ink[2])]
 }
 
-inline fn shaded(factor: Factor, shade: Light) -> Int { (factor * shade) >> 32 }
+inline fn opaque_light(factor: Factor, shade: Light, shine: Light) -> Light {
+  u16(min(((factor * shade) >> 32) + shine, light.full))
+}
 
-tested claim every color: Light, shade: Light {
-  shaded(factor_of(color), shade) == Int(color) * Int(shade) / light.full
+claim every bare: Light, color: Light, shade: Light, shine: Light {
+  opaque_light(factor_of(color), shade, shine) == under_ink(bare, color, light.full, shade, shine)
 }
 
 // This is `paint_pixel` for a whole pixel that the bottle doesn't show through.
 inline fn under_opaque_ink(factors: [Factor; 3], shade: Light, shine: [Light; 3]) -> Color {
   var color = [u8(0); 3]
   for k in 0..3 {
-    color[k] = light.to_srgb(u16(min(shaded(factors[k], shade) + shine[k], light.full)))
+    color[k] = light.to_srgb(opaque_light(factors[k], shade, shine[k]))
   }
 
   color

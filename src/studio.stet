@@ -95,7 +95,7 @@ fn Studio.paint_row(
   require 0 <= index < @surface.rows.size, painted.size == bare.size
 
   // Pixels beside the bottle are exactly as photographed.
-  tested claim every at in 0..bare.size {
+  claim every at in 0..bare.size {
     (row, samples) = (@surface.rows[index], @backdrop.format.samples)
     if at < (row.left - left) * samples or at >= (row.right() - left) * samples {
       painted[at] == bare[at]
