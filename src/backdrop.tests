@@ -1,9 +1,9 @@
 import gzip
 import random
 import ./bottle
-import ./picture { Picture, Pixel }
+import ./picture { Pixel }
 import ./png/chunks
-import ./png/pictures
+import ./png/pictures { Picture }
 import ./samples
 
 fn read_file(file: [u8]) -> (Backdrop, List<Split>) {

@@ -1,4 +1,4 @@
-import ./picture { Picture }
+import ./png/pictures { Picture }
 import ./samples
 
 // Returns each patch's offset and columns, for artwork in which a pixel's red is its column.

@@ -1,6 +1,6 @@
 import random
 import ./bottle
-import ./picture { Picture }
+import ./png/pictures { Picture }
 import ./plain/front as plain_front
 import ./plain/ink as plain_ink
 import ./samples

@@ -4,7 +4,6 @@
 // is the highest level that some wide stretch around it stays above (a morphological opening), and
 // a pixel has shine only if it's well brighter than its floor. Under a broad band that's far
 // brighter than the bottle on both sides of it, the floor is lowered to the level of those sides.
-import arrays
 import masks
 import parallel
 import cpu/simd512
@@ -171,7 +170,13 @@ inline fn brightness_of(color: [Light; 3]) -> Light {
 // Returns the light that each pixel would have with no highlight on it.
 fn floors_of(seen: Planes, half_width: Int) -> Planes {
   count = seen[bright].size
-  var floors = arrays.map(seen, levels => open(levels, count.ceil_div(streaks_across)))
+  width = count.ceil_div(streaks_across)
+  var floors = [
+    open(seen[0], width),
+    open(seen[1], width),
+    open(seen[2], width),
+    open(seen[bright], width),
+  ]
   if not has_contrast_for_a_band(seen[bright]) { return floors }
 
   (sides, cores) =

@@ -1,7 +1,8 @@
 import random
 import ./bottle
 import ./plain/lighting as plain_lighting
-import ./picture { Picture, Pixel }
+import ./picture { Pixel }
+import ./png/pictures { Picture }
 import ./samples
 import ./surface { Surface }
 

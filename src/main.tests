@@ -4,8 +4,8 @@ import server/scenarios {
 }
 import gzip
 import ./png/chunks
-import ./picture { Picture, Pixel }
-import ./png/pictures
+import ./picture { Pixel }
+import ./png/pictures { Picture }
 
 fn png_of(width: Int, height: Int, color: fn(Int, Int) -> Pixel) -> List<u8> {
   pixels = List.filled_by(width * height, i => color(i % width, i / width))

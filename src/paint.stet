@@ -129,11 +129,12 @@ simd fn paint_strokes<samples>(
   }
 }
 
-// Leaves out the last pixel, so that each of the others can be stored as four bytes.
+// It may leave out the last pixel, so that each of the others can be stored as four bytes.
 inline fn coat<samples>(edit painted: [u8], bare: [u8], shades: [Light], colors: [u32]) {
   require bare.size == samples * shades.size, painted.size == bare.size
   require colors.size == entries
 
+  // Sixteen colors are looked up at once, and then closed up from four bytes each to three.
   simd.enable_gathers()
   var done: Size = 0
   while samples == 3 and 3 * done + 64 <= painted.size {

@@ -1,7 +1,8 @@
 import math { tau }
 import random
 import ./bottle
-import ./picture { Picture, Pixel }
+import ./picture { Pixel }
+import ./png/pictures { Picture }
 import ./plain/front as plain_front
 import ./plain/lighting as plain_lighting
 import ./plain/paint as plain_paint
@@ -74,6 +75,16 @@ test "with a ground or without, every pixel is exactly src/plain's" (seed: Int, 
   front = samples.front_of(artwork, turn)
   expect label_rows(photo, surface, front, count, Ground(front)) == plain
   expect label_rows(photo, surface, front, count, Ground.bare()) == plain
+}
+
+test "a ground's table has its ink's exact color at every shade" {
+  color: Pixel = each([255; 4], [0, 1, 254, 255], [9, 130, 222, 255])
+  artwork = Picture { width: 1, height: 1, pixels: [color] }
+  ground = Ground(samples.front_of(artwork, Turn { girth: 9, outer_width: 1, middle: 1 }))
+  for shade in 0..=light.full {
+    expected = paint_pixel([0; 3], ink.of_color(color), subpixels, u16(shade), no_shine)
+    expect color_in(ground.colors[shade / 4], u32(shade)).le_bytes()[..3] == expected
+  }
 }
 
 // This version works in floats, and visits every pixel of the artwork for each of the photo's.

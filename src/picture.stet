@@ -1,4 +1,4 @@
-// A picture in memory.
+// The pixels of a picture, and the limits on its size.
 
 // The fixed-point arithmetic that wraps a label is sized for pictures up to this wide and high.
 pub const max_side = 65_535
@@ -35,25 +35,4 @@ simd fn pack_opaque(pixels: [Pixel], edit bytes: [u8]) -> Bool {
   }
 
   least == 255
-}
-
-// The pixels go row by row from the top.
-pub data Picture { width: Side, height: Side, pixels: List<Pixel> }
-  where pixels.size == width * height
-
-pub fn Picture.row(self, y: Int) -> [Pixel] {
-  require 0 <= y < @height
-
-  @pixels[y * @width..(y + 1) * @width]
-}
-
-pub fn Picture.rows(self, from: Int, to: Int) -> [Pixel] {
-  require 0 <= from <= to <= @height
-
-  @pixels[from * @width..to * @width]
-}
-
-test "a row is the pixels at one height" {
-  picture = Picture { width: 2, height: 3, pixels: List.filled_by(6, i => [u8(i); 4]) }
-  expect picture.row(1) == [[2; 4], [3; 4]]
 }

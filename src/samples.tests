@@ -3,7 +3,8 @@ import random
 import ./bottle { Bottle }
 import ./front { Front }
 import ./lighting { Lit }
-import ./picture { Picture, Pixel, Samples }
+import ./picture { Pixel, Samples }
+import ./png/pictures { Picture }
 import ./surface { Surface }
 import ./turn { Turn }
 

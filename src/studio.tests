@@ -1,9 +1,9 @@
 import random
-import ./picture { Picture, Pixel }
+import ./picture { Pixel }
 import ./plain/front as plain_front
 import ./plain/lighting as plain_lighting
 import ./plain/paint as plain_paint
-import ./png/pictures
+import ./png/pictures { Picture }
 import ./samples
 
 fn noise(width: Int, height: Int, edit rng: random.Rng) -> Picture {

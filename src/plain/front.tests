@@ -1,5 +1,6 @@
 // The plain version of ../front.stet, which copies every pixel.
-import ../picture { Edge, Picture, Pixel }
+import ../picture { Edge, Pixel }
+import ../png/pictures { Picture }
 import ../turn { Girth, Turn }
 
 // Some whole columns of the artwork.

@@ -2,7 +2,8 @@
 import ../angles { Angle, full_turn }
 import ./front { Front }
 import ../light
-import ../picture { Picture, Pixel, alpha }
+import ../picture { Pixel, alpha }
+import ../png/pictures { Picture }
 import ../surface { Row }
 import ../turn { Girth }
 

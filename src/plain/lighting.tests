@@ -1,7 +1,8 @@
 // The plain version of ../lighting.stet, which measures each pixel by itself.
 import ../bottle { subpixels }
 import ../light { Light }
-import ../picture { Picture, Pixel }
+import ../picture { Pixel }
+import ../png/pictures { Picture }
 import ../surface { Row, Surface }
 
 // A streak is a highlight if it's narrower than this fraction of the bottle.

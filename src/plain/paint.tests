@@ -4,7 +4,8 @@ import ./front { Front }
 import ./ink { Ink }
 import ../light { Light }
 import ./lighting { Lit }
-import ../picture { Picture, Pixel, alpha }
+import ../picture { Pixel, alpha }
+import ../png/pictures { Picture }
 import ../surface { Coverage, Row, Surface }
 
 // Returns the photo's rows from the label's top to its bottom, with the label on them.

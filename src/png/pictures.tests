@@ -1,9 +1,30 @@
-// Turns whole pictures into files and back, for tests.
+// Whole pictures, which only tests hold, and their files.
 import gzip
-import ../picture { Picture, Pixel }
+import ../picture { Pixel, Side }
 import ./chunks
 import ./pieces { Pieces }
 import ./reader { Png }
+
+// The pixels go row by row from the top.
+pub data Picture { width: Side, height: Side, pixels: List<Pixel> }
+  where pixels.size == width * height
+
+pub fn Picture.row(self, y: Int) -> [Pixel] {
+  require 0 <= y < @height
+
+  @pixels[y * @width..(y + 1) * @width]
+}
+
+pub fn Picture.rows(self, from: Int, to: Int) -> [Pixel] {
+  require 0 <= from <= to <= @height
+
+  @pixels[from * @width..to * @width]
+}
+
+test "a row is the pixels at one height" {
+  picture = Picture { width: 2, height: 3, pixels: List.filled_by(6, i => [u8(i); 4]) }
+  expect picture.row(1) == [[2; 4], [3; 4]]
+}
 
 // The pieces are small, so that chunks cross from one to the next.
 pub fn open(file: [u8]) -> Png {

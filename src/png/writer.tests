@@ -1,7 +1,7 @@
 import random
-import ../picture { Picture, Pixel }
+import ../picture { Pixel }
 import ../samples
-import ./pictures
+import ./pictures { Picture }
 import ./pieces { Pieces }
 
 type Small = Int where 1 <= it <= 40
