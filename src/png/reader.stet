@@ -122,6 +122,13 @@ pub fn Png.each_row(self, wanted: Side = max_side, handle: fn([Pixel], Bool)) fa
   var inflater = @inflater()
   if not @layout.is_interlaced { return @read_pass(whole, wanted, edit inflater, handle) }
 
+  // Pixels can take 32 times the room of their bits, so it first sees that they're all there.
+  var trial = @inflater(), discarded = List<u8>()
+  while trial.remaining > 0 {
+    trial.read(min(trial.remaining, batch_size), edit discarded)
+    discarded.clear()
+  }
+
   width = @layout.width
   var pixels = List<Pixel>.filled(width * @layout.height, [0; 4])
   for pass in passes(@layout) {

@@ -1,3 +1,5 @@
+import random
+import sim
 import ./pictures { decode }
 
 fn file_of(width: u32, height: u32, kind: [u8], filtered: [u8], extra: [Chunk] = []) -> List<u8> {
@@ -77,6 +79,12 @@ test "too few pixels, too many and an unknown filter are refused" {
   expect decode(file_of(2, 1, gray, [0, 1, 2, 3])) fails :bad_pixels
   expect decode(file_of(2, 1, gray, [5, 1, 2])) fails :bad_pixels
   expect decode(file_of(65_535, 65_535, rgb, [0, 1, 2])) fails :bad_pixels
+}
+
+test "an interlaced file that's far too short is refused before room is made for its pixels" {
+  var rng = random.new(1)
+  file = file_of(4000, 4000, [1, 0, 0, 0, 1], List.filled_by(3000, _ => u8(rng.below(256))))
+  expect sim.bytes_allocated(() => { expect decode(file) fails :bad_pixels }) < 4000 * 4000
 }
 
 test "a color profile is kept, and a comment isn't" {
