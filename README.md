@@ -52,22 +52,25 @@ A reflection that's past the limit is taken for the bottle's lit side, and the r
 
 ## How it works
 
-Once for the batch, it builds an integer table of the angle at each pixel's edge (src/surface.stet), splits the photo into shading and shine (src/lighting.stet), and compresses the rows above and below the label (src/png/writer.stet). For each label, it chooses the turn (src/turn.stet), cuts out the half that faces the camera (src/front.stet), averages what falls in each pixel (src/ink.stet) and lights it (src/paint.stet).
+Once for the batch, it builds an integer table of the angle at each pixel's edge (src/surface.stet, src/angles.stet). It reads the photo a few rows at a time (src/backdrop.stet), splits the bottle into shading and shine (src/lighting.stet), and compresses everything around the label (src/png/writer.stet). For each label, it chooses the turn (src/turn.stet), keeps the half that faces the camera as runs of one color (src/front.stet), averages what falls in each pixel (src/ink.stet) and lights it (src/paint.stet). Each row is compressed (src/png/deflate.stet) and written as it's painted, and a core starts on its next label while the disk syncs.
 
-On four cores, twelve labels of 9,000 by 2,600 pixels on a 24-megapixel photo take about 2 seconds and 1 GB of memory.
+On four cores, forty labels of 6,000 by 2,000 pixels on a grainy 24-megapixel photo take just over a second and 140 MB of memory. About three quarters of that time is what the disk needs to save the 1.1 GB of pictures. slow/make_load.py makes that batch. Artwork that's a photograph takes several times as long as lettering on a plain ground.
+
+The label's rows are compressed for speed, in a way that suits grain. So the pictures of a perfectly smooth bottle, such as a rendered one, can be made smaller by a PNG optimizer.
 
 ## What's proved
 
-- Painting never changes a pixel that's beside the bottle in the tables, or one whose averaged artwork is fully transparent. Building the tables, averaging, and copying the rows above and below the label into the file are only tested.
-- The artwork that's cut out for painting is exactly the columns that are at least partly less than a quarter turn from the middle, and not under the seam. Painting is given nothing else of it. Where each column lands is only tested.
+- Painting a row never changes a pixel that's beside the bottle in the tables. Building the tables, and putting the painted rows and the rest of the photo into the file, are only tested.
+- The columns of artwork that are chosen for painting are exactly those that are at least partly less than a quarter turn from the middle, and not under the seam. Copying their pixels, and where each column lands, are only tested.
 - The turn centers a stretch of the label that holds all of the marked wording, and no shorter stretch from the start of any box would hold it.
 - Wording is called out of sight exactly when some of it is a quarter turn or more from the middle, and is called squeezed only with a percentage below the limit. Working out that percentage, and printing the warnings, are only tested.
-- Ink never makes a point darker than the shine that was measured there, or than the bare bottle if that's less. Turning the result into a pixel is only tested.
+- The rule that lights a point never makes it darker than the shine that was measured there, or than the bare bottle if that's less, and leaves it as it is under fully transparent ink. The shortcut for opaque ink gives the same light. That each pixel of a row comes out as that rule says is only tested.
 - The shine that's measured at a pixel has no more red, green or blue than the photo has there, and has more of one than of another only if the photo does. So it's neutral where the photo is. Its exact hue, how strong it is and where there is any are only tested.
-- The PNG Paeth filter guesses as the standard says.
+- The PNG Paeth filter guesses as the standard says. Undoing a whole row's filter is only tested.
 
 ## What's only tested
 
+- On the example, and on drawn photos, bottles and artwork, every pixel is exactly that of the plain version in src/plain, which takes none of the shortcuts.
 - On an evenly lit bottle, every pixel is within one level of a slow version in floats. Repainting the back of a label changes nothing, and no hairline on the front is skipped.
 - On bottles and bands of random colors, a band within the limit shines on black ink and leaves a white label at 230 or more. A broad band past the limit, or a streak that's no brighter than the bottle, only shades the label. Black ink comes out as a mix of white and the photo's color.
 - Saved pictures have the photo's pixels outside the label, on bottles of any shape. Python's zlib reads back a 24-megapixel batch, and pictures of the greatest width and height.
