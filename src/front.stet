@@ -33,6 +33,13 @@ pub fn Front.new(turn: Turn) -> Front {
     }
   }
 
+  // Each patch is as far from the middle of the bottle as it is from the turn's middle.
+  claim result.girth == turn.girth and every patch in result.patches {
+    apart = 4 * patch.first_column - 2 * turn.middle
+    patch.rows.is_empty()
+      and any lap in -1..=1 { patch.offset - turn.girth == apart + 4 * lap * turn.girth }
+  }
+
   var patches = List<Patch>()
   for lap in -1..=1 {
     if cut(turn, lap) is some(patch) { patches.push(patch) }
@@ -66,7 +73,19 @@ pub fn Front.reach(self) -> Side {
 
 // `pixels` is a row of the artwork, which may be known to repeat the one before.
 pub fn Front.add_row(edit self, pixels: [Pixel], is_repeat: Bool = false) {
-  for edit patch in @patches {
+  claim @girth == old @girth and @patches.size == (old @patches).size
+
+  // Each patch gains a row with the artwork's own pixels from its columns, and nothing else
+  // changes.
+  claim every i, patch in @patches { has_gained(patch, (old @patches)[i], pixels, is_repeat) }
+
+  for done, edit patch in @patches {
+    invariant every i in 0..done {
+      has_gained(@patches[i], (old @patches)[i], pixels, is_repeat)
+    }
+
+    invariant @patches[done..] == (old @patches)[done..]
+
     runs = if is_repeat {
       patch.rows[patch.rows.size - 1]
     } else {
@@ -75,6 +94,18 @@ pub fn Front.add_row(edit self, pixels: [Pixel], is_repeat: Bool = false) {
 
     patch.rows.push(runs)
   }
+}
+
+spec fn has_gained(patch: Patch, earlier: Patch, pixels: [Pixel], is_repeat: Bool) -> Bool {
+  (from, to) = (earlier.first_column, earlier.first_column + earlier.width)
+  (patch.first_column, patch.width, patch.offset) == (from, earlier.width, earlier.offset)
+    and patch.rows.last() is some(runs)
+    and patch.rows == earlier.rows + [runs]
+    and if is_repeat {
+      earlier.rows.last() == runs
+    } else {
+      to <= pixels.size and are_runs_of(runs, pixels[from..to])
+    }
 }
 
 pub fn Front.run_count(self) -> Int { @patches.sum(patch => patch.rows.sum(runs => runs.size)) }
@@ -101,22 +132,44 @@ const sampled_rows = 64
 
 simd fn runs_of(pixels: [Pixel]) -> List<Run> {
   require 1 <= pixels.size <= u16.max_value()
-  tested claim are_runs_of(result, pixels)
+  claim are_runs_of(result, pixels)
 
   var runs = List<Run>(), at: Size = 0
   while at + 17 <= pixels.size {
+    invariant at < pixels.size and are_runs_before(runs, pixels, at)
+
     (block, shifted) = (words_of(pixels[at..at + 16]), words_of(pixels[at + 1..at + 17]))
     var ends = u64(masks.bitmask_x16(k => block[k] != shifted[k]))
+    spec var from = 0
     while ends != 0 {
+      invariant 0 <= from <= 16 and are_runs_before(runs, pixels, at + from)
+      invariant every k in 0..64 {
+        has_bit(ends, k) == (from <= k < 16 and pixels[at + k] != pixels[at + k + 1])
+      }
+
       last = at + masks.first_set_bit(ends)
+      prove every x in at + from..last { pixels[x] == pixels[x + 1] } by {
+        prove not has_bit(ends, x - at)
+      }
+
+      prove every x in at + from..last + 1 { pixels[x] == pixels[at + from] }
+      prove are_runs_before(runs, pixels, last)
+      spec from = last + 1 - at
       runs.push(Run { end: u16(last + 1), color: pixels[last] })
       ends = masks.clear_first_set_bit(ends)
     }
 
+    prove every x in at + from..at + 16 { pixels[x] == pixels[x + 1] } by {
+      prove not has_bit(ends, x - at)
+    }
+
+    prove every x in at + from..at + 17 { pixels[x] == pixels[at + from] }
     at += 16
   }
 
-  for end in at + 1..=pixels.size {
+  for end in at + 1..pixels.size + 1 {
+    invariant are_runs_before(runs, pixels, end - 1)
+
     if end == pixels.size or pixels[end] != pixels[end - 1] {
       runs.push(Run { end: u16(end), color: pixels[end - 1] })
     }
@@ -128,6 +181,7 @@ simd fn runs_of(pixels: [Pixel]) -> List<Run> {
 
 inline fn words_of(pixels: [Pixel]) -> [u32; 16] {
   require pixels.size == 16
+  claim every k in 0..16 { result[k] == word_of(pixels[k]) }
 
   var bytes = [u8(0); 64], words = [u32(0); 16]
   for k in 0..64 { bytes[k] = pixels[k / 4][k % 4] }
@@ -135,9 +189,29 @@ inline fn words_of(pixels: [Pixel]) -> [u32; 16] {
   words
 }
 
+spec fn word_of(pixel: Pixel) -> Int {
+  pixel[0] + 0x100 * Int(pixel[1]) + 0x1_0000 * Int(pixel[2]) + 0x100_0000 * Int(pixel[3])
+}
+
 spec fn are_runs_of(runs: [Run], pixels: [Pixel]) -> Bool {
-  runs.size > 0 and runs[runs.size - 1].end == pixels.size and every i, run in runs {
-    start = if i == 0 { 0 } else { Int(runs[i - 1].end) }
-    start < run.end <= pixels.size and every x in start..Int(run.end) { pixels[x] == run.color }
+  start_of(runs, runs.size) == pixels.size and have_colors_of(runs, pixels)
+}
+
+spec fn start_of(runs: [Run], index: Int) -> Int {
+  if index == 0 { 0 } else { runs[index - 1].end }
+}
+
+spec fn have_colors_of(runs: [Run], pixels: [Pixel]) -> Bool {
+  every i, run in runs {
+    start_of(runs, i) < run.end <= pixels.size
+      and every x in start_of(runs, i)..Int(run.end) { pixels[x] == run.color }
   }
+}
+
+// The runs are right so far, and the one that's still open goes on at least as far as pixel `at`.
+spec fn are_runs_before(runs: [Run], pixels: [Pixel], at: Int) -> Bool {
+  start = start_of(runs, runs.size)
+  have_colors_of(runs, pixels)
+    and start <= at <= pixels.size
+    and every x in start..at { at < pixels.size and pixels[x] == pixels[at] }
 }
