@@ -35,6 +35,25 @@ fn nearest_codes() -> [u8; full + 1] {
 pub inline fn from_srgb(code: u8) -> Light { lights[code] }
 pub inline fn to_srgb(light: Light) -> u8 { codes[light] }
 
+// The build checks the tables, since a proof can't follow `pow`.
+const codes_rise_slowly: Bool = rises_slowly(codes)
+
+fn rises_slowly(table: [u8]) -> Bool {
+  every i in 0..table.size - 3 {
+    table[i] <= table[i + 1] <= table[i + 2] <= table[i + 3] <= Int(table[i]) + 1
+  }
+}
+
+pub proof fn near_lights_have_near_codes(dim: Light, bright: Light) {
+  require dim <= bright <= dim + 3
+  claim to_srgb(dim) <= to_srgb(bright) <= to_srgb(dim) + 1
+
+  prove codes_rise_slowly
+
+  spec i = min(Int(dim), full - 3)
+  prove codes[i] <= codes[i + 1] <= codes[i + 2] <= codes[i + 3] <= codes[i] + 1
+}
+
 test "every sRGB code survives the trip" {
   for code in 0..256 { expect to_srgb(from_srgb(u8(code))) == code }
 }

@@ -19,6 +19,23 @@ const no_shine: [Light; 3] = [0; 3]
 // the cache, each entry is for four shades, and has the total of their codes in ten bits for each
 // channel.
 pub type Ground { ink: Ink, colors: List<u32> }
+  claim @ink == no_ink or @ink[alpha] == light.full and is_table_for(@colors, @ink)
+
+spec fn is_table_for(colors: [u32], ink: Ink) -> Bool {
+  colors.size == entries and every shade: Light {
+    color_in(colors[shade / 4], u32(shade)) == packed(matte_color(ink, shade), 8)
+  }
+}
+
+spec fn matte_color(ink: Ink, shade: Light) -> Color {
+  under_opaque_ink(factors_of(ink), shade, no_shine)
+}
+
+spec fn packed(color: Color, bits: Int) -> Int {
+  require 0 <= bits <= 10
+
+  color[0] + (Int(color[1]) << bits) + (Int(color[2]) << (2 * bits))
+}
 
 const entries = (light.full + 1) / 4
 
@@ -38,13 +55,57 @@ pub fn Ground.new(front: Front) -> Ground {
   if commonest[alpha] < light.full { return Ground.bare() }
 
   factors = factors_of(commonest)
-  var colors = List.filled(entries, u32(0))
-  for shade in 0..=light.full {
-    color = under_opaque_ink(factors, u16(shade), no_shine)
-    colors[shade / 4] += u32(color[0]) | (u32(color[1]) << 10) | (u32(color[2]) << 20)
+  Ground { ink: commonest, colors: List.filled_by(entries, i => entry_for(factors, 4 * i)) }
+}
+
+inline fn entry_for(factors: [Factor; 3], first: Int) -> u32 {
+  require 0 <= first <= light.full - 3, first % 4 == 0
+  claim every shade in first..first + 4 {
+    color_in(result, u32(shade)) == packed(under_opaque_ink(factors, u16(shade), no_shine), 8)
   }
 
-  Ground { ink: commonest, colors }
+  colors = [
+    under_opaque_ink(factors, u16(first), no_shine),
+    under_opaque_ink(factors, u16(first + 1), no_shine),
+    under_opaque_ink(factors, u16(first + 2), no_shine),
+    under_opaque_ink(factors, u16(first + 3), no_shine),
+  ]
+  proof near_shades_have_near_colors(factors, first, first + 1)
+  proof near_shades_have_near_colors(factors, first + 1, first + 2)
+  proof near_shades_have_near_colors(factors, first + 2, first + 3)
+  proof near_shades_have_near_colors(factors, first, first + 3)
+  entry_of(colors)
+}
+
+inline fn entry_of(colors: [Color; 4]) -> u32 {
+  proved require every k in 0..3 {
+    colors[0][k] <= colors[1][k] <= colors[2][k] <= colors[3][k] <= colors[0][k] + 1
+  }
+
+  claim every shade: u32 { color_in(result, shade) == packed(colors[shade % 4], 8) }
+
+  var entry = u32(0)
+  for color in colors {
+    entry += u32(color[0]) | (u32(color[1]) << 10) | (u32(color[2]) << 20)
+  }
+
+  entry
+}
+
+proof fn near_shades_have_near_colors(factors: [Factor; 3], dim: Int, bright: Int) {
+  require 0 <= dim <= bright <= min(dim + 3, light.full)
+  claim every k in 0..3 {
+    (low, high) = (
+      under_opaque_ink(factors, u16(dim), no_shine)[k],
+      under_opaque_ink(factors, u16(bright), no_shine)[k],
+    )
+    low <= high <= low + 1
+  } by {
+    light.near_lights_have_near_codes(
+      opaque_light(factors[k], u16(dim), 0),
+      opaque_light(factors[k], u16(bright), 0),
+    )
+  }
 }
 
 // `bare` is the photo from one horizon to the other, and `painted` becomes that with the label on.
