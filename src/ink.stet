@@ -20,6 +20,19 @@ pub const no_ink: Ink = [0; 4]
 // Pixels of the photo that have the same ink, from the end of the stroke before them.
 pub data Stroke { end: u16, ink: Ink }
 
+// Whether the strokes go from left to right, and end with a row of this many pixels.
+pub fn fill_a_row(strokes: [Stroke], width: Int) -> Bool {
+  strokes.size > 0
+    and strokes[strokes.size - 1].end == width
+    and strokes[0].end > 0
+    and every i in 1..strokes.size { strokes[i - 1].end < strokes[i].end }
+}
+
+// The ink of the stroke that a pixel is in.
+pub spec fn at(strokes: [Stroke], x: Int) -> Ink {
+  if strokes.find_where(stroke => x < stroke.end) is some(i) { strokes[i].ink } else { no_ink }
+}
+
 // A column is this wide in the units of a position, so a position is just an angle times the girth.
 const column = full_turn
 

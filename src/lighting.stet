@@ -52,6 +52,17 @@ pub data Lit {
   glints: List<Glint>,  // From left to right. The other pixels have no shine.
 }
 
+pub const no_shine: [Light; 3] = [0; 3]
+
+pub spec fn shine_at(glints: [Glint], x: Int) -> [Light; 3] {
+  if glints.find_where(glint => glint.x == x) is some(i) { glints[i].shine } else { no_shine }
+}
+
+// Whether the glints go from left to right, inside a row of this many pixels.
+pub fn are_in_order(glints: [Glint], width: Int) -> Bool {
+  every i, glint in glints { glint.x < width and (i == 0 or glints[i - 1].x < glint.x) }
+}
+
 // A shine has no color that the photo lacks: no channel is brighter than in the photo, and one
 // outshines another only if it does so there.
 spec fn is_true_to(shine: [Light; 3], seen: [Light; 3]) -> Bool {

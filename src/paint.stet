@@ -7,13 +7,11 @@ import ./bottle { subpixels }
 import ./front { Front }
 import ./ink { Ink, Stroke, no_ink }
 import ./light { Light }
-import ./lighting { Lit }
+import ./lighting { Glint, Lit, no_shine, shine_at }
 import ./picture { Samples, alpha }
 import ./surface { Coverage, Row }
 
 type Color = [u8; 3]
-
-const no_shine: [Light; 3] = [0; 3]
 
 // An opaque ink and its colors, or else no ink, for the bare bottle. So that more of them stay in
 // the cache, each entry is for four shades, and has the total of their codes in ten bits for each
@@ -119,8 +117,29 @@ pub fn paint_row(
   ground: Ground,
 ) {
   require bare.size == samples * row.width(), painted.size == bare.size
-  require lit.shades.size == row.width(), strokes.size > 0
+  require lit.shades.size == row.width(), ink.fill_a_row(strokes, row.width())
+  require lighting.are_in_order(lit.glints, row.width())
 
+  // Whatever the shortcuts, each pixel comes out as `paint_pixel` says, and keeps its opacity.
+  claim every x in 0..row.width() {
+    pixel_is(
+      painted,
+      samples,
+      x,
+      by_the_rule(bare, samples, strokes, lit, x, row.coverage(x)),
+      bare,
+    )
+  }
+
+  // A pixel with no ink is as photographed.
+  claim every x in 0..row.width() {
+    if ink.at(strokes, x)[alpha] == 0 {
+      every k in 0..samples { painted[samples * x + k] == bare[samples * x + k] }
+    }
+  }
+
+  proof strokes_rise(strokes)
+  proof glints_rise(lit.glints)
   if samples == 3 {
     paint_strokes<3>(edit painted, bare, strokes, lit, ground)
   } else {
@@ -142,6 +161,43 @@ pub fn paint_row(
   }
 }
 
+spec fn by_the_rule(
+  bare: [u8],
+  samples: Samples,
+  strokes: [Stroke],
+  lit: Lit,
+  x: Int,
+  coverage: Coverage,
+) -> Color {
+  paint_pixel(
+    color_at(bare, samples * x),
+    ink.at(strokes, x),
+    coverage,
+    lit.shades[x],
+    shine_at(lit.glints, x),
+  )
+}
+
+// Whether a pixel has this color, and the bare photo's opacity.
+spec fn pixel_is(painted: [u8], samples: Samples, x: Int, color: Color, bare: [u8]) -> Bool {
+  color_at(painted, samples * x) == color
+    and (samples == 3 or painted[4 * x + 3] == bare[4 * x + 3])
+}
+
+proof fn strokes_rise(strokes: [Stroke]) {
+  require every i in 1..strokes.size { strokes[i - 1].end < strokes[i].end }
+  claim every j in 0..strokes.size {
+    every i in 0..j { strokes[i].end < strokes[j].end }
+  }
+}
+
+proof fn glints_rise(glints: [Glint]) {
+  require every i in 1..glints.size { glints[i - 1].x < glints[i].x }
+  claim every j in 0..glints.size {
+    every i in 0..j { glints[i].x < glints[j].x }
+  }
+}
+
 simd fn paint_strokes<samples>(
   edit painted: [u8],
   bare: [u8],
@@ -150,7 +206,15 @@ simd fn paint_strokes<samples>(
   ground: Ground,
 ) {
   require bare.size == samples * lit.shades.size, painted.size == bare.size
+  proved require samples == 3 or samples == 4
+  proved require ink.fill_a_row(strokes, lit.shades.size)
+    and lighting.are_in_order(lit.glints, lit.shades.size)
+  claim every x in 0..lit.shades.size - 1 {
+    pixel_is(painted, samples, x, by_the_rule(bare, samples, strokes, lit, x, subpixels), bare)
+  }
 
+  proof strokes_rise(strokes)
+  proof glints_rise(lit.glints)
   if ground.ink == no_ink {
     painted.copy_from(bare)
   } else {
@@ -158,35 +222,89 @@ simd fn paint_strokes<samples>(
   }
 
   var from: Size = 0, next: Size = 0
-  for stroke in strokes {
-    to = Int(stroke.end)
-    is_coated = stroke.ink == ground.ink
-    if stroke.ink[alpha] == light.full {
-      factors = factors_of(stroke.ink)
-      paint_stroke<samples>(
-        edit painted,
-        lit,
-        from,
-        to,
-        is_coated,
-        edit next,
-        (_, shade, shine) => { under_opaque_ink(factors, shade, shine) },
-      )
-    } else {
-      paint_stroke<samples>(
-        edit painted,
-        lit,
-        from,
-        to,
-        is_coated,
-        edit next,
-        (at, shade, shine) => {
-          paint_pixel(color_at(bare, at), stroke.ink, subpixels, shade, shine)
-        },
-      )
+  for i, stroke in strokes {
+    invariant from == if i == 0 { 0 } else { Int(strokes[i - 1].end) }
+    invariant next <= lit.glints.size
+      and every j, glint in lit.glints { (j < next) == (glint.x < from) }
+    invariant every x in 0..lit.shades.size - 1 {
+      if x < from {
+        pixel_is(painted, samples, x, by_the_rule(bare, samples, strokes, lit, x, subpixels), bare)
+      } else {
+        pixel_is(
+          painted,
+          samples,
+          x,
+          paint_pixel(color_at(bare, samples * x), ground.ink, subpixels, lit.shades[x], no_shine),
+          bare,
+        )
+      }
     }
 
+    to = Int(stroke.end)
+    prove every x in from..to { ink.at(strokes, x) == stroke.ink }
+    paint_stroke<samples>(edit painted, bare, lit, from, to, stroke.ink, ground.ink, edit next)
     from = to
+  }
+}
+
+inline fn paint_stroke<samples>(
+  edit painted: [u8],
+  bare: [u8],
+  lit: Lit,
+  from: Size,
+  to: Size,
+  ink: Ink,
+  ground: Ink,
+  edit next: Size,
+) {
+  require bare.size == samples * lit.shades.size, painted.size == bare.size, to <= lit.shades.size
+  proved require (samples == 3 or samples == 4) and from <= to
+  proved require every j in 0..lit.glints.size {
+    every i in 0..j { lit.glints[i].x < lit.glints[j].x }
+  }
+
+  proved require next <= lit.glints.size
+    and every j, glint in lit.glints { (j < next) == (glint.x < from) }
+  claim next <= lit.glints.size and every j, glint in lit.glints { (j < next) == (glint.x < to) }
+  claim every x in 0..lit.shades.size {
+    pixel_is(
+      painted,
+      samples,
+      x,
+      if from <= x < to and (ink != ground or lit.glints.any(glint => glint.x == x)) {
+        paint_pixel(
+          color_at(bare, samples * x),
+          ink,
+          subpixels,
+          lit.shades[x],
+          shine_at(lit.glints, x),
+        )
+      } else {
+        color_at(old painted, samples * x)
+      },
+      old painted,
+    )
+  }
+
+  is_coated = ink == ground
+  if ink[alpha] == light.full {
+    proof opaque_ink_is_painted_alike(ink)
+    factors = factors_of(ink)
+    paint_with<samples>(edit painted, lit, from, to, is_coated, edit next, (_, shade, shine) => {
+      under_opaque_ink(factors, shade, shine)
+    })
+  } else {
+    paint_with<samples>(edit painted, lit, from, to, is_coated, edit next, (at, shade, shine) => {
+      paint_pixel(color_at(bare, at), ink, subpixels, shade, shine)
+    })
+  }
+}
+
+proof fn opaque_ink_is_painted_alike(ink: Ink) {
+  require ink[alpha] == light.full
+  claim every bare: Color, shade: Light, shine: [Light; 3] {
+    under_opaque_ink(factors_of(ink), shade, shine)
+      == paint_pixel(bare, ink, subpixels, shade, shine)
   }
 }
 
@@ -194,28 +312,60 @@ simd fn paint_strokes<samples>(
 inline fn coat<samples>(edit painted: [u8], bare: [u8], shades: [Light], colors: [u32]) {
   require bare.size == samples * shades.size, painted.size == bare.size
   require colors.size == entries
+  proved require samples == 3 or samples == 4
+  claim every x in 0..shades.size - 1 { is_coated_at(painted, bare, samples, x, shades, colors) }
 
   // Sixteen colors are looked up at once, and then closed up from four bytes each to three.
   simd.enable_gathers()
   var done: Size = 0
   while samples == 3 and 3 * done + 64 <= painted.size {
-    var wide = [u32(0); 16], words = [u32(0); 16], bytes = [u8(0); 64], packed = [u8(0); 64]
+    invariant done <= shades.size
+      and every x in 0..done { is_coated_at(painted, bare, samples, x, shades, colors) }
+
+    var wide = [u32(0); 16], words = [u32(0); 16]
     for k in 0..16 { wide[k] = u32(shades[done + k]) }
     for k in 0..16 { words[k] = colors[wide[k] / 4] }
-    for k in 0..16 { bytes.store_le32(4 * k, color_in(words[k], wide[k])) }
-    for k in 0..64 { packed[k] = bytes[(k + k / 3) % 64] }
-    painted[3 * done..3 * done + 64].copy_from(packed)
+    for k in 0..16 { words[k] = color_in(words[k], wide[k]) }
+    prove every k in 0..16 {
+      words[k] == color_in(colors[shades[done + k] / 4], u32(shades[done + k]))
+    }
+
+    painted[3 * done..3 * done + 64].copy_from(closed_up(words))
+    prove every x in done..done + 16 { packed(color_at(painted, 3 * x), 8) == words[x - done] }
     done += 16
   }
 
   for x in done..shades.size - 1 {
+    invariant every left in 0..x { is_coated_at(painted, bare, samples, left, shades, colors) }
+
     opacity = if samples == 4 { bare.load_le32(samples * x) & 0xff00_0000 } else { 0 }
     painted.store_le32(samples * x, color_in(colors[shades[x] / 4], u32(shades[x])) | opacity)
   }
 }
 
+inline fn closed_up(words: [u32; 16]) -> [u8; 64] {
+  claim every k in 0..16 { packed(color_at(result, 3 * k), 8) == words[k] % (1 << 24) }
+
+  var bytes = [u8(0); 64], closed = [u8(0); 64]
+  for k in 0..16 { bytes.store_le32(4 * k, words[k]) }
+  for k in 0..64 { closed[k] = bytes[(k + k / 3) % 64] }
+  closed
+}
+
+spec fn is_coated_at(
+  painted: [u8],
+  bare: [u8],
+  samples: Samples,
+  x: Int,
+  shades: [Light],
+  colors: [u32],
+) -> Bool {
+  packed(color_at(painted, samples * x), 8) == color_in(colors[shades[x] / 4], u32(shades[x]))
+    and (samples == 3 or painted[4 * x + 3] == bare[4 * x + 3])
+}
+
 // `next` is the first glint that's still to be painted.
-inline fn paint_stroke<samples>(
+inline fn paint_with<samples>(
   edit painted: [u8],
   lit: Lit,
   from: Size,
@@ -225,14 +375,65 @@ inline fn paint_stroke<samples>(
   color_of: fn(Int, Light, [Light; 3]) -> Color,
 ) {
   require to <= lit.shades.size, painted.size == samples * lit.shades.size
+  proved require (samples == 3 or samples == 4) and from <= to
+  proved require every j in 0..lit.glints.size {
+    every i in 0..j { lit.glints[i].x < lit.glints[j].x }
+  }
+
+  proved require next <= lit.glints.size
+    and every j, glint in lit.glints { (j < next) == (glint.x < from) }
+  claim next <= lit.glints.size and every j, glint in lit.glints { (j < next) == (glint.x < to) }
+  claim every x in 0..lit.shades.size {
+    pixel_is(
+      painted,
+      samples,
+      x,
+      if from <= x < to and (not is_coated or lit.glints.any(glint => glint.x == x)) {
+        color_of(samples * x, lit.shades[x], shine_at(lit.glints, x))
+      } else {
+        color_at(old painted, samples * x)
+      },
+      old painted,
+    )
+  }
 
   if not is_coated {
     for x in from..to {
+      invariant every other in 0..lit.shades.size {
+        pixel_is(
+          painted,
+          samples,
+          other,
+          if from <= other < x {
+            color_of(samples * other, lit.shades[other], no_shine)
+          } else {
+            color_at(old painted, samples * other)
+          },
+          old painted,
+        )
+      }
+
       put_color(edit painted, samples * x, color_of(samples * x, lit.shades[x], no_shine))
     }
   }
 
+  spec matte = painted
   while next < lit.glints.size and lit.glints[next].x < to {
+    invariant old next <= next <= lit.glints.size and every j in 0..next { lit.glints[j].x < to }
+    invariant every x in 0..lit.shades.size {
+      pixel_is(
+        painted,
+        samples,
+        x,
+        if any j in old next..next { lit.glints[j].x == x } {
+          color_of(samples * x, lit.shades[x], shine_at(lit.glints, x))
+        } else {
+          color_at(matte, samples * x)
+        },
+        matte,
+      )
+    }
+
     (x, shine) = (Int(lit.glints[next].x), lit.glints[next].shine)
     put_color(edit painted, samples * x, color_of(samples * x, lit.shades[x], shine))
     next += 1
