@@ -6,9 +6,9 @@
 // brighter than the bottle on both sides of it, the floor is lowered to the level of those sides.
 import masks
 import parallel
-import cpu/simd512
 import ./bottle { subpixels }
 import ./light { Light }
+import ./opening { open }
 import ./picture { Samples }
 import ./surface { Row }
 
@@ -412,39 +412,6 @@ inline fn add_each(mattes: [Light], edit totals: [u32]) {
   require totals.size == mattes.size
 
   for x in 0..totals.size { totals[x] += u32(mattes[x]) }
-}
-
-const lanes = 32
-
-// Returns, for each pixel, the highest level that some run of `width` pixels that includes it stays
-// at or above. A run may go past a horizon, where the level is `beyond`.
-simd fn open(levels: [Light], width: Int, beyond: Light = 0) -> List<Light> {
-  require 1 <= width <= levels.size
-
-  simd512.enable()
-  margin = width - 1
-  var runs = List.filled(levels.size + 2 * margin + lanes, beyond)
-  runs[margin..margin + levels.size].copy_from(levels)
-  fold_runs(edit runs, levels.size + 2 * margin, width, (a, b) => min(a, b))
-  fold_runs(edit runs, levels.size + margin, width, (a, b) => max(a, b))
-  runs.truncate(levels.size)
-  runs
-}
-
-// Replaces each of the first `count` levels that begins a whole run of `width` with the one that's
-// picked from that run. Each pass doubles the length of the runs, until the last.
-inline fn fold_runs(edit levels: [Light], count: Int, width: Int, pick: fn(Light, Light) -> Light) {
-  var covered = 1
-  while covered < width {
-    step = min(covered, width - covered)
-    covered += step
-    for at in 0..count - covered + 1 by lanes {
-      var picked = [u16(0); lanes]
-      (here, ahead) = (levels[at..at + lanes], levels[at + step..at + step + lanes])
-      for k in 0..lanes { picked[k] = pick(here[k], ahead[k]) }
-      levels[at..at + lanes].copy_from(picked)
-    }
-  }
 }
 
 fn fully_lit_brightness(rows: [Split]) -> Int {

@@ -60,19 +60,6 @@ test "the background beside a horizon isn't shine" {
   expect lighting_of(x => gray(if 1 <= x < 39 { 50 } else { 255 }), "19.5").all(lit => lit == plain)
 }
 
-test "an opening matches its definition" (first: Light, rest: List<Light>, choice: u8) {
-  levels = [first] + rest
-  width = Int(choice) % levels.size + 1
-  for x, opened in open(levels, width) {
-    var highest = u16(0)
-    for start in max(x - width + 1, 0)..=min(x, levels.size - width) {
-      highest = max(highest, levels[start..start + width].min() else panic("empty"))
-    }
-
-    expect opened == highest
-  }
-}
-
 test "a white highlight on an amber bottle stays white" {
   amber: Pixel = [150, 90, 40, 255]
   glint = [0, 1, 2].map(k => light.to_srgb(light.from_srgb(amber[k]) + 20_000))
