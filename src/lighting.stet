@@ -73,6 +73,24 @@ spec fn is_true_to(shine: [Light; 3], seen: [Light; 3]) -> Bool {
   }
 }
 
+// Whether README.md promises a highlight between two pixels, given each pixel's brightness. It's a
+// streak that's narrower than a quarter of the row, or a band with three times the light of each
+// side that's narrower than `half_width`.
+spec fn is_within_limit(brights: [Light], left: Int, right: Int, half_width: Int) -> Bool {
+  0 <= left < right < brights.size
+    and (4 * (right - left - 1) < brights.size
+      or right - left - 1 < half_width and every x in left + 1..right {
+        brights[x] >= max(3 * max(Int(brights[left]), Int(brights[right])), 1)
+      })
+}
+
+// The most light that passes for the bottle itself, between two pixels of these colors. It's a
+// tenth more than theirs, or up to a quarter if they're strongly colored.
+spec fn most_matte(left: [Light; 3], right: [Light; 3]) -> Int {
+  sides = [max(left[0], right[0]), max(left[1], right[1]), max(left[2], right[2])]
+  Int(brightness_of(sides)) + min(strongest(sides) / 10, Int(brightness_of(sides)) / 4)
+}
+
 // A row of the bottle, split into its shine and the brightness of what's left.
 pub data Split { mattes: List<Light>, glints: List<Glint> }
 
@@ -99,8 +117,6 @@ pub fn measure(rows: [Row], take splits: List<Split>) -> List<Lit> {
   lits
 }
 
-// A pixel that a horizon crosses has some of the background in it, so it's lit as its neighbor is,
-// though in its own color.
 pub fn split_row(bytes: [u8], samples: Samples, row: Row) -> Split {
   require bytes.size == samples * row.width()
 
@@ -109,7 +125,85 @@ pub fn split_row(bytes: [u8], samples: Samples, row: Row) -> Split {
     glint.x < row.width() and is_true_to(glint.shine, color_at(bytes, samples * glint.x))
   }
 
-  (count, last) = (row.width(), row.width() - 1)
+  claim result.mattes.size == row.width() and are_in_order(result.glints, row.width())
+
+  // A highlight within the limit shines with all of the light that the bottle beside it can't
+  // account for, and none of that is taken for shading.
+  claim every left in 0..row.width(), right in left..row.width(), x in left + 1..right {
+    if row.coverage(left) == subpixels
+        and row.coverage(right) == subpixels
+        and is_within_limit(
+          brights_of(bytes, samples),
+          left,
+          right,
+          row.radius.ceil_div(subpixels),
+        ) {
+      matte = most_matte(color_at(bytes, samples * left), color_at(bytes, samples * right))
+      result.mattes[x] <= matte
+        and strongest(shine_at(result.glints, x)) >= brights_of(bytes, samples)[x] - matte
+    }
+  }
+
+  count = row.width()
+  seen = levels_on(bytes, samples, row)
+  floors = floors_of(seen, row.radius.ceil_div(subpixels))
+  var mattes = List.filled(count, u16(0)), excesses = List.filled(count.round_up(64), u16(0))
+  find_excesses(seen[bright], floors, edit mattes, edit excesses[..count])
+  glints = glints_of(bytes, samples, seen, floors, excesses)
+  prove every left in 0..count, right in left..count, x in left + 1..right {
+    if row.coverage(left) == subpixels
+        and row.coverage(right) == subpixels
+        and is_within_limit(
+          brights_of(bytes, samples),
+          left,
+          right,
+          row.radius.ceil_div(subpixels),
+        ) {
+      matte = most_matte(color_at(bytes, samples * left), color_at(bytes, samples * right))
+      mattes[x] <= matte and strongest(shine_at(glints, x)) >= brights_of(bytes, samples)[x] - matte
+    }
+  } by {
+    prove every i in left..right + 1 { seen[bright][i] == brights_of(bytes, samples)[i] }
+    prove is_within_limit(seen[bright], left, right, row.radius.ceil_div(subpixels))
+    spec (a, b) = (color_at(bytes, samples * left), color_at(bytes, samples * right))
+    prove levels_at(seen, left) == levels_of(a) and levels_at(seen, right) == levels_of(b)
+    prove levels_at(seen, x) == levels_of(color_at(bytes, samples * x))
+    prove every k in 0..4 { floors[k][x] <= max(seen[k][left], seen[k][right]) }
+    light_over_low_floor_shines(color_at(bytes, samples * x), levels_at(floors, x), a, b)
+  }
+
+  Split { mattes, glints }
+}
+
+spec fn brights_of(bytes: [u8], samples: Samples) -> [Light] {
+  range_list(0, bytes.size / samples).map(x => brightness_of(color_at(bytes, samples * x)))
+}
+
+proof fn light_over_low_floor_shines(
+  color: [Light; 3],
+  floor: Levels,
+  left: [Light; 3],
+  right: [Light; 3],
+) {
+  require every k in 0..4 { floor[k] <= max(levels_of(left)[k], levels_of(right)[k]) }
+  claim floor[bright] + grain_over(floor) <= most_matte(left, right)
+  claim any k in 0..3 {
+    color[k] - floor[k] - grain_over(floor) >= brightness_of(color) - most_matte(left, right)
+  }
+}
+
+// A pixel that a horizon crosses has some of the background in it, so it's lit as its neighbor is,
+// though in its own color.
+fn levels_on(bytes: [u8], samples: Samples, row: Row) -> Planes {
+  require bytes.size == samples * row.width()
+  claim every plane in result { plane.size == row.width() }
+  claim every x in 0..row.width() {
+    if row.coverage(x) == subpixels {
+      levels_at(result, x) == levels_of(color_at(bytes, samples * x))
+    }
+  }
+
+  last = row.width() - 1
   var seen = if samples == 3 { planes_of<3>(bytes) } else { planes_of<4>(bytes) }
   if row.first_coverage < subpixels {
     set_levels(edit seen, 0, levels_of(color_at(bytes, samples)))
@@ -119,23 +213,52 @@ pub fn split_row(bytes: [u8], samples: Samples, row: Row) -> Split {
     set_levels(edit seen, last, levels_of(color_at(bytes, samples * (last - 1))))
   }
 
-  floors = floors_of(seen, row.radius.ceil_div(subpixels))
-  var mattes = List.filled(count, u16(0)), excesses = List.filled(count.round_up(64), u16(0))
-  find_excesses(seen[bright], floors, edit mattes, edit excesses[..count])
-  Split {
-    mattes,
-    glints: shiny_columns(excesses).map(x => {
-      Glint {
-        x,
-        shine: shine_of(
-          levels_at(seen, x),
-          levels_at(floors, x),
-          excesses[x],
-          color_at(bytes, samples * x),
-        ),
-      }
-    }),
+  seen
+}
+
+fn glints_of(
+  bytes: [u8],
+  samples: Samples,
+  seen: Planes,
+  floors: Planes,
+  excesses: [Light],
+) -> List<Glint> {
+  proved require bytes.size == samples * seen[0].size
+    and excesses.size % 64 == 0
+    and seen[0].size <= excesses.size
+  proved require every k in 0..4 {
+    seen[k].size == seen[0].size and floors[k].size == seen[0].size
   }
+
+  proved require every x in seen[0].size..excesses.size { excesses[x] == 0 }
+  claim are_in_order(result, seen[0].size)
+  claim every glint in result { is_true_to(glint.shine, color_at(bytes, samples * glint.x)) }
+  claim every x in 0..seen[0].size {
+    shines_enough(
+      shine_at(result, x),
+      levels_at(seen, x),
+      levels_at(floors, x),
+      excesses[x],
+      color_at(bytes, samples * x),
+    )
+  }
+
+  columns = shiny_columns(excesses)
+  glints = columns.map(x => {
+    photographed = color_at(bytes, samples * x)
+    Glint {
+      x,
+      shine: shine_of(levels_at(seen, x), levels_at(floors, x), excesses[x], photographed),
+    }
+  })
+
+  prove every x in 0..seen[0].size {
+    if excesses[x] > 0 {
+      any glint in glints { glint.x == x }
+    }
+  }
+
+  glints
 }
 
 // The light in a pixel's red, green and blue, and then its brightness.
@@ -161,6 +284,12 @@ inline fn color_at(bytes: [u8], at: Int) -> [Light; 3] {
 fn levels_of(color: [Light; 3]) -> Levels { [color[0], color[1], color[2], brightness_of(color)] }
 
 simd fn planes_of<samples>(bytes: [u8]) -> Planes {
+  proved require samples == 3 or samples == 4
+  claim every plane in result { plane.size == bytes.size / samples }
+  claim every x in 0..bytes.size / samples {
+    levels_at(result, x) == levels_of(color_at(bytes, samples * x))
+  }
+
   count = bytes.size / samples
   var reds = List.filled(count, u16(0)), greens = copy reds, blues = copy reds
   for x in 0..count {
@@ -175,11 +304,24 @@ simd fn planes_of<samples>(bytes: [u8]) -> Planes {
 
 // The weights are red, green and blue's shares of brightness, in 256ths.
 inline fn brightness_of(color: [Light; 3]) -> Light {
+  // That's the sRGB standard's luminance, to within a 400th of full light.
+  claim (
+    10_000 * Int(result) - (2126 * Int(color[0]) + 7152 * Int(color[1]) + 722 * Int(color[2]))
+  ).abs() <= 25 * light.full
+
   u16((54 * u32(color[0]) + 183 * u32(color[1]) + 19 * u32(color[2])) / 256)
 }
 
 // Returns the light that each pixel would have with no highlight on it.
 fn floors_of(seen: Planes, half_width: Int) -> Planes {
+  proved require every plane in seen { plane.size == seen[bright].size }
+  claim every plane in result { plane.size == seen[bright].size }
+  claim every left in 0..seen[bright].size, right in left..seen[bright].size, x in left + 1..right {
+    if is_within_limit(seen[bright], left, right, half_width) {
+      every k in 0..4 { result[k][x] <= max(seen[k][left], seen[k][right]) }
+    }
+  }
+
   count = seen[bright].size
   width = count.ceil_div(streaks_across)
   var floors = [
@@ -192,20 +334,91 @@ fn floors_of(seen: Planes, half_width: Int) -> Planes {
 
   (sides, cores) =
     (band_sides(floors[bright], half_width), open(seen[bright], count.ceil_div(cores_across)))
+
+  // A band that the first opening leaves has three times the light of its sides, all the way
+  // across.
+  prove every left in 0..count, right in left..count, x in left + 1..right {
+    if is_within_limit(seen[bright], left, right, half_width) and right - left > width {
+      min(floors[bright][x], cores[x]) >= max(3 * Int(sides[x]), 1)
+    }
+  } by {
+    spec least = max(3 * max(Int(seen[bright][left]), Int(seen[bright][right])), 1)
+    prove sides[x] <= max(floors[bright][left], floors[bright][right])
+    opening_keeps_band(seen[bright], width, left, right, x, least)
+    opening_keeps_band(seen[bright], count.ceil_div(cores_across), left, right, x, least)
+  }
+
   if not may_have_a_band(floors[bright], sides, cores) { return floors }
 
   peaks = band_peaks(cores, floors[bright])
-  for k in 0..4 {
-    lower_under_bands(edit floors[k], band_sides(floors[k], half_width), peaks, sides)
+  lower_planes(edit floors, half_width, peaks, sides)
+  floors
+}
+
+proof fn opening_keeps_band(
+  levels: [Light],
+  width: Int,
+  left: Int,
+  right: Int,
+  x: Int,
+  least: Int,
+) {
+  require 0 <= left < x < right < levels.size, 1 <= width < right - left
+  require every i in left + 1..right { levels[i] >= least }
+  claim open(levels, width)[x] >= least
+
+  spec start = min(x, right - width)
+  prove any i in start..start + width { open(levels, width)[x] >= levels[i] }
+}
+
+fn lower_planes(edit floors: Planes, half_width: Int, peaks: [Light], bright_sides: [Light]) {
+  proved require every plane in floors { plane.size == peaks.size }
+    and bright_sides.size == peaks.size
+  claim every k in 0..4 {
+    is_lowered(floors[k], (old floors)[k], half_width, peaks, bright_sides)
   }
 
-  floors
+  for k in 0..4 {
+    invariant every j in 0..4 {
+      if j < k {
+        is_lowered(floors[j], (old floors)[j], half_width, peaks, bright_sides)
+      } else {
+        floors[j] == (old floors)[j]
+      }
+    }
+
+    lower_under_bands(edit floors[k], band_sides(floors[k], half_width), peaks, bright_sides)
+  }
+}
+
+spec fn is_lowered(
+  floors: [Light],
+  opened: [Light],
+  half_width: Int,
+  peaks: [Light],
+  bright_sides: [Light],
+) -> Bool {
+  floors.size == opened.size == peaks.size == bright_sides.size
+    and (every x, floor in floors { floor <= opened[x] })
+    and every left in 0..floors.size, right in left..min(
+      left + half_width + 1,
+      floors.size,
+    ), x in left..right {
+      if peaks[x] >= max(3 * Int(bright_sides[x]), 1) {
+        floors[x] <= max(opened[left], opened[right])
+      }
+    }
 }
 
 // This only saves time, on a bottle that's lit fairly evenly.
 simd fn has_contrast_for_a_band(brights: [Light]) -> Bool {
+  claim result
+    or every dim in brights, lit in brights { 8 * Int(lit) <= shading_eighths * Int(dim) }
+
   var dimmest = u16(light.full), brightest = u16(0)
-  for level in brights {
+  for x, level in brights {
+    invariant every i in 0..x { dimmest <= brights[i] <= brightest }
+
     (dimmest, brightest) = (min(dimmest, level), max(brightest, level))
   }
 
@@ -216,6 +429,9 @@ simd fn has_contrast_for_a_band(brights: [Light]) -> Bool {
 // above the band's sides.
 simd fn may_have_a_band(floors: [Light], sides: [Light], cores: [Light]) -> Bool {
   require sides.size == floors.size, cores.size == floors.size
+  claim result or every x in 0..floors.size {
+    floors[x] <= sides[x] or 8 * Int(cores[x]) <= shading_eighths * Int(sides[x])
+  }
 
   var dimmest = u16(light.full), brightest = u16(0)
   for x in 0..floors.size {
@@ -237,6 +453,7 @@ fn band_sides(levels: [Light], width: Int) -> List<Light> {
 // shading over that pixel's floor, so it can't cross the bare bottle and reach another band.
 fn band_peaks(take cores: List<Light>, floors: [Light]) -> List<Light> {
   require floors.size == cores.size
+  claim result.size == floors.size and every x, peak in result { peak >= min(cores[x], floors[x]) }
 
   var peaks = cores, carried = 0
   for x in 0..peaks.size { carried = carry(edit peaks[x], carried, floors[x]) }
@@ -252,6 +469,11 @@ inline fn carry(edit peak: Light, carried: Int, floor: Light) -> Int {
 // Moves one plane's floors toward its sides, as far as the band's brightness is past shading.
 fn lower_under_bands(edit floors: [Light], sides: [Light], peaks: [Light], bright_sides: [Light]) {
   require sides.size == floors.size, peaks.size == floors.size, bright_sides.size == floors.size
+  proved require every x, side in sides { side <= floors[x] }
+  claim every x, floor in floors {
+    floor <= (old floors)[x]
+      and if peaks[x] >= max(3 * Int(bright_sides[x]), 1) { floor == sides[x] }
+  }
 
   for x, side in sides {
     past_shading = 8 * Int(peaks[x]) - shading_eighths * Int(bright_sides[x])
@@ -274,6 +496,11 @@ inline fn grain_over(floor: Levels) -> Light {
 // Divides each pixel's brightness into what's matte, and the excess that makes it shine.
 simd fn find_excesses(seen: [Light], floors: Planes, edit mattes: [Light], edit excesses: [Light]) {
   require mattes.size == seen.size, excesses.size == seen.size
+  proved require every plane in floors { plane.size == seen.size }
+  claim every x, level in seen {
+    most = Int(floors[bright][x]) + Int(grain_over(levels_at(floors, x)))
+    mattes[x] <= most and excesses[x] >= level - most
+  }
 
   (reds, greens) = (floors[0][..seen.size], floors[1][..seen.size])
   (blues, brights) = (floors[2][..seen.size], floors[bright][..seen.size])
@@ -288,17 +515,65 @@ simd fn find_excesses(seen: [Light], floors: Planes, edit mattes: [Light], edit 
 }
 
 simd fn shiny_columns(excesses: [Light]) -> List<u16> {
+  proved require excesses.size % 64 == 0
+  claim are_shiny_before(result, excesses, excesses.size)
+
   var columns = List<u16>()
   for number in 0..excesses.size / 64 {
+    invariant are_shiny_before(columns, excesses, 64 * number)
+
     block = excesses.chunk(number, 64)
     var shiny = masks.bitmask_x64(k => block[k] > 0)
+    spec var from = 0
     while shiny != 0 {
+      invariant 0 <= from <= 64 and are_shiny_before(columns, excesses, 64 * number + from)
+      invariant every k in 0..64 {
+        has_bit(shiny, k) == (k >= from and excesses[64 * number + k] > 0)
+      }
+
+      prove every x in 64 * number + from..64 * number + masks.first_set_bit(shiny) {
+        excesses[x] == 0
+      } by {
+        prove not has_bit(shiny, x - 64 * number)
+      }
+
+      spec from = masks.first_set_bit(shiny) + 1
       columns.push(u16(64 * number + masks.first_set_bit(shiny)))
       shiny = masks.clear_first_set_bit(shiny)
+    }
+
+    prove every x in 64 * number + from..64 * number + 64 { excesses[x] == 0 } by {
+      prove not has_bit(shiny, x - 64 * number)
     }
   }
 
   columns
+}
+
+spec fn are_shiny_before(columns: [u16], excesses: [Light], end: Int) -> Bool {
+  end <= excesses.size
+    and (every i, x in columns {
+      x < end and excesses[x] > 0 and (i == 0 or columns[i - 1] < x)
+    })
+    and every x in 0..end {
+      if excesses[x] > 0 {
+        any column in columns { column == x }
+      }
+    }
+}
+
+// A shine is as strong as the excess, or else as strong as the most that a channel has gained.
+spec fn shines_enough(
+  shine: [Light; 3],
+  seen: Levels,
+  floor: Levels,
+  excess: Light,
+  photographed: [Light; 3],
+) -> Bool {
+  every k in 0..3 {
+    strongest(shine)
+      >= min(Int(excess), min(Int(photographed[k]), seen[k] - floor[k] - grain_over(floor)))
+  }
 }
 
 inline fn shine_of(
@@ -308,6 +583,7 @@ inline fn shine_of(
   photographed: [Light; 3],
 ) -> [Light; 3] {
   claim is_true_to(result, photographed)
+    and shines_enough(result, seen, floor, excess, photographed)
 
   var gains = [u16(0); 3]
   for k in 0..3 {
@@ -326,7 +602,7 @@ inline fn shine_of(
 // greatest. The gains won't do as they are: a channel that's near full on the bottle has no room to
 // gain, so under a white highlight they're the opposite of the bottle's color.
 fn tinted_as(seen: [Light; 3], gains: [Light; 3]) -> [Light; 3] {
-  claim is_true_to(result, seen)
+  claim is_true_to(result, seen) and strongest(result) == min(strongest(gains), strongest(seen))
 
   (dimmest, brightest) = (Int(min(seen[0], min(seen[1], seen[2]))), strongest(seen))
   high = min(strongest(gains), brightest)
@@ -340,7 +616,11 @@ fn tinted_as(seen: [Light; 3], gains: [Light; 3]) -> [Light; 3] {
   [u16(low) + tint[0], u16(low) + tint[1], u16(low) + tint[2]]
 }
 
-fn strongest(color: [Light; 3]) -> Int { Int(max(color[0], max(color[1], color[2]))) }
+fn strongest(color: [Light; 3]) -> Int {
+  claim (every level in color { level <= result }) and any level in color { level == result }
+
+  Int(max(color[0], max(color[1], color[2])))
+}
 
 // Returns how far apart the gains are for two channels that are `gap` apart in the pixel. It's a
 // least-squares fit to all three, so that grain can't make it jump when two are nearly tied.
@@ -358,7 +638,7 @@ fn fitted_gap(seen: [Light; 3], gains: [Light; 3], gap: Int) -> Int {
 
 fn scaled(color: [Light; 3], part: Int, whole: Int) -> [Light; 3] {
   require 0 <= part <= whole, 0 < whole <= light.full
-  claim is_true_to(result, color)
+  claim is_true_to(result, color) and strongest(result) == strongest(color) * part / whole
 
   var dimmed = color
   for k in 0..3 { dimmed[k] = u16(Int(color[k]) * part / whole) }
