@@ -22,7 +22,15 @@ pub type Angles {
   pub readonly count: Int where 3 <= it <= 1 << 16,
   offsets: List<u16>,
   ends: [u16; sectors],
+  pub readonly all: ProofOnly<List<Int>>,
 } where offsets.size == count
+  claim @all.size == @count and every edge, angle in @all {
+    0 <= angle <= full_turn / 2
+      and @offsets[edge] == angle % sector
+      and every k in 0..sectors { (edge < @ends[k]) == (angle < (k + 1) * sector) }
+  }
+  claim every j in 0..@count, i in 0..j { @all[i] <= @all[j] }
+  claim every end in @ends { end <= @count }
 
 // The first edge is `first` subpixels to the right of the axis, and the last is at or beyond the
 // right horizon.
@@ -34,21 +42,65 @@ pub fn Angles.new(first: Int, count: Int, radius: Radius) -> Angles {
     angles[at] = angle_at(first + at * subpixels, radius)
   }
 
+  packed(angles)
+}
+
+// That the angles rise rests on `asin`, which a proof can't follow. So it's checked here.
+fn packed(angles: [u32]) -> Angles {
+  require rise_to_the_horizon(angles)
+  claim result.all == angles.map(angle => Int(angle))
+
+  prove every j in 0..angles.size {
+    every i in 0..j { angles[i] <= angles[j] }
+  }
+
   var ends = [u16(0); sectors]
   for k in 0..sectors {
+    invariant every j in 0..k {
+      ends[j] <= angles.size
+        and every edge, angle in angles { (edge < ends[j]) == (angle < (j + 1) * sector) }
+    }
+
     ends[k] = u16(angles.partition_point(angle => angle < (k + 1) * sector))
   }
 
-  Angles { count, offsets: angles.map(angle => u16.wrap(angle)), ends }
+  offsets = angles.map(angle => u16.wrap(angle))
+  Angles { count: angles.size, offsets, ends, all: proof_only(angles.map(angle => Int(angle))) }
+}
+
+simd fn rise_to_the_horizon(angles: [u32]) -> Bool {
+  claim if result {
+    angles.last() == full_turn / 2 and every i in 1..angles.size { angles[i - 1] <= angles[i] }
+  }
+
+  var falls = u32(0)
+  for i in 1..angles.size {
+    invariant falls != 0 or every j in 1..i { angles[j - 1] <= angles[j] }
+
+    falls |= if angles[i - 1] <= angles[i] { 0 } else { 1 }
+  }
+
+  falls == 0 and angles.last() == full_turn / 2
 }
 
 pub inline fn Angles.at(self, edge: Int) -> Int {
+  claim 0 <= edge < @count and result == @all[edge]
+
   narrow = u16(edge)
-  masks.bitmask_x32(k => @ends[k] <= narrow).count_ones() * sector + @offsets[edge]
+  passed = masks.bitmask_x32(k => @ends[k] <= narrow)
+  proof if 0 <= edge < @count { low_bits_are_counted(passed, @all[edge] / sector) }
+  passed.count_ones() * sector + @offsets[edge]
+}
+
+proof fn low_bits_are_counted(mask: u32, count: Int) {
+  require 0 <= count <= 32, every k in 0..32 { has_bit32(mask, k) == (k < count) }
+  claim mask.count_ones() == count by bits
 }
 
 // Returns how many of the edges are less far around than this.
 pub inline fn Angles.count_below(self, angle: Int) -> Int {
+  claim 0 <= result <= @count and every edge, other in @all { (edge < result) == (other < angle) }
+
   if angle <= 0 { return 0 }
   if angle > full_turn / 2 { return @count }
   if angle == full_turn / 2 { return @ends[sectors - 1] }
@@ -57,8 +109,20 @@ pub inline fn Angles.count_below(self, angle: Int) -> Int {
   (number, offset) = (angle / sector, angle % sector)
   (from, to) = (if number == 0 { 0 } else { Int(@ends[number - 1]) }, Int(@ends[number]))
   var edge = from + (to - from) * offset / sector
-  while edge > from and @offsets[edge - 1] >= offset { edge -= 1 }
-  while edge < to and @offsets[edge] < offset { edge += 1 }
+  prove from <= to
+  while edge > from and @offsets[edge - 1] >= offset {
+    invariant from <= edge <= to
+
+    edge -= 1
+  }
+
+  while edge < to and @offsets[edge] < offset {
+    invariant from <= edge <= to and (edge == 0 or @all[edge - 1] < angle)
+
+    edge += 1
+  }
+
+  prove edge == @count or @all[edge] >= angle
   edge
 }
 
