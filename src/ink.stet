@@ -21,7 +21,7 @@ pub const no_ink: Ink = [0; 4]
 pub data Stroke { end: u16, ink: Ink }
 
 // Whether the strokes go from left to right, and end with a row of this many pixels.
-pub fn fill_a_row(strokes: [Stroke], width: Int) -> Bool {
+pub spec fn fill_a_row(strokes: [Stroke], width: Int) -> Bool {
   strokes.size > 0
     and strokes[strokes.size - 1].end == width
     and strokes[0].end > 0
@@ -54,8 +54,26 @@ data Flat { from: Int, to: Int, ink: Ink }
 // The angles at the two edges of a pixel that isn't in a flat.
 data Mixed { left: u32, right: u32 }
 
+// Whether a pixel of the bottle is wholly to one side or the other of each patch.
+pub spec fn is_beside_label(front: Front, row: Row, x: Int) -> Bool {
+  0 <= x < row.width() and every patch in front.patches { is_beside(patch, front.girth, row, x) }
+}
+
+// The lengths are in quarter columns, times `full_turn`.
+spec fn is_beside(patch: Patch, girth: Int, row: Row, x: Int) -> Bool {
+  4 * row.angles.all[x + 1] * girth <= patch.offset * full_turn
+    or 4 * row.angles.all[x] * girth >= (patch.offset + 4 * patch.width) * full_turn
+}
+
 // Returns the average ink in each of the row's pixels.
 pub fn average(front: Front, row: Row, label_length: Size) -> List<Stroke> {
+  claim fill_a_row(result, row.width())
+
+  // The bottle is bare beside a short label, and between the two ends of one.
+  claim every x in 0..row.width() {
+    if is_beside_label(front, row, x) { at(result, x) == no_ink }
+  }
+
   blended = front.patches.map(patch => blend_rows(patch, row, label_length))
   flats = find_flats(front, blended, row)
 
@@ -148,14 +166,28 @@ pub fn of_color(color: Pixel) -> Ink {
 
 // Returns the flats from left to right. The last reaches the row's end, even if it's empty.
 fn find_flats(front: Front, blended: [List<Blend>], row: Row) -> List<Flat> {
+  claim result.last() == Flat { from: row.width(), to: row.width(), ink: no_ink }
+  claim every x in 0..row.width() {
+    if is_beside_label(front, row, x) { is_bare(result, x) }
+  }
+
   // A stretch with fewer columns has only a pixel or two, and isn't worth looking for.
   shortest = front.girth / row.width()
   var flats = List<Flat>(), bare_from = 0
   for i, patch in front.patches {
+    invariant every x in 0..row.width() {
+      if is_beside_label(front, row, x) {
+        is_bare(flats, x) or row.angles.all[x] * front.girth >= bare_from
+      }
+    }
+
     start = start_of(patch)
     add_flat(edit flats, row, front.girth, bare_from, start, no_ink)
+    spec earlier = flats
     var from = 0
     for blend in blended[i] {
+      invariant earlier.is_prefix_of(flats)
+
       to = Int(blend.end)
       if blend.is_pure & (to - from > shortest) {
         ink = of_color(blend.color)
@@ -173,6 +205,10 @@ fn find_flats(front: Front, blended: [List<Blend>], row: Row) -> List<Flat> {
   flats
 }
 
+spec fn is_bare(flats: [Flat], x: Int) -> Bool {
+  any flat in flats { flat.from <= x < flat.to and flat.ink == no_ink }
+}
+
 // Adds the pixels that are wholly between two positions, if there are any.
 inline fn add_flat(
   edit flats: List<Flat>,
@@ -182,6 +218,13 @@ inline fn add_flat(
   right: Int,
   ink: Ink,
 ) {
+  claim (old flats).is_prefix_of(flats)
+  claim every x in 0..row.width() {
+    if left <= row.angles.all[x] * girth and row.angles.all[x + 1] * girth <= right {
+      flats.last() is some(flat) and flat.from <= x < flat.to and flat.ink == ink
+    }
+  }
+
   from = row.angles.count_below(left.ceil_div(girth))
   to = row.angles.count_below(right.floor_div(girth) + 1) - 1
   if from < to { flats.push(Flat { from, to, ink }) }
@@ -250,12 +293,22 @@ inline fn ink_before(totals: [Sums], position: Int) -> Sums {
 }
 
 simd fn strokes_of(flats: [Flat], mixed: [Mixed], areas: [Sums], girth: Girth) -> List<Stroke> {
-  require areas.size == mixed.size
+  require areas.size == mixed.size, are_in_order(flats)
+  claim if flats.last() is some(last) and last.to > 0 { fill_a_row(result, last.to) }
+  claim every flat in flats, x in flat.from..flat.to { at(result, x) == flat.ink }
 
   var strokes = List<Stroke>(), done = 0, next = 0
   strokes.reserve(flats.size + areas.size)
-  for flat in flats {
+  for i, flat in flats {
+    invariant done == if i == 0 { 0 } else { flats[i - 1].to }
+    invariant if done == 0 { strokes.is_empty() } else { fill_a_row(strokes, done) }
+    invariant every j in 0..i { flats[j].to <= done and has_stroke(strokes, flats[j]) }
+
+    spec earlier = strokes
     for x in done..flat.from {
+      invariant earlier.is_prefix_of(strokes)
+      invariant if x == 0 { strokes.is_empty() } else { fill_a_row(strokes, x) }
+
       (pixel, area) = (mixed[next], areas[next])
       per_column = F64(column) / F64((Int(pixel.right) - Int(pixel.left)) * girth)
       var ink = no_ink
@@ -271,5 +324,23 @@ simd fn strokes_of(flats: [Flat], mixed: [Mixed], areas: [Sums], girth: Girth) -
     done = flat.to
   }
 
+  prove every j in 0..strokes.size {
+    every i in 0..j { strokes[i].end < strokes[j].end }
+  }
+
   strokes
+}
+
+fn are_in_order(flats: [Flat]) -> Bool {
+  every i, flat in flats {
+    (if i == 0 { 0 } else { flats[i - 1].to }) <= flat.from <= flat.to
+  }
+}
+
+spec fn has_stroke(strokes: [Stroke], flat: Flat) -> Bool {
+  flat.from == flat.to or any i, stroke in strokes {
+    (if i == 0 { 0 } else { Int(strokes[i - 1].end) }) == flat.from
+      and stroke.end == flat.to
+      and stroke.ink == flat.ink
+  }
 }
