@@ -1,27 +1,13 @@
 // The photo, in the form that each picture of a batch needs. Most of it is only kept compressed.
 import parallel
-import ./lighting { Split }
+import ./band { Band }
+import ./light { Light }
 import ./picture
 import ./png/chunks { Problem }
 import ./png/layout { Layout }
 import ./png/reader { Inflater, Png }
-import ./png/writer { Format, Gap, Span, Strip }
+import ./png/writer { Format, Strip }
 import ./surface { Surface }
-
-// What's kept of a row that has the label.
-pub data Bare {
-  gap: Gap,
-  span: Span,  // The bottle's columns in this row and the one above.
-  kept: Span,  // Those, and its columns in the row below.
-}
-
-// Some neighboring rows that have the label. One long list wastes less memory than one for each
-// row.
-pub data Band {
-  rows: List<Bare>,
-  bytes: List<u8>,  // The photo's own pixels in each row's kept columns.
-  last_gap: Gap,
-}
 
 // Each list goes from the top down.
 pub data Backdrop {
@@ -36,13 +22,13 @@ pub data Backdrop {
 const batch_pixels = 1 << 17
 
 // What's made of a batch of rows, which all have the label or all don't.
-type Digest = unlabeled(Strip) | labeled(Band, splits: List<Split>, row_above: List<u8>)
+type Digest = unlabeled(Strip) | labeled(Band, mattes: List<List<Light>>, row_above: List<u8>)
 
 // What stops the photo from being read in some format.
 type Trouble = damaged | needs_alpha
 
-// Also returns the light in each of the surface's rows, since it's measured as they go by.
-pub fn read(take photo: Png, surface: Surface) -> (Backdrop, List<Split>) fails Problem {
+// Also returns the matte light in each of the surface's rows, since it's measured as they go by.
+pub fn read(take photo: Png, surface: Surface) -> (Backdrop, List<List<Light>>) fails Problem {
   (width, height) = (photo.layout.width, photo.layout.height)
   opaque = Format { width, height, samples: 3, color_chunks: photo.color_chunks }
   if not photo.layout.may_have_alpha() {
@@ -56,7 +42,7 @@ pub fn read(take photo: Png, surface: Surface) -> (Backdrop, List<Split>) fails 
   }
 }
 
-fn read_as(take photo: Png, format: Format, surface: Surface) -> (Backdrop, List<Split>)
+fn read_as(take photo: Png, format: Format, surface: Surface) -> (Backdrop, List<List<Light>>)
     fails Trouble {
   digests = if photo.layout.is_interlaced {
     read_whole(photo, format, surface)
@@ -65,7 +51,7 @@ fn read_as(take photo: Png, format: Format, surface: Surface) -> (Backdrop, List
     read_in_stages(layout, take inflater, format, surface)
   }
 
-  var backdrop = Backdrop { format }, all_splits = List<Split>()
+  var backdrop = Backdrop { format }, all_mattes = List<List<Light>>()
   for digest in take digests {
     match take digest {
       :unlabeled(strip) => {
@@ -75,15 +61,15 @@ fn read_as(take photo: Png, format: Format, surface: Surface) -> (Backdrop, List
           backdrop.below.push(strip)
         }
       }
-      :labeled(band, splits, row_above) => {
+      :labeled(band, mattes, row_above) => {
         backdrop.bands.push(band)
         backdrop.last_row_above.append(row_above)
-        all_splits.append(splits)
+        all_mattes.append(mattes)
       }
     }
   }
 
-  (backdrop, all_splits)
+  (backdrop, all_mattes)
 }
 
 // No row of an interlaced photo is complete until most of the file has been read.
@@ -252,30 +238,8 @@ fn batches(format: Format, surface: Surface) -> List<(Int, Int)> {
 fn digest(format: Format, surface: Surface, top: Int, above: [u8], rows: [u8]) -> Digest {
   if not (surface.top <= top < surface.bottom()) { return :unlabeled(format.compress(rows)) }
 
-  (first, count, samples) = (top - surface.top, rows.size / above.size, format.samples)
-  spans = List.filled_by(count, y => columns(surface, first + y - 1, first + y))
-  var gaps = format.gaps(above, rows, spans), bares = List<Bare>(), splits = List<Split>()
-  last_gap = gaps.pop() else panic("there's one more gap than rows")
-  for y, gap in take gaps {
-    (i, row) = (first + y, surface.rows[first + y])
-    bares.push(Bare { gap, span: spans[y], kept: columns(surface, i - 1, i + 1) })
-    on_bottle = rows.chunk(y, above.size)[row.left * samples..row.right() * samples]
-    splits.push(lighting.split_row(on_bottle, samples, row))
-  }
-
-  var bytes = List<u8>()
-  bytes.reserve_exact(bares.sum(bare => bare.kept.to - bare.kept.from) * samples)
-  for y, bare in bares {
-    bytes.extend(rows.chunk(y, above.size)[bare.kept.from * samples..bare.kept.to * samples])
-  }
+  (band, mattes) = Band.read(format, surface, top - surface.top, above, rows)
 
   // Only the first band's row above is needed.
-  :labeled(Band { rows: bares, bytes, last_gap }, splits, if first == 0 { copy above } else { [] })
-}
-
-// Returns the columns that the label can have in any of the surface's rows from `first` to `last`.
-fn columns(surface: Surface, first: Int, last: Int) -> Span {
-  rows = surface.rows[max(first, 0)..min(last + 1, surface.rows.size)]
-  widest = rows.max_by(row => row.radius) else panic("one of the rows is on the label")
-  Span { from: widest.left, to: widest.right() }
+  :labeled(band, mattes, if top == surface.top { copy above } else { [] })
 }

@@ -1,12 +1,14 @@
 import gzip
 import random
 import ./bottle
+import ./lighting { Glint }
 import ./picture { Pixel }
 import ./png/chunks
 import ./png/pictures { Picture }
+import ./png/writer { Span }
 import ./samples
 
-fn read_file(file: [u8]) -> (Backdrop, List<Split>) {
+fn read_file(file: [u8]) -> (Backdrop, List<List<Light>>) {
   photo = pictures.open(file)
   measured = bottle.parse("axis 2\nradius 0 2\nradius 3 1\nlabel 1 3")
   read(photo, Surface(measured, photo.layout.width, photo.layout.height))
@@ -19,10 +21,10 @@ test "alpha is kept only if some pixel needs it, however late that comes" {
   var pixels = List<Pixel>.filled(wide * 9, [1, 2, 3, 255])
   clear = each(-1, 0, 2 * wide, pixels.size - 1)
   if clear >= 0 { pixels[clear][3] = 254 }
-  (backdrop, splits) = read_file(pictures.encode(Picture { width: wide, height: 9, pixels }))
+  (backdrop, mattes) = read_file(pictures.encode(Picture { width: wide, height: 9, pixels }))
   expect backdrop.format.samples == if clear >= 0 { 4 } else { 3 }
   expect backdrop.last_row_above == samples.bytes_of(pixels[..wide], backdrop.format.samples)
-  expect (backdrop.above.size, backdrop.bands.size, backdrop.below.size, splits.size)
+  expect (backdrop.above.size, backdrop.bands.size, backdrop.below.size, mattes.size)
     == (1, 1, 3, 2)
 }
 
@@ -46,11 +48,40 @@ test "damage is found in every stage, and after a pixel that needs alpha" {
   expect read_file(indexed_file([0, 1, 2, 0], is_interlaced: true)) fails :bad_pixels
 }
 
+// A Backdrop has values that only proofs can read, and so has no `==`. This is its strips and gaps.
+fn around_spans(backdrop: Backdrop) -> List<u8> {
+  var file = List<u8>(), writer = backdrop.format.begin(bytes => file.extend(bytes))
+  for strip in backdrop.above { writer.add_strip(strip, bytes => file.extend(bytes)) }
+  for band in backdrop.bands {
+    for bare in band.rows {
+      writer.add_gap(bare.gap, bytes => file.extend(bytes))
+      zeros = List.filled(bare.span.width() * band.samples, u8(0))
+      writer.add_span(zeros, zeros)
+    }
+
+    writer.add_gap(band.last_gap, bytes => file.extend(bytes))
+  }
+
+  for strip in backdrop.below { writer.add_strip(strip, bytes => file.extend(bytes)) }
+  writer.finish(bytes => file.extend(bytes))
+  file
+}
+
+// And this is the rest of it.
+fn kept_rows(backdrop: Backdrop) -> List<(Size, [Span; 3], List<Glint>, List<u8>)> {
+  backdrop.bands.flat_map(band => band.rows.map(bare => {
+    (band.first, [bare.bottle, bare.span, bare.kept], bare.glints, copy band.bytes[bare.start..])
+  }))
+}
+
 test "an interlaced photo gives what the same pixels do in order" (seed: Int) {
   var rng = random.new(seed)
   indexes: u8 = each(0x55, 0xaa)
   passes = List.filled_by(7, _ => u8(rng.below(256)) & indexes)
   interlaced = indexed_file(passes, is_interlaced: true)
   in_order = pictures.encode(pictures.decode(interlaced))
-  expect read_file(interlaced) == read_file(in_order)
+  ((one, one_mattes), (other, other_mattes)) = (read_file(interlaced), read_file(in_order))
+  expect one.format == other.format and one.last_row_above == other.last_row_above
+  expect around_spans(one) == around_spans(other) and one_mattes == other_mattes
+  expect kept_rows(one) == kept_rows(other)
 }

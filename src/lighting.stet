@@ -48,8 +48,8 @@ pub data Glint { x: u16, shine: [Light; 3] }
 
 // How one row of the bottle is lit.
 pub data Lit {
-  shades: List<Light>,  // The share of its own color that the label has at each pixel.
-  glints: List<Glint>,  // From left to right. The other pixels have no shine.
+  shades: [Light],  // The share of its own color that the label has at each pixel.
+  glints: [Glint],  // From left to right. The other pixels have no shine.
 }
 
 pub const no_shine: [Light; 3] = [0; 3]
@@ -59,13 +59,19 @@ pub spec fn shine_at(glints: [Glint], x: Int) -> [Light; 3] {
 }
 
 // Whether the glints go from left to right, inside a row of this many pixels.
-pub fn are_in_order(glints: [Glint], width: Int) -> Bool {
+pub spec fn are_in_order(glints: [Glint], width: Int) -> Bool {
   every i, glint in glints { glint.x < width and (i == 0 or glints[i - 1].x < glint.x) }
+}
+
+// Whether these could be the glints on these pixels of the photo.
+pub spec fn are_true_to(glints: [Glint], bytes: [u8], samples: Samples) -> Bool {
+  are_in_order(glints, bytes.size / samples)
+    and every glint in glints { is_true_to(glint.shine, color_at(bytes, samples * glint.x)) }
 }
 
 // A shine has no color that the photo lacks: no channel is brighter than in the photo, and one
 // outshines another only if it does so there.
-spec fn is_true_to(shine: [Light; 3], seen: [Light; 3]) -> Bool {
+pub spec fn is_true_to(shine: [Light; 3], seen: [Light; 3]) -> Bool {
   every j in 0..3 {
     shine[j] <= seen[j] and every k in 0..3 {
       if shine[j] > shine[k] { seen[j] > seen[k] }
@@ -94,38 +100,25 @@ spec fn most_matte(left: [Light; 3], right: [Light; 3]) -> Int {
 // A row of the bottle, split into its shine and the brightness of what's left.
 pub data Split { mattes: List<Light>, glints: List<Glint> }
 
-// Returns the lighting of each row, given its split.
-pub fn measure(rows: [Row], take splits: List<Split>) -> List<Lit> {
-  require splits.size == rows.size
-  claim result.size == rows.size and every i, lit in result { lit.glints == splits[i].glints }
+// Returns the shade at each pixel of each row, given its matte light.
+pub fn shades(rows: [Row], mattes: [List<Light>]) -> List<List<Light>> {
+  require rows.size > 0, mattes.size == rows.size
 
-  fully_lit = fully_lit_brightness(splits)
+  fully_lit = fully_lit_brightness(mattes)
   var shade_of = List.filled(light.full + 1, u16(light.full))
   for matte in 0..fully_lit {
     shade_of[matte] = u16((matte + faint) * light.full / (fully_lit + faint))
   }
 
-  var shades = parallel.filled_by(splits.size, i => {
-    smooth_mattes(rows, splits, i).map(matte => shade_of[matte])
-  })
-
-  var lits = List<Lit>()
-  for split in take splits {
-    lits.push(Lit { shades: replace(edit shades[lits.size], []), glints: split.glints })
-  }
-
-  lits
+  parallel.filled_by(rows.size, i => smooth_mattes(rows, mattes, i).map(matte => shade_of[matte]))
 }
 
 pub fn split_row(bytes: [u8], samples: Samples, row: Row) -> Split {
   require bytes.size == samples * row.width()
 
   // The light never gives ink a color that the photo doesn't have there.
-  claim every glint in result.glints {
-    glint.x < row.width() and is_true_to(glint.shine, color_at(bytes, samples * glint.x))
-  }
-
-  claim result.mattes.size == row.width() and are_in_order(result.glints, row.width())
+  claim are_true_to(result.glints, bytes, samples)
+  claim result.mattes.size == row.width()
 
   // A highlight within the limit shines with all of the light that the bottle beside it can't
   // account for, and none of that is taken for shading.
@@ -646,7 +639,7 @@ fn scaled(color: [Light; 3], part: Int, whole: Int) -> [Light; 3] {
 }
 
 // Averages each of a row's mattes with those that are at the same angle in the rows nearby.
-simd fn smooth_mattes(rows: [Row], splits: [Split], index: Int) -> List<Light> {
+simd fn smooth_mattes(rows: [Row], mattes: [List<Light>], index: Int) -> List<Light> {
   row = rows[index]
   (from, to) = (max(index - smoothing_rows, 0), min(index + smoothing_rows + 1, rows.size))
   var totals = List.filled(row.width(), u32(0))
@@ -654,7 +647,7 @@ simd fn smooth_mattes(rows: [Row], splits: [Split], index: Int) -> List<Light> {
     // These are positions in the other row, in 65,536ths of a pixel.
     step = (rows[near].radius << 16) / row.radius
     first = (rows[near].inset() << 16) + (subpixels / 2 - row.inset()) * step
-    add_stretched(splits[near].mattes, first / subpixels, step, edit totals)
+    add_stretched(mattes[near], first / subpixels, step, edit totals)
   }
 
   // Dividing by a constant is far quicker, and nearly every row has all of its neighbors.
@@ -694,20 +687,20 @@ inline fn add_each(mattes: [Light], edit totals: [u32]) {
   for x in 0..totals.size { totals[x] += u32(mattes[x]) }
 }
 
-fn fully_lit_brightness(rows: [Split]) -> Int {
+fn fully_lit_brightness(rows: [List<Light>]) -> Int {
   counts = parallel.fold(
     rows.size,
     min(rows.size.ceil_div(256), 4),
     List.filled(light.full + 1, u32(0)),
     (edit counts, i) => {
-      for matte in rows[i].mattes { counts[matte] += 1 }
+      for matte in rows[i] { counts[matte] += 1 }
     },
     (edit counts, take more) => {
       for matte, count in more { counts[matte] += count }
     },
   )
 
-  var wanted = (rows.sum(row => row.mattes.size) * fully_lit_percentile).ceil_div(100)
+  var wanted = (rows.sum(row => row.size) * fully_lit_percentile).ceil_div(100)
   for brightness, count in counts {
     wanted -= count
     if wanted <= 0 { return brightness }

@@ -117,7 +117,8 @@ pub fn paint_row(
   ground: Ground,
 ) {
   require bare.size == samples * row.width(), painted.size == bare.size
-  require lit.shades.size == row.width(), lighting.are_in_order(lit.glints, row.width())
+  require lit.shades.size == row.width()
+  proved require lighting.are_true_to(lit.glints, bare, samples)
   proved require ink.fill_a_row(strokes, row.width())
 
   // Whatever the shortcuts, each pixel comes out as `paint_pixel` says, and keeps its opacity.

@@ -50,8 +50,8 @@ fn label_rows(
   ground: Ground,
 ) -> List<Pixel> {
   var pixels = copy photo.rows(surface.top, surface.bottom())
-  for i, lit in samples.lits_of(photo, surface, count) {
-    row = surface.rows[i]
+  for i, measured in samples.lits_of(photo, surface, count) {
+    (row, lit) = (surface.rows[i], Lit { shades: measured.shades, glints: measured.glints })
     edit on_bottle = pixels.chunk(i, photo.width)[row.left..row.right()]
     bare = samples.bytes_of(on_bottle, count)
     var painted = List.filled(bare.size, u8(99))

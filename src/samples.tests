@@ -2,7 +2,8 @@
 import random
 import ./bottle { Bottle }
 import ./front { Front }
-import ./lighting { Lit }
+import ./light { Light }
+import ./lighting { Glint }
 import ./picture { Pixel, Samples }
 import ./png/pictures { Picture }
 import ./surface { Surface }
@@ -82,13 +83,19 @@ pub fn bytes_of(pixels: [Pixel], count: Samples) -> List<u8> {
   pixels.flat_map(pixel => copy pixel[..count])
 }
 
-pub fn lits_of(photo: Picture, surface: Surface, count: Samples = 4) -> List<Lit> {
-  lighting.measure(surface.rows, List.filled_by(surface.rows.size, i => {
+// One row's lighting, which a Lit only borrows.
+pub data Measured { shades: List<Light>, glints: List<Glint> }
+
+pub fn lits_of(photo: Picture, surface: Surface, count: Samples = 4) -> List<Measured> {
+  splits = List.filled_by(surface.rows.size, i => {
     row = surface.rows[i]
     lighting.split_row(
       bytes_of(photo.row(surface.top + i)[row.left..row.right()], count),
       count,
       row,
     )
-  }))
+  })
+
+  shades = lighting.shades(surface.rows, splits.map(split => split.mattes))
+  List.filled_by(splits.size, i => Measured { shades: shades[i], glints: splits[i].glints })
 }

@@ -1,9 +1,11 @@
 // Makes finished pictures. All that depends only on the photo and the bottle is done once, in
 // `Studio.new`, and each label of a batch only reads it.
 import ./backdrop { Backdrop }
+import ./band { Band }
 import ./bottle { Bottle }
 import ./front { Front }
 import ./ink
+import ./light { Light }
 import ./lighting { Lit }
 import ./lines { Mistake }
 import ./paint { Ground }
@@ -15,7 +17,7 @@ import ./surface { Surface }
 import ./turn { Turn }
 import ./wording { Mark }
 
-pub type Studio { surface: Surface, backdrop: Backdrop, lits: List<Lit> }
+pub type Studio { surface: Surface, backdrop: Backdrop, shades: List<List<Light>> }
 
 pub data Warning { name: Text, trouble: Trouble }
 
@@ -28,9 +30,9 @@ pub fn Studio.new(take photo: Png, bottle: Bottle) -> Studio fails Mistake | Pro
     fail mistake
   }
 
-  (backdrop, splits) = backdrop.read(take photo, surface)
-  lits = lighting.measure(surface.rows, splits)
-  Studio { surface, backdrop, lits }
+  (backdrop, mattes) = backdrop.read(take photo, surface)
+  shades = lighting.shades(surface.rows, mattes)
+  Studio { surface, backdrop, shades }
 }
 
 pub fn Studio.wrap(self, artwork: Png, marks: [Mark], limit: Percent) -> Wrapped
@@ -57,22 +59,16 @@ pub fn Studio.begin<E>(self, add: fn([u8]) fails E) -> Writer fails E {
 pub fn Studio.finish<E>(self, edit file: Writer, front: Front, add: fn([u8]) fails E) fails E {
   is_large = @surface.rows.sum(row => row.width()) >= paint.pixels_worth_a_ground
   ground = if is_large { Ground(front) } else { Ground.bare() }
-  samples = @backdrop.format.samples
 
   // These have room for whole rows, but only the kept columns are filled in.
-  var above = copy @backdrop.last_row_above, current = copy above, index = 0
+  var above = copy @backdrop.last_row_above, current = copy above
   for band in @backdrop.bands {
-    var rest = band.bytes[..]
-    for bare in band.rows {
-      edit kept = current[bare.kept.from * samples..bare.kept.to * samples]
-      @paint_row(index, bare.kept.from, rest[..kept.size], front, ground, edit kept)
-      rest = rest[kept.size..]
-
-      (from, to) = (bare.span.from * samples, bare.span.to * samples)
+    for y, bare in band.rows {
+      @paint_row(band, y, front, ground, edit current)
+      (from, to) = (bare.span.from * band.samples, bare.span.to * band.samples)
       file.add_gap(bare.gap, add)
       file.add_span(above[from..to], current[from..to])
       swap(edit above, edit current)
-      index += 1
     }
 
     file.add_gap(band.last_gap, add)
@@ -82,38 +78,28 @@ pub fn Studio.finish<E>(self, edit file: Writer, front: Front, add: fn([u8]) fai
   file.finish(add)
 }
 
-// `bare` is the photo from column `left` on, and `painted` becomes that with the label on it.
-fn Studio.paint_row(
-  self,
-  index: Int,
-  left: Int,
-  bare: [u8],
-  front: Front,
-  ground: Ground,
-  edit painted: [u8],
-) {
-  require 0 <= index < @surface.rows.size, painted.size == bare.size
+// Fills in the columns that the band keeps of one of its rows, with the label on them.
+fn Studio.paint_row(self, band: Band, y: Int, front: Front, ground: Ground, edit painted: [u8]) {
+  require 0 <= y < band.rows.size, band.first + y < @surface.rows.size
 
-  // Pixels beside the bottle are exactly as photographed.
-  claim every at in 0..bare.size {
-    (row, samples) = (@surface.rows[index], @backdrop.format.samples)
-    if at < (row.left - left) * samples or at >= (row.right() - left) * samples {
-      painted[at] == bare[at]
+  // Pixels beside the bottle, or on it and beside the label, are exactly as photographed.
+  claim every x in band.rows[y].kept.from..band.rows[y].kept.to, k in 0..band.samples {
+    (bare, at) = (band.rows[y], band.samples * x + k)
+    if not (bare.bottle.from <= x < bare.bottle.to)
+        or ink.is_beside_label(front, @surface.rows[band.first + y], x - bare.bottle.from) {
+      at < painted.size and painted[at] == bare.photo[at]
     }
   }
 
-  (row, samples) = (@surface.rows[index], @backdrop.format.samples)
-  (from, to) = ((row.left - left) * samples, (row.right() - left) * samples)
-  painted[..from].copy_from(bare[..from])
-  painted[to..].copy_from(bare[to..])
+  (bare, row, samples) = (band.rows[y], @surface.rows[band.first + y], band.samples)
+  photo = band.bytes[bare.start..bare.start + bare.kept.width() * samples]
+  edit kept = painted[bare.kept.from * samples..bare.kept.to * samples]
+  (from, to) =
+    ((bare.bottle.from - bare.kept.from) * samples, (bare.bottle.to - bare.kept.from) * samples)
+  kept[..from].copy_from(photo[..from])
+  kept[to..].copy_from(photo[to..])
   strokes = ink.average(front, row, @surface.length)
-  paint.paint_row(
-    edit painted[from..to],
-    bare[from..to],
-    samples,
-    row,
-    strokes,
-    @lits[index],
-    ground,
-  )
+  lit = Lit { shades: @shades[band.first + y], glints: bare.glints }
+  prove photo[from..to] == bare.photo[bare.bottle.from * samples..bare.bottle.to * samples]
+  paint.paint_row(edit kept[from..to], photo[from..to], samples, row, strokes, lit, ground)
 }

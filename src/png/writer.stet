@@ -76,6 +76,15 @@ fn is_worth_searching(sample: [u8], quick_size: Size) -> Bool {
 // The pixels of a row that may differ between pictures, or be below one that does.
 pub data Span { from: Size, to: Size } where from <= to
 
+pub fn Span.width(self) -> Size { @to - @from }
+
+// Returns the shortest span that covers both.
+pub fn Span.joined(self, other: Span) -> Span {
+  Span { from: min(@from, other.from), to: max(@to, other.to) }
+}
+
+pub fn Span.covers(self, other: Span) -> Bool { @from <= other.from and other.to <= @to }
+
 // The filtered bytes from the end of one span to the start of the next.
 pub type Gap { bytes: List<u8>, is_compressed: Bool, checksum: Checksum }
 
@@ -86,6 +95,7 @@ const long_gap = 768
 // filtered against the row above, which suits a label, whose shading is smoothed downward.
 pub fn Format.gaps(self, above: [u8], rows: [u8], spans: [Span]) -> List<Gap> {
   require above.size == @row_size(), rows.size == spans.size * above.size
+  claim result.size == spans.size + 1
 
   var filtered = List<List<u8>>(), bytes = List<u8>(), line = List.filled(1 + above.size, u8(0))
   for y, span in spans {
