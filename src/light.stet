@@ -54,6 +54,22 @@ pub proof fn near_lights_have_near_codes(dim: Light, bright: Light) {
   prove codes[i] <= codes[i + 1] <= codes[i + 2] <= codes[i + 3] <= codes[i] + 1
 }
 
+const codes_survive_the_trip: Bool = every code in 0..256 { codes[lights[code]] == code }
+
+pub proof fn code_survives_the_trip(code: u8) {
+  claim to_srgb(from_srgb(code)) == code
+
+  prove codes_survive_the_trip
+}
+
+pub proof fn codes_keep_the_order(one: Light, other: Light) {
+  claim if one <= other { to_srgb(one) <= to_srgb(other) }
+
+  prove every next in Int(one)..Int(other) + 1 { to_srgb(one) <= to_srgb(u16(next)) } by {
+    if next > one { near_lights_have_near_codes(u16(next - 1), u16(next)) }
+  }
+}
+
 test "every sRGB code survives the trip" {
   for code in 0..256 { expect to_srgb(from_srgb(u8(code))) == code }
 }

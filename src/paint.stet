@@ -139,6 +139,24 @@ pub fn paint_row(
     }
   }
 
+  // No ink dims a highlight, and black ink takes on no color that the photo doesn't have there.
+  claim every x in 0..row.width() {
+    is_lit_fairly(
+      color_at(painted, samples * x),
+      color_at(bare, samples * x),
+      ink.at(strokes, x),
+      shine_at(lit.glints, x),
+    )
+  } by {
+    light_is_fair(
+      color_at(bare, samples * x),
+      ink.at(strokes, x),
+      row.coverage(x),
+      lit.shades[x],
+      shine_at(lit.glints, x),
+    )
+  }
+
   proof strokes_rise(strokes)
   proof glints_rise(lit.glints)
   if samples == 3 {
@@ -185,6 +203,82 @@ spec fn pixel_is(painted: [u8], samples: Samples, x: Int, color: Color, bare: [u
     and (samples == 3 or painted[4 * x + 3] == bare[4 * x + 3])
 }
 
+spec fn is_lit_fairly(painted: Color, photographed: Color, ink: Ink, shine: [Light; 3]) -> Bool {
+  is_black = ink[0] == 0 and ink[1] == 0 and ink[2] == 0
+  every j in 0..3 {
+    painted[j] >= light.to_srgb(shine[j])
+      and if is_black {
+        painted[j] <= photographed[j] and every k in 0..3 {
+          if painted[j] > painted[k] { photographed[j] > photographed[k] }
+        }
+      }
+  }
+}
+
+proof fn light_is_fair(
+  photographed: Color,
+  ink: Ink,
+  coverage: Coverage,
+  shade: Light,
+  shine: [Light; 3],
+) {
+  require lighting.is_true_to(shine, [
+    light.from_srgb(photographed[0]),
+    light.from_srgb(photographed[1]),
+    light.from_srgb(photographed[2]),
+  ])
+  claim is_lit_fairly(
+    paint_pixel(photographed, ink, coverage, shade, shine),
+    photographed,
+    ink,
+    shine,
+  )
+
+  spec painted = paint_pixel(photographed, ink, coverage, shade, shine)
+  prove every j in 0..3, k in 0..3 {
+    painted[j] >= light.to_srgb(shine[j])
+      and if ink[j] == 0 and ink[k] == 0 {
+        painted[j] <= photographed[j]
+          and if painted[j] > painted[k] { photographed[j] > photographed[k] }
+      }
+  } by {
+    spec (bare, other_bare) = (light.from_srgb(photographed[j]), light.from_srgb(photographed[k]))
+    spec mixed = partly_under_ink(bare, ink[j], ink[alpha], coverage, shade, shine[j])
+    spec other = partly_under_ink(other_bare, ink[k], ink[alpha], coverage, shade, shine[k])
+    prove if ink[alpha] > 0 {
+      painted[j] == light.to_srgb(mixed) and painted[k] == light.to_srgb(other)
+    }
+
+    light.code_survives_the_trip(photographed[j])
+    light.code_survives_the_trip(photographed[k])
+    light.codes_keep_the_order(shine[j], bare)
+    light.codes_keep_the_order(shine[j], mixed)
+    light.codes_keep_the_order(mixed, bare)
+    light.codes_keep_the_order(mixed, other)
+    light.codes_keep_the_order(other_bare, bare)
+    if bare <= other_bare {
+      black_ink_keeps_the_order(bare, other_bare, shine[j], shine[k], ink[alpha], coverage, shade)
+    }
+  }
+}
+
+proof fn black_ink_keeps_the_order(
+  dim: Light,
+  bright: Light,
+  dim_shine: Light,
+  bright_shine: Light,
+  opacity: u16,
+  coverage: Coverage,
+  shade: Light,
+) {
+  require dim <= bright, dim_shine <= bright_shine
+  claim partly_under_ink(dim, 0, opacity, coverage, shade, dim_shine)
+    <= partly_under_ink(bright, 0, opacity, coverage, shade, bright_shine)
+
+  prove under_ink(dim, 0, opacity, shade, dim_shine)
+    <= under_ink(bright, 0, opacity, shade, bright_shine)
+}
+
 proof fn strokes_rise(strokes: [Stroke]) {
   require every i in 1..strokes.size { strokes[i - 1].end < strokes[i].end }
   claim every j in 0..strokes.size {
@@ -216,12 +310,7 @@ simd fn paint_strokes<samples>(
 
   proof strokes_rise(strokes)
   proof glints_rise(lit.glints)
-  if ground.ink == no_ink {
-    painted.copy_from(bare)
-  } else {
-    coat<samples>(edit painted, bare, lit.shades, ground.colors)
-  }
-
+  lay_ground<samples>(edit painted, bare, lit.shades, ground)
   var from: Size = 0, next: Size = 0
   for i, stroke in strokes {
     invariant from == if i == 0 { 0 } else { Int(strokes[i - 1].end) }
@@ -245,6 +334,27 @@ simd fn paint_strokes<samples>(
     prove every x in from..to { ink.at(strokes, x) == stroke.ink }
     paint_stroke<samples>(edit painted, bare, lit, from, to, stroke.ink, ground.ink, edit next)
     from = to
+  }
+}
+
+inline fn lay_ground<samples>(edit painted: [u8], bare: [u8], shades: [Light], ground: Ground) {
+  require bare.size == samples * shades.size, painted.size == bare.size
+  proved require samples == 3 or samples == 4
+  claim every x in 0..shades.size - 1 {
+    pixel_is(
+      painted,
+      samples,
+      x,
+      paint_pixel(color_at(bare, samples * x), ground.ink, subpixels, shades[x], no_shine),
+      bare,
+    )
+  }
+
+  if ground.ink == no_ink { return painted.copy_from(bare) }
+  coat<samples>(edit painted, bare, shades, ground.colors)
+  proof opaque_ink_is_painted_alike(ground.ink)
+  prove every x in 0..shades.size - 1 {
+    color_at(painted, samples * x) == matte_color(ground.ink, shades[x])
   }
 }
 
@@ -489,12 +599,25 @@ inline fn paint_pixel(
   var painted = photographed
   for k in 0..3 {
     bare = light.from_srgb(photographed[k])
-    covered = under_ink(bare, ink[k], ink[alpha], shade, shine[k])
-    mixed = (Int(covered) * coverage + Int(bare) * (subpixels - coverage)) / subpixels
-    painted[k] = light.to_srgb(u16(mixed))
+    painted[k] =
+      light.to_srgb(partly_under_ink(bare, ink[k], ink[alpha], coverage, shade, shine[k]))
   }
 
   painted
+}
+
+inline fn partly_under_ink(
+  bare: Light,
+  color: Light,
+  opacity: u16,
+  coverage: Coverage,
+  shade: Light,
+  shine: Light,
+) -> Light {
+  claim result >= min(shine, bare) and if color == 0 { result <= max(shine, bare) }
+
+  covered = under_ink(bare, color, opacity, shade, shine)
+  u16((Int(covered) * coverage + Int(bare) * (subpixels - coverage)) / subpixels)
 }
 
 // The ink is shaded and has the shine on top, and the bottle shows through as far as the ink is
