@@ -278,9 +278,33 @@ spec fn paeth_as_specified(a: Int, b: Int, c: Int) -> Int {
   if pa <= pb and pa <= pc { a } else if pb <= pc { b } else { c }
 }
 
+// A row's line in a file, as the standard defines it: its filter, and then its filtered bytes.
+pub spec fn line_of(filter: Filter, step: Int, above: [u8], row: [u8]) -> [u8] {
+  claim result.size == 1 + row.size and result[0] == Int(filter)
+  claim every i, byte in row {
+    result[1 + i] == u8.wrap(byte - guess_for(filter, step, above, row, i))
+  }
+
+  [u8(Int(filter))]
+    + range_list(0, row.size).map(i => u8.wrap(row[i] - guess_for(filter, step, above, row, i)))
+}
+
+spec fn guess_for(filter: Filter, step: Int, above: [u8], row: [u8], i: Int) -> Int {
+  (left, up, corner) =
+    (Int(row.get(i - step) else 0), Int(above.get(i) else 0), Int(above.get(i - step) else 0))
+  match filter {
+    :unfiltered => 0
+    :sub => left
+    :up => up
+    :average => (left + up) / 2
+    :paeth => paeth_as_specified(left, up, corner)
+  }
+}
+
 // Writes a row's filter and then its filtered bytes.
 pub simd fn apply(filter: Filter, step: Int, above: [u8], row: [u8], edit line: [u8]) {
   require 1 <= step <= row.size, above.size == row.size, line.size == 1 + row.size
+  claim line == line_of(filter, step, above, row)
 
   line[0] = u8(Int(filter))
   edit filtered = line[1..]
@@ -295,6 +319,7 @@ pub simd fn apply(filter: Filter, step: Int, above: [u8], row: [u8], edit line: 
 
 pub simd fn subtract_above(above: [u8], row: [u8], edit filtered: [u8]) {
   require above.size == row.size, filtered.size == row.size
+  claim every i, byte in row { filtered[i] == byte -% above[i] }
 
   for i in 0..row.size { filtered[i] = row[i] -% above[i] }
 }
@@ -307,6 +332,10 @@ inline fn subtract_guesses(
   guess: fn(Wide, Wide, Wide) -> Wide,
 ) {
   require 1 <= step <= row.size, above.size == row.size, filtered.size == row.size
+  claim every i, byte in row {
+    (left, corner) = if i < step { (u8(0), u8(0)) } else { (row[i - step], above[i - step]) }
+    filtered[i] == byte -% u8(guess(i16(left), i16(above[i]), i16(corner)))
+  }
 
   for i in 0..step { filtered[i] = row[i] -% u8(guess(0, i16(above[i]), 0)) }
   for i in 0..row.size - step {
