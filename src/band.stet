@@ -2,7 +2,7 @@
 import ./lighting { Glint }
 import ./light { Light }
 import ./picture { Samples }
-import ./png/writer { Format, Gap, Span }
+import ./png/writer { Format, Gap, Span, row_of, up_line }
 import ./surface { Surface }
 
 // One row.
@@ -14,6 +14,7 @@ pub data Bare {
   glints: List<Glint>,
   gap: Gap,
   photo: ProofOnly<List<u8>>,  // The whole row, as it was photographed.
+  above: ProofOnly<List<u8>>,  // And the one above it.
 }
 
 // Some neighboring rows. One long list of bytes wastes less memory than one for each row.
@@ -30,11 +31,54 @@ pub type Band {
   // The shine at each pixel is true to the photo's color at that same place.
   claim every bare in @rows { bare.has_true_glints(@samples) }
 
-pub spec fn Bare.is_kept_in(self, bytes: [u8], samples: Samples) -> Bool {
-  (from, to) = (@kept.from * samples, @kept.to * samples)
+  // The gaps are the rest of the photo's rows, and each span covers what's painted just above it.
+  claim @rows.size > 0 and are_joined(@rows, @samples)
+  claim @last_gap.filtered == @rows[@rows.size - 1].line_end(@samples)
+
+spec fn are_joined(rows: [Bare], samples: Samples) -> Bool {
+  every y, bare in rows {
+    bare.is_nested(samples)
+      and if y == 0 {
+        bare.gap.filtered == bare.line_start(samples)
+      } else {
+        bare.follows(rows[y - 1])
+          and bare.gap.filtered == rows[y - 1].line_end(samples) + bare.line_start(samples)
+      }
+  }
+}
+
+pub spec fn Bare.follows(self, upper: Bare) -> Bool {
+  @above == upper.photo and @span.covers(upper.bottle) and upper.kept.covers(@span)
+}
+
+pub spec fn Bare.is_nested(self, samples: Samples) -> Bool {
   @span.covers(@bottle)
     and @kept.covers(@span)
-    and to <= @photo.size
+    and @kept.to * samples <= @photo.size == @above.size
+    and @gap.filtered.size > @span.from * samples
+    and @gap.filtered[@gap.filtered.size - @line_start(samples).size..] == @line_start(samples)
+}
+
+// The parts of the row's line that are before its span, and after it.
+pub spec fn Bare.line_start(self, samples: Samples) -> [u8] {
+  up_line(@above, @photo)[..1 + min(@span.from * samples, @photo.size)]
+}
+
+pub spec fn Bare.line_end(self, samples: Samples) -> [u8] {
+  up_line(@above, @photo)[1 + min(@span.to * samples, @photo.size)..]
+}
+
+// The photo's row, with its kept columns taken from another.
+pub spec fn Bare.with_kept(self, painted: [u8], samples: Samples) -> [u8] {
+  require @kept.to * samples <= min(@photo.size, painted.size)
+
+  (from, to) = (@kept.from * samples, @kept.to * samples)
+  @photo[..from] + painted[from..to] + @photo[to..]
+}
+
+pub spec fn Bare.is_kept_in(self, bytes: [u8], samples: Samples) -> Bool {
+  (from, to) = (@kept.from * samples, @kept.to * samples)
+  to <= @photo.size
     and @start + to - from <= bytes.size
     and bytes[@start..@start + to - from] == @photo[from..to]
 }
@@ -52,11 +96,11 @@ pub fn Band.read(
   above: [u8],
   rows: [u8],
 ) -> (Band, List<List<Light>>) {
-  require above.size == format.row_size(), rows.size % above.size == 0
+  require above.size == format.row_size(), rows.size % above.size == 0, rows.size > 0
   claim result.0.first == first and result.0.samples == format.samples
   claim result.0.rows.size == rows.size / above.size
   claim every y, bare in result.0.rows {
-    is_read_from(bare, surface, first + y, rows.chunk(y, above.size))
+    is_read_from(bare, surface, first + y, row_of(above, rows, y - 1), row_of(above, rows, y))
   }
 
   (count, samples) = (rows.size / above.size, format.samples)
@@ -68,10 +112,17 @@ pub fn Band.read(
   )
   last_gap = gaps.pop() else panic("there's one more gap than rows")
   for y, gap in take gaps {
+    invariant are_joined(bares, samples)
     invariant bares.size == y and every i, bare in bares {
       bare.is_kept_in(bytes, samples)
         and bare.has_true_glints(samples)
-        and is_read_from(bare, surface, first + i, rows.chunk(i, above.size))
+        and is_read_from(
+          bare,
+          surface,
+          first + i,
+          row_of(above, rows, i - 1),
+          row_of(above, rows, i),
+        )
     }
 
     (photo, bottle, kept) =
@@ -90,6 +141,7 @@ pub fn Band.read(
       glints: split.glints,
       gap,
       photo: proof_only(photo),
+      above: proof_only(row_of(above, rows, y - 1)),
     })
 
     bytes.extend(photo[kept.from * samples..kept.to * samples])
@@ -98,14 +150,43 @@ pub fn Band.read(
   (Band { first, samples, rows: bares, bytes, last_gap }, mattes)
 }
 
-spec fn is_read_from(bare: Bare, surface: Surface, index: Int, photo: [u8]) -> Bool {
+spec fn is_read_from(bare: Bare, surface: Surface, index: Int, above: [u8], photo: [u8]) -> Bool {
+  bare.photo == photo and bare.above == above and has_columns_at(bare, surface, index)
+}
+
+spec fn has_columns_at(bare: Bare, surface: Surface, index: Int) -> Bool {
   0 <= index < surface.rows.size
-    and bare.photo == photo
     and (bare.bottle.from, bare.bottle.to)
       == (surface.rows[index].left, surface.rows[index].right())
     and bare.span == span_at(surface, index)
     and bare.kept == kept_at(surface, index)
 }
+
+// Whether the bands were read from all of the surface's rows in turn, starting below `above`.
+pub spec fn are_in_order(bands: [Band], surface: Surface, samples: Samples, above: [u8]) -> Bool {
+  rows_before(bands, bands.size) == surface.rows.size and every i, band in bands {
+    band.samples == samples
+      and band.first == rows_before(bands, i)
+      and band.rows[0].above == (if i == 0 { above } else { bands[i - 1].last_row().photo })
+      and every y, bare in band.rows {
+        has_columns_at(bare, surface, band.first + y) and bare.photo.size == above.size
+      }
+  }
+}
+
+pub proof fn bands_follow(bands: [Band], surface: Surface, samples: Samples, above: [u8], i: Int) {
+  require are_in_order(bands, surface, samples, above), 0 < i < bands.size
+  claim bands[i].rows[0].follows(bands[i - 1].last_row())
+
+  prove has_columns_at(bands[i].rows[0], surface, bands[i].first)
+  prove has_columns_at(bands[i - 1].last_row(), surface, bands[i].first - 1)
+}
+
+pub spec fn rows_before(bands: [Band], i: Int) -> Int {
+  if i == 0 { 0 } else { bands[i - 1].first + bands[i - 1].rows.size }
+}
+
+pub spec fn Band.last_row(self) -> Bare { @rows[@rows.size - 1] }
 
 // Past the label's top or bottom, it gives the nearest row's.
 fn bottle_at(surface: Surface, index: Int) -> Span {

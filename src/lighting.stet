@@ -66,7 +66,12 @@ pub spec fn are_in_order(glints: [Glint], width: Int) -> Bool {
 // Whether these could be the glints on these pixels of the photo.
 pub spec fn are_true_to(glints: [Glint], bytes: [u8], samples: Samples) -> Bool {
   are_in_order(glints, bytes.size / samples)
-    and every glint in glints { is_true_to(glint.shine, color_at(bytes, samples * glint.x)) }
+    and every glint in glints { is_true_to(glint.shine, light_at(bytes, samples, glint.x)) }
+}
+
+spec fn light_at(bytes: [u8], samples: Samples, x: Int) -> [Light; 3] {
+  pixel = bytes[x * samples..]
+  [light.from_srgb(pixel[0]), light.from_srgb(pixel[1]), light.from_srgb(pixel[2])]
 }
 
 // A shine has no color that the photo lacks: no channel is brighter than in the photo, and one

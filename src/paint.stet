@@ -166,18 +166,38 @@ pub fn paint_row(
   }
 
   // A horizon may cross the first pixel and the last, so they're painted again.
-  ends = [
-    (0, strokes[0], lit.glints.first()),
-    (row.width() - 1, strokes[strokes.size - 1], lit.glints.last()),
-  ]
+  last = row.width() - 1
+  (first_shine, last_shine) =
+    (shine_if_at(lit.glints.first(), 0), shine_if_at(lit.glints.last(), last))
+  prove first_shine == shine_at(lit.glints, 0) and last_shine == shine_at(lit.glints, last)
+  prove strokes[0].ink == ink.at(strokes, 0)
+    and strokes[strokes.size - 1].ink == ink.at(strokes, last)
+  first_color =
+    paint_pixel(color_at(bare, 0), strokes[0].ink, row.coverage(0), lit.shades[0], first_shine)
+  last_color = paint_pixel(
+    color_at(bare, samples * last),
+    strokes[strokes.size - 1].ink,
+    row.coverage(last),
+    lit.shades[last],
+    last_shine,
+  )
+  repaint(edit painted, bare, samples, 0, first_color)
+  repaint(edit painted, bare, samples, last, last_color)
+}
 
-  for (x, stroke, nearest) in ends {
-    shine = if nearest is some(glint) and glint.x == x { glint.shine } else { no_shine }
-    at = samples * x
-    painted[at..at + samples].copy_from(bare[at..at + samples])
-    color = paint_pixel(color_at(bare, at), stroke.ink, row.coverage(x), lit.shades[x], shine)
-    put_color(edit painted, at, color)
+inline fn shine_if_at(nearest: Glint?, x: Int) -> [Light; 3] {
+  if nearest is some(glint) and glint.x == x { glint.shine } else { no_shine }
+}
+
+inline fn repaint(edit painted: [u8], bare: [u8], samples: Samples, x: Size, color: Color) {
+  claim pixel_is(painted, samples, x, color, bare)
+  claim every at, byte in painted {
+    if at < samples * x or at >= samples * (x + 1) { byte == (old painted)[at] }
   }
+
+  at = samples * x
+  painted[at..at + samples].copy_from(bare[at..at + samples])
+  put_color(edit painted, at, color)
 }
 
 spec fn by_the_rule(

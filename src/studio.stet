@@ -1,19 +1,21 @@
 // Makes finished pictures. All that depends only on the photo and the bottle is done once, in
 // `Studio.new`, and each label of a batch only reads it.
 import ./backdrop { Backdrop }
-import ./band { Band }
+import ./band { Band, Bare, are_in_order, bands_follow, rows_before }
 import ./bottle { Bottle }
+import ./canvas { Canvas, lines_of }
 import ./front { Front }
 import ./ink
 import ./light { Light }
 import ./lighting { Lit }
 import ./lines { Mistake }
 import ./paint { Ground }
+import ./picture { Samples }
 import ./png/chunks { Problem }
 import ./png/reader { Png }
 import ./png/writer { Writer }
 import ./readability { Percent, Trouble }
-import ./surface { Surface }
+import ./surface { Row, Surface }
 import ./turn { Turn }
 import ./wording { Mark }
 
@@ -50,32 +52,169 @@ pub fn Studio.wrap(self, artwork: Png, marks: [Mark], limit: Percent) -> Wrapped
 
 // Passes `add` the start of a finished PNG file, as far down as every picture is the same.
 pub fn Studio.begin<E>(self, add: fn([u8]) fails E) -> Writer fails E {
+  claim if succeeds {
+    result.lines == @backdrop.above.flat_map(strip => strip.lines)
+  }
+
   var begun = @backdrop.format.begin(add)
-  for strip in @backdrop.above { begun.add_strip(strip, add) }
+  begun.add_strips(@backdrop.above, add)
   begun
 }
 
 // Passes `add` the rest of the file, with this label on the bottle.
 pub fn Studio.finish<E>(self, edit file: Writer, front: Front, add: fn([u8]) fails E) fails E {
-  is_large = @surface.rows.sum(row => row.width()) >= paint.pixels_worth_a_ground
-  ground = if is_large { Ground(front) } else { Ground.bare() }
-
-  // These have room for whole rows, but only the kept columns are filled in.
-  var above = copy @backdrop.last_row_above, current = copy above
-  for band in @backdrop.bands {
-    for y, bare in band.rows {
-      @paint_row(band, y, front, ground, edit current)
-      (from, to) = (bare.span.from * band.samples, bare.span.to * band.samples)
-      file.add_gap(bare.gap, add)
-      file.add_span(above[from..to], current[from..to])
-      swap(edit above, edit current)
+  // The file gets rows that are the photo's outside the label, and then the strips below them.
+  claim if succeeds and @is_in_order() {
+    any picture: Rows {
+      picture.rows.size == 1 + @surface.rows.size
+        and picture.rows[0] == @backdrop.last_row_above
+        and (every band in @backdrop.bands {
+          @keeps_photo(band, band.rows.size, picture.rows, front)
+        })
+        and file.lines
+          == (old file).lines
+            + lines_of(picture.rows)
+            + @backdrop.below.flat_map(strip => strip.lines)
     }
-
-    file.add_gap(band.last_gap, add)
   }
 
-  for strip in @backdrop.below { file.add_strip(strip, add) }
+  is_large = @surface.rows.sum(row => row.width()) >= paint.pixels_worth_a_ground
+  ground = if is_large { Ground(front) } else { Ground.bare() }
+  var canvas = Canvas(@backdrop.last_row_above, file)
+  for i, band in @backdrop.bands {
+    invariant canvas.earlier_lines == (old file).lines
+    invariant if @is_in_order() {
+      canvas.rows.size == 1 + rows_before(@backdrop.bands, i)
+        and canvas.rows[0] == @backdrop.last_row_above
+        and canvas.is_in(file, [])
+        and (i == @backdrop.bands.size
+          or canvas.is_ready_for(@backdrop.bands[i].rows[0], @backdrop.format.samples))
+        and every j in 0..i {
+          @keeps_photo(@backdrop.bands[j], @backdrop.bands[j].rows.size, canvas.rows, front)
+        }
+    }
+
+    @add_band(band, front, ground, edit canvas, edit file, add)
+    proof if @is_in_order() and i + 1 < @backdrop.bands.size {
+      bands_follow(@backdrop.bands, @surface, band.samples, @backdrop.last_row_above, i + 1)
+    }
+  }
+
+  spec picture = Rows { rows: canvas.rows }
+  file.add_strips(@backdrop.below, add)
   file.finish(add)
+  prove if @is_in_order() {
+    file.lines
+      == (old file).lines + lines_of(picture.rows) + @backdrop.below.flat_map(strip => strip.lines)
+  }
+}
+
+spec data Rows { rows: List<List<u8>> }
+
+// Reading the photo is meant to leave it so, but that's only tested.
+spec fn Studio.is_in_order(self) -> Bool {
+  are_in_order(@backdrop.bands, @surface, @backdrop.format.samples, @backdrop.last_row_above)
+    and @backdrop.last_row_above.size == @backdrop.format.row_size()
+}
+
+// Whether a picture has the band's first `count` rows as photographed, outside the label. The
+// picture starts with the row above the label.
+spec fn Studio.keeps_photo(
+  self,
+  band: Band,
+  count: Int,
+  picture: [List<u8>],
+  front: Front,
+) -> Bool {
+  count <= band.rows.size
+    and band.first + count <= min(picture.size - 1, @surface.rows.size)
+    and every y in 0..count {
+      is_photo_outside_label(
+        picture[1 + band.first + y],
+        band.rows[y],
+        band.samples,
+        @surface.rows[band.first + y],
+        front,
+      )
+    }
+}
+
+spec fn is_photo_outside_label(
+  pixels: [u8],
+  bare: Bare,
+  samples: Samples,
+  row: Row,
+  front: Front,
+) -> Bool {
+  pixels.size == bare.photo.size and every at, byte in bare.photo {
+    x = at / samples
+    if not (bare.bottle.from <= x < bare.bottle.to)
+        or ink.is_beside_label(front, row, x - bare.bottle.from) {
+      pixels[at] == byte
+    }
+  }
+}
+
+fn Studio.add_band<E>(
+  self,
+  band: Band,
+  front: Front,
+  ground: Ground,
+  edit canvas: Canvas,
+  edit file: Writer,
+  add: fn([u8]) fails E,
+) fails E {
+  claim if succeeds {
+    canvas.earlier_lines == (old canvas).earlier_lines
+      and (old canvas).rows.is_prefix_of(canvas.rows)
+      and canvas.rows.size == (old canvas).rows.size + band.rows.size
+      and canvas.ends_with(
+        band.last_row().photo,
+        band.last_row().bottle,
+        band.last_row().kept,
+        band.samples,
+      )
+  }
+
+  claim if succeeds and (old canvas).rows.size == 1 + band.first {
+    @keeps_photo(band, band.rows.size, canvas.rows, front)
+  }
+
+  claim if succeeds
+      and (old canvas).is_in(old file, [])
+      and (old canvas).is_ready_for(band.rows[0], band.samples) {
+    canvas.is_in(file, [])
+  }
+
+  spec was_ready = canvas.is_in(file, []) and canvas.is_ready_for(band.rows[0], band.samples)
+  for y, bare in band.rows {
+    invariant canvas.earlier_lines == (old canvas).earlier_lines
+      and (old canvas).rows.is_prefix_of(canvas.rows)
+    invariant canvas.rows.size == (old canvas).rows.size + y
+    invariant y == 0
+      or canvas.ends_with(
+        band.rows[y - 1].photo,
+        band.rows[y - 1].bottle,
+        band.rows[y - 1].kept,
+        band.samples,
+      )
+    invariant if y > 0 and (old canvas).rows.size == 1 + band.first {
+      @keeps_photo(band, y, canvas.rows, front)
+    }
+
+    invariant if was_ready {
+      if y == 0 {
+        canvas.is_in(file, []) and canvas.is_ready_for(band.rows[0], band.samples)
+      } else {
+        canvas.is_in(file, band.rows[y - 1].line_end(band.samples))
+      }
+    }
+
+    @paint_row(band, y, front, ground, edit canvas.current)
+    canvas.add_row(bare, band.samples, edit file, add)
+  }
+
+  file.add_gap(band.last_gap, add)
 }
 
 // Fills in the columns that the band keeps of one of its rows, with the label on them.
@@ -83,13 +222,14 @@ fn Studio.paint_row(self, band: Band, y: Int, front: Front, ground: Ground, edit
   require 0 <= y < band.rows.size, band.first + y < @surface.rows.size
 
   // Pixels beside the bottle, or on it and beside the label, are exactly as photographed.
-  claim every x in band.rows[y].kept.from..band.rows[y].kept.to, k in 0..band.samples {
-    (bare, at) = (band.rows[y], band.samples * x + k)
-    if not (bare.bottle.from <= x < bare.bottle.to)
-        or ink.is_beside_label(front, @surface.rows[band.first + y], x - bare.bottle.from) {
-      at < painted.size and painted[at] == bare.photo[at]
-    }
-  }
+  claim band.rows[y].kept.to * band.samples <= painted.size
+    and is_photo_outside_label(
+      band.rows[y].with_kept(painted, band.samples),
+      band.rows[y],
+      band.samples,
+      @surface.rows[band.first + y],
+      front,
+    )
 
   (bare, row, samples) = (band.rows[y], @surface.rows[band.first + y], band.samples)
   photo = band.bytes[bare.start..bare.start + bare.kept.width() * samples]

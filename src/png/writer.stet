@@ -231,6 +231,16 @@ pub fn Writer.add_strip<E>(edit self, strip: Strip, add: fn([u8]) fails E) fails
   @checksum.append(strip.checksum)
 }
 
+pub fn Writer.add_strips<E>(edit self, strips: [Strip], add: fn([u8]) fails E) fails E {
+  claim if succeeds { @lines == old @lines + strips.flat_map(strip => strip.lines) }
+
+  for i, strip in strips {
+    invariant @lines == old @lines + strips[..i].flat_map(done => done.lines)
+
+    @add_strip(strip, add)
+  }
+}
+
 pub fn Writer.add_gap<E>(edit self, gap: Gap, add: fn([u8]) fails E) fails E {
   claim if succeeds { @lines == old @lines + gap.filtered }
 
@@ -254,6 +264,7 @@ pub fn Writer.add_span(edit self, above: [u8], bytes: [u8]) {
 
 pub fn Writer.finish<E>(edit self, add: fn([u8]) fails E) fails E {
   require @checksum.size == @expected_size
+  claim @lines == old @lines
 
   @flush(add)
   var tail = List<u8>()
