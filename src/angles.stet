@@ -35,6 +35,8 @@ pub type Angles {
 // The first edge is `first` subpixels to the right of the axis, and the last is at or beyond the
 // right horizon.
 pub fn Angles.new(first: Int, count: Int, radius: Radius) -> Angles {
+  claim result.count == count
+
   var angles = estimates(first, count, radius)
   var at = 0
   while angles[at..].find(unsure) is some(ahead) {

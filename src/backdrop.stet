@@ -221,17 +221,33 @@ fn run(
 
 // Returns each batch's first row, and the one after its last.
 fn batches(format: Format, surface: Surface) -> List<(Int, Int)> {
+  require surface.bottom() <= format.height
+
+  // Each row is in one batch, in order, and no batch crosses the label's top or bottom.
+  claim are_batches_to(format.height, result, surface)
+
   most = batch_pixels / format.width
   var found = List<(Int, Int)>(), from = 0
-  for end in [surface.top, surface.bottom(), format.height] {
-    while from < end {
-      to = min(from + most, end)
-      found.push((from, to))
-      from = to
-    }
+  while from < format.height {
+    invariant from <= format.height and are_batches_to(from, found, surface)
+
+    end = [surface.top, surface.bottom()].first_where(edge => edge > from) else format.height
+    to = min(from + most, end)
+    found.push((from, to))
+    from = to
   }
 
   found
+}
+
+spec fn are_batches_to(end: Int, ranges: [(Int, Int)], surface: Surface) -> Bool {
+  end == (ranges.last()?.1 else 0) and every i, range in ranges {
+    (from, to) = range
+    from == (if i == 0 { 0 } else { ranges[i - 1].1 })
+      and from < to
+      and not (from < surface.top < to)
+      and not (from < surface.bottom() < to)
+  }
 }
 
 // `rows` is a batch that starts at row `top` of the photo.

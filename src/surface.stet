@@ -39,6 +39,20 @@ pub type Surface {
 }
 
 pub fn Surface.new(bottle: Bottle, photo_width: Side, photo_height: Side) -> Surface fails Mistake {
+  claim if succeeds {
+    result.top == bottle.top and result.bottom() == bottle.bottom <= photo_height
+  }
+
+  // A row has exactly the columns that the bottle reaches into, halfway down that row.
+  claim if succeeds {
+    every i, row in result.rows {
+      row.radius == bottle.radius_at((bottle.top + i) * subpixels + subpixels / 2)
+        and row.radius <= result.widest
+        and row.spans(bottle.axis - row.radius, bottle.axis + row.radius)
+        and row.right() <= photo_width
+    }
+  }
+
   if bottle.bottom > photo_height {
     fail Mistake { message: "the label goes below the photo, which is {photo_height} pixels high" }
   }
@@ -57,6 +71,12 @@ pub fn Surface.new(bottle: Bottle, photo_width: Side, photo_height: Side) -> Sur
   Surface { top: bottle.top, rows, widest, length: depths[count] }
 }
 
+// Whether the row's first and last pixels hold these two horizons, and are covered as far as them.
+spec fn Row.spans(self, left: Int, right: Int) -> Bool {
+  (@left + 1) * subpixels - @first_coverage == left
+    and (@right() - 1) * subpixels + @last_coverage == right
+}
+
 pub fn Surface.bottom(self) -> Int { @top + @rows.size }
 
 // Returns the distance from the label's top to each row's top, and then to the label's bottom.
@@ -72,6 +92,9 @@ fn depths_along_side(bottle: Bottle) -> List<Size> {
 }
 
 fn map_row(axis: Int, radius: Radius, from: Size, to: Size) -> Row {
+  require radius <= axis
+  claim result.radius == radius and result.spans(axis - radius, axis + radius)
+
   left = (axis - radius) / subpixels
   right = (axis + radius).ceil_div(subpixels)
   Row {
