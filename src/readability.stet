@@ -1,6 +1,6 @@
 // Finds the wording that a shopper couldn't read in the finished picture.
 import math { pi }
-import ./bottle { subpixels }
+import ./bottle { Radius, subpixels }
 import ./picture { Side }
 import ./surface { Row, Surface }
 import ./turn { Turn }
@@ -25,8 +25,38 @@ pub fn check(
   claim (result is some(:out_of_sight)) == not is_between_horizons(mark, turn)
   claim if result is some(:squeezed(size)) { size < limit }
 
+  // Wording that's under the limit in any of its rows is reported, and other wording in sight
+  // isn't.
+  claim every row in surface.rows {
+    if result is none and has_some_of(row, mark, surface.length, artwork_height) {
+      is_at_least(limit, row, facing(mark, turn), surface.widest, 1e-6)
+    }
+  }
+
+  // The size that's reported is the smallest that it has, rounded down.
+  claim if result is some(:squeezed(size)) {
+    (every row in surface.rows {
+      if has_some_of(row, mark, surface.length, artwork_height) {
+        is_at_least(size, row, facing(mark, turn), surface.widest, 1e-6)
+      }
+    })
+      and any row in surface.rows {
+        has_some_of(row, mark, surface.length, artwork_height)
+          and not is_at_least(size + 1, row, facing(mark, turn), surface.widest, 0.0)
+      }
+  }
+
+  // Whatever the bottle's shape, wording that the curve alone squeezes past the limit never passes.
+  claim if result is none and mark.top < artwork_height {
+    100.0 * facing(mark, turn) >= F64(limit) - 1e-3
+  } by {
+    if result is none and mark.top < artwork_height {
+      no_row_widens_wording(mark, facing(mark, turn), surface, artwork_height, limit)
+    }
+  }
+
   if 2 * turn.reach(mark) >= turn.girth { return :out_of_sight }
-  size = smallest_size(mark, turn, surface, artwork_height)
+  size = smallest_size(mark, facing(mark, turn), surface, artwork_height)
   if size < limit { :squeezed(size) } else { none }
 }
 
@@ -38,23 +68,98 @@ spec fn is_between_horizons(mark: Mark, turn: Turn) -> Bool {
   )
 }
 
-// The curve narrows the wording most at its outer end. A row that's narrower than the widest
-// narrows it further, and a row that slopes away makes it lower.
-fn smallest_size(mark: Mark, turn: Turn, surface: Surface, artwork_height: Side) -> Percent {
-  facing = (pi * F64(turn.reach(mark)) / F64(turn.girth)).cos()
-  var smallest = 1.0
-  for row in surface.rows {
-    if not shows(row, mark, surface.length, artwork_height) { continue }
-    width = facing * F64(row.radius) / F64(surface.widest)
-    height = F64(subpixels) / F64(row.to - row.from)
-    smallest = min(smallest, min(width, height))
+// Whether the photo's row and the wording overlap, each as a share of the label's height.
+spec fn has_some_of(row: Row, mark: Mark, label_length: Int, artwork_height: Int) -> Bool {
+  max(row.from * artwork_height, mark.top * label_length)
+    < min(row.to * artwork_height, (mark.top + mark.height) * label_length)
+}
+
+// The curve narrows the wording most at its outer end. Returns the share of its width that's left.
+fn facing(mark: Mark, turn: Turn) -> F64 { (pi * F64(turn.reach(mark)) / F64(turn.girth)).cos() }
+
+fn smallest_size(mark: Mark, share: F64, surface: Surface, artwork_height: Side) -> Percent {
+  require 0.0 <= share <= 1.0
+  claim every row in surface.rows {
+    if has_some_of(row, mark, surface.length, artwork_height) {
+      result <= size_in(row, share, surface.widest)
+    }
   }
 
+  claim result == 100 or any row in surface.rows {
+    has_some_of(row, mark, surface.length, artwork_height)
+      and result == size_in(row, share, surface.widest)
+  }
+
+  var smallest: Percent = 100
+  for row in surface.rows {
+    if shows(row, mark, surface.length, artwork_height) {
+      smallest = min(smallest, size_in(row, share, surface.widest))
+    }
+  }
+
+  smallest
+}
+
+// A row that's narrower than the widest narrows the wording further, and a row that slopes away
+// makes it lower. The size is rounded down.
+fn size_in(row: Row, share: F64, widest: Radius) -> Int {
+  require 0.0 <= share <= 1.0, row.radius <= widest
+  claim result >= 0 and is_at_least(result, row, share, widest, 1e-6)
+  claim not is_at_least(result + 1, row, share, widest, 0.0)
+
   // Without the nudge, a rounding error could take exactly 50% down to 49.
-  (100.0 * smallest + 1e-9).floor().to_int() else panic("a size is from 0 to 1")
+  width = 100.0 * (share * F64(row.radius) / F64(widest)) + 1e-9
+  height = 100 * subpixels / (row.to - row.from)
+  min(width.floor().to_int() else panic("a width is from 0 to 100"), height)
+}
+
+// Whether wording in this row is at least so many percent of both its flat width and its flat
+// height.
+spec fn is_at_least(percent: Int, row: Row, share: F64, widest: Radius, slack: F64) -> Bool {
+  0 <= percent <= 100
+    and F64(percent) <= 100.0 * share * F64(row.radius) / F64(widest) + slack
+    and percent * (row.to - row.from) <= 100 * subpixels
 }
 
 fn shows(row: Row, mark: Mark, label_length: Size, artwork_height: Side) -> Bool {
+  claim result == has_some_of(row, mark, label_length, artwork_height)
+
   row.to * artwork_height > mark.top * label_length
     and row.from * artwork_height < (mark.top + mark.height) * label_length
+}
+
+proof fn no_row_widens_wording(
+  mark: Mark,
+  share: F64,
+  surface: Surface,
+  artwork_height: Side,
+  size: Percent,
+) {
+  require mark.top < artwork_height, 0.0 <= share <= 1.0
+  require every row in surface.rows {
+    if has_some_of(row, mark, surface.length, artwork_height) {
+      is_at_least(size, row, share, surface.widest, 1e-6)
+    }
+  }
+
+  claim 100.0 * share >= F64(size) - 1e-3
+
+  prove surface.rows[surface.rows.size - 1].to * artwork_height > mark.top * surface.length
+
+  if surface.rows.find_where(row => row.to * artwork_height > mark.top * surface.length)
+      is some(i) {
+    prove surface.rows[i].from * artwork_height <= mark.top * surface.length
+    prove has_some_of(surface.rows[i], mark, surface.length, artwork_height)
+    taper_only_narrows(share, surface.rows[i].radius, surface.widest, size)
+  }
+}
+
+proof fn taper_only_narrows(share: F64, radius: Radius, widest: Radius, size: Percent) {
+  require 0.0 <= share <= 1.0,
+    radius <= widest,
+    F64(size) <= 100.0 * share * F64(radius) / F64(widest) + 1e-6
+  claim 100.0 * share >= F64(size) - 1e-3
+
+  prove F64(radius) <= F64(widest)
+  prove 100.0 * share * F64(radius) / F64(widest) <= 100.0 * share + 1e-6
 }

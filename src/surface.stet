@@ -37,6 +37,10 @@ pub type Surface {
   pub readonly widest: Radius,
   pub readonly length: Size where it > 0,  // The label's height, measured along the bottle's side.
 }
+  // The rows share out the label's height, and none is wider than the widest.
+  claim @rows.last()?.to == @length and every i, row in @rows {
+    row.radius <= @widest and row.from == if i == 0 { 0 } else { @rows[i - 1].to }
+  }
 
 pub fn Surface.new(bottle: Bottle, photo_width: Side, photo_height: Side) -> Surface fails Mistake {
   claim if succeeds {
@@ -47,7 +51,6 @@ pub fn Surface.new(bottle: Bottle, photo_width: Side, photo_height: Side) -> Sur
   claim if succeeds {
     every i, row in result.rows {
       row.radius == bottle.radius_at((bottle.top + i) * subpixels + subpixels / 2)
-        and row.radius <= result.widest
         and row.spans(bottle.axis - row.radius, bottle.axis + row.radius)
         and row.right() <= photo_width
     }
@@ -81,6 +84,8 @@ pub fn Surface.bottom(self) -> Int { @top + @rows.size }
 
 // Returns the distance from the label's top to each row's top, and then to the label's bottom.
 fn depths_along_side(bottle: Bottle) -> List<Size> {
+  claim result.size == 1 + bottle.bottom - bottle.top and result[0] == 0
+
   var depths: List<Size> = [0], depth = 0
   for y in bottle.top..bottle.bottom {
     flare = bottle.radius_at((y + 1) * subpixels) - bottle.radius_at(y * subpixels)
@@ -93,6 +98,7 @@ fn depths_along_side(bottle: Bottle) -> List<Size> {
 
 fn map_row(axis: Int, radius: Radius, from: Size, to: Size) -> Row {
   require radius <= axis
+  claim (result.from, result.to) == (from, to)
   claim result.radius == radius and result.spans(axis - radius, axis + radius)
 
   left = (axis - radius) / subpixels

@@ -67,6 +67,13 @@ spec fn columns_to_pass(mark: Mark, start: Int, girth: Int) -> Int {
 
 // Returns how far the mark's outer end is from the middle of the bottle, in half columns.
 pub fn Turn.reach(self, mark: Mark) -> Int {
+  // For a mark that's in sight, that's its farther end, going the short way around.
+  claim every lap in -1..=1 {
+    left = 2 * (mark.left + lap * @girth) - @middle
+    farther = max(left.abs(), (left + 2 * mark.width).abs())
+    if 2 * farther < @girth and mark.left + mark.width <= @girth { result == farther }
+  }
+
   apart = (2 * mark.left + mark.width - @middle).abs()
   min(apart, 2 * @girth - apart) + mark.width
 }
