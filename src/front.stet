@@ -73,7 +73,7 @@ pub fn Front.reach(self) -> Side {
 
 // `pixels` is a row of the artwork, which may be known to repeat the one before.
 pub fn Front.add_row(edit self, pixels: [Pixel], is_repeat: Bool = false) {
-  claim @girth == old @girth and @patches.size == (old @patches).size
+  claim @has_columns_of(old self)
 
   // Each patch gains a row with the artwork's own pixels from its columns, and nothing else
   // changes.
@@ -96,9 +96,19 @@ pub fn Front.add_row(edit self, pixels: [Pixel], is_repeat: Bool = false) {
   }
 }
 
+pub spec fn Front.has_columns_of(self, other: Front) -> Bool {
+  @girth == other.girth
+    and @patches.size == other.patches.size
+    and every i, patch in @patches { place_of(patch) == place_of(other.patches[i]) }
+}
+
+spec fn place_of(patch: Patch) -> (Int, Int, Int) {
+  (patch.first_column, patch.width, patch.offset)
+}
+
 spec fn has_gained(patch: Patch, earlier: Patch, pixels: [Pixel], is_repeat: Bool) -> Bool {
   (from, to) = (earlier.first_column, earlier.first_column + earlier.width)
-  (patch.first_column, patch.width, patch.offset) == (from, earlier.width, earlier.offset)
+  place_of(patch) == place_of(earlier)
     and patch.rows.last() is some(runs)
     and patch.rows == earlier.rows + [runs]
     and if is_repeat {

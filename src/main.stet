@@ -267,6 +267,17 @@ fn wrap(studio: Studio, artwork: Png, marks_path: Path, limit: Percent) -> (Wrap
 
 // Returns the exit code that this label calls for.
 fn report(job: Job, name: Str, outcome: Outcome) -> u8 {
+  claim result == match outcome {
+    :refused(_) => 2
+    :checked(warnings) if warnings.size > 0 => 1
+    else => 0
+  }
+
+  // Each warning gets a line, and then no line says that all is well.
+  claim if outcome is :checked(warnings) and warnings.size > 0 {
+    say.calls.size == warnings.size and every each in warnings { describe(warning: each) called }
+  }
+
   match outcome {
     :refused(refused) => {
       complain(refused.message)

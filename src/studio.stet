@@ -39,10 +39,34 @@ pub fn Studio.new(take photo: Png, bottle: Bottle) -> Studio fails Mistake | Pro
 
 pub fn Studio.wrap(self, artwork: Png, marks: [Mark], limit: Percent) -> Wrapped
     fails Mistake | Problem {
+  // The front and the warnings are both for the turn that centers the wording.
+  claim if succeeds {
+    height = artwork.layout.height
+    turn = Turn(marks, artwork.layout.width, @surface.girth(height))
+    result.front.has_columns_of(Front(turn))
+      and (every mark in marks {
+        if readability.check(mark, turn, @surface, height, limit) is some(trouble) {
+          result.warnings.has(Warning { name: mark.name, trouble })
+        }
+      })
+      and every warning in result.warnings {
+        any mark in marks {
+          mark.name == warning.name
+            and readability.check(mark, turn, @surface, height, limit) == warning.trouble
+        }
+      }
+  }
+
   (width, height) = (artwork.layout.width, artwork.layout.height)
   turn = Turn(marks, width, @surface.girth(height))
   var front = Front(turn)
-  artwork.each_row(front.reach(), (pixels, is_repeat) => front.add_row(pixels, is_repeat))
+  spec chosen = front
+  artwork.each_row(front.reach(), (pixels, is_repeat) => {
+    invariant front.has_columns_of(chosen)
+
+    front.add_row(pixels, is_repeat)
+  })
+
   warnings = marks.filter_map(mark => {
     Warning { name: mark.name, trouble: try readability.check(mark, turn, @surface, height, limit) }
   })
