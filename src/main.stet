@@ -76,7 +76,7 @@ fn run(job: Job) -> u8 {
   }
 
   io.make_folders(job.out)
-  outcomes = make_pictures(job, studio, names)
+  outcomes = make_pictures(job, studio, names, label_files(job, names))
   var exit_code = all_readable
   for i, name in names { exit_code = max(exit_code, report(job, name, outcomes[i])) }
   exit_code
@@ -93,6 +93,31 @@ fn artwork_names(job: Job) -> List<Text> {
   }
 
   names
+}
+
+fn marks_name(artwork_name: Str) -> Text { "{artwork_name[..artwork_name.size - ".png".size]}.txt" }
+
+// A file's device and inode, which are the same by whatever link it's reached.
+type FileIds = Set<(Int, Int)>
+
+// One label's files may be links to where another's picture would go. A file that can't be found
+// here is reported when its label is read.
+fn label_files(job: Job, names: [Text]) -> FileIds {
+  var found = FileIds()
+  for name in names.flat_map(artwork => [artwork, marks_name(artwork)]) {
+    if (io.stat("{job.labels}/{name}") catch _ { none }) is some(file) {
+      found.add((file.device, file.inode))
+    }
+  }
+
+  found
+}
+
+fn refuse_to_replace_an_input(out_path: Path, job: Job, artwork_path: Path, inputs: FileIds) {
+  if [job.photo, job.bottle, artwork_path].any(input => io.is_same_file(input, out_path))
+      or io.stat(out_path) is some(file) and inputs.has((file.device, file.inode)) {
+    fail refusal(out_path, "the picture would replace an input")
+  }
 }
 
 fn set_up(job: Job) -> Studio {
@@ -162,13 +187,13 @@ const most_under_way = 32
 // A core reads one label's artwork at a time, since that may take a lot of memory.
 shared port Reading = semaphore.Semaphore
 
-fn make_pictures(job: Job, studio: Studio, names: [Text]) -> List<Outcome> {
+fn make_pictures(job: Job, studio: Studio, names: [Text], inputs: FileIds) -> List<Outcome> {
   core_count = min(min(cores.count(), names.size), cores.most_threads)
   lanes = List.filled(min(names.size, most_under_way).ceil_div(core_count), ())
   with Labels = Progress { outcomes: names.map(_ => none) } {
     cores.each(core_count, _ => {
       with Reading = semaphore.Semaphore.new(1) {
-        _ = tasks.map(lanes, _ => while make_next(job, studio, names) {})
+        _ = tasks.map(lanes, _ => while make_next(job, studio, names, inputs) {})
       }
     })
 
@@ -180,10 +205,13 @@ fn make_pictures(job: Job, studio: Studio, names: [Text]) -> List<Outcome> {
 data Draft { outcome: Outcome, unsaved: Front? = none }
 
 // Returns false if no label was left.
-fn make_next(job: Job, studio: Studio, names: [Text]) -> Bool {
+fn make_next(job: Job, studio: Studio, names: [Text], inputs: FileIds) -> Bool {
+  // No picture is saved until its path has been checked against the inputs.
+  claim before save_picture(path, _, _) { refuse_to_replace_an_input(out_path: path) returned _ }
+
   next = semaphore.with_permit(Reading, () => {
     index = try Labels.take_next()
-    draft = start_picture(job, studio, names[index]) catch e {
+    draft = start_picture(job, studio, names[index], inputs) catch e {
       Draft {
         outcome: :refused(match e {
           Refusal(refused) => refused
@@ -212,13 +240,11 @@ fn make_next(job: Job, studio: Studio, names: [Text]) -> Bool {
 // A front with more runs than this is painted at once, so that a core never has several waiting.
 const most_runs_waiting = 1 << 19
 
-fn start_picture(job: Job, studio: Studio, name: Str) -> Draft {
+fn start_picture(job: Job, studio: Studio, name: Str, inputs: FileIds) -> Draft {
   artwork_path: Path = "{job.labels}/{name}"
-  marks_path: Path = "{job.labels}/{name[..name.size - ".png".size]}.txt"
+  marks_path: Path = "{job.labels}/{marks_name(name)}"
   out_path: Path = "{job.out}/{name}"
-  if [job.photo, job.bottle, artwork_path].any(input => io.is_same_file(input, out_path)) {
-    fail refusal(out_path, "the picture would replace an input")
-  }
+  refuse_to_replace_an_input(out_path, job, artwork_path, inputs)
 
   (wrapped, is_marked) = {
     artwork = Png(Pieces([io.read(artwork_path)]))

@@ -1,8 +1,11 @@
 // These tests run the real main on a simulated machine.
 import server/scenarios {
-  CommandResult, check_all_or_nothing, check_concurrent, read_file_bytes, run_command, write_file,
+  CommandResult, check_all_or_nothing, check_concurrent, main_host, read_file_bytes, run_command,
+  write_file,
 }
+import file_details
 import gzip
+import system
 import ./png/chunks
 import ./picture { Pixel }
 import ./png/pictures { Picture }
@@ -127,6 +130,27 @@ test "no picture replaces an input" with scenarios {
       "out/en.png: the picture would replace an input",
     )
     expect saved("out/en.png") == saved("photo.png")
+  })
+}
+
+test "no picture replaces a file that another label links to" with scenarios {
+  (link, contents) = each(
+    ("labels/zz.png", png_of(9, 9, (_, _) => red)),
+    ("labels/zz.txt", copy "0 0 1 1 Name".bytes),
+  )
+  with_shop(() => {
+    if link != "labels/zz.png" { write_file("labels/zz.png", png_of(9, 9, (_, _) => red)) }
+    write_file("labels/old/en.png", contents)
+    main_host().edit_disk(disk => {
+      with Fs, Disk, FileInfo, FileControl = edit disk {
+        file_details.make_symlink("old/en.png", system.any_path(link))
+      }
+    })
+
+    ran = run_command("photo.png bottle.txt labels labels/old")
+    expect ran.stderr == "labelwrap: labels/old/en.png: the picture would replace an input\n"
+    expect ran.exit_code == 2 and read_file_bytes("labels/old/en.png") == contents
+    expect saved("labels/old/zz.png").row(3)[12] == red
   })
 }
 
