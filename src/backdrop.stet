@@ -19,7 +19,7 @@ pub data Backdrop {
 }
 
 // Longer batches compress no better to speak of, and this many pixels fit in a core's cache.
-const batch_pixels = 1 << 17
+pub const best_batch_pixels = 1 << 17
 
 // What's made of a batch of rows, which all have the label or all don't.
 type Digest = unlabeled(Strip) | labeled(Band, mattes: List<List<Light>>, row_above: List<u8>)
@@ -28,29 +28,44 @@ type Digest = unlabeled(Strip) | labeled(Band, mattes: List<List<Light>>, row_ab
 type Trouble = damaged | needs_alpha
 
 // Also returns the matte light in each of the surface's rows, since it's measured as they go by.
-pub fn read(take photo: Png, surface: Surface) -> (Backdrop, List<List<Light>>) fails Problem {
+pub fn read(
+  take photo: Png,
+  surface: Surface,
+  batch_pixels: Int = best_batch_pixels,
+) -> (Backdrop, List<List<Light>>) fails Problem {
   (width, height) = (photo.layout.width, photo.layout.height)
   opaque = Format { width, height, samples: 3, color_chunks: photo.color_chunks }
+  ranges = batches(opaque, surface, batch_pixels)
   if not photo.layout.may_have_alpha() {
-    return read_as(take photo, opaque, surface) catch _ { fail :bad_pixels }
+    return read_as(take photo, opaque, surface, ranges) catch _ { fail :bad_pixels }
   }
 
   // Pictures have alpha only if some pixel needs it, and one that does is usually in the first row.
-  read_as(photo, opaque, surface) catch trouble {
+  read_as(photo, opaque, surface, ranges) catch trouble {
     if trouble is :damaged { fail :bad_pixels }
-    read_as(take photo, Format { ..opaque, samples: 4 }, surface) catch _ { fail :bad_pixels }
+    read_as(take photo, Format { ..opaque, samples: 4 }, surface, ranges) catch _ {
+      fail :bad_pixels
+    }
   }
 }
 
-fn read_as(take photo: Png, format: Format, surface: Surface) -> (Backdrop, List<List<Light>>)
-    fails Trouble {
+fn read_as(
+  take photo: Png,
+  format: Format,
+  surface: Surface,
+  ranges: [(Int, Int)],
+) -> (Backdrop, List<List<Light>>) fails Trouble {
   digests = if photo.layout.is_interlaced {
-    read_whole(photo, format, surface)
+    read_whole(photo, format, surface, ranges)
   } else {
     (layout, inflater) = photo.into_inflater()
-    read_in_stages(layout, take inflater, format, surface)
+    read_in_stages(layout, take inflater, format, surface, ranges)
   }
 
+  gathered(format, digests)
+}
+
+fn gathered(format: Format, take digests: List<Digest>) -> (Backdrop, List<List<Light>>) {
   var backdrop = Backdrop { format }, all_mattes = List<List<Light>>()
   for digest in take digests {
     match take digest {
@@ -73,7 +88,8 @@ fn read_as(take photo: Png, format: Format, surface: Surface) -> (Backdrop, List
 }
 
 // No row of an interlaced photo is complete until most of the file has been read.
-fn read_whole(photo: Png, format: Format, surface: Surface) -> List<Digest> fails Trouble {
+fn read_whole(photo: Png, format: Format, surface: Surface, ranges: [(Int, Int)]) -> List<Digest>
+    fails Trouble {
   size = format.row_size()
   var rows = List.filled(size, u8(0)), fits = true
   photo.each_row((pixels, _) => {
@@ -84,7 +100,7 @@ fn read_whole(photo: Png, format: Format, surface: Surface) -> List<Digest> fail
   }
 
   if not fits { fail :needs_alpha }
-  parallel.map(batches(format, surface), ((from, to)) => {
+  parallel.map(ranges, ((from, to)) => {
     digest(format, surface, from, rows.chunk(from, size), rows[(from + 1) * size..(to + 1) * size])
   })
 }
@@ -123,16 +139,10 @@ fn read_in_stages(
   take inflater: Inflater,
   format: Format,
   surface: Surface,
+  ranges: [(Int, Int)],
 ) -> List<Digest> fails Trouble {
-  ranges = batches(format, surface)
-  start = Stages {
-    inflater,
-    above: List.filled(layout.line_size(), u8(0)),
-    digests: List.filled_by(ranges.size, _ => none),
-  }
-
-  var end = parallel.work_through(
-    start,
+  end = parallel.work_through(
+    Stages(layout, take inflater, ranges.size),
     at_once: most_jobs,
     next: stages => stages.next_job(),
     run: job => run(job, layout, format, surface, ranges) catch e {
@@ -141,8 +151,21 @@ fn read_in_stages(
     finish: (stages, done) => stages.finish(done),
   )
 
-  if end.trouble is some(trouble) { fail trouble }
-  List.filled_by(ranges.size, i => end.digests[i].take() else panic("every job was done"))
+  end.into_digests()
+}
+
+fn Stages.new(layout: Layout, take inflater: Inflater, batch_count: Size) -> Stages {
+  Stages {
+    inflater,
+    above: List.filled(layout.line_size(), u8(0)),
+    digests: List.filled_by(batch_count, _ => none),
+  }
+}
+
+fn Stages.into_digests(take self) -> List<Digest> fails Trouble {
+  if @trouble is some(trouble) { fail trouble }
+  var digests = take @digests
+  List.filled_by(digests.size, i => digests[i].take() else panic("every job was done"))
 }
 
 fn Stages.next_job(edit self) -> Job? {
@@ -220,8 +243,8 @@ fn run(
 }
 
 // Returns each batch's first row, and the one after its last.
-fn batches(format: Format, surface: Surface) -> List<(Int, Int)> {
-  require surface.bottom() <= format.height
+fn batches(format: Format, surface: Surface, batch_pixels: Int) -> List<(Int, Int)> {
+  require surface.bottom() <= format.height, batch_pixels >= format.width
 
   // Each row is in one batch, in order, and no batch crosses the label's top or bottom.
   claim are_batches_to(format.height, result, surface)

@@ -85,3 +85,30 @@ test "an interlaced photo gives what the same pixels do in order" (seed: Int) {
   expect around_spans(one) == around_spans(other) and one_mattes == other_mattes
   expect kept_rows(one) == kept_rows(other)
 }
+
+// A test's `parallel.work_through` finishes each job before it takes the next, so this stands in
+// for several cores.
+test "the stages give the same, in whatever order their jobs finish" (seed: Int) {
+  var rng = random.new(seed)
+  picture = samples.any_photo(4 + rng.below(30), 1 + rng.below(30), edit rng)
+  surface = Surface(samples.any_bottle(picture, edit rng), picture.width, picture.height)
+  photo = pictures.open(pictures.any_file(picture, edit rng))
+  if photo.layout.is_interlaced { return }
+
+  format = Format { width: picture.width, height: picture.height, samples: 4, color_chunks: [] }
+  ranges = batches(format, surface, picture.width * (1 + rng.below(3)))
+  (expected, expected_mattes) = gathered(format, read_whole(photo, format, surface, ranges))
+  (layout, inflater) = photo.into_inflater()
+  var stages = Stages(layout, inflater, ranges.size), under_way = List<Job>()
+  cores = 1 + rng.below(most_jobs)
+  loop {
+    while under_way.size < cores and stages.next_job() is some(job) { under_way.push(job) }
+    if under_way.is_empty() { break }
+    stages.finish(run(under_way.remove(rng.below(under_way.size)), layout, format, surface, ranges))
+  }
+
+  (backdrop, mattes) = gathered(format, stages.into_digests())
+  expect backdrop.last_row_above == expected.last_row_above and mattes == expected_mattes
+  expect around_spans(backdrop) == around_spans(expected)
+    and kept_rows(backdrop) == kept_rows(expected)
+}

@@ -26,13 +26,17 @@ pub data Warning { name: Text, trouble: Trouble }
 // A label that's been turned, and is ready to paint.
 pub data Wrapped { front: Front, warnings: List<Warning> }
 
-pub fn Studio.new(take photo: Png, bottle: Bottle) -> Studio fails Mistake | Problem {
+pub fn Studio.new(
+  take photo: Png,
+  bottle: Bottle,
+  batch_pixels: Int = backdrop.best_batch_pixels,
+) -> Studio fails Mistake | Problem {
   surface = Surface(bottle, photo.layout.width, photo.layout.height) catch mistake {
     photo.check()  // Damage to a file is reported before anything else.
     fail mistake
   }
 
-  (backdrop, mattes) = backdrop.read(take photo, surface)
+  (backdrop, mattes) = backdrop.read(take photo, surface, batch_pixels)
   shades = lighting.shades(surface.rows, mattes)
   Studio { surface, backdrop, shades }
 }

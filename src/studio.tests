@@ -20,8 +20,12 @@ fn wrap(
 ) -> List<u8> {
   has_alpha = photo.pixels.any(pixel => pixel[3] < 255) or photo.width % 2 == 0
   studio = Studio(pictures.open(pictures.encode(photo, has_alpha, extra)), measured)
+  picture_file(studio, pictures.encode(artwork), marks)
+}
+
+fn picture_file(studio: Studio, artwork: [u8], marks: [Mark]) -> List<u8> {
   var file = List<u8>()
-  wrapped = studio.wrap(pictures.open(pictures.encode(artwork)), marks, 50)
+  wrapped = studio.wrap(pictures.open(artwork), marks, 50)
   var begun = studio.begin(bytes => file.extend(bytes))
   studio.finish(edit begun, wrapped.front, bytes => file.extend(bytes))
   file
@@ -85,6 +89,56 @@ test "a picture is exactly the plain version's" (seed: Int) {
   artwork = samples.any_artwork(1 + rng.below(min(girth * 3 / 2, 1000)), height, edit rng)
   mark = Mark { name: "dot", left: rng.below(min(artwork.width, girth)), top: 0, width: 1, height }
   expect_plain_picture(photo, measured, artwork, [mark])
+}
+
+fn expect_plain_from_any_files(
+  photo: Picture,
+  measured: Bottle,
+  artwork_height: Int,
+  batch_pixels: Int,
+  edit rng: random.Rng,
+) {
+  girth = Surface(measured, photo.width, photo.height).girth(artwork_height)
+  artwork = samples.any_artwork(1 + rng.below(min(girth * 3 / 2, 1000)), artwork_height, edit rng)
+  mark = Mark {
+    name: "dot",
+    left: rng.below(min(artwork.width, girth)),
+    top: 0,
+    width: 1,
+    height: 1,
+  }
+
+  studio = Studio(pictures.open(pictures.any_file(photo, edit rng)), measured, batch_pixels)
+  saved = pictures.decode(picture_file(studio, pictures.any_file(artwork, edit rng), [mark]))
+  expect saved == plain_picture(photo, measured, artwork, [mark])
+}
+
+// With a few rows in each batch, a small photo has as many strips and bands as a large one.
+test "it's the plain version's wherever the batches meet, from any kind of file" (seed: Int) {
+  var rng = random.new(seed)
+  photo = samples.any_photo(4 + rng.below(1 << rng.below(10)), 1 + rng.below(30), edit rng)
+  measured = samples.any_bottle(photo, edit rng)
+  batch_pixels = photo.width * (1 + rng.below(1 << rng.below(4)))
+  expect_plain_from_any_files(photo, measured, 1 + rng.below(12), batch_pixels, edit rng)
+}
+
+// These have two or more bands, a ground, compressed gaps, and enough rows to count in parts.
+test "a large photo's picture is exactly the plain version's" (seed: Int) {
+  set_time_limit(120s)
+  var rng = random.new(seed)
+  photo = samples.any_photo(600 + rng.below(60), 300 + rng.below(40), edit rng)
+  radii = [0, 100, 200, 340].map(y => "radius {y} {F64(130 * 256 + rng.below(40 * 256)) / 256.0}")
+  label = "label {rng.below(20)} {photo.height - rng.below(20)}"
+  measured = bottle.parse(
+    "axis {F64(200 * 256 + rng.below(200 * 256)) / 256.0}\n{label}\n{radii.join("\n")}"
+  )
+  expect_plain_from_any_files(
+    photo,
+    measured,
+    150 + rng.below(200),
+    backdrop.best_batch_pixels,
+    edit rng,
+  )
 }
 
 const example_photo: [u8] = embed "../example/jar.png"

@@ -1,7 +1,9 @@
 // Whole pictures, which only tests hold, and their files.
 import gzip
+import random
 import ../picture { Pixel, Side }
 import ./chunks
+import ./filters { Filter }
 import ./pieces { Pieces }
 import ./reader { Png }
 
@@ -46,12 +48,55 @@ pub fn encode(picture: Picture, has_alpha: Bool = true, extra: [u8] = []) -> Lis
     lines.extend(pixel[..if has_alpha { 4 } else { 3 }])
   }
 
+  file_of(picture, has_alpha, false, lines, extra)
+}
+
+// Where each pass of an interlaced file starts, and how far apart its pixels are.
+const adam7 = [
+  (0, 0, 8, 8),
+  (4, 0, 8, 8),
+  (0, 4, 4, 8),
+  (2, 0, 4, 4),
+  (0, 2, 2, 4),
+  (1, 0, 2, 2),
+  (0, 1, 1, 2),
+]
+
+// The file may be interlaced or have alpha that it doesn't need, and its rows have any filters.
+pub fn any_file(picture: Picture, edit rng: random.Rng) -> List<u8> {
+  has_alpha = rng.below(3) == 0 or picture.pixels.any(pixel => pixel[3] < 255)
+  (is_interlaced, step) = (rng.below(4) == 0, if has_alpha { 4 } else { 3 })
+  usual = if rng.below(2) == 0 { Filter.paeth } else { Filter.all[rng.below(5)] }
+  var lines = List<u8>()
+  for (left, top, across, down) in if is_interlaced { adam7.list() } else { [(0, 0, 1, 1)] } {
+    if left >= picture.width { continue }
+    var above = List.filled(step * (picture.width - left).ceil_div(across), u8(0))
+    for y in top..picture.height by down {
+      var row = List<u8>()
+      for x in left..picture.width by across { row.extend(picture.row(y)[x][..step]) }
+      filter = if rng.below(8) > 0 { usual } else { Filter.all[rng.below(5)] }
+      lines.grow_by(1 + row.size, 0)
+      filters.apply(filter, step, above, row, edit lines.last_items(1 + row.size))
+      above = row
+    }
+  }
+
+  file_of(picture, has_alpha, is_interlaced, lines, [])
+}
+
+fn file_of(
+  picture: Picture,
+  has_alpha: Bool,
+  is_interlaced: Bool,
+  lines: [u8],
+  extra: [u8],
+) -> List<u8> {
   var file = copy chunks.signature[..]
   (width, height) = (u32(picture.width).be_bytes(), u32(picture.height).be_bytes())
   chunks.add(edit file, "IHDR", concat([
     width,
     height,
-    [8, if has_alpha { 6 } else { 2 }, 0, 0, 0],
+    [8, if has_alpha { 6 } else { 2 }, 0, 0, u8(Int(is_interlaced))],
   ]))
   file.extend(extra)
   chunks.add(edit file, "IDAT", gzip.compress(lines, :zlib))

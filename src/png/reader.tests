@@ -1,6 +1,6 @@
 import random
 import sim
-import ./pictures { decode }
+import ./pictures { Picture, decode }
 
 fn file_of(width: u32, height: u32, kind: [u8], filtered: [u8], extra: [Chunk] = []) -> List<u8> {
   var file = copy chunks.signature[..]
@@ -105,4 +105,28 @@ test "no header, palette or rows make it panic" (noise: List<u8>, is_interlaced:
       expect (decode(file).width catch _ { width }) == width
     }
   }
+}
+
+// At this width, a batch has only seven or nine rows. Most rows repeat the one before.
+test "rows and their repeats are right wherever the batches meet" (seed: Int) {
+  var rng = random.new(seed), pixels = List<Pixel>()
+  (width, height, wanted) = (10_000, 20, 1 + rng.below(40))
+  var row = List<Pixel>.filled(width, [0, 0, 0, 255])
+  for _ in 0..height {
+    if rng.below(3) == 0 {
+      row[rng.below(2 * wanted)][rng.below(3)] = u8(rng.below(256))
+    }
+
+    pixels.extend(row)
+  }
+
+  picture = Picture { width, height, pixels }
+  var y = 0
+  pictures.open(pictures.any_file(picture, edit rng)).each_row(wanted, (read, is_repeat) => {
+    expect read[..wanted] == picture.row(y)[..wanted]
+    expect not is_repeat or read[..wanted] == picture.row(y - 1)[..wanted]
+    y += 1
+  })
+
+  expect y == height
 }
