@@ -6,7 +6,7 @@ import ./png/pictures { Picture }
 import ./plain/front as plain_front
 import ./plain/lighting as plain_lighting
 import ./plain/paint as plain_paint
-import ./samples
+import ./samples { decoded, encoded, luminance, overlap }
 import ./surface { Surface }
 import ./turn { Turn }
 
@@ -118,16 +118,6 @@ fn plain_girth(jar: Jar, artwork_height: Int) -> F64 {
   (tau * widest * F64(artwork_height) / (4.0 * (1.0 + jar.flare * jar.flare).sqrt())).ceil()
 }
 
-fn overlap(a: F64, b: F64, c: F64, d: F64) -> F64 { max(min(b, d) - max(a, c), 0.0) }
-
-fn decoded(code: u8) -> F64 {
-  if code <= 10 { F64(code) / 3294.6 } else { ((F64(code) + 14.025) / 269.025).pow(2.4) }
-}
-
-fn encoded(share: F64) -> F64 {
-  if share <= 0.0031308 { share * 3294.6 } else { 269.025 * share.pow(1.0 / 2.4) - 14.025 }
-}
-
 // These lengths and slopes are exact in 256ths of a pixel, so both versions see the same bottle.
 fn any_jar(seed: Int) -> Jar {
   var rng = random.new(seed)
@@ -217,11 +207,6 @@ fn any_color(edit rng: random.Rng) -> Pixel {
   var color = black
   for k in 0..3 { color[k] = u8((rng.below(320) - 32).clamp(0, 255)) }
   color
-}
-
-// The amount of light in a color, by the sRGB standard.
-fn luminance(color: Pixel) -> F64 {
-  0.2126 * decoded(color[0]) + 0.7152 * decoded(color[1]) + 0.0722 * decoded(color[2])
 }
 
 fn is_neutral(color: Pixel) -> Bool { color[0] == color[1] and color[1] == color[2] }

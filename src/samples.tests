@@ -99,3 +99,18 @@ pub fn lits_of(photo: Picture, surface: Surface, count: Samples = 4) -> List<Mea
   shades = lighting.shades(surface.rows, splits.map(split => split.mattes))
   List.filled_by(splits.size, i => Measured { shades: shades[i], glints: splits[i].glints })
 }
+
+pub fn overlap(a: F64, b: F64, c: F64, d: F64) -> F64 { max(min(b, d) - max(a, c), 0.0) }
+
+pub fn decoded(code: u8) -> F64 {
+  if code <= 10 { F64(code) / 3294.6 } else { ((F64(code) + 14.025) / 269.025).pow(2.4) }
+}
+
+pub fn encoded(share: F64) -> F64 {
+  if share <= 0.0031308 { share * 3294.6 } else { 269.025 * share.pow(1.0 / 2.4) - 14.025 }
+}
+
+// The amount of light in a color, by the sRGB standard.
+pub fn luminance(color: Pixel) -> F64 {
+  0.2126 * decoded(color[0]) + 0.7152 * decoded(color[1]) + 0.0722 * decoded(color[2])
+}

@@ -5,6 +5,7 @@ import ./plain/lighting as plain_lighting
 import ./plain/paint as plain_paint
 import ./png/pictures { Picture }
 import ./samples
+import ./scenes
 
 fn noise(width: Int, height: Int, edit rng: random.Rng) -> Picture {
   pixels = List<Pixel>.filled_by(width * height, _ => u32(rng.below(1 << 32)).le_bytes())
@@ -139,6 +140,24 @@ test "a large photo's picture is exactly the plain version's" (seed: Int) {
     backdrop.best_batch_pixels,
     edit rng,
   )
+}
+
+test "on a tapered, shaded and shiny jar, a picture is the one that floats give" (seed: Int) {
+  var rng = random.new(seed)
+  scene = scenes.any_scene(edit rng)
+  photo = scene.photo()
+  height = 1 + rng.below(2 * photo.height)
+  girth = scene.girth(height)
+  artwork = samples.any_artwork(1 + rng.below(girth * 3 / 2), height, edit rng)
+  left = rng.below(min(artwork.width, girth))
+  width = 1 + rng.below(min(artwork.width, girth) - left)
+  mark = Mark { name: "words", left, top: 0, width, height }
+  saved = pictures.decode(wrap(photo, bottle.parse(scene.measurements()), artwork, [mark]))
+  for i, expected in scene.with_label(artwork, F64(left) + F64(width) / 2.0) {
+    for k in 0..3 {
+      expect expected.least[k] - 1.0 < F64(saved.pixels[i][k]) < expected.most[k] + 1.0
+    }
+  }
 }
 
 const example_photo: [u8] = embed "../example/jar.png"
