@@ -3,6 +3,7 @@
 
 The pictures are written and read here with Python's zlib, so none of the program's code checks itself.
 """
+import math
 import os
 import random
 import struct
@@ -108,6 +109,32 @@ def large_batch():
         assert row != photo[y]
 
 
+def short_label():
+    """Reads back every pixel of a picture that's made from a dozen batches, on all cores."""
+    photo = [grain(1200, 60 + y // 8) for y in range(1100)]
+    radii = [300 + rng.randrange(250) for _ in range(9)]
+    bottle = "axis 600.3\nlabel 150 950\n" + "".join(f"radius {150 + 100 * i} {r}\n" for i, r in enumerate(radii))
+    lines = wrap("short", photo, bottle, [bytes([255, 0, 0]) * 60] * 100, "")
+
+    # The label has its true proportions where the bottle is widest, which gives the angle to its ends.
+    side = sum(math.hypot(100, lower - upper) for upper, lower in zip(radii, radii[1:]))
+    reach = math.sin(30 / 100 * side / max(radii))
+    row = bytes(3 * 1200)
+    for y, line in enumerate(lines):
+        row = unfilter(line, row)
+        if not 150 <= y < 950:
+            assert row == photo[y]
+            continue
+        i, down = divmod(y - 150, 100)
+        half = reach * (radii[i] + (radii[i + 1] - radii[i]) * (down + 0.5) / 100)
+
+        # Rounding the girth up to whole columns may move an end by a pixel or so.
+        left, right = round(600.3 - half), round(600.3 + half)
+        assert row[: 3 * (left - 3)] == photo[y][: 3 * (left - 3)]
+        assert row[3 * (right + 3) :] == photo[y][3 * (right + 3) :]
+        assert all(row[3 * x] > 100 > row[3 * x + 1] for x in range(left + 3, right - 3))
+
+
 def extreme(name, photo_size, bottle, artwork_size):
     """Wraps flat teal around an evenly lit bottle, and returns the rows."""
     photo = [GRAY * photo_size[0]] * photo_size[1]
@@ -119,6 +146,7 @@ def extreme(name, photo_size, bottle, artwork_size):
 
 
 large_batch()
+short_label()
 
 widest = "axis 32767.5\nradius 0 32767.5\nradius 3 32767.5\nlabel 1 2"
 bare = GRAY * MAX_SIDE

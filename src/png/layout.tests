@@ -43,6 +43,18 @@ test "an impossible header is refused" {
   expect layout_of(header(65_536, 8, 2)) fails Problem.too_large
 }
 
+test "a missing header, an unknown method or a palette or transparency of the wrong size is refused" {
+  expect Layout.read([]) fails Problem.bad_header
+  expect layout_of(
+    header(1, 8, 2)[..10] + each([1, 0, 0], [0, 1, 0], [0, 0, 2])
+  ) fails Problem.bad_header
+
+  (palette, clear) = (Chunk { kind: "PLTE", body: [1, 2, 3] }, Chunk { kind: "tRNS", body: [0, 0] })
+  expect layout_of(header(1, 8, 3), [Chunk { kind: "PLTE", body: [1, 2] }]) fails Problem.bad_header
+  expect layout_of(header(1, 8, 3), [palette, clear]) fails Problem.bad_header
+  expect layout_of(header(1, 8, 2), [clear]) fails Problem.bad_header
+}
+
 test "an unknown chunk is skipped only if its name allows that" {
   expect layout_of(header(1, 8, 2), [Chunk { kind: "nEWs", body: [] }]) succeeds
   expect layout_of(header(1, 8, 2), [Chunk { kind: "NEWs", body: [] }]) fails Problem.unknown_chunk
