@@ -77,8 +77,6 @@ simd fn rise_to_the_horizon(angles: [u32]) -> Bool {
 
   var falls = u32(0)
   for i in 1..angles.size {
-    invariant falls != 0 or every j in 1..i { angles[j - 1] <= angles[j] }
-
     falls |= if angles[i - 1] <= angles[i] { 0 } else { 1 }
   }
 
@@ -89,14 +87,7 @@ pub inline fn Angles.at(self, edge: Int) -> Int {
   claim 0 <= edge < @count and result == @all[edge]
 
   narrow = u16(edge)
-  passed = masks.bitmask_x32(k => @ends[k] <= narrow)
-  proof if 0 <= edge < @count { low_bits_are_counted(passed, @all[edge] / sector) }
-  passed.count_ones() * sector + @offsets[edge]
-}
-
-proof fn low_bits_are_counted(mask: u32, count: Int) {
-  require 0 <= count <= 32, every k in 0..32 { has_bit32(mask, k) == (k < count) }
-  claim mask.count_ones() == count by bits
+  masks.bitmask_x32(k => @ends[k] <= narrow).count_ones() * sector + @offsets[edge]
 }
 
 // Returns how many of the edges are less far around than this.

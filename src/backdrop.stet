@@ -252,6 +252,7 @@ fn batches(format: Format, surface: Surface, batch_pixels: Int) -> List<(Int, In
   most = batch_pixels / format.width
   var found = List<(Int, Int)>(), from = 0
   while from < format.height {
+    // The batches so far end where the next one starts.
     invariant from <= format.height and are_batches_to(from, found, surface)
 
     end = [surface.top, surface.bottom()].first_where(edge => edge > from) else format.height

@@ -84,11 +84,7 @@ pub fn Canvas.add_row<E>(
   spec row = bare.with_kept(@current, samples)
   spec is_ready = @is_ready_for(bare, samples)
   proof if is_ready and @rows.last() is some(latest) { line_is_joined(bare, samples, latest, row) }
-  prove if is_ready {
-    @rows.last() is some(latest) and @above[from..to] == latest[from..to]
-  }
 
-  prove @current[from..to] == row[from..to]
   file.add_gap(bare.gap, add)
   file.add_span(@above[from..to], @current[from..to])
   @rows = proof_only(@rows + [row])

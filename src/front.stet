@@ -79,13 +79,7 @@ pub fn Front.add_row(edit self, pixels: [Pixel], is_repeat: Bool = false) {
   // changes.
   claim every i, patch in @patches { has_gained(patch, (old @patches)[i], pixels, is_repeat) }
 
-  for done, edit patch in @patches {
-    invariant every i in 0..done {
-      has_gained(@patches[i], (old @patches)[i], pixels, is_repeat)
-    }
-
-    invariant @patches[done..] == (old @patches)[done..]
-
+  for edit patch in @patches {
     runs = if is_repeat {
       patch.rows[patch.rows.size - 1]
     } else {
@@ -158,19 +152,12 @@ simd fn runs_of(pixels: [Pixel]) -> List<Run> {
       }
 
       last = at + masks.first_set_bit(ends)
-      prove every x in at + from..last { pixels[x] == pixels[x + 1] } by {
-        prove not has_bit(ends, x - at)
-      }
+      prove every x in at + from..last { pixels[x] == pixels[x + 1] }
 
-      prove every x in at + from..last + 1 { pixels[x] == pixels[at + from] }
       prove are_runs_before(runs, pixels, last)
       spec from = last + 1 - at
       runs.push(Run { end: u16(last + 1), color: pixels[last] })
       ends = masks.clear_first_set_bit(ends)
-    }
-
-    prove every x in at + from..at + 16 { pixels[x] == pixels[x + 1] } by {
-      prove not has_bit(ends, x - at)
     }
 
     prove every x in at + from..at + 17 { pixels[x] == pixels[at + from] }

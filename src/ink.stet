@@ -183,11 +183,8 @@ fn find_flats(front: Front, blended: [List<Blend>], row: Row) -> List<Flat> {
 
     start = start_of(patch)
     add_flat(edit flats, row, front.girth, bare_from, start, no_ink)
-    spec earlier = flats
     var from = 0
     for blend in blended[i] {
-      invariant earlier.is_prefix_of(flats)
-
       to = Int(blend.end)
       if blend.is_pure & (to - from > shortest) {
         ink = of_color(blend.color)
@@ -301,7 +298,6 @@ simd fn strokes_of(flats: [Flat], mixed: [Mixed], areas: [Sums], girth: Girth) -
   strokes.reserve(flats.size + areas.size)
   for i, flat in flats {
     invariant done == if i == 0 { 0 } else { flats[i - 1].to }
-    invariant if done == 0 { strokes.is_empty() } else { fill_a_row(strokes, done) }
     invariant every j in 0..i { flats[j].to <= done and has_stroke(strokes, flats[j]) }
 
     spec earlier = strokes

@@ -241,22 +241,13 @@ fn glints_of(
     )
   }
 
-  columns = shiny_columns(excesses)
-  glints = columns.map(x => {
+  shiny_columns(excesses).map(x => {
     photographed = color_at(bytes, samples * x)
     Glint {
       x,
       shine: shine_of(levels_at(seen, x), levels_at(floors, x), excesses[x], photographed),
     }
   })
-
-  prove every x in 0..seen[0].size {
-    if excesses[x] > 0 {
-      any glint in glints { glint.x == x }
-    }
-  }
-
-  glints
 }
 
 // The light in a pixel's red, green and blue, and then its brightness.
@@ -341,7 +332,6 @@ fn floors_of(seen: Planes, half_width: Int) -> Planes {
     }
   } by {
     spec least = max(3 * max(Int(seen[bright][left]), Int(seen[bright][right])), 1)
-    prove sides[x] <= max(floors[bright][left], floors[bright][right])
     opening_keeps_band(seen[bright], width, left, right, x, least)
     opening_keeps_band(seen[bright], count.ceil_div(cores_across), left, right, x, least)
   }
@@ -377,14 +367,6 @@ fn lower_planes(edit floors: Planes, half_width: Int, peaks: [Light], bright_sid
   }
 
   for k in 0..4 {
-    invariant every j in 0..4 {
-      if j < k {
-        is_lowered(floors[j], (old floors)[j], half_width, peaks, bright_sides)
-      } else {
-        floors[j] == (old floors)[j]
-      }
-    }
-
     lower_under_bands(edit floors[k], band_sides(floors[k], half_width), peaks, bright_sides)
   }
 }
@@ -518,8 +500,6 @@ simd fn shiny_columns(excesses: [Light]) -> List<u16> {
 
   var columns = List<u16>()
   for number in 0..excesses.size / 64 {
-    invariant are_shiny_before(columns, excesses, 64 * number)
-
     block = excesses.chunk(number, 64)
     var shiny = masks.bitmask_x64(k => block[k] > 0)
     spec var from = 0
@@ -529,19 +509,9 @@ simd fn shiny_columns(excesses: [Light]) -> List<u16> {
         has_bit(shiny, k) == (k >= from and excesses[64 * number + k] > 0)
       }
 
-      prove every x in 64 * number + from..64 * number + masks.first_set_bit(shiny) {
-        excesses[x] == 0
-      } by {
-        prove not has_bit(shiny, x - 64 * number)
-      }
-
       spec from = masks.first_set_bit(shiny) + 1
       columns.push(u16(64 * number + masks.first_set_bit(shiny)))
       shiny = masks.clear_first_set_bit(shiny)
-    }
-
-    prove every x in 64 * number + from..64 * number + 64 { excesses[x] == 0 } by {
-      prove not has_bit(shiny, x - 64 * number)
     }
   }
 

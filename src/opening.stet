@@ -26,15 +26,9 @@ pub simd fn open(levels: [Light], width: Int, beyond: Light = 0) -> List<Light> 
   var runs = List.filled(levels.size + 2 * margin + lanes, beyond)
   runs[margin..margin + levels.size].copy_from(levels)
   spec padded = runs
-  prove every i in 0..levels.size { padded[i + margin] == levels[i] }
   fold_runs(edit runs, levels.size + 2 * margin, width, :lowest)
   spec lows = runs
   fold_runs(edit runs, levels.size + margin, width, :highest)
-  prove every x in 0..levels.size {
-    any start in x..x + width {
-      runs[x] == lows[start] and lows[start] == extreme_of(padded, start, start + width, :lowest)
-    }
-  }
 
   prove every start in 0..levels.size - width + 1, x in start..start + width {
     runs[x] >= lows[start + margin]
@@ -73,18 +67,14 @@ inline fn fold_runs(edit levels: [Light], count: Int, width: Int, extreme: Extre
   var covered = 1
   while covered < width {
     invariant 1 <= covered <= width
+
+    // Each level is the extreme of a run that's `covered` long, and two that overlap make a longer.
     invariant every i in 0..count - covered + 1 {
       levels[i] == extreme_of(old levels, i, i + covered, extreme)
     }
 
     step = min(covered, width - covered)
     pick_pairs(edit levels, count - covered - step + 1, step, extreme)
-    prove every i in 0..count - covered - step + 1 {
-      levels[i] == extreme_of(old levels, i, i + covered + step, extreme)
-    } by {
-      overlapping_runs_join(old levels, i, covered, step, extreme)
-    }
-
     covered += step
   }
 }
@@ -98,30 +88,10 @@ inline fn pick_pairs(edit levels: [Light], count: Int, step: Int, extreme: Extre
 
   var at = 0
   while at < count {
-    invariant every i in 0..min(at, count) {
-      levels[i] == extreme.pick((old levels)[i], (old levels)[i + step])
-    }
-
-    invariant every i in at..levels.size { levels[i] == (old levels)[i] }
-
     var picked = [u16(0); lanes]
     (here, ahead) = (levels[at..at + lanes], levels[at + step..at + step + lanes])
     for k in 0..lanes { picked[k] = extreme.pick(here[k], ahead[k]) }
     levels[at..at + lanes].copy_from(picked)
     at += lanes
   }
-}
-
-proof fn overlapping_runs_join(
-  levels: [Light],
-  from: Int,
-  length: Int,
-  step: Int,
-  extreme: Extreme,
-) {
-  require 0 <= from, 1 <= step <= length, from + length + step <= levels.size
-  claim extreme_of(levels, from, from + length + step, extreme) == extreme.pick(
-    extreme_of(levels, from, from + length, extreme),
-    extreme_of(levels, from + step, from + step + length, extreme),
-  )
 }

@@ -294,9 +294,6 @@ proof fn black_ink_keeps_the_order(
   require dim <= bright, dim_shine <= bright_shine
   claim partly_under_ink(dim, 0, opacity, coverage, shade, dim_shine)
     <= partly_under_ink(bright, 0, opacity, coverage, shade, bright_shine)
-
-  prove under_ink(dim, 0, opacity, shade, dim_shine)
-    <= under_ink(bright, 0, opacity, shade, bright_shine)
 }
 
 proof fn strokes_rise(strokes: [Stroke]) {
@@ -329,13 +326,10 @@ simd fn paint_strokes<samples>(
   }
 
   proof strokes_rise(strokes)
-  proof glints_rise(lit.glints)
   lay_ground<samples>(edit painted, bare, lit.shades, ground)
   var from: Size = 0, next: Size = 0
   for i, stroke in strokes {
     invariant from == if i == 0 { 0 } else { Int(strokes[i - 1].end) }
-    invariant next <= lit.glints.size
-      and every j, glint in lit.glints { (j < next) == (glint.x < from) }
     invariant every x in 0..lit.shades.size - 1 {
       if x < from {
         pixel_is(painted, samples, x, by_the_rule(bare, samples, strokes, lit, x, subpixels), bare)
@@ -351,7 +345,6 @@ simd fn paint_strokes<samples>(
     }
 
     to = Int(stroke.end)
-    prove every x in from..to { ink.at(strokes, x) == stroke.ink }
     paint_stroke<samples>(edit painted, bare, lit, from, to, stroke.ink, ground.ink, edit next)
     from = to
   }
@@ -373,9 +366,6 @@ inline fn lay_ground<samples>(edit painted: [u8], bare: [u8], shades: [Light], g
   if ground.ink == no_ink { return painted.copy_from(bare) }
   coat<samples>(edit painted, bare, shades, ground.colors)
   proof opaque_ink_is_painted_alike(ground.ink)
-  prove every x in 0..shades.size - 1 {
-    color_at(painted, samples * x) == matte_color(ground.ink, shades[x])
-  }
 }
 
 inline fn paint_stroke<samples>(
@@ -457,12 +447,7 @@ inline fn coat<samples>(edit painted: [u8], bare: [u8], shades: [Light], colors:
     for k in 0..16 { wide[k] = u32(shades[done + k]) }
     for k in 0..16 { words[k] = colors[wide[k] / 4] }
     for k in 0..16 { words[k] = color_in(words[k], wide[k]) }
-    prove every k in 0..16 {
-      words[k] == color_in(colors[shades[done + k] / 4], u32(shades[done + k]))
-    }
-
     painted[3 * done..3 * done + 64].copy_from(closed_up(words))
-    prove every x in done..done + 16 { packed(color_at(painted, 3 * x), 8) == words[x - done] }
     done += 16
   }
 

@@ -159,7 +159,4 @@ proof fn taper_only_narrows(share: F64, radius: Radius, widest: Radius, size: Pe
     radius <= widest,
     F64(size) <= 100.0 * share * F64(radius) / F64(widest) + 1e-6
   claim 100.0 * share >= F64(size) - 1e-3
-
-  prove F64(radius) <= F64(widest)
-  prove 100.0 * share * F64(radius) / F64(widest) <= 100.0 * share + 1e-6
 }

@@ -216,8 +216,6 @@ fn Studio.add_band<E>(
 
   spec was_ready = canvas.is_in(file, []) and canvas.is_ready_for(band.rows[0], band.samples)
   for y, bare in band.rows {
-    invariant canvas.earlier_lines == (old canvas).earlier_lines
-      and (old canvas).rows.is_prefix_of(canvas.rows)
     invariant canvas.rows.size == (old canvas).rows.size + y
     invariant y == 0
       or canvas.ends_with(

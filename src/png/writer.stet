@@ -162,7 +162,6 @@ pub fn Format.gaps(self, above: [u8], rows: [u8], spans: [Span]) -> List<Gap> {
 
     upper = if y == 0 { above } else { rows.chunk(y - 1, above.size) }
     filters.apply(:up, @samples, upper, rows.chunk(y, above.size), edit line)
-    prove line == up_line(row_of(above, rows, y - 1), row_of(above, rows, y))
     bytes.extend(line[..1 + span.from * @samples])
     filtered.push(replace(edit bytes, copy line[1 + span.to * @samples..]))
   }
@@ -234,11 +233,7 @@ pub fn Writer.add_strip<E>(edit self, strip: Strip, add: fn([u8]) fails E) fails
 pub fn Writer.add_strips<E>(edit self, strips: [Strip], add: fn([u8]) fails E) fails E {
   claim if succeeds { @lines == old @lines + strips.flat_map(strip => strip.lines) }
 
-  for i, strip in strips {
-    invariant @lines == old @lines + strips[..i].flat_map(done => done.lines)
-
-    @add_strip(strip, add)
-  }
+  for strip in strips { @add_strip(strip, add) }
 }
 
 pub fn Writer.add_gap<E>(edit self, gap: Gap, add: fn([u8]) fails E) fails E {
