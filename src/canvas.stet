@@ -84,7 +84,6 @@ pub fn Canvas.add_row<E>(
   spec row = bare.with_kept(@current, samples)
   spec is_ready = @is_ready_for(bare, samples)
   proof if is_ready and @rows.last() is some(latest) { line_is_joined(bare, samples, latest, row) }
-
   file.add_gap(bare.gap, add)
   file.add_span(@above[from..to], @current[from..to])
   @rows = proof_only(@rows + [row])

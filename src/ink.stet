@@ -327,6 +327,7 @@ simd fn strokes_of(flats: [Flat], mixed: [Mixed], areas: [Sums], girth: Girth) -
   strokes
 }
 
+// This rests on the order of the patches and their runs, and is checked for each row.
 fn are_in_order(flats: [Flat]) -> Bool {
   every i, flat in flats {
     (if i == 0 { 0 } else { flats[i - 1].to }) <= flat.from <= flat.to

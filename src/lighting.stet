@@ -4,6 +4,8 @@
 // is the highest level that some wide stretch around it stays above (a morphological opening), and
 // a pixel has shine only if it's well brighter than its floor. Under a broad band that's far
 // brighter than the bottle on both sides of it, the floor is lowered to the level of those sides.
+part proofs/lighting
+
 import masks
 import parallel
 import ./bottle { subpixels }
@@ -177,19 +179,6 @@ spec fn brights_of(bytes: [u8], samples: Samples) -> [Light] {
   range_list(0, bytes.size / samples).map(x => brightness_of(color_at(bytes, samples * x)))
 }
 
-proof fn light_over_low_floor_shines(
-  color: [Light; 3],
-  floor: Levels,
-  left: [Light; 3],
-  right: [Light; 3],
-) {
-  require every k in 0..4 { floor[k] <= max(levels_of(left)[k], levels_of(right)[k]) }
-  claim floor[bright] + grain_over(floor) <= most_matte(left, right)
-  claim any k in 0..3 {
-    color[k] - floor[k] - grain_over(floor) >= brightness_of(color) - most_matte(left, right)
-  }
-}
-
 // A pixel that a horizon crosses has some of the background in it, so it's lit as its neighbor is,
 // though in its own color.
 fn levels_on(bytes: [u8], samples: Samples, row: Row) -> Planes {
@@ -341,22 +330,6 @@ fn floors_of(seen: Planes, half_width: Int) -> Planes {
   peaks = band_peaks(cores, floors[bright])
   lower_planes(edit floors, half_width, peaks, sides)
   floors
-}
-
-proof fn opening_keeps_band(
-  levels: [Light],
-  width: Int,
-  left: Int,
-  right: Int,
-  x: Int,
-  least: Int,
-) {
-  require 0 <= left < x < right < levels.size, 1 <= width < right - left
-  require every i in left + 1..right { levels[i] >= least }
-  claim open(levels, width)[x] >= least
-
-  spec start = min(x, right - width)
-  prove any i in start..start + width { open(levels, width)[x] >= levels[i] }
 }
 
 fn lower_planes(edit floors: Planes, half_width: Int, peaks: [Light], bright_sides: [Light]) {

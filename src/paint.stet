@@ -2,6 +2,8 @@
 //
 // A row first gets a coat of the label's ground, which takes one lookup for each pixel. The other
 // inks and the glints are then painted over that.
+part proofs/paint
+
 import cpu/simd
 import ./bottle { subpixels }
 import ./front { Front }
@@ -21,7 +23,7 @@ pub type Ground { ink: Ink, colors: List<u32> }
 
 spec fn is_table_for(colors: [u32], ink: Ink) -> Bool {
   colors.size == entries and every shade: Light {
-    color_in(colors[shade / 4], u32(shade)) == packed(matte_color(ink, shade), 8)
+    color_in(colors[shade / 4], u32(shade)) == packed(matte_color(ink, shade))
   }
 }
 
@@ -29,11 +31,7 @@ spec fn matte_color(ink: Ink, shade: Light) -> Color {
   under_opaque_ink(factors_of(ink), shade, no_shine)
 }
 
-spec fn packed(color: Color, bits: Int) -> Int {
-  require 0 <= bits <= 10
-
-  color[0] + (Int(color[1]) << bits) + (Int(color[2]) << (2 * bits))
-}
+spec fn packed(color: Color) -> Int { color[0] + (Int(color[1]) << 8) + (Int(color[2]) << 16) }
 
 const entries = (light.full + 1) / 4
 
@@ -59,7 +57,7 @@ pub fn Ground.new(front: Front) -> Ground {
 inline fn entry_for(factors: [Factor; 3], first: Int) -> u32 {
   require 0 <= first <= light.full - 3, first % 4 == 0
   claim every shade in first..first + 4 {
-    color_in(result, u32(shade)) == packed(under_opaque_ink(factors, u16(shade), no_shine), 8)
+    color_in(result, u32(shade)) == packed(under_opaque_ink(factors, u16(shade), no_shine))
   }
 
   colors = [
@@ -80,7 +78,7 @@ inline fn entry_of(colors: [Color; 4]) -> u32 {
     colors[0][k] <= colors[1][k] <= colors[2][k] <= colors[3][k] <= colors[0][k] + 1
   }
 
-  claim every shade: u32 { color_in(result, shade) == packed(colors[shade % 4], 8) }
+  claim every shade: u32 { color_in(result, shade) == packed(colors[shade % 4]) }
 
   var entry = u32(0)
   for color in colors {
@@ -88,22 +86,6 @@ inline fn entry_of(colors: [Color; 4]) -> u32 {
   }
 
   entry
-}
-
-proof fn near_shades_have_near_colors(factors: [Factor; 3], dim: Int, bright: Int) {
-  require 0 <= dim <= bright <= min(dim + 3, light.full)
-  claim every k in 0..3 {
-    (low, high) = (
-      under_opaque_ink(factors, u16(dim), no_shine)[k],
-      under_opaque_ink(factors, u16(bright), no_shine)[k],
-    )
-    low <= high <= low + 1
-  } by {
-    light.near_lights_have_near_codes(
-      opaque_light(factors[k], u16(dim), 0),
-      opaque_light(factors[k], u16(bright), 0),
-    )
-  }
 }
 
 // `bare` is the photo from one horizon to the other, and `painted` becomes that with the label on.
@@ -235,81 +217,6 @@ spec fn is_lit_fairly(painted: Color, photographed: Color, ink: Ink, shine: [Lig
   }
 }
 
-proof fn light_is_fair(
-  photographed: Color,
-  ink: Ink,
-  coverage: Coverage,
-  shade: Light,
-  shine: [Light; 3],
-) {
-  require lighting.is_true_to(shine, [
-    light.from_srgb(photographed[0]),
-    light.from_srgb(photographed[1]),
-    light.from_srgb(photographed[2]),
-  ])
-  claim is_lit_fairly(
-    paint_pixel(photographed, ink, coverage, shade, shine),
-    photographed,
-    ink,
-    shine,
-  )
-
-  spec painted = paint_pixel(photographed, ink, coverage, shade, shine)
-  prove every j in 0..3, k in 0..3 {
-    painted[j] >= light.to_srgb(shine[j])
-      and if ink[j] == 0 and ink[k] == 0 {
-        painted[j] <= photographed[j]
-          and if painted[j] > painted[k] { photographed[j] > photographed[k] }
-      }
-  } by {
-    spec (bare, other_bare) = (light.from_srgb(photographed[j]), light.from_srgb(photographed[k]))
-    spec mixed = partly_under_ink(bare, ink[j], ink[alpha], coverage, shade, shine[j])
-    spec other = partly_under_ink(other_bare, ink[k], ink[alpha], coverage, shade, shine[k])
-    prove if ink[alpha] > 0 {
-      painted[j] == light.to_srgb(mixed) and painted[k] == light.to_srgb(other)
-    }
-
-    light.code_survives_the_trip(photographed[j])
-    light.code_survives_the_trip(photographed[k])
-    light.codes_keep_the_order(shine[j], bare)
-    light.codes_keep_the_order(shine[j], mixed)
-    light.codes_keep_the_order(mixed, bare)
-    light.codes_keep_the_order(mixed, other)
-    light.codes_keep_the_order(other_bare, bare)
-    if bare <= other_bare {
-      black_ink_keeps_the_order(bare, other_bare, shine[j], shine[k], ink[alpha], coverage, shade)
-    }
-  }
-}
-
-proof fn black_ink_keeps_the_order(
-  dim: Light,
-  bright: Light,
-  dim_shine: Light,
-  bright_shine: Light,
-  opacity: u16,
-  coverage: Coverage,
-  shade: Light,
-) {
-  require dim <= bright, dim_shine <= bright_shine
-  claim partly_under_ink(dim, 0, opacity, coverage, shade, dim_shine)
-    <= partly_under_ink(bright, 0, opacity, coverage, shade, bright_shine)
-}
-
-proof fn strokes_rise(strokes: [Stroke]) {
-  require every i in 1..strokes.size { strokes[i - 1].end < strokes[i].end }
-  claim every j in 0..strokes.size {
-    every i in 0..j { strokes[i].end < strokes[j].end }
-  }
-}
-
-proof fn glints_rise(glints: [Glint]) {
-  require every i in 1..glints.size { glints[i - 1].x < glints[i].x }
-  claim every j in 0..glints.size {
-    every i in 0..j { glints[i].x < glints[j].x }
-  }
-}
-
 simd fn paint_strokes<samples>(
   edit painted: [u8],
   bare: [u8],
@@ -421,14 +328,6 @@ inline fn paint_stroke<samples>(
   }
 }
 
-proof fn opaque_ink_is_painted_alike(ink: Ink) {
-  require ink[alpha] == light.full
-  claim every bare: Color, shade: Light, shine: [Light; 3] {
-    under_opaque_ink(factors_of(ink), shade, shine)
-      == paint_pixel(bare, ink, subpixels, shade, shine)
-  }
-}
-
 // It may leave out the last pixel, so that each of the others can be stored as four bytes.
 inline fn coat<samples>(edit painted: [u8], bare: [u8], shades: [Light], colors: [u32]) {
   require bare.size == samples * shades.size, painted.size == bare.size
@@ -460,7 +359,7 @@ inline fn coat<samples>(edit painted: [u8], bare: [u8], shades: [Light], colors:
 }
 
 inline fn closed_up(words: [u32; 16]) -> [u8; 64] {
-  claim every k in 0..16 { packed(color_at(result, 3 * k), 8) == words[k] % (1 << 24) }
+  claim every k in 0..16 { packed(color_at(result, 3 * k)) == words[k] % (1 << 24) }
 
   var bytes = [u8(0); 64], closed = [u8(0); 64]
   for k in 0..16 { bytes.store_le32(4 * k, words[k]) }
@@ -476,7 +375,7 @@ spec fn is_coated_at(
   shades: [Light],
   colors: [u32],
 ) -> Bool {
-  packed(color_at(painted, samples * x), 8) == color_in(colors[shades[x] / 4], u32(shades[x]))
+  packed(color_at(painted, samples * x)) == color_in(colors[shades[x] / 4], u32(shades[x]))
     and (samples == 3 or painted[4 * x + 3] == bare[4 * x + 3])
 }
 
