@@ -31,3 +31,5 @@
 - Files in LABELS whose names begin with a dot are ignored, and a folder with no artwork is an error.
 - A picture from an earlier run is replaced, but it stays if its label is now refused.
 - OUT can't be the same folder as LABELS.
+- A label is refused if its picture would replace the photo, the bottle, or any label's artwork or NAME.txt, by whatever link that's reached.
+- A link in LABELS that leads out of that folder isn't followed, and its label is refused. What it leads to doesn't count as an input, so if that's in OUT, a picture may replace it.

@@ -52,7 +52,7 @@ A reflection that's past the limit is taken for the bottle's lit side, and the r
 
 ## How it works
 
-Once for the batch, it builds an integer table of the angle at each pixel's edge (src/surface.stet, src/angles.stet). It reads the photo a few rows at a time (src/backdrop.stet), splits the bottle into shading and shine (src/lighting.stet), and compresses everything around the label (src/png/writer.stet). For each label, it chooses the turn (src/turn.stet), keeps the half that faces the camera as runs of one color (src/front.stet), averages what falls in each pixel (src/ink.stet) and lights it (src/paint.stet). Each row is compressed (src/png/deflate.stet) and written as it's painted, and a core starts on its next label while the disk syncs.
+Once for the batch, it builds an integer table of the angle at each pixel's edge (src/surface.stet, src/angles.stet). It reads the photo a few rows at a time (src/backdrop.stet), keeps the bottle's part of them (src/band.stet), splits that into shading and shine (src/lighting.stet), and compresses everything around the label (src/png/writer.stet). For each label, it chooses the turn (src/turn.stet), keeps the half that faces the camera as runs of one color (src/front.stet), averages what falls in each pixel (src/ink.stet) and lights it (src/paint.stet). Each row is joined to the rest of the photo (src/canvas.stet), compressed (src/png/deflate.stet) and written as it's painted, and a core starts on its next label while the disk syncs.
 
 On four cores, forty labels of 6,000 by 2,000 pixels on a grainy 24-megapixel photo take just over a second and 140 MB of memory. About three quarters of that time is what the disk needs to save the 1.1 GB of pictures. slow/make_load.py makes that batch. Artwork that's a photograph takes several times as long as lettering on a plain ground.
 
@@ -60,19 +60,47 @@ The label's rows are compressed for speed, in a way that suits grain. So the pic
 
 ## What's proved
 
-- Painting a row never changes a pixel that's beside the bottle in the tables. Building the tables, and putting the painted rows and the rest of the photo into the file, are only tested.
-- The columns of artwork that are chosen for painting are exactly those that are at least partly less than a quarter turn from the middle, and not under the seam. Copying their pixels, and where each column lands, are only tested.
+These hold for every call that returns.
+
+**Pixels outside the label**
+- Each row's table has exactly the columns that the bottle reaches into. The angles in it are only tested.
+- A pixel that the tables put wholly beside a short label, or between its two ends, gets no ink. Any pixel with no ink is as photographed, and every pixel keeps its opacity.
+- The label's rows go to the compressor as the filtered lines of a picture that's the photo, beside the bottle and beside the label. The strips above and below are filtered as the PNG standard says, and added in their order.
+- That supposes that each batch of the photo's rows was decoded correctly, and put in its place. The batches cover each row once, but decoding and gathering them are only tested. So are compressing, the checksums, and the file's header and chunks.
+
+**The front and the turn**
+- The columns of artwork that are chosen for painting are exactly those that are at least partly less than a quarter turn from the middle, and not under the seam. Each is as far from the bottle's middle as the turn says.
+- Each row that's added to the front has the artwork's own pixels from those columns, or copies the row before if the PNG reader calls it a repeat. The reader, and averaging those pixels into the photo's, are only tested. That includes leaving out the hidden part of a column that a horizon crosses.
 - The turn centers a stretch of the label that holds all of the marked wording, and no shorter stretch from the start of any box would hold it.
-- Wording is called out of sight exactly when some of it is a quarter turn or more from the middle, and is called squeezed only with a percentage below the limit. Working out that percentage, and printing the warnings, are only tested.
-- The rule that lights a point never makes it darker than the shine that was measured there, or than the bare bottle if that's less, and leaves it as it is under fully transparent ink. The shortcut for opaque ink gives the same light. That each pixel of a row comes out as that rule says is only tested.
-- The shine that's measured at a pixel has no more red, green or blue than the photo has there, and has more of one than of another only if the photo does. So it's neutral where the photo is. Its exact hue, how strong it is and where there is any are only tested.
+
+**Warnings**
+- Wording is called out of sight exactly when some of it is a quarter turn or more from the middle.
+- Other wording is reported if the curve, the taper or the slope takes it under the limit in any of its rows, and otherwise it isn't. The percentage is the smallest that it has, rounded down. Both are exact to a millionth of a percent. The cosine that gives the curve's share, and each row's length along the slope, are only tested.
+- A label's warnings are those of the turn that it's painted with. Each gets a line, and calls for exit code 1. The line's words, and the exit code of a whole batch, are only tested.
+
+**Light**
+- Each pixel of a painted row is what the rule for one pixel gives, whichever shortcut painted it. No ink makes it darker than the shine that was measured there.
+- The shine at a pixel is true to the photo's color at that same place. So under black ink a pixel has no more red, green or blue than the photo has there, and has more of one than of another only if the photo does. Its exact hue is only tested.
+- A streak that's narrower than a quarter of the bottle is measured as shine, and so is a band that's narrower than half and has three times the light of each side. That needs a whole pixel of bottle on each side. The shine's strongest channel is at least the pixel's brightness, less that of the sides and their allowance of a tenth to a quarter. No more than that light and allowance is taken for shading. Where the sides differ, each channel counts as the brighter one's.
+- That there's no shine elsewhere, and the shade that the label gets, are only tested.
+
+**Files**
+- No picture is saved until its path has been checked against the inputs. The check itself is only tested.
 - The PNG Paeth filter guesses as the standard says. Undoing a whole row's filter is only tested.
+
+## What's checked as it runs
+
+- The angles in each row's table never fall, and the stretches of one ink in a row are in order. The proofs above rely on both.
+- A file is only finished if it has as many bytes of rows as its header says.
+- Indexes and arithmetic that aren't proved safe are checked too. If any of these checks fails, the program stops with a panic.
 
 ## What's only tested
 
-- On the example, and on drawn photos, bottles and artwork, every pixel is exactly that of the plain version in src/plain, which takes none of the shortcuts.
-- On an evenly lit bottle, every pixel is within one level of a slow version in floats. Repainting the back of a label changes nothing, and no hairline on the front is skipped.
+- On the example, and on drawn photos, bottles and artwork, every pixel is exactly that of the plain version in src/plain, which takes none of the shortcuts. The drawn files have any filters, may be interlaced and are cut into batches of any size, and some photos have 200,000 pixels. The stages that read a photo give the same in whatever order their jobs finish.
+- On drawn jars that are tapered, shaded and shiny, every pixel is within one level of a model in floats (src/scenes.tests), which shares no code with the program or src/plain. The model gives a small range where the photo's rounding leaves a highlight's strength open, or a point is on a pixel's edge. Its highlights are narrow and white.
+- Repainting the back of a label changes nothing, and no hairline on the front is skipped.
+- On drawn jars and boxes, the percentage that's reported is the one that a model in floats gives.
 - On bottles and bands of random colors, a band within the limit shines on black ink and leaves a white label at 230 or more. A broad band past the limit, or a streak that's no brighter than the bottle, only shades the label. Black ink comes out as a mix of white and the photo's color.
-- Saved pictures have the photo's pixels outside the label, on bottles of any shape. Python's zlib reads back a 24-megapixel batch, and pictures of the greatest width and height.
+- Saved pictures have the photo's pixels outside the label, on bottles of any shape. Python's zlib reads back a 24-megapixel batch, a picture with a short label, and pictures of the greatest width and height.
 - A label's picture doesn't depend on the rest of the batch, doesn't replace an input, and is saved whole or not at all.
-- Damaged files are refused with a message. Indexes and arithmetic that aren't proved safe are checked as the program runs.
+- Damaged files are refused with a message.
