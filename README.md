@@ -81,7 +81,7 @@ These hold for every call that returns.
 **Light**
 - Each pixel of a painted row is what the rule for one pixel gives, whichever shortcut painted it. No ink makes it darker than the shine that was measured there.
 - The shine at a pixel is true to the photo's color at that same place. So under black ink a pixel has no more red, green or blue than the photo has there, and has more of one than of another only if the photo does. Its exact hue is only tested.
-- A streak that's narrower than a quarter of the bottle is measured as shine, and so is a band that's narrower than half and has three times the light of each side. That needs a whole pixel of bottle on each side. The shine's strongest channel is at least the pixel's brightness, less that of the sides and their allowance of a tenth to a quarter. No more than that light and allowance is taken for shading. Where the sides differ, each channel counts as the brighter one's.
+- A highlight within the limit is never missed, if there's a whole pixel of bottle on each side of it. That's a streak that's narrower than a quarter of the bottle, or a band that's narrower than half and has three times the light of each side. The light of its sides, and a tenth to a quarter more, is the most that's taken for shading. Its shine's strongest channel is at least as bright as all that's left. Where the sides differ, each channel counts as the brighter one's.
 - That there's no shine elsewhere, and the shade that the label gets, are only tested.
 
 **Files**
