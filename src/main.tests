@@ -133,6 +133,14 @@ test "no picture replaces an input" with scenarios {
   })
 }
 
+fn make_link(at: Str, target: Str) {
+  main_host().edit_disk(disk => {
+    with Fs, Disk, FileInfo, FileControl = edit disk {
+      file_details.make_symlink(system.any_path(target), system.any_path(at))
+    }
+  })
+}
+
 test "no picture replaces a file that another label links to" with scenarios {
   (link, contents) = each(
     ("labels/zz.png", png_of(9, 9, (_, _) => red)),
@@ -141,16 +149,38 @@ test "no picture replaces a file that another label links to" with scenarios {
   with_shop(() => {
     if link != "labels/zz.png" { write_file("labels/zz.png", png_of(9, 9, (_, _) => red)) }
     write_file("labels/old/en.png", contents)
-    main_host().edit_disk(disk => {
-      with Fs, Disk, FileInfo, FileControl = edit disk {
-        file_details.make_symlink("old/en.png", system.any_path(link))
-      }
-    })
+    make_link(link, "old/en.png")
 
     ran = run_command("photo.png bottle.txt labels labels/old")
     expect ran.stderr == "labelwrap: labels/old/en.png: the picture would replace an input\n"
     expect ran.exit_code == 2 and read_file_bytes("labels/old/en.png") == contents
     expect saved("labels/old/zz.png").row(3)[12] == red
+  })
+}
+
+test "no picture replaces artwork that's linked to from outside OUT" with scenarios {
+  with_shop(() => {
+    artwork = png_of(9, 9, (_, _) => red)
+    write_file("out/en.png", artwork)
+    make_link("labels/zz.png", "../out/en.png")
+    ran = run_command(command)
+    expect read_file_bytes("out/en.png") == artwork
+    expect ran.stderr == "labelwrap: out/en.png: the picture would replace an input\n"
+    expect ran.exit_code == 2 and saved("out/zz.png").row(3)[12] == red
+  })
+}
+
+test "a picture that's just been saved isn't taken for another label's artwork" with scenarios {
+  with_shop(() => {
+    // With this many between them, the first is saved before the last is read.
+    for number in 0..2 * most_under_way {
+      write_file("labels/x{number}.png", png_of(9, 1, (_, _) => red))
+    }
+
+    make_link("labels/zz.png", "new/en.png")
+    ran = run_command("photo.png bottle.txt labels labels/new")
+    expect ran.stderr == "labelwrap: labels/zz.png: no such file or folder\n"
+    expect ran.exit_code == 2 and read_file_bytes("labels/new/zz.png") is none
   })
 }
 
