@@ -184,6 +184,34 @@ test "a picture that's just been saved isn't taken for another label's artwork" 
   })
 }
 
+test "whatever a label's file links to in OUT, it's read as it was and kept" with scenarios {
+  // OUT may be beside LABELS, inside it or around it.
+  (out, from_labels) = each(("out", "../out"), ("labels/out", "out"), (".", ".."))
+  (link, contents) =
+    each(("zz.png", png_of(9, 9, (_, _) => red)), ("zz.txt", copy "4 0 1 1 Name".bytes))
+  (target, is_there) = (each("en.png", "zz.png", "spare.png"), each(true, false))
+  with_shop(() => {
+    if link != "zz.png" { write_file("labels/zz.png", png_of(9, 9, (_, _) => red)) }
+    write_file("{out}/{if is_there { target } else { "other.png" }}", contents)
+    if each(true, false) {
+      make_link("labels/{link}", "{from_labels}/{target}")
+    } else {
+      make_link("labels/{link}", "../relay")
+      make_link("relay", "{out}/{target}")
+    }
+
+    ran = run_command("photo.png bottle.txt labels {out}")
+    if is_there { expect read_file_bytes("{out}/{target}") == contents }
+
+    // A label is made unless its picture would replace that file, or it needs one that's missing.
+    has_en = not (is_there and target == "en.png")
+    has_zz = is_there and target != "zz.png"
+    expect (ran.stdout.contains("en.png: "), ran.stdout.contains("zz.png: ")) == (has_en, has_zz)
+    expect ran.exit_code == if has_en and has_zz { 0 } else { 2 }
+    if has_zz { expect saved("{out}/zz.png").row(3)[12] == red }
+  })
+}
+
 test "a picture that can't be saved is reported, and the others are still made" with scenarios {
   with_shop(() => {
     write_file("labels/de.png", png_of(9, 9, (_, _) => red))
