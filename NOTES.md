@@ -32,4 +32,5 @@
 - A picture from an earlier run is replaced, but it stays if its label is now refused.
 - OUT can't be the same folder as LABELS.
 - A label is refused if its picture would replace the photo, the bottle, or any label's artwork or NAME.txt, by whatever link that's reached.
-- A link in LABELS that leads out of that folder isn't followed, and its label is refused. What it leads to doesn't count as an input, so if that's in OUT, a picture may replace it.
+- A link in LABELS may lead to a file in LABELS or OUT. Its label is refused if it leads anywhere else, or to nothing when the run begins, and may be if it goes out of LABELS and back in.
+- If the disk fails while the labels' files are being looked up, no picture is made, since one might replace an input.

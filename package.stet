@@ -2,6 +2,7 @@ stet 55 sha384:26ddffcae810c9e652173bd82c143449b901fbec22662ef3d37be99e9c436ea6b
 
 // All that this program may access. If its code needs more, stet check says what to add.
 limits src/main.stet
-  may read $1, $2, $3
+  // A link from LABELS into OUT has to be followed, so that no picture replaces what it leads to.
+  may read $1, $2, $3 including $4
   may edit $4
   only src/main may use files

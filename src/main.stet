@@ -69,22 +69,23 @@ fn main() -> u8 {
 }
 
 fn run(job: Job) -> u8 {
-  names = artwork_names(job)
+  listed = io.list_names(job.labels)
+  names = artwork_names(job, listed)
   studio = set_up(job)
   if io.is_same_file(job.labels, job.out) {
     fail refusal(job.out, "the pictures would replace the artwork")
   }
 
   io.make_folders(job.out)
-  outcomes = make_pictures(job, studio, names, label_files(job, names))
+  outcomes = make_pictures(job, studio, names, find_inputs(job, names, listed))
   var exit_code = all_readable
   for i, name in names { exit_code = max(exit_code, report(job, name, outcomes[i])) }
   exit_code
 }
 
 // Leaves out hidden files, such as the ._NAME.png that a Mac adds.
-fn artwork_names(job: Job) -> List<Text> {
-  names = io.list_names(job.labels).filter(name => {
+fn artwork_names(job: Job, listed: [Text]) -> List<Text> {
+  names = listed.filter(name => {
     name.bytes.ends_with_no_case_ascii(".png") and not name.starts_with(".")
   })
 
@@ -97,25 +98,37 @@ fn artwork_names(job: Job) -> List<Text> {
 
 fn marks_name(artwork_name: Str) -> Text { "{artwork_name[..artwork_name.size - ".png".size]}.txt" }
 
-// A file's device and inode, which are the same by whatever link it's reached.
-type FileIds = Set<(Int, Int)>
+// The labels' files before any picture is saved. Some may be links to where a picture would go.
+type Inputs {
+  ids: Set<(Int, Int)> = Set(),  // Each one's device and inode, by whatever link it's reached.
+  broken_links: Set<Text> = Set(),
+}
 
-// One label's files may be links to where another's picture would go. A file that can't be found
-// here is reported when its label is read.
-fn label_files(job: Job, names: [Text]) -> FileIds {
-  var found = FileIds()
+fn find_inputs(job: Job, names: [Text], listed: [Text]) -> Inputs {
+  var inputs = Inputs {}
+  in_folder = Set.of(listed)
   for name in names.flat_map(artwork => [artwork, marks_name(artwork)]) {
-    if (io.stat("{job.labels}/{name}") catch _ { none }) is some(file) {
-      found.add((file.device, file.inode))
+    // A link may leave LABELS and come back. The limits still decide where it may end.
+    path: Path = "{job.labels}/{name}"
+    found = io.stat(path.any_links()) catch e {
+      // A link that goes in a circle, or ends outside LABELS and OUT, is reported with its label.
+      if e.reason is :invalid | :denied { continue }
+      fail e
+    }
+
+    if found is some(file) {
+      inputs.ids.add((file.device, file.inode))
+    } else if in_folder.has(name) {
+      inputs.broken_links.add(name)
     }
   }
 
-  found
+  inputs
 }
 
-fn refuse_to_replace_an_input(out_path: Path, job: Job, artwork_path: Path, inputs: FileIds) {
+fn refuse_to_replace_an_input(out_path: Path, job: Job, artwork_path: Path, inputs: Inputs) {
   if [job.photo, job.bottle, artwork_path].any(input => io.is_same_file(input, out_path))
-      or io.stat(out_path) is some(file) and inputs.has((file.device, file.inode)) {
+      or io.stat(out_path) is some(file) and inputs.ids.has((file.device, file.inode)) {
     fail refusal(out_path, "the picture would replace an input")
   }
 }
@@ -187,7 +200,7 @@ const most_under_way = 32
 // A core reads one label's artwork at a time, since that may take a lot of memory.
 shared port Reading = semaphore.Semaphore
 
-fn make_pictures(job: Job, studio: Studio, names: [Text], inputs: FileIds) -> List<Outcome> {
+fn make_pictures(job: Job, studio: Studio, names: [Text], inputs: Inputs) -> List<Outcome> {
   core_count = min(min(cores.count(), names.size), cores.most_threads)
   lanes = List.filled(min(names.size, most_under_way).ceil_div(core_count), ())
   with Labels = Progress { outcomes: names.map(_ => none) } {
@@ -205,7 +218,7 @@ fn make_pictures(job: Job, studio: Studio, names: [Text], inputs: FileIds) -> Li
 data Draft { outcome: Outcome, unsaved: Front? = none }
 
 // Returns false if no label was left.
-fn make_next(job: Job, studio: Studio, names: [Text], inputs: FileIds) -> Bool {
+fn make_next(job: Job, studio: Studio, names: [Text], inputs: Inputs) -> Bool {
   // No picture is saved until its path has been checked against the inputs.
   claim before save_picture(path, _, _) { refuse_to_replace_an_input(out_path: path) returned _ }
 
@@ -240,11 +253,15 @@ fn make_next(job: Job, studio: Studio, names: [Text], inputs: FileIds) -> Bool {
 // A front with more runs than this is painted at once, so that a core never has several waiting.
 const most_runs_waiting = 1 << 19
 
-fn start_picture(job: Job, studio: Studio, name: Str, inputs: FileIds) -> Draft {
+fn start_picture(job: Job, studio: Studio, name: Str, inputs: Inputs) -> Draft {
   artwork_path: Path = "{job.labels}/{name}"
   marks_path: Path = "{job.labels}/{marks_name(name)}"
   out_path: Path = "{job.out}/{name}"
   refuse_to_replace_an_input(out_path, job, artwork_path, inputs)
+
+  // By now, a link that was broken may lead to another label's picture.
+  if inputs.broken_links.has(name) { fail io.error(artwork_path, :missing) }
+  if inputs.broken_links.has(marks_name(name)) { fail io.error(marks_path, :missing) }
 
   (wrapped, is_marked) = {
     artwork = Png(Pieces([io.read(artwork_path)]))

@@ -5,7 +5,7 @@ import server/scenarios {
 }
 import file_details
 import gzip
-import system
+import system { FakeDisk }
 import ./png/chunks
 import ./picture { Pixel }
 import ./png/pictures { Picture }
@@ -190,10 +190,11 @@ test "whatever a label's file links to in OUT, it's read as it was and kept" wit
   (link, contents) =
     each(("zz.png", png_of(9, 9, (_, _) => red)), ("zz.txt", copy "4 0 1 1 Name".bytes))
   (target, is_there) = (each("en.png", "zz.png", "spare.png"), each(true, false))
+  is_direct = each(true, false)
   with_shop(() => {
     if link != "zz.png" { write_file("labels/zz.png", png_of(9, 9, (_, _) => red)) }
     write_file("{out}/{if is_there { target } else { "other.png" }}", contents)
-    if each(true, false) {
+    if is_direct {
       make_link("labels/{link}", "{from_labels}/{target}")
     } else {
       make_link("labels/{link}", "../relay")
@@ -204,12 +205,35 @@ test "whatever a label's file links to in OUT, it's read as it was and kept" wit
     if is_there { expect read_file_bytes("{out}/{target}") == contents }
 
     // A label is made unless its picture would replace that file, or it needs one that's missing.
+    // Nothing is read by a link that leaves LABELS and comes back.
     has_en = not (is_there and target == "en.png")
-    has_zz = is_there and target != "zz.png"
+    has_zz = is_there and target != "zz.png" and (is_direct or out != "labels/out")
     expect (ran.stdout.contains("en.png: "), ran.stdout.contains("zz.png: ")) == (has_en, has_zz)
     expect ran.exit_code == if has_en and has_zz { 0 } else { 2 }
     if has_zz { expect saved("{out}/zz.png").row(3)[12] == red }
   })
+}
+
+test "a link that leads nowhere, in a circle or elsewhere only stops its own label" with scenarios {
+  link = each("zz.png", "zz.txt")
+  with_shop(() => {
+    write_file("elsewhere/zz.png", png_of(9, 9, (_, _) => red))
+    write_file("elsewhere/zz.txt", "4 0 1 1 Name")
+    if link != "zz.png" { write_file("labels/zz.png", png_of(9, 9, (_, _) => red)) }
+    make_link("labels/{link}", each("gone", "{link}", "../elsewhere/{link}"))
+    ran = run_command(command)
+    expect ran.exit_code == 2 and ran.stdout == en_is_readable
+    expect ran.stderr.contains("labelwrap: labels/{link}: ")
+  })
+}
+
+test "a file that the disk can't look up isn't taken for no file"
+    with Fs, Disk, FileInfo, FileControl = FakeDisk.new() {
+  io.make_folders("labels")
+  io.save("labels/en.png", "")
+  job = Job { photo: "photo.png", bottle: "bottle.txt", labels: "labels", out: "out", limit: 50 }
+  FileInfo.stat.answer_next(:failed(:other))
+  expect find_inputs(job, ["en.png"], ["en.png"]) fails io.Error { reason: :other, .. }
 }
 
 test "a picture that can't be saved is reported, and the others are still made" with scenarios {
