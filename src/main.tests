@@ -75,6 +75,17 @@ test "squeezed and hidden wording is reported, and the picture is still made" wi
   })
 }
 
+test "the boxes in DE.TXT are checked for DE.PNG" with scenarios {
+  with_shop(() => {
+    write_file("caps/DE.PNG", png_of(51, 4, (_, _) => red))
+    write_file("caps/DE.TXT", "0 0 30 4 Tagescreme")
+    expect run_command("photo.png bottle.txt caps out") == CommandResult {
+      exit_code: 1,
+      stdout: "DE.PNG: warning: \"Tagescreme\" curves out of sight\n",
+    }
+  })
+}
+
 test "other labels, good or bad, don't change a label's picture" with scenarios {
   with_shop(() => {
     expect run_command("photo.png bottle.txt labels alone").exit_code == 0
