@@ -86,6 +86,39 @@ test "the boxes in DE.TXT are checked for DE.PNG" with scenarios {
   })
 }
 
+fn in_any_case(ending: Str, capitals: u8) -> Text {
+  List
+    .filled_by(ending.size, i => {
+      letter = ending[i..i + 1]
+      if (capitals >> i) & 1 == 1 { letter.upper_ascii() } else { letter.lower_ascii() }
+    })
+    .join("")
+}
+
+test "no file of a label's boxes is passed over, however the endings are spelled" (
+  artwork_case: u8,
+  marks_cases: List<u8>,
+) with scenarios {
+  name = "de.v2.{in_any_case("png", artwork_case)}"
+  endings = Set.of(marks_cases.first_items(3).map(capitals => in_any_case("txt", capitals)))
+  with_shop(() => {
+    write_file("labels/{name}", png_of(51, 4, (_, _) => red))
+    for ending in endings { write_file("labels/de.v2.{ending}", "0 0 30 4 Tagescreme") }
+    for other in ["de.txt", "de.v2.txt.txt", "de.v2.text"] { write_file("labels/{other}", "junk") }
+
+    // With several, nobody can tell which is meant, so the label is refused.
+    (exit_code, line): (u8, Text) = match endings.size {
+      0 => (0, "{name}: no wording is marked, so none was checked\n")
+      1 => (1, "{name}: warning: \"Tagescreme\" curves out of sight\n")
+      else => (2, "")
+    }
+
+    ran = run_command(command)
+    expect ran.exit_code == exit_code and ran.stdout == line + en_is_readable
+    expect ran.stderr.contains("labels/de.v2.") == (endings.size > 1)
+  })
+}
+
 test "other labels, good or bad, don't change a label's picture" with scenarios {
   with_shop(() => {
     expect run_command("photo.png bottle.txt labels alone").exit_code == 0
