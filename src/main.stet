@@ -85,10 +85,7 @@ fn run(job: Job) -> u8 {
 
 // Leaves out hidden files, such as the ._NAME.png that a Mac adds.
 fn artwork_names(job: Job, listed: [Text]) -> List<Text> {
-  names = listed.filter(name => {
-    name.bytes.ends_with_no_case_ascii(".png") and not name.starts_with(".")
-  })
-
+  names = listed.filter(name => has_ending(name, ".png") and not name.starts_with("."))
   if names.is_empty() {
     fail refusal(job.labels, "there are no .png files in this folder")
   }
@@ -96,18 +93,27 @@ fn artwork_names(job: Job, listed: [Text]) -> List<Text> {
   names
 }
 
-fn marks_name(artwork_name: Str) -> Text { "{artwork_name[..artwork_name.size - ".png".size]}.txt" }
+fn has_ending(name: Str, ending: Str) -> Bool { name.bytes.ends_with_no_case_ascii(ending) }
+
+fn stem_of(name: Str) -> Text { name.cut_last('.').0 }
 
 // The labels' files before any picture is saved. Some may be links to where a picture would go.
 type Inputs {
+  texts: Map<Text, List<Text>>,  // The names that end in .txt, by their stem.
   ids: Set<(Int, Int)> = Set(),  // Each one's device and inode, by whatever link it's reached.
   broken_links: Set<Text> = Set(),
 }
 
+// If none is listed it's still worth trying NAME.txt, which some disks find in another spelling.
+fn Inputs.marks_names(self, artwork_name: Str) -> List<Text> {
+  stem = stem_of(artwork_name)
+  @texts.get(stem) else ["{stem}.txt"]
+}
+
 fn find_inputs(job: Job, names: [Text], listed: [Text]) -> Inputs {
-  var inputs = Inputs {}
+  var inputs = Inputs { texts: listed.filter(name => has_ending(name, ".txt")).group_by(stem_of) }
   in_folder = Set.of(listed)
-  for name in names.flat_map(artwork => [artwork, marks_name(artwork)]) {
+  for name in names + names.flat_map(artwork => inputs.marks_names(artwork)) {
     // A link may leave LABELS and come back. The limits still decide where it may end.
     path: Path = "{job.labels}/{name}"
     found = io.stat(path.any_links()) catch e {
@@ -255,13 +261,17 @@ const most_runs_waiting = 1 << 19
 
 fn start_picture(job: Job, studio: Studio, name: Str, inputs: Inputs) -> Draft {
   artwork_path: Path = "{job.labels}/{name}"
-  marks_path: Path = "{job.labels}/{marks_name(name)}"
+  marks_names = inputs.marks_names(name)
+  marks_path: Path = "{job.labels}/{marks_names[0]}"
   out_path: Path = "{job.out}/{name}"
   refuse_to_replace_an_input(out_path, job, artwork_path, inputs)
+  if marks_names.size > 1 {
+    fail refusal(marks_path, "{marks_names[1]} marks the same label")
+  }
 
   // By now, a link that was broken may lead to another label's picture.
   if inputs.broken_links.has(name) { fail io.error(artwork_path, :missing) }
-  if inputs.broken_links.has(marks_name(name)) { fail io.error(marks_path, :missing) }
+  if inputs.broken_links.has(marks_names[0]) { fail io.error(marks_path, :missing) }
 
   (wrapped, is_marked) = {
     artwork = Png(Pieces([io.read(artwork_path)]))
