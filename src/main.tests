@@ -75,6 +75,16 @@ test "squeezed and hidden wording is reported, and the picture is still made" wi
   })
 }
 
+test "every box is checked if the lines end in CR alone" with scenarios {
+  with_shop(() => {
+    write_file("labels/en.txt", "12\t0\t6\t1\tBrand\r0\t2\t30\t1\tDay cream\r")
+    expect run_command(command) == CommandResult {
+      exit_code: 1,
+      stdout: "en.png: warning: \"Day cream\" curves out of sight\n",
+    }
+  })
+}
+
 test "the boxes in DE.TXT are checked for DE.PNG" with scenarios {
   with_shop(() => {
     write_file("caps/DE.PNG", png_of(51, 4, (_, _) => red))
