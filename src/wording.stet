@@ -38,3 +38,37 @@ test "a box that's incomplete, empty or outside the artwork is refused" {
   line = each("1 2 3 3", "1 2 3 a b", "-1 2 3 3 a", "1 2 0 3 a", "1 2 10 3 a", "1 2 3 4 a")
   expect parse("0 0 1 1 fine\n{line}", 10, 5) fails Mistake { line_number: some(2), .. }
 }
+
+table LineEnd | text: Str {
+  lf          | "\n"
+  cr_lf       | "\r\n"
+  cr          | "\r"
+}
+
+type Entry = box(left: u8, top: u8) | comment | blank
+
+test "every box that's written is read, and a mistake has its line, however the lines end" (
+  written: List<(Entry, LineEnd)>,
+) {
+  var text = "", marks = List<Mark>()
+  for (entry, end) in written {
+    match entry {
+      :box(left, top) => {
+        text.add("{left} {top} 3 2 Box {marks.size}")
+        marks.push(Mark { name: "Box {marks.size}", left, top, width: 3, height: 2 })
+      }
+      :comment => text.add("# 0 0 1 1 Old")
+      :blank => text.add(" ")
+    }
+
+    text.add(end.text)
+  }
+
+  expect parse(text, 300, 300) == marks
+  _ = parse("{text}wrong", 300, 300) catch mistake {
+    expect mistake.line_number == written.size + 1
+    return
+  }
+
+  panic("the last line was passed over")
+}
