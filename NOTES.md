@@ -28,6 +28,7 @@
 - Artwork that's longer than the bottle is round has its right end tucked under its left. A label with wording marked under that seam is refused.
 - If the boxes are nearer to each other across the seam, the seam is turned to the front.
 - A label with no NAME.txt, or no boxes in it, is centered on its artwork. The report says that nothing was checked, and the exit code isn't affected.
+- Text files are UTF-8, and their lines may end with LF, CR LF or CR.
 - The endings .png and .txt may be in any case. A label with two files of boxes, such as de.txt and de.TXT, is refused.
 - Files in LABELS whose names begin with a dot are ignored, and a folder with no artwork is an error.
 - A picture from an earlier run is replaced, but it stays if its label is now refused.

@@ -13,10 +13,10 @@ pub data Line { number: Int, words: List<Str> }
 
 pub fn Line.mistake(self, message: Str) -> Mistake { Mistake { line_number: @number, message } }
 
-// Leaves out blank lines, and those that begin with #.
+// Leaves out blank lines, and those that begin with #. A line ends with LF, CR LF or CR.
 pub fn entries(text: Str) -> List<Line> {
   var found = List<Line>()
-  for index, line in text.trim_prefix("\u{feff}").lines() {
+  for index, line in text.lines().flat_map(line => line.split('\r').list()) {
     if line.is_blank() or line.trim().starts_with("#") { continue }
     found.push(Line { number: index + 1, words: line.words().list() })
   }
