@@ -56,6 +56,11 @@ pub fn Surface.new(bottle: Bottle, photo_width: Side, photo_height: Side) -> Sur
     }
   }
 
+  // Sizes are measured against a radius that the label really has.
+  claim if succeeds {
+    any row in result.rows { row.radius == result.widest }
+  }
+
   if bottle.bottom > photo_height {
     fail Mistake { message: "the label goes below the photo, which is {photo_height} pixels high" }
   }
