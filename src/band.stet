@@ -3,7 +3,7 @@ import ./lighting { Glint }
 import ./light { Light }
 import ./picture { Samples }
 import ./png/writer { Format, Gap, Span, row_of, up_line }
-import ./surface { Surface }
+import ./surface { Row, Surface }
 
 // One row.
 pub data Bare {
@@ -103,6 +103,11 @@ pub fn Band.read(
     is_read_from(bare, surface, first + y, row_of(above, rows, y - 1), row_of(above, rows, y))
   }
 
+  // No highlight that's measured is dropped.
+  claim every y, bare in result.0.rows {
+    has_all_glints(bare, format.samples, surface.rows[first + y])
+  }
+
   (count, samples) = (rows.size / above.size, format.samples)
   spans = List.filled_by(count, y => span_at(surface, first + y))
   var gaps = format.gaps(above, rows, spans), bares = List<Bare>(), mattes = List<List<Light>>()
@@ -113,6 +118,7 @@ pub fn Band.read(
   last_gap = gaps.pop() else panic("there's one more gap than rows")
   for y, gap in take gaps {
     invariant are_joined(bares, samples)
+    invariant every i, bare in bares { has_all_glints(bare, samples, surface.rows[first + i]) }
     invariant bares.size == y and every i, bare in bares {
       bare.is_kept_in(bytes, samples)
         and bare.has_true_glints(samples)
@@ -152,6 +158,11 @@ pub fn Band.read(
 
 spec fn is_read_from(bare: Bare, surface: Surface, index: Int, above: [u8], photo: [u8]) -> Bool {
   bare.photo == photo and bare.above == above and has_columns_at(bare, surface, index)
+}
+
+spec fn has_all_glints(bare: Bare, samples: Samples, row: Row) -> Bool {
+  bytes = bare.photo[row.left * samples..row.right() * samples]
+  bare.glints == lighting.split_row(bytes, samples, row).glints
 }
 
 spec fn has_columns_at(bare: Bare, surface: Surface, index: Int) -> Bool {
