@@ -2,6 +2,13 @@
 
 ## Open questions about the spec
 - **Does a thin dark line count as "the bottle on each side"?** Here it does, since the gap between two softboxes looks the same. So the part of a pale bottle between a dark tube and a dark edge, or between two tubes, is a highlight if it's narrower than half and has three times their light. So is a strip that's narrower than a quarter, between any dark streak and the bottle's edge.
+- **Should a label that comes out very dark be reported?** Here it isn't, and the exit code is 0. White artwork comes out at 66 of 255 beside a reflection that's just over half of a black bottle, at 54 below a bright band that runs right across one, and at 72 over dark liquid in a clear bottle that's four fifths full.
+- **Should an opaque label be opaque on a cut-out photo of clear glass?** Here every pixel keeps the photo's opacity, so the label is as see-through as the glass, and its wording is still called readable.
+- **Should the color of a fully transparent pixel count as light?** Here it does, wherever the measurements say that the bottle is. So if a cut-out's radius is two pixels too large and the hidden color is black, a lit side is taken for a highlight, and black ink there comes out at 184. With white hidden there, it stays black.
+- **Is the bright edge of a matte bottle that's lit from the side a highlight?** Here its brightest part is, since it's a narrow streak. With the lamp 70 degrees round, black ink there comes out at up to 79.
+- **Should wording that wasn't checked change the exit code?** Here it doesn't. So if NAME.txt is misspelled, the label's line says that no wording is marked, and the run can still exit with 0.
+- **Should a refused label's old picture be removed?** Here it stays in OUT, where it could be published with its old wording if nobody reads the exit code.
+- **Should LABELS be able to link to artwork anywhere?** Here such a label is refused, which keeps the program to the files and folders that it's given.
 
 ## Rules that must always hold
 1. Every pixel outside the label is exactly as it was photographed.
@@ -27,7 +34,7 @@
 - Artwork isn't smoothed when it's enlarged, so it looks blocky if it has far fewer rows than the label has in the photo.
 - Artwork that's longer than the bottle is round has its right end tucked under its left. A label with wording marked under that seam is refused.
 - If the boxes are nearer to each other across the seam, the seam is turned to the front.
-- A label with no NAME.txt, or no boxes in it, is centered on its artwork. The report says that nothing was checked, and the exit code isn't affected.
+- A label with no NAME.txt, or no boxes in it, is centered on the part of its artwork that isn't tucked under. The report says that nothing was checked, and the exit code isn't affected.
 - Text files are UTF-8, and their lines may end with LF, CR LF or CR.
 - The endings .png and .txt may be in any case. A label with two files of boxes, such as de.txt and de.TXT, is refused.
 - Files in LABELS whose names begin with a dot are ignored, and a folder with no artwork is an error.

@@ -60,7 +60,7 @@ The label's rows are compressed for speed, in a way that suits grain. So the pic
 
 ## What's proved
 
-These hold for every call that returns.
+These hold for every call that returns. Each is about one step of the work. Reading the bottle's measurements and the boxes is only tested, and so is handing each step's answer to the next: the shine and shade to the painter, the painted label to the picture, and each label's warnings to its own lines.
 
 **Pixels outside the label**
 - Each row's table has exactly the columns that the bottle reaches into. The angles in it are only tested.
@@ -75,7 +75,7 @@ These hold for every call that returns.
 
 **Warnings**
 - Wording is called out of sight exactly when some of it is a quarter turn or more from the middle.
-- Other wording is reported if the curve, the taper or the slope takes it under the limit in any of its rows, and otherwise it isn't. The percentage is the smallest that it has, rounded down. Both are exact to a millionth of a percent. The cosine that gives the curve's share, and each row's length along the slope, are only tested.
+- Other wording is reported if the curve, the taper or the slope takes it under the limit in any of its rows, and otherwise it isn't. The percentage is the smallest that it has, rounded down. Both are exact to a millionth of a percent. The cosine that gives the curve's share, how many of the artwork's columns go around the bottle, and each row's length along the slope, are only tested.
 - A label's warnings are those of the turn that it's painted with. Each gets a line, and calls for exit code 1. The line's words, and the exit code of a whole batch, are only tested.
 
 **Light**
@@ -85,7 +85,7 @@ These hold for every call that returns.
 - That there's no shine elsewhere, and the shade that the label gets, are only tested.
 
 **Files**
-- No picture is saved until its path has been checked against the inputs. The check itself is only tested.
+- No picture is saved until its path has been checked against the inputs. The check itself, and finding the inputs behind links, are only tested.
 - The PNG Paeth filter guesses as the standard says. Undoing a whole row's filter is only tested.
 
 ## What's checked as it runs
@@ -103,4 +103,5 @@ These hold for every call that returns.
 - On bottles and bands of random colors, a band within the limit shines on black ink and leaves a white label at 230 or more. A broad band past the limit, or a streak that's no brighter than the bottle, only shades the label. Black ink comes out as a mix of white and the photo's color.
 - Saved pictures have the photo's pixels outside the label, on bottles of any shape. Python's zlib reads back a 24-megapixel batch, a picture with a short label, and pictures of the greatest width and height.
 - A label's picture doesn't depend on the rest of the batch, doesn't replace an input, and is saved whole or not at all.
+- Every box in a label's file is read, whatever the case of its .txt and however its lines end.
 - Damaged files are refused with a message.
