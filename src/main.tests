@@ -490,3 +490,46 @@ test "a highlight doesn't gray the label on a cobalt or red bottle" with scenari
     expect wrap_striped(body, [255; 3], 20, last).white_beside.all(level => level >= 230)
   })
 }
+
+// The bottle is columns 10 to 109, and all rows are alike. The rest is fully transparent.
+data CutOut { radius: Int, hidden: Color, on_bottle: List<Pixel> }
+
+fn CutOut.pixel(self, x: Int) -> Pixel {
+  if 10 <= x < 110 { @on_bottle[x - 10] } else { [@hidden[0], @hidden[1], @hidden[2], 0] }
+}
+
+// Returns the bottle's part of a row, under artwork of one color.
+fn CutOut.under(self, ink: Pixel) -> List<Pixel> {
+  write_file("photo.png", png_of(120, 20, (x, _) => @pixel(x)))
+  write_file("bottle.txt", "axis 60\nradius 0 {@radius}\nradius 20 {@radius}\nlabel 0 20\n")
+  write_file("labels/en.png", png_of(400, 20, (_, _) => ink))
+  expect run_command(command).exit_code == 0
+  picture = saved("out/en.png")
+  for i, pixel in picture.pixels {
+    x = i % 120
+    expect pixel == if 10 <= x < 110 { picture.row(0)[x] } else { @pixel(x) }
+  }
+
+  copy picture.row(0)[10..110]
+}
+
+const glass: Pixel = [90, 90, 90, 64]
+
+test "a label on clear glass is as opaque as its artwork" with scenarios {
+  photo = CutOut { radius: 50, hidden: [255, 0, 0], on_bottle: List.filled(100, glass) }
+  scenarios.run(main, autostart: false, () => {
+    expect photo.under([255; 4]).all(pixel => pixel == [255; 4])
+    expect photo.under([0, 0, 0, 128]).all(pixel => pixel == [39, 39, 39, 160])
+    expect photo.under([9, 9, 9, 0]) == photo.on_bottle
+  })
+}
+
+test "a label covers fully transparent glass in the middle of a bottle" with scenarios {
+  on_bottle = List<Pixel>.filled_by(100, x => if 30 <= x < 70 { [255, 0, 0, 0] } else { glass })
+  photo = CutOut { radius: 50, hidden: [255, 0, 0], on_bottle }
+  scenarios.run(main, autostart: false, () => {
+    expect photo.under([0, 0, 0, 255])[50] == [0, 0, 0, 255]
+    expect photo.under([0, 0, 0, 128])[50] == [0, 0, 0, 128]
+    expect photo.under([9, 9, 9, 0]) == on_bottle
+  })
+}
