@@ -4,6 +4,7 @@ import ./bottle
 import ./picture { Pixel }
 import ./png/pictures { Picture }
 import ./plain/front as plain_front
+import ./plain/ink as plain_ink
 import ./plain/lighting as plain_lighting
 import ./plain/paint as plain_paint
 import ./samples { decoded, encoded, luminance, overlap }
@@ -141,6 +142,51 @@ test "every pixel is within one level of the version in floats" (
   for i, pixel in wrap(photo_of(_ => gray), jar, artwork, middle) {
     plain = plain_pixel(jar, artwork, F64(middle) / 2.0, F64(i % photo_width), F64(i / photo_width))
     for k in 0..3 { expect (F64(pixel[k]) - plain[k]).abs() < 1.0 }
+  }
+}
+
+// Returns a pixel with some ink on top of it, before it's rounded. `covered` is the bottle's share.
+fn plain_layers(photographed: Pixel, ink: Ink, covered: F64, lit: plain_lighting.Lit) -> [F64; 4] {
+  full = F64(light.full)
+  (inked, photo_opacity) = (F64(ink[alpha]) / full, F64(photographed[alpha]) / 255.0)
+  opacity = covered * inked + (1.0 - covered * inked) * photo_opacity
+  var mixed = [255.0 * opacity; 4]
+  for k in 0..3 {
+    bare = photo_opacity * decoded(photographed[k])
+    lit_ink = (F64(ink[k]) * F64(lit.shade) / full + inked * F64(lit.shine[k])) / full
+    white_light = inked + (1.0 - inked) * photo_opacity
+    on_bottle = min(lit_ink + (1.0 - inked) * bare, white_light)
+    mixed[k] = encoded((covered * on_bottle + (1.0 - covered) * bare) / opacity)
+  }
+
+  mixed
+}
+
+// The ink and the light in each pixel are src/plain's, so this is only about how they're layered.
+test "on any cut-out, the label lies on top of the photo and leaves the backdrop" (seed: Int) {
+  var rng = random.new(seed)
+  photo = samples.any_cut_out(4 + rng.below(100), 1 + rng.below(8), edit rng)
+  surface = Surface(samples.any_bottle(photo, edit rng), photo.width, photo.height)
+  height = 1 + rng.below(8)
+  girth = surface.girth(height)
+  artwork = samples.any_artwork(1 + rng.below(min(2 * girth, 1000)), height, edit rng)
+  turn = Turn { girth, outer_width: min(artwork.width, girth), middle: rng.below(2 * girth) }
+  front = samples.front_of(artwork, turn)
+  labeled = label_rows(photo, surface, front, 4, each(Ground(front), Ground.bare()))
+  for y, lits in plain_lighting.measure(photo, surface) {
+    row = surface.rows[y]
+    bare = photo.row(surface.top + y)[row.left..row.right()]
+    inks = plain_ink.average(plain_front.Front(artwork, turn), row, surface.length)
+    for x, pixel in labeled.chunk(y, photo.width)[row.left..row.right()] {
+      is_backdrop = [bare[..x + 1], bare[x..]].any(run => run.all(seen => seen[alpha] == 0))
+      if is_backdrop or inks[x][alpha] == 0 {
+        expect pixel == bare[x]
+      } else {
+        mixed = plain_layers(bare[x], inks[x], F64(row.coverage(x)) / 256.0, lits[x])
+        expect (F64(pixel[alpha]) - mixed[alpha]).abs() < 0.500001
+        for k in 0..3 { expect (F64(pixel[k]) - mixed[k]).abs() < 1.0 }
+      }
+    }
   }
 }
 

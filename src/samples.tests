@@ -40,6 +40,22 @@ pub fn any_photo(width: Int, height: Int, edit rng: random.Rng) -> Picture {
   Picture { width, height, pixels }
 }
 
+// The same, with a few stretches of each row at any opacity. They're often fully transparent, and
+// often run in from a side.
+pub fn any_cut_out(width: Int, height: Int, edit rng: random.Rng) -> Picture {
+  var pixels = any_photo(width, height, edit rng).pixels
+  for y in 0..height {
+    for _ in 0..rng.below(6) {
+      size = 1 + rng.below(width.ceil_div(1 << rng.below(4)))
+      from = (rng.below(2 * width) - width / 2).clamp(0, width - size)
+      opacity = u8(rng.below(2) * rng.below(256))
+      for edit pixel in pixels.chunk(y, width)[from..from + size] { pixel[3] = opacity }
+    }
+  }
+
+  Picture { width, height, pixels }
+}
+
 // Its side may be straight, tapered, or jump about from row to row.
 pub fn any_bottle(photo: Picture, edit rng: random.Rng) -> Bottle {
   require photo.width >= 4
