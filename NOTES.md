@@ -3,7 +3,6 @@
 ## Open questions about the spec
 - **Does a thin dark line count as "the bottle on each side"?** Here it does, since the gap between two softboxes looks the same. So the part of a pale bottle between a dark tube and a dark edge, or between two tubes, is a highlight if it's narrower than half and has three times their light. So is a strip that's narrower than a quarter, between any dark streak and the bottle's edge.
 - **Should a label that comes out very dark be reported?** Here it isn't, and the exit code is 0. White artwork comes out at 66 of 255 beside a reflection that's just over half of a black bottle, at 54 below a bright band that runs right across one, and at 72 over dark liquid in a clear bottle that's four fifths full.
-- **Should an opaque label be opaque on a cut-out photo of clear glass?** Here every pixel keeps the photo's opacity, so the label is as see-through as the glass, and its wording is still called readable.
 - **Should the color of a fully transparent pixel count as light?** Here it does, wherever the measurements say that the bottle is. So if a cut-out's radius is two pixels too large and the hidden color is black, a lit side is taken for a highlight, and black ink there comes out at 184. With white hidden there, it stays black.
 - **Is the bright edge of a matte bottle that's lit from the side a highlight?** Here its brightest part is, since it's a narrow streak. With the lamp 70 degrees round, black ink there comes out at up to 79.
 - **Should wording that wasn't checked change the exit code?** Here it doesn't. So if NAME.txt is misspelled, the label's line says that no wording is marked, and the run can still exit with 0.
@@ -19,13 +18,14 @@
 6. A highlight within the limit that README.md gives shines on the label, and doesn't blacken the rest of it.
 7. The photo's light never gives black ink a color that the photo doesn't have there.
 8. Each label gets one picture, whatever else is in the batch, and no picture replaces an input.
+9. Opaque ink that fills a pixel is opaque. A cut-out's backdrop is outside the label.
 
 ## Other rules that a user would notice
 - On a tapered jar, a label's columns run straight down the jar's side, so it has its true proportions at the widest row and narrows with the jar.
 - The camera is level and far away, so a label's top and bottom edges are straight.
 - A photo or a piece of artwork can be at most 65,535 pixels wide and high, because the integer tables need a bound.
 - A 16-bit photo is refused, since its pixels couldn't be kept. 16-bit artwork is rounded to 8 bits.
-- A picture keeps the photo's transparency, color profile and resolution, but not its other metadata or a gray profile. Colors are mixed as if both files were sRGB, and the artwork's profile is ignored.
+- A picture keeps the photo's color profile and resolution, but not its other metadata or a gray profile. Colors are mixed as if both files were sRGB, and the artwork's profile is ignored.
 - The label's rows, and the bottle's whole width at those rows, have to be inside the photo.
 - Whatever is light or dark on the blank bottle and isn't a highlight, such as the level of a liquid or a pump's tube of any color, shows on the label as shading.
 - A band's light is the most that it keeps up across an eighth of the bottle, so a narrower glint doesn't turn a lit band into a highlight. A band that's exactly half of the bottle is shading.

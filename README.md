@@ -50,6 +50,12 @@ The ratios are of amounts of light, and not the numbers in the file: 168,168,168
 
 A reflection that's past the limit is taken for the bottle's lit side, and the rest of the label comes out dark. To stay inside it, move the softbox back or mask it down until its reflection, soft edges included, covers less than half of the bottle's width at every height of the label. Bring it round toward the camera until some bare bottle shows on both sides of the reflection. On a pale bottle, where nothing can be three times as bright, keep the reflection under a quarter of the width.
 
+## Cut-out photos
+
+In each row, fully transparent pixels that run in from either of the bottle's measured edges are backdrop. They're outside the label, so a radius that's a little too large leaves no rim.
+
+Everywhere else the label lies on top of the photo, so it's as opaque as its artwork, even on clear glass. If ink covers a share C of a pixel and the photo's opacity there is A, the opacity becomes C + (1 − C) × A. The color mixes the light of the lit ink and of the photo, as C to (1 − C) × A.
+
 ## How it works
 
 Once for the batch, it builds an integer table of the angle at each pixel's edge (src/surface.stet, src/angles.stet). It reads the photo a few rows at a time (src/backdrop.stet), keeps the bottle's part of them (src/band.stet), splits that into shading and shine (src/lighting.stet), and compresses everything around the label (src/png/writer.stet). For each label, it chooses the turn (src/turn.stet), keeps the half that faces the camera as runs of one color (src/front.stet), averages what falls in each pixel (src/ink.stet) and lights it (src/paint.stet). Each row is joined to the rest of the photo (src/canvas.stet), compressed (src/png/deflate.stet) and written as it's painted, and a core starts on its next label while the disk syncs.
@@ -64,8 +70,8 @@ These hold for every call that returns. Each is about one step of the work. Read
 
 **Pixels outside the label**
 - Each row's table has exactly the columns that the bottle reaches into. The angles in it are only tested.
-- A pixel that the tables put wholly beside a short label, or between its two ends, gets no ink. Any pixel with no ink is as photographed, and every pixel keeps its opacity.
-- The label's rows go to the compressor as the filtered lines of a picture that's the photo, beside the bottle and beside the label. The strips above and below are filtered as the PNG standard says, and added in their order.
+- A pixel that the tables put wholly beside a short label, or between its two ends, gets no ink. Any pixel with no ink is as photographed, and so is a cut-out's backdrop.
+- The label's rows go to the compressor as the filtered lines of a picture that's the photo, beside the bottle, beside the label and in the backdrop. The strips above and below are filtered as the PNG standard says, and added in their order.
 - That supposes that each batch of the photo's rows was decoded correctly, and put in its place. The batches cover each row once, but decoding and gathering them are only tested. So are compressing, the checksums, and the file's header and chunks.
 
 **The front and the turn**

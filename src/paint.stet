@@ -10,7 +10,7 @@ import ./front { Front }
 import ./ink { Ink, Stroke, no_ink }
 import ./light { Light }
 import ./lighting { Glint, Lit, no_shine, shine_at }
-import ./picture { Samples, alpha }
+import ./picture { Pixel, Samples, alpha, pixel_at }
 import ./surface { Coverage, Row }
 
 type Color = [u8; 3]
@@ -103,20 +103,16 @@ pub fn paint_row(
   proved require lighting.are_true_to(lit.glints, bare, samples)
   proved require ink.fill_a_row(strokes, row.width())
 
-  // Whatever the shortcuts, each pixel comes out as `paint_pixel` says, and keeps its opacity.
+  // Whatever the shortcuts, each pixel but the backdrop comes out as `paint_pixel` says.
   claim every x in 0..row.width() {
-    pixel_is(
-      painted,
-      samples,
-      x,
-      by_the_rule(bare, samples, strokes, lit, x, row.coverage(x)),
-      bare,
-    )
+    if not is_backdrop(bare, samples, x) {
+      pixel_is(painted, samples, x, by_the_rule(bare, samples, strokes, lit, x, row.coverage(x)))
+    }
   }
 
-  // A pixel with no ink is as photographed.
+  // The backdrop, and a pixel with no ink, are as photographed.
   claim every x in 0..row.width() {
-    if ink.at(strokes, x)[alpha] == 0 {
+    if is_backdrop(bare, samples, x) or ink.at(strokes, x)[alpha] == 0 {
       every k in 0..samples { painted[samples * x + k] == bare[samples * x + k] }
     }
   }
@@ -124,19 +120,23 @@ pub fn paint_row(
   // No ink dims a highlight, and black ink takes on no color that the photo doesn't have there.
   claim every x in 0..row.width() {
     is_lit_fairly(
-      color_at(painted, samples * x),
-      color_at(bare, samples * x),
-      ink.at(strokes, x),
+      pixel_at(painted, samples, x),
+      pixel_at(bare, samples, x),
+      if is_backdrop(bare, samples, x) { no_ink } else { ink.at(strokes, x) },
       shine_at(lit.glints, x),
     )
   } by {
     light_is_fair(
-      color_at(bare, samples * x),
-      ink.at(strokes, x),
+      pixel_at(bare, samples, x),
+      if is_backdrop(bare, samples, x) { no_ink } else { ink.at(strokes, x) },
       row.coverage(x),
       lit.shades[x],
       shine_at(lit.glints, x),
     )
+  }
+
+  prove every x in 0..row.width() {
+    lighting.is_true_to(shine_at(lit.glints, x), light_of(pixel_at(bare, samples, x)))
   }
 
   proof strokes_rise(strokes)
@@ -154,32 +154,49 @@ pub fn paint_row(
   prove first_shine == shine_at(lit.glints, 0) and last_shine == shine_at(lit.glints, last)
   prove strokes[0].ink == ink.at(strokes, 0)
     and strokes[strokes.size - 1].ink == ink.at(strokes, last)
-  first_color =
-    paint_pixel(color_at(bare, 0), strokes[0].ink, row.coverage(0), lit.shades[0], first_shine)
-  last_color = paint_pixel(
-    color_at(bare, samples * last),
+  first_pixel = paint_pixel(
+    pixel_at(bare, samples, 0),
+    strokes[0].ink,
+    row.coverage(0),
+    lit.shades[0],
+    first_shine,
+  )
+  last_pixel = paint_pixel(
+    pixel_at(bare, samples, last),
     strokes[strokes.size - 1].ink,
     row.coverage(last),
     lit.shades[last],
     last_shine,
   )
-  repaint(edit painted, bare, samples, 0, first_color)
-  repaint(edit painted, bare, samples, last, last_color)
+  put_pixel(edit painted, samples, 0, first_pixel)
+  put_pixel(edit painted, samples, last, last_pixel)
+  if samples == 4 { restore_backdrop(edit painted, bare) }
+}
+
+// Whether a pixel is in a fully transparent stretch that runs in from one of the bottle's edges.
+pub spec fn is_backdrop(bare: [u8], samples: Samples, x: Int) -> Bool {
+  samples == 4
+    and 0 <= x < bare.size / 4
+    and ((every i in 0..x + 1 { bare[4 * i + alpha] == 0 })
+      or every i in x..bare.size / 4 { bare[4 * i + alpha] == 0 })
+}
+
+fn restore_backdrop(edit painted: [u8], bare: [u8]) {
+  require painted.size == bare.size, bare.size % 4 == 0
+  claim every x in 0..bare.size / 4 {
+    pixel_at(painted, 4, x)
+      == if is_backdrop(bare, 4, x) { pixel_at(bare, 4, x) } else { pixel_at(old painted, 4, x) }
+  }
+
+  var from = 0, to = bare.size / 4
+  while from < to and bare[4 * from + alpha] == 0 { from += 1 }
+  while from < to and bare[4 * (to - 1) + alpha] == 0 { to -= 1 }
+  painted[..4 * from].copy_from(bare[..4 * from])
+  painted[4 * to..].copy_from(bare[4 * to..])
 }
 
 inline fn shine_if_at(nearest: Glint?, x: Int) -> [Light; 3] {
   if nearest is some(glint) and glint.x == x { glint.shine } else { no_shine }
-}
-
-inline fn repaint(edit painted: [u8], bare: [u8], samples: Samples, x: Size, color: Color) {
-  claim pixel_is(painted, samples, x, color, bare)
-  claim every at, byte in painted {
-    if at < samples * x or at >= samples * (x + 1) { byte == (old painted)[at] }
-  }
-
-  at = samples * x
-  painted[at..at + samples].copy_from(bare[at..at + samples])
-  put_color(edit painted, at, color)
 }
 
 spec fn by_the_rule(
@@ -189,9 +206,9 @@ spec fn by_the_rule(
   lit: Lit,
   x: Int,
   coverage: Coverage,
-) -> Color {
+) -> Pixel {
   paint_pixel(
-    color_at(bare, samples * x),
+    pixel_at(bare, samples, x),
     ink.at(strokes, x),
     coverage,
     lit.shades[x],
@@ -199,13 +216,12 @@ spec fn by_the_rule(
   )
 }
 
-// Whether a pixel has this color, and the bare photo's opacity.
-spec fn pixel_is(painted: [u8], samples: Samples, x: Int, color: Color, bare: [u8]) -> Bool {
-  color_at(painted, samples * x) == color
-    and (samples == 3 or painted[4 * x + 3] == bare[4 * x + 3])
+spec fn pixel_is(painted: [u8], samples: Samples, x: Int, pixel: Pixel) -> Bool {
+  color_at(painted, samples * x) == [pixel[0], pixel[1], pixel[2]]
+    and (samples == 3 or painted[4 * x + alpha] == pixel[alpha])
 }
 
-spec fn is_lit_fairly(painted: Color, photographed: Color, ink: Ink, shine: [Light; 3]) -> Bool {
+spec fn is_lit_fairly(painted: Pixel, photographed: Pixel, ink: Ink, shine: [Light; 3]) -> Bool {
   is_black = ink[0] == 0 and ink[1] == 0 and ink[2] == 0
   every j in 0..3 {
     painted[j] >= light.to_srgb(shine[j])
@@ -229,7 +245,7 @@ simd fn paint_strokes<samples>(
   proved require ink.fill_a_row(strokes, lit.shades.size)
     and lighting.are_in_order(lit.glints, lit.shades.size)
   claim every x in 0..lit.shades.size - 1 {
-    pixel_is(painted, samples, x, by_the_rule(bare, samples, strokes, lit, x, subpixels), bare)
+    pixel_is(painted, samples, x, by_the_rule(bare, samples, strokes, lit, x, subpixels))
   }
 
   proof strokes_rise(strokes)
@@ -239,14 +255,13 @@ simd fn paint_strokes<samples>(
     invariant from == if i == 0 { 0 } else { Int(strokes[i - 1].end) }
     invariant every x in 0..lit.shades.size - 1 {
       if x < from {
-        pixel_is(painted, samples, x, by_the_rule(bare, samples, strokes, lit, x, subpixels), bare)
+        pixel_is(painted, samples, x, by_the_rule(bare, samples, strokes, lit, x, subpixels))
       } else {
         pixel_is(
           painted,
           samples,
           x,
-          paint_pixel(color_at(bare, samples * x), ground.ink, subpixels, lit.shades[x], no_shine),
-          bare,
+          paint_pixel(pixel_at(bare, samples, x), ground.ink, subpixels, lit.shades[x], no_shine),
         )
       }
     }
@@ -265,13 +280,12 @@ inline fn lay_ground<samples>(edit painted: [u8], bare: [u8], shades: [Light], g
       painted,
       samples,
       x,
-      paint_pixel(color_at(bare, samples * x), ground.ink, subpixels, shades[x], no_shine),
-      bare,
+      paint_pixel(pixel_at(bare, samples, x), ground.ink, subpixels, shades[x], no_shine),
     )
   }
 
   if ground.ink == no_ink { return painted.copy_from(bare) }
-  coat<samples>(edit painted, bare, shades, ground.colors)
+  coat<samples>(edit painted, shades, ground.colors)
   proof opaque_ink_is_painted_alike(ground.ink)
 }
 
@@ -301,16 +315,15 @@ inline fn paint_stroke<samples>(
       x,
       if from <= x < to and (ink != ground or lit.glints.any(glint => glint.x == x)) {
         paint_pixel(
-          color_at(bare, samples * x),
+          pixel_at(bare, samples, x),
           ink,
           subpixels,
           lit.shades[x],
           shine_at(lit.glints, x),
         )
       } else {
-        color_at(old painted, samples * x)
+        pixel_at(old painted, samples, x)
       },
-      old painted,
     )
   }
 
@@ -319,28 +332,27 @@ inline fn paint_stroke<samples>(
     proof opaque_ink_is_painted_alike(ink)
     factors = factors_of(ink)
     paint_with<samples>(edit painted, lit, from, to, is_coated, edit next, (_, shade, shine) => {
-      under_opaque_ink(factors, shade, shine)
+      opaque(under_opaque_ink(factors, shade, shine))
     })
   } else {
-    paint_with<samples>(edit painted, lit, from, to, is_coated, edit next, (at, shade, shine) => {
-      paint_pixel(color_at(bare, at), ink, subpixels, shade, shine)
+    paint_with<samples>(edit painted, lit, from, to, is_coated, edit next, (x, shade, shine) => {
+      paint_pixel(pixel_at(bare, samples, x), ink, subpixels, shade, shine)
     })
   }
 }
 
 // It may leave out the last pixel, so that each of the others can be stored as four bytes.
-inline fn coat<samples>(edit painted: [u8], bare: [u8], shades: [Light], colors: [u32]) {
-  require bare.size == samples * shades.size, painted.size == bare.size
-  require colors.size == entries
+inline fn coat<samples>(edit painted: [u8], shades: [Light], colors: [u32]) {
+  require painted.size == samples * shades.size, colors.size == entries
   proved require samples == 3 or samples == 4
-  claim every x in 0..shades.size - 1 { is_coated_at(painted, bare, samples, x, shades, colors) }
+  claim every x in 0..shades.size - 1 { is_coated_at(painted, samples, x, shades, colors) }
 
   // Sixteen colors are looked up at once, and then closed up from four bytes each to three.
   simd.enable_gathers()
   var done: Size = 0
   while samples == 3 and 3 * done + 64 <= painted.size {
     invariant done <= shades.size
-      and every x in 0..done { is_coated_at(painted, bare, samples, x, shades, colors) }
+      and every x in 0..done { is_coated_at(painted, samples, x, shades, colors) }
 
     var wide = [u32(0); 16], words = [u32(0); 16]
     for k in 0..16 { wide[k] = u32(shades[done + k]) }
@@ -351,9 +363,9 @@ inline fn coat<samples>(edit painted: [u8], bare: [u8], shades: [Light], colors:
   }
 
   for x in done..shades.size - 1 {
-    invariant every left in 0..x { is_coated_at(painted, bare, samples, left, shades, colors) }
+    invariant every left in 0..x { is_coated_at(painted, samples, left, shades, colors) }
 
-    opacity = if samples == 4 { bare.load_le32(samples * x) & 0xff00_0000 } else { 0 }
+    opacity: u32 = if samples == 4 { 0xff00_0000 } else { 0 }
     painted.store_le32(samples * x, color_in(colors[shades[x] / 4], u32(shades[x])) | opacity)
   }
 }
@@ -369,14 +381,13 @@ inline fn closed_up(words: [u32; 16]) -> [u8; 64] {
 
 spec fn is_coated_at(
   painted: [u8],
-  bare: [u8],
   samples: Samples,
   x: Int,
   shades: [Light],
   colors: [u32],
 ) -> Bool {
   packed(color_at(painted, samples * x)) == color_in(colors[shades[x] / 4], u32(shades[x]))
-    and (samples == 3 or painted[4 * x + 3] == bare[4 * x + 3])
+    and (samples == 3 or painted[4 * x + alpha] == 255)
 }
 
 // `next` is the first glint that's still to be painted.
@@ -387,7 +398,7 @@ inline fn paint_with<samples>(
   to: Size,
   is_coated: Bool,
   edit next: Size,
-  color_of: fn(Int, Light, [Light; 3]) -> Color,
+  pixel_of: fn(Int, Light, [Light; 3]) -> Pixel,
 ) {
   require to <= lit.shades.size, painted.size == samples * lit.shades.size
   proved require (samples == 3 or samples == 4) and from <= to
@@ -404,11 +415,10 @@ inline fn paint_with<samples>(
       samples,
       x,
       if from <= x < to and (not is_coated or lit.glints.any(glint => glint.x == x)) {
-        color_of(samples * x, lit.shades[x], shine_at(lit.glints, x))
+        pixel_of(x, lit.shades[x], shine_at(lit.glints, x))
       } else {
-        color_at(old painted, samples * x)
+        pixel_at(old painted, samples, x)
       },
-      old painted,
     )
   }
 
@@ -420,15 +430,14 @@ inline fn paint_with<samples>(
           samples,
           other,
           if from <= other < x {
-            color_of(samples * other, lit.shades[other], no_shine)
+            pixel_of(other, lit.shades[other], no_shine)
           } else {
-            color_at(old painted, samples * other)
+            pixel_at(old painted, samples, other)
           },
-          old painted,
         )
       }
 
-      put_color(edit painted, samples * x, color_of(samples * x, lit.shades[x], no_shine))
+      put_pixel(edit painted, samples, x, pixel_of(x, lit.shades[x], no_shine))
     }
   }
 
@@ -441,25 +450,27 @@ inline fn paint_with<samples>(
         samples,
         x,
         if any j in old next..next { lit.glints[j].x == x } {
-          color_of(samples * x, lit.shades[x], shine_at(lit.glints, x))
+          pixel_of(x, lit.shades[x], shine_at(lit.glints, x))
         } else {
-          color_at(matte, samples * x)
+          pixel_at(matte, samples, x)
         },
-        matte,
       )
     }
 
     (x, shine) = (Int(lit.glints[next].x), lit.glints[next].shine)
-    put_color(edit painted, samples * x, color_of(samples * x, lit.shades[x], shine))
+    put_pixel(edit painted, samples, x, pixel_of(x, lit.shades[x], shine))
     next += 1
   }
 }
 
 inline fn color_at(pixels: [u8], at: Int) -> Color { [pixels[at], pixels[at + 1], pixels[at + 2]] }
 
-inline fn put_color(edit pixels: [u8], at: Int, color: Color) {
-  for k in 0..3 { pixels[at + k] = color[k] }
+inline fn put_pixel(edit pixels: [u8], samples: Samples, x: Int, pixel: Pixel) {
+  for k in 0..3 { pixels[samples * x + k] = pixel[k] }
+  if samples == 4 { pixels[4 * x + alpha] = pixel[alpha] }
 }
+
+inline fn opaque(color: Color) -> Pixel { [color[0], color[1], color[2], 255] }
 
 // An ink's share of full light, in 2^32nds. It's rounded up, which makes a shift do for a division.
 type Factor = Int where 0 <= it <= 1 << 32
@@ -474,8 +485,9 @@ inline fn opaque_light(factor: Factor, shade: Light, shine: Light) -> Light {
   u16(min(((factor * shade) >> 32) + shine, light.full))
 }
 
-claim every bare: Light, color: Light, shade: Light, shine: Light {
-  opaque_light(factor_of(color), shade, shine) == under_ink(bare, color, light.full, shade, shine)
+claim every bare: Light, bare_opacity: u8, color: Light, shade: Light, shine: Light {
+  opaque_light(factor_of(color), shade, shine)
+    == under_ink(bare, bare_opacity, color, light.full, shade, shine)
 }
 
 // This is `paint_pixel` for a whole pixel that the bottle doesn't show through.
@@ -489,12 +501,12 @@ inline fn under_opaque_ink(factors: [Factor; 3], shade: Light, shine: [Light; 3]
 }
 
 inline fn paint_pixel(
-  photographed: Color,
+  photographed: Pixel,
   ink: Ink,
   coverage: Coverage,
   shade: Light,
   shine: [Light; 3],
-) -> Color {
+) -> Pixel {
   // A pixel changes only if it has some ink.
   claim if ink[alpha] == 0 { result == photographed }
 
@@ -503,34 +515,73 @@ inline fn paint_pixel(
   var painted = photographed
   for k in 0..3 {
     bare = light.from_srgb(photographed[k])
-    painted[k] =
-      light.to_srgb(partly_under_ink(bare, ink[k], ink[alpha], coverage, shade, shine[k]))
+    painted[k] = light.to_srgb(
+      partly_under_ink(bare, photographed[alpha], ink[k], ink[alpha], coverage, shade, shine[k])
+    )
   }
 
+  whole = light.full * subpixels
+  added = Int(ink[alpha]) * coverage * (255 - Int(photographed[alpha]))
+  painted[alpha] += u8((added + whole / 2) / whole)
   painted
 }
 
+// An ink's opacity, where there is some.
+type Opacity = u16 where it > 0
+
+// The parts of a pixel that are on the bottle and off it each count by how opaque they are.
 inline fn partly_under_ink(
   bare: Light,
+  bare_opacity: u8,
   color: Light,
-  opacity: u16,
+  opacity: Opacity,
   coverage: Coverage,
   shade: Light,
   shine: Light,
 ) -> Light {
   claim result >= min(shine, bare) and if color == 0 { result <= max(shine, bare) }
 
-  covered = under_ink(bare, color, opacity, shade, shine)
-  u16((Int(covered) * coverage + Int(bare) * (subpixels - coverage)) / subpixels)
+  covered = under_ink(bare, bare_opacity, color, opacity, shade, shine)
+  if coverage == subpixels { return covered }
+  on = opacity_of_both(bare_opacity, opacity) * coverage
+  off = opacity_of_both(bare_opacity, 0) * (subpixels - coverage)
+  mix(covered, on, bare, off)
+}
+
+type Weight = Int where 0 <= it <= 255 * light.full * subpixels
+
+inline fn mix(one: Light, weight: Weight, other: Light, other_weight: Weight) -> Light {
+  require weight > 0
+  claim min(one, other) <= result <= max(one, other)
+
+  u16((one * weight + other * other_weight) / (weight + other_weight))
 }
 
 // The ink is shaded and has the shine on top, and the bottle shows through as far as the ink is
-// clear. A highlight on pale ink can add up to more than white, and then burns out as in a camera.
-inline fn under_ink(bare: Light, color: Light, opacity: u16, shade: Light, shine: Light) -> Light {
+// clear and the bottle isn't. A highlight on pale ink can add up to more than white, and then burns
+// out as in a camera.
+inline fn under_ink(
+  bare: Light,
+  bare_opacity: u8,
+  color: Light,
+  opacity: Opacity,
+  shade: Light,
+  shine: Light,
+) -> Light {
   // No ink dims a highlight.
-  claim result >= min(shine, bare)
+  claim result >= min(shine, bare) and if color == 0 { result <= max(shine, bare) }
 
-  total =
-    Int(color) * Int(shade) + Int(shine) * Int(opacity) + Int(bare) * (light.full - Int(opacity))
-  u16(min(total / light.full, light.full))
+  lit = Int(color) * Int(shade) + Int(shine) * Int(opacity)
+  showing = Int(bare) * (light.full - Int(opacity))
+
+  // The last line would give the same, but more slowly.
+  if bare_opacity == 255 { return u16(min((lit + showing) / light.full, light.full)) }
+  u16(
+    min((255 * lit + bare_opacity * showing) / opacity_of_both(bare_opacity, opacity), light.full)
+  )
+}
+
+// How opaque the photo is with ink on top, up to 255 times `light.full`.
+inline fn opacity_of_both(bare_opacity: u8, opacity: u16) -> Int {
+  Int(bare_opacity) * light.full + Int(opacity) * (255 - Int(bare_opacity))
 }

@@ -65,7 +65,11 @@ fn label_rows(
 
 test "with a ground or without, every pixel is exactly src/plain's" (seed: Int, count: Samples) {
   var rng = random.new(seed)
-  photo = samples.any_photo(4 + rng.below(100), 1 + rng.below(8), edit rng)
+  var photo = samples.any_cut_out(4 + rng.below(100), 1 + rng.below(8), edit rng)
+  if count == 3 {
+    for edit pixel in photo.pixels { pixel[alpha] = 255 }
+  }
+
   surface = Surface(samples.any_bottle(photo, edit rng), photo.width, photo.height)
   height = 1 + rng.below(8)
   girth = surface.girth(height)
@@ -83,8 +87,8 @@ test "a ground's table has its ink's exact color at every shade" {
   artwork = Picture { width: 1, height: 1, pixels: [color] }
   ground = Ground(samples.front_of(artwork, Turn { girth: 9, outer_width: 1, middle: 1 }))
   for shade in 0..=light.full {
-    expected = paint_pixel([0; 3], ink.of_color(color), subpixels, u16(shade), no_shine)
-    expect color_in(ground.colors[shade / 4], u32(shade)).le_bytes()[..3] == expected
+    expected = paint_pixel([0; 4], ink.of_color(color), subpixels, u16(shade), no_shine)
+    expect color_in(ground.colors[shade / 4], u32(shade)).le_bytes()[..3] == expected[..3]
   }
 }
 
@@ -219,7 +223,7 @@ test "only the pixels under a short label change" (seed: Int) {
   photo = noise(photo_width, 4, seed)
   for i, pixel in wrap(photo, can, flat(16, gray), 16) {
     if not (12 <= i % photo_width < 28) { expect pixel == photo.pixels[i] }
-    expect pixel[alpha] == photo.pixels[i][alpha]
+    expect pixel[alpha] >= photo.pixels[i][alpha]
   }
 
   expect wrap(photo, can, flat(101, [9, 9, 9, 0]), 101) == photo.pixels

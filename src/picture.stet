@@ -16,6 +16,11 @@ pub const alpha = 3
 // The bytes that a pixel takes in a finished picture's rows, which have alpha only if they need it.
 pub type Samples = Int where 3 <= it <= 4
 
+pub inline fn pixel_at(bytes: [u8], samples: Samples, x: Int) -> Pixel {
+  at = samples * x
+  [bytes[at], bytes[at + 1], bytes[at + 2], if samples == 4 { bytes[at + alpha] } else { 255 }]
+}
+
 // Stores each pixel in so many bytes. Returns false if that leaves out an alpha that's needed.
 pub fn pack(pixels: [Pixel], samples: Samples, edit bytes: [u8]) -> Bool {
   require bytes.size == samples * pixels.size

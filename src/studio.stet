@@ -174,10 +174,14 @@ spec fn is_photo_outside_label(
   row: Row,
   front: Front,
 ) -> Bool {
+  (from, to) = (bare.bottle.from * samples, bare.bottle.to * samples)
+  if to > bare.photo.size { return false }
+  on_bottle = bare.photo[from..to]
   pixels.size == bare.photo.size and every at, byte in bare.photo {
     x = at / samples
     if not (bare.bottle.from <= x < bare.bottle.to)
-        or ink.is_beside_label(front, row, x - bare.bottle.from) {
+        or ink.is_beside_label(front, row, x - bare.bottle.from)
+        or paint.is_backdrop(on_bottle, samples, x - bare.bottle.from) {
       pixels[at] == byte
     }
   }
@@ -247,7 +251,7 @@ fn Studio.add_band<E>(
 fn Studio.paint_row(self, band: Band, y: Int, front: Front, ground: Ground, edit painted: [u8]) {
   require 0 <= y < band.rows.size, band.first + y < @surface.rows.size
 
-  // Pixels beside the bottle, or on it and beside the label, are exactly as photographed.
+  // Pixels beside the bottle, beside the label or in the backdrop are exactly as photographed.
   claim band.rows[y].kept.to * band.samples <= painted.size
     and is_photo_outside_label(
       band.rows[y].with_kept(painted, band.samples),

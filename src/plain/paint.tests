@@ -2,7 +2,7 @@
 import ../bottle { subpixels }
 import ./front { Front }
 import ./ink { Ink }
-import ../light { Light }
+import ../light
 import ./lighting { Lit }
 import ../picture { Pixel, alpha }
 import ../png/pictures { Picture }
@@ -28,29 +28,33 @@ pub fn label_rows(
 fn paint_row(edit pixels: [Pixel], row: Row, inks: [Ink], lits: [Lit]) {
   require row.right() <= pixels.size, inks.size == row.width(), lits.size == row.width()
 
-  for x in 0..row.width() {
-    pixels[row.left + x] = paint_pixel(pixels[row.left + x], inks[x], row.coverage(x), lits[x])
+  bare = copy pixels[row.left..row.right()]
+  first = bare.find_where(pixel => pixel[alpha] > 0) else return
+  last = bare.find_last_where(pixel => pixel[alpha] > 0) else return
+  for x in first..=last {
+    pixels[row.left + x] = paint_pixel(bare[x], inks[x], row.coverage(x), lits[x])
   }
-}
-
-fn paint_pixel(photographed: Pixel, ink: Ink, coverage: Coverage, lit: Lit) -> Pixel {
-  if ink[alpha] == 0 { return photographed }
-
-  var painted = photographed
-  for k in 0..3 {
-    bare = light.from_srgb(photographed[k])
-    covered = under_ink(bare, ink[k], ink[alpha], lit.shade, lit.shine[k])
-    mixed = (Int(covered) * coverage + Int(bare) * (subpixels - coverage)) / subpixels
-    painted[k] = light.to_srgb(u16(mixed))
-  }
-
-  painted
 }
 
 // The ink is shaded and has the shine on top, and the bottle shows through as far as the ink is
 // clear. A highlight on pale ink can add up to more than white, and then burns out as in a camera.
-fn under_ink(bare: Light, color: Light, opacity: u16, shade: Light, shine: Light) -> Light {
-  total =
-    Int(color) * Int(shade) + Int(shine) * Int(opacity) + Int(bare) * (light.full - Int(opacity))
-  u16(min(total / light.full, light.full))
+fn paint_pixel(photographed: Pixel, ink: Ink, coverage: Coverage, lit: Lit) -> Pixel {
+  if ink[alpha] == 0 { return photographed }
+
+  // The shares of the ink and the photo, on the bottle and then in the whole pixel.
+  (inked, showing) = (255 * Int(ink[alpha]), (light.full - ink[alpha]) * Int(photographed[alpha]))
+  on_bottle = coverage * (inked + showing)
+  beside = (subpixels - coverage) * light.full * Int(photographed[alpha])
+
+  var painted = photographed
+  for k in 0..3 {
+    bare = Int(light.from_srgb(photographed[k]))
+    total = 255 * Int(ink[k]) * Int(lit.shade) + Int(lit.shine[k]) * inked + bare * showing
+    covered = min(total / (inked + showing), light.full)
+    painted[k] = light.to_srgb(u16((covered * on_bottle + bare * beside) / (on_bottle + beside)))
+  }
+
+  level = subpixels * light.full
+  painted[alpha] = u8((2 * (on_bottle + beside) + level) / (2 * level))
+  painted
 }

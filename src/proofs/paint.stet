@@ -17,18 +17,18 @@ proof fn near_shades_have_near_colors(factors: [Factor; 3], dim: Int, bright: In
   }
 }
 
+spec fn light_of(pixel: Pixel) -> [Light; 3] {
+  [light.from_srgb(pixel[0]), light.from_srgb(pixel[1]), light.from_srgb(pixel[2])]
+}
+
 proof fn light_is_fair(
-  photographed: Color,
+  photographed: Pixel,
   ink: Ink,
   coverage: Coverage,
   shade: Light,
   shine: [Light; 3],
 ) {
-  require lighting.is_true_to(shine, [
-    light.from_srgb(photographed[0]),
-    light.from_srgb(photographed[1]),
-    light.from_srgb(photographed[2]),
-  ])
+  require lighting.is_true_to(shine, light_of(photographed))
   claim is_lit_fairly(
     paint_pixel(photographed, ink, coverage, shade, shine),
     photographed,
@@ -45,21 +45,31 @@ proof fn light_is_fair(
       }
   } by {
     spec (bare, other_bare) = (light.from_srgb(photographed[j]), light.from_srgb(photographed[k]))
-    spec mixed = partly_under_ink(bare, ink[j], ink[alpha], coverage, shade, shine[j])
-    spec other = partly_under_ink(other_bare, ink[k], ink[alpha], coverage, shade, shine[k])
-    prove if ink[alpha] > 0 {
-      painted[j] == light.to_srgb(mixed) and painted[k] == light.to_srgb(other)
-    }
-
     light.code_survives_the_trip(photographed[j])
     light.code_survives_the_trip(photographed[k])
     light.codes_keep_the_order(shine[j], bare)
-    light.codes_keep_the_order(shine[j], mixed)
-    light.codes_keep_the_order(mixed, bare)
-    light.codes_keep_the_order(mixed, other)
-    light.codes_keep_the_order(other_bare, bare)
-    if bare <= other_bare {
-      black_ink_keeps_the_order(bare, other_bare, shine[j], shine[k], ink[alpha], coverage, shade)
+    if ink[alpha] > 0 {
+      spec (below, above) = (photographed[alpha], ink[alpha])
+      spec mixed = partly_under_ink(bare, below, ink[j], above, coverage, shade, shine[j])
+      spec other = partly_under_ink(other_bare, below, ink[k], above, coverage, shade, shine[k])
+      prove painted[j] == light.to_srgb(mixed) and painted[k] == light.to_srgb(other)
+
+      light.codes_keep_the_order(shine[j], mixed)
+      light.codes_keep_the_order(mixed, bare)
+      light.codes_keep_the_order(mixed, other)
+      light.codes_keep_the_order(other_bare, bare)
+      if bare <= other_bare {
+        black_ink_keeps_the_order(
+          bare,
+          other_bare,
+          below,
+          shine[j],
+          shine[k],
+          above,
+          coverage,
+          shade,
+        )
+      }
     }
   }
 }
@@ -67,15 +77,40 @@ proof fn light_is_fair(
 proof fn black_ink_keeps_the_order(
   dim: Light,
   bright: Light,
+  bare_opacity: u8,
   dim_shine: Light,
   bright_shine: Light,
-  opacity: u16,
+  opacity: Opacity,
   coverage: Coverage,
   shade: Light,
 ) {
   require dim <= bright, dim_shine <= bright_shine
-  claim partly_under_ink(dim, 0, opacity, coverage, shade, dim_shine)
-    <= partly_under_ink(bright, 0, opacity, coverage, shade, bright_shine)
+  claim partly_under_ink(dim, bare_opacity, 0, opacity, coverage, shade, dim_shine)
+    <= partly_under_ink(bright, bare_opacity, 0, opacity, coverage, shade, bright_shine)
+
+  spec low = under_ink(dim, bare_opacity, 0, opacity, shade, dim_shine)
+  spec high = under_ink(bright, bare_opacity, 0, opacity, shade, bright_shine)
+  prove low <= high
+  mixing_keeps_the_order(
+    low,
+    high,
+    opacity_of_both(bare_opacity, opacity) * coverage,
+    dim,
+    bright,
+    opacity_of_both(bare_opacity, 0) * (subpixels - coverage),
+  )
+}
+
+proof fn mixing_keeps_the_order(
+  low: Light,
+  high: Light,
+  on: Weight,
+  dim: Light,
+  bright: Light,
+  off: Weight,
+) {
+  require low <= high, dim <= bright, on > 0
+  claim mix(low, on, dim, off) <= mix(high, on, bright, off)
 }
 
 proof fn strokes_rise(strokes: [Stroke]) {
@@ -94,8 +129,8 @@ proof fn glints_rise(glints: [Glint]) {
 
 proof fn opaque_ink_is_painted_alike(ink: Ink) {
   require ink[alpha] == light.full
-  claim every bare: Color, shade: Light, shine: [Light; 3] {
-    under_opaque_ink(factors_of(ink), shade, shine)
+  claim every bare: Pixel, shade: Light, shine: [Light; 3] {
+    opaque(under_opaque_ink(factors_of(ink), shade, shine))
       == paint_pixel(bare, ink, subpixels, shade, shine)
   }
 }
