@@ -533,3 +533,18 @@ test "a label covers fully transparent glass in the middle of a bottle" with sce
     expect photo.under([9, 9, 9, 0]) == on_bottle
   })
 }
+
+test "a cut-out that's measured too wide is lit the same, whatever color is hidden" with scenarios {
+  on_bottle = List<Pixel>.filled_by(100, x => if x < 40 {
+    [220, 220, 220, 255]
+  } else {
+    [120, 120, 120, 255]
+  })
+
+  photo = CutOut { radius: 52, hidden: each([0; 3], [255; 3], [255, 0, 0]), on_bottle }
+  scenarios.run(main, autostart: false, () => {
+    (black, white) = (photo.under([0, 0, 0, 255]), photo.under([255; 4]))
+    expect black[20] == [0, 0, 0, 255] and black[70] == [0, 0, 0, 255]
+    expect white[20] == [255; 4] and white[70] == [143, 143, 143, 255]
+  })
+}
