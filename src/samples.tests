@@ -126,6 +126,16 @@ pub fn encoded(share: F64) -> F64 {
   if share <= 0.0031308 { share * 3294.6 } else { 269.025 * share.pow(1.0 / 2.4) - 14.025 }
 }
 
+pub fn on_white_page(pixel: Pixel) -> Pixel {
+  opacity = F64(pixel[3]) / 255.0
+  var seen = [u8(255); 4]
+  for k in 0..3 {
+    seen[k] = u8((F64(pixel[k]) * opacity + 255.0 * (1.0 - opacity) + 0.5).to_int_clamped(0, 255))
+  }
+
+  seen
+}
+
 // The amount of light in a color, by the sRGB standard.
 pub fn luminance(color: Pixel) -> F64 {
   0.2126 * decoded(color[0]) + 0.7152 * decoded(color[1]) + 0.0722 * decoded(color[2])

@@ -160,6 +160,50 @@ test "on a tapered, shaded and shiny jar, a picture is the one that floats give"
   }
 }
 
+fn with_hidden_colors(picture: Picture, color: fn() -> Pixel) -> Picture {
+  var changed = copy picture
+  for edit pixel in changed.pixels {
+    if pixel[3] == 0 { pixel[..3].copy_from(color()[..3]) }
+  }
+
+  changed
+}
+
+test "no color that's hidden in the photo or the artwork changes what can be seen" (seed: Int) {
+  var rng = random.new(seed)
+  photo = samples.any_cut_out(4 + rng.below(100), 1 + rng.below(20), edit rng)
+  measured = samples.any_bottle(photo, edit rng)
+  artwork = samples.any_artwork(1 + rng.below(200), 1 + rng.below(8), edit rng)
+  [other_photo, other_artwork] = [photo, artwork].map(picture => {
+    with_hidden_colors(picture, () => samples.any_pixel(edit rng))
+  }) else panic("there are two")
+
+  one = pictures.decode(wrap(photo, measured, artwork, []))
+  other = pictures.decode(wrap(other_photo, measured, other_artwork, []))
+  expect with_hidden_colors(one, () => [0; 4]) == with_hidden_colors(other, () => [0; 4])
+}
+
+test "an opaque label is lit on a cut-out as it is on that photo on a white page" (seed: Int) {
+  var rng = random.new(seed)
+  photo = samples.any_cut_out(4 + rng.below(100), 1 + rng.below(20), edit rng)
+  measured = samples.any_bottle(photo, edit rng)
+  surface = Surface(measured, photo.width, photo.height)
+  (girth, color) = (surface.girth(1), samples.any_pixel(edit rng, is_opaque: true))
+  artwork = Picture { width: girth, height: 1, pixels: List.filled(girth, color) }
+  page = Picture { ..photo, pixels: photo.pixels.map(samples.on_white_page) }
+  on_cut_out = pictures.decode(wrap(photo, measured, artwork, []))
+  on_page = pictures.decode(wrap(page, measured, artwork, []))
+  for i, row in surface.rows {
+    y = surface.top + i
+    for x in row.left..row.right() {
+      sides = [photo.row(y)[row.left..x + 1], photo.row(y)[x..row.right()]]
+      if row.coverage(x - row.left) == 256 and sides.all(side => side.any(pixel => pixel[3] > 0)) {
+        expect on_cut_out.row(y)[x] == on_page.row(y)[x]
+      }
+    }
+  }
+}
+
 const example_photo: [u8] = embed "../example/jar.png"
 const example_artwork: [u8] = embed "../example/labels/de.png"
 
