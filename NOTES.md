@@ -3,7 +3,6 @@
 ## Open questions about the spec
 - **Does a thin dark line count as "the bottle on each side"?** Here it does, since the gap between two softboxes looks the same. So the part of a pale bottle between a dark tube and a dark edge, or between two tubes, is a highlight if it's narrower than half and has three times their light. So is a strip that's narrower than a quarter, between any dark streak and the bottle's edge.
 - **Should a label that comes out very dark be reported?** Here it isn't, and the exit code is 0. White artwork comes out at 66 of 255 beside a reflection that's just over half of a black bottle, at 54 below a bright band that runs right across one, and at 72 over dark liquid in a clear bottle that's four fifths full.
-- **Should the color of a fully transparent pixel count as light?** Here it does, wherever the measurements say that the bottle is. So if a cut-out's radius is two pixels too large and the hidden color is black, a lit side is taken for a highlight, and black ink there comes out at 184. With white hidden there, it stays black.
 - **Is the bright edge of a matte bottle that's lit from the side a highlight?** Here its brightest part is, since it's a narrow streak. With the lamp 70 degrees round, black ink there comes out at up to 79.
 - **Should wording that wasn't checked change the exit code?** Here it doesn't. So if NAME.txt is misspelled, the label's line says that no wording is marked, and the run can still exit with 0.
 - **Should a refused label's old picture be removed?** Here it stays in OUT, where it could be published with its old wording if nobody reads the exit code.
@@ -19,6 +18,7 @@
 7. The photo's light never gives black ink a color that the photo doesn't have there.
 8. Each label gets one picture, whatever else is in the batch, and no picture replaces an input.
 9. Opaque ink that fills a pixel is opaque. A cut-out's backdrop is outside the label.
+10. The color hidden in a fully transparent pixel changes nothing that can be seen. Rules 6 and 7 hold for a cut-out as it looks on a white page.
 
 ## Other rules that a user would notice
 - On a tapered jar, a label's columns run straight down the jar's side, so it has its true proportions at the widest row and narrows with the jar.

@@ -56,6 +56,10 @@ In each row, fully transparent pixels that run in from either of the bottle's me
 
 Everywhere else the label lies on top of the photo, so it's as opaque as its artwork, even on clear glass. If ink covers a share C of a pixel and the photo's opacity there is A, the opacity becomes C + (1 − C) × A. The color mixes the light of the lit ink and of the photo, as C to (1 − C) × A.
 
+For shade and shine, every pixel counts as it looks on a white page, backdrop included. Each channel is (value × opacity + 255 × (255 − opacity)) / 255, rounded, in the file's own numbers, and the rules above about light hold for the photo as it looks that way. So the color that's hidden in a fully transparent pixel doesn't matter.
+
+A cut-out can't say whether a half-transparent pixel is glass or a soft edge, and it's taken for glass. So measure just inside a soft edge.
+
 ## How it works
 
 Once for the batch, it builds an integer table of the angle at each pixel's edge (src/surface.stet, src/angles.stet). It reads the photo a few rows at a time (src/backdrop.stet), keeps the bottle's part of them (src/band.stet), splits that into shading and shine (src/lighting.stet), and compresses everything around the label (src/png/writer.stet). For each label, it chooses the turn (src/turn.stet), keeps the half that faces the camera as runs of one color (src/front.stet), averages what falls in each pixel (src/ink.stet) and lights it (src/paint.stet). Each row is joined to the rest of the photo (src/canvas.stet), compressed (src/png/deflate.stet) and written as it's painted, and a core starts on its next label while the disk syncs.
@@ -85,8 +89,10 @@ These hold for every call that returns. Each is about one step of the work. Read
 - A label's warnings are those of the turn that it's painted with. Each gets a line, and calls for exit code 1. The line's words, and the exit code of a whole batch, are only tested.
 
 **Light**
-- Each pixel of a painted row is what the rule for one pixel gives, whichever shortcut painted it. No ink makes it darker than the shine that was measured there.
-- The shine at a pixel is true to the photo's color at that same place. So under black ink a pixel has no more red, green or blue than the photo has there, and has more of one than of another only if the photo does. Its exact hue is only tested.
+
+Here a cut-out's colors are those that it has on a white page.
+- Each pixel of a painted row is what the rule for one pixel gives, whichever shortcut painted it. No ink makes it darker than the shine that was measured there, except that see-through glass which the ink doesn't hide may darken it as far as the glass's own color.
+- The shine at a pixel is true to the photo's color at that same place. So under black ink a pixel has no more red, green or blue than the photo has there, and has more of one than of another only if the photo does, or the glass that shows through. Its exact hue is only tested.
 - A highlight within the limit is never missed, if there's a whole pixel of bottle on each side of it. That's a streak that's narrower than a quarter of the bottle, or a band that's narrower than half and has three times the light of each side. The light of its sides, and a tenth to a quarter more, is the most that's taken for shading. Its shine's strongest channel is at least as bright as all that's left. Where the sides differ, each channel counts as the brighter one's.
 - That there's no shine elsewhere, and the shade that the label gets, are only tested.
 

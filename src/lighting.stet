@@ -4,6 +4,8 @@
 // is the highest level that some wide stretch around it stays above (a morphological opening), and
 // a pixel has shine only if it's well brighter than its floor. Under a broad band that's far
 // brighter than the bottle on both sides of it, the floor is lowered to the level of those sides.
+//
+// Every pixel of a cut-out counts as it looks on a white page.
 part proofs/lighting
 
 import masks
@@ -11,7 +13,7 @@ import parallel
 import ./bottle { subpixels }
 import ./light { Light }
 import ./opening { open }
-import ./picture { Samples }
+import ./picture { Samples, on_white, pixel_at }
 import ./surface { Row }
 
 // A streak is a highlight if it's narrower than this fraction of the bottle.
@@ -72,7 +74,8 @@ pub spec fn are_true_to(glints: [Glint], bytes: [u8], samples: Samples) -> Bool 
 }
 
 spec fn light_at(bytes: [u8], samples: Samples, x: Int) -> [Light; 3] {
-  pixel = bytes[x * samples..]
+  stored = bytes[x * samples..]
+  pixel = on_white([stored[0], stored[1], stored[2], if samples == 4 { stored[3] } else { 255 }])
   [light.from_srgb(pixel[0]), light.from_srgb(pixel[1]), light.from_srgb(pixel[2])]
 }
 
@@ -138,7 +141,7 @@ pub fn split_row(bytes: [u8], samples: Samples, row: Row) -> Split {
           right,
           row.radius.ceil_div(subpixels),
         ) {
-      matte = most_matte(color_at(bytes, samples * left), color_at(bytes, samples * right))
+      matte = most_matte(color_at(bytes, samples, left), color_at(bytes, samples, right))
       result.mattes[x] <= matte
         and strongest(shine_at(result.glints, x)) >= brights_of(bytes, samples)[x] - matte
     }
@@ -159,24 +162,24 @@ pub fn split_row(bytes: [u8], samples: Samples, row: Row) -> Split {
           right,
           row.radius.ceil_div(subpixels),
         ) {
-      matte = most_matte(color_at(bytes, samples * left), color_at(bytes, samples * right))
+      matte = most_matte(color_at(bytes, samples, left), color_at(bytes, samples, right))
       mattes[x] <= matte and strongest(shine_at(glints, x)) >= brights_of(bytes, samples)[x] - matte
     }
   } by {
     prove every i in left..right + 1 { seen[bright][i] == brights_of(bytes, samples)[i] }
     prove is_within_limit(seen[bright], left, right, row.radius.ceil_div(subpixels))
-    spec (a, b) = (color_at(bytes, samples * left), color_at(bytes, samples * right))
+    spec (a, b) = (color_at(bytes, samples, left), color_at(bytes, samples, right))
     prove levels_at(seen, left) == levels_of(a) and levels_at(seen, right) == levels_of(b)
-    prove levels_at(seen, x) == levels_of(color_at(bytes, samples * x))
+    prove levels_at(seen, x) == levels_of(color_at(bytes, samples, x))
     prove every k in 0..4 { floors[k][x] <= max(seen[k][left], seen[k][right]) }
-    light_over_low_floor_shines(color_at(bytes, samples * x), levels_at(floors, x), a, b)
+    light_over_low_floor_shines(color_at(bytes, samples, x), levels_at(floors, x), a, b)
   }
 
   Split { mattes, glints }
 }
 
 spec fn brights_of(bytes: [u8], samples: Samples) -> [Light] {
-  range_list(0, bytes.size / samples).map(x => brightness_of(color_at(bytes, samples * x)))
+  range_list(0, bytes.size / samples).map(x => brightness_of(color_at(bytes, samples, x)))
 }
 
 // A pixel that a horizon crosses has some of the background in it, so it's lit as its neighbor is,
@@ -186,18 +189,18 @@ fn levels_on(bytes: [u8], samples: Samples, row: Row) -> Planes {
   claim every plane in result { plane.size == row.width() }
   claim every x in 0..row.width() {
     if row.coverage(x) == subpixels {
-      levels_at(result, x) == levels_of(color_at(bytes, samples * x))
+      levels_at(result, x) == levels_of(color_at(bytes, samples, x))
     }
   }
 
   last = row.width() - 1
   var seen = if samples == 3 { planes_of<3>(bytes) } else { planes_of<4>(bytes) }
   if row.first_coverage < subpixels {
-    set_levels(edit seen, 0, levels_of(color_at(bytes, samples)))
+    set_levels(edit seen, 0, levels_of(color_at(bytes, samples, 1)))
   }
 
   if row.last_coverage < subpixels {
-    set_levels(edit seen, last, levels_of(color_at(bytes, samples * (last - 1))))
+    set_levels(edit seen, last, levels_of(color_at(bytes, samples, last - 1)))
   }
 
   seen
@@ -219,19 +222,19 @@ fn glints_of(
 
   proved require every x in seen[0].size..excesses.size { excesses[x] == 0 }
   claim are_in_order(result, seen[0].size)
-  claim every glint in result { is_true_to(glint.shine, color_at(bytes, samples * glint.x)) }
+  claim every glint in result { is_true_to(glint.shine, color_at(bytes, samples, glint.x)) }
   claim every x in 0..seen[0].size {
     shines_enough(
       shine_at(result, x),
       levels_at(seen, x),
       levels_at(floors, x),
       excesses[x],
-      color_at(bytes, samples * x),
+      color_at(bytes, samples, x),
     )
   }
 
   shiny_columns(excesses).map(x => {
-    photographed = color_at(bytes, samples * x)
+    photographed = color_at(bytes, samples, x)
     Glint {
       x,
       shine: shine_of(levels_at(seen, x), levels_at(floors, x), excesses[x], photographed),
@@ -255,8 +258,9 @@ fn set_levels(edit planes: Planes, x: Int, levels: Levels) {
   for k in 0..4 { planes[k][x] = levels[k] }
 }
 
-inline fn color_at(bytes: [u8], at: Int) -> [Light; 3] {
-  [light.from_srgb(bytes[at]), light.from_srgb(bytes[at + 1]), light.from_srgb(bytes[at + 2])]
+inline fn color_at(bytes: [u8], samples: Samples, x: Int) -> [Light; 3] {
+  seen = on_white(pixel_at(bytes, samples, x))
+  [light.from_srgb(seen[0]), light.from_srgb(seen[1]), light.from_srgb(seen[2])]
 }
 
 fn levels_of(color: [Light; 3]) -> Levels { [color[0], color[1], color[2], brightness_of(color)] }
@@ -265,13 +269,13 @@ simd fn planes_of<samples>(bytes: [u8]) -> Planes {
   proved require samples == 3 or samples == 4
   claim every plane in result { plane.size == bytes.size / samples }
   claim every x in 0..bytes.size / samples {
-    levels_at(result, x) == levels_of(color_at(bytes, samples * x))
+    levels_at(result, x) == levels_of(color_at(bytes, samples, x))
   }
 
   count = bytes.size / samples
   var reds = List.filled(count, u16(0)), greens = copy reds, blues = copy reds
   for x in 0..count {
-    color = color_at(bytes, samples * x)
+    color = color_at(bytes, samples, x)
     (reds[x], greens[x], blues[x]) = (color[0], color[1], color[2])
   }
 

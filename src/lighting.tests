@@ -8,7 +8,8 @@ import ./surface { Surface }
 
 // Returns the lighting at each pixel of each row.
 fn measure_pixels(photo: Picture, surface: Surface) -> List<List<plain_lighting.Lit>> {
-  samples.lits_of(photo, surface, 3).map(lit => {
+  count = if photo.pixels.all(pixel => pixel[3] == 255) { 3 } else { 4 }
+  samples.lits_of(photo, surface, count).map(lit => {
     var pixels = lit.shades.map(shade => plain_lighting.Lit { shade, shine: [0; 3] })
     for glint in lit.glints { pixels[glint.x].shine = glint.shine }
     pixels

@@ -10,7 +10,7 @@ import ./front { Front }
 import ./ink { Ink, Stroke, no_ink }
 import ./light { Light }
 import ./lighting { Glint, Lit, no_shine, shine_at }
-import ./picture { Pixel, Samples, alpha, pixel_at }
+import ./picture { Pixel, Samples, alpha, on_white, pixel_at }
 import ./surface { Coverage, Row }
 
 type Color = [u8; 3]
@@ -119,16 +119,19 @@ pub fn paint_row(
 
   // No ink dims a highlight, and black ink takes on no color that the photo doesn't have there.
   claim every x in 0..row.width() {
-    is_lit_fairly(
-      pixel_at(painted, samples, x),
-      pixel_at(bare, samples, x),
-      if is_backdrop(bare, samples, x) { no_ink } else { ink.at(strokes, x) },
-      shine_at(lit.glints, x),
-    )
+    if not is_backdrop(bare, samples, x) {
+      is_lit_fairly(
+        pixel_at(painted, samples, x),
+        pixel_at(bare, samples, x),
+        ink.at(strokes, x),
+        row.coverage(x),
+        shine_at(lit.glints, x),
+      )
+    }
   } by {
     light_is_fair(
       pixel_at(bare, samples, x),
-      if is_backdrop(bare, samples, x) { no_ink } else { ink.at(strokes, x) },
+      ink.at(strokes, x),
       row.coverage(x),
       lit.shades[x],
       shine_at(lit.glints, x),
@@ -136,7 +139,7 @@ pub fn paint_row(
   }
 
   prove every x in 0..row.width() {
-    lighting.is_true_to(shine_at(lit.glints, x), light_of(pixel_at(bare, samples, x)))
+    lighting.is_true_to(shine_at(lit.glints, x), light_of(on_white(pixel_at(bare, samples, x))))
   }
 
   proof strokes_rise(strokes)
@@ -221,13 +224,25 @@ spec fn pixel_is(painted: [u8], samples: Samples, x: Int, pixel: Pixel) -> Bool 
     and (samples == 3 or painted[4 * x + alpha] == pixel[alpha])
 }
 
-spec fn is_lit_fairly(painted: Pixel, photographed: Pixel, ink: Ink, shine: [Light; 3]) -> Bool {
+// The light is that of the photo on a white page. But glass that shows through the ink has its own
+// color, which is darker than that.
+spec fn is_lit_fairly(
+  painted: Pixel,
+  photographed: Pixel,
+  ink: Ink,
+  coverage: Coverage,
+  shine: [Light; 3],
+) -> Bool {
   is_black = ink[0] == 0 and ink[1] == 0 and ink[2] == 0
+  is_filled = ink[alpha] == light.full and coverage == subpixels
+  page = on_white(photographed)
+  beneath = if is_filled { opaque(page) } else { photographed }
   every j in 0..3 {
-    painted[j] >= light.to_srgb(shine[j])
+    light.to_srgb(shine[j]) <= page[j]
+      and painted[j] >= min(light.to_srgb(shine[j]), beneath[j])
       and if is_black {
-        painted[j] <= photographed[j] and every k in 0..3 {
-          if painted[j] > painted[k] { photographed[j] > photographed[k] }
+        painted[j] <= page[j] and every k in 0..3 {
+          if painted[j] > painted[k] { beneath[j] > beneath[k] }
         }
       }
   }

@@ -21,6 +21,22 @@ pub inline fn pixel_at(bytes: [u8], samples: Samples, x: Int) -> Pixel {
   [bytes[at], bytes[at + 1], bytes[at + 2], if samples == 4 { bytes[at + alpha] } else { 255 }]
 }
 
+// How a pixel looks on a white page.
+pub inline fn on_white(pixel: Pixel) -> [u8; 3] {
+  // Each channel is the nearest level to the mix of its own and white's.
+  claim every k in 0..3 {
+    -127 <= 255 * result[k] - (pixel[k] * pixel[alpha] + 255 * (255 - pixel[alpha])) <= 127
+  }
+
+  if pixel[alpha] == 255 { return [pixel[0], pixel[1], pixel[2]] }
+  var seen = [u8(0); 3]
+  for k in 0..3 {
+    seen[k] = 255 - u8((Int(255 - pixel[k]) * Int(pixel[alpha]) + 127) / 255)
+  }
+
+  seen
+}
+
 // Stores each pixel in so many bytes. Returns false if that leaves out an alpha that's needed.
 pub fn pack(pixels: [Pixel], samples: Samples, edit bytes: [u8]) -> Bool {
   require bytes.size == samples * pixels.size

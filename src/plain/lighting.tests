@@ -3,6 +3,7 @@ import ../bottle { subpixels }
 import ../light { Light }
 import ../picture { Pixel }
 import ../png/pictures { Picture }
+import ../samples
 import ../surface { Row, Surface }
 
 // A streak is a highlight if it's narrower than this fraction of the bottle.
@@ -47,7 +48,7 @@ data Split { mattes: List<Light>, shines: List<[Light; 3]> }
 pub fn measure(photo: Picture, surface: Surface) -> List<List<Lit>> {
   splits = List.filled_by(surface.rows.size, i => {
     row = surface.rows[i]
-    split_row(photo.row(surface.top + i)[row.left..row.right()], row)
+    split_row(photo.row(surface.top + i)[row.left..row.right()].map(samples.on_white_page), row)
   })
 
   fully_lit = fully_lit_brightness(splits)

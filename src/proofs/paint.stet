@@ -17,8 +17,8 @@ proof fn near_shades_have_near_colors(factors: [Factor; 3], dim: Int, bright: In
   }
 }
 
-spec fn light_of(pixel: Pixel) -> [Light; 3] {
-  [light.from_srgb(pixel[0]), light.from_srgb(pixel[1]), light.from_srgb(pixel[2])]
+spec fn light_of(color: Color) -> [Light; 3] {
+  [light.from_srgb(color[0]), light.from_srgb(color[1]), light.from_srgb(color[2])]
 }
 
 proof fn light_is_fair(
@@ -28,37 +28,74 @@ proof fn light_is_fair(
   shade: Light,
   shine: [Light; 3],
 ) {
-  require lighting.is_true_to(shine, light_of(photographed))
+  require lighting.is_true_to(shine, light_of(on_white(photographed)))
   claim is_lit_fairly(
     paint_pixel(photographed, ink, coverage, shade, shine),
     photographed,
     ink,
+    coverage,
     shine,
   )
 
-  spec painted = paint_pixel(photographed, ink, coverage, shade, shine)
-  prove every j in 0..3, k in 0..3 {
-    painted[j] >= light.to_srgb(shine[j])
+  spec (painted, page) =
+    (paint_pixel(photographed, ink, coverage, shade, shine), on_white(photographed))
+  if ink[alpha] == light.full and coverage == subpixels {
+    opaque_ink_is_painted_alike(ink)
+    prove painted == paint_pixel(opaque(page), ink, coverage, shade, shine)
+    shine_is_painted_fairly(opaque(page), page, ink, coverage, shade, shine)
+  } else {
+    white_page_keeps_the_order(photographed)
+    shine_is_painted_fairly(photographed, page, ink, coverage, shade, shine)
+  }
+}
+
+proof fn white_page_keeps_the_order(pixel: Pixel) { claim is_paler(on_white(pixel), pixel) }
+
+spec fn is_paler(page: Color, pixel: Pixel) -> Bool {
+  every j in 0..3, k in 0..3 {
+    page[j] >= pixel[j] and if page[j] > page[k] { pixel[j] > pixel[k] }
+  }
+}
+
+proof fn shine_is_painted_fairly(
+  beneath: Pixel,
+  page: Color,
+  ink: Ink,
+  coverage: Coverage,
+  shade: Light,
+  shine: [Light; 3],
+) {
+  require lighting.is_true_to(shine, light_of(page)), is_paler(page, beneath)
+  claim every j in 0..3, k in 0..3 {
+    painted = paint_pixel(beneath, ink, coverage, shade, shine)
+    light.to_srgb(shine[j]) <= page[j]
+      and painted[j] >= min(light.to_srgb(shine[j]), beneath[j])
       and if ink[j] == 0 and ink[k] == 0 {
-        painted[j] <= photographed[j]
-          and if painted[j] > painted[k] { photographed[j] > photographed[k] }
+        painted[j] <= page[j] and if painted[j] > painted[k] { beneath[j] > beneath[k] }
       }
   } by {
-    spec (bare, other_bare) = (light.from_srgb(photographed[j]), light.from_srgb(photographed[k]))
-    light.code_survives_the_trip(photographed[j])
-    light.code_survives_the_trip(photographed[k])
-    light.codes_keep_the_order(shine[j], bare)
+    spec painted = paint_pixel(beneath, ink, coverage, shade, shine)
+    spec (bare, other_bare) = (light.from_srgb(beneath[j]), light.from_srgb(beneath[k]))
+    spec (seen, other_seen) = (light.from_srgb(page[j]), light.from_srgb(page[k]))
+    light.code_survives_the_trip(beneath[j])
+    light.code_survives_the_trip(beneath[k])
+    light.code_survives_the_trip(page[j])
+    light.code_survives_the_trip(page[k])
+    light.codes_keep_the_order(shine[j], seen)
     if ink[alpha] > 0 {
-      spec (below, above) = (photographed[alpha], ink[alpha])
+      spec (below, above) = (beneath[alpha], ink[alpha])
       spec mixed = partly_under_ink(bare, below, ink[j], above, coverage, shade, shine[j])
       spec other = partly_under_ink(other_bare, below, ink[k], above, coverage, shade, shine[k])
       prove painted[j] == light.to_srgb(mixed) and painted[k] == light.to_srgb(other)
 
       light.codes_keep_the_order(shine[j], mixed)
+      light.codes_keep_the_order(bare, mixed)
+      light.codes_keep_the_order(mixed, shine[j])
       light.codes_keep_the_order(mixed, bare)
       light.codes_keep_the_order(mixed, other)
       light.codes_keep_the_order(other_bare, bare)
-      if bare <= other_bare {
+      light.codes_keep_the_order(other_seen, seen)
+      if bare <= other_bare and shine[j] <= shine[k] {
         black_ink_keeps_the_order(
           bare,
           other_bare,
