@@ -96,6 +96,10 @@ Here a cut-out's colors are those that it has on a white page.
 - A highlight within the limit is never missed, if there's a whole pixel of bottle on each side of it. That's a streak that's narrower than a quarter of the bottle, or a band that's narrower than half and has three times the light of each side. The light of its sides, and a tenth to a quarter more, is the most that's taken for shading. Its shine's strongest channel is at least as bright as all that's left. Where the sides differ, each channel counts as the brighter one's.
 - That there's no shine elsewhere, and the shade that the label gets, are only tested.
 
+**Cut-outs**
+- Outside the backdrop, a pixel's opacity is the nearest level to C + (1 − C) × A, so opaque ink that fills a pixel is opaque. Working out the ink's share C, and the exact color of the mix, are only tested.
+- A pixel's look on a white page is the formula's. A fully transparent pixel's hidden color changes neither that look nor what can be seen once the pixel is painted. That it changes nothing else in the picture is only tested.
+
 **Files**
 - No picture is saved until its path has been checked against the inputs. The check itself, and finding the inputs behind links, are only tested.
 - The PNG Paeth filter guesses as the standard says. Undoing a whole row's filter is only tested.
@@ -110,6 +114,7 @@ Here a cut-out's colors are those that it has on a white page.
 
 - On the example, and on drawn photos, bottles and artwork, every pixel is exactly that of the plain version in src/plain, which takes none of the shortcuts. The drawn files have any filters, may be interlaced and are cut into batches of any size, and some photos have 200,000 pixels. The stages that read a photo give the same in whatever order their jobs finish.
 - On drawn jars that are tapered, shaded and shiny, every pixel is within one level of a model in floats (src/scenes.tests), which shares no code with the program or src/plain. The model gives a small range where the photo's rounding leaves a highlight's strength open, or a point is on a pixel's edge. Its highlights are narrow and white.
+- On drawn cut-outs, a model in floats lays the ink on the photo to within one level. An opaque label is lit exactly as it is on that photo flattened onto white, and changing the colors that are hidden in the photo or the artwork changes nothing that can be seen.
 - Repainting the back of a label changes nothing, and no hairline on the front is skipped.
 - On drawn jars and boxes, the percentage that's reported is the one that a model in floats gives.
 - On bottles and bands of random colors, a band within the limit shines on black ink and leaves a white label at 230 or more. A broad band past the limit, or a streak that's no brighter than the bottle, only shades the label. Black ink comes out as a mix of white and the photo's color.

@@ -117,6 +117,13 @@ pub fn paint_row(
     }
   }
 
+  // Opaque ink that fills a pixel is opaque, however clear the glass is.
+  claim every x in 0..row.width() {
+    if not is_backdrop(bare, samples, x) and fills(ink.at(strokes, x), row.coverage(x)) {
+      pixel_at(painted, samples, x)[alpha] == 255
+    }
+  }
+
   // No ink dims a highlight, and black ink takes on no color that the photo doesn't have there.
   claim every x in 0..row.width() {
     if not is_backdrop(bare, samples, x) {
@@ -224,6 +231,10 @@ spec fn pixel_is(painted: [u8], samples: Samples, x: Int, pixel: Pixel) -> Bool 
     and (samples == 3 or painted[4 * x + alpha] == pixel[alpha])
 }
 
+spec fn fills(ink: Ink, coverage: Coverage) -> Bool {
+  ink[alpha] == light.full and coverage == subpixels
+}
+
 // The light is that of the photo on a white page. But glass that shows through the ink has its own
 // color, which is darker than that.
 spec fn is_lit_fairly(
@@ -234,9 +245,8 @@ spec fn is_lit_fairly(
   shine: [Light; 3],
 ) -> Bool {
   is_black = ink[0] == 0 and ink[1] == 0 and ink[2] == 0
-  is_filled = ink[alpha] == light.full and coverage == subpixels
   page = on_white(photographed)
-  beneath = if is_filled { opaque(page) } else { photographed }
+  beneath = if fills(ink, coverage) { opaque(page) } else { photographed }
   every j in 0..3 {
     light.to_srgb(shine[j]) <= page[j]
       and painted[j] >= min(light.to_srgb(shine[j]), beneath[j])
@@ -524,6 +534,12 @@ inline fn paint_pixel(
 ) -> Pixel {
   // A pixel changes only if it has some ink.
   claim if ink[alpha] == 0 { result == photographed }
+
+  // Where ink covers a share C of a photo with opacity A, it's the nearest level to C + (1 - C) A.
+  claim {
+    (inked, all) = (Int(ink[alpha]) * coverage, light.full * subpixels)
+    2 * (all * result[alpha] - (255 * inked + (all - inked) * photographed[alpha])).abs() <= all
+  }
 
   if ink[alpha] == 0 { return photographed }
 

@@ -39,7 +39,7 @@ proof fn light_is_fair(
 
   spec (painted, page) =
     (paint_pixel(photographed, ink, coverage, shade, shine), on_white(photographed))
-  if ink[alpha] == light.full and coverage == subpixels {
+  if fills(ink, coverage) {
     opaque_ink_is_painted_alike(ink)
     prove painted == paint_pixel(opaque(page), ink, coverage, shade, shine)
     shine_is_painted_fairly(opaque(page), page, ink, coverage, shade, shine)
@@ -148,6 +148,48 @@ proof fn mixing_keeps_the_order(
 ) {
   require low <= high, dim <= bright, on > 0
   claim mix(low, on, dim, off) <= mix(high, on, bright, off)
+}
+
+// Whatever colors two fully transparent pixels hide, they count as the same light, and look the
+// same once they're painted.
+pub proof fn hidden_color_is_never_seen(
+  one: Pixel,
+  other: Pixel,
+  ink: Ink,
+  coverage: Coverage,
+  shade: Light,
+  shine: [Light; 3],
+) {
+  require one[alpha] == 0, other[alpha] == 0
+  claim on_white(one) == on_white(other)
+  claim {
+    painted = paint_pixel(one, ink, coverage, shade, shine)
+    other_painted = paint_pixel(other, ink, coverage, shade, shine)
+    painted == other_painted or painted[alpha] == 0 and other_painted[alpha] == 0
+  }
+
+  if ink[alpha] > 0 {
+    prove every k in 0..3 {
+      paint_pixel(one, ink, coverage, shade, shine)[k]
+        == paint_pixel(other, ink, coverage, shade, shine)[k]
+    } by {
+      spec (bare, other_bare) = (light.from_srgb(one[k]), light.from_srgb(other[k]))
+      clear_glass_adds_nothing(bare, other_bare, ink[k], ink[alpha], coverage, shade, shine[k])
+    }
+  }
+}
+
+proof fn clear_glass_adds_nothing(
+  one: Light,
+  other: Light,
+  color: Light,
+  opacity: Opacity,
+  coverage: Coverage,
+  shade: Light,
+  shine: Light,
+) {
+  claim partly_under_ink(one, 0, color, opacity, coverage, shade, shine)
+    == partly_under_ink(other, 0, color, opacity, coverage, shade, shine)
 }
 
 proof fn strokes_rise(strokes: [Stroke]) {
