@@ -129,6 +129,51 @@ test "no file of a label's boxes is passed over, however the endings are spelled
   })
 }
 
+fn stray_line(name: Str, artwork_name: Str) -> Text {
+  "labelwrap: labels/{name}: there is no {artwork_name} for these boxes\n"
+}
+
+test "a misnamed file of boxes is reported, and the picture is still made" with scenarios {
+  with_shop(() => {
+    write_file("labels/de.png", png_of(51, 4, (_, _) => red))
+    write_file("labels/dee.txt", "0 0 30 4 Tagescreme")
+    expect run_command(command) == CommandResult {
+      exit_code: 2,
+      stdout: "de.png: no wording is marked, so none was checked\n{en_is_readable}",
+      stderr: "labelwrap: labels/dee.txt: there is no dee.png for these boxes\n",
+    }
+
+    expect saved("out/de.png").row(3)[12] == red
+  })
+}
+
+test "boxes with no artwork are reported first, even if the run then stops" with scenarios {
+  bad_photo = "labelwrap: photo.png: it isn't a PNG file\n"
+  no_artwork = "labelwrap: labels: there are no .png files in this folder\n"
+  (names, stderr) = each(
+    ("de.png dee.txt", stray_line("dee.txt", "dee.png") + bad_photo),
+    ("en.png en.txt it.jpg it.txt", stray_line("it.txt", "it.png") + bad_photo),
+    (
+      "en.png en.png.txt FR.TXT",
+      stray_line("FR.TXT", "FR.png") + stray_line("en.png.txt", "en.png.png") + bad_photo,
+    ),
+    ("it.jpg it.txt", stray_line("it.txt", "it.png") + no_artwork),
+  )
+
+  scenarios.run(main, autostart: false, () => {
+    write_file("photo.png", "not a picture\n")
+    write_file("bottle.txt", "axis 50\nradius 0 50\nradius 20 50\nlabel 0 20\n")
+    for name in names.words() {
+      write_file(
+        "labels/{name}",
+        if has_ending(name, ".txt") { "0 0 10 10 Name\n" } else { "not a picture\n" },
+      )
+    }
+
+    expect run_command(command) == CommandResult { exit_code: 2, stderr }
+  })
+}
+
 test "other labels, good or bad, don't change a label's picture" with scenarios {
   with_shop(() => {
     expect run_command("photo.png bottle.txt labels alone").exit_code == 0

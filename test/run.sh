@@ -26,6 +26,7 @@ de.png: warning: "Feuchtigkeitscreme" is squeezed to 37%, and the limit is 50%
 el.png: all of the marked wording is readable
 en.png: all of the marked wording is readable
 END
+cp out report
 test "$(ls -A pictures | tr '\n' ' ')" = 'de.png el.png en.png '
 
 # One core makes the same files as several do.
@@ -38,6 +39,21 @@ mkfifo pipe
 cat "$example/jar.png" > pipe &
 expect_exit 1 "$PROGRAM" pipe "$example/jar.txt" "$example/labels" piped
 diff -r pictures piped
+
+# A misnamed file of boxes is reported, but the bottle's file and a Mac's notes aren't.
+cp -R "$example/labels" labels
+mv labels/de.txt labels/dee.txt
+expect_exit 2 "$PROGRAM" "$example/jar.png" "$example/jar.txt" labels misnamed
+test "$(ls -A misnamed | tr '\n' ' ')" = 'de.png el.png en.png '
+expect_text out 'de.png: no wording is marked'
+echo 'labelwrap: labels/dee.txt: there is no dee.png for these boxes' | diff - err
+
+mv labels/dee.txt labels/de.txt
+cp labels/de.txt labels/._de.txt
+cp "$example/jar.txt" labels
+expect_exit 1 "$PROGRAM" "$example/jar.png" labels/jar.txt labels renamed
+diff report out
+diff /dev/null err
 
 expect_exit 2 "$PROGRAM" "$example/jar.png" "$example/jar.txt" missing pictures
 expect_text err 'no such file or folder'
