@@ -5,6 +5,7 @@ import server/scenarios {
 }
 import file_details
 import gzip
+import random
 import system { FakeDisk }
 import ./png/chunks
 import ./picture { Pixel }
@@ -171,6 +172,104 @@ test "boxes with no artwork are reported first, even if the run then stops" with
     }
 
     expect run_command(command) == CommandResult { exit_code: 2, stderr }
+  })
+}
+
+// Each file's one box is out of sight and has that file's name, so a warning shows that it was
+// read.
+test "in any folder, each file of boxes is read, reported or has its label refused" (seed: Int)
+    with scenarios {
+  var rng = random.new(seed), files = List<(Text, Text)>()
+  for stem in ["DE", "de", "de.png", "dee", "crème 2", "._de"] {
+    for ending in ["png", "PNG", "txt", "Txt", "jpg"] {
+      if rng.below(4) == 0 { files.push((stem, ending)) }
+    }
+  }
+
+  shown =
+    files.filter(((stem, _)) => stem != "._de").sorted_by(((stem, ending)) => "{stem}.{ending}")
+  artworks = shown.filter(((_, ending)) => ending == "png" or ending == "PNG")
+  boxes = shown.filter(((_, ending)) => ending == "txt" or ending == "Txt")
+  var expected = CommandResult { stdout: "", stderr: "" }
+  for (stem, ending) in boxes {
+    if not artworks.any(artwork => artwork.0 == stem) {
+      expected.stderr.add(stray_line("{stem}.{ending}", "{stem}.png"))
+    }
+  }
+
+  for (stem, ending) in artworks {
+    match boxes.filter(file => file.0 == stem).map(file => "{stem}.{file.1}") {
+      [] => expected.stdout.add("{stem}.{ending}: no wording is marked, so none was checked\n")
+      [name] => expected.stdout.add("{stem}.{ending}: warning: \"{name}\" curves out of sight\n")
+      else => expected.stderr.add("labelwrap: labels/{stem}.Txt: {stem}.txt marks the same label\n")
+    }
+  }
+
+  expected.stdout.add(en_is_readable)
+  expected.exit_code = if expected.stderr != "" { 2 } else if boxes.size > 0 { 1 } else { 0 }
+  with_shop(() => {
+    for (stem, ending) in files {
+      name = "{stem}.{ending}"
+      if ending.lower_ascii() == "png" {
+        write_file("labels/{name}", png_of(51, 4, (_, _) => red))
+      } else {
+        write_file("labels/{name}", "0 0 30 4 {name}")
+      }
+    }
+
+    expect run_command(command) == expected
+  })
+}
+
+test "boxes with no artwork are reported and kept, whatever they link to" with scenarios {
+  target = each("en.txt", "it.txt", "gone", "en.png/gone", "../elsewhere.txt", "../out/en.png")
+  with_shop(() => {
+    for path in ["elsewhere.txt", "out/en.png"] { write_file(path, "0 0 1 1 Nome") }
+    make_link("labels/it.txt", target)
+    var expected = CommandResult {
+      exit_code: 2,
+      stdout: en_is_readable,
+      stderr: stray_line("it.txt", "it.png"),
+    }
+
+    if target == "../out/en.png" {
+      expected.stdout = ""
+      expected.stderr.add("labelwrap: out/en.png: the picture would replace an input\n")
+    }
+
+    expect run_command(command) == expected
+    expect (read_file_bytes("out/en.png") == copy "0 0 1 1 Nome".bytes)
+      == (target == "../out/en.png")
+  })
+}
+
+test "BOTTLE isn't taken for boxes, by whatever path it's given" with scenarios {
+  with_shop(() => {
+    measurements = read_file_bytes("bottle.txt") else panic("the shop has one")
+    write_file("labels/jar.txt", measurements)
+    make_link("jar.txt", "labels/jar.txt")
+    expect run_command(
+      "photo.png {each("labels/jar.txt", "./labels/../labels/jar.txt", "jar.txt")} labels out"
+    ) == CommandResult { stdout: en_is_readable }
+
+    // A file that only has the same name isn't BOTTLE, and a missing BOTTLE excuses nothing.
+    write_file("other/jar.txt", measurements)
+    reported = stray_line("jar.txt", "jar.png")
+    expect run_command("photo.png other/jar.txt labels out").stderr == reported
+    expect run_command("photo.png gone.txt labels out").stderr
+      == "{reported}labelwrap: gone.txt: no such file or folder\n"
+  })
+}
+
+test "on a disk that ignores case, De.txt is read for de.png and isn't reported" with scenarios {
+  with_shop(() => {
+    main_host().edit_disk(disk => { disk.ignores_case = true })
+    write_file("labels/de.png", png_of(51, 4, (_, _) => red))
+    write_file("labels/De.txt", "0 0 30 4 Tagescreme")
+    expect run_command(command) == CommandResult {
+      exit_code: 1,
+      stdout: "de.png: warning: \"Tagescreme\" curves out of sight\n{en_is_readable}",
+    }
   })
 }
 
