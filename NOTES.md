@@ -4,7 +4,6 @@
 - **Does a thin dark line count as "the bottle on each side"?** Here it does, since the gap between two softboxes looks the same. So the part of a pale bottle between a dark tube and a dark edge, or between two tubes, is a highlight if it's narrower than half and has three times their light. So is a strip that's narrower than a quarter, between any dark streak and the bottle's edge.
 - **Should a label that comes out very dark be reported?** Here it isn't, and the exit code is 0. White artwork comes out at 66 of 255 beside a reflection that's just over half of a black bottle, at 54 below a bright band that runs right across one, and at 72 over dark liquid in a clear bottle that's four fifths full.
 - **Is the bright edge of a matte bottle that's lit from the side a highlight?** Here its brightest part is, since it's a narrow streak. With the lamp 70 degrees round, black ink there comes out at up to 79.
-- **Should wording that wasn't checked change the exit code?** Here it doesn't. So if NAME.txt is misspelled, the label's line says that no wording is marked, and the run can still exit with 0.
 - **Should a refused label's old picture be removed?** Here it stays in OUT, where it could be published with its old wording if nobody reads the exit code.
 - **Should LABELS be able to link to artwork anywhere?** Here such a label is refused, which keeps the program to the files and folders that it's given.
 
@@ -19,6 +18,7 @@
 8. Each label gets one picture, whatever else is in the batch, and no picture replaces an input.
 9. Opaque ink that fills a pixel is opaque. A cut-out's backdrop is outside the label.
 10. The color hidden in a fully transparent pixel changes nothing that can be seen. Rules 6 and 7 hold for a cut-out as it looks on a white page.
+11. No file of boxes in LABELS is passed over in silence. One that belongs to no artwork is reported, and is an input.
 
 ## Other rules that a user would notice
 - On a tapered jar, a label's columns run straight down the jar's side, so it has its true proportions at the widest row and narrows with the jar.
@@ -37,9 +37,10 @@
 - A label with no NAME.txt, or no boxes in it, is centered on the part of its artwork that isn't tucked under. The report says that nothing was checked, and the exit code isn't affected.
 - Text files are UTF-8, and their lines may end with LF, CR LF or CR.
 - The endings .png and .txt may be in any case. A label with two files of boxes, such as de.txt and de.TXT, is refused.
+- A file of boxes belongs to the artwork with its name, so one that other files only link to is still reported. On a disk that ignores case, De.txt belongs to de.png.
 - Files in LABELS whose names begin with a dot are ignored, and a folder with no artwork is an error.
 - A picture from an earlier run is replaced, but it stays if its label is now refused.
 - OUT can't be the same folder as LABELS.
-- A label is refused if its picture would replace the photo, the bottle, or any label's artwork or NAME.txt, by whatever link that's reached.
+- A label is refused if its picture would replace the photo, the bottle, any artwork or any file of boxes, by whatever link that's reached.
 - A link in LABELS may lead to a file in LABELS or OUT. Its label is refused if it leads anywhere else, or to nothing when the run begins, and may be if it goes out of LABELS and back in.
 - If the disk fails while the labels' files are being looked up, no picture is made, since one might replace an input.

@@ -34,7 +34,11 @@ That saves a picture for each label in tmp/pictures, and prints:
 
 Wording is reported if any of it is narrower or lower than 50% of its flat size, or the share that `--limit` gives. With `--limit 0`, only wording that's out of sight is.
 
-It exits with 0 if all is well, 1 if it made every picture but reported some wording, and 2 if it couldn't make some picture. A bad label doesn't stop the others.
+A .txt in LABELS that belongs to no artwork is reported on standard error, before anything else, unless it's BOTTLE or its name begins with a dot. Every picture is still made.
+
+    labelwrap: labels/dee.txt: there is no dee.png for these boxes
+
+It exits with 0 if all is well, 1 if it made every picture but reported some wording, and 2 if it couldn't make some picture or some boxes had no artwork. A bad label doesn't stop the others, and a label with no boxes doesn't affect the exit code.
 
 ## How to light the bottle
 
@@ -120,5 +124,5 @@ Here a cut-out's colors are those that it has on a white page.
 - On bottles and bands of random colors, a band within the limit shines on black ink and leaves a white label at 230 or more. A broad band past the limit, or a streak that's no brighter than the bottle, only shades the label. Black ink comes out as a mix of white and the photo's color.
 - Saved pictures have the photo's pixels outside the label, on bottles of any shape. Python's zlib reads back a 24-megapixel batch, a picture with a short label, and pictures of the greatest width and height.
 - A label's picture doesn't depend on the rest of the batch, doesn't replace an input, and is saved whole or not at all.
-- Every box in a label's file is read, whatever the case of its .txt and however its lines end.
+- Every box in a label's file is read, whatever the case of its .txt and however its lines end. In drawn folders, each file of boxes is read, is reported or has its label refused.
 - Damaged files are refused with a message.

@@ -70,6 +70,11 @@ fn main() -> u8 {
 
 fn run(job: Job) -> u8 {
   listed = io.list_names(job.labels)
+  strays = stray_boxes(job, listed)
+  for name in strays {
+    complain("{job.labels}/{name}: there is no {stem_of(name)}.png for these boxes")
+  }
+
   names = artwork_names(job, listed)
   studio = set_up(job)
   if io.is_same_file(job.labels, job.out) {
@@ -77,20 +82,41 @@ fn run(job: Job) -> u8 {
   }
 
   io.make_folders(job.out)
-  outcomes = make_pictures(job, studio, names, find_inputs(job, names, listed))
-  var exit_code = all_readable
+  outcomes = make_pictures(job, studio, names, find_inputs(job, names, strays, listed))
+  var exit_code = if strays.is_empty() { all_readable } else { some_not_made }
   for i, name in names { exit_code = max(exit_code, report(job, name, outcomes[i])) }
   exit_code
 }
 
 // Leaves out hidden files, such as the ._NAME.png that a Mac adds.
+fn names_ending(ending: Str, listed: [Text]) -> List<Text> {
+  listed.filter(name => has_ending(name, ending) and not name.starts_with("."))
+}
+
 fn artwork_names(job: Job, listed: [Text]) -> List<Text> {
-  names = listed.filter(name => has_ending(name, ".png") and not name.starts_with("."))
+  names = names_ending(".png", listed)
   if names.is_empty() {
     fail refusal(job.labels, "there are no .png files in this folder")
   }
 
   names
+}
+
+// The files of boxes that belong to no artwork.
+fn stray_boxes(job: Job, listed: [Text]) -> List<Text> {
+  stems = Set.of(names_ending(".png", listed).map(stem_of))
+  names_ending(".txt", listed)
+    .filter(name => not stems.has(stem_of(name)) and not is_read_anyway(job, name))
+}
+
+// Whether it's BOTTLE, or a disk that ignores case has its artwork in another spelling. If that
+// can't be told, it's safer to report the file.
+fn is_read_anyway(job: Job, name: Str) -> Bool {
+  path: Path = "{job.labels}/{name}"
+  (io.exists("{job.labels}/{stem_of(name)}.png")
+      or io.is_same_file(path.any_links(), job.bottle)) catch _ {
+    false
+  }
 }
 
 fn has_ending(name: Str, ending: Str) -> Bool { name.bytes.ends_with_no_case_ascii(ending) }
@@ -110,10 +136,10 @@ fn Inputs.marks_names(self, artwork_name: Str) -> List<Text> {
   @texts.get(stem) else ["{stem}.txt"]
 }
 
-fn find_inputs(job: Job, names: [Text], listed: [Text]) -> Inputs {
+fn find_inputs(job: Job, names: [Text], strays: [Text], listed: [Text]) -> Inputs {
   var inputs = Inputs { texts: listed.filter(name => has_ending(name, ".txt")).group_by(stem_of) }
   in_folder = Set.of(listed)
-  for name in names + names.flat_map(artwork => inputs.marks_names(artwork)) {
+  for name in names + strays + names.flat_map(artwork => inputs.marks_names(artwork)) {
     // A link may leave LABELS and come back. The limits still decide where it may end.
     path: Path = "{job.labels}/{name}"
     found = io.stat(path.any_links()) catch e {

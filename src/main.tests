@@ -115,7 +115,6 @@ test "no file of a label's boxes is passed over, however the endings are spelled
   with_shop(() => {
     write_file("labels/{name}", png_of(51, 4, (_, _) => red))
     for ending in endings { write_file("labels/de.v2.{ending}", "0 0 30 4 Tagescreme") }
-    for other in ["de.txt", "de.v2.txt.txt", "de.v2.text"] { write_file("labels/{other}", "junk") }
 
     // With several, nobody can tell which is meant, so the label is refused.
     (exit_code, line): (u8, Text) = match endings.size {
@@ -127,6 +126,12 @@ test "no file of a label's boxes is passed over, however the endings are spelled
     ran = run_command(command)
     expect ran.exit_code == exit_code and ran.stdout == line + en_is_readable
     expect ran.stderr.contains("labels/de.v2.") == (endings.size > 1)
+
+    // Files with names that are only alike aren't read, and those that end in .txt are reported.
+    for other in ["de.txt", "de.v2.txt.txt", "de.v2.text"] { write_file("labels/{other}", "junk") }
+    strays = stray_line("de.txt", "de.png") + stray_line("de.v2.txt.txt", "de.v2.txt.png")
+    expect run_command(command)
+      == CommandResult { exit_code: 2, stdout: ran.stdout, stderr: strays + ran.stderr }
   })
 }
 
@@ -431,7 +436,7 @@ test "a file that the disk can't look up isn't taken for no file"
   io.save("labels/en.png", "")
   job = Job { photo: "photo.png", bottle: "bottle.txt", labels: "labels", out: "out", limit: 50 }
   FileInfo.stat.answer_next(:failed(:other))
-  expect find_inputs(job, ["en.png"], ["en.png"]) fails io.Error { reason: :other, .. }
+  expect find_inputs(job, ["en.png"], [], ["en.png"]) fails io.Error { reason: :other, .. }
 }
 
 test "a picture that can't be saved is reported, and the others are still made" with scenarios {
@@ -447,7 +452,7 @@ test "a picture that can't be saved is reported, and the others are still made" 
 test "a bad photo, bottle or folder stops the batch" with scenarios {
   with_shop(() => {
     write_file("wide.txt", "axis 12\nradius 0 13\nradius 8 13\nlabel 2 6")
-    write_file("empty/readme.txt", "")
+    write_file("empty/readme.md", "")
     expect_refusal("x.png bottle.txt labels out", "x.png: no such file or folder")
     expect_refusal("wide.txt bottle.txt labels out", "wide.txt: it isn't a PNG file")
     expect_refusal(
