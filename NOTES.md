@@ -37,7 +37,7 @@
 - A label with no NAME.txt, or no boxes in it, is centered on the part of its artwork that isn't tucked under. The report says that nothing was checked, and the exit code isn't affected.
 - Text files are UTF-8, and their lines may end with LF, CR LF or CR.
 - The endings .png and .txt may be in any case. A label with two files of boxes, such as de.txt and de.TXT, is refused.
-- A file of boxes belongs to the artwork with its name, so one that other files only link to is still reported. On a disk that ignores case, De.txt belongs to de.png.
+- A file of boxes belongs to the artwork with its name, so one that other files only link to is still reported. So is a link to BOTTLE, unless it's the one that's given as BOTTLE. On a disk that ignores case, De.txt belongs to de.png.
 - Files in LABELS whose names begin with a dot are ignored, and a folder with no artwork is an error.
 - A picture from an earlier run is replaced, but it stays if its label is now refused.
 - OUT can't be the same folder as LABELS.

@@ -105,18 +105,23 @@ fn artwork_names(job: Job, listed: [Text]) -> List<Text> {
 // The files of boxes that belong to no artwork.
 fn stray_boxes(job: Job, listed: [Text]) -> List<Text> {
   stems = Set.of(names_ending(".png", listed).map(stem_of))
-  names_ending(".txt", listed)
-    .filter(name => not stems.has(stem_of(name)) and not is_read_anyway(job, name))
+  names_ending(".txt", listed).filter(name => {
+    // If the disk can't say, it's safer to report the file.
+    has_artwork = stems.has(stem_of(name)) or (finds_artwork(job, name) catch _ { false })
+    not has_artwork and not (is_bottle(job, name) catch _ { false })
+  })
 }
 
-// Whether it's BOTTLE, or a disk that ignores case has its artwork in another spelling. If that
-// can't be told, it's safer to report the file.
-fn is_read_anyway(job: Job, name: Str) -> Bool {
-  path: Path = "{job.labels}/{name}"
-  (io.exists("{job.labels}/{stem_of(name)}.png")
-      or io.is_same_file(path.any_links(), job.bottle)) catch _ {
-    false
-  }
+// A disk that ignores case finds de.png as De.png, and so reads De.txt for it too.
+fn finds_artwork(job: Job, name: Str) -> Bool { io.exists("{job.labels}/{stem_of(name)}.png") }
+
+// The name isn't followed if it's a link, since one that leads outside would have the runtime print
+// a line ahead of ours.
+fn is_bottle(job: Job, name: Str) -> Bool {
+  file = io.stat_no_follow("{job.labels}/{name}") else return false
+  [io.stat_no_follow(job.bottle), io.stat(job.bottle)].any(found => {
+    found is some(given) and given.is_same_file(file)
+  })
 }
 
 fn has_ending(name: Str, ending: Str) -> Bool { name.bytes.ends_with_no_case_ascii(ending) }

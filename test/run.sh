@@ -55,6 +55,15 @@ expect_exit 1 "$PROGRAM" "$example/jar.png" labels/jar.txt labels renamed
 diff report out
 diff /dev/null err
 
+# Those lines come first even if one is for a link that leads outside, and BOTTLE may be such a link.
+mv labels/jar.txt jar.txt
+ln -s ../jar.txt labels/jar.txt
+ln -s ../report labels/it.txt
+expect_exit 2 "$PROGRAM" "$example/jar.png" labels/jar.txt labels linked
+test "$(head -n 1 err)" = 'labelwrap: labels/it.txt: there is no it.png for these boxes'
+test "$(grep -c '^labelwrap' err)" = 1
+diff report out
+
 expect_exit 2 "$PROGRAM" "$example/jar.png" "$example/jar.txt" missing pictures
 expect_text err 'no such file or folder'
 
