@@ -122,7 +122,7 @@ Here a cut-out's colors are those that it has on a white page.
 - Repainting the back of a label changes nothing, and no hairline on the front is skipped.
 - On drawn jars and boxes, the percentage that's reported is the one that a model in floats gives.
 - On bottles and bands of random colors, a band within the limit shines on black ink and leaves a white label at 230 or more. A broad band past the limit, or a streak that's no brighter than the bottle, only shades the label. Black ink comes out as a mix of white and the photo's color.
-- Saved pictures have the photo's pixels outside the label, on bottles of any shape. Python's zlib reads back a 24-megapixel batch, a picture with a short label, and pictures of the greatest width and height.
+- Saved pictures have the photo's pixels outside the label, on bottles of any shape. Python's zlib reads back a 24-megapixel batch, a picture with a short label, pictures of the greatest width and height, and the widest cut-out.
 - A label's picture doesn't depend on the rest of the batch, doesn't replace an input, and is saved whole or not at all.
 - Every box in a label's file is read, whatever the case of its .txt and however its lines end. In drawn folders, each file of boxes is read, is reported or has its label refused.
 - Damaged files are refused with a message.

@@ -22,14 +22,14 @@ def chunk(kind, body):
     return struct.pack(">I", len(body)) + kind + body + struct.pack(">I", zlib.crc32(kind + body))
 
 
-def png(rows):
-    header = struct.pack(">IIBBBBB", len(rows[0]) // 3, len(rows), 8, 2, 0, 0, 0)
+def png(rows, step=3):
+    header = struct.pack(">IIBBBBB", len(rows[0]) // step, len(rows), 8, {3: 2, 4: 6}[step], 0, 0, 0)
     packed = zlib.compress(b"".join(b"\0" + row for row in rows), 1)
     chunks = chunk(b"IHDR", header) + chunk(b"IDAT", packed) + chunk(b"IEND", b"")
     return b"\x89PNG\r\n\x1a\n" + chunks
 
 
-def filtered_lines(path):
+def filtered_lines(path, step):
     data, at, packed = path.read_bytes(), 8, []
     width, height = struct.unpack_from(">II", data, 16)
     while at < len(data):
@@ -39,7 +39,7 @@ def filtered_lines(path):
         if kind == b"IDAT":
             packed.append(body)
         at = end
-    lines, size = zlib.decompress(b"".join(packed)), 1 + 3 * width
+    lines, size = zlib.decompress(b"".join(packed)), 1 + step * width
     assert len(lines) == height * size
     return [lines[y * size : (y + 1) * size] for y in range(height)]
 
@@ -64,13 +64,13 @@ def unfilter_up(line, above):
     return (((a & ~highs) + (b & ~highs)) ^ ((a ^ b) & highs)).to_bytes(len(above), "little")
 
 
-def wrap(name, photo, bottle, artwork, marks, count=1):
+def wrap(name, photo, bottle, artwork, marks, count=1, step=3):
     """Returns the filtered lines of the last picture."""
     folder = Path(name)
     (folder / "labels").mkdir(parents=True)
-    (folder / "photo.png").write_bytes(png(photo))
+    (folder / "photo.png").write_bytes(png(photo, step))
     (folder / "bottle.txt").write_text(bottle)
-    artwork_file = png(artwork)
+    artwork_file = png(artwork, step)
     for number in range(count):
         (folder / f"labels/{number}.png").write_bytes(artwork_file)
         (folder / f"labels/{number}.txt").write_text(marks)
@@ -82,7 +82,7 @@ def wrap(name, photo, bottle, artwork, marks, count=1):
 
     assert len({path.read_bytes() for path in (folder / "out").iterdir()}) == 1
     assert len(list((folder / "out").iterdir())) == count
-    return filtered_lines(folder / f"out/{count - 1}.png")
+    return filtered_lines(folder / f"out/{count - 1}.png", step)
 
 
 def grain(pixels, level):
@@ -171,6 +171,18 @@ stripes = (bytes(3) + b"\xff" * 3) * 1500
 lines = wrap("busy", [GRAY * 4] * 2, "axis 2\nradius 0 1\nradius 2 1\nlabel 0 2", [stripes] * 800, "", count=6)
 row = unfilter(lines[0], bytes(12))
 assert row[:3] == row[9:] == GRAY and all(187 <= level <= 188 for level in row[3:9])
+
+# This is the widest cut-out, measured 1,000 pixels too wide, under black ink of opacity 128.
+backdrop, hole = bytes([255, 0, 0, 0]) * 1000, bytes([0, 255, 0, 0]) * 1535
+glass, inked = bytes([90, 90, 90, 64]) * 31_000, bytes([39, 39, 39, 160]) * 31_000
+cut_out = backdrop + glass + hole + glass + backdrop
+bottle = "axis 32767.5\nradius 0 32767.5\nradius 9 32767.5\nlabel 1 9"
+lines = wrap("cut-out", [cut_out] * 9, bottle, [bytes([0, 0, 0, 128]) * MAX_SIDE], "", step=4)
+row = cut_out
+for line in lines[1:]:
+    row = unfilter_up(line, row)
+    assert row.startswith(backdrop + inked) and row.endswith(inked + backdrop)
+    assert row[4 * 32_000 + 3 : 4 * 33_535 : 4] == bytes([128]) * 1535
 
 highest = f"axis 2\nradius 0 1\nradius {MAX_SIDE} 1\nlabel 0 {MAX_SIDE}"
 for artwork_size in [(1, 1), (7, MAX_SIDE)]:
