@@ -1,11 +1,7 @@
 # Notes
 
 ## Open questions about the spec
-- **Does a thin dark line count as "the bottle on each side"?** Here it does, since the gap between two softboxes looks the same. So the part of a pale bottle between a dark tube and a dark edge, or between two tubes, is a highlight if it's narrower than half and has three times their light. So is a strip that's narrower than a quarter, between any dark streak and the bottle's edge.
-- **Should a label that comes out very dark be reported?** Here it isn't, and the exit code is 0. White artwork comes out at 66 of 255 beside a reflection that's just over half of a black bottle, at 54 below a bright band that runs right across one, and at 72 over dark liquid in a clear bottle that's four fifths full.
-- **Is the bright edge of a matte bottle that's lit from the side a highlight?** Here its brightest part is, since it's a narrow streak. With the lamp 70 degrees round, black ink there comes out at up to 79.
-- **Should a refused label's old picture be removed?** Here it stays in OUT, where it could be published with its old wording if nobody reads the exit code.
-- **Should LABELS be able to link to artwork anywhere?** Here such a label is refused, which keeps the program to the files and folders that it's given.
+- **Should wording that falls on a cut-out's backdrop be reported?** Here it isn't, since the check is of its size alone. With a radius that's a little too large, such wording is squeezed and reported anyway. But if the radius is over 15% too large, or the label's rows go past the bottle's top or bottom, wording can be cut off and still be called readable.
 
 ## Rules that must always hold
 1. Every pixel outside the label is exactly as it was photographed.
@@ -31,6 +27,7 @@
 - A band's light is the most that it keeps up across an eighth of the bottle, so a narrower glint doesn't turn a lit band into a highlight. A band that's exactly half of the bottle is shading.
 - On black ink, a highlight is neutral or has the hue of the photo at that pixel. It's never more deeply colored than the photo is there, nor brighter in any channel.
 - A label has the artwork's own colors where the bottle is best lit, and is darker elsewhere.
+- A highlight on pale, half-transparent ink burns out after it's mixed with what shows through, on a cut-out as on an opaque photo.
 - Artwork isn't smoothed when it's enlarged, so it looks blocky if it has far fewer rows than the label has in the photo.
 - Artwork that's longer than the bottle is round has its right end tucked under its left. A label with wording marked under that seam is refused.
 - If the boxes are nearer to each other across the seam, the seam is turned to the front.

@@ -54,6 +54,14 @@ The ratios are of amounts of light, and not the numbers in the file: 168,168,168
 
 A reflection that's past the limit is taken for the bottle's lit side, and the rest of the label comes out dark. To stay inside it, move the softbox back or mask it down until its reflection, soft edges included, covers less than half of the bottle's width at every height of the label. Bring it round toward the camera until some bare bottle shows on both sides of the reflection. On a pale bottle, where nothing can be three times as bright, keep the reflection under a quarter of the width.
 
+Photograph clear glass with a blank white label on it, so that the liquid and the tube don't show.
+
+There are three more limits:
+
+- A thin dark line counts as the bottle beside a band. So the part of a pale bottle between a dark tube and a dark edge, or between two tubes, may be taken for a highlight.
+- A matte bottle's bright edge may shine, if it's lit from the side.
+- A label that comes out dark isn't reported, since the check is of the wording's size alone.
+
 ## Cut-out photos
 
 In each row, fully transparent pixels that run in from either of the bottle's measured edges are backdrop. They're outside the label, so a radius that's a little too large leaves no rim.
