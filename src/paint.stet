@@ -145,6 +145,7 @@ pub fn paint_row(
     )
   }
 
+  // This is what `light_is_fair` needs.
   prove every x in 0..row.width() {
     lighting.is_true_to(shine_at(lit.glints, x), light_of(on_white(pixel_at(bare, samples, x))))
   }

@@ -44,12 +44,9 @@ proof fn light_is_fair(
     prove painted == paint_pixel(opaque(page), ink, coverage, shade, shine)
     shine_is_painted_fairly(opaque(page), page, ink, coverage, shade, shine)
   } else {
-    white_page_keeps_the_order(photographed)
     shine_is_painted_fairly(photographed, page, ink, coverage, shade, shine)
   }
 }
-
-proof fn white_page_keeps_the_order(pixel: Pixel) { claim is_paler(on_white(pixel), pixel) }
 
 spec fn is_paler(page: Color, pixel: Pixel) -> Bool {
   every j in 0..3, k in 0..3 {
@@ -74,7 +71,6 @@ proof fn shine_is_painted_fairly(
         painted[j] <= page[j] and if painted[j] > painted[k] { beneath[j] > beneath[k] }
       }
   } by {
-    spec painted = paint_pixel(beneath, ink, coverage, shade, shine)
     spec (bare, other_bare) = (light.from_srgb(beneath[j]), light.from_srgb(beneath[k]))
     spec (seen, other_seen) = (light.from_srgb(page[j]), light.from_srgb(page[k]))
     light.code_survives_the_trip(beneath[j])
@@ -86,7 +82,6 @@ proof fn shine_is_painted_fairly(
       spec (below, above) = (beneath[alpha], ink[alpha])
       spec mixed = partly_under_ink(bare, below, ink[j], above, coverage, shade, shine[j])
       spec other = partly_under_ink(other_bare, below, ink[k], above, coverage, shade, shine[k])
-      prove painted[j] == light.to_srgb(mixed) and painted[k] == light.to_srgb(other)
 
       light.codes_keep_the_order(shine[j], mixed)
       light.codes_keep_the_order(bare, mixed)
@@ -127,7 +122,6 @@ proof fn black_ink_keeps_the_order(
 
   spec low = under_ink(dim, bare_opacity, 0, opacity, shade, dim_shine)
   spec high = under_ink(bright, bare_opacity, 0, opacity, shade, bright_shine)
-  prove low <= high
   mixing_keeps_the_order(
     low,
     high,
