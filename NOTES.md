@@ -25,7 +25,7 @@
 - The label's rows, and the bottle's whole width at those rows, have to be inside the photo.
 - Whatever is light or dark on the blank bottle and isn't a highlight, such as the level of a liquid or a pump's tube of any color, shows on the label as shading.
 - A band's light is the most that it keeps up across an eighth of the bottle, so a narrower glint doesn't turn a lit band into a highlight. A band that's exactly half of the bottle is shading.
-- On black ink, a highlight is neutral or has the hue of the photo at that pixel. It's never more deeply colored than the photo is there, nor brighter in any channel.
+- On black ink, a highlight is neutral or has the hue of the photo at that pixel. It's never more deeply colored than the photo is there, nor brighter in any channel. But where both ink and glass are see-through, the page may look a little brighter under that highlight, since a page doesn't mix by amounts of light.
 - A label has the artwork's own colors where the bottle is best lit, and is darker elsewhere.
 - A highlight on pale, half-transparent ink burns out after it's mixed with what shows through, on a cut-out as on an opaque photo.
 - Artwork isn't smoothed when it's enlarged, so it looks blocky if it has far fewer rows than the label has in the photo.

@@ -102,7 +102,7 @@ These hold for every call that returns. Each is about one step of the work. Read
 
 **Light**
 
-Here a cut-out's colors are those that it has on a white page.
+Here the photo's colors are those that it has on a white page, and a painted pixel's are those in its file.
 - Each pixel of a painted row is what the rule for one pixel gives, whichever shortcut painted it. No ink makes it darker than the shine that was measured there, except that see-through glass which the ink doesn't hide may darken it as far as the glass's own color.
 - The shine at a pixel is true to the photo's color at that same place. So under black ink a pixel has no more red, green or blue than the photo has there, and has more of one than of another only if the photo does, or the glass that shows through. Its exact hue is only tested.
 - A highlight within the limit is never missed, if there's a whole pixel of bottle on each side of it. That's a streak that's narrower than a quarter of the bottle, or a band that's narrower than half and has three times the light of each side. The light of its sides, and a tenth to a quarter more, is the most that's taken for shading. Its shine's strongest channel is at least as bright as all that's left. Where the sides differ, each channel counts as the brighter one's.
