@@ -1,14 +1,14 @@
 # Notes
 
 ## Open questions about the spec
-- **Should wording that falls on a cut-out's backdrop be reported?** Here it isn't, since the check is of its size alone. With a radius that's a little too large, such wording is squeezed and reported anyway. But if the radius is over 15% too large, or the label's rows go past the bottle's top or bottom, wording can be cut off and still be called readable.
+None.
 
 ## Rules that must always hold
-1. Every pixel outside the label is exactly as it was photographed.
-2. Artwork from the back of the bottle never shows on the front.
+1. At any tilt, every pixel outside the label is exactly as it was photographed, and those above and below it don't change its light.
+2. Artwork that the camera can't see never shows, whether it's on the back, faces away or is behind another part of the bottle.
 3. The marked wording is in the middle of the bottle.
-4. Wording that's squeezed past the limit, or out of sight, is always reported, and no other wording is.
-5. Artwork that crowds into one pixel is averaged, so no thin line is skipped.
+4. Wording that's squeezed past the limit, hidden or out of sight is always reported, and no other wording is.
+5. Artwork that crowds into one pixel is averaged, down and across, so no thin line that the camera can see is skipped.
 6. A highlight within the limit that README.md gives shines on the label, and doesn't blacken the rest of it.
 7. The photo's light never gives black ink a color that the photo doesn't have there.
 8. Each label gets one picture, whatever else is in the batch, and no picture replaces an input.
@@ -17,12 +17,14 @@
 11. No file of boxes in LABELS is passed over in silence. One that belongs to no artwork is reported, and is an input.
 
 ## Other rules that a user would notice
-- On a tapered jar, a label's columns run straight down the jar's side, so it has its true proportions at the widest row and narrows with the jar.
-- The camera is level and far away, so a label's top and bottom edges are straight.
+- On a tapered jar, a label's columns run straight down the jar's side, so it has its true proportions at the widest ring and narrows with the jar.
+- The camera is far away. If it's level, a label's top and bottom edges are straight. If it's tilted, they follow their rings, and a pixel that one crosses gets its share of ink.
+- With a tilt, shade, shine and a cut-out's backdrop are found along each ring, as far as that ring is in sight.
+- Wording that falls on a cut-out's backdrop isn't reported, and a lid that overhangs the label doesn't hide it.
 - A photo or a piece of artwork can be at most 65,535 pixels wide and high, because the integer tables need a bound.
 - A 16-bit photo is refused, since its pixels couldn't be kept. 16-bit artwork is rounded to 8 bits.
 - A picture keeps the photo's color profile and resolution, but not its other metadata or a gray profile. Colors are mixed as if both files were sRGB, and the artwork's profile is ignored.
-- The label's rows, and the bottle's whole width at those rows, have to be inside the photo.
+- The label's rows, and the bottle's whole width at those rows, have to be inside the photo. With a tilt, so does the front half of each of its rings, even one that's hidden.
 - Whatever is light or dark on the blank bottle and isn't a highlight, such as the level of a liquid or a pump's tube of any color, shows on the label as shading.
 - A band's light is the most that it keeps up across an eighth of the bottle, so a narrower glint doesn't turn a lit band into a highlight. A band that's exactly half of the bottle is shading.
 - On black ink, a highlight is neutral or has the hue of the photo at that pixel. It's never more deeply colored than the photo is there, nor brighter in any channel. But where both ink and glass are see-through, the page may look a little brighter under that highlight, since a page doesn't mix by amounts of light.
