@@ -4,6 +4,7 @@
 //   radius 300 180   300 pixels from the top, its radius is 180
 //   radius 720 150
 //   label 340 690    the label's top and bottom edges
+//   tilt 12.5        how many degrees the camera looks down, if it isn't level
 import ./lines { Line, Mistake }
 import ./picture { Edge, max_side }
 
@@ -13,17 +14,22 @@ pub const subpixels = 256
 pub type Length = Int where 0 <= it <= max_side * subpixels
 pub type Radius = Int where subpixels <= it <= max_side * subpixels
 
+// In degrees. A camera that looks up has a negative one.
+pub type Tilt = F64 where -45.0 <= it <= 45.0
+
 data Measure { y: Length, radius: Radius }
 
 pub type Bottle {
   pub readonly axis: Length,
   pub readonly top: Edge,
   pub readonly bottom: Edge,
+  pub readonly tilt: Tilt,
   measures: List<Measure>,  // From the top down. They reach to both of the label's edges.
 } where top < bottom
 
 pub fn parse(text: Str) -> Bottle fails Mistake {
   var axis: Length? = none, label: (Edge, Edge)? = none, radii = Map<Length, Radius>()
+  var tilt: Tilt? = none
   for line in lines.entries(text) {
     match line.words {
       ["axis", x] => {
@@ -39,6 +45,10 @@ pub fn parse(text: Str) -> Bottle fails Mistake {
         if radii.has(y) { fail line.mistake("there's already a radius at this height") }
         radii[y] = Radius.of(parse_length(line, length))
           else fail line.mistake("a radius has to be at least 1 pixel")
+      }
+      ["tilt", ..] => {
+        if tilt is not none { fail line.mistake("there's already a tilt") }
+        tilt = parse_tilt(line) else fail line.mistake("a tilt has to be from -45 to 45 degrees")
       }
       else => fail line.mistake("expected `axis X`, `radius Y RADIUS` or `label TOP BOTTOM`")
     }
@@ -58,6 +68,7 @@ pub fn parse(text: Str) -> Bottle fails Mistake {
     axis: axis else fail Mistake { message: "there's no `axis X` line" },
     top,
     bottom,
+    tilt: tilt else 0.0,
     measures,
   }
 }
@@ -76,6 +87,11 @@ fn parse_label(line: Line, top: Str, bottom: Str) -> (Edge, Edge) fails Mistake 
   }
 
   fail line.mistake("expected two whole numbers from 0 to 65535, with the top less than the bottom")
+}
+
+fn parse_tilt(line: Line) -> Tilt? {
+  [_, degrees] = line.words else return none
+  Tilt.of(try degrees.to_float())
 }
 
 // The bottle's side runs straight from each measured height to the next.

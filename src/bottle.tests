@@ -29,3 +29,15 @@ test "a number that's out of range is refused" {
   expect complaint("label 0 {word}").starts_with("line 1: expected two whole numbers")
   expect complaint("label 5 5").starts_with("line 1: expected two whole numbers")
 }
+
+test "a tilt may have decimals, and the camera is level without one" {
+  expect parse(jar).tilt == 0.0
+  (word, degrees) = each(("-45", -45.0), ("0", 0.0), ("12.5", 12.5), ("+45.0", 45.0))
+  expect parse("tilt {word}\n{jar}").tilt == degrees
+}
+
+test "any other tilt is refused, and so is a second" {
+  value = each("45.001", "-45.5", "nan", "inf", "1e999", "steep", "15°", "", "15 degrees")
+  expect complaint("tilt {value}") == "line 1: a tilt has to be from -45 to 45 degrees"
+  expect complaint("tilt 0\ntilt {value}") == "line 2: there's already a tilt"
+}

@@ -697,3 +697,21 @@ test "a cut-out that's measured too wide is lit the same, whatever color is hidd
     expect white[20] == [255; 4] and white[70] == [143, 143, 143, 255]
   })
 }
+
+const cylinder = "axis 120\nradius 60 100\nradius 160 100\nlabel 60 160\n"
+
+test "a bad tilt is refused before the photo is read" with scenarios {
+  (tilts, complaint) = each(
+    ("tilt 45.5", "bottle.txt: line 5: a tilt has to be from -45 to 45 degrees"),
+    ("tilt nan", "bottle.txt: line 5: a tilt has to be from -45 to 45 degrees"),
+    ("tilt 0\ntilt 12.5", "bottle.txt: line 6: there's already a tilt"),
+    ("tilt -45", "photo.png: it isn't a PNG file"),
+  )
+
+  scenarios.run(main, autostart: false, () => {
+    for path in ["photo.png", "labels/en.png"] { write_file(path, "not a picture\n") }
+    write_file("bottle.txt", "{cylinder}{tilts}\n")
+    expect run_command(command)
+      == CommandResult { exit_code: 2, stderr: "labelwrap: {complaint}\n" }
+  })
+}
