@@ -104,3 +104,20 @@ pub fn Bottle.radius_at(self, y: Int) -> Radius {
   above = @measures[next - 1]
   above.radius + (below.radius - above.radius) * (y - above.y) / (below.y - above.y)
 }
+
+// Returns the height and the radius, in pixels, at the label's top, wherever the side may bend
+// below that, and at its bottom.
+pub fn Bottle.outline(self) -> List<(F64, F64)> {
+  all = @measures.map(measure => (in_pixels(measure.y), in_pixels(measure.radius)))
+  (top, bottom) = (F64(@top), F64(@bottom))
+  (from, to) =
+    (all.partition_point(bend => bend.0 <= top), all.partition_point(bend => bend.0 < bottom))
+  [between(all[from - 1], all[from], top)] + all[from..to] + [between(all[to], all[to - 1], bottom)]
+}
+
+pub fn in_pixels(length: Length) -> F64 { F64(length) / F64(subpixels) }
+
+// Unlike `radius_at` this doesn't round, which would change the slope of a short stretch.
+fn between(one: (F64, F64), other: (F64, F64), y: F64) -> (F64, F64) {
+  (y, one.1 + (other.1 - one.1) * (y - one.0) / (other.0 - one.0))
+}

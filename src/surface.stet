@@ -61,22 +61,26 @@ pub fn Surface.new(bottle: Bottle, photo_width: Side, photo_height: Side) -> Sur
     any row in result.rows { row.radius == result.widest }
   }
 
-  if bottle.bottom > photo_height {
-    fail Mistake { message: "the label goes below the photo, which is {photo_height} pixels high" }
-  }
+  if bottle.bottom > photo_height { fail below_photo(photo_height) }
 
   count = bottle.bottom - bottle.top
   radii = List.filled_by(count, i => bottle.radius_at((bottle.top + i) * subpixels + subpixels / 2))
   widest = radii.max() else panic("a label has a row")
   if widest > bottle.axis or bottle.axis + widest > photo_width * subpixels {
-    fail Mistake {
-      message: "the bottle goes outside the photo, which is {photo_width} pixels wide",
-    }
+    fail outside_photo(photo_width)
   }
 
   depths = depths_along_side(bottle)
   rows = parallel.filled_by(count, i => map_row(bottle.axis, radii[i], depths[i], depths[i + 1]))
   Surface { top: bottle.top, rows, widest, length: depths[count] }
+}
+
+pub fn below_photo(height: Side) -> Mistake {
+  Mistake { message: "the label goes below the photo, which is {height} pixels high" }
+}
+
+pub fn outside_photo(width: Side) -> Mistake {
+  Mistake { message: "the bottle goes outside the photo, which is {width} pixels wide" }
 }
 
 // Whether the row's first and last pixels hold these two horizons, and are covered as far as them.

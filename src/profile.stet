@@ -1,0 +1,140 @@
+// The bottle's side between the label's top and bottom rings, as a tilted camera sees it.
+//
+// Lengths are in the photo's pixels. A point's facing is the cosine of its angle from the middle.
+//
+// A camera that looks up sees the mirror image of what one that looks down does. So here the camera
+// always looks down, and heights are negated if it really looks up.
+import math { tau }
+import ./bottle { Bottle, in_pixels }
+import ./lines { Mistake }
+import ./picture { Side }
+import ./surface
+
+// A straight stretch of the side, and so a slice of a cone.
+pub data Segment {
+  top: F64,
+  bottom: F64,
+  radius: F64,        // At its top.
+  flare: F64,         // How much the radius grows for each pixel of height.
+  slant: F64,         // Its true length for each pixel of height.
+  depth: F64,         // The side's true length above it.
+  shadow: F64 = 0.0,  // The facing up to which its top ring is hidden. No other has more hidden.
+}
+
+pub fn Segment.radius_at(self, height: F64) -> F64 { @radius + @flare * (height - @top) }
+pub fn Segment.depth_at(self, height: F64) -> F64 { @depth + @slant * (height - @top) }
+
+pub type Profile {
+  pub readonly axis: F64,
+  pub readonly dip: F64,  // The sine of the tilt. A ring's middle dips by this share of its radius.
+  pub readonly is_mirrored: Bool,
+  pub readonly segments: List<Segment>,  // From the top down.
+  pub readonly widest: F64,
+  pub readonly length: F64,  // The label's true length down the side.
+  pub readonly top: F64,
+  pub readonly bottom: F64,
+  pub readonly lowest: F64,  // As far down the photo as any ring dips.
+}
+
+// Lengths that are this close only differ by rounding.
+pub const hair = 1e-9
+
+pub fn Profile.new(bottle: Bottle, photo_width: Side, photo_height: Side) -> Profile fails Mistake {
+  (tilt, is_mirrored) = (bottle.tilt.abs().to_radians(), bottle.tilt < 0.0)
+  bends = if is_mirrored {
+    bottle.outline().reversed().map(((height, radius)) => (-height, radius))
+  } else {
+    bottle.outline()
+  }
+
+  var segments = List<Segment>(), depth = 0.0
+  for i in 1..bends.size {
+    ((top, radius), (bottom, next_radius)) = (bends[i - 1], bends[i])
+    flare = (next_radius - radius) / (bottom - top)
+    segments.push(Segment {
+      top,
+      bottom,
+      radius,
+      flare,
+      slant: flare.hypot(1.0 / tilt.cos()),
+      depth,
+    })
+
+    depth = segments[i - 1].depth_at(bottom)
+  }
+
+  dip = tilt.sin()
+  var profile = Profile {
+    axis: in_pixels(bottle.axis),
+    dip,
+    is_mirrored,
+    segments,
+    widest: bends.map(bend => bend.1).max() else panic("a label has two rings"),
+    length: depth,
+    top: bends[0].0,
+    bottom: bends[bends.size - 1].0,
+    lowest: bends.map(bend => bend.0 + dip * bend.1).max() else panic("a label has two rings"),
+  }
+
+  if bottle.bottom > photo_height or profile.lowest > F64(photo_height) + hair {
+    fail surface.below_photo(photo_height)
+  }
+
+  if is_mirrored and profile.lowest > hair {
+    fail Mistake { message: "the label goes above the photo" }
+  }
+
+  if profile.widest > min(profile.axis, F64(photo_width) - profile.axis) + hair {
+    fail surface.outside_photo(photo_width)
+  }
+
+  for i in 0..profile.segments.size {
+    profile.segments[i].shadow = profile.shadow_at(i, profile.segments[i].top)
+  }
+
+  profile
+}
+
+// Returns how many columns would go once around the bottle, in artwork with this many rows.
+pub fn Profile.girth(self, artwork_height: Side) -> Int {
+  columns = tau * @widest * F64(artwork_height) / @length
+  columns.ceil().to_int() else panic("all three numbers are positive and bounded")
+}
+
+// Returns the facing up to which a ring of this segment is hidden. It's 0 if the ring's whole front
+// half is in sight, and 1 or more if none is.
+//
+// Whatever hides a point also hides those that are further round, so one number is enough. It never
+// rises down a segment, since a straight line down a side that faces the camera can only come out
+// from under the rings above.
+pub fn Profile.shadow_at(self, index: Int, height: F64) -> F64 {
+  radius = @segments[index].radius_at(height)
+  var shadow = max(@turns_away_at(@segments[index]), 0.0)
+  for above in reverse @segments[..index] {
+    nearest = height - above.bottom
+    if shadow >= 1.0 or @shadow_of(@widest, nearest, radius) < 0.0 { break }
+    if nearest < hair { shadow = max(shadow, @turns_away_at(above)) }
+    shadow = max(shadow, @shadow_of(above.radius, height - above.top, radius))
+
+    // A ring in the middle of a segment may hide more than those at its ends.
+    (extended, lean) = (above.radius_at(height), @turns_away_at(above))
+    if extended.abs() < radius and lean.abs() < 1.0 {
+      rise = @dip * ((radius * radius - extended * extended) / (1.0 - lean * lean)).sqrt()
+      if nearest < rise < height - above.top {
+        shadow = max(shadow, @shadow_of(above.radius_at(height - rise), rise, radius))
+      }
+    }
+  }
+
+  shadow
+}
+
+// A side that narrows downward faces away from the camera before it's a quarter turn round.
+fn Profile.turns_away_at(self, segment: Segment) -> F64 { -segment.flare * @dip }
+
+// Returns the facing up to which a ring is behind another that's `rise` above it.
+fn Profile.shadow_of(self, upper_radius: F64, rise: F64, radius: F64) -> F64 {
+  if rise < hair { return 0.0 }
+  overhang = @dip * @dip * (upper_radius * upper_radius - radius * radius)
+  (overhang - rise * rise) / (2.0 * rise * @dip * radius)
+}
