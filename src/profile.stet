@@ -24,6 +24,11 @@ pub data Segment {
 pub fn Segment.radius_at(self, height: F64) -> F64 { @radius + @flare * (height - @top) }
 pub fn Segment.depth_at(self, height: F64) -> F64 { @depth + @slant * (height - @top) }
 
+// Past either of its ends, it gives that end.
+pub fn Segment.height_at(self, depth: F64) -> F64 {
+  (@top + (depth - @depth) / @slant).clamp(@top, @bottom)
+}
+
 pub type Profile {
   pub readonly axis: F64,
   pub readonly dip: F64,  // The sine of the tilt. A ring's middle dips by this share of its radius.

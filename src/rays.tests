@@ -71,6 +71,14 @@ pub fn Jar.depth(self, height: F64) -> F64 {
   depth
 }
 
+// The height of the ring that's this share of the way down the label.
+pub fn Jar.height_at(self, share: F64) -> F64 {
+  depth = share * @depth(@bottom())
+  i = @rings[..@rings.size - 1].find_last_where(ring => @depth(ring.height) <= depth) else 0
+  (upper, lower) = (@rings[i].height, @rings[i + 1].height)
+  upper + (lower - upper) * (depth - @depth(upper)) / (@depth(lower) - @depth(upper))
+}
+
 pub fn Jar.girth(self, artwork_height: Int) -> Int {
   (tau * @widest() * F64(artwork_height) / @depth(@bottom())).ceil().to_int_clamped(1, 1 << 35)
 }

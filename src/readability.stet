@@ -4,6 +4,7 @@ part proofs/readability
 import math { pi }
 import ./bottle { Radius, subpixels }
 import ./picture { Side }
+import ./profile { Profile, hair }
 import ./surface { Row, Surface }
 import ./turn { Turn }
 import ./wording { Mark }
@@ -128,4 +129,69 @@ fn shows(row: Row, mark: Mark, label_length: Size, artwork_height: Side) -> Bool
 
   row.to * artwork_height > mark.top * label_length
     and row.from * artwork_height < (mark.top + mark.height) * label_length
+}
+
+// This is `check` for a tilted camera, from which wording may also be hidden.
+pub fn check_tilted(
+  mark: Mark,
+  turn: Turn,
+  profile: Profile,
+  artwork_height: Side,
+  limit: Percent,
+) -> Trouble? {
+  require mark.left + mark.width <= turn.girth
+
+  // Whatever the limit, wording is called out of sight exactly when some of it is past a horizon or
+  // hidden.
+  claim (result is some(:out_of_sight))
+    == (not is_between_horizons(mark, turn)
+      or any piece in pieces_of(mark, turn, profile, artwork_height) { piece.is_hidden })
+
+  // Other wording is reported exactly when some of it is under the limit, with its smallest size.
+  claim if result is none {
+    every piece in pieces_of(mark, turn, profile, artwork_height) { piece.size >= limit }
+  }
+
+  claim if result is some(:squeezed(size)) {
+    pieces = pieces_of(mark, turn, profile, artwork_height)
+    size < limit
+      and (every piece in pieces { piece.size >= size })
+      and any piece in pieces { piece.size == size }
+  }
+
+  pieces = pieces_of(mark, turn, profile, artwork_height)
+  if 2 * turn.reach(mark) >= turn.girth or pieces.any(piece => piece.is_hidden) {
+    return :out_of_sight
+  }
+
+  smallest = pieces.min_by(piece => piece.size) else panic("the segments share out the label")
+  if smallest.size < limit { :squeezed(smallest.size) } else { none }
+}
+
+// The part of some wording that's on one segment of the side. Its size is rounded down.
+data Piece { is_hidden: Bool, size: Percent }
+
+fn pieces_of(mark: Mark, turn: Turn, profile: Profile, artwork_height: Side) -> List<Piece> {
+  row = profile.length / F64(artwork_height)
+  above = if profile.is_mirrored { artwork_height - mark.top - mark.height } else { mark.top }
+  (from, to) = (F64(above) * row, F64(above + mark.height) * row)
+  inner_reach = max(turn.reach(mark) - 2 * mark.width, 0)
+  (outer, inner) = (facing(mark, turn), (pi * F64(inner_reach) / F64(turn.girth)).cos())
+  var pieces = List<Piece>()
+  for i, segment in profile.segments {
+    (top, bottom) = (segment.height_at(from), segment.height_at(to))
+    if bottom - top < hair { continue }
+
+    width = outer * min(segment.radius_at(top), segment.radius_at(bottom)) / profile.widest
+
+    // Where the side leans away from the camera, it's lowest nearest to the middle.
+    lean = segment.flare * profile.dip
+    height = (1.0 + min(lean * outer, lean * inner)) / segment.slant
+    pieces.push(Piece {
+      is_hidden: outer <= profile.shadow_at(i, top),
+      size: (100.0 * min(width, height) + hair).to_int_clamped(0, 100),
+    })
+  }
+
+  pieces
 }
