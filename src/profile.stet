@@ -14,15 +14,21 @@ import ./surface
 pub data Segment {
   top: F64,
   bottom: F64,
-  radius: F64,        // At its top.
-  flare: F64,         // How much the radius grows for each pixel of height.
-  slant: F64,         // Its true length for each pixel of height.
-  depth: F64,         // The side's true length above it.
-  shadow: F64 = 0.0,  // The facing up to which its top ring is hidden. No other has more hidden.
+  radius: F64,              // At its top.
+  flare: F64,               // How much the radius grows for each pixel of height.
+  slant: F64,               // Its true length for each pixel of height.
+  depth: F64,               // The side's true length above it.
+  shadows: List<F64> = [],  // What `shadow_at` gives at its top, and each whole pixel below that.
 }
 
 pub fn Segment.radius_at(self, height: F64) -> F64 { @radius + @flare * (height - @top) }
 pub fn Segment.depth_at(self, height: F64) -> F64 { @depth + @slant * (height - @top) }
+
+// The segment mustn't be straight.
+pub fn Segment.height_with(self, radius: F64) -> F64 { @top + (radius - @radius) / @flare }
+
+// No more of the ring is hidden than this.
+pub fn Segment.most_shadow(self, height: F64) -> F64 { @shadows[whole(height - @top)] }
 
 // Past either of its ends, it gives that end.
 pub fn Segment.height_at(self, depth: F64) -> F64 {
@@ -43,6 +49,11 @@ pub type Profile {
 
 // Lengths that are this close only differ by rounding.
 pub const hair = 1e-9
+
+// Rounds down.
+pub inline fn whole(length: F64) -> Int {
+  length.floor().to_int() else panic("a length is bounded")
+}
 
 pub fn Profile.new(bottle: Bottle, photo_width: Side, photo_height: Side) -> Profile fails Mistake {
   (tilt, is_mirrored) = (bottle.tilt.abs().to_radians(), bottle.tilt < 0.0)
@@ -94,7 +105,9 @@ pub fn Profile.new(bottle: Bottle, photo_width: Side, photo_height: Side) -> Pro
   }
 
   for i in 0..profile.segments.size {
-    profile.segments[i].shadow = profile.shadow_at(i, profile.segments[i].top)
+    (top, bottom) = (profile.segments[i].top, profile.segments[i].bottom)
+    count = whole(bottom - top) + 1
+    profile.segments[i].shadows = List.filled_by(count, y => profile.shadow_at(i, top + F64(y)))
   }
 
   profile
@@ -142,4 +155,75 @@ fn Profile.shadow_of(self, upper_radius: F64, rise: F64, radius: F64) -> F64 {
   if rise < hair { return 0.0 }
   overhang = @dip * @dip * (upper_radius * upper_radius - radius * radius)
   (overhang - rise * rise) / (2.0 * rise * @dip * radius)
+}
+
+// Returns the heights in the photo between which a segment faces the camera, this far to one side
+// of the axis. They're equal if it's there but faces away, and then it still hides what's behind
+// it.
+pub inline fn Profile.extent(self, segment: Segment, distance: F64) -> (F64, F64)? {
+  if segment.radius < distance {
+    if segment.radius_at(segment.bottom) < distance { return none }
+    return (segment.height_with(distance), @seen_at(segment, segment.bottom, distance))
+  }
+
+  from = @seen_at(segment, segment.top, distance)
+  (lean, last_radius) = (max(@turns_away_at(segment), 0.0), segment.radius_at(segment.bottom))
+  squared = 1.0 - lean * lean
+  if distance * distance >= squared * segment.radius * segment.radius and lean > 0.0 {
+    return (from, from)
+  }
+
+  if distance * distance <= squared * last_radius * last_radius {
+    return (from, @seen_at(segment, segment.bottom, distance))
+  }
+
+  (from, @seen_at(segment, segment.height_with(distance / squared.sqrt()), distance))
+}
+
+// Returns the height in the photo at which a ring is this far to one side of the axis.
+pub inline fn Profile.seen_at(self, segment: Segment, height: F64, distance: F64) -> F64 {
+  radius = segment.radius_at(height)
+  height + @dip * max(radius * radius - distance * distance, 0.0).sqrt()
+}
+
+// Returns how far in front of the axis a segment is, at a place in the photo that's in its extent.
+pub inline fn Profile.nearness(self, segment: Segment, distance: F64, y: F64) -> F64 {
+  (radius, lean) = (segment.radius_at(y), @turns_away_at(segment))
+  root = max(radius * radius - (1.0 - lean * lean) * distance * distance, 0.0).sqrt()
+
+  // These solve the same quadratic, and each avoids a difference that may cancel.
+  if lean >= 0.0 { return (root + lean * radius) / (1.0 - lean * lean) }
+  max(radius * radius - distance * distance, 0.0) / (root - lean * radius)
+}
+
+// Returns the height of the ring that's seen there.
+pub inline fn Profile.ring_at(self, segment: Segment, distance: F64, y: F64) -> F64 {
+  (y - @dip * @nearness(segment, distance, y)).clamp(segment.top, segment.bottom)
+}
+
+// Passes `see` each segment that's in sight on an upright line in the photo, with the heights
+// between which it is. The segments before `first` have to end above the line.
+pub inline fn Profile.each_sight(
+  self,
+  distance: F64,
+  top: F64,
+  bottom: F64,
+  first: Int,
+  see: fn(Int, F64, F64),
+) {
+  // Of the segments that overlap in the photo, the highest is the nearest.
+  var reached = top
+  for index in first..@segments.size {
+    if reached >= bottom or @segments[index].top >= bottom { break }
+
+    (from, to) = @extent(@segments[index], distance) else continue
+    (start, end) = (max(from, reached), min(to, bottom))
+    if start < end { see(index, start, end) }
+    reached = max(reached, to)
+  }
+}
+
+// Turns a row of the photo into one of the profile's, and back.
+pub fn Profile.mirrored_row(self, y: Int) -> Int {
+  if @is_mirrored { -1 - y } else { y }
 }

@@ -44,7 +44,7 @@ test "on any jar, a ring is in sight just as far round as rays reach it" (seed: 
     for _ in 0..20 {
       height = segment.top + (segment.bottom - segment.top) * (0.001 + 0.998 * rng.float())
       shadow = profile.shadow_at(i, height)
-      expect min(shadow, 1.0) <= segment.shadow + hair
+      expect min(shadow, 1.0) <= segment.most_shadow(height) + hair
       for facing in [shadow - 0.002, shadow + 0.002, rng.float()] {
         if not (0.001 < facing < 1.0) or (facing - shadow).abs() < 0.001 { continue }
         expect jar.shows(Point { height: height.abs(), angle: facing.acos() }) == (facing > shadow)

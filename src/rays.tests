@@ -126,3 +126,17 @@ pub fn Jar.shows(self, point: Point) -> Bool {
     and (seen.height - point.height).abs() < 1e-7
     and (seen.angle - point.angle).abs() < 1e-5
 }
+
+// Follows a grid of rays through a pixel, with this many on a side, and returns what they hit.
+pub fn Jar.hits_in(self, x: Int, y: Int, count: Int) -> List<Point> {
+  var points = List<Point>()
+  for i in 0..count * count {
+    // Each ray has its own column and row, so that a straight edge isn't measured coarsely.
+    across = (F64(i % count * count + i / count) + 0.5) / F64(count * count)
+    if @hit(F64(x) + across, F64(y) + (F64(i) + 0.5) / F64(count * count)) is some(point) {
+      points.push(point)
+    }
+  }
+
+  points
+}
