@@ -34,11 +34,11 @@ pub spec fn at(strokes: [Stroke], x: Int) -> Ink {
 }
 
 // A column is this wide in the units of a position, so a position is just an angle times the girth.
-const column = full_turn
+pub const column = full_turn
 
 // The four numbers of an Ink, added up over some columns. As floats they're one vector with no
 // guards, and have far more precision than an Ink needs.
-type Sums = [F64; 4]
+pub type Sums = [F64; 4]
 
 // Columns that all blend to the same sums, from the end of the blend before them.
 data Blend {
@@ -87,7 +87,7 @@ pub fn average(front: Front, row: Row, label_length: Size) -> List<Stroke> {
 }
 
 // A patch's position, from the left horizon.
-fn start_of(patch: Patch) -> Int { patch.offset * (column / 4) }
+pub fn start_of(patch: Patch) -> Int { patch.offset * (column / 4) }
 
 // Adds up the artwork's rows that the photo's row covers, each weighted by how much of it is
 // covered.
@@ -144,7 +144,7 @@ simd fn with_row(blends: [Blend], runs: [Run], weight: F64) -> List<Blend> {
   merged
 }
 
-inline fn plus(sums: Sums, pixel: Pixel, weight: F64) -> Sums {
+pub inline fn plus(sums: Sums, pixel: Pixel, weight: F64) -> Sums {
   share = weight / 255.0 * F64(pixel[alpha])
   opaque = [lights[pixel[0]], lights[pixel[1]], lights[pixel[2]], F64(light.full)]
   var total = sums
@@ -159,6 +159,15 @@ pub fn of_color(color: Pixel) -> Ink {
   for k in 0..4 {
     opaque = if k == alpha { light.full } else { Int(light.from_srgb(color[k])) }
     ink[k] = u16((opaque * Int(color[alpha]) + 127) / 255)
+  }
+
+  ink
+}
+
+pub inline fn of_sums(sums: Sums, scale: F64) -> Ink {
+  var ink = no_ink
+  for k in 0..4 {
+    ink[k] = u16((sums[k] * scale + 0.5).to_int_clamped(0, light.full))
   }
 
   ink
@@ -307,12 +316,7 @@ simd fn strokes_of(flats: [Flat], mixed: [Mixed], areas: [Sums], girth: Girth) -
 
       (pixel, area) = (mixed[next], areas[next])
       per_column = F64(column) / F64((Int(pixel.right) - Int(pixel.left)) * girth)
-      var ink = no_ink
-      for k in 0..4 {
-        ink[k] = u16((area[k] * per_column + 0.5).to_int_clamped(0, light.full))
-      }
-
-      strokes.push(Stroke { end: u16(x + 1), ink })
+      strokes.push(Stroke { end: u16(x + 1), ink: of_sums(area, per_column) })
       next += 1
     }
 

@@ -21,12 +21,15 @@ pub data Tile { left: Angle, right: Angle, top: Depth, bottom: Depth }
 // How much of a pixel the label's rings cover, in subpixels.
 pub type Share = u16 where it <= subpixels
 
+pub const block_width = 16
+
 // One row of the photo, as far to each side as the label may reach.
 pub data TiledRow {
   left: Edge,
   shares: List<Share>,
   starts: List<u32>,  // Where each pixel's tiles start, and then where the last one's end.
   tiles: List<Tile>,
+  bounds: List<Tile?>,  // The rectangle around all of the tiles in each block of pixels.
 } where shares.size > 0, starts.size == shares.size + 1
 
 pub fn TiledRow.width(self) -> Int { @shares.size }
@@ -95,7 +98,25 @@ fn tile_row(profile: Profile, y: F64) -> TiledRow {
   }
 
   tiles.shrink_to_fit()
-  TiledRow { left, shares, starts, tiles }
+  bounds = List.filled_by(shares.size.ceil_div(block_width), block => {
+    around(tiles[starts[block * block_width]..starts[min((block + 1) * block_width, shares.size)]])
+  })
+
+  TiledRow { left, shares, starts, tiles, bounds }
+}
+
+fn around(tiles: [Tile]) -> Tile? {
+  var bound = try tiles.first()
+  for tile in tiles {
+    bound = Tile {
+      left: min(bound.left, tile.left),
+      right: max(bound.right, tile.right),
+      top: min(bound.top, tile.top),
+      bottom: max(bound.bottom, tile.bottom),
+    }
+  }
+
+  bound
 }
 
 // Returns the first segment that reaches down into the row, at each whole number of pixels from the
@@ -171,19 +192,24 @@ inline fn tile_of(
   segment = profile.segments[index]
   radius = segment.radius_at(top + height / 2.0)
 
-  // A sliver that's too thin for a slice of its own goes with the slice beside it.
-  sliver = 0.5 / F64(finest)
-  (outer, most) = (max(-left, right) + sliver, segment.most_shadow(top))
-  var from = left, to = right
-  if outer * outer >= radius * radius * (1.0 - most * most) {
+  // On a taper, the middle of a thin slice passes more angles than any one ring has in the slice.
+  middle = (left + right) / 2.0
+  (at_top, at_bottom) = (middle / segment.radius_at(top), middle / segment.radius_at(top + height))
+  var from = min(left / radius, min(at_top, at_bottom))
+  var to = max(right / radius, max(at_top, at_bottom))
+
+  // Those are sines. A sliver that's too thin for a slice of its own goes with the one beside it.
+  sliver = 0.5 / F64(finest) / radius
+  (outer, most) = (max(-from, to) + sliver, segment.most_shadow(top))
+  if outer * outer >= 1.0 - most * most {
     shadow = profile.shadow_at(index, top)
-    last = radius * max(1.0 - shadow * shadow, 0.0).sqrt()
-    from = if left - sliver <= -last { -last } else { min(left, last) }
-    to = if right + sliver >= last { last } else { max(right, -last) }
+    last = max(1.0 - shadow * shadow, 0.0).sqrt()
+    from = if from - sliver <= -last { -last } else { min(from, last) }
+    to = if to + sliver >= last { last } else { max(to, -last) }
   }
 
   (one, other) = (depth_of(profile, segment, top), depth_of(profile, segment, top + height))
-  (start, end) = not_empty(angle_of(from / radius), angle_of(to / radius), full_turn / 2)
+  (start, end) = not_empty(angle_of(from), angle_of(to), full_turn / 2)
   (upper, lower) = not_empty(min(one, other), max(one, other), full_depth)
   Tile { left: u32(start), right: u32(end), top: u32(upper), bottom: u32(lower) }
 }

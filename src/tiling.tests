@@ -43,7 +43,11 @@ test "on any jar, each tile is in sight, and is where its pixel is" (seed: Int) 
     if share > 0 { expect row.tiles_in(x, x + 1).size > 0 }
     for tile in row.tiles_in(x, x + 1) {
       (across, down) = jar.place(point_in(tile, 0.5, 0.5, jar))
-      expect (across - F64(row.left + x) - 0.5).abs() < 0.75
+
+      // On a taper a tile leans, and near a horizon its angles crowd toward its outer side.
+      (top, bottom) = (point_in(tile, 0.5, 0.0, jar), point_in(tile, 0.5, 1.0, jar))
+      lean = (jar.radius(top.height) - jar.radius(bottom.height)).abs()
+      expect (across - F64(row.left + x) - 0.5).abs() < 0.51 + lean / 2.0
       expect (down - F64(tiling.top + i) - 0.5).abs() < 1.0
 
       // A smaller tile's corners are within the tables' rounding of its edges.
