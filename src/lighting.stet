@@ -13,7 +13,7 @@ import parallel
 import ./bottle { subpixels }
 import ./light { Light }
 import ./opening { open }
-import ./picture { Samples, on_white, pixel_at }
+import ./picture { Pixel, Samples, on_white, pixel_at }
 import ./surface { Row }
 
 // A streak is a highlight if it's narrower than this fraction of the bottle.
@@ -149,7 +149,7 @@ pub fn split_row(bytes: [u8], samples: Samples, row: Row) -> Split {
 
   count = row.width()
   seen = levels_on(bytes, samples, row)
-  floors = floors_of(seen, row.radius.ceil_div(subpixels))
+  floors = floors_of(seen, count, row.radius.ceil_div(subpixels))
   var mattes = List.filled(count, u16(0)), excesses = List.filled(count.round_up(64), u16(0))
   find_excesses(seen[bright], floors, edit mattes, edit excesses[..count])
   glints = glints_of(bytes, samples, seen, floors, excesses)
@@ -176,6 +176,38 @@ pub fn split_row(bytes: [u8], samples: Samples, row: Row) -> Split {
   }
 
   Split { mattes, glints }
+}
+
+// Returns the matte light and the floor at each pixel that's been seen along a ring.
+pub fn split_ring(pixels: [Pixel], row: Row) -> (List<Light>, List<Levels>) {
+  require 0 < pixels.size <= row.width()
+
+  var bytes = List.filled(4 * pixels.size, u8(0))
+  _ = picture.pack(pixels, 4, edit bytes)
+  seen = planes_of<4>(bytes)
+  floors = floors_of(seen, row.width(), min(row.radius.ceil_div(subpixels), pixels.size))
+  var mattes = List.filled(pixels.size, u16(0)), excesses = copy mattes
+  find_excesses(seen[bright], floors, edit mattes, edit excesses)
+  (mattes, List.filled_by(pixels.size, x => levels_at(floors, x)))
+}
+
+// Returns the glints in a row of the photo whose floors were found along other lines. Each pixel is
+// lit as the one in `lit_as` is, though in its own color.
+pub fn glints_over(bytes: [u8], lit_as: [u8], samples: Samples, levels: [Levels]) -> List<Glint> {
+  require bytes.size == samples * levels.size, lit_as.size == bytes.size
+  claim are_true_to(result, bytes, samples)
+
+  count = levels.size
+  seen = if samples == 3 { planes_of<3>(lit_as) } else { planes_of<4>(lit_as) }
+  floors = [
+    levels.map(floor => floor[0]),
+    levels.map(floor => floor[1]),
+    levels.map(floor => floor[2]),
+    levels.map(floor => floor[bright]),
+  ]
+  var mattes = List.filled(count, u16(0)), excesses = List.filled(count.round_up(64), u16(0))
+  find_excesses(seen[bright], floors, edit mattes, edit excesses[..count])
+  glints_of(bytes, samples, seen, floors, excesses)
 }
 
 spec fn brights_of(bytes: [u8], samples: Samples) -> [Light] {
@@ -243,7 +275,7 @@ fn glints_of(
 }
 
 // The light in a pixel's red, green and blue, and then its brightness.
-type Levels = [Light; 4]
+pub type Levels = [Light; 4]
 
 const bright = 3
 
@@ -294,8 +326,10 @@ inline fn brightness_of(color: [Light; 3]) -> Light {
   u16((54 * u32(color[0]) + 183 * u32(color[1]) + 19 * u32(color[2])) / 256)
 }
 
-// Returns the light that each pixel would have with no highlight on it.
-fn floors_of(seen: Planes, half_width: Int) -> Planes {
+// Returns the light that each pixel would have with no highlight on it. The bottle is `across`
+// pixels wide, though some of them may not have been seen.
+fn floors_of(seen: Planes, across: Int, half_width: Int) -> Planes {
+  require seen[bright].size <= across
   proved require every plane in seen { plane.size == seen[bright].size }
   claim every plane in result { plane.size == seen[bright].size }
   claim every left in 0..seen[bright].size, right in left..seen[bright].size, x in left + 1..right {
@@ -305,7 +339,8 @@ fn floors_of(seen: Planes, half_width: Int) -> Planes {
   }
 
   count = seen[bright].size
-  width = count.ceil_div(streaks_across)
+  (width, core) =
+    (min(across.ceil_div(streaks_across), count), min(across.ceil_div(cores_across), count))
   var floors = [
     open(seen[0], width),
     open(seen[1], width),
@@ -314,8 +349,7 @@ fn floors_of(seen: Planes, half_width: Int) -> Planes {
   ]
   if not has_contrast_for_a_band(seen[bright]) { return floors }
 
-  (sides, cores) =
-    (band_sides(floors[bright], half_width), open(seen[bright], count.ceil_div(cores_across)))
+  (sides, cores) = (band_sides(floors[bright], half_width), open(seen[bright], core))
 
   // A band that the first opening leaves has three times the light of its sides, all the way
   // across.
@@ -326,7 +360,7 @@ fn floors_of(seen: Planes, half_width: Int) -> Planes {
   } by {
     spec least = max(3 * max(Int(seen[bright][left]), Int(seen[bright][right])), 1)
     opening_keeps_band(seen[bright], width, left, right, x, least)
-    opening_keeps_band(seen[bright], count.ceil_div(cores_across), left, right, x, least)
+    opening_keeps_band(seen[bright], core, left, right, x, least)
   }
 
   if not may_have_a_band(floors[bright], sides, cores) { return floors }

@@ -105,7 +105,7 @@ fn depths_along_side(bottle: Bottle) -> List<Size> {
   depths
 }
 
-fn map_row(axis: Int, radius: Radius, from: Size, to: Size) -> Row {
+pub fn map_row(axis: Int, radius: Radius, from: Size, to: Size) -> Row {
   require radius <= axis
   claim (result.from, result.to) == (from, to)
   claim result.radius == radius and result.spans(axis - radius, axis + radius)

@@ -49,10 +49,10 @@ pub fn Tiling.new(take profile: Profile) -> Tiling {
   Tiling { profile, top, rows }
 }
 
-// It's none if the pixel is outside the tables.
-pub inline fn Tiling.share_at(self, x: Int, y: Int) -> Share? {
-  row = try @rows.get(y - @top)
-  try row.shares.get(x - row.left)
+// The label covers none of a pixel that's outside the tables.
+pub inline fn Tiling.share_at(self, x: Int, y: Int) -> Share {
+  row = @rows.get(y - @top) else return 0
+  row.shares.get(x - row.left) else 0
 }
 
 // A pixel that the label's outline may cross has this many slices.

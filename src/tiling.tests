@@ -10,7 +10,7 @@ test "a ring dips in the middle, or rises if the camera looks up" {
   tiling = Tiling(Profile(bottle.parse(text), 240, 240))
   expect (tiling.top, tiling.rows.size) == rows
   for y in 0..240 {
-    expect (tiling.share_at(120, y) else 0) == if middle.0 <= y < middle.1 { 256 } else { 0 }
+    expect tiling.share_at(120, y) == if middle.0 <= y < middle.1 { 256 } else { 0 }
   }
 }
 
@@ -20,7 +20,7 @@ test "on any jar, a pixel's share is that of the rays that hit the label" (seed:
   jar = rays.any_jar(edit rng)
   (tiling, x) = (tiling_of(jar), 15 + rng.below(90))
   for y in 0..photo_side {
-    (share, hits) = (Int(tiling.share_at(x, y) else 0), jar.hits_in(x, y, 16).size)
+    (share, hits) = (Int(tiling.share_at(x, y)), jar.hits_in(x, y, 16).size)
     expect (share - hits).abs() <= 12
   }
 }

@@ -1,0 +1,114 @@
+import random
+import ./png/pictures { Picture }
+import ./rays { Jar, photo_side }
+import ./samples
+
+fn tiling_of(jar: Jar) -> Tiling { Tiling(Profile(jar.measured(), photo_side, photo_side)) }
+
+fn photo_of(color: fn(Int, Int) -> Pixel) -> Picture {
+  pixels = List.filled_by(photo_side * photo_side, i => color(i % photo_side, i / photo_side))
+  Picture { width: photo_side, height: photo_side, pixels }
+}
+
+fn gray(level: Int) -> Pixel { [u8(level), u8(level), u8(level), 255] }
+
+data LitPixel { x: Int, y: Int, shade: Light, shine: [Light; 3] }
+
+// Returns the light at each of the label's pixels.
+fn light_on(tiling: Tiling, picture: Picture) -> List<LitPixel> {
+  rows = List.filled_by(tiling.rows.size, i => {
+    samples.bytes_of(picture.row(tiling.top + i)[tiling.rows[i].left..tiling.rows[i].right()], 4)
+  })
+
+  borrowed = rows.map(row => row[..])
+  rings = Rings(tiling, Photo { rows: borrowed, samples: 4 })
+  var pixels = List<LitPixel>()
+  for i, row in tiling.rows {
+    lit = rings.light_row(tiling, i, rows[i], 4)
+    for x, shade in lit.shades {
+      shine = lit.glints.first_where(glint => glint.x == x)?.shine else lighting.no_shine
+      if row.shares[x] > 0 {
+        pixels.push(LitPixel { x: row.left + x, y: tiling.top + i, shade, shine })
+      }
+    }
+  }
+
+  pixels
+}
+
+test "on any jar, no pixel outside the label changes its light" (seed: Int) {
+  set_time_limit(120s)
+  var rng = random.new(seed)
+  tiling = tiling_of(rays.any_jar(edit rng))
+  photo = samples.any_photo(photo_side, photo_side, edit rng)
+  other = photo_of((x, y) => {
+    if tiling.share_at(x, y) > 0 { photo.row(y)[x] } else { samples.any_pixel(edit rng) }
+  })
+
+  expect light_on(tiling, photo) == light_on(tiling, other)
+}
+
+// A spot is narrower than a quarter of even the narrowest ring.
+test "on any jar, a highlight shines just where it was photographed" (seed: Int) {
+  set_time_limit(120s)
+  var rng = random.new(seed)
+  jar = rays.any_jar(edit rng)
+  (tiling, left, top) = (tiling_of(jar), 25 + rng.below(70), 20 + rng.below(70))
+  photo =
+    photo_of((x, y) => gray(if left <= x < left + 3 and top <= y < top + 9 { 200 } else { 100 }))
+  for pixel in light_on(tiling, photo) {
+    is_bright = photo.row(pixel.y)[pixel.x] == gray(200)
+    if not is_bright { expect pixel.shine.all(level => light.to_srgb(level) <= 100) }
+    if tiling.share_at(pixel.x, pixel.y) < subpixels { continue }
+    if not is_bright { expect pixel.shine == lighting.no_shine }
+
+    // A ring that barely shows may have nothing else in sight to compare the spot with.
+    if is_bright and jar.rings.size == 2 and jar.flare(jar.top()).abs() < 0.7 {
+      expect light.to_srgb(pixel.shine[0]) == 177
+    }
+  }
+}
+
+fn cylinder(tilt: F64) -> Jar {
+  rings: List<rays.Ring> = [
+    rays.Ring { height: 40.0, radius: 50.0 },
+    rays.Ring { height: 80.0, radius: 50.0 },
+  ]
+  Jar { axis: 60.0, tilt, rings }
+}
+
+test "a liquid's level that follows a ring only shades the label" {
+  (jar, level) = (cylinder(each(30.0, -45.0, 7.0)), each(60.0, 60.3, 60.5))
+  photo = photo_of((x, y) => {
+    gray(
+      if jar.hit(F64(x) + 0.5, F64(y) + 0.5) is some(point) and point.height > level {
+        100
+      } else {
+        200
+      }
+    )
+  })
+
+  for pixel in light_on(tiling_of(jar), photo) {
+    expect pixel.shine == lighting.no_shine
+    point = jar.hit(F64(pixel.x) + 0.5, F64(pixel.y) + 0.5) else continue
+    if point.height < level - 9.0 { expect pixel.shade == light.full }
+    if point.height > level + 9.0 { expect Int(pixel.shade) * 100 / light.full == 23 }
+  }
+}
+
+test "a cylinder with upright stripes is lit as it is for a level camera" (seed: Int) {
+  set_time_limit(120s)
+  var rng = random.new(seed)
+
+  // The stripes are wide, since a ring has no whole pixel in its last few columns.
+  stripes = List.filled_by(12, _ => samples.any_pixel(edit rng, is_opaque: true))
+  photo = photo_of((x, _) => stripes[x / 10])
+  level =
+    samples.lits_of(photo, surface.Surface(cylinder(0.0).measured(), photo_side, photo_side))[20]
+  for pixel in light_on(tiling_of(cylinder(F64(rng.below(900) - 450) / 10.0 + 0.05)), photo) {
+    expect pixel.shade == level.shades[pixel.x - 10]
+    expect pixel.shine
+      == (level.glints.first_where(glint => glint.x == pixel.x - 10)?.shine else lighting.no_shine)
+  }
+}
