@@ -12,6 +12,7 @@ import ./light { Light }
 import ./lighting { Glint, Lit, no_shine, shine_at }
 import ./picture { Pixel, Samples, alpha, on_white, pixel_at }
 import ./surface { Coverage, Row }
+import ./tiling { Share }
 
 type Color = [u8; 3]
 
@@ -182,6 +183,130 @@ pub fn paint_row(
   put_pixel(edit painted, samples, 0, first_pixel)
   put_pixel(edit painted, samples, last, last_pixel)
   if samples == 4 { restore_backdrop(edit painted, bare) }
+}
+
+// This is `paint_row` for a tilted camera, where the label may cover any share of any pixel.
+pub fn paint_shares(
+  edit painted: [u8],
+  bare: [u8],
+  samples: Samples,
+  shares: [Share],
+  strokes: [Stroke],
+  lit: Lit,
+  ground: Ground,
+) {
+  require bare.size == samples * shares.size, painted.size == bare.size
+  require lit.shades.size == shares.size
+  proved require lighting.are_true_to(lit.glints, bare, samples)
+  proved require ink.fill_a_row(strokes, shares.size)
+
+  // Whatever the shortcuts, each pixel that has a share comes out as `paint_pixel` says.
+  claim every x, share in shares {
+    pixel_is(painted, samples, x, by_share(bare, samples, strokes, lit, x, share))
+  }
+
+  // A pixel with no share or no ink is as photographed.
+  claim every x, share in shares {
+    if share == 0 or ink.at(strokes, x)[alpha] == 0 {
+      every k in 0..samples { painted[samples * x + k] == bare[samples * x + k] }
+    }
+  }
+
+  // Opaque ink that fills a pixel is opaque, however clear the glass is.
+  claim every x, share in shares {
+    if share > 0 and fills(ink.at(strokes, x), share) {
+      pixel_at(painted, samples, x)[alpha] == 255
+    }
+  }
+
+  // No ink dims a highlight, and black ink takes on no color that the photo doesn't have there.
+  claim every x in 0..shares.size {
+    if shares[x] > 0 {
+      is_lit_fairly(
+        pixel_at(painted, samples, x),
+        pixel_at(bare, samples, x),
+        ink.at(strokes, x),
+        shares[x],
+        shine_at(lit.glints, x),
+      )
+    }
+  } by {
+    if shares[x] > 0 {
+      light_is_fair(
+        pixel_at(bare, samples, x),
+        ink.at(strokes, x),
+        shares[x],
+        lit.shades[x],
+        shine_at(lit.glints, x),
+      )
+    }
+  }
+
+  // This is what `light_is_fair` needs.
+  prove every x in 0..shares.size {
+    lighting.is_true_to(shine_at(lit.glints, x), light_of(on_white(pixel_at(bare, samples, x))))
+  }
+
+  if samples == 3 {
+    paint_strokes<3>(edit painted, bare, strokes, lit, ground)
+  } else {
+    paint_strokes<4>(edit painted, bare, strokes, lit, ground)
+  }
+
+  // That took every pixel to be full, and may have left out the last.
+  for x, share in shares {
+    invariant every other in 0..shares.size {
+      if other < x or shares[other] == subpixels and other < shares.size - 1 {
+        pixel_is(
+          painted,
+          samples,
+          other,
+          by_share(bare, samples, strokes, lit, other, shares[other]),
+        )
+      }
+    }
+
+    if share == subpixels and x < shares.size - 1 { continue }
+    photographed = pixel_at(bare, samples, x)
+    pixel = if share == 0 {
+      photographed
+    } else {
+      paint_pixel(photographed, ink_in(strokes, x), share, lit.shades[x], shine_in(lit.glints, x))
+    }
+
+    put_pixel(edit painted, samples, x, pixel)
+  }
+}
+
+spec fn by_share(
+  bare: [u8],
+  samples: Samples,
+  strokes: [Stroke],
+  lit: Lit,
+  x: Int,
+  share: Share,
+) -> Pixel {
+  if share == 0 {
+    pixel_at(bare, samples, x)
+  } else {
+    by_the_rule(bare, samples, strokes, lit, x, share)
+  }
+}
+
+fn ink_in(strokes: [Stroke], x: Int) -> Ink {
+  proved require every i in 1..strokes.size { strokes[i - 1].end < strokes[i].end }
+  claim result == ink.at(strokes, x)
+
+  proof strokes_rise(strokes)
+  strokes[strokes.partition_point(stroke => stroke.end <= x)].ink
+}
+
+fn shine_in(glints: [Glint], x: Int) -> [Light; 3] {
+  proved require every i in 1..glints.size { glints[i - 1].x < glints[i].x }
+  claim result == shine_at(glints, x)
+
+  proof glints_rise(glints)
+  shine_if_at(glints.get(glints.partition_point(glint => glint.x < x)), x)
 }
 
 // Whether a pixel is in a fully transparent stretch that runs in from one of the bottle's edges.

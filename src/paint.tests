@@ -405,3 +405,35 @@ test "a broad band that's outside the limit is shading" (seed: Int, kind: LitBan
   expect lit_label(black, columns).all(pixel => pixel == black)
   for x, pixel in lit_label(white, columns) { expect (pixel == white) == (columns[x] == band) }
 }
+
+test "whatever share of each pixel the label covers, it's exactly src/plain's" (
+  seed: Int,
+  count: Samples,
+) {
+  var rng = random.new(seed)
+  photo = samples.any_cut_out(4 + rng.below(100), 1, edit rng)
+  surface = Surface(samples.any_bottle(photo, edit rng), photo.width, 1)
+  (row, girth) = (surface.rows[0], surface.girth(4))
+  artwork = samples.any_artwork(1 + rng.below(min(2 * girth, 1000)), 4, edit rng)
+  front = samples.front_of(artwork, Turn([], artwork.width, girth))
+  (strokes, measured) =
+    (ink.average(front, row, surface.length), samples.lits_of(photo, surface, count)[0])
+  shares = List<Share>.filled_by(row.width(), _ => u16((rng.below(768) - 256).clamp(0, subpixels)))
+  bare = samples.bytes_of(photo.row(0)[row.left..row.right()], count)
+  var painted = List.filled(bare.size, u8(99)), inks = List<Ink>()
+  lit = Lit { shades: measured.shades, glints: measured.glints }
+  paint_shares(edit painted, bare, count, shares, strokes, lit, Ground(front))
+  for stroke in strokes { inks.grow_to(stroke.end, stroke.ink) }
+  for x, share in shares {
+    var expected = pixel_at(bare, count, x)
+    if share > 0 {
+      shine = lit.glints.first_where(glint => glint.x == x)?.shine else no_shine
+      expected = plain_paint.paint_pixel(expected, inks[x], share, plain_lighting.Lit {
+        shade: lit.shades[x],
+        shine,
+      })
+    }
+
+    expect pixel_at(painted, count, x) == expected
+  }
+}

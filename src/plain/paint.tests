@@ -38,7 +38,7 @@ fn paint_row(edit pixels: [Pixel], row: Row, inks: [Ink], lits: [Lit]) {
 
 // The ink is shaded and has the shine on top, and the bottle shows through as far as the ink is
 // clear. A highlight on pale ink can add up to more than white, and then burns out as in a camera.
-fn paint_pixel(photographed: Pixel, ink: Ink, coverage: Coverage, lit: Lit) -> Pixel {
+pub fn paint_pixel(photographed: Pixel, ink: Ink, coverage: Coverage, lit: Lit) -> Pixel {
   if ink[alpha] == 0 { return photographed }
 
   // The shares of the ink and the photo, on the bottle and then in the whole pixel.
