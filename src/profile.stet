@@ -147,6 +147,12 @@ pub fn Profile.shadow_at(self, index: Int, height: F64) -> F64 {
   shadow
 }
 
+// Returns how far to each side of the axis a ring of this segment is in sight.
+pub fn Profile.half_in_sight(self, index: Int, height: F64) -> F64 {
+  shadow = @shadow_at(index, height)
+  @segments[index].radius_at(height) * max(1.0 - shadow * shadow, 0.0).sqrt()
+}
+
 // A side that narrows downward faces away from the camera before it's a quarter turn round.
 fn Profile.turns_away_at(self, segment: Segment) -> F64 { -segment.flare * @dip }
 
@@ -226,4 +232,12 @@ pub inline fn Profile.each_sight(
 // Turns a row of the photo into one of the profile's, and back.
 pub fn Profile.mirrored_row(self, y: Int) -> Int {
   if @is_mirrored { -1 - y } else { y }
+}
+
+// Whether a place that the label doesn't reach, outward from one that it does, is beside the
+// bottle. Below the bottom ring, it supposes that the last segment goes on.
+pub fn Profile.is_beside(self, distance: F64, y: F64) -> Bool {
+  last = @segments[@segments.size - 1]
+  lean = @turns_away_at(last).clamp(0.0, 1.0)
+  y < @bottom or last.radius_at(y) < distance * (1.0 - lean * lean).sqrt()
 }
