@@ -7,7 +7,7 @@ import ./png/chunks { Problem }
 import ./png/layout { Layout }
 import ./png/reader { Inflater, Png }
 import ./png/writer { Format, Strip }
-import ./surface { Surface }
+import ./site { Site }
 
 // Each list goes from the top down.
 pub data Backdrop {
@@ -27,39 +27,37 @@ type Digest = unlabeled(Strip) | labeled(Band, mattes: List<List<Light>>, row_ab
 // What stops the photo from being read in some format.
 type Trouble = damaged | needs_alpha
 
-// Also returns the matte light in each of the surface's rows, since it's measured as they go by.
+// Also returns the matte light in each of the site's rows, if it's measured as they go by.
 pub fn read(
   take photo: Png,
-  surface: Surface,
+  site: Site,
   batch_pixels: Int = best_batch_pixels,
 ) -> (Backdrop, List<List<Light>>) fails Problem {
   (width, height) = (photo.layout.width, photo.layout.height)
   opaque = Format { width, height, samples: 3, color_chunks: photo.color_chunks }
-  ranges = batches(opaque, surface, batch_pixels)
+  ranges = batches(opaque, site, batch_pixels)
   if not photo.layout.may_have_alpha() {
-    return read_as(take photo, opaque, surface, ranges) catch _ { fail :bad_pixels }
+    return read_as(take photo, opaque, site, ranges) catch _ { fail :bad_pixels }
   }
 
   // Pictures have alpha only if some pixel needs it, and one that does is usually in the first row.
-  read_as(photo, opaque, surface, ranges) catch trouble {
+  read_as(photo, opaque, site, ranges) catch trouble {
     if trouble is :damaged { fail :bad_pixels }
-    read_as(take photo, Format { ..opaque, samples: 4 }, surface, ranges) catch _ {
-      fail :bad_pixels
-    }
+    read_as(take photo, Format { ..opaque, samples: 4 }, site, ranges) catch _ { fail :bad_pixels }
   }
 }
 
 fn read_as(
   take photo: Png,
   format: Format,
-  surface: Surface,
+  site: Site,
   ranges: [(Int, Int)],
 ) -> (Backdrop, List<List<Light>>) fails Trouble {
   digests = if photo.layout.is_interlaced {
-    read_whole(photo, format, surface, ranges)
+    read_whole(photo, format, site, ranges)
   } else {
     (layout, inflater) = photo.into_inflater()
-    read_in_stages(layout, take inflater, format, surface, ranges)
+    read_in_stages(layout, take inflater, format, site, ranges)
   }
 
   gathered(format, digests)
@@ -88,7 +86,7 @@ fn gathered(format: Format, take digests: List<Digest>) -> (Backdrop, List<List<
 }
 
 // No row of an interlaced photo is complete until most of the file has been read.
-fn read_whole(photo: Png, format: Format, surface: Surface, ranges: [(Int, Int)]) -> List<Digest>
+fn read_whole(photo: Png, format: Format, site: Site, ranges: [(Int, Int)]) -> List<Digest>
     fails Trouble {
   size = format.row_size()
   var rows = List.filled(size, u8(0)), fits = true
@@ -101,7 +99,7 @@ fn read_whole(photo: Png, format: Format, surface: Surface, ranges: [(Int, Int)]
 
   if not fits { fail :needs_alpha }
   parallel.map(ranges, ((from, to)) => {
-    digest(format, surface, from, rows.chunk(from, size), rows[(from + 1) * size..(to + 1) * size])
+    digest(format, site, from, rows.chunk(from, size), rows[(from + 1) * size..(to + 1) * size])
   })
 }
 
@@ -138,14 +136,14 @@ fn read_in_stages(
   layout: Layout,
   take inflater: Inflater,
   format: Format,
-  surface: Surface,
+  site: Site,
   ranges: [(Int, Int)],
 ) -> List<Digest> fails Trouble {
   end = parallel.work_through(
     Stages(layout, take inflater, ranges.size),
     at_once: most_jobs,
     next: stages => stages.next_job(),
-    run: job => run(job, layout, format, surface, ranges) catch e {
+    run: job => run(job, layout, format, site, ranges) catch e {
       Done.stopped(if e is Trouble(trouble) { trouble } else { :damaged })
     },
     finish: (stages, done) => stages.finish(done),
@@ -203,13 +201,8 @@ fn Stages.finish(edit self, take done: Done) {
   }
 }
 
-fn run(
-  take job: Job,
-  layout: Layout,
-  format: Format,
-  surface: Surface,
-  ranges: [(Int, Int)],
-) -> Done fails Problem | Trouble {
+fn run(take job: Job, layout: Layout, format: Format, site: Site, ranges: [(Int, Int)]) -> Done
+    fails Problem | Trouble {
   line_size = layout.line_size()
   match take job {
     :inflate(given, spare) => {
@@ -237,25 +230,25 @@ fn run(
         if not fits { fail Trouble.needs_alpha }
       }
 
-      :digested(batch, digest(format, surface, top, rows[..size], rows[size..]))
+      :digested(batch, digest(format, site, top, rows[..size], rows[size..]))
     }
   }
 }
 
 // Returns each batch's first row, and the one after its last.
-fn batches(format: Format, surface: Surface, batch_pixels: Int) -> List<(Int, Int)> {
-  require surface.bottom() <= format.height, batch_pixels >= format.width
+fn batches(format: Format, site: Site, batch_pixels: Int) -> List<(Int, Int)> {
+  require site.bottom() <= format.height, batch_pixels >= format.width
 
   // Each row is in one batch, in order, and no batch crosses the label's top or bottom.
-  claim are_batches_to(format.height, result, surface)
+  claim are_batches_to(format.height, result, site)
 
   most = batch_pixels / format.width
   var found = List<(Int, Int)>(), from = 0
   while from < format.height {
     // The batches so far end where the next one starts.
-    invariant from <= format.height and are_batches_to(from, found, surface)
+    invariant from <= format.height and are_batches_to(from, found, site)
 
-    end = [surface.top, surface.bottom()].first_where(edge => edge > from) else format.height
+    end = [site.top(), site.bottom()].first_where(edge => edge > from) else format.height
     to = min(from + most, end)
     found.push((from, to))
     from = to
@@ -264,22 +257,22 @@ fn batches(format: Format, surface: Surface, batch_pixels: Int) -> List<(Int, In
   found
 }
 
-spec fn are_batches_to(end: Int, ranges: [(Int, Int)], surface: Surface) -> Bool {
+spec fn are_batches_to(end: Int, ranges: [(Int, Int)], site: Site) -> Bool {
   end == (ranges.last()?.1 else 0) and every i, range in ranges {
     (from, to) = range
     from == (if i == 0 { 0 } else { ranges[i - 1].1 })
       and from < to
-      and not (from < surface.top < to)
-      and not (from < surface.bottom() < to)
+      and not (from < site.top() < to)
+      and not (from < site.bottom() < to)
   }
 }
 
 // `rows` is a batch that starts at row `top` of the photo.
-fn digest(format: Format, surface: Surface, top: Int, above: [u8], rows: [u8]) -> Digest {
-  if not (surface.top <= top < surface.bottom()) { return :unlabeled(format.compress(rows)) }
+fn digest(format: Format, site: Site, top: Int, above: [u8], rows: [u8]) -> Digest {
+  if not (site.top() <= top < site.bottom()) { return :unlabeled(format.compress(rows)) }
 
-  (band, mattes) = Band.read(format, surface, top - surface.top, above, rows)
+  (band, mattes) = Band.read(format, site, top - site.top(), above, rows)
 
   // Only the first band's row above is needed.
-  :labeled(band, mattes, if top == surface.top { copy above } else { [] })
+  :labeled(band, mattes, if top == site.top() { copy above } else { [] })
 }

@@ -11,7 +11,7 @@ import ./samples
 fn read_file(file: [u8]) -> (Backdrop, List<List<Light>>) {
   photo = pictures.open(file)
   measured = bottle.parse("axis 2\nradius 0 2\nradius 3 1\nlabel 1 3")
-  read(photo, Surface(measured, photo.layout.width, photo.layout.height))
+  read(photo, Site(measured, photo.layout.width, photo.layout.height))
 }
 
 // At this width, a batch has only two rows.
@@ -91,20 +91,20 @@ test "an interlaced photo gives what the same pixels do in order" (seed: Int) {
 test "the stages give the same, in whatever order their jobs finish" (seed: Int) {
   var rng = random.new(seed)
   picture = samples.any_photo(4 + rng.below(30), 1 + rng.below(30), edit rng)
-  surface = Surface(samples.any_bottle(picture, edit rng), picture.width, picture.height)
+  site = Site(samples.any_bottle(picture, edit rng), picture.width, picture.height)
   photo = pictures.open(pictures.any_file(picture, edit rng))
   if photo.layout.is_interlaced { return }
 
   format = Format { width: picture.width, height: picture.height, samples: 4, color_chunks: [] }
-  ranges = batches(format, surface, picture.width * (1 + rng.below(3)))
-  (expected, expected_mattes) = gathered(format, read_whole(photo, format, surface, ranges))
+  ranges = batches(format, site, picture.width * (1 + rng.below(3)))
+  (expected, expected_mattes) = gathered(format, read_whole(photo, format, site, ranges))
   (layout, inflater) = photo.into_inflater()
   var stages = Stages(layout, inflater, ranges.size), under_way = List<Job>()
   cores = 1 + rng.below(most_jobs)
   loop {
     while under_way.size < cores and stages.next_job() is some(job) { under_way.push(job) }
     if under_way.is_empty() { break }
-    stages.finish(run(under_way.remove(rng.below(under_way.size)), layout, format, surface, ranges))
+    stages.finish(run(under_way.remove(rng.below(under_way.size)), layout, format, site, ranges))
   }
 
   (backdrop, mattes) = gathered(format, stages.into_digests())

@@ -1,9 +1,11 @@
 // What's kept of the photo's rows that have the label.
-import ./lighting { Glint }
+import ./lighting { Glint, Split }
 import ./light { Light }
 import ./picture { Samples }
 import ./png/writer { Format, Gap, Span, row_of, up_line }
-import ./surface { Row, Surface }
+import ./rings { Rings, RowLight }
+import ./site { Site }
+import ./tiling { Tiling }
 
 // One row.
 pub data Bare {
@@ -19,7 +21,7 @@ pub data Bare {
 
 // Some neighboring rows. One long list of bytes wastes less memory than one for each row.
 pub type Band {
-  pub readonly first: Size,  // Which of the surface's rows it starts with.
+  pub readonly first: Size,  // Which of the site's rows it starts with.
   pub readonly samples: Samples,
   pub readonly rows: List<Bare>,
   pub readonly bytes: List<u8>,
@@ -88,10 +90,11 @@ pub spec fn Bare.has_true_glints(self, samples: Samples) -> Bool {
   to <= @photo.size and lighting.are_true_to(@glints, @photo[from..to], samples)
 }
 
-// `rows` starts with the surface's row `first`. It also returns the matte light in each of them.
+// `rows` starts with the site's row `first`. It also returns the matte light in each of them.
+// A tilted camera's rings cross many bands, so its light is left to be measured when all are read.
 pub fn Band.read(
   format: Format,
-  surface: Surface,
+  site: Site,
   first: Size,
   above: [u8],
   rows: [u8],
@@ -100,44 +103,38 @@ pub fn Band.read(
   claim result.0.first == first and result.0.samples == format.samples
   claim result.0.rows.size == rows.size / above.size
   claim every y, bare in result.0.rows {
-    is_read_from(bare, surface, first + y, row_of(above, rows, y - 1), row_of(above, rows, y))
+    is_read_from(bare, site, first + y, row_of(above, rows, y - 1), row_of(above, rows, y))
   }
 
   // No highlight that's measured is dropped.
-  claim every y, bare in result.0.rows {
-    has_all_glints(bare, format.samples, surface.rows[first + y])
-  }
+  claim every y, bare in result.0.rows { has_all_glints(bare, format.samples, site, first + y) }
 
   (count, samples) = (rows.size / above.size, format.samples)
-  spans = List.filled_by(count, y => span_at(surface, first + y))
+  spans = List.filled_by(count, y => span_at(site, first + y))
   var gaps = format.gaps(above, rows, spans), bares = List<Bare>(), mattes = List<List<Light>>()
   var bytes = List<u8>()
-  bytes.reserve_exact(
-    List.filled_by(count, y => kept_at(surface, first + y).width()).sum() * samples
-  )
+  bytes.reserve_exact(List.filled_by(count, y => kept_at(site, first + y).width()).sum() * samples)
   last_gap = gaps.pop() else panic("there's one more gap than rows")
   for y, gap in take gaps {
     invariant are_joined(bares, samples)
-    invariant every i, bare in bares { has_all_glints(bare, samples, surface.rows[first + i]) }
+    invariant every i, bare in bares { has_all_glints(bare, samples, site, first + i) }
     invariant bares.size == y and every i, bare in bares {
       bare.is_kept_in(bytes, samples)
         and bare.has_true_glints(samples)
-        and is_read_from(
-          bare,
-          surface,
-          first + i,
-          row_of(above, rows, i - 1),
-          row_of(above, rows, i),
-        )
+        and is_read_from(bare, site, first + i, row_of(above, rows, i - 1), row_of(above, rows, i))
     }
 
     (photo, bottle, kept) =
-      (rows.chunk(y, above.size), bottle_at(surface, first + y), kept_at(surface, first + y))
-    split = lighting.split_row(
-      photo[bottle.from * samples..bottle.to * samples],
-      samples,
-      surface.rows[first + y],
-    )
+      (rows.chunk(y, above.size), bottle_at(site, first + y), kept_at(site, first + y))
+    split = match site {
+      :level(surface) => lighting.split_row(
+        photo[bottle.from * samples..bottle.to * samples],
+        samples,
+        surface.rows[first + y],
+      )
+      :tilted(_) => Split { mattes: [], glints: [] }
+    }
+
     mattes.push(split.mattes)
     bares.push(Bare {
       bottle,
@@ -156,41 +153,61 @@ pub fn Band.read(
   (Band { first, samples, rows: bares, bytes, last_gap }, mattes)
 }
 
-spec fn is_read_from(bare: Bare, surface: Surface, index: Int, above: [u8], photo: [u8]) -> Bool {
-  bare.photo == photo and bare.above == above and has_columns_at(bare, surface, index)
+// The photo in the bottle's columns of one of the rows.
+pub fn Band.on_bottle(self, y: Int) -> [u8] {
+  require 0 <= y < @rows.size
+  claim result == @rows[y].photo[@rows[y].bottle.from * @samples..@rows[y].bottle.to * @samples]
+
+  bare = @rows[y]
+  start = bare.start + (bare.bottle.from - bare.kept.from) * @samples
+  @bytes[start..start + bare.bottle.width() * @samples]
 }
 
-spec fn has_all_glints(bare: Bare, samples: Samples, row: Row) -> Bool {
+// Measures a tilted camera's glints in one of the rows, and returns its shades.
+pub fn Band.light_row(edit self, y: Int, rings: Rings, tiling: Tiling) -> List<Light> {
+  require 0 <= y < @rows.size
+
+  RowLight { shades, glints } = rings.light_row(tiling, @first + y, @on_bottle(y), @samples)
+  @rows[y].glints = glints
+  shades
+}
+
+spec fn is_read_from(bare: Bare, site: Site, index: Int, above: [u8], photo: [u8]) -> Bool {
+  bare.photo == photo and bare.above == above and has_columns_at(bare, site, index)
+}
+
+spec fn has_all_glints(bare: Bare, samples: Samples, site: Site, index: Int) -> Bool {
+  :level(surface) = site else return true
+  row = surface.rows[index]
   bytes = bare.photo[row.left * samples..row.right() * samples]
   bare.glints == lighting.split_row(bytes, samples, row).glints
 }
 
-spec fn has_columns_at(bare: Bare, surface: Surface, index: Int) -> Bool {
-  0 <= index < surface.rows.size
-    and (bare.bottle.from, bare.bottle.to)
-      == (surface.rows[index].left, surface.rows[index].right())
-    and bare.span == span_at(surface, index)
-    and bare.kept == kept_at(surface, index)
+spec fn has_columns_at(bare: Bare, site: Site, index: Int) -> Bool {
+  0 <= index < site.height()
+    and bare.bottle == site.columns(index)
+    and bare.span == span_at(site, index)
+    and bare.kept == kept_at(site, index)
 }
 
-// Whether the bands were read from all of the surface's rows in turn, starting below `above`.
-pub spec fn are_in_order(bands: [Band], surface: Surface, samples: Samples, above: [u8]) -> Bool {
-  rows_before(bands, bands.size) == surface.rows.size and every i, band in bands {
+// Whether the bands were read from all of the site's rows in turn, starting below `above`.
+pub spec fn are_in_order(bands: [Band], site: Site, samples: Samples, above: [u8]) -> Bool {
+  rows_before(bands, bands.size) == site.height() and every i, band in bands {
     band.samples == samples
       and band.first == rows_before(bands, i)
       and band.rows[0].above == (if i == 0 { above } else { bands[i - 1].last_row().photo })
       and every y, bare in band.rows {
-        has_columns_at(bare, surface, band.first + y) and bare.photo.size == above.size
+        has_columns_at(bare, site, band.first + y) and bare.photo.size == above.size
       }
   }
 }
 
-pub proof fn bands_follow(bands: [Band], surface: Surface, samples: Samples, above: [u8], i: Int) {
-  require are_in_order(bands, surface, samples, above), 0 < i < bands.size
+pub proof fn bands_follow(bands: [Band], site: Site, samples: Samples, above: [u8], i: Int) {
+  require are_in_order(bands, site, samples, above), 0 < i < bands.size
   claim bands[i].rows[0].follows(bands[i - 1].last_row())
 
-  prove has_columns_at(bands[i].rows[0], surface, bands[i].first)
-  prove has_columns_at(bands[i - 1].last_row(), surface, bands[i].first - 1)
+  prove has_columns_at(bands[i].rows[0], site, bands[i].first)
+  prove has_columns_at(bands[i - 1].last_row(), site, bands[i].first - 1)
 }
 
 pub spec fn rows_before(bands: [Band], i: Int) -> Int {
@@ -200,15 +217,12 @@ pub spec fn rows_before(bands: [Band], i: Int) -> Int {
 pub spec fn Band.last_row(self) -> Bare { @rows[@rows.size - 1] }
 
 // Past the label's top or bottom, it gives the nearest row's.
-fn bottle_at(surface: Surface, index: Int) -> Span {
-  row = surface.rows[index.clamp(0, surface.rows.size - 1)]
-  Span { from: row.left, to: row.right() }
+fn bottle_at(site: Site, index: Int) -> Span { site.columns(index.clamp(0, site.height() - 1)) }
+
+fn span_at(site: Site, index: Int) -> Span {
+  bottle_at(site, index).joined(bottle_at(site, index - 1))
 }
 
-fn span_at(surface: Surface, index: Int) -> Span {
-  bottle_at(surface, index).joined(bottle_at(surface, index - 1))
-}
-
-fn kept_at(surface: Surface, index: Int) -> Span {
-  span_at(surface, index).joined(bottle_at(surface, index + 1))
+fn kept_at(site: Site, index: Int) -> Span {
+  span_at(site, index).joined(bottle_at(site, index + 1))
 }

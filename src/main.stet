@@ -21,7 +21,8 @@ import ./wording
 // Wraps each PNG in the folder LABELS around a bottle, and saves the pictures in the folder OUT.
 data Options {
   photo: cli.File,  // a PNG of the blank bottle
-  // its measurements: lines of `axis X`, `radius Y RADIUS` and `label TOP BOTTOM`
+  // its measurements: lines of `axis X`, `radius Y RADIUS` and `label TOP BOTTOM`, and
+  // `tilt DEGREES` if the camera looks down (up to 45) or up (to -45)
   bottle: cli.File,
   // NAME.png is artwork, and NAME.txt marks its wording: `LEFT TOP WIDTH HEIGHT NAME`
   labels: cli.File,

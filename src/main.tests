@@ -10,6 +10,7 @@ import system { FakeDisk }
 import ./png/chunks
 import ./picture { Pixel }
 import ./png/pictures { Picture }
+import ./samples { decoded }
 
 fn png_of(width: Int, height: Int, color: fn(Int, Int) -> Pixel) -> List<u8> {
   pixels = List.filled_by(width * height, i => color(i % width, i / width))
@@ -713,5 +714,178 @@ test "a bad tilt is refused before the photo is read" with scenarios {
     write_file("bottle.txt", "{cylinder}{tilts}\n")
     expect run_command(command)
       == CommandResult { exit_code: 2, stderr: "labelwrap: {complaint}\n" }
+  })
+}
+
+const pale: Pixel = [200, 200, 200, 255]
+const black_ink: Pixel = [0, 0, 0, 255]
+const white_ink: Pixel = [255; 4]
+
+// The photo is 240 pixels square, and the artwork is 400 by 100.
+fn write_jar(measurements: Str, photo: fn(Int, Int) -> Pixel, artwork: fn(Int, Int) -> Pixel) {
+  write_file("photo.png", png_of(240, 240, photo))
+  write_file("bottle.txt", measurements)
+  write_file("labels/en.png", png_of(400, 100, artwork))
+}
+
+fn wrap_jar(
+  measurements: Str,
+  photo: fn(Int, Int) -> Pixel,
+  artwork: fn(Int, Int) -> Pixel,
+) -> Picture {
+  write_jar(measurements, photo, artwork)
+  expect run_command(command).exit_code == 0
+  saved("out/en.png")
+}
+
+fn expect_column(picture: Picture, x: Int, first: Int, last: Int, photo: Pixel) {
+  for y in 0..240 {
+    if first <= y <= last { expect picture.row(y)[x] == black_ink }
+    if y < first - 1 or y > last + 1 { expect picture.row(y)[x] == photo }
+  }
+}
+
+test "a label dips in the middle if the camera looks down, and rises if it looks up"
+    with scenarios {
+  scenarios.run(main, autostart: false, () => {
+    down = wrap_jar("{cylinder}tilt 30", (_, _) => pale, (_, _) => black_ink)
+    expect_column(down, 120, 110, 208, pale)
+    expect_column(down, 200, 90, 188, pale)
+    for (y, share) in [(89, 0.33), (189, 0.67)] {
+      expect (1.0 - decoded(down.row(y)[200][0]) / decoded(200)).is_near(share, 0.02)
+    }
+
+    up = wrap_jar("{cylinder}tilt -30", (_, _) => pale, (_, _) => black_ink)
+    expect_column(up, 120, 11, 109, pale)
+  })
+}
+
+test "a square is as much wider than it's high as the tilt makes it" with scenarios {
+  (tilt, middle, width) = each(("tilt 30", 160, 46), ("", 110, 40))
+  scenarios.run(main, autostart: false, () => {
+    picture = wrap_jar(
+      "{cylinder}{tilt}",
+      (_, _) => pale,
+      (x, y) => {
+        if 180 <= x < 220 and 30 <= y < 70 { black_ink } else { white_ink }
+      },
+    )
+
+    expect picture.row(middle).count(pixel => pixel[0] < 188) == width
+    expect List.filled_by(240, y => picture.row(y)[120]).count(pixel => pixel[0] < 188) == 40
+  })
+}
+
+test "a tilt of 0 gives the same file as none" with scenarios {
+  with_shop(() => {
+    _ = run_command(command)
+    level = read_file_bytes("out/en.png")
+    write_file("bottle.txt", "axis 12\nradius 0 8\nradius 8 8\nlabel 2 6\ntilt {each("0", "-0.0")}")
+    expect run_command(command) == CommandResult { stdout: en_is_readable }
+    expect read_file_bytes("out/en.png") == level
+  })
+}
+
+test "a ring that leaves the photo stops the batch" with scenarios {
+  scenarios.run(main, autostart: false, () => {
+    write_file("photo.png", png_of(240, 200, (_, _) => pale))
+    write_file("labels/en.png", png_of(400, 100, (_, _) => black_ink))
+    for (tilt, place) in [
+      (30, "below the photo, which is 200 pixels high"),
+      (-40, "above the photo"),
+    ] {
+      write_file("bottle.txt", "{cylinder}tilt {tilt}")
+      expect run_command(command)
+        == CommandResult { exit_code: 2, stderr: "labelwrap: bottle.txt: the label goes {place}\n" }
+      expect read_file_bytes("out/en.png") is none
+    }
+
+    write_file("bottle.txt", "{cylinder}tilt -30")
+    expect run_command(command).exit_code == 0
+  })
+}
+
+// Returns where the cylinder's top ring is in a column, at its highest and its lowest, with
+// `tilt 30`.
+fn top_ring_in(x: Int) -> (F64, F64) {
+  [one, other] = [x, x + 1].map(
+    edge => 60.0 + F64(10_000 - (edge - 120) * (edge - 120)).sqrt() / 2.0
+  ) else panic("there are two")
+  (min(one, other), max(one, other))
+}
+
+test "what's above and below a tilted label doesn't change its light" with scenarios {
+  around = each(black_ink, white_ink, red)
+  photo = png_of(240, 240, (x, y) => {
+    if x < 20 or x >= 220 { return around }
+    (highest, lowest) = top_ring_in(x)
+    if F64(y + 1) <= highest or F64(y) >= lowest + 100.0 { return around }
+    if 60 <= x < 80 { pale } else { [100, 100, 100, 255] }
+  })
+
+  scenarios.run(main, autostart: false, () => {
+    write_file("photo.png", photo)
+    write_file("bottle.txt", "{cylinder}tilt 30")
+    write_file("labels/white.png", png_of(600, 100, (_, _) => white_ink))
+    write_file("labels/black.png", png_of(600, 100, (_, _) => black_ink))
+    expect run_command(command).exit_code == 0
+    (white, black) = (saved("out/white.png"), saved("out/black.png"))
+    for x in 20..220 {
+      (highest, lowest) = top_ring_in(x)
+      for y in 0..240 {
+        if lowest <= F64(y) and F64(y + 1) <= highest + 100.0 {
+          expect white.row(y)[x] == white_ink
+          expect black.row(y)[x] == if 60 <= x < 80 { [177, 177, 177, 255] } else { black_ink }
+        } else if F64(y + 1) <= highest or F64(y) >= lowest + 100.0 {
+          expect white.row(y)[x] == around and black.row(y)[x] == around
+        }
+      }
+    }
+  })
+}
+
+test "a side that faces away hides its artwork and its wording" with scenarios {
+  cone = "axis 120\nradius 60 100\nradius 160 50\nlabel 60 160\n"
+  wide_is_hidden = "en.png: warning: \"Wide\" curves out of sight\n"
+  scenarios.run(main, autostart: false, () => {
+    write_jar(
+      "{cone}tilt 30",
+      (_, _) => pale,
+      (x, _) => if 93 <= x <= 306 { black_ink } else { red },
+    )
+    write_file("labels/en.txt", "195 0 10 10 Name\n90 0 220 10 Wide\n")
+    expect run_command("{command} --limit 90") == CommandResult {
+      exit_code: 1,
+      stdout: "en.png: warning: \"Name\" is squeezed to 59%, and the limit is 90%\n{wide_is_hidden}",
+    }
+
+    expect saved("out/en.png").pixels.all(pixel => pixel[0] == pixel[1])
+    expect run_command("{command} --limit 0")
+      == CommandResult { exit_code: 1, stdout: wide_is_hidden }
+
+    write_file("bottle.txt", "{cone}tilt -30")
+    expect run_command("{command} --limit 90") == CommandResult {
+      exit_code: 1,
+      stdout: "en.png: warning: \"Wide\" is squeezed to 17%, and the limit is 90%\n",
+    }
+
+    row = saved("out/en.png").row(90).list()
+    for side in [row[..120], row[120..]] { expect side.any(pixel => Int(pixel[0]) > pixel[1] + 50) }
+  })
+}
+
+test "a tilted cut-out's backdrop is found along its rings" with scenarios {
+  clear: Pixel = [255, 0, 0, 0]
+  scenarios.run(main, autostart: false, () => {
+    picture = wrap_jar(
+      "{cylinder}tilt 30",
+      (x, _) => if 22 <= x <= 39 or 200 <= x <= 217 { pale } else { clear },
+      (_, _) => black_ink,
+    )
+    for y in 0..240 {
+      expect (picture.row(y)[..22] + picture.row(y)[218..]).all(pixel => pixel == clear)
+    }
+
+    expect_column(picture, 120, 110, 208, clear)
   })
 }

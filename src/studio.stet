@@ -1,5 +1,6 @@
 // Makes finished pictures. All that depends only on the photo and the bottle is done once, in
 // `Studio.new`, and each label of a batch only reads it.
+import parallel
 import ./backdrop { Backdrop }
 import ./band { Band, Bare, are_in_order, bands_follow, rows_before }
 import ./bottle { Bottle }
@@ -15,11 +16,14 @@ import ./png/chunks { Problem }
 import ./png/reader { Png }
 import ./png/writer { Writer }
 import ./readability { Percent, Trouble }
-import ./surface { Row, Surface }
+import ./rings { Photo, Rings }
+import ./sampler { Sampler }
+import ./site { Site }
+import ./tiling { Tiling }
 import ./turn { Turn }
 import ./wording { Mark }
 
-pub type Studio { surface: Surface, backdrop: Backdrop, shades: List<List<Light>> }
+pub type Studio { site: Site, backdrop: Backdrop, shades: List<List<Light>> }
 
 pub data Warning { name: Text, trouble: Trouble }
 
@@ -31,14 +35,36 @@ pub fn Studio.new(
   bottle: Bottle,
   batch_pixels: Int = backdrop.best_batch_pixels,
 ) -> Studio fails Mistake | Problem {
-  surface = Surface(bottle, photo.layout.width, photo.layout.height) catch mistake {
+  var site = Site(bottle, photo.layout.width, photo.layout.height) catch mistake {
     photo.check()  // Damage to a file is reported before anything else.
     fail mistake
   }
 
-  (backdrop, mattes) = backdrop.read(take photo, surface, batch_pixels)
-  shades = lighting.shades(surface.rows, mattes)
-  Studio { surface, backdrop, shades }
+  var (backdrop, mattes) = backdrop.read(take photo, site, batch_pixels)
+  shades = match edit site {
+    :level(surface) => lighting.shades(surface.rows, mattes)
+    :tilted(tiling) => light_along_rings(edit tiling, edit backdrop.bands, backdrop.format.samples)
+  }
+
+  Studio { site, backdrop, shades }
+}
+
+// Gives the bands their glints, takes a cut-out's backdrop out of the tiling, and returns the
+// shades.
+fn light_along_rings(
+  edit tiling: Tiling,
+  edit bands: [Band],
+  samples: Samples,
+) -> List<List<Light>> {
+  rows = bands.flat_map(band => List.filled_by(band.rows.size, y => band.on_bottle(y)))
+  rings = Rings(tiling, Photo { rows, samples })
+  shares = parallel.filled_by(rows.size, i => rings.without_backdrop(tiling, i, rows[i], samples))
+  shades = parallel.map_parts(edit bands, List.filled_by(bands.size + 1, i => i), (_, edit one) => {
+    List.filled_by(one[0].rows.size, y => one[0].light_row(y, rings, tiling))
+  })
+
+  for i, kept in take shares { tiling.rows[i].shares = kept }
+  shades.flat_map(band => band)
 }
 
 pub fn Studio.wrap(self, artwork: Png, marks: [Mark], limit: Percent) -> Wrapped
@@ -46,23 +72,22 @@ pub fn Studio.wrap(self, artwork: Png, marks: [Mark], limit: Percent) -> Wrapped
   // The front and the warnings are both for the turn that centers the wording.
   claim if succeeds {
     height = artwork.layout.height
-    turn = Turn(marks, artwork.layout.width, @surface.girth(height))
+    turn = Turn(marks, artwork.layout.width, @site.girth(height))
     result.front.has_columns_of(Front(turn))
       and (every mark in marks {
-        if readability.check(mark, turn, @surface, height, limit) is some(trouble) {
+        if @site.check(mark, turn, height, limit) is some(trouble) {
           result.warnings.has(Warning { name: mark.name, trouble })
         }
       })
       and every warning in result.warnings {
         any mark in marks {
-          mark.name == warning.name
-            and readability.check(mark, turn, @surface, height, limit) == warning.trouble
+          mark.name == warning.name and @site.check(mark, turn, height, limit) == warning.trouble
         }
       }
   }
 
   (width, height) = (artwork.layout.width, artwork.layout.height)
-  turn = Turn(marks, width, @surface.girth(height))
+  turn = Turn(marks, width, @site.girth(height))
   var front = Front(turn)
   spec chosen = front
   artwork.each_row(front.reach(), (pixels, is_repeat) => {
@@ -72,7 +97,7 @@ pub fn Studio.wrap(self, artwork: Png, marks: [Mark], limit: Percent) -> Wrapped
   })
 
   warnings = marks.filter_map(mark => {
-    Warning { name: mark.name, trouble: try readability.check(mark, turn, @surface, height, limit) }
+    Warning { name: mark.name, trouble: try @site.check(mark, turn, height, limit) }
   })
 
   Wrapped { front, warnings }
@@ -94,7 +119,7 @@ pub fn Studio.finish<E>(self, edit file: Writer, front: Front, add: fn([u8]) fai
   // The file gets rows that are the photo's outside the label, and then the strips below them.
   claim if succeeds and @is_in_order() {
     any picture: Rows {
-      picture.rows.size == 1 + @surface.rows.size
+      picture.rows.size == 1 + @site.height()
         and picture.rows[0] == @backdrop.last_row_above
         and (every band in @backdrop.bands {
           @keeps_photo(band, band.rows.size, picture.rows, front)
@@ -106,8 +131,12 @@ pub fn Studio.finish<E>(self, edit file: Writer, front: Front, add: fn([u8]) fai
     }
   }
 
-  is_large = @surface.rows.sum(row => row.width()) >= paint.pixels_worth_a_ground
-  ground = if is_large { Ground(front) } else { Ground.bare() }
+  area = List.filled_by(@site.height(), i => @site.columns(i).width()).sum()
+  palette = Palette {
+    ground: if area >= paint.pixels_worth_a_ground { Ground(front) } else { Ground.bare() },
+    sampler: if @site is :tilted(_) { Sampler(front) } else { none },
+  }
+
   var canvas = Canvas(@backdrop.last_row_above, file)
   for i, band in @backdrop.bands {
     invariant canvas.earlier_lines == (old file).lines
@@ -122,9 +151,9 @@ pub fn Studio.finish<E>(self, edit file: Writer, front: Front, add: fn([u8]) fai
         }
     }
 
-    @add_band(band, front, ground, edit canvas, edit file, add)
+    @add_band(band, front, palette, edit canvas, edit file, add)
     proof if @is_in_order() and i + 1 < @backdrop.bands.size {
-      bands_follow(@backdrop.bands, @surface, band.samples, @backdrop.last_row_above, i + 1)
+      bands_follow(@backdrop.bands, @site, band.samples, @backdrop.last_row_above, i + 1)
     }
   }
 
@@ -137,11 +166,14 @@ pub fn Studio.finish<E>(self, edit file: Writer, front: Front, add: fn([u8]) fai
   }
 }
 
+// What's worked out once for a label, to paint its rows more quickly.
+data Palette { ground: Ground, sampler: Sampler? }
+
 spec data Rows { rows: List<List<u8>> }
 
 // Reading the photo is meant to leave it so, but that's only tested.
 spec fn Studio.is_in_order(self) -> Bool {
-  are_in_order(@backdrop.bands, @surface, @backdrop.format.samples, @backdrop.last_row_above)
+  are_in_order(@backdrop.bands, @site, @backdrop.format.samples, @backdrop.last_row_above)
     and @backdrop.last_row_above.size == @backdrop.format.row_size()
 }
 
@@ -155,13 +187,14 @@ spec fn Studio.keeps_photo(
   front: Front,
 ) -> Bool {
   count <= band.rows.size
-    and band.first + count <= min(picture.size - 1, @surface.rows.size)
+    and band.first + count <= min(picture.size - 1, @site.height())
     and every y in 0..count {
       is_photo_outside_label(
         picture[1 + band.first + y],
         band.rows[y],
         band.samples,
-        @surface.rows[band.first + y],
+        @site,
+        band.first + y,
         front,
       )
     }
@@ -171,7 +204,8 @@ spec fn is_photo_outside_label(
   pixels: [u8],
   bare: Bare,
   samples: Samples,
-  row: Row,
+  site: Site,
+  index: Int,
   front: Front,
 ) -> Bool {
   (from, to) = (bare.bottle.from * samples, bare.bottle.to * samples)
@@ -180,10 +214,25 @@ spec fn is_photo_outside_label(
   pixels.size == bare.photo.size and every at, byte in bare.photo {
     x = at / samples
     if not (bare.bottle.from <= x < bare.bottle.to)
-        or ink.is_beside_label(front, row, x - bare.bottle.from)
-        or paint.is_backdrop(on_bottle, samples, x - bare.bottle.from) {
+        or is_bare(on_bottle, samples, site, index, front, x - bare.bottle.from) {
       pixels[at] == byte
     }
+  }
+}
+
+// Whether a pixel is outside the label, though it's in the site's columns.
+spec fn is_bare(
+  on_bottle: [u8],
+  samples: Samples,
+  site: Site,
+  index: Int,
+  front: Front,
+  x: Int,
+) -> Bool {
+  match site {
+    :level(surface) =>
+      ink.is_beside_label(front, surface.rows[index], x) or paint.is_backdrop(on_bottle, samples, x)
+    :tilted(tiling) => tiling.rows[index].shares.get(x) == 0
   }
 }
 
@@ -191,7 +240,7 @@ fn Studio.add_band<E>(
   self,
   band: Band,
   front: Front,
-  ground: Ground,
+  palette: Palette,
   edit canvas: Canvas,
   edit file: Writer,
   add: fn([u8]) fails E,
@@ -240,7 +289,7 @@ fn Studio.add_band<E>(
       }
     }
 
-    @paint_row(band, y, front, ground, edit canvas.current)
+    @paint_row(band, y, front, palette, edit canvas.current)
     canvas.add_row(bare, band.samples, edit file, add)
   }
 
@@ -248,8 +297,8 @@ fn Studio.add_band<E>(
 }
 
 // Fills in the columns that the band keeps of one of its rows, with the label on them.
-fn Studio.paint_row(self, band: Band, y: Int, front: Front, ground: Ground, edit painted: [u8]) {
-  require 0 <= y < band.rows.size, band.first + y < @surface.rows.size
+fn Studio.paint_row(self, band: Band, y: Int, front: Front, palette: Palette, edit painted: [u8]) {
+  require 0 <= y < band.rows.size, band.first + y < @site.height()
 
   // Pixels beside the bottle, beside the label or in the backdrop are exactly as photographed.
   claim band.rows[y].kept.to * band.samples <= painted.size
@@ -257,19 +306,47 @@ fn Studio.paint_row(self, band: Band, y: Int, front: Front, ground: Ground, edit
       band.rows[y].with_kept(painted, band.samples),
       band.rows[y],
       band.samples,
-      @surface.rows[band.first + y],
+      @site,
+      band.first + y,
       front,
     )
 
-  (bare, row, samples) = (band.rows[y], @surface.rows[band.first + y], band.samples)
+  (bare, samples) = (band.rows[y], band.samples)
   photo = band.bytes[bare.start..bare.start + bare.kept.width() * samples]
   edit kept = painted[bare.kept.from * samples..bare.kept.to * samples]
   (from, to) =
     ((bare.bottle.from - bare.kept.from) * samples, (bare.bottle.to - bare.kept.from) * samples)
   kept[..from].copy_from(photo[..from])
   kept[to..].copy_from(photo[to..])
-  strokes = ink.average(front, row, @surface.length)
   lit = Lit { shades: @shades[band.first + y], glints: bare.glints }
   prove photo[from..to] == bare.photo[bare.bottle.from * samples..bare.bottle.to * samples]
-  paint.paint_row(edit kept[from..to], photo[from..to], samples, row, strokes, lit, ground)
+  match @site {
+    :level(surface) => {
+      row = surface.rows[band.first + y]
+      strokes = ink.average(front, row, surface.length)
+      paint.paint_row(
+        edit kept[from..to],
+        photo[from..to],
+        samples,
+        row,
+        strokes,
+        lit,
+        palette.ground,
+      )
+    }
+    :tilted(tiling) => {
+      row = tiling.rows[band.first + y]
+      sampler = palette.sampler else panic("a tilted label has one")
+      strokes = sampler.average(front, row)
+      paint.paint_shares(
+        edit kept[from..to],
+        photo[from..to],
+        samples,
+        row.shares,
+        strokes,
+        lit,
+        palette.ground,
+      )
+    }
+  }
 }

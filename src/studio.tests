@@ -1,11 +1,14 @@
+import math { tau }
 import random
 import ./picture { Pixel }
 import ./plain/front as plain_front
 import ./plain/lighting as plain_lighting
 import ./plain/paint as plain_paint
 import ./png/pictures { Picture }
+import ./rays { Jar, photo_side }
 import ./samples
 import ./scenes
+import ./surface { Surface }
 
 fn noise(width: Int, height: Int, edit rng: random.Rng) -> Picture {
   pixels = List<Pixel>.filled_by(width * height, _ => u32(rng.below(1 << 32)).le_bytes())
@@ -213,4 +216,103 @@ test "the example's picture is exactly the plain version's" {
   (photo, artwork) = (pictures.decode(example_photo), pictures.decode(example_artwork))
   mark = Mark { name: "Name", left: 170, top: 200, width: 700, height: 60 }
   expect_plain_picture(photo, measured, artwork, [mark])
+}
+
+test "at any tilt, the file has the photo's pixels outside the label, wherever the batches meet" (
+  seed: Int,
+) {
+  set_time_limit(120s)
+  var rng = random.new(seed)
+  (jar, photo) = (rays.any_jar(edit rng), samples.any_photo(photo_side, photo_side, edit rng))
+  artwork = pictures.encode(samples.any_artwork(1 + rng.below(300), 1 + rng.below(40), edit rng))
+  batch_pixels = photo_side * (1 + rng.below(1 << rng.below(6)))
+  studio = Studio(pictures.open(pictures.any_file(photo, edit rng)), jar.measured(), batch_pixels)
+  saved = pictures.decode(picture_file(studio, artwork, []))
+  whole = Studio(pictures.open(pictures.encode(photo)), jar.measured())
+  expect saved == pictures.decode(picture_file(whole, artwork, []))
+  :tilted(tiling) = whole.site else panic("the jar is tilted")
+  for i, pixel in saved.pixels {
+    if tiling.share_at(i % photo_side, i / photo_side) == 0 { expect pixel == photo.pixels[i] }
+  }
+}
+
+// The artwork's red rises across it and its green rises down it, in amounts of light. So a pixel's
+// color says which point of the label it shows.
+test "at any tilt, each pixel shows the part of the artwork that rays find in it" (seed: Int) {
+  set_time_limit(120s)
+  var rng = random.new(seed)
+  (jar, height) = (rays.any_jar(edit rng), 60)
+  (girth, length) = (jar.girth(height), jar.depth(jar.bottom()))
+  pixels = List<Pixel>.filled_by(girth * height, i => {
+    shares = [(F64(i % girth) + 0.5) / F64(girth), (F64(i / girth) + 0.5) / F64(height)]
+    codes = shares.map(share => u8((samples.encoded(share) + 0.5).to_int_clamped(0, 255)))
+    [codes[0], codes[1], 0, 255]
+  })
+
+  photo = Picture {
+    width: photo_side,
+    height: photo_side,
+    pixels: List.filled(photo_side * photo_side, [255; 4]),
+  }
+
+  saved = pictures.decode(wrap(photo, jar.measured(), Picture { width: girth, height, pixels }, []))
+  for _ in 0..200 {
+    (x, y) = (15 + rng.below(90), rng.below(photo_side))
+    (points, pixel) = (jar.hits_in(x, y, 16), saved.row(y)[x])
+    expect samples.decoded(pixel[2]).is_near(1.0 - F64(points.size) / 256.0, 0.05)
+    if points.size < 256 or pixel[2] > 0 { continue }
+
+    for k, shares in [
+      points.map(point => 0.5 + point.angle / tau),
+      points.map(point => jar.depth(point.height) / length),
+    ] {
+      (least, most) = (shares.min() else 0.0, shares.max() else 0.0)
+      expect least - 0.012 < samples.decoded(pixel[k]) < most + 0.012
+    }
+  }
+}
+
+test "a label that wholly faces away leaves the photo as it is" {
+  var rng = random.new(1)
+  photo = noise(60, 40, edit rng)
+  measured = bottle.parse("axis 30\nlabel 5 8\nradius 5 28\nradius 8 2\ntilt 30")
+  expect pictures.decode(wrap(photo, measured, noise(200, 20, edit rng), [])) == photo
+}
+
+test "at any tilt, no color that's hidden in the photo changes what can be seen" (seed: Int) {
+  set_time_limit(120s)
+  var rng = random.new(seed)
+  (jar, photo) = (rays.any_jar(edit rng), samples.any_cut_out(photo_side, photo_side, edit rng))
+  artwork = samples.any_artwork(1 + rng.below(200), 1 + rng.below(8), edit rng)
+  other_photo = with_hidden_colors(photo, () => samples.any_pixel(edit rng))
+  one = pictures.decode(wrap(photo, jar.measured(), artwork, []))
+  other = pictures.decode(wrap(other_photo, jar.measured(), artwork, []))
+  expect with_hidden_colors(one, () => [0; 4]) == with_hidden_colors(other, () => [0; 4])
+}
+
+// Its radius may be a single pixel or jump about from row to row, and its label may be one row
+// high.
+test "a bottle of any shape is painted or refused at any tilt" (tilt: bottle.Tilt, seed: Int) {
+  set_time_limit(120s)
+  var rng = random.new(seed)
+  (photo, artwork) =
+    (noise(24, 30, edit rng), noise(1 + rng.below(30), 1 + rng.below(30), edit rng))
+  top = rng.below(29)
+  bottom = top + 1 + (rng.below(30 - top) >> rng.below(5))
+  var text = "axis {11.0 + F64(rng.below(512)) / 256.0}\nlabel {top} {bottom}\ntilt {tilt}\n", y = 0
+  while y < 32 * 256 {
+    text.add("radius {F64(y) / 256.0} {1.0 + F64(rng.below(1 << rng.below(12))) / 256.0}\n")
+    y += 1 + rng.below(1 << rng.below(10))
+  }
+
+  file = wrap(photo, bottle.parse(text), artwork, []) catch Mistake(mistake) {
+    expect mistake.message.starts_with(
+      if tilt > 0.0 { "the label goes below" } else { "the label goes above" }
+    )
+    return
+  }
+
+  saved = pictures.decode(file)
+  if tilt >= 0.0 { expect saved.rows(0, top) == photo.rows(0, top) }
+  if tilt <= 0.0 { expect saved.rows(bottom, 30) == photo.rows(bottom, 30) }
 }

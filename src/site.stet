@@ -1,0 +1,66 @@
+// Where the label goes in the photo. A level camera sees each ring as one row, and so has simpler
+// tables than a tilted one.
+import ./bottle { Bottle }
+import ./lines { Mistake }
+import ./picture { Edge, Side }
+import ./png/writer { Span }
+import ./profile { Profile }
+import ./readability { Percent, Trouble }
+import ./surface { Surface }
+import ./tiling { Tiling }
+import ./turn { Turn }
+import ./wording { Mark }
+
+pub type Site = level(Surface) | tilted(Tiling)
+
+pub fn Site.new(bottle: Bottle, photo_width: Side, photo_height: Side) -> Site fails Mistake {
+  // With no tilt, the tables are those of a level camera.
+  claim if succeeds { (result is :level(_)) == (bottle.tilt == 0.0) }
+
+  if bottle.tilt == 0.0 { return :level(Surface(bottle, photo_width, photo_height)) }
+  :tilted(Tiling(Profile(bottle, photo_width, photo_height)))
+}
+
+// The first of the photo's rows that has the label.
+pub fn Site.top(self) -> Edge {
+  match self {
+    :level(surface) => surface.top
+    :tilted(tiling) => tiling.top
+  }
+}
+
+pub fn Site.height(self) -> Size {
+  match self {
+    :level(surface) => surface.rows.size
+    :tilted(tiling) => tiling.rows.size
+  }
+}
+
+pub fn Site.bottom(self) -> Int { @top() + @height() }
+
+// The columns that a label may reach, in one of its rows.
+pub fn Site.columns(self, index: Int) -> Span {
+  require 0 <= index < @height()
+
+  match self {
+    :level(surface) => Span { from: surface.rows[index].left, to: surface.rows[index].right() }
+    :tilted(tiling) => Span { from: tiling.rows[index].left, to: tiling.rows[index].right() }
+  }
+}
+
+// Returns how many columns would go once around the bottle, in artwork with this many rows.
+pub fn Site.girth(self, artwork_height: Side) -> Int {
+  match self {
+    :level(surface) => surface.girth(artwork_height)
+    :tilted(tiling) => tiling.profile.girth(artwork_height)
+  }
+}
+
+pub fn Site.check(self, mark: Mark, turn: Turn, artwork_height: Side, limit: Percent) -> Trouble? {
+  require mark.left + mark.width <= turn.girth
+
+  match self {
+    :level(surface) => readability.check(mark, turn, surface, artwork_height, limit)
+    :tilted(tiling) => readability.check_tilted(mark, turn, tiling.profile, artwork_height, limit)
+  }
+}
