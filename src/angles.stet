@@ -164,9 +164,7 @@ simd fn estimates(first: Int, count: Int, radius: Radius) -> List<u32> {
       x.abs() * per_subpixel
     }
 
-    var sum = 0.0
-    for n in reverse 0..terms { sum = sum.mul_add(sine * sine, series[n]) }
-    apart = if is_steep { F64(full_turn / 4) - 2.0 * sum * sine } else { sum * sine }
+    apart = from_middle(sine, is_steep)
     angle = F64(full_turn / 4) + (if x < 0.0 { -apart } else { apart })
     nearest = (angle + 0.5).floor()
     is_sure = (inside > 0.0) & ((angle - nearest).abs() < 0.5 - doubt)
@@ -174,4 +172,21 @@ simd fn estimates(first: Int, count: Int, radius: Radius) -> List<u32> {
   }
 
   angles
+}
+
+// Returns the angle of a point that's this share of its ring's radius to the right of the axis. It
+// may be rounded either way if it's very near a half.
+pub inline fn of_sine(sine: F64) -> Angle {
+  is_steep = sine.abs() > 0.5
+  apart = from_middle(
+    if is_steep { ((1.0 - sine.abs()).abs() * 0.5).sqrt() } else { sine.abs() },
+    is_steep,
+  )
+  u32((F64(full_turn / 4) + 0.5 + apart.copysign(sine)).to_int_clamped(0, full_turn / 2))
+}
+
+inline fn from_middle(sine: F64, is_steep: Bool) -> F64 {
+  var sum = 0.0
+  for n in reverse 0..terms { sum = sum.mul_add(sine * sine, series[n]) }
+  if is_steep { F64(full_turn / 4) - 2.0 * sum * sine } else { sum * sine }
 }

@@ -3,7 +3,6 @@
 //
 // A ring slopes across a pixel, so the pixel is cut into upright slices in which it's nearly level.
 // What's in sight in a slice is then a rectangle of the label, for each segment of the side.
-import math { tau }
 import parallel
 import ./angles { Angle, full_turn }
 import ./bottle { subpixels }
@@ -66,46 +65,74 @@ const most_slices = 16
 const most_lean = 0.5
 const most_cuts = 8
 
+fn slices_for(slope: F64) -> Int { 1 + (slope / most_rise).to_int_clamped(0, most_slices - 1) }
+
+fn cuts_for(segment: Segment, height: F64) -> Int {
+  1 + (segment.flare.abs() * height / most_lean).to_int_clamped(0, most_cuts - 1)
+}
+
 // `y` is the row's top edge.
-fn tile_row(profile: Profile, y: F64) -> TiledRow {
+fn tile_row(profile: Profile, y: F64, takes_shortcuts: Bool = true) -> TiledRow {
   firsts = first_segments(profile, y)
   reach = min(F64(firsts.size), profile.widest - hair)
   (left, right) = (whole(profile.axis - reach), -whole(-profile.axis - reach))
-  var shares = List<Share>(), starts: List<u32> = [0], tiles = List<Tile>()
-  tiles.reserve(2 * (right - left))
-  var left_slope = slope_at(profile, F64(left) - profile.axis, y, firsts)
-  for column in left..right {
-    x = F64(column) - profile.axis
-    right_slope = slope_at(profile, x + 1.0, y, firsts)
-    first = firsts[whole(max(max(x, -x - 1.0), 0.0))]
-    count = if left_slope is some(one) and right_slope is some(other) {
-      1 + (max(one, other) / most_rise).to_int_clamped(0, most_slices - 1)
-    } else if is_above(profile, profile.segments[first], max(x + 1.0, -x), y) {
-      0
+  var shares = List<Share>(), starts: List<u32> = [0], tiles = List<Tile>(), bounds = List<Tile?>()
+  tiles.reserve(4 * (right - left))
+  for column in left..right by block_width {
+    (x, count, start) = (F64(column) - profile.axis, min(block_width, right - column), tiles.size)
+    if takes_shortcuts
+        and count == block_width
+        and even_block(profile, x, y, firsts) is some(even) {
+      add_even_block(profile, even, x, y, edit tiles)
+      shares.grow_by(count, subpixels)
+      for k in 1..=count { starts.push(u32(start + k * even.slices * even.cuts)) }
     } else {
-      finest
+      var left_slope = slope_at(profile, x, y, firsts)
+      for k in 0..count {
+        right_slope = slope_at(profile, x + F64(k + 1), y, firsts)
+        slope = if left_slope is some(one) and right_slope is some(other) {
+          max(one, other)
+        } else {
+          none
+        }
+
+        shares.push(add_pixel(profile, x + F64(k), y, slope, firsts, edit tiles))
+        starts.push(u32(tiles.size))
+        left_slope = right_slope
+      }
     }
 
-    var area = 0.0
-    width = 1.0 / F64(count)
-    for k in 0..count {
-      area += width * add_slice(profile, x + F64(k) * width, width, y, first, edit tiles)
-    }
-
-    shares.push(u16(whole(area * F64(subpixels) + 0.5)))
-    starts.push(u32(tiles.size))
-    left_slope = right_slope
+    bounds.push(around(tiles[start..]))
   }
 
   tiles.shrink_to_fit()
-  bounds = List.filled_by(shares.size.ceil_div(block_width), block => {
-    around(tiles[starts[block * block_width]..starts[min((block + 1) * block_width, shares.size)]])
-  })
-
   TiledRow { left, shares, starts, tiles, bounds }
 }
 
-fn around(tiles: [Tile]) -> Tile? {
+// Adds the tiles of a pixel whose left edge is `x` from the axis, and returns its share. It has a
+// slope if the rings cover both of its edges.
+inline fn add_pixel(
+  profile: Profile,
+  x: F64,
+  y: F64,
+  slope: F64?,
+  firsts: [Int],
+  edit tiles: List<Tile>,
+) -> Share {
+  first = firsts[whole(max(max(x, -x - 1.0), 0.0))]
+  if slope is none and is_above(profile, profile.segments[first], max(x + 1.0, -x), y) { return 0 }
+
+  count = slope.map(slices_for) else finest
+  width = 1.0 / F64(count)
+  var area = 0.0
+  for k in 0..count {
+    area += width * add_slice(profile, x + F64(k) * width, width, y, first, edit tiles)
+  }
+
+  u16(whole(area * F64(subpixels) + 0.5))
+}
+
+inline fn around(tiles: [Tile]) -> Tile? {
   var bound = try tiles.first()
   for tile in tiles {
     bound = Tile {
@@ -146,11 +173,14 @@ inline fn slope_at(profile: Profile, x: F64, y: F64, firsts: [Int]) -> F64? {
   var covered = 0.0, slope = 0.0
   profile.each_sight(distance, y, y + 1.0, try firsts.get(whole(distance)), (index, from, to) => {
     covered += to - from
-    nearness = profile.nearness(profile.segments[index], distance, from)
-    slope = max(slope, profile.dip * distance / (nearness + hair))
+    slope = max(slope, slope_of(profile, profile.segments[index], distance, from))
   })
 
   if covered > 1.0 - hair { slope } else { none }
+}
+
+inline fn slope_of(profile: Profile, segment: Segment, distance: F64, y: F64) -> F64 {
+  profile.dip * distance / (profile.nearness(segment, distance, y) + hair)
 }
 
 // Adds the tiles of a slice whose left edge is `x` from the axis. Returns how much of its height
@@ -170,7 +200,7 @@ inline fn add_slice(
     segment = profile.segments[index]
     (top, bottom) =
       (profile.ring_at(segment, distance, from), profile.ring_at(segment, distance, to))
-    count = 1 + (segment.flare.abs() * (bottom - top) / most_lean).to_int_clamped(0, most_cuts - 1)
+    count = cuts_for(segment, bottom - top)
     step = (bottom - top) / F64(count)
     for k in 0..count {
       tiles.push(tile_of(profile, index, x, x + width, top + F64(k) * step, step))
@@ -190,16 +220,10 @@ inline fn tile_of(
   height: F64,
 ) -> Tile {
   segment = profile.segments[index]
-  radius = segment.radius_at(top + height / 2.0)
+  var (from, to) = sines_of(segment, left, right, top, height)
 
-  // On a taper, the middle of a thin slice passes more angles than any one ring has in the slice.
-  middle = (left + right) / 2.0
-  (at_top, at_bottom) = (middle / segment.radius_at(top), middle / segment.radius_at(top + height))
-  var from = min(left / radius, min(at_top, at_bottom))
-  var to = max(right / radius, max(at_top, at_bottom))
-
-  // Those are sines. A sliver that's too thin for a slice of its own goes with the one beside it.
-  sliver = 0.5 / F64(finest) / radius
+  // A sliver that's too thin for a slice of its own goes with the one beside it.
+  sliver = 0.5 / F64(finest) / segment.radius_at(top + height / 2.0)
   (outer, most) = (max(-from, to) + sliver, segment.most_shadow(top))
   if outer * outer >= 1.0 - most * most {
     shadow = profile.shadow_at(index, top)
@@ -209,22 +233,98 @@ inline fn tile_of(
   }
 
   (one, other) = (depth_of(profile, segment, top), depth_of(profile, segment, top + height))
-  (start, end) = not_empty(angle_of(from), angle_of(to), full_turn / 2)
-  (upper, lower) = not_empty(min(one, other), max(one, other), full_depth)
-  Tile { left: u32(start), right: u32(end), top: u32(upper), bottom: u32(lower) }
+  tile_between(angles.of_sine(from), angles.of_sine(to), one, other)
 }
 
-inline fn angle_of(sine: F64) -> Int {
-  whole(F64(full_turn / 4) + sine.asin() * (F64(full_turn) / tau) + 0.5)
+inline fn tile_between(from: u32, to: u32, one: u32, other: u32) -> Tile {
+  (left, right) = not_empty(from, to, full_turn / 2)
+  (top, bottom) = not_empty(min(one, other), max(one, other), full_depth)
+  Tile { left, right, top, bottom }
 }
 
-pub inline fn depth_of(profile: Profile, segment: Segment, height: F64) -> Int {
-  depth = whole(segment.depth_at(height) / profile.length * F64(full_depth) + 0.5)
-  if profile.is_mirrored { full_depth - depth } else { depth }
+// Returns the sines of the angles at a tile's two sides, before any of it is hidden. On a taper,
+// the middle of a thin slice passes more angles than any one ring has in the slice.
+inline fn sines_of(segment: Segment, left: F64, right: F64, top: F64, height: F64) -> (F64, F64) {
+  (middle, radius) = ((left + right) / 2.0, segment.radius_at(top + height / 2.0))
+  (at_top, at_bottom) = (middle / segment.radius_at(top), middle / segment.radius_at(top + height))
+  (min(left / radius, min(at_top, at_bottom)), max(right / radius, max(at_top, at_bottom)))
+}
+
+pub inline fn depth_of(profile: Profile, segment: Segment, height: F64) -> Depth {
+  share = segment.depth_at(height) * (1.0 / profile.length)
+  u32(
+    (
+      (if profile.is_mirrored { 1.0 - share } else { share }) * F64(full_depth) + 0.5
+    ).to_int_clamped(0, full_depth)
+  )
 }
 
 // Rounding may leave nothing of a tile, though its pixel needs ink. Then it grows toward the
 // middle.
-inline fn not_empty(from: Int, to: Int, end: Int) -> (Int, Int) {
-  if from < to { (from, to) } else if 2 * to > end { (to - 1, to) } else { (to, to + 1) }
+inline fn not_empty(from: u32, to: u32, end: u32) -> (u32, u32) {
+  if from < to { (from, to) } else if to > end / 2 { (to - 1, to) } else { (to, to + 1) }
+}
+
+// A block of pixels that one segment fills, with nothing hidden, and that are all cut up alike.
+// Most blocks are so, and their tiles can be worked out in vectors.
+data Even { segment: Int, slices: Int, cuts: Int }
+
+// All that it looks at only rises or falls on one side of the axis, so the two ends speak for the
+// rest.
+fn even_block(profile: Profile, x: F64, y: F64, firsts: [Int]) -> Even? {
+  end = x + F64(block_width)
+  if x < 0.0 < end { return none }
+
+  (inner, outer) = (min(x.abs(), end.abs()), max(x.abs(), end.abs()))
+  index = try firsts.get(whole(inner))
+  segment = profile.segments[index]
+  if (try profile.extent(segment, inner)).0 > y
+      or (try profile.extent(segment, outer)).1 < y + 1.0 {
+    return none
+  }
+
+  (top, bottom) = (profile.ring_at(segment, inner, y), profile.ring_at(segment, outer, y + 1.0))
+  (narrowest, shadow) =
+    (min(segment.radius_at(top), segment.radius_at(bottom)), segment.most_shadow(top))
+  if outer + 1.0 >= narrowest * max(1.0 - shadow * shadow, 0.0).sqrt() { return none }
+
+  even = even_at(profile, index, inner, y)
+  if even == even_at(profile, index, outer, y) { even } else { none }
+}
+
+inline fn even_at(profile: Profile, index: Int, distance: F64, y: F64) -> Even {
+  segment = profile.segments[index]
+  height = profile.ring_at(segment, distance, y + 1.0) - profile.ring_at(segment, distance, y)
+  Even {
+    segment: index,
+    slices: slices_for(slope_of(profile, segment, distance, y)),
+    cuts: cuts_for(segment, height),
+  }
+}
+
+// This adds what `add_pixel` would for each of the block's pixels.
+simd fn add_even_block(profile: Profile, even: Even, x: F64, y: F64, edit tiles: List<Tile>) {
+  (segment, width, per_cut) =
+    (profile.segments[even.segment], 1.0 / F64(even.slices), 1.0 / F64(even.cuts))
+  for group in 0..even.slices * even.cuts {
+    var lefts = [u32(0); block_width], rights = [u32(0); block_width]
+    var ones = [u32(0); block_width], others = [u32(0); block_width]
+    for k in 0..block_width {
+      number = F64(group * block_width) + F64(k)
+      slice = ((number + 0.5) * per_cut).floor()
+      left = x + slice * width
+      distance = (left + width / 2.0).abs()
+      first = profile.ring_at(segment, distance, y)
+      step = (profile.ring_at(segment, distance, y + 1.0) - first) * per_cut
+      top = first + (number - slice * F64(even.cuts)) * step
+      (from, to) = sines_of(segment, left, left + width, top, step)
+      (lefts[k], rights[k]) = (angles.of_sine(from), angles.of_sine(to))
+      (ones[k], others[k]) =
+        (depth_of(profile, segment, top), depth_of(profile, segment, top + step))
+    }
+
+    for k in 0..block_width {
+      tiles.push(tile_between(lefts[k], rights[k], ones[k], others[k]))
+    }
+  }
 }

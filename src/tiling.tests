@@ -1,3 +1,4 @@
+import math { tau }
 import random
 import ./bottle
 import ./rays { Jar, Point, photo_side }
@@ -57,6 +58,30 @@ test "on any jar, each tile is in sight, and is where its pixel is" (seed: Int) 
           point_in(tile, 0.02 + 0.96 * F64(corner % 2), 0.02 + 0.96 * F64(corner / 2), jar)
         )
       }
+    }
+  }
+}
+
+// The jar is enlarged, so that many of its blocks are even.
+test "the shortcut for an even block gives the same tiles" (seed: Int) {
+  set_time_limit(120s)
+  var rng = random.new(seed)
+  (small, scale) = (rays.any_jar(edit rng), F64(1 + rng.below(12)))
+  rings =
+    small.rings.map(ring => rays.Ring { height: scale * ring.height, radius: scale * ring.radius })
+  profile = Profile(Jar { ..small, axis: scale * small.axis, rings }.measured(), 2000, 2000)
+  y = (profile.top + (profile.lowest - profile.top - 1.0) * rng.float()).floor()
+  (quick, plain) = (tile_row(profile, y), tile_row(profile, y, takes_shortcuts: false))
+  expect (quick.left, quick.shares, quick.starts) == (plain.left, plain.shares, plain.starts)
+  for i, tile in quick.tiles {
+    other = plain.tiles[i]
+    for (a, b) in [
+      (tile.left, other.left),
+      (tile.right, other.right),
+      (tile.top, other.top),
+      (tile.bottom, other.bottom),
+    ] {
+      expect (Int(a) - Int(b)).abs() <= 1
     }
   }
 }
