@@ -144,8 +144,13 @@ simd fn with_row(blends: [Blend], runs: [Run], weight: F64) -> List<Blend> {
   merged
 }
 
-pub inline fn plus(sums: Sums, pixel: Pixel, weight: F64) -> Sums {
-  share = weight / 255.0 * F64(pixel[alpha])
+inline fn plus(sums: Sums, pixel: Pixel, weight: F64) -> Sums {
+  plus_levels(sums, pixel, weight / 255.0)
+}
+
+// The weight is for each level of the pixel's opacity.
+pub inline fn plus_levels(sums: Sums, pixel: Pixel, weight: F64) -> Sums {
+  share = weight * F64(pixel[alpha])
   opaque = [lights[pixel[0]], lights[pixel[1]], lights[pixel[2]], F64(light.full)]
   var total = sums
   for k in 0..4 { total[k] += share * opaque[k] }

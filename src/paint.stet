@@ -254,8 +254,9 @@ pub fn paint_shares(
   }
 
   // That took every pixel to be full, and may have left out the last.
-  for x, share in shares {
-    invariant every other in 0..shares.size {
+  var x: Size = 0
+  while x < shares.size {
+    invariant x <= shares.size and every other in 0..shares.size {
       if other < x or shares[other] == subpixels and other < shares.size - 1 {
         pixel_is(
           painted,
@@ -266,16 +267,26 @@ pub fn paint_shares(
       }
     }
 
-    if share == subpixels and x < shares.size - 1 { continue }
-    photographed = pixel_at(bare, samples, x)
-    pixel = if share == 0 {
-      photographed
+    if shares[x] == 0 {
+      end = x + count_of(0, shares[x..])
+      painted[samples * x..samples * end].copy_from(bare[samples * x..samples * end])
+      x = end
+    } else if shares[x] == subpixels and x < shares.size - 1 {
+      x += count_of(subpixels, shares[x..shares.size - 1])
     } else {
-      paint_pixel(photographed, ink_in(strokes, x), share, lit.shades[x], shine_in(lit.glints, x))
+      (laid, shine) = (ink_in(strokes, x), shine_in(lit.glints, x))
+      pixel = paint_pixel(pixel_at(bare, samples, x), laid, shares[x], lit.shades[x], shine)
+      put_pixel(edit painted, samples, x, pixel)
+      x += 1
     }
-
-    put_pixel(edit painted, samples, x, pixel)
   }
+}
+
+// Returns how many pixels in a row have this share, from the first.
+simd fn count_of(share: Share, shares: [Share]) -> Size {
+  claim result <= shares.size and every x in 0..result { shares[x] == share }
+
+  shares.find_where(other => other != share) else shares.size
 }
 
 spec fn by_share(

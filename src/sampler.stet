@@ -2,41 +2,61 @@
 //
 // Most blocks of pixels lie inside one color, and just take that. For the rest, it adds up the runs
 // that each of a pixel's tiles covers.
-import ./front { Front, Patch, Run }
+import ./front { Front, Patch }
 import ./ink { Ink, Stroke, Sums, column, no_ink }
 import ./picture { Pixel }
 import ./tiling { Tile, TiledRow, block_width, full_depth }
+import ./turn { Girth }
 
 // For 64 columns of a row, a bit for each one that a run ends with, and how many runs end before.
 data Word { ends: u64 = 0, earlier: u16 = 0 }
 
-// A row of the photo crosses many of the artwork's, so it needs to find a column's run at once.
-// This has the words for each row of each of a front's patches, unless the row is a single run.
-pub type Sampler { words: List<List<List<Word>>> }
-
-pub fn Sampler.new(front: Front) -> Sampler {
-  Sampler { words: front.patches.map(patch => patch.rows.map(runs => words_of(runs, patch.width))) }
+// One row of a patch.
+data Line {
+  first_word: u32,
+  end: u16,  // The next row that's different.
 }
 
-fn words_of(runs: [Run], width: Int) -> List<Word> {
-  if runs.size == 1 { return [] }
+// A row of the photo crosses many of a patch's, so it needs to find a column's run at once.
+data Index { lines: List<Line>, words: List<Word> }
 
-  var words = List.filled(width.ceil_div(64), Word {})
-  for run in runs {
-    words[(run.end - 1) / 64].ends |= u64(1) << ((run.end - 1) % 64)
+// It has an index for each of a front's patches.
+pub type Sampler { indexes: List<Index> }
+
+pub fn Sampler.new(front: Front) -> Sampler { Sampler { indexes: front.patches.map(index_of) } }
+
+fn index_of(patch: Patch) -> Index {
+  // The rows that are a single run share the first words.
+  (height, size) = (patch.rows.size, patch.width.ceil_div(64))
+  var words = List.filled(size, Word {}), lines = List<Line>()
+  while lines.size < height {
+    runs = patch.rows[lines.size]
+    end = lines.size
+      + (patch.rows[lines.size..].find_where(other => other != runs) else height - lines.size)
+    lines.grow_to(end, Line {
+      first_word: if runs.size == 1 { 0 } else { u32(words.size) },
+      end: u16(end),
+    })
+
+    if runs.size == 1 { continue }
+
+    words.grow_by(size, Word {})
+    edit added = words.last_items(size)
+    for run in runs {
+      added[(run.end - 1) / 64].ends |= u64(1) << ((run.end - 1) % 64)
+    }
+
+    for i in 1..size {
+      added[i].earlier = added[i - 1].earlier + u16(added[i - 1].ends.count_ones())
+    }
   }
 
-  for i in 1..words.size {
-    words[i].earlier = words[i - 1].earlier + u16(words[i - 1].ends.count_ones())
-  }
-
-  words
+  Index { lines, words }
 }
 
-// Returns which run a position is in.
-inline fn run_at(words: [Word], position: Size) -> Int {
-  if words.is_empty() { return 0 }
-  word = words[position / column / 64]
+// Returns which of a line's runs a position is in.
+inline fn Index.run_at(self, line: Line, position: Size) -> Int {
+  word = @words[Int(line.first_word) + position / column / 64]
   word.earlier + (word.ends & ((u64(1) << (position / column % 64)) - 1)).count_ones()
 }
 
@@ -46,23 +66,23 @@ pub simd fn Sampler.average(self, front: Front, row: TiledRow) -> List<Stroke> {
 
   var strokes = List<Stroke>(), done = 0
   while done < row.width() {
-    invariant done <= row.width()
-      and if done == 0 { strokes.is_empty() } else { ink.fill_a_row(strokes, done) }
+    invariant done <= row.width() and fill_to(strokes, done)
 
     end = min(done + block_width, row.width())
     flat = if row.bounds[done / block_width] is some(bound) {
-      @flat_ink(front, bound)
+      @flat_color(front, bound)
     } else {
-      no_ink
+      clear
     }
 
-    if flat is some(all) {
-      extend(edit strokes, end, all)
+    if flat is some(color) {
+      extend(edit strokes, end, ink.of_color(color))
     } else {
+      inks = @mixed_inks(front, row, done, end)
       for x in done..end {
-        invariant if x == 0 { strokes.is_empty() } else { ink.fill_a_row(strokes, x) }
+        invariant fill_to(strokes, x)
 
-        extend(edit strokes, x + 1, @mixed_ink(front, row.tiles_in(x, x + 1)))
+        extend(edit strokes, x + 1, inks[x - done])
       }
     }
 
@@ -70,6 +90,10 @@ pub simd fn Sampler.average(self, front: Front, row: TiledRow) -> List<Stroke> {
   }
 
   strokes
+}
+
+spec fn fill_to(strokes: [Stroke], end: Int) -> Bool {
+  if end == 0 { strokes.is_empty() } else { ink.fill_a_row(strokes, end) }
 }
 
 inline fn extend(edit strokes: List<Stroke>, end: Int, next: Ink) {
@@ -80,60 +104,97 @@ inline fn extend(edit strokes: List<Stroke>, end: Int, next: Ink) {
   }
 }
 
+const clear: Pixel = [0; 4]
+
 // Where a tile is on a patch. A column is `column` wide, and a row is `full_depth` high.
 data Window { left: Int, right: Int, top: Size, bottom: Size }
 
-inline fn window_of(tile: Tile, patch: Patch, girth: Int) -> Window {
+inline fn window_of(tile: Tile, patch: Patch, girth: Girth) -> Window {
+  (start, height) = (ink.start_of(patch), Int(u16(patch.rows.size)))
   Window {
-    left: Int(tile.left) * girth - ink.start_of(patch),
-    right: Int(tile.right) * girth - ink.start_of(patch),
-    top: Int(tile.top) * patch.rows.size,
-    bottom: Int(tile.bottom) * patch.rows.size,
+    left: Int(tile.left) * girth - start,
+    right: Int(tile.right) * girth - start,
+    top: Int(tile.top) * height,
+    bottom: Int(tile.bottom) * height,
   }
 }
 
-// Returns the ink in a rectangle, if it's all one color or all beside the label.
-inline fn Sampler.flat_ink(self, front: Front, bound: Tile) -> Ink? {
+// Returns the color in a rectangle if it has only one, and `clear` if it's all beside the label.
+inline fn Sampler.flat_color(self, front: Front, bound: Tile) -> Pixel? {
   for i, patch in front.patches {
-    window = window_of(bound, patch, front.girth)
+    (index, window) = (@indexes[i], window_of(bound, patch, front.girth))
     if window.right <= 0 or window.left >= patch.width * column { continue }
     if window.left < 0 { return none }
 
-    var color: Pixel? = none
-    for y in window.top / full_depth..window.bottom.ceil_div(full_depth) {
-      run = patch.rows[y][run_at(@words[i][y], window.left)]
+    var color: Pixel? = none, y = window.top / full_depth
+    while y * full_depth < window.bottom {
+      run = patch.rows[y][index.run_at(index.lines[y], window.left)]
       if Int(run.end) * column < window.right or (color else run.color) != run.color { return none }
-      color = run.color
+      (color, y) = (run.color, index.lines[y].end)
     }
 
-    return ink.of_color(color else panic("a tile isn't empty"))
+    return color
   }
 
-  no_ink
+  clear
 }
 
 // As for a level camera, each piece of artwork counts by its own area, however crowded it is.
-inline fn Sampler.mixed_ink(self, front: Front, tiles: [Tile]) -> Ink {
-  var sums: Sums = [0.0; 4], area = 0.0
-  for tile in tiles {
-    area += F64(Int(tile.right - tile.left) * front.girth) * F64(tile.bottom - tile.top)
-    for i, patch in front.patches {
-      window = window_of(tile, patch, front.girth)
-      (left, right) = (max(window.left, 0), min(window.right, patch.width * column))
-      if left >= right { continue }
-
-      for y in window.top / full_depth..window.bottom.ceil_div(full_depth) {
-        height = min((y + 1) * full_depth, window.bottom) - max(y * full_depth, window.top)
-        (runs, weight) = (patch.rows[y], F64(height) / F64(patch.rows.size))
-        var at = left, next = run_at(@words[i][y], left)
-        while at < right {
-          end = min(Int(runs[next].end) * column, right)
-          sums = ink.plus(sums, runs[next].color, weight * F64(end - at))
-          (at, next) = (end, next + 1)
-        }
+inline fn Sampler.mixed_inks(
+  self,
+  front: Front,
+  row: TiledRow,
+  from: Int,
+  to: Int,
+) -> [Ink; block_width] {
+  var sums: [Sums; block_width] = [[0.0; 4]; block_width], inks = [no_ink; block_width]
+  for i, patch in front.patches {
+    for x in from..to {
+      row.tiles.prefetch(Int(row.starts[x]) + 2 * block_width)
+      var total = sums[x - from]
+      for tile in row.tiles_in(x, x + 1) {
+        total = @indexes[i].plus(total, patch, window_of(tile, patch, front.girth))
       }
+
+      sums[x - from] = total
     }
   }
 
-  if tiles.is_empty() { no_ink } else { ink.of_sums(sums, 1.0 / area) }
+  // A window's area is its tile's times the girth and the height, and an opaque pixel has 255
+  // levels.
+  scale = 255.0 * F64(front.girth) * F64(front.patches.first()?.rows.size else 1)
+  for x in from..to {
+    var area = 0
+    for tile in row.tiles_in(x, x + 1) {
+      area += Int(tile.right - tile.left) * Int(tile.bottom - tile.top)
+    }
+
+    if area > 0 {
+      inks[x - from] = ink.of_sums(sums[x - from], 1.0 / (scale * F64(area)))
+    }
+  }
+
+  inks
+}
+
+// Adds the artwork in a window, which may be partly or wholly beside the patch.
+inline fn Index.plus(self, sums: Sums, patch: Patch, window: Window) -> Sums {
+  (left, right) = (max(window.left, 0), min(window.right, patch.width * column))
+  if left >= right { return sums }
+
+  var total = sums, top = window.top
+  while top < window.bottom {
+    (line, runs) = (@lines[top / full_depth], patch.rows[top / full_depth])
+    bottom = min(Int(line.end) * full_depth, window.bottom)
+    var at = left, next = @run_at(line, left)
+    while at < right {
+      end = min(Int(runs[next].end) * column, right)
+      total = ink.plus_levels(total, runs[next].color, F64(bottom - top) * F64(end - at))
+      (at, next) = (end, next + 1)
+    }
+
+    top = bottom
+  }
+
+  total
 }
