@@ -100,6 +100,7 @@ pub fn Band.read(
   rows: [u8],
 ) -> (Band, List<List<Light>>) {
   require above.size == format.row_size(), rows.size % above.size == 0, rows.size > 0
+  require first + rows.size / above.size <= site.height()
   claim result.0.first == first and result.0.samples == format.samples
   claim result.0.rows.size == rows.size / above.size
   claim every y, bare in result.0.rows {
