@@ -190,12 +190,13 @@ pub fn Rings.light_row(
   row = tiling.rows[index]
   var shades = List.filled(row.width(), u16(light.full))
   var floors = List<Levels>.filled(row.width(), [light.full; 4])
-  var lit_as = copy bytes, own = 0
+  var lit_as = copy bytes, latest: Int? = none
   for i, share in row.shares {
     if share == 0 or @rings.is_empty() { continue }
 
     x = row.left + i
-    own = @ring_of(row.tiles_in(i, i + 1), own)
+    own = @ring_of(row.tiles_in(i, i + 1), latest)
+    latest = own
     shades[i] = nearest(@shades[own], x - @lefts[own])
 
     // Where the light changes from one ring to the next, as at a liquid's level, the ring between
@@ -236,7 +237,7 @@ pub fn Rings.without_backdrop(
   }
 
   row = tiling.rows[index]
-  var shares = copy row.shares, own = 0
+  var shares = copy row.shares, latest: Int? = none
   if samples == 3 { return shares }
 
   // It goes in from the left as far as the axis, and then in from the right.
@@ -251,7 +252,8 @@ pub fn Rings.without_backdrop(
       continue
     }
 
-    own = @ring_of(row.tiles_in(i, i + 1), own)
+    own = @ring_of(row.tiles_in(i, i + 1), latest)
+    latest = own
     past = @past_the_edge(own, x)
     if past > 0 or is_beside_bottle(tiling, x + outward, tiling.top + index) { reach = 1 + fringe }
     if reach > 0 or past == 0 { (shares[i], reach) = (0, max(reach - 1, 0)) }
@@ -279,11 +281,11 @@ fn Rings.past_the_edge(self, own: Int, x: Int) -> Int {
   if @rings.is_empty() { 0 } else { most }
 }
 
-// Returns which ring a pixel with these tiles is on. It's quick if that's near to `guess`.
-inline fn Rings.ring_of(self, tiles: [Tile], guess: Int) -> Int {
+// Returns which ring a pixel with these tiles is on. It's quicker if its neighbor's ring is known.
+inline fn Rings.ring_of(self, tiles: [Tile], neighbor: Int?) -> Int {
   middle = tiles[tiles.size / 2]
   depth = (Int(middle.top) + Int(middle.bottom)) / 2
-  var index = guess
+  var index = neighbor else max(@rings.partition_point(ring => ring.depth <= depth) - 1, 0)
   while index + 1 < @rings.size and @rings[index + 1].depth <= depth { index += 1 }
   while index > 0 and @rings[index].depth > depth { index -= 1 }
   index

@@ -150,7 +150,10 @@ inline fn around(tiles: [Tile]) -> Tile? {
 // axis, as far out as any does.
 fn first_segments(profile: Profile, y: F64) -> List<Int> {
   var firsts = List<Int>()
-  for index, segment in profile.segments {
+  from =
+    profile.segments.partition_point(segment => segment.bottom + profile.dip * profile.widest < y)
+  for index in from..profile.segments.partition_point(segment => segment.top < y + 1.0) {
+    segment = profile.segments[index]
     while profile.extent(segment, F64(firsts.size)) is some((_, to)) and to > y {
       distance = F64(firsts.size)
       start = if distance > segment.radius { segment.height_with(distance) } else { segment.top }
