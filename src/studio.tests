@@ -316,3 +316,24 @@ test "a bottle of any shape is painted or refused at any tilt" (tilt: bottle.Til
   if tilt >= 0.0 { expect saved.rows(0, top) == photo.rows(0, top) }
   if tilt <= 0.0 { expect saved.rows(bottom, 30) == photo.rows(bottom, 30) }
 }
+
+// A tile is a little wider than its pixel where it leans, so rays try the pixels beside it too.
+test "at any tilt, the bottle is bare beside a short label" (seed: Int) {
+  set_time_limit(120s)
+  var rng = random.new(seed)
+  (jar, photo) = (rays.any_jar(edit rng), noise(photo_side, photo_side, edit rng))
+  girth = jar.girth(40)
+  artwork = noise(1 + rng.below(girth / 2), 40, edit rng)
+  (saved, end) = (
+    pictures.decode(wrap(photo, jar.measured(), artwork, [])),
+    tau / 2.0 * F64(artwork.width) / F64(girth),
+  )
+  for _ in 0..100 {
+    (x, y) = (15 + rng.below(90), rng.below(photo_side))
+    points = [x - 1, x, x + 1].flat_map(near => jar.hits_in(near, y, 8))
+    if points.size == 192
+        and (points.all(point => point.angle > end) or points.all(point => point.angle < -end)) {
+      expect saved.row(y)[x] == photo.row(y)[x]
+    }
+  }
+}
