@@ -109,6 +109,28 @@ def large_batch():
         assert row != photo[y]
 
 
+def tilted_batch():
+    """The camera looks down as far as it may, on a cylinder."""
+    photo = [grain(4000, 180) for _ in range(6000)]
+    bottle = "axis 2000\nradius 2000 1500\nradius 5000 1500\nlabel 2200 4800\ntilt 45"
+    artwork = [(rng.randbytes(3) * 40 + TEAL * 60) * 90 for _ in range(260) for _ in range(10)]
+    lines = wrap("tilted", photo, bottle, artwork, "100 100 2000 300 Name", count=12)
+
+    def half_width(dip):
+        """How far to each side of the axis a ring has dipped by at least this much."""
+        return math.sqrt(max(1500**2 - 2 * max(dip, 0) ** 2, 0))
+
+    row = photo[2199]
+    for y in range(2200, 4800 + 1061):
+        row = unfilter_up(lines[y], row)
+        outer, lid = math.ceil(half_width(y - 4800)), math.floor(half_width(y + 1 - 2200))
+        for left, right in (0, 2000 - outer), (2000 - lid, 2000 + lid), (2000 + outer, 4000):
+            assert row[3 * left : 3 * right] == photo[y][3 * left : 3 * right]
+
+        # In its first rows, the top ring's two ends are under a hundredth of a pixel wide.
+        assert row != photo[y] or y < 2204
+
+
 def short_label():
     """Reads back every pixel of a picture that's made from a dozen batches, on all cores."""
     photo = [grain(1200, 60 + y // 8) for y in range(1100)]
@@ -146,6 +168,7 @@ def extreme(name, photo_size, bottle, artwork_size):
 
 
 large_batch()
+tilted_batch()
 short_label()
 
 widest = "axis 32767.5\nradius 0 32767.5\nradius 3 32767.5\nlabel 1 2"
@@ -188,3 +211,18 @@ highest = f"axis 2\nradius 0 1\nradius {MAX_SIDE} 1\nlabel 0 {MAX_SIDE}"
 for artwork_size in [(1, 1), (7, MAX_SIDE)]:
     rows = extreme(f"highest-{artwork_size[1]}", (4, MAX_SIDE), highest, artwork_size)
     assert rows == [GRAY + TEAL * 2 + GRAY] * MAX_SIDE
+
+# This is the widest bottle, whose rings dip by 5.7 pixels.
+widest = "axis 32767.5\nradius 0 32767.5\nradius 9 32767.5\nlabel 1 9\ntilt 0.01"
+rows = extreme("widest-tilted", (MAX_SIDE, 15), widest, (MAX_SIDE, 1))
+assert [row[3 * 32767 : 3 * 32768] == TEAL for row in rows] == [7 <= y < 14 for y in range(15)]
+assert rows[0] == bare and rows[8] == TEAL * MAX_SIDE
+
+# Its girth is the greatest, as in "thinnest".
+thinnest = widest.replace("label 1 9", "label 1 2")
+assert extreme("thinnest-tilted", (MAX_SIDE, 8), thinnest, (2, MAX_SIDE)) == [bare] * 8
+
+# This is the highest label, with a radius at every row, seen from below.
+radii = "".join(f"radius {y} 1\n" for y in range(MAX_SIDE + 1))
+rows = extreme("highest-tilted", (4, MAX_SIDE), f"axis 2\n{radii}label 1 {MAX_SIDE}\ntilt -45", (7, MAX_SIDE))
+assert rows[1:-1] == [GRAY + TEAL * 2 + GRAY] * (MAX_SIDE - 2)
