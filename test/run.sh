@@ -34,6 +34,13 @@ expect_exit 0 env STET_CORES=1 \
   "$PROGRAM" "$example/jar.png" "$example/jar.txt" "$example/labels" again --limit 35
 diff -r pictures again
 
+# The tilted example makes the same files on one core too.
+expect_exit 1 "$PROGRAM" "$example/tilted.png" "$example/tilted.txt" "$example/labels" tilted
+sed 's/37%/38%/' report | diff - out
+expect_exit 1 env STET_CORES=1 \
+  "$PROGRAM" "$example/tilted.png" "$example/tilted.txt" "$example/labels" tilted-again
+diff -r tilted tilted-again
+
 # The photo can come through a pipe, which can only be read once.
 mkfifo pipe
 cat "$example/jar.png" > pipe &
@@ -69,3 +76,4 @@ expect_text err 'no such file or folder'
 
 expect_exit 0 "$PROGRAM" --help
 expect_text out usage
+expect_text out 'tilt DEGREES'
