@@ -19,8 +19,11 @@ None.
 ## Other rules that a user would notice
 - On a tapered jar, a label's columns run straight down the jar's side, so it has its true proportions at the widest ring and narrows with the jar.
 - The camera is far away. If it's level, a label's top and bottom edges are straight. If it's tilted, they follow their rings, and a pixel that one crosses gets its share of ink.
-- With a tilt, shade, shine and a cut-out's backdrop are found along each ring, as far as that ring is in sight.
-- Wording that falls on a cut-out's backdrop isn't reported, and a lid that overhangs the label doesn't hide it.
+- With a tilt, a ring's light and backdrop are found only as far as it's in sight. A streak's width is still compared with the whole ring's.
+- With a tilt, a pixel shines only if it's a highlight compared with its own ring and the one on each side, so a liquid's level doesn't glitter. A pixel that the label only partly covers is lit as the nearest that it fills.
+- With a tilt, a fully transparent pixel is backdrop if it is so for its own ring or one beside it. So are up to two more along the photo's row, and the first three in from the bottle's side, if nothing opaque is between.
+- With a tilt, a pixel that the label covers less than about a hundredth of may be left as photographed.
+- A `tilt` line with no number, or with more than one word after it, is refused as a tilt that's out of range.
 - A photo or a piece of artwork can be at most 65,535 pixels wide and high, because the integer tables need a bound.
 - A 16-bit photo is refused, since its pixels couldn't be kept. 16-bit artwork is rounded to 8 bits.
 - A picture keeps the photo's color profile and resolution, but not its other metadata or a gray profile. Colors are mixed as if both files were sRGB, and the artwork's profile is ignored.

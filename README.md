@@ -15,9 +15,9 @@ That saves a picture for each label in tmp/pictures, and prints:
 
     labelwrap PHOTO BOTTLE LABELS OUT [--limit PERCENT]
 
-**PHOTO** is a PNG of the blank bottle, upright and seen from the side, with up to 8 bits per channel.
+**PHOTO** is a PNG of the blank bottle, upright and seen from the side or from up to 45 degrees above or below, with up to 8 bits per channel.
 
-**BOTTLE** is a text file of its measurements, in pixels from the photo's top left corner. The axis and the radii may have decimals.
+**BOTTLE** is a text file of its measurements, in pixels from the photo's top left corner. The axis, the radii and the tilt may have decimals.
 
     # The bottle's center line.
     axis 260
@@ -26,19 +26,48 @@ That saves a picture for each label in tmp/pictures, and prints:
     radius 560 140
     # The label's top and bottom edges.
     label 230 520
+    # How many degrees the camera looks down. Leave it out if the camera is level.
+    tilt 0
 
 **LABELS** is a folder. Each NAME.png in it is artwork, and becomes NAME.png in the folder **OUT**. Artwork is scaled to the label's height, so its width decides how far around it goes. The bottle shows through where it's transparent. NAME.txt marks its wording with boxes, in the artwork's pixels:
 
     # LEFT TOP WIDTH HEIGHT NAME
     333 204 376 60 Day Cream
 
-Wording is reported if any of it is narrower or lower than 50% of its flat size, or the share that `--limit` gives. With `--limit 0`, only wording that's out of sight is.
+Wording is reported if any of it is narrower or lower than 50% of its flat size, or the share that `--limit` gives. With `--limit 0`, only wording that's out of sight or hidden is.
 
 A .txt in LABELS that belongs to no artwork is reported on standard error, before anything else, unless it's BOTTLE or its name begins with a dot. Every picture is still made.
 
     labelwrap: labels/dee.txt: there is no dee.png for these boxes
 
 It exits with 0 if all is well, 1 if it made every picture but reported some wording, and 2 if it couldn't make some picture or some boxes had no artwork. A bad label doesn't stop the others, and a label with no boxes doesn't affect the exit code.
+
+## A camera that looks down
+
+With `tilt DEGREES`, from -45 to 45, the label dips in the middle as the lid's rim does. Positive looks down, and negative looks up. The camera is still taken to be far away.
+
+To read the tilt off a photo, measure the lid's oval: the tilt's sine is the oval's height over its width. In example/tilted.png the oval is 109 pixels high and 352 wide, which gives 18 degrees.
+
+    tmp/labelwrap example/tilted.png example/tilted.txt example/labels tmp/tilted
+
+That prints:
+
+    de.png: warning: "Feuchtigkeitscreme" is squeezed to 38%, and the limit is 50%
+    el.png: all of the marked wording is readable
+    en.png: all of the marked wording is readable
+
+A ring is a level circle round the bottle. The heights in `radius` and `label` lines are those of rings, so read them at the bottle's left and right edges, and not in its middle.
+
+- On the ring at height Y with radius R, the point at angle A from the middle is at x = axis + R sin A and y = Y + R sin(tilt) cos A. If the front half of any of the label's rings goes above or below the photo, the run is refused.
+- A pixel of height is 1 / cos(tilt) on the bottle. The artwork spans the label's true length down the side, and has its true proportions at the widest ring.
+- Only what's less than a quarter turn from the middle is painted. Even that is hidden where it faces away from the camera, or is behind another part of the bottle between the label's top and bottom rings. Wording is reported as out of sight if any of it is hidden.
+- Where the radius grows by S for each pixel of height, wording keeps (1 + S sin(tilt) cos A) / √(S² + 1 / cos²(tilt)) of its height. The smallest share anywhere in its box counts. So at 45 degrees, all wording on a straight side is down to 70%.
+- What the next two sections say of a row holds for each ring. So the lid and the table don't change the label's light, and highlights stay where they were photographed.
+
+There are two limits:
+
+- Wording that falls on a cut-out's backdrop isn't reported, with or without a tilt. That's a mistake in measuring.
+- A lid that overhangs the label doesn't hide it, since only the bottle between the label's rings is looked at. The label is painted over the lid.
 
 ## How to light the bottle
 
@@ -76,13 +105,19 @@ A cut-out can't say whether a half-transparent pixel is glass or a soft edge, an
 
 Once for the batch, it builds an integer table of the angle at each pixel's edge (src/surface.stet, src/angles.stet). It reads the photo a few rows at a time (src/backdrop.stet), keeps the bottle's part of them (src/band.stet), splits that into shading and shine (src/lighting.stet), and compresses everything around the label (src/png/writer.stet). For each label, it chooses the turn (src/turn.stet), keeps the half that faces the camera as runs of one color (src/front.stet), averages what falls in each pixel (src/ink.stet) and lights it (src/paint.stet). Each row is joined to the rest of the photo (src/canvas.stet), compressed (src/png/deflate.stet) and written as it's painted, and a core starts on its next label while the disk syncs.
 
+For a tilted camera, the tables are instead the rectangles of the label that are in sight in each pixel (src/profile.stet, src/tiling.stet). The light is measured along the rings once the photo has been read (src/rings.stet), and each label is averaged over those rectangles (src/sampler.stet).
+
 On four cores, forty labels of 6,000 by 2,000 pixels on a grainy 24-megapixel photo take just over a second and 140 MB of memory. About three quarters of that time is what the disk needs to save the 1.1 GB of pictures. slow/make_load.py makes that batch. Artwork that's a photograph takes several times as long as lettering on a plain ground.
+
+With a tilt, that batch takes two to three times as long, and 470 to 570 MB. On a smooth photo with small files, where a level batch has little else to do, it's three to five times. A bottle that has a radius for every row can take ten times as long, so give only as many as its shape needs.
 
 The label's rows are compressed for speed, in a way that suits grain. So the pictures of a perfectly smooth bottle, such as a rendered one, can be made smaller by a PNG optimizer.
 
 ## What's proved
 
 These hold for every call that returns. Each is about one step of the work. Reading the bottle's measurements and the boxes is only tested, and so is handing each step's answer to the next: the shine and shade to the painter, the painted label to the picture, and each label's warnings to its own lines.
+
+The last part says which of them hold for a tilted camera. The others are of a level one.
 
 **Pixels outside the label**
 - Each row's table has exactly the columns that the bottle reaches into. The angles in it are only tested.
@@ -116,6 +151,15 @@ Here the photo's colors are those that it has on a white page, and a painted pix
 - No picture is saved until its path has been checked against the inputs. The check itself, and finding the inputs behind links, are only tested.
 - The PNG Paeth filter guesses as the standard says. Undoing a whole row's filter is only tested.
 
+**With a tilt**
+- With no tilt or a tilt of 0, the level camera's tables are used.
+- All that's said above of the front and the turn, of files, and of how a row reaches the compressor still holds.
+- A pixel of which the tables give the label no share is as photographed, and so is one with no ink. The shares, which artwork is in sight in each pixel, and averaging it are only tested.
+- Each other pixel is what the rule for one pixel gives, with the opacity above. Its shine is true to the photo's color at that same place, so the rules for black ink hold. That highlights aren't missed, and that pixels outside the label don't change its light, are only tested.
+- Only a fully transparent pixel is ever taken for backdrop. Which of them are is only tested.
+- Wording is called out of sight exactly when some of it is a quarter turn or more from the middle, or its piece on some straight stretch of the side was found to be hidden. Other wording is reported exactly when a piece's size is under the limit, and with the smallest. Finding the pieces, whether each is hidden, and its size are only tested.
+- A label's warnings are those of the turn that it's painted with, and each gets a line.
+
 ## What's checked as it runs
 
 - The angles in each row's table never fall, and the stretches of one ink in a row are in order. The proofs above rely on both.
@@ -124,13 +168,15 @@ Here the photo's colors are those that it has on a white page, and a painted pix
 
 ## What's only tested
 
-- On the example, and on drawn photos, bottles and artwork, every pixel is exactly that of the plain version in src/plain, which takes none of the shortcuts. The drawn files have any filters, may be interlaced and are cut into batches of any size, and some photos have 200,000 pixels. The stages that read a photo give the same in whatever order their jobs finish.
+- With a level camera, on the example and on drawn photos, bottles and artwork, every pixel is exactly that of the plain version in src/plain, which takes none of the shortcuts. The drawn files have any filters, may be interlaced and are cut into batches of any size, and some photos have 200,000 pixels. The stages that read a photo give the same in whatever order their jobs finish.
 - On drawn jars that are tapered, shaded and shiny, every pixel is within one level of a model in floats (src/scenes.tests), which shares no code with the program or src/plain. The model gives a small range where the photo's rounding leaves a highlight's strength open, or a point is on a pixel's edge. Its highlights are narrow and white.
 - On drawn cut-outs, a model in floats lays the ink on the photo to within one level. An opaque label is lit exactly as it is on that photo flattened onto white, and changing the colors that are hidden in the photo or the artwork changes nothing that can be seen.
 - Repainting the back of a label changes nothing, and no hairline on the front is skipped.
 - On drawn jars and boxes, the percentage that's reported is the one that a model in floats gives.
 - On bottles and bands of random colors, a band within the limit shines on black ink and leaves a white label at 230 or more. A broad band past the limit, or a streak that's no brighter than the bottle, only shades the label. Black ink comes out as a mix of white and the photo's color.
-- Saved pictures have the photo's pixels outside the label, on bottles of any shape. Python's zlib reads back a 24-megapixel batch, a picture with a short label, pictures of the greatest width and height, and the widest cut-out.
+- With a tilt, on drawn jars that have bulges, waists and ledges, a model that follows single rays (src/rays.tests) agrees on what's hidden, on each pixel's share to within 5%, on which part of the artwork it shows, and on the wording's size. Artwork that no ray reaches never shows, a hairline shows wherever it's in sight, and the bottle is bare beside a short label.
+- With a tilt, no pixel outside the label changes its light, a pixel that the label fills shines only if the photo has a highlight there, and a striped cylinder is lit exactly as for a level camera. On drawn straight and tapered cut-outs, a radius that's too large leaves no rim, and clear glass inside a wall isn't backdrop.
+- Saved pictures have the photo's pixels outside the label, on bottles of any shape. Python's zlib reads back a 24-megapixel batch and pictures of the greatest width and height, each level and tilted, a picture with a short label, and the widest cut-out.
 - A label's picture doesn't depend on the rest of the batch, doesn't replace an input, and is saved whole or not at all.
 - Every box in a label's file is read, whatever the case of its .txt and however its lines end. In drawn folders, each file of boxes is read, is reported or has its label refused.
 - Damaged files are refused with a message.
