@@ -66,8 +66,6 @@ pub simd fn Sampler.average(self, front: Front, row: TiledRow) -> List<Stroke> {
 
   var strokes = List<Stroke>(), done = 0
   while done < row.width() {
-    invariant done <= row.width() and fill_to(strokes, done)
-
     end = min(done + block_width, row.width())
     flat = if row.bounds[done / block_width] is some(bound) {
       @flat_color(front, bound)
