@@ -42,6 +42,15 @@ pub fn Site.bottom(self) -> Int { @top() + @height() }
 pub fn Site.columns(self, index: Int) -> Span {
   require 0 <= index < @height()
 
+  // The claims about the photo outside the label rest on this, so it's pinned to the tables.
+  claim if self is :level(surface) {
+    result.from == surface.rows[index].left and result.width() == surface.rows[index].width()
+  }
+
+  claim if self is :tilted(tiling) {
+    result.from == tiling.rows[index].left and result.width() == tiling.rows[index].shares.size
+  }
+
   match self {
     :level(surface) => Span { from: surface.rows[index].left, to: surface.rows[index].right() }
     :tilted(tiling) => Span { from: tiling.rows[index].left, to: tiling.rows[index].right() }
