@@ -109,7 +109,7 @@ For a tilted camera, the tables are instead the rectangles of the label that are
 
 On four cores, forty labels of 6,000 by 2,000 pixels on a grainy 24-megapixel photo take just over a second and 140 MB of memory. About three quarters of that time is what the disk needs to save the 1.1 GB of pictures. slow/make_load.py makes that batch. Artwork that's a photograph takes several times as long as lettering on a plain ground.
 
-With a tilt, that batch takes two to three times as long, and 470 to 570 MB. On a smooth photo with small files, where a level batch has little else to do, it's three to five times. A bottle that has a radius for every row can take ten times as long, so give only as many as its shape needs.
+With a tilt, that batch takes two to three times as long, and 470 to 570 MB. On a smooth photo with small files, where a level batch has little else to do, it's three to five times. A bottle that has a radius for every row can take up to fifteen times as long, so give only as many as its shape needs.
 
 The label's rows are compressed for speed, in a way that suits grain. So the pictures of a perfectly smooth bottle, such as a rendered one, can be made smaller by a PNG optimizer.
 
