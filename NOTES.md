@@ -1,7 +1,7 @@
 # Notes
 
 ## Open questions about the spec
-None.
+- What should happen to a box that reaches into the bleed? The ticket doesn't say. For now its label is refused, with the box's line and name, as it would be if the artwork had been cropped by hand or the box were under the seam. Trimming the box instead could call wording readable when part of it is cut off (rule 4).
 
 ## Rules that must always hold
 1. At any tilt, every pixel outside the label is exactly as it was photographed, and those above and below it don't change its light.
@@ -15,6 +15,7 @@ None.
 9. Opaque ink that fills a pixel is opaque. A cut-out's backdrop is outside the label.
 10. The color hidden in a fully transparent pixel changes nothing that can be seen. Rules 6 and 7 hold for a cut-out as it looks on a white page.
 11. No file of boxes in LABELS is passed over in silence. One that belongs to no artwork is reported, and is an input.
+12. Nothing in the bleed ever shows in a picture, or tints the label's edge. What's left is wrapped just as if it had been cropped by hand.
 
 ## Other rules that a user would notice
 - On a tapered jar, a label's columns run straight down the jar's side, so it has its true proportions at the widest ring and narrows with the jar.
@@ -24,7 +25,7 @@ None.
 - With a tilt, a fully transparent pixel is backdrop if it is so for its own ring or one beside it. So are up to two more along the photo's row, and the first three in from the bottle's side, if nothing opaque is between.
 - With a tilt, a pixel that the label covers less than about a hundredth of may be left as photographed.
 - A `tilt` line with no number, or with more than one word after it, is refused as a tilt that's out of range.
-- A photo or a piece of artwork can be at most 65,535 pixels wide and high, because the integer tables need a bound.
+- A photo or a piece of artwork can be at most 65,535 pixels wide and high, bleed included, because the integer tables need a bound.
 - A 16-bit photo is refused, since its pixels couldn't be kept. 16-bit artwork is rounded to 8 bits.
 - A picture keeps the photo's color profile and resolution, but not its other metadata or a gray profile. Colors are mixed as if both files were sRGB, and the artwork's profile is ignored.
 - The label's rows, and the bottle's whole width at those rows, have to be inside the photo. With a tilt, so does the front half of each of its rings, even one that's hidden.
@@ -35,6 +36,8 @@ None.
 - A highlight on pale, half-transparent ink burns out after it's mixed with what shows through, on a cut-out as on an opaque photo.
 - Artwork isn't smoothed when it's enlarged, so it looks blocky if it has far fewer rows than the label has in the photo.
 - Artwork that's longer than the bottle is round has its right end tucked under its left. A label with wording marked under that seam is refused.
+- The columns that go around the bottle are counted from the label's left edge, after the bleed.
+- Artwork that the bleed leaves nothing of is refused before its boxes are read. Damage to it is reported first, even in the bleed, and so are two files of boxes or a link to none.
 - If the boxes are nearer to each other across the seam, the seam is turned to the front.
 - A label with no NAME.txt, or no boxes in it, is centered on the part of its artwork that isn't tucked under. The report says that nothing was checked, and the exit code isn't affected.
 - Text files are UTF-8, and their lines may end with LF, CR LF or CR.
