@@ -8,6 +8,7 @@ import io
 import printf
 import semaphore
 import tasks
+import ./artwork { Artwork, Bleed }
 import ./bottle
 import ./front { Front }
 import ./lines
@@ -28,13 +29,20 @@ data Options {
   labels: cli.File,
   out: cli.File,        // where NAME.png is saved
   limit: Percent = 50,  // report wording that's squeezed to less than this share of its size
+  // cut this many pixels off each side of all artwork (boxes are still measured in the whole file)
+  bleed: Bleed = 0,
 }
 
 Options is cli.Cli {
-  photo as "PHOTO", bottle as "BOTTLE", labels as "LABELS", out as "OUT", limit as "--limit PERCENT"
+  photo as "PHOTO",
+  bottle as "BOTTLE",
+  labels as "LABELS",
+  out as "OUT",
+  limit as "--limit PERCENT",
+  bleed as "--bleed PIXELS"
 }
 
-data Job { photo: Path, bottle: Path, labels: Path, out: Path, limit: Percent }
+data Job { photo: Path, bottle: Path, labels: Path, out: Path, limit: Percent, bleed: Bleed }
 
 // What to tell the user about something that couldn't be done.
 data Refusal { message: Text }
@@ -57,6 +65,7 @@ fn main() -> u8 {
     labels: options.labels.path(),
     out: options.out.path(),
     limit: options.limit,
+    bleed: options.bleed,
   }
 
   run(job) catch e {
@@ -306,9 +315,9 @@ fn start_picture(job: Job, studio: Studio, name: Str, inputs: Inputs) -> Draft {
   if inputs.broken_links.has(marks_names[0]) { fail io.error(marks_path, :missing) }
 
   (wrapped, is_marked) = {
-    artwork = Png(Pieces([io.read(artwork_path)]))
-    wrap(studio, artwork, marks_path, job.limit) catch e {
-      if e is not Problem(_) { artwork.check() }  // Damage to it is reported before anything else.
+    file = Png(Pieces([io.read(artwork_path)]))
+    wrap(job, studio, file, artwork_path, marks_path) catch e {
+      if e is not Problem(_) { file.check() }  // Damage to it is reported before anything else.
       fail e
     }
   } catch Problem(problem) {
@@ -340,11 +349,19 @@ fn save_picture(path: Path, studio: Studio, take front: Front) {
 }
 
 // Also returns whether any wording is marked.
-fn wrap(studio: Studio, artwork: Png, marks_path: Path, limit: Percent) -> (Wrapped, Bool) {
+fn wrap(
+  job: Job,
+  studio: Studio,
+  file: Png,
+  artwork_path: Path,
+  marks_path: Path,
+) -> (Wrapped, Bool) {
+  trimmed = Artwork.cut_from(file, job.bleed)
+    else fail refusal(artwork_path, "the bleed leaves nothing of this artwork")
   marks_text = io.read_text(marks_path) catch io.Error { reason: :missing, .. } { "" }
   {
-    marks = wording.parse(marks_text, artwork.layout.width, artwork.layout.height)
-    (studio.wrap(artwork, marks, limit), marks.size > 0)
+    marks = wording.parse(marks_text, file.layout.width, file.layout.height, job.bleed)
+    (studio.wrap(trimmed, marks, job.limit), marks.size > 0)
   } catch lines.Mistake(mistake) {
     fail refusal(marks_path, "{mistake}")
   }

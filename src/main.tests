@@ -435,7 +435,15 @@ test "a file that the disk can't look up isn't taken for no file"
     with Fs, Disk, FileInfo, FileControl = FakeDisk.new() {
   io.make_folders("labels")
   io.save("labels/en.png", "")
-  job = Job { photo: "photo.png", bottle: "bottle.txt", labels: "labels", out: "out", limit: 50 }
+  job = Job {
+    photo: "photo.png",
+    bottle: "bottle.txt",
+    labels: "labels",
+    out: "out",
+    limit: 50,
+    bleed: 0,
+  }
+
   FileInfo.stat.answer_next(:failed(:other))
   expect find_inputs(job, ["en.png"], [], ["en.png"]) fails io.Error { reason: :other, .. }
 }
@@ -887,5 +895,171 @@ test "a tilted cut-out's backdrop is found along its rings" with scenarios {
     }
 
     expect_column(picture, 120, 110, 208, clear)
+  })
+}
+
+test "a bad bleed is refused before the photo is read" with scenarios {
+  (bleed, complaint) = each(
+    ("-1", "--bleed must be 0 to 32767"),
+    ("32768", "--bleed must be 0 to 32767"),
+    ("3mm", "--bleed has to be an integer"),
+    ("32767", "photo.png: it isn't a PNG file"),
+  )
+
+  scenarios.run(main, autostart: false, () => {
+    for path in ["photo.png", "labels/en.png"] { write_file(path, "not a picture\n") }
+    write_file("bottle.txt", cylinder)
+    ran = run_command("{command} --bleed {bleed}")
+    expect ran.exit_code == 2 and ran.stdout == "" and ran.stderr.contains(complaint)
+  })
+}
+
+const with_bleed = "{command} --bleed 10"
+
+// Artwork that's red in its outer 10 pixels.
+fn edged_in_red(width: Int, height: Int, inside: fn(Int, Int) -> Pixel) -> List<u8> {
+  png_of(width, height, (x, y) => {
+    if 10 <= x < width - 10 and 10 <= y < height - 10 { inside(x, y) } else { red }
+  })
+}
+
+fn with_pale_cylinder(scene: fn()) {
+  scenarios.run(main, autostart: false, () => {
+    write_file("photo.png", png_of(240, 240, (_, _) => pale))
+    write_file("bottle.txt", cylinder)
+    scene()
+  })
+}
+
+fn black_square() -> List<u8> {
+  edged_in_red(420, 120, (x, y) => if 190 <= x <= 229 and 40 <= y <= 79 {
+    black_ink
+  } else {
+    white_ink
+  })
+}
+
+fn is_neutral(picture: Picture) -> Bool {
+  picture.pixels.all(pixel => pixel[0] == pixel[1] and pixel[1] == pixel[2])
+}
+
+test "the bleed is cut off, and what's left is scaled to the label's height" with scenarios {
+  with_pale_cylinder(() => {
+    write_file("labels/en.png", black_square())
+    expect run_command(with_bleed).exit_code == 0
+    picture = saved("out/en.png")
+    expect is_neutral(picture)
+    for y in 60..160 {
+      if 90 <= y <= 129 {
+        expect picture.row(y)[101..139].all(pixel => pixel == black_ink)
+      } else {
+        expect picture.row(y)[120] == white_ink
+      }
+    }
+
+    expect run_command("{command} --bleed 0").exit_code == 0
+    uncut = saved("out/en.png")
+    for y in 60..=67 { expect uncut.row(y)[120] == red }
+
+    write_file("bottle.txt", "{cylinder}tilt 30")
+    expect run_command(with_bleed).exit_code == 0 and is_neutral(saved("out/en.png"))
+  })
+}
+
+fn wide_is_squeezed(size: Int) -> CommandResult {
+  stdout = "en.png: warning: \"Wide\" is squeezed to {size}%, and the limit is 50%\n"
+  CommandResult { exit_code: 1, stdout }
+}
+
+test "with a bleed, boxes are still measured from the file's corner" with scenarios {
+  with_pale_cylinder(() => {
+    write_file("labels/en.png", black_square())
+    write_file("labels/en.txt", "110 50 220 20 Wide")
+    expect run_command(with_bleed) == wide_is_squeezed(45)
+    expect saved("out/en.png").row(100)[91..129].all(pixel => pixel == black_ink)
+    expect run_command("{command} --bleed 0") == CommandResult { stdout: en_is_readable }
+
+    write_file("bottle.txt", "{cylinder}tilt 30")
+    expect run_command(with_bleed) == wide_is_squeezed(29)
+  })
+}
+
+fn nothing_left_line(name: Str) -> Text {
+  "labelwrap: labels/{name}: the bleed leaves nothing of this artwork\n"
+}
+
+test "artwork that's all bleed is refused, and the other pictures are still made" with scenarios {
+  with_pale_cylinder(() => {
+    for (stem, width, height) in [("a", 120, 120), ("b", 420, 20), ("c", 20, 120), ("d", 21, 21)] {
+      write_file("labels/{stem}.png", edged_in_red(width, height, (_, _) => white_ink))
+    }
+
+    expect run_command(with_bleed) == CommandResult {
+      exit_code: 2,
+      stdout: ["a", "d"]
+        .map(stem => "{stem}.png: no wording is marked, so none was checked\n")
+        .join(""),
+      stderr: nothing_left_line("b.png") + nothing_left_line("c.png"),
+    }
+
+    expect read_file_bytes("out/b.png") is none and read_file_bytes("out/c.png") is none
+    (a, d) = (saved("out/a.png"), saved("out/d.png"))
+    expect a.row(100)[73..167].all(pixel => pixel == white_ink)
+    expect (a.row(100)[..72] + a.row(100)[168..]).all(pixel => pixel == pale)
+    expect d.row(100)[77..163].all(pixel => pixel == white_ink)
+    expect is_neutral(a) and is_neutral(d)
+  })
+}
+
+test "artwork that's all bleed is refused before any mistake in its boxes" with scenarios {
+  boxes: List<u8> =
+    each(copy "junk".bytes, copy "0 0 99 1 Outside".bytes, copy "0 0 1 1 Cut".bytes, [0xff])
+  with_shop(() => {
+    write_file("labels/en.txt", boxes)
+    expect run_command("{command} --bleed 2")
+      == CommandResult { exit_code: 2, stderr: nothing_left_line("en.png") }
+  })
+}
+
+test "damage is reported even if it's in the bleed, or nothing else is left" with scenarios {
+  var damaged = copy chunks.signature[..]
+  chunks.add(edit damaged, "IHDR", [0, 0, 0, 3, 0, 0, 0, 3, 8, 0, 0, 0, 0])
+
+  // The last row's filter doesn't exist.
+  chunks.add(edit damaged, "IDAT", gzip.compress([0, 1, 1, 1, 0, 1, 1, 1, 5, 1, 1, 1], :zlib))
+  chunks.add(edit damaged, "IEND", [])
+  with_shop(() => {
+    write_file("bad/en.png", damaged)
+    expect_refusal(
+      "photo.png bottle.txt bad out --bleed {each(1, 2)}",
+      "bad/en.png: the PNG file is damaged: its pixels can't be read",
+    )
+  })
+}
+
+test "the seam is where what's left has gone around the bottle" with scenarios {
+  with_pale_cylinder(() => {
+    write_file("labels/en.png", edged_in_red(720, 120, (_, _) => white_ink))
+    write_file("labels/en.txt", "630 50 9 20 End")
+    expect run_command(with_bleed) == CommandResult { stdout: en_is_readable }
+    expect is_neutral(saved("out/en.png"))
+
+    write_file("labels/en.txt", "631 50 9 20 End")
+    expect_refusal(
+      with_bleed,
+      "labels/en.txt: \"End\" is under the seam, since only 629 columns go around the bottle",
+    )
+  })
+}
+
+test "wording that the bleed would cut is never called readable" with scenarios {
+  with_pale_cylinder(() => {
+    write_file("labels/en.png", black_square())
+    write_file("labels/en.txt", "200 50 20 20 Name\n200 9 20 20 Brand")
+    expect_refusal(
+      with_bleed,
+      "labels/en.txt: line 2: \"Brand\" reaches into the bleed, which is cut off",
+    )
+    expect read_file_bytes("out/en.png") is none
   })
 }

@@ -1,6 +1,7 @@
 // Makes finished pictures. All that depends only on the photo and the bottle is done once, in
 // `Studio.new`, and each label of a batch only reads it.
 import parallel
+import ./artwork { Artwork }
 import ./backdrop { Backdrop }
 import ./band { Band, Bare, are_in_order, bands_follow, rows_before }
 import ./bottle { Bottle }
@@ -67,12 +68,12 @@ fn light_along_rings(
   shades.flat_map(band => band)
 }
 
-pub fn Studio.wrap(self, artwork: Png, marks: [Mark], limit: Percent) -> Wrapped
+pub fn Studio.wrap(self, artwork: Artwork, marks: [Mark], limit: Percent) -> Wrapped
     fails Mistake | Problem {
   // The front and the warnings are both for the turn that centers the wording.
   claim if succeeds {
-    height = artwork.layout.height
-    turn = Turn(marks, artwork.layout.width, @site.girth(height))
+    height = artwork.height
+    turn = Turn(marks, artwork.width, @site.girth(height))
     result.front.has_columns_of(Front(turn))
       and (every mark in marks {
         if @site.check(mark, turn, height, limit) is some(trouble) {
@@ -86,7 +87,7 @@ pub fn Studio.wrap(self, artwork: Png, marks: [Mark], limit: Percent) -> Wrapped
       }
   }
 
-  (width, height) = (artwork.layout.width, artwork.layout.height)
+  (width, height) = (artwork.width, artwork.height)
   turn = Turn(marks, width, @site.girth(height))
   var front = Front(turn)
   spec chosen = front

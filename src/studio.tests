@@ -27,9 +27,10 @@ fn wrap(
   picture_file(studio, pictures.encode(artwork), marks)
 }
 
-fn picture_file(studio: Studio, artwork: [u8], marks: [Mark]) -> List<u8> {
+fn picture_file(studio: Studio, artwork: [u8], marks: [Mark], bleed: Int = 0) -> List<u8> {
   var file = List<u8>()
-  wrapped = studio.wrap(pictures.open(artwork), marks, 50)
+  whole = pictures.open(artwork)
+  wrapped = studio.wrap(Artwork.cut_from(whole, bleed) else panic("some is left"), marks, 50)
   var begun = studio.begin(bytes => file.extend(bytes))
   studio.finish(edit begun, wrapped.front, bytes => file.extend(bytes))
   file

@@ -77,3 +77,4 @@ expect_text err 'no such file or folder'
 expect_exit 0 "$PROGRAM" --help
 expect_text out usage
 expect_text out 'tilt DEGREES'
+expect_text out '--bleed PIXELS'
