@@ -1063,3 +1063,39 @@ test "wording that the bleed would cut is never called readable" with scenarios 
     expect read_file_bytes("out/en.png") is none
   })
 }
+
+// The label may be short or overlap itself, and its boxes may be anywhere on it, or under the seam.
+test "level or tilted, a bleed gives the same file and report as cropping by hand" (seed: Int)
+    with scenarios {
+  set_time_limit(120s)
+  var rng = random.new(seed), cropped_boxes = "", whole_boxes = ""
+  (height, bleed) = (1 + rng.below(12), rng.below(12))
+  label = samples.any_artwork(1 + rng.below(8 * height), height, edit rng)
+  for number in 0..rng.below(4) {
+    (left, top) = (rng.below(label.width), rng.below(height))
+    width = 1 + (rng.below(label.width - left) >> rng.below(4))
+    rest = "{width} {1 + rng.below(height - top)} Box {number}\n"
+    cropped_boxes.add("{left} {top} {rest}")
+    whole_boxes.add("{left + bleed} {top + bleed} {rest}")
+  }
+
+  radii = [10, 18, 26].map(y => "radius {y} {9 + rng.below(6)}\n").join("")
+  tilt = rng.below(2) * (rng.below(91) - 45)
+  scenarios.run(main, autostart: false, () => {
+    write_file("photo.png", pictures.encode(samples.any_photo(30, 36, edit rng)))
+    write_file("bottle.txt", "axis 15\n{radii}label 10 26\ntilt {tilt}")
+    write_file("labels/en.png", pictures.encode(label))
+    write_file("labels/en.txt", cropped_boxes)
+    by_hand = run_command("photo.png bottle.txt labels by-hand --limit 80")
+    expect read_file_bytes("by-hand/en.png") is not none
+      or by_hand.stderr.contains("under the seam")
+
+    write_file(
+      "labels/en.png",
+      pictures.any_file(samples.with_bleed(label, bleed, edit rng), edit rng),
+    )
+    write_file("labels/en.txt", whole_boxes)
+    expect run_command("{command} --limit 80 --bleed {bleed}") == by_hand
+    expect read_file_bytes("out/en.png") == read_file_bytes("by-hand/en.png")
+  })
+}

@@ -89,6 +89,19 @@ pub fn any_artwork(width: Int, height: Int, edit rng: random.Rng) -> Picture {
   Picture { width, height, pixels }
 }
 
+// Surrounds artwork with a margin, which may be anything or may carry its edges on outward.
+pub fn with_bleed(label: Picture, bleed: Int, edit rng: random.Rng) -> Picture {
+  (width, height) = (label.width + 2 * bleed, label.height + 2 * bleed)
+  (margin, carries_on) = (any_artwork(width, height, edit rng), rng.below(3) == 0)
+  pixels = List.filled_by(width * height, i => {
+    (x, y) = (i % width - bleed, i / width - bleed)
+    nearest = (x.clamp(0, label.width - 1), y.clamp(0, label.height - 1))
+    if carries_on or nearest == (x, y) { label.row(nearest.1)[nearest.0] } else { margin.pixels[i] }
+  })
+
+  Picture { width, height, pixels }
+}
+
 pub fn front_of(artwork: Picture, turn: Turn) -> Front {
   var front = Front(turn)
   for y in 0..artwork.height { front.add_row(artwork.row(y)) }

@@ -127,6 +127,20 @@ test "it's the plain version's wherever the batches meet, from any kind of file"
   expect_plain_from_any_files(photo, measured, 1 + rng.below(12), batch_pixels, edit rng)
 }
 
+test "with a bleed, it's the plain version's picture of what's left" (seed: Int) {
+  var rng = random.new(seed)
+  photo = samples.any_photo(4 + rng.below(1 << rng.below(8)), 1 + rng.below(20), edit rng)
+  measured = samples.any_bottle(photo, edit rng)
+  (height, bleed) = (1 + rng.below(12), 1 + rng.below(12))
+  girth = Surface(measured, photo.width, photo.height).girth(height)
+  label = samples.any_artwork(1 + rng.below(min(girth * 3 / 2, 500)), height, edit rng)
+  mark = Mark { name: "dot", left: rng.below(min(label.width, girth)), top: 0, width: 1, height }
+  file = pictures.any_file(samples.with_bleed(label, bleed, edit rng), edit rng)
+  studio = Studio(pictures.open(pictures.encode(photo)), measured)
+  expect pictures.decode(picture_file(studio, file, [mark], bleed))
+    == plain_picture(photo, measured, label, [mark])
+}
+
 // These have two or more bands, a ground, compressed gaps, and enough rows to count in parts.
 test "a large photo's picture is exactly the plain version's" (seed: Int) {
   set_time_limit(120s)
