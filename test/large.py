@@ -64,19 +64,19 @@ def unfilter_up(line, above):
     return (((a & ~highs) + (b & ~highs)) ^ ((a ^ b) & highs)).to_bytes(len(above), "little")
 
 
-def wrap(name, photo, bottle, artwork, marks, count=1, step=3):
-    """Returns the filtered lines of the last picture."""
+def wrap(name, photo, bottle, artwork, marks, count=1, step=3, options=()):
+    """Returns the filtered lines of the last picture. The artwork is rows, or a whole file."""
     folder = Path(name)
     (folder / "labels").mkdir(parents=True)
     (folder / "photo.png").write_bytes(png(photo, step))
     (folder / "bottle.txt").write_text(bottle)
-    artwork_file = png(artwork, step)
+    artwork_file = artwork if isinstance(artwork, bytes) else png(artwork, step)
     for number in range(count):
         (folder / f"labels/{number}.png").write_bytes(artwork_file)
         (folder / f"labels/{number}.txt").write_text(marks)
 
     start = time.monotonic()
-    command = [os.environ["PROGRAM"], "photo.png", "bottle.txt", "labels", "out", "--limit", "0"]
+    command = [os.environ["PROGRAM"], "photo.png", "bottle.txt", "labels", "out", "--limit", "0", *options]
     subprocess.run(command, cwd=folder, check=True, stdout=subprocess.DEVNULL)
     print(f"{name}: {time.monotonic() - start:.2f} s")
 
@@ -157,6 +157,20 @@ def short_label():
         assert all(row[3 * x] > 100 > row[3 * x + 1] for x in range(left + 3, right - 3))
 
 
+def greatest_bleed():
+    """The largest artwork is black, with one white pixel in its middle, which is all that's left."""
+    packer, black = zlib.compressobj(1), bytes(1 + 8192)
+    middle = black[:4096] + b"\1" + black[4097:]
+    packed = b"".join(packer.compress(middle if y == 32767 else black) for y in range(MAX_SIDE)) + packer.flush()
+    header = struct.pack(">IIBBBBB", MAX_SIDE, MAX_SIDE, 1, 0, 0, 0, 0)
+    whole = b"\x89PNG\r\n\x1a\n" + chunk(b"IHDR", header) + chunk(b"IDAT", packed) + chunk(b"IEND", b"")
+    photo = [GRAY * 40] * 40
+    for tilt in 0, 30:
+        bottle = f"axis 20\nradius 10 15\nradius 20 15\nlabel 10 20\ntilt {tilt}"
+        cut = wrap(f"bleed-{tilt}", photo, bottle, whole, "32767 32767 1 1 Dot", options=["--bleed", "32767"])
+        assert cut == wrap(f"cropped-{tilt}", photo, bottle, [b"\xff" * 3], "0 0 1 1 Dot")
+
+
 def extreme(name, photo_size, bottle, artwork_size):
     """Wraps flat teal around an evenly lit bottle, and returns the rows."""
     photo = [GRAY * photo_size[0]] * photo_size[1]
@@ -170,6 +184,7 @@ def extreme(name, photo_size, bottle, artwork_size):
 large_batch()
 tilted_batch()
 short_label()
+greatest_bleed()
 
 widest = "axis 32767.5\nradius 0 32767.5\nradius 3 32767.5\nlabel 1 2"
 bare = GRAY * MAX_SIDE
