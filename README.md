@@ -13,7 +13,7 @@ That saves a picture for each label in tmp/pictures, and prints:
 
 ## What it takes
 
-    labelwrap PHOTO BOTTLE LABELS OUT [--limit PERCENT]
+    labelwrap PHOTO BOTTLE LABELS OUT [--limit PERCENT] [--bleed PIXELS]
 
 **PHOTO** is a PNG of the blank bottle, upright and seen from the side or from up to 45 degrees above or below, with up to 8 bits per channel.
 
@@ -41,6 +41,17 @@ A .txt in LABELS that belongs to no artwork is reported on standard error, befor
     labelwrap: labels/dee.txt: there is no dee.png for these boxes
 
 It exits with 0 if all is well, 1 if it made every picture but reported some wording, and 2 if it couldn't make some picture or some boxes had no artwork. A bad label doesn't stop the others, and a label with no boxes doesn't affect the exit code.
+
+## Artwork with a bleed
+
+Artwork that's sent to a printer has a margin all round that's cut off after printing: the bleed. `--bleed PIXELS`, a whole number from 0 to 32767, cuts that many of the artwork's own pixels off each of its four sides, for every label in the batch. What's left is the label, just as if it had been cropped by hand, for a level camera or a tilted one.
+
+To work it out, multiply the bleed in millimeters by the artwork's dots to the inch, and divide by 25.4. So 3 mm at 300 dots to the inch is about 35 pixels. If the file has more margin outside the bleed, for crop marks, count that too.
+
+Boxes are still measured from the top left corner of the whole file. A label is refused if nothing would be left of its artwork, or if one of its boxes reaches into the bleed. The other pictures are still made, and the exit code is 2.
+
+    labelwrap: labels/de.png: the bleed leaves nothing of this artwork
+    labelwrap: labels/en.txt: line 2: "Day Cream" reaches into the bleed, which is cut off
 
 ## A camera that looks down
 
@@ -103,7 +114,7 @@ A cut-out can't say whether a half-transparent pixel is glass or a soft edge, an
 
 ## How it works
 
-Once for the batch, it builds an integer table of the angle at each pixel's edge (src/surface.stet, src/angles.stet). It reads the photo a few rows at a time (src/backdrop.stet), keeps the bottle's part of them (src/band.stet), splits that into shading and shine (src/lighting.stet), and compresses everything around the label (src/png/writer.stet). For each label, it chooses the turn (src/turn.stet), keeps the half that faces the camera as runs of one color (src/front.stet), averages what falls in each pixel (src/ink.stet) and lights it (src/paint.stet). Each row is joined to the rest of the photo (src/canvas.stet), compressed (src/png/deflate.stet) and written as it's painted, and a core starts on its next label while the disk syncs.
+Once for the batch, it builds an integer table of the angle at each pixel's edge (src/surface.stet, src/angles.stet). It reads the photo a few rows at a time (src/backdrop.stet), keeps the bottle's part of them (src/band.stet), splits that into shading and shine (src/lighting.stet), and compresses everything around the label (src/png/writer.stet). For each label, it cuts off the bleed (src/artwork.stet), chooses the turn (src/turn.stet), keeps the half that faces the camera as runs of one color (src/front.stet), averages what falls in each pixel (src/ink.stet) and lights it (src/paint.stet). Each row is joined to the rest of the photo (src/canvas.stet), compressed (src/png/deflate.stet) and written as it's painted, and a core starts on its next label while the disk syncs.
 
 For a tilted camera, the tables are instead the rectangles of the label that are in sight in each pixel (src/profile.stet, src/tiling.stet). The light is measured along the rings once the photo has been read (src/rings.stet), and each label is averaged over those rectangles (src/sampler.stet).
 
@@ -124,6 +135,12 @@ The last part says which of them hold for a tilted camera. The others are of a l
 - A pixel that the tables put wholly beside a short label, or between its two ends, gets no ink. Any pixel with no ink is as photographed, and so is a cut-out's backdrop.
 - The label's rows go to the compressor as the filtered lines of a picture that's the photo, beside the bottle, beside the label and in the backdrop. The strips above and below are filtered as the PNG standard says, and added in their order.
 - That supposes that each batch of the photo's rows was decoded correctly, and put in its place. The batches cover each row once, but decoding and gathering them are only tested. So are compressing, the checksums, and the file's header and chunks.
+
+**The bleed**
+- What's left of some artwork is narrower and lower by twice the bleed, and there's none exactly when the bleed is at least half of its width or height.
+- Given a row of the file and its number, it keeps the row exactly if it's between the top and bottom bleeds. The pixels that it keeps start where the left bleed ends, and none is in the bleed. Counting the rows, and that the top one isn't taken for a repeat of the bleed, are only tested.
+- A box that's been read is kept exactly if none of it is in the bleed, and then marks the same pixels as it does in the file.
+- Below, the artwork is what's left, and its boxes are measured from that.
 
 **The front and the turn**
 - The columns of artwork that are chosen for painting are exactly those that are at least partly less than a quarter turn from the middle, and not under the seam. Each is as far from the bottle's middle as the turn says.
@@ -153,7 +170,7 @@ Here the photo's colors are those that it has on a white page, and a painted pix
 
 **With a tilt**
 - With no tilt or a tilt of 0, the level camera's tables are used.
-- All that's said above of the front and the turn, of files, and of how a row reaches the compressor still holds.
+- All that's said above of the bleed, of the front and the turn, of files, and of how a row reaches the compressor still holds.
 - A pixel of which the tables give the label no share is as photographed, and so is one with no ink. The shares, which artwork is in sight in each pixel, and averaging it are only tested.
 - Each other pixel is what the rule for one pixel gives, with the opacity above. Its shine is true to the photo's color at that same place, so the rules for black ink hold. That highlights aren't missed, and that pixels outside the label don't change its light, are only tested.
 - Only a fully transparent pixel is ever taken for backdrop. Which of them are is only tested.
@@ -171,6 +188,7 @@ Here the photo's colors are those that it has on a white page, and a painted pix
 - With a level camera, on the example and on drawn photos, bottles and artwork, every pixel is exactly that of the plain version in src/plain, which takes none of the shortcuts. The drawn files have any filters, may be interlaced and are cut into batches of any size, and some photos have 200,000 pixels. The stages that read a photo give the same in whatever order their jobs finish.
 - On drawn jars that are tapered, shaded and shiny, every pixel is within one level of a model in floats (src/scenes.tests), which shares no code with the program or src/plain. The model gives a small range where the photo's rounding leaves a highlight's strength open, or a point is on a pixel's edge. Its highlights are narrow and white.
 - On drawn cut-outs, a model in floats lays the ink on the photo to within one level. An opaque label is lit exactly as it is on that photo flattened onto white, and changing the colors that are hidden in the photo or the artwork changes nothing that can be seen.
+- On drawn artwork and boxes, with anything in the bleed, the saved file and the report are exactly those of the artwork cropped by hand, level or tilted. The greatest bleed leaves just the middle pixel of the largest artwork.
 - Repainting the back of a label changes nothing, and no hairline on the front is skipped.
 - On drawn jars and boxes, the percentage that's reported is the one that a model in floats gives.
 - On bottles and bands of random colors, a band within the limit shines on black ink and leaves a white label at 230 or more. A broad band past the limit, or a streak that's no brighter than the bottle, only shades the label. Black ink comes out as a mix of white and the photo's color.
