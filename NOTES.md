@@ -37,7 +37,7 @@
 - Artwork isn't smoothed when it's enlarged, so it looks blocky if it has far fewer rows than the label has in the photo.
 - Artwork that's longer than the bottle is round has its right end tucked under its left. A label with wording marked under that seam is refused.
 - The columns that go around the bottle are counted from the label's left edge, after the bleed.
-- Artwork that the bleed leaves nothing of is refused before its boxes are read. Damage to it is reported first, even in the bleed, and so are two files of boxes or a link to none.
+- Artwork that the bleed leaves nothing of is refused before its boxes are read. Damage to it is reported first, even in the bleed, and so is having two files of boxes, or one that's a link to nothing.
 - If the boxes are nearer to each other across the seam, the seam is turned to the front.
 - A label with no NAME.txt, or no boxes in it, is centered on the part of its artwork that isn't tucked under. The report says that nothing was checked, and the exit code isn't affected.
 - Text files are UTF-8, and their lines may end with LF, CR LF or CR.
