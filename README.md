@@ -126,56 +126,62 @@ The label's rows are compressed for speed, in a way that suits grain. So the pic
 
 ## What's proved
 
-These hold for every call that returns. Each is about one step of the work. Reading the bottle's measurements and the boxes is only tested, and so is handing each step's answer to the next: the shine and shade to the painter, the painted label to the picture, and each label's warnings to its own lines.
+Each rule here is proved of one step of the work, whenever that step finishes. None is proved of a whole run, because these jobs are only tested:
 
-The last part says which of them hold for a tilted camera. The others are of a level one.
+- Reading the bottle's measurements and the boxes, decoding a PNG's rows and putting them in order, and compressing and writing a picture.
+- Measuring the bottle: each row's radius and its length along the slope, the angle at each pixel, how much the curve narrows wording, and how many of the artwork's columns go around.
+- Averaging the artwork into each pixel's ink, and turning a file's numbers into amounts of light.
+- Handing each step's answer to the next.
+
+The rules are for a level camera. The last part says what's proved with a tilt.
 
 **Pixels outside the label**
-- Each row's table has exactly the columns that the bottle reaches into. The angles in it are only tested.
-- A pixel that the tables put wholly beside a short label, or between its two ends, gets no ink. Any pixel with no ink is as photographed, and so is a cut-out's backdrop.
-- The label's rows go to the compressor as the filtered lines of a picture that's the photo, beside the bottle, beside the label and in the backdrop. The strips above and below are filtered as the PNG standard says, and added in their order.
-- That supposes that each batch of the photo's rows was decoded correctly, and put in its place. The batches cover each row once, but decoding and gathering them are only tested. So are compressing, the checksums, and the file's header and chunks.
+- In each of the label's rows, only the columns that the bottle reaches into, halfway down that row, can be painted.
+- A pixel is as photographed if it's beside the bottle, wholly beside a short label or between its two ends, or in a cut-out's backdrop. So is any other pixel with no ink.
+- The rows above and below the label are passed on unchanged and in order.
 
 **The bleed**
-- What's left of some artwork is narrower and lower by twice the bleed, and there's none exactly when the bleed is at least half of its width or height.
-- Given a row of the file and its number, it keeps the row exactly if it's between the top and bottom bleeds. The pixels that it keeps start where the left bleed ends, and none is in the bleed. Counting the rows, and that the top one isn't taken for a repeat of the bleed, are only tested.
-- A box that's been read is kept exactly if none of it is in the bleed, and then marks the same pixels as it does in the file.
-- Below, the artwork is what's left, and its boxes are measured from that.
+- What's left of some artwork is narrower and lower by twice the bleed. Nothing is left exactly when the bleed is at least half of its width or height.
+- Of each row of the file, no pixel in the bleed is kept, and the label starts just where the bleed ends. Counting the rows is only tested. So is that the label's top row isn't taken for a repeat of the bleed above it.
+- A box is refused for reaching into the bleed exactly when some of it does. Any other box still marks the same pixels as it does in the file.
+
+In the rules below, the artwork is what's left inside the bleed.
 
 **The front and the turn**
-- The columns of artwork that are chosen for painting are exactly those that are at least partly less than a quarter turn from the middle, and not under the seam. Each is as far from the bottle's middle as the turn says.
-- Each row that's added to the front has the artwork's own pixels from those columns, or copies the row before if the PNG reader calls it a repeat. The reader, and averaging those pixels into the photo's, are only tested. That includes leaving out the hidden part of a column that a horizon crosses.
-- The turn centers a stretch of the label that holds all of the marked wording, and no shorter stretch from the start of any box would hold it.
+- The painter is given exactly those columns of artwork that are at least partly on the front of the bottle and aren't under the seam. Each is as far from the middle as the turn says. If a column is partly on the back, leaving that part out is only tested.
+- Those columns have the artwork's own pixels. A row that repeats the one above is copied from it, and spotting such rows is only tested.
+- The turn centers the shortest stretch of the label that starts at a box and holds all of the marked wording.
 
 **Warnings**
 - Wording is called out of sight exactly when some of it is a quarter turn or more from the middle.
-- Other wording is reported if the curve, the taper or the slope takes it under the limit in any of its rows, and otherwise it isn't. The percentage is the smallest that it has, rounded down. Both are exact to a millionth of a percent. The cosine that gives the curve's share, how many of the artwork's columns go around the bottle, and each row's length along the slope, are only tested.
-- A label's warnings are those of the turn that it's painted with. Each gets a line, and calls for exit code 1. The line's words, and the exit code of a whole batch, are only tested.
+- Other wording is reported exactly when the curve, the taper or the slope takes it under the limit, in any row of the photo that it touches. The percentage is the smallest that it has, rounded down. Both are exact to a millionth of a percent.
+- A label's warnings are for the turn that it's painted with. Each gets a line, and calls for exit code 1. The line's words, and the exit code of a whole batch, are only tested.
 
 **Light**
 
 Here the photo's colors are those that it has on a white page, and a painted pixel's are those in its file.
-- Each pixel of a painted row is what the rule for one pixel gives, whichever shortcut painted it. No ink makes it darker than the shine that was measured there, except that see-through glass which the ink doesn't hide may darken it as far as the glass's own color.
-- The shine at a pixel is true to the photo's color at that same place. So under black ink a pixel has no more red, green or blue than the photo has there, and has more of one than of another only if the photo does, or the glass that shows through. Its exact hue is only tested.
-- A highlight within the limit is never missed, if there's a whole pixel of bottle on each side of it. That's a streak that's narrower than a quarter of the bottle, or a band that's narrower than half and has three times the light of each side. The light of its sides, and a tenth to a quarter more, is the most that's taken for shading. Its shine's strongest channel is at least as bright as all that's left. Where the sides differ, each channel counts as the brighter one's.
-- That there's no shine elsewhere, and the shade that the label gets, are only tested.
+- The shortcuts that make painting fast change no pixel.
+- No ink makes a pixel darker than the shine that was measured there. See-through glass that shows through the ink may darken it, as far as the glass's own color.
+- Under black ink, a pixel has no more red, green or blue than the photo has there. It has more of one than of another only if the photo does, or the glass that shows through.
+- A highlight within the limit is never missed, if there's a whole pixel of bottle on each side of it. That's a streak that's narrower than a quarter of the bottle, or a band that's narrower than half and has three times the light of each side. At most the light of its sides, and a tenth to a quarter more, is taken for shading. The rest shines, in at least one of red, green and blue.
+- A painted pixel's exact color is only tested. That includes that the label has the artwork's colors, how dark it's shaded, the hue of its shine, and that nothing else shines.
 
 **Cut-outs**
-- Outside the backdrop, a pixel's opacity is the nearest level to C + (1 − C) × A, so opaque ink that fills a pixel is opaque. Working out the ink's share C, and the exact color of the mix, are only tested.
-- A pixel's look on a white page is the formula's. A fully transparent pixel's hidden color changes neither that look nor what can be seen once the pixel is painted. That it changes nothing else in the picture is only tested.
+- Outside the backdrop, a pixel's opacity is the nearest level to C + (1 − C) × A, where C is the ink's share and A is the photo's opacity. So opaque ink that fills a pixel is opaque.
+- A pixel's look on a white page is as "Cut-out photos" says. The color that's hidden in a fully transparent pixel changes neither that look nor what can be seen once the pixel is painted. That it changes nothing else in the picture is only tested.
 
 **Files**
 - No picture is saved until its path has been checked against the inputs. The check itself, and finding the inputs behind links, are only tested.
-- The PNG Paeth filter guesses as the standard says. Undoing a whole row's filter is only tested.
 
 **With a tilt**
-- With no tilt or a tilt of 0, the level camera's tables are used.
-- All that's said above of the bleed, of the front and the turn, of files, and of how a row reaches the compressor still holds.
-- A pixel of which the tables give the label no share is as photographed, and so is one with no ink. The shares, which artwork is in sight in each pixel, and averaging it are only tested.
-- Each other pixel is what the rule for one pixel gives, with the opacity above. Its shine is true to the photo's color at that same place, so the rules for black ink hold. That highlights aren't missed, and that pixels outside the label don't change its light, are only tested.
-- Only a fully transparent pixel is ever taken for backdrop. Which of them are is only tested.
-- Wording is called out of sight exactly when some of it is a quarter turn or more from the middle, or its piece on some straight stretch of the side was found to be hidden. Other wording is reported exactly when a piece's size is under the limit, and with the smallest. Finding the pieces, whether each is hidden, and its size are only tested.
-- A label's warnings are those of the turn that it's painted with, and each gets a line.
+
+A tilt of 0 is treated as a level camera. With any other:
+- The rules above for the bleed, the front and the turn, and files still hold. So do those for opacity, and the first three for light.
+- That highlights aren't missed and don't darken the label, and that pixels outside the label don't change its light, are only tested.
+- A pixel that's found to be outside the label, or to have no ink, is as photographed. Finding the label's outline is only tested. So is leaving out artwork that faces away or is behind another part of the bottle.
+- Only a fully transparent pixel is ever taken for backdrop. Telling the backdrop from fully transparent glass is only tested.
+- Wording is called out of sight exactly when some of it is a quarter turn or more from the middle, or was found to be hidden. Other wording is reported exactly when the smallest size that was found for it is under the limit. Finding what's hidden, and those sizes, is only tested.
+- A label's warnings are for the turn that it's painted with, and each gets a line.
 
 ## What's checked as it runs
 
