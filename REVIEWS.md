@@ -40,7 +40,7 @@ Each was seen, and is as README.md or NOTES.md says or implies. The first four e
 ### What was tried
 
 - About 28,000 random small batches, in every PNG color type, depth and filter, interlaced or not, with ledges, tiny tilts and bleeds. None panicked or changed a pixel beyond the label's rings. Every file and report was that of the artwork cropped by hand, and Python's zlib read every picture.
-- About 3,000 random jars against a separate ray model, for hidden wording, its size, highlights, and light from outside the label. With a tilt, every report agreed. With a level camera, six were stricter or looser than the model, on jars with ledges or sharp bends. The highlights led to bug 2.
+- About 3,000 random jars against a separate ray model, for hidden wording, its size, highlights, and light from outside the label. With a tilt, every report agreed. With a level camera, four sizes were 4 to 6 points off on jars with steep ledges, and two boxes within a column of the horizon were called out of sight. The highlights led to bug 2.
 - Rendered cylinders, tubs, balls, waists and ledges, opaque, cut out and of clear glass, looked at by eye. That led to bug 1.
 - The ticket's reports in cases 6 and 8, odd values of `--bleed`, and 65,535-square artwork with the greatest bleed. On a 24-megapixel photo with 3,000 radii, a label took at most 6 seconds and 1.3 GB.
 - A file cut short, a folder named as artwork, odd and very long names, text that isn't UTF-8, piped inputs, OUT inside LABELS, links in OUT, a save that fails partway, and four runs at once. No input was harmed, and no partial picture was left.
