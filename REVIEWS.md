@@ -44,3 +44,40 @@ Each was seen, and is as README.md or NOTES.md says or implies. The first four e
 - Rendered cylinders, tubs, balls, waists and ledges, opaque, cut out and of clear glass, looked at by eye. That led to bug 1.
 - The ticket's reports in cases 6 and 8, odd values of `--bleed`, and 65,535-square artwork with the greatest bleed. On a 24-megapixel photo with 3,000 radii, a label took at most 6 seconds and 1.3 GB.
 - A file cut short, a folder named as artwork, odd and very long names, text that isn't UTF-8, piped inputs, OUT inside LABELS, links in OUT, a save that fails partway, and four runs at once. No input was harmed, and no partial picture was left.
+
+## 2027-01-07, a second look at the same code
+
+One small bug, with a tilt. The two above are still open, and are worse.
+
+### Bug
+
+**3. With a tilt, radii that are a little too large leave a rim under a cut-out, if the label runs to its foot.**
+
+- BOTTLE is `axis 120`, `radius 60 102`, `radius 160 102`, `label 60 160` and `tilt 20`.
+- The photo is 240 by 240, and shows a cylinder of radius 100 from that tilt. A pixel whose middle is at (x, y) is opaque gray 120 if |x − 120| < 100 and |y − 110| < 50 + sin 20° × √(100² − (x − 120)²). Every other pixel is fully transparent.
+- The artwork is 400 by 100 and opaque red, with the box `180 20 40 20 Brand`.
+- Right answer: every fully transparent pixel stays so. The bottom ring is wholly outside the jar, and README.md says that "a radius that's a little too large leaves no rim", for rings as for rows. That's rule 9 in NOTES.md.
+- What it did: it painted 196 pixels of the backdrop, in a line along the foot, and 30 of them are fully opaque. Column 120 of row 194 is 255,0,0 with an opacity of 226, and column 141 of row 193 is opaque 255,230,230. It exited with 0.
+- Radii of 101 do it too, also at `tilt 30` and `tilt 45`. There's no rim with radii of 103, with `label 60 155`, or for a level camera. On 3,000 random cut-outs, it never reached more than 2 pixels from the jar.
+
+### For the owner to decide
+
+Each was seen, and is as README.md or NOTES.md says or implies. Where no sizes are given, the bottle is that of the ticket's cases. All but the last two exit with 0.
+
+- **Swapping LABELS and OUT destroys the artwork.** After one good run, `labelwrap photo.png bottle.txt out labels` replaced the artwork in labels with pictures of jars. A picture replaces any file with its name that isn't an input of that run.
+- **On a fully clear cut-out, a label can vanish for a level camera too.** With a wall of 3 pixels, radii of 97 for 100 gave no label, and the wording was called readable. README.md's "measure just inside a soft edge" leads toward that. A gap of ten rows in one wall takes those rows out of the whole label.
+- **A pale strip along the top can darken all the rest of a label.** On a gray 40 bottle whose top 9 rows of 100 are gray 230, white paper on the dark part is 255. With 11 such rows it's 56.
+- **An outline that's traced in whole pixels widens the artwork, even for a level camera.** On a jar that narrows from 200 to 110 in 300 rows, a label is 198 pixels wide with two radii, and 212 with a rounded radius at every row.
+- **The photo's color profile is applied to the label.** On a photo that's marked as linear, sRGB gray 128 stays 128, which then looks like 188. A gray photo loses its profile, and an EXIF orientation is ignored in artwork and dropped from the picture. So a viewer that heeds them shows the picture differently from the photo.
+- **Artwork that isn't a PNG is passed over in silence,** if it has no boxes, as is a folder inside LABELS. With it.jpg in the batch, Italian just has no picture.
+- **Wording that's too small to read is called readable.** A box that comes out 1 pixel high passes, since only its squeezing is judged.
+- **Marking the wording on a label's back turns its front away.** With Brand and Ingredients half a turn apart, the picture shows the side between them, and both are reported as out of sight.
+- **A tilt takes a lot of memory on a very large photo.** At 100 megapixels and `tilt 45`, one label took 2.3 to 5.6 GB, against 0.5 for a level camera. A tub that was traced in whole pixels at each of 7,000 rows took 32 seconds, against 1.4 with two radii. That's past README.md's "up to fifteen times", which held at 24 megapixels.
+
+### What was tried
+
+- 600 random batches with photos of up to 3,800 by 1,900, level and tilted, each saved twice with random filters, compression, chunk sizes and interlacing. Go's decoder read every picture. Both gave the same pixels, clear artwork changed none, and nothing changed beyond the label's rings.
+- 1,200 random jars, turned upside down with the opposite tilt, and with each side cut into 16 radii. The reports were the same, and the pictures nearly so. A tilt of 0.0001 gave a level camera's sizes to within a point, but moved the artwork by up to 7% on short, zigzag sides, which a level camera measures by whole rows.
+- 3,000 rendered jars with color, grain, side light and hard or soft highlights, on white, black, gray and no background. With exact measurements, none was darkened or lost its highlight. Of those that were mismeasured by up to 2 pixels or 2 degrees, one was darkened, by a band that then ran to the edge.
+- Four kinds of signal during a large batch, 1 to 256 cores, few file handles, closed or full output, and 20,000 labels. No picture was partial or different. An interrupted run left up to 740 MB of hidden files in OUT, which the next run removed.
+- Options in any order, odd and linked folders, names that aren't UTF-8, a byte order mark, UTF-16, right-to-left wording, extra PNG chunks, and pictures fed back in as the photo and the artwork.
