@@ -337,6 +337,42 @@ test "no picture replaces an input" with scenarios {
   })
 }
 
+fn looks_like_artwork(path: Str) -> Text {
+  "{path}: this looks like artwork, since it has a file of boxes"
+}
+
+test "swapping LABELS and OUT after a good run leaves the artwork as it was" with scenarios {
+  with_shop(() => {
+    artwork = read_file_bytes("labels/en.png")
+    expect run_command(command).exit_code == 0
+    expect_refusal("photo.png bottle.txt out labels", looks_like_artwork("labels/en.png"))
+    expect read_file_bytes("labels/en.png") == artwork
+  })
+}
+
+test "artwork in OUT is refused before the photo is read" with scenarios {
+  scenarios.run(main, autostart: false, () => {
+    for path in ["photo.png", "out/de.png", "out/en.png"] { write_file(path, "not a picture\n") }
+    for path in ["labels/de.png", "labels/en.png"] { write_file(path, "artwork\n") }
+    write_file("bottle.txt", cylinder)
+    write_file("labels/en.TXT", "180 20 40 20 Brand\n")
+    expect_refusal("photo.png bottle.txt out labels", looks_like_artwork("labels/en.png"))
+  })
+}
+
+test "BOTTLE in OUT doesn't stop a run, and nor does a file that no picture would replace"
+    with scenarios {
+  scenarios.run(main, autostart: false, () => {
+    for path in ["photo.png", "labels/en.png", "out/en.png", "out/tub.png"] {
+      write_file(path, "not a picture\n")
+    }
+
+    for path in ["out/en.txt", "out/tub.txt"] { write_file(path, cylinder) }
+    write_file("labels/en.txt", "180 20 40 20 Brand\n")
+    expect_refusal("photo.png out/en.txt labels out", "photo.png: it isn't a PNG file")
+  })
+}
+
 fn make_link(at: Str, target: Str) {
   main_host().edit_disk(disk => {
     with Fs, Disk, FileInfo, FileControl = edit disk {
