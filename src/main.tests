@@ -373,6 +373,57 @@ test "BOTTLE in OUT doesn't stop a run, and nor does a file that no picture woul
   })
 }
 
+fn all_files() -> Map<Text, List<u8>> {
+  var files = Map<Text, List<u8>>()
+  main_host().edit_disk(disk => { files = disk.files })
+  files
+}
+
+// One of the files in OUT that end in .txt may be BOTTLE.
+test "whatever is in OUT, a run that would replace artwork with boxes changes no file" (seed: Int)
+    with scenarios {
+  var rng = random.new(seed), in_out = List<(Text, Text)>()
+  for stem in ["DE", "de", "de.png", "en", "tub"] {
+    for ending in ["png", "PNG", in_any_case("txt", u8(rng.below(7))), "TXT", "text"] {
+      if rng.below(3) == 0 { in_out.push((stem, ending)) }
+    }
+  }
+
+  var boxes = in_out.filter(file => file.1.lower_ascii() == "txt"), measurements = "bottle.txt"
+  if boxes.size > 0 and rng.below(2) == 0 {
+    (stem, ending) = boxes.remove(rng.below(boxes.size))
+    measurements = "out/{stem}.{ending}"
+  }
+
+  labels: List<(Text, Text)> = [("de", "PNG"), ("de.png", "png"), ("en", "png")]
+  at_risk = labels.filter(label => in_out.has(label) and boxes.any(file => file.0 == label.0))
+  with_shop(() => {
+    for (stem, ending) in labels {
+      write_file("labels/{stem}.{ending}", png_of(51, 4, (_, _) => red))
+    }
+
+    for (stem, ending) in in_out { write_file("out/{stem}.{ending}", "precious") }
+    write_file(measurements, read_file_bytes("bottle.txt") else panic("the shop has one"))
+    (before, arguments) = (all_files(), "photo.png {measurements} labels out")
+    if at_risk.first() is some((stem, ending)) {
+      expect_refusal(arguments, looks_like_artwork("out/{stem}.{ending}"))
+      expect all_files() == before
+    } else {
+      expect run_command(arguments).exit_code == 0
+      for (stem, ending) in labels { expect saved("out/{stem}.{ending}").row(3)[12] == red }
+    }
+  })
+}
+
+test "on a disk that ignores case, artwork in OUT is kept in any spelling" with scenarios {
+  with_shop(() => {
+    main_host().edit_disk(disk => { disk.ignores_case = true })
+    write_file("out/{each("en.png", "EN.PNG")}", "artwork")
+    write_file("out/{each("en.txt", "En.Txt")}", "0 0 1 1 Name")
+    expect_refusal(command, looks_like_artwork("out/en.png"))
+  })
+}
+
 fn make_link(at: Str, target: Str) {
   main_host().edit_disk(disk => {
     with Fs, Disk, FileInfo, FileControl = edit disk {
