@@ -16,6 +16,7 @@
 10. The color hidden in a fully transparent pixel changes nothing that can be seen. Rules 6 and 7 hold for a cut-out as it looks on a white page.
 11. No file of boxes in LABELS is passed over in silence. One that belongs to no artwork is reported, and is an input.
 12. Nothing in the bleed ever shows in a picture, or tints the label's edge. What's left is wrapped just as if it had been cropped by hand.
+13. No picture replaces a NAME.png that has a file of boxes beside it, and a run that's refused for that changes no file.
 
 ## Other rules that a user would notice
 - On a tapered jar, a label's columns run straight down the jar's side, so it has its true proportions at the widest ring and narrows with the jar.
@@ -46,6 +47,7 @@
 - Files in LABELS whose names begin with a dot are ignored, and a folder with no artwork is an error.
 - A picture from an earlier run is replaced, but it stays if its label is now refused.
 - OUT can't be the same folder as LABELS.
+- Artwork in OUT is reported before any mistake in BOTTLE. If OUT is there but can't be listed, the run is refused, since it might hold artwork.
 - A label is refused if its picture would replace the photo, the bottle, any artwork or any file of boxes, by whatever link that's reached.
 - A link in LABELS may lead to a file in LABELS or OUT. Its label is refused if it leads anywhere else, or to nothing when the run begins, and may be if it goes out of LABELS and back in.
 - If the disk fails while the labels' files are being looked up, no picture is made, since one might replace an input.

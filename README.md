@@ -40,6 +40,10 @@ A .txt in LABELS that belongs to no artwork is reported on standard error, befor
 
     labelwrap: labels/dee.txt: there is no dee.png for these boxes
 
+If any picture would replace a NAME.png in OUT that has a NAME.txt beside it, other than BOTTLE, the whole run is refused and no file is changed. That protects your artwork if you swap LABELS and OUT. A batch with no files of boxes isn't protected.
+
+    labelwrap: labels/en.png: this looks like artwork, since it has a file of boxes
+
 It exits with 0 if all is well, 1 if it made every picture but reported some wording, and 2 if it couldn't make some picture or some boxes had no artwork. A bad label doesn't stop the others, and a label with no boxes doesn't affect the exit code.
 
 ## Artwork with a bleed
@@ -172,6 +176,7 @@ Here the photo's colors are those that it has on a white page, and a painted pix
 
 **Files**
 - No picture is saved until its path has been checked against the inputs. The check itself, and finding the inputs behind links, are only tested.
+- No file is changed, and the photo isn't read, until OUT has passed the check for artwork. That check is only tested too.
 
 **With a tilt**
 
@@ -203,4 +208,5 @@ A tilt of 0 is treated as a level camera. With any other:
 - Saved pictures have the photo's pixels outside the label, on bottles of any shape. Python's zlib reads back a 24-megapixel batch and pictures of the greatest width and height, each level and tilted, a picture with a short label, and the widest cut-out.
 - A label's picture doesn't depend on the rest of the batch, doesn't replace an input, and is saved whole or not at all.
 - Every box in a label's file is read, whatever the case of its .txt and however its lines end. In drawn folders, each file of boxes is read, is reported or has its label refused.
+- With drawn files in OUT, a run is refused exactly when it would replace artwork that has boxes, and then every file is as it was.
 - Damaged files are refused with a message.

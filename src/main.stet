@@ -79,6 +79,12 @@ fn main() -> u8 {
 }
 
 fn run(job: Job) -> u8 {
+  // Until OUT has been checked for artwork, the photo isn't read and no file is changed.
+  claim before set_up(_) { refuse_to_replace_artwork returned _ }
+  claim before io.make_folders(_, _) { refuse_to_replace_artwork returned _ }
+  claim before make_pictures(_, _, made, _) { refuse_to_replace_artwork(names: made) returned _ }
+  claim never uses files except [files.read, io.make_folders, make_pictures]
+
   listed = io.list_names(job.labels)
   strays = stray_boxes(job, listed)
   for name in strays {
@@ -86,6 +92,7 @@ fn run(job: Job) -> u8 {
   }
 
   names = artwork_names(job, listed)
+  refuse_to_replace_artwork(job, names)
   studio = set_up(job)
   if io.is_same_file(job.labels, job.out) {
     fail refusal(job.out, "the pictures would replace the artwork")
@@ -118,17 +125,17 @@ fn stray_boxes(job: Job, listed: [Text]) -> List<Text> {
   names_ending(".txt", listed).filter(name => {
     // If the disk can't say, it's safer to report the file.
     has_artwork = stems.has(stem_of(name)) or (finds_artwork(job, name) catch _ { false })
-    not has_artwork and not (is_bottle(job, name) catch _ { false })
+    not has_artwork and not (is_bottle(job, "{job.labels}/{name}") catch _ { false })
   })
 }
 
 // A disk that ignores case finds de.png as De.png, and so reads De.txt for it too.
 fn finds_artwork(job: Job, name: Str) -> Bool { io.exists("{job.labels}/{stem_of(name)}.png") }
 
-// The name isn't followed if it's a link, since one that leads outside would have the runtime print
+// The path isn't followed if it's a link, since one that leads outside would have the runtime print
 // a line ahead of ours.
-fn is_bottle(job: Job, name: Str) -> Bool {
-  file = io.stat_no_follow("{job.labels}/{name}") else return false
+fn is_bottle(job: Job, path: Path) -> Bool {
+  file = io.stat_no_follow(path) else return false
   [io.stat_no_follow(job.bottle), io.stat(job.bottle)].any(found => {
     found is some(given) and given.is_same_file(file)
   })
@@ -138,23 +145,49 @@ fn has_ending(name: Str, ending: Str) -> Bool { name.bytes.ends_with_no_case_asc
 
 fn stem_of(name: Str) -> Text { name.cut_last('.').0 }
 
+// The names in a folder that end in .txt.
+type Texts { by_stem: Map<Text, List<Text>> }
+
+fn Texts.new(listed: [Text]) -> Texts {
+  Texts { by_stem: listed.filter(name => has_ending(name, ".txt")).group_by(stem_of) }
+}
+
+// If none is listed it's still worth trying NAME.txt, which some disks find in another spelling.
+fn Texts.marks_names(self, artwork_name: Str) -> List<Text> {
+  stem = stem_of(artwork_name)
+  @by_stem.get(stem) else ["{stem}.txt"]
+}
+
+// A picture has no boxes, so a file in OUT that does is taken for artwork. LABELS and OUT may have
+// been swapped.
+fn refuse_to_replace_artwork(job: Job, names: [Text]) {
+  // If OUT is a file, or is LABELS itself, it gets a refusal of its own later.
+  if io.stat(job.out)?.kind != :folder or io.is_same_file(job.labels, job.out) { return }
+
+  texts = Texts(io.list_names(job.out))
+  for name in names {
+    has_boxes = texts.marks_names(name).any(marks_name => {
+      marks_path: Path = "{job.out}/{marks_name}"
+      io.exists(marks_path) and not is_bottle(job, marks_path)
+    })
+
+    if has_boxes and io.exists("{job.out}/{name}") {
+      fail refusal("{job.out}/{name}", "this looks like artwork, since it has a file of boxes")
+    }
+  }
+}
+
 // The labels' files before any picture is saved. Some may be links to where a picture would go.
 type Inputs {
-  texts: Map<Text, List<Text>>,  // The names that end in .txt, by their stem.
+  texts: Texts,
   ids: Set<(Int, Int)> = Set(),  // Each one's device and inode, by whatever link it's reached.
   broken_links: Set<Text> = Set(),
 }
 
-// If none is listed it's still worth trying NAME.txt, which some disks find in another spelling.
-fn Inputs.marks_names(self, artwork_name: Str) -> List<Text> {
-  stem = stem_of(artwork_name)
-  @texts.get(stem) else ["{stem}.txt"]
-}
-
 fn find_inputs(job: Job, names: [Text], strays: [Text], listed: [Text]) -> Inputs {
-  var inputs = Inputs { texts: listed.filter(name => has_ending(name, ".txt")).group_by(stem_of) }
+  var inputs = Inputs { texts: Texts(listed) }
   in_folder = Set.of(listed)
-  for name in names + strays + names.flat_map(artwork => inputs.marks_names(artwork)) {
+  for name in names + strays + names.flat_map(artwork => inputs.texts.marks_names(artwork)) {
     // A link may leave LABELS and come back. The limits still decide where it may end.
     path: Path = "{job.labels}/{name}"
     found = io.stat(path.any_links()) catch e {
@@ -302,7 +335,7 @@ const most_runs_waiting = 1 << 19
 
 fn start_picture(job: Job, studio: Studio, name: Str, inputs: Inputs) -> Draft {
   artwork_path: Path = "{job.labels}/{name}"
-  marks_names = inputs.marks_names(name)
+  marks_names = inputs.texts.marks_names(name)
   marks_path: Path = "{job.labels}/{marks_names[0]}"
   out_path: Path = "{job.out}/{name}"
   refuse_to_replace_an_input(out_path, job, artwork_path, inputs)
