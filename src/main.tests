@@ -985,6 +985,30 @@ test "a tilted cut-out's backdrop is found along its rings" with scenarios {
   })
 }
 
+const wall: Pixel = [120, 120, 120, 255]
+const see_through: Pixel = [0; 4]
+
+test "clear glass gets its label where the side leans toward the camera" with scenarios {
+  (tilt, top, bottom, row) = each((30, 200, 280, 420), (-30, 280, 200, 179))
+  photo = png_of(700, 600, (x, y) => {
+    height = F64(if tilt > 0 { y } else { 599 - y }) + 0.5
+    inside = 1.0206 * (120.0 + 0.4 * height) - (F64(x) + 0.5 - 350.0).abs()
+    if 0.0 < inside < 3.0 { wall } else { see_through }
+  })
+
+  scenarios.run(main, autostart: false, () => {
+    write_file("photo.png", photo)
+    write_file(
+      "bottle.txt",
+      "axis 350\nradius 200 {top}\nradius 400 {bottom}\nlabel 200 400\ntilt {tilt}",
+    )
+    write_file("labels/en.png", png_of(200, 100, (_, _) => red))
+    write_file("labels/en.txt", "80 40 40 20 Brand")
+    expect run_command(command) == CommandResult { stdout: en_is_readable }
+    expect saved("out/en.png").row(row)[350] == red
+  })
+}
+
 test "a bad bleed is refused before the photo is read" with scenarios {
   (bleed, complaint) = each(
     ("-1", "--bleed must be 0 to 32767"),
