@@ -32,13 +32,19 @@ pub fn any_jar(edit rng: random.Rng) -> Jar {
   Jar { axis: 58.0 + F64(rng.below(64)) / 16.0, tilt, rings }
 }
 
+pub fn narrowed(jar: Jar, by: F64) -> Jar {
+  Jar { ..jar, rings: jar.rings.map(ring => Ring { ..ring, radius: ring.radius - by }) }
+}
+
 pub fn Jar.top(self) -> F64 { @rings[0].height }
 pub fn Jar.bottom(self) -> F64 { @rings[@rings.size - 1].height }
 pub fn Jar.sine(self) -> F64 { @tilt.to_radians().sin() }
 
-pub fn Jar.measured(self) -> Bottle {
+// The label may leave some rows of the jar bare, above it and below it.
+pub fn Jar.measured(self, above: Int = 0, below: Int = 0) -> Bottle {
+  label = "label {@top() + F64(above)} {@bottom() - F64(below)}"
   radii = @rings.map(ring => "radius {ring.height} {ring.radius}\n").join("")
-  bottle.parse("axis {@axis}\nlabel {@top()} {@bottom()}\ntilt {@tilt}\n{radii}") catch e {
+  bottle.parse("axis {@axis}\n{label}\ntilt {@tilt}\n{radii}") catch e {
     panic("{e}")
   }
 }
@@ -139,4 +145,20 @@ pub fn Jar.hits_in(self, x: Int, y: Int, count: Int) -> List<Point> {
   }
 
   points
+}
+
+// Returns how far the whole jar reaches to each side of its axis, at a height in the photo. It
+// tries many rings, each of which is seen as an oval.
+pub fn Jar.half_width(self, y: F64) -> F64 {
+  var most = if @top() <= y <= @bottom() { @radius(y) } else { 0.0 }
+  for i in 1..@rings.size {
+    for step in 0..=100 {
+      (upper, lower, share) = (@rings[i - 1], @rings[i], F64(step) / 100.0)
+      radius = upper.radius + share * (lower.radius - upper.radius)
+      near = (y - upper.height - share * (lower.height - upper.height)) / @sine()
+      if near.abs() < radius { most = max(most, (radius * radius - near * near).sqrt()) }
+    }
+  }
+
+  most
 }

@@ -1,6 +1,6 @@
 import random
 import ./png/pictures { Picture }
-import ./rays { Jar, photo_side }
+import ./rays { Jar, narrowed, photo_side }
 import ./samples
 
 fn tiling_of(jar: Jar) -> Tiling { Tiling(Profile(jar.measured(), photo_side, photo_side)) }
@@ -143,10 +143,6 @@ fn any_cone(edit rng: random.Rng) -> (Jar, Jar) {
   }) else panic("there are two")
 
   (label, whole_jar)
-}
-
-fn narrowed(jar: Jar, by: F64) -> Jar {
-  Jar { ..jar, rings: jar.rings.map(ring => rays.Ring { ..ring, radius: ring.radius - by }) }
 }
 
 fn is_on(jar: Jar, x: Int, y: Int) -> Bool { jar.hit(F64(x) + 0.5, F64(y) + 0.5) is not none }

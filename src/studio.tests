@@ -352,3 +352,46 @@ test "at any tilt, the bottle is bare beside a short label" (seed: Int) {
     }
   }
 }
+
+// Says of each pixel of the photo whether its middle is inside the jar's outline.
+fn inside_outline(jar: Jar) -> List<Bool> {
+  halves = List.filled_by(photo_side, y => jar.half_width(F64(y) + 0.5))
+  List.filled_by(photo_side * photo_side, i => {
+    (F64(i % photo_side) + 0.5 - jar.axis).abs() < halves[i / photo_side]
+  })
+}
+
+// Of a clear jar, all that shows is a wall that's one pixel thick.
+fn cut_out(inside: [Bool], is_clear: Bool) -> Picture {
+  pixels = List<Pixel>.filled_by(inside.size, i => {
+    is_wall = [-1, 1, -photo_side, photo_side].any(step => inside.get(i + step) != true)
+    [120, 120, 120, if inside[i] and (is_wall or not is_clear) { 255 } else { 0 }]
+  })
+
+  Picture { width: photo_side, height: photo_side, pixels }
+}
+
+// The label may run to the jar's rim and its foot, or stop short of them.
+fn with_any_label(jar: Jar, edit rng: random.Rng) -> Bottle {
+  jar.measured(above: rng.below(2) * rng.below(9), below: rng.below(2) * rng.below(9))
+}
+
+// Wraps opaque artwork all the way round, and expects it on just the pixels inside the outline.
+fn expect_label_only_inside(inside: [Bool], photo: Picture, measured: Bottle) {
+  studio = Studio(pictures.open(pictures.encode(photo)), measured)
+  :tilted(tiling) = Site(measured, photo_side, photo_side) else panic("the jar is tilted")
+  artwork = Picture { width: 300, height: 1, pixels: List.filled(300, [255, 0, 0, 255]) }
+  for i, pixel in pictures.decode(picture_file(studio, pictures.encode(artwork), [])).pixels {
+    (x, y) = (i % photo_side, i / photo_side)
+    if not inside[i] { expect (x, y, pixel) == (x, y, photo.pixels[i]) }
+    if inside[i] and tiling.share_at(x, y) > 0 { expect (x, y, pixel[3]) != (x, y, 0) }
+  }
+}
+
+test "at any tilt, clear glass of any shape gets all of its label" (seed: Int) {
+  set_time_limit(120s)
+  var rng = random.new(seed)
+  jar = rays.any_jar(edit rng)
+  inside = inside_outline(jar)
+  expect_label_only_inside(inside, cut_out(inside, is_clear: true), with_any_label(jar, edit rng))
+}
