@@ -1009,6 +1009,35 @@ test "clear glass gets its label where the side leans toward the camera" with sc
   })
 }
 
+fn cylinder_of(radius: Int, tilt: Int = 0) -> Text {
+  "axis 120\nradius 60 {radius}\nradius 160 {radius}\nlabel 60 160\ntilt {tilt}"
+}
+
+const brand = "180 20 40 20 Brand"
+
+// A cut-out of a cylinder whose radius is 100.
+fn tub(x: Int, y: Int, tilt: Int) -> Pixel {
+  (across, down) = (F64(x) + 0.5 - 120.0, F64(y) + 0.5 - 110.0)
+  if across.abs() >= 100.0 { return see_through }
+  dip = F64(tilt).to_radians().sin().abs() * (10_000.0 - across * across).sqrt()
+  if down.abs() < 50.0 + dip { wall } else { see_through }
+}
+
+test "radii that are a little too large leave no rim under a cut-out's foot" with scenarios {
+  set_time_limit(120s)
+  (radius, tilt) = (each(102, 101, 103), each(20, 30, 45, -20))
+  scenarios.run(main, autostart: false, () => {
+    write_jar(cylinder_of(radius, tilt), (x, y) => tub(x, y, tilt), (_, _) => red)
+    write_file("labels/en.txt", brand)
+    expect run_command(command) == CommandResult { stdout: en_is_readable }
+    picture = saved("out/en.png")
+    expect picture.row(if tilt > 0 { 145 } else { 75 })[120] == red
+    for i, pixel in picture.pixels {
+      if tub(i % 240, i / 240, tilt) == see_through { expect pixel == see_through }
+    }
+  })
+}
+
 test "a bad bleed is refused before the photo is read" with scenarios {
   (bleed, complaint) = each(
     ("-1", "--bleed must be 0 to 32767"),
