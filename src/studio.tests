@@ -395,3 +395,14 @@ test "at any tilt, clear glass of any shape gets all of its label" (seed: Int) {
   inside = inside_outline(jar)
   expect_label_only_inside(inside, cut_out(inside, is_clear: true), with_any_label(jar, edit rng))
 }
+
+test "at any tilt, a cut-out of any shape that's measured too large has no rim" (seed: Int) {
+  set_time_limit(120s)
+  var rng = random.new(seed)
+  jar = rays.any_jar(edit rng)
+  inside = inside_outline(rays.narrowed(jar, 4.0 * rng.float()))
+  measured = with_any_label(jar, edit rng)
+  for is_clear in [false, true] {
+    expect_label_only_inside(inside, cut_out(inside, is_clear), measured)
+  }
+}
