@@ -12,7 +12,7 @@
 6. A highlight within the limit that README.md gives shines on the label, and doesn't blacken the rest of it.
 7. The photo's light never gives black ink a color that the photo doesn't have there.
 8. Each label gets one picture, whatever else is in the batch, and no picture replaces an input.
-9. Opaque ink that fills a pixel is opaque. A cut-out's backdrop is outside the label.
+9. Opaque ink that fills a pixel is opaque. At any tilt, a cut-out's backdrop is outside the label, and clear glass between two measured walls isn't backdrop.
 10. The color hidden in a fully transparent pixel changes nothing that can be seen. Rules 6 and 7 hold for a cut-out as it looks on a white page.
 11. No file of boxes in LABELS is passed over in silence. One that belongs to no artwork is reported, and is an input.
 12. Nothing in the bleed ever shows in a picture, or tints the label's edge. What's left is wrapped just as if it had been cropped by hand.
@@ -21,9 +21,8 @@
 ## Other rules that a user would notice
 - On a tapered jar, a label's columns run straight down the jar's side, so it has its true proportions at the widest ring and narrows with the jar.
 - The camera is far away. If it's level, a label's top and bottom edges are straight. If it's tilted, they follow their rings, and a pixel that one crosses gets its share of ink.
-- With a tilt, a ring's light and backdrop are found only as far as it's in sight. A streak's width is still compared with the whole ring's.
+- With a tilt, a ring's light is found only as far as it's in sight. A streak's width is still compared with the whole ring's.
 - With a tilt, a pixel shines only if it's a highlight compared with its own ring and the one on each side, so a liquid's level doesn't glitter. A pixel that the label only partly covers is lit as the nearest that it fills.
-- With a tilt, a fully transparent pixel is backdrop if it is so for its own ring or one beside it. So are up to two more along the photo's row, and the first three in from the bottle's side, if nothing opaque is between.
 - With a tilt, a pixel that the label covers less than about a hundredth of may be left as photographed.
 - A `tilt` line with no number, or with more than one word after it, is refused as a tilt that's out of range.
 - A photo or a piece of artwork can be at most 65,535 pixels wide and high, bleed included, because the integer tables need a bound.

@@ -77,7 +77,7 @@ A ring is a level circle round the bottle. The heights in `radius` and `label` l
 - A pixel of height is 1 / cos(tilt) on the bottle. The artwork spans the label's true length down the side, and has its true proportions at the widest ring.
 - Only what's less than a quarter turn from the middle is painted. Even that is hidden where it faces away from the camera, or is behind another part of the bottle between the label's top and bottom rings. Wording is reported as out of sight if any of it is hidden.
 - Where the radius grows by S for each pixel of height, wording keeps (1 + S sin(tilt) cos A) / √(S² + 1 / cos²(tilt)) of its height. The smallest share anywhere in its box counts. So at 45 degrees, all wording on a straight side is down to 70%.
-- What the next two sections say of a row holds for each ring. So the lid and the table don't change the label's light, and highlights stay where they were photographed.
+- What the next section says of a row holds for each ring. So the lid and the table don't change the label's light, and highlights stay where they were photographed.
 
 There are two limits:
 
@@ -110,6 +110,10 @@ There are three more limits:
 
 In each row, fully transparent pixels that run in from either of the bottle's measured edges are backdrop. They're outside the label, so a radius that's a little too large leaves no rim.
 
+With a tilt, the rule is the same for each row of the photo, and the edges are those of the whole bottle's outline. That's worked out from all of the radii, even beyond the label, and the side is taken to go straight on past the first and the last. Where the label dips past the height of its last ring, clear glass also goes on along the axis until it meets something, with or without walls.
+
+That rule has limits. A gap in a wall takes those rows out of the label. A gap in the middle of a clear bottle's foot may leave a rim under it. So may anything else that's inside the outline, since it counts as a wall.
+
 Everywhere else the label lies on top of the photo, so it's as opaque as its artwork, even on clear glass. If ink covers a share C of a pixel and the photo's opacity there is A, the opacity becomes C + (1 − C) × A. The color mixes the light of the lit ink and of the photo, as C to (1 − C) × A.
 
 For shade and shine, every pixel counts as it looks on a white page, backdrop included. Each channel is (value × opacity + 255 × (255 − opacity)) / 255, rounded, in the file's own numbers, and the rules above about light hold for the photo as it looks that way. So the color that's hidden in a fully transparent pixel doesn't matter.
@@ -118,9 +122,9 @@ A cut-out can't say whether a half-transparent pixel is glass or a soft edge, an
 
 ## How it works
 
-Once for the batch, it builds an integer table of the angle at each pixel's edge (src/surface.stet, src/angles.stet). It reads the photo a few rows at a time (src/backdrop.stet), keeps the bottle's part of them (src/band.stet), splits that into shading and shine (src/lighting.stet), and compresses everything around the label (src/png/writer.stet). For each label, it cuts off the bleed (src/artwork.stet), chooses the turn (src/turn.stet), keeps the half that faces the camera as runs of one color (src/front.stet), averages what falls in each pixel (src/ink.stet) and lights it (src/paint.stet). Each row is joined to the rest of the photo (src/canvas.stet), compressed (src/png/deflate.stet) and written as it's painted, and a core starts on its next label while the disk syncs.
+Once for the batch, it builds an integer table of the angle at each pixel's edge (src/surface.stet, src/angles.stet). It reads the photo a few rows at a time (src/backdrop.stet), keeps the bottle's part of them (src/band.stet), finds a cut-out's backdrop (src/cutout.stet), splits the light into shading and shine (src/lighting.stet), and compresses everything around the label (src/png/writer.stet). For each label, it cuts off the bleed (src/artwork.stet), chooses the turn (src/turn.stet), keeps the half that faces the camera as runs of one color (src/front.stet), averages what falls in each pixel (src/ink.stet) and lights it (src/paint.stet). Each row is joined to the rest of the photo (src/canvas.stet), compressed (src/png/deflate.stet) and written as it's painted, and a core starts on its next label while the disk syncs.
 
-For a tilted camera, the tables are instead the rectangles of the label that are in sight in each pixel (src/profile.stet, src/tiling.stet). The light is measured along the rings once the photo has been read (src/rings.stet), and each label is averaged over those rectangles (src/sampler.stet).
+For a tilted camera, the tables are instead the rectangles of the label that are in sight in each pixel (src/profile.stet, src/tiling.stet), and a cut-out's walls are looked for inside the bottle's whole outline (src/silhouette.stet). The light is measured along the rings once the photo has been read (src/rings.stet), and each label is averaged over those rectangles (src/sampler.stet).
 
 On four cores, forty labels of 6,000 by 2,000 pixels on a grainy 24-megapixel photo take just over a second and 140 MB of memory. About three quarters of that time is what the disk needs to save the 1.1 GB of pictures. slow/make_load.py makes that batch. Artwork that's a photograph takes several times as long as lettering on a plain ground.
 
@@ -184,7 +188,7 @@ A tilt of 0 is treated as a level camera. With any other:
 - The rules above for the bleed, the front and the turn, and files still hold. So do those for opacity, and the first three for light.
 - That highlights aren't missed and don't darken the label, and that pixels outside the label don't change its light, are only tested.
 - A pixel that's found to be outside the label, or to have no ink, is as photographed. Finding the label's outline is only tested. So is leaving out artwork that faces away or is behind another part of the bottle.
-- Only a fully transparent pixel is ever taken for backdrop. Telling the backdrop from fully transparent glass is only tested.
+- In each row, the backdrop that's found is exactly the fully transparent pixels that run in from the outline, and only backdrop is taken out of the label. Finding that outline, and letting clear glass go on past the last ring, are only tested.
 - Wording is called out of sight exactly when some of it is a quarter turn or more from the middle, or was found to be hidden. Other wording is reported exactly when the smallest size that was found for it is under the limit. Finding what's hidden, and those sizes, is only tested.
 - A label's warnings are for the turn that it's painted with, and each gets a line.
 
@@ -204,7 +208,7 @@ A tilt of 0 is treated as a level camera. With any other:
 - On drawn jars and boxes, the percentage that's reported is the one that a model in floats gives.
 - On bottles and bands of random colors, a band within the limit shines on black ink and leaves a white label at 230 or more. A broad band past the limit, or a streak that's no brighter than the bottle, only shades the label. Black ink comes out as a mix of white and the photo's color.
 - With a tilt, on drawn jars that have bulges, waists and ledges, a model that follows single rays (src/rays.tests) agrees on what's hidden, on each pixel's share to within 5%, on which part of the artwork it shows, and on the wording's size. Artwork that no ray reaches never shows, a hairline shows wherever it's in sight, and the bottle is bare beside a short label.
-- With a tilt, no pixel outside the label changes its light, a pixel that the label fills shines only if the photo has a highlight there, and a striped cylinder is lit exactly as for a level camera. On drawn straight and tapered cut-outs, a radius that's too large leaves no rim, and clear glass inside a wall isn't backdrop.
+- With a tilt, no pixel outside the label changes its light, a pixel that the label fills shines only if the photo has a highlight there, and a striped cylinder is lit exactly as for a level camera. On drawn cut-outs of any of those shapes, radii that are too large leave no rim, even under the foot, and all clear glass inside the outline gets its label.
 - Saved pictures have the photo's pixels outside the label, on bottles of any shape. Python's zlib reads back a 24-megapixel batch and pictures of the greatest width and height, each level and tilted, a picture with a short label, and the widest cut-out.
 - A label's picture doesn't depend on the rest of the batch, doesn't replace an input, and is saved whole or not at all.
 - Every box in a label's file is read, whatever the case of its .txt and however its lines end. In drawn folders, each file of boxes is read, is reported or has its label refused.

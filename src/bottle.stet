@@ -105,10 +105,15 @@ pub fn Bottle.radius_at(self, y: Int) -> Radius {
   above.radius + (below.radius - above.radius) * (y - above.y) / (below.y - above.y)
 }
 
+// Returns each height that was measured and its radius, in pixels, even beyond the label.
+pub fn Bottle.bends(self) -> List<(F64, F64)> {
+  @measures.map(measure => (in_pixels(measure.y), in_pixels(measure.radius)))
+}
+
 // Returns the height and the radius, in pixels, at the label's top, wherever the side may bend
 // below that, and at its bottom.
 pub fn Bottle.outline(self) -> List<(F64, F64)> {
-  all = @measures.map(measure => (in_pixels(measure.y), in_pixels(measure.radius)))
+  all = @bends()
   (top, bottom) = (F64(@top), F64(@bottom))
   (from, to) =
     (all.partition_point(bend => bend.0 <= top), all.partition_point(bend => bend.0 < bottom))

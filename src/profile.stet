@@ -8,6 +8,8 @@ import math { tau }
 import ./bottle { Bottle, in_pixels }
 import ./lines { Mistake }
 import ./picture { Side }
+import ./png/writer { Span }
+import ./silhouette
 import ./surface
 
 // A straight stretch of the side, and so a slice of a cone.
@@ -44,7 +46,8 @@ pub type Profile {
   pub readonly length: F64,  // The label's true length down the side.
   pub readonly top: F64,
   pub readonly bottom: F64,
-  pub readonly lowest: F64,  // As far down the photo as any ring dips.
+  pub readonly lowest: F64,             // As far down the photo as any ring dips.
+  pub readonly silhouette: List<Span>,  // The whole bottle's columns, in each row of the photo.
 }
 
 // Lengths that are this close only differ by rounding.
@@ -90,6 +93,7 @@ pub fn Profile.new(bottle: Bottle, photo_width: Side, photo_height: Side) -> Pro
     top: bends[0].0,
     bottom: bends[bends.size - 1].0,
     lowest: bends.map(bend => bend.0 + dip * bend.1).max() else panic("a label has two rings"),
+    silhouette: silhouette.spans(bottle, photo_width, photo_height),
   }
 
   if bottle.bottom > photo_height or profile.lowest > F64(photo_height) + hair {
@@ -232,12 +236,4 @@ pub inline fn Profile.each_sight(
 // Turns a row of the photo into one of the profile's, and back.
 pub fn Profile.mirrored_row(self, y: Int) -> Int {
   if @is_mirrored { -1 - y } else { y }
-}
-
-// Whether a place that the label doesn't reach, outward from one that it does, is beside the
-// bottle. Below the bottom ring, it supposes that the last segment goes on.
-pub fn Profile.is_beside(self, distance: F64, y: F64) -> Bool {
-  last = @segments[@segments.size - 1]
-  lean = @turns_away_at(last).clamp(0.0, 1.0)
-  y < @bottom or last.radius_at(y) < distance * (1.0 - lean * lean).sqrt()
 }

@@ -3,9 +3,18 @@
 import math { tau }
 import random
 import ./bottle { Bottle }
+import ./picture { Pixel }
+import ./png/pictures { Picture }
 
 // Any jar's label fits in a square photo of this size.
 pub const photo_side = 120
+
+pub fn photo_of(color: fn(Int, Int) -> Pixel) -> Picture {
+  pixels = List.filled_by(photo_side * photo_side, i => color(i % photo_side, i / photo_side))
+  Picture { width: photo_side, height: photo_side, pixels }
+}
+
+pub fn gray(level: Int) -> Pixel { [u8(level), u8(level), u8(level), 255] }
 
 // The first ring is the label's top, and the last is its bottom.
 pub data Jar { axis: F64, tilt: F64, rings: List<Ring> }
@@ -44,9 +53,7 @@ pub fn Jar.sine(self) -> F64 { @tilt.to_radians().sin() }
 pub fn Jar.measured(self, above: Int = 0, below: Int = 0) -> Bottle {
   label = "label {@top() + F64(above)} {@bottom() - F64(below)}"
   radii = @rings.map(ring => "radius {ring.height} {ring.radius}\n").join("")
-  bottle.parse("axis {@axis}\n{label}\ntilt {@tilt}\n{radii}") catch e {
-    panic("{e}")
-  }
+  bottle.parse("axis {@axis}\n{label}\ntilt {@tilt}\n{radii}") catch e { panic("{e}") }
 }
 
 fn Jar.ring_above(self, height: F64) -> Int {

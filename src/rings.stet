@@ -1,4 +1,4 @@
-// Measures the blank bottle's light and a cut-out's backdrop for a tilted camera, along its rings.
+// Measures the blank bottle's light for a tilted camera, along its rings.
 //
 // A row of the photo may cross both the label and the lid. So the pixels along each ring are taken
 // as a row for ./lighting, and each of the label's pixels is then compared with the ring that it's
@@ -7,13 +7,13 @@ import parallel
 import ./bottle { subpixels }
 import ./light { Light }
 import ./lighting { Glint, Levels }
-import ./picture { Pixel, Samples, alpha, pixel_at }
-import ./profile { Profile, hair, whole }
+import ./picture { Pixel, Samples, pixel_at }
+import ./profile { Profile, whole }
 import ./surface { Row }
-import ./tiling { Share, Tile, Tiling, depth_of }
+import ./tiling { Tile, Tiling, depth_of }
 
 // The photo's pixels in each of a tiling's rows.
-pub data Photo { rows: [[u8]], samples: Samples }
+pub data Photo { rows: List<[u8]>, samples: Samples }
 
 // The rings of one segment between two heights. They're about a pixel apart in the photo.
 data Hoop { segment: Int, top: F64, bottom: F64 }
@@ -25,8 +25,6 @@ data Ring {
   left: Int,   // The column of its first pixel.
   pixels: List<Pixel>,
   floors: List<Levels>,
-  // The columns where it leaves a cut-out's backdrop, from the left and the right.
-  inside: (Int, Int),
 }
 
 // The lists go from the label's top down. A ring's shades are for its whole width, from its
@@ -95,41 +93,8 @@ fn measure(hoop: Hoop, tiling: Tiling, photo: Photo) -> (Ring, Row, List<Light>)
   )
   (mattes, floors) = lighting.split_ring(pixels, row)
   depth = depth_of(profile, segment, if profile.is_mirrored { hoop.bottom } else { hoop.top })
-  inside = (end_of_backdrop(hoop, -1, tiling, photo), end_of_backdrop(hoop, 1, tiling, photo))
   across = List.filled_by(row.width(), x => nearest(mattes, row.left + x - left))
-  (Ring { depth, left, pixels, floors, inside }, row, across)
-}
-
-// Returns the column at which the backdrop stops, coming in along the hoop's middle ring from the
-// end that's in the direction `outward`, which is -1 or 1.
-fn end_of_backdrop(hoop: Hoop, outward: Int, tiling: Tiling, photo: Photo) -> Int {
-  profile = tiling.profile
-  (segment, reach) =
-    (profile.segments[hoop.segment], profile.half_in_sight(hoop.segment, hoop.middle()))
-  end = whole(profile.axis + F64(outward) * (reach - hair))
-
-  // A ring may go out of sight before it reaches the bottle's edge. The photo's row leads on from
-  // there.
-  var beyond = end
-  end_row = profile.mirrored_row(whole(profile.seen_at(segment, hoop.middle(), reach)))
-  while tiling.share_at(beyond, end_row) > 0 {
-    if photo.has_bottle_at(tiling, beyond, end_row) { return end + outward * picture.max_side }
-    beyond += outward
-  }
-
-  // It looks at every pixel that the ring passes, so that it can't step over a thin wall.
-  var x = end
-  while (F64(x) + 0.5 - profile.axis).abs() < reach + 0.5 {
-    one = profile.seen_at(segment, hoop.middle(), min((F64(x) - profile.axis).abs(), reach))
-    other = profile.seen_at(segment, hoop.middle(), min((F64(x + 1) - profile.axis).abs(), reach))
-    for y in whole(min(one, other))..=whole(max(one, other)) {
-      if photo.has_bottle_at(tiling, x, profile.mirrored_row(y)) { return x }
-    }
-
-    x -= outward
-  }
-
-  x
+  (Ring { depth, left, pixels, floors }, row, across)
 }
 
 fn in_subpixels(length: F64) -> Int { whole(length * F64(subpixels) + 0.5) }
@@ -162,13 +127,8 @@ inline fn filled_row(sample: Sample, tiling: Tiling) -> Int? {
   none
 }
 
-inline fn Photo.at(self, tiling: Tiling, x: Int, y: Int) -> Pixel {
+pub inline fn Photo.at(self, tiling: Tiling, x: Int, y: Int) -> Pixel {
   pixel_at(@rows[y - tiling.top], @samples, x - tiling.rows[y - tiling.top].left)
-}
-
-// Whether the label reaches a pixel, and the photo isn't fully transparent there.
-inline fn Photo.has_bottle_at(self, tiling: Tiling, x: Int, y: Int) -> Bool {
-  tiling.share_at(x, y) > 0 and @at(tiling, x, y)[alpha] > 0
 }
 
 // How one row of the photo is lit.
@@ -218,67 +178,6 @@ pub fn Rings.light_row(
   }
 
   RowLight { shades, glints: lighting.glints_over(bytes, lit_as, samples, floors) }
-}
-
-// Returns the shares in the tiling's row `index`, with none for a cut-out's backdrop.
-pub fn Rings.without_backdrop(
-  self,
-  tiling: Tiling,
-  index: Int,
-  bytes: [u8],
-  samples: Samples,
-) -> List<Share> {
-  require bytes.size == samples * tiling.rows[index].width()
-
-  // Only a fully transparent pixel loses its share, and none gains one.
-  claim result.size == tiling.rows[index].width() and every i, share in result {
-    share == tiling.rows[index].shares[i]
-      or share == 0 and samples == 4 and bytes[4 * i + alpha] == 0
-  }
-
-  row = tiling.rows[index]
-  var shares = copy row.shares, latest: Int? = none
-  if samples == 3 { return shares }
-
-  // It goes in from the left as far as the axis, and then in from the right.
-  middle = whole(tiling.profile.axis) - row.left
-  var reach = 0
-  for step in 0..shares.size {
-    (i, outward) = if step < middle { (step, -1) } else { (shares.size - 1 + middle - step, 1) }
-    if step == middle { reach = 0 }
-    x = row.left + i
-    if row.shares[i] == 0 or bytes[4 * i + alpha] > 0 {
-      reach = 0
-      continue
-    }
-
-    own = @ring_of(row.tiles_in(i, i + 1), latest)
-    latest = own
-    past = @past_the_edge(own, x)
-    if past > 0 or is_beside_bottle(tiling, x + outward, tiling.top + index) { reach = 1 + fringe }
-    if reach > 0 or past == 0 { (shares[i], reach) = (0, max(reach - 1, 0)) }
-  }
-
-  shares
-}
-
-// A ring grazes the bottle's side, and may pass an opaque pixel there while it's still outside. So
-// the backdrop also takes in this many more fully transparent pixels along a row.
-const fringe = 2
-
-// Whether a pixel is off the label because it's beside the bottle, and not just past the last ring.
-fn is_beside_bottle(tiling: Tiling, x: Int, y: Int) -> Bool {
-  profile = tiling.profile
-  tiling.share_at(x, y) == 0
-    and profile.is_beside((F64(x) + 0.5 - profile.axis).abs(), F64(profile.mirrored_row(y)) + 0.5)
-}
-
-// Returns how many columns a pixel is outside the one where its ring meets the bottle. A ring that
-// runs along the backdrop's edge passes pixels from both sides, so those beside it count too.
-fn Rings.past_the_edge(self, own: Int, x: Int) -> Int {
-  var most = -1
-  for ring in @around(own) { most = max(most, max(ring.inside.0 - x, x - ring.inside.1)) }
-  if @rings.is_empty() { 0 } else { most }
 }
 
 // Returns which ring a pixel with these tiles is on. It's quicker if its neighbor's ring is known.

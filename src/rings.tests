@@ -1,16 +1,9 @@
 import random
 import ./png/pictures { Picture }
-import ./rays { Jar, narrowed, photo_side }
+import ./rays { Jar, gray, photo_of, photo_side }
 import ./samples
 
 fn tiling_of(jar: Jar) -> Tiling { Tiling(Profile(jar.measured(), photo_side, photo_side)) }
-
-fn photo_of(color: fn(Int, Int) -> Pixel) -> Picture {
-  pixels = List.filled_by(photo_side * photo_side, i => color(i % photo_side, i / photo_side))
-  Picture { width: photo_side, height: photo_side, pixels }
-}
-
-fn gray(level: Int) -> Pixel { [u8(level), u8(level), u8(level), 255] }
 
 fn rows_of(tiling: Tiling, picture: Picture) -> List<List<u8>> {
   List.filled_by(tiling.rows.size, i => {
@@ -114,80 +107,4 @@ test "a cylinder with upright stripes is lit as it is for a level camera" (seed:
     expect pixel.shine
       == (level.glints.first_where(glint => glint.x == pixel.x - 10)?.shine else lighting.no_shine)
   }
-}
-
-// Returns the pixels that the label would cover, and that are taken for backdrop.
-fn backdrop_of(tiling: Tiling, picture: Picture) -> Set<(Int, Int)> {
-  rows = rows_of(tiling, picture)
-  borrowed = rows.map(row => row[..])
-  rings = Rings(tiling, Photo { rows: borrowed, samples: 4 })
-  var found = Set<(Int, Int)>()
-  for i, row in tiling.rows {
-    for x, share in rings.without_backdrop(tiling, i, rows[i], 4) {
-      if share != row.shares[x] { found.add((row.left + x, tiling.top + i)) }
-    }
-  }
-
-  found
-}
-
-const clear: Pixel = [255, 0, 0, 0]
-
-// A straight or tapered jar, and the same one as it goes on above and below its label.
-fn any_cone(edit rng: random.Rng) -> (Jar, Jar) {
-  (radius, flare) = (30.0 + 5.0 * rng.float(), F64(rng.below(2) * (rng.below(9) - 4)) / 8.0)
-  (axis, tilt) = (58.0 + F64(rng.below(64)) / 16.0, F64(rng.below(900) - 450) / 10.0 + 0.05)
-  [label, whole_jar] = [20.0, 55.0].map(half => {
-    rings = [-half, half].map(y => rays.Ring { height: 60.0 + y, radius: radius + flare * y })
-    Jar { axis, tilt, rings }
-  }) else panic("there are two")
-
-  (label, whole_jar)
-}
-
-fn is_on(jar: Jar, x: Int, y: Int) -> Bool { jar.hit(F64(x) + 0.5, F64(y) + 0.5) is not none }
-
-test "a radius that's a little too large leaves no rim on a cut-out" (seed: Int) {
-  set_time_limit(120s)
-  var rng = random.new(seed)
-  (label, whole_jar) = any_cone(edit rng)
-  (tiling, real) = (tiling_of(label), narrowed(whole_jar, F64(rng.below(12)) / 4.0))
-  photo = photo_of((x, y) => if is_on(real, x, y) { gray(200) } else { clear })
-  backdrop = backdrop_of(tiling, photo)
-  for y in 0..photo_side {
-    for x in 0..photo_side {
-      expect backdrop.has((x, y)) == (tiling.share_at(x, y) > 0 and photo.row(y)[x] == clear)
-    }
-  }
-}
-
-test "fully transparent glass inside a thin wall isn't backdrop" (seed: Int) {
-  set_time_limit(120s)
-  var rng = random.new(seed)
-  (label, whole_jar) = any_cone(edit rng)
-  outer = narrowed(whole_jar, F64(rng.below(12)) / 4.0)
-  inner = narrowed(outer, 3.0)
-  photo = photo_of((x, y) => if is_on(outer, x, y) and not is_on(inner, x, y) {
-    gray(200)
-  } else {
-    clear
-  })
-
-  // In the column where a ring meets the wall, nothing says which side a pixel is on.
-  glass = narrowed(inner, 1.5)
-  expect backdrop_of(tiling_of(label), photo).all(((x, y)) => not is_on(glass, x, y))
-}
-
-test "glass that's seen under a ledge isn't backdrop, though its rings' ends are hidden" {
-  rings = [(30.0, 45.0), (45.0, 45.0), (46.0, 30.0), (90.0, 30.0)].map(
-    ((height, radius)) => rays.Ring { height, radius }
-  )
-  jar = Jar { axis: 60.0, tilt: 30.0, rings }
-  inner = narrowed(jar, 3.0)
-  photo = photo_of((x, y) => {
-    is_wall = is_on(jar, x, y) and (x < 19 or x > 100 or y > 50 and not is_on(inner, x, y))
-    if is_wall { gray(200) } else { clear }
-  })
-
-  expect backdrop_of(tiling_of(jar), photo).all(((x, y)) => not is_on(inner, x, y))
 }

@@ -57,6 +57,16 @@ pub fn Site.columns(self, index: Int) -> Span {
   }
 }
 
+// The columns that the bottle reaches into, in one of the label's rows.
+pub fn Site.outline(self, index: Int) -> Span {
+  require 0 <= index < @height()
+
+  match self {
+    :level(_) => @columns(index)
+    :tilted(tiling) => @columns(index).joined(tiling.profile.silhouette[tiling.top + index])
+  }
+}
+
 // Returns how many columns would go once around the bottle, in artwork with this many rows.
 pub fn Site.girth(self, artwork_height: Side) -> Int {
   match self {

@@ -6,6 +6,7 @@ import ./backdrop { Backdrop }
 import ./band { Band, Bare, are_in_order, bands_follow, rows_before }
 import ./bottle { Bottle }
 import ./canvas { Canvas, lines_of }
+import ./cutout
 import ./front { Front }
 import ./ink
 import ./light { Light }
@@ -15,7 +16,7 @@ import ./paint { Ground }
 import ./picture { Samples }
 import ./png/chunks { Problem }
 import ./png/reader { Png }
-import ./png/writer { Writer }
+import ./png/writer { Span, Writer }
 import ./readability { Percent, Trouble }
 import ./rings { Photo, Rings }
 import ./sampler { Sampler }
@@ -44,7 +45,12 @@ pub fn Studio.new(
   var (backdrop, mattes) = backdrop.read(take photo, site, batch_pixels)
   shades = match edit site {
     :level(surface) => lighting.shades(surface.rows, mattes)
-    :tilted(tiling) => light_along_rings(edit tiling, edit backdrop.bands, backdrop.format.samples)
+    :tilted(tiling) => light_along_rings(
+      edit tiling,
+      edit backdrop.bands,
+      edit backdrop.bodies,
+      backdrop.format.samples,
+    )
   }
 
   Studio { site, backdrop, shades }
@@ -55,17 +61,21 @@ pub fn Studio.new(
 fn light_along_rings(
   edit tiling: Tiling,
   edit bands: [Band],
+  edit bodies: [Span],
   samples: Samples,
 ) -> List<List<Light>> {
-  rows = bands.flat_map(band => List.filled_by(band.rows.size, y => band.on_bottle(y)))
-  rings = Rings(tiling, Photo { rows, samples })
-  shares = parallel.filled_by(rows.size, i => rings.without_backdrop(tiling, i, rows[i], samples))
+  rings = Rings(tiling, photo_in(bands, samples))
   shades = parallel.map_parts(edit bands, List.filled_by(bands.size + 1, i => i), (_, edit one) => {
     List.filled_by(one[0].rows.size, y => one[0].light_row(y, rings, tiling))
   })
 
-  for i, kept in take shares { tiling.rows[i].shares = kept }
+  cutout.remove_backdrop(edit tiling, edit bodies, photo_in(bands, samples))
   shades.flat_map(band => band)
+}
+
+fn photo_in(bands: [Band], samples: Samples) -> Photo {
+  rows = bands.flat_map(band => List.filled_by(band.rows.size, y => band.on_bottle(y)))
+  Photo { rows, samples }
 }
 
 pub fn Studio.wrap(self, artwork: Artwork, marks: [Mark], limit: Percent) -> Wrapped

@@ -98,6 +98,7 @@ fn is_worth_searching(sample: [u8], quick_size: Size) -> Bool {
 pub data Span { from: Size, to: Size } where from <= to
 
 pub fn Span.width(self) -> Size { @to - @from }
+pub fn Span.has(self, x: Int) -> Bool { @from <= x < @to }
 
 // Returns the shortest span that covers both.
 pub fn Span.joined(self, other: Span) -> Span {

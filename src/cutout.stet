@@ -1,0 +1,58 @@
+// Tells a cut-out's backdrop from its clear glass, though both are fully transparent.
+//
+// A row's body runs from the bottle's left wall to its right one, and the rest is backdrop.
+import ./paint { is_backdrop }
+import ./picture { Samples, alpha }
+import ./png/writer { Span }
+import ./profile { whole }
+import ./rings { Photo }
+import ./tiling { TiledRow, Tiling }
+
+// `row` is a whole row of the photo, and the bottle was measured to be inside `outline`.
+pub fn body_of(row: [u8], samples: Samples, outline: Span) -> Span {
+  require outline.to * samples <= row.size
+
+  // It leaves out exactly the fully transparent pixels that run in from either side of the outline.
+  claim outline.covers(result) and every x in outline.from..outline.to {
+    bare = row[outline.from * samples..outline.to * samples]
+    result.has(x) != is_backdrop(bare, samples, x - outline.from)
+  }
+
+  if samples == 3 { return outline }
+
+  var (from, to) = (outline.from, outline.to)
+  while from < to and row[4 * from + alpha] == 0 { from += 1 }
+  while from < to and row[4 * (to - 1) + alpha] == 0 { to -= 1 }
+  Span { from, to }
+}
+
+// Takes the backdrop out of a tiling's shares, given the body in each of its rows.
+//
+// A label dips past the height of its last ring, where the walls may have ended or spread out. So
+// there, clear glass goes on along the axis until it meets something, and the body grows to match.
+pub fn remove_backdrop(edit tiling: Tiling, edit bodies: [Span], photo: Photo) {
+  (axis, count) = (whole(tiling.profile.axis), tiling.rows.size)
+  var was_glass = false
+  for step in 0..count {
+    i = if tiling.profile.is_mirrored { count - 1 - step } else { step }
+    is_past_rings = F64(tiling.profile.mirrored_row(tiling.top + i)) >= tiling.profile.bottom
+    is_clear = photo.at(tiling, axis, tiling.top + i)[alpha] == 0
+    if is_past_rings and was_glass and is_clear and not bodies[i].has(axis) {
+      bodies[i] = Span { from: tiling.rows[i].left, to: tiling.rows[i].right() }
+    }
+
+    was_glass = is_clear and bodies[i].has(axis)
+    keep_only(bodies[i], edit tiling.rows[i])
+  }
+}
+
+fn keep_only(body: Span, edit row: TiledRow) {
+  // Just the pixels outside the body lose their shares, and none gains one.
+  claim row.width() == (old row).width() and every i, share in row.shares {
+    share == if body.has(row.left + i) { (old row).shares[i] } else { 0 }
+  }
+
+  (from, to) = (body.from - row.left, body.to - row.left)
+  row.shares[..from.clamp(0, row.width())].fill(0)
+  row.shares[to.clamp(0, row.width())..].fill(0)
+}
