@@ -939,6 +939,24 @@ test "what's above and below a tilted label doesn't change its light" with scena
   })
 }
 
+test "a highlight that fills a beveled foot doesn't darken the rest of the label" with scenarios {
+  (foot, tilt, first, last) = each((62, 30, 85, 154), (72, 45, 100, 139))
+  beveled = "axis 120\nradius 60 100\nradius 140 100\nradius 160 {foot}\nlabel 60 160\ntilt {tilt}"
+  scenarios.run(main, autostart: false, () => {
+    write_file("labels/en.txt", brand)
+    [white, black] = [white_ink, black_ink].map(ink => {
+      wrap_jar(
+        beveled,
+        (x, _) => if first <= x <= last { pale } else { [60, 60, 60, 255] },
+        (_, _) => ink,
+      )
+    }) else panic("there are two")
+
+    expect is_neutral(white) and white.row(150)[180][0] >= 230
+    expect is_neutral(black) and black.row(150)[180] == black_ink and black.row(150)[120][0] >= 180
+  })
+}
+
 test "a side that faces away hides its artwork and its wording" with scenarios {
   cone = "axis 120\nradius 60 100\nradius 160 50\nlabel 60 160\n"
   wide_is_hidden = "en.png: warning: \"Wide\" curves out of sight\n"
