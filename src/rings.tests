@@ -2,6 +2,7 @@ import random
 import ./png/pictures { Picture }
 import ./rays { Jar, gray, photo_of, photo_side }
 import ./samples
+import ./tiling { full_depth }
 
 fn tiling_of(jar: Jar) -> Tiling { Tiling(Profile(jar.measured(), photo_side, photo_side)) }
 
@@ -61,6 +62,72 @@ test "on any jar, a highlight shines just where it was photographed" (seed: Int)
     // A ring that barely shows may have nothing else in sight to compare the spot with.
     if is_bright and jar.rings.size == 2 and jar.flare(jar.top()).abs() < 0.7 {
       expect light.to_srgb(pixel.shine[0]) == 177
+    }
+  }
+}
+
+// Its side is straight, with a bevel or a ledge at the end that's away from the camera. That's
+// often so steep that it's barely in sight.
+fn any_beveled_jar(edit rng: random.Rng) -> Jar {
+  (tilt, height) = (F64(15 + rng.below(31)), F64(1 + rng.below(20)))
+  cut = min((1.05 - rng.float().powi(2)) * height / tilt.to_radians().sin(), 30.0).round()
+  rings = [(30.0, 40.0), (90.0 - height, 40.0), (90.0, 40.0 - cut)].map(((y, radius)) => rays.Ring {
+    height: y,
+    radius,
+  })
+
+  if rng.below(2) == 0 { return Jar { axis: 60.0, tilt, rings } }
+
+  flipped = rings.reversed().map(ring => rays.Ring { ..ring, height: 120.0 - ring.height })
+  Jar { axis: 60.0, tilt: -tilt, rings: flipped }
+}
+
+// The band is less than half as wide as the jar. It's upright, or narrows with the side.
+test "on any beveled jar, a highlight within the limit leaves white paper nearly white" (
+  seed: Int,
+) {
+  set_time_limit(120s)
+  var rng = random.new(seed)
+  (jar, width, narrows) = (any_beveled_jar(edit rng), 0.9 * rng.float(), rng.below(2) == 0)
+  from = (1.8 - width) * rng.float() - 0.9
+  photo = photo_of((x, y) => {
+    sine = if narrows and jar.hit(F64(x) + 0.5, F64(y) + 0.5) is some(point) {
+      point.angle.sin()
+    } else {
+      (F64(x) + 0.5 - jar.axis) / jar.widest()
+    }
+
+    gray(if from < sine < from + width { 200 } else { 60 })
+  })
+
+  for pixel in light_on(tiling_of(jar), photo) { expect light.to_srgb(pixel.shade) >= 230 }
+}
+
+// One stretch of the side is pale, however many rings it has and however little of them shows.
+test "on any jar, a pale part that's well under a tenth of the label doesn't darken the rest" (
+  seed: Int,
+) {
+  set_time_limit(120s)
+  var rng = random.new(seed)
+  jar = if rng.below(2) == 0 { rays.any_jar(edit rng) } else { any_beveled_jar(edit rng) }
+  tiling = tiling_of(jar)
+  for i in 1..jar.rings.size {
+    [top, bottom] = [i - 1, i].map(k => {
+      jar.depth(jar.rings[k].height) / jar.depth(jar.bottom()) * F64(full_depth)
+    }) else panic("there are two")
+
+    photo = photo_of((x, y) => {
+      if tiling.share_at(x, y) == 0 { return gray(60) }
+      row = tiling.rows[y - tiling.top]
+      tiles = row.tiles_in(x - row.left, x - row.left + 1)
+      gray(
+        if tiles.any(tile => top < F64(tile.top + tile.bottom) / 2.0 < bottom) { 200 } else { 60 }
+      )
+    })
+
+    pixels = light_on(tiling, photo)
+    if 20 * pixels.count(pixel => photo.row(pixel.y)[pixel.x] == gray(200)) < pixels.size {
+      for pixel in pixels { expect light.to_srgb(pixel.shade) >= 230 }
     }
   }
 }
