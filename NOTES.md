@@ -21,7 +21,7 @@
 ## Other rules that a user would notice
 - On a tapered jar, a label's columns run straight down the jar's side, so it has its true proportions at the widest ring and narrows with the jar.
 - The camera is far away. If it's level, a label's top and bottom edges are straight. If it's tilted, they follow their rings, and a pixel that one crosses gets its share of ink.
-- With a tilt, a ring's light is found only as far as it's in sight. A streak's width is still compared with the whole ring's.
+- With a tilt, a ring's light is found only as far as it's in sight. A streak's width is still compared with the whole ring's. In finding where the bottle is best lit, rings count by how much of the photo they cover.
 - With a tilt, a pixel shines only if it's a highlight compared with its own ring and the one on each side, so a liquid's level doesn't glitter. A pixel that the label only partly covers is lit as the nearest that it fills.
 - With a tilt, a pixel that the label covers less than about a hundredth of may be left as photographed.
 - A `tilt` line with no number, or with more than one word after it, is refused as a tilt that's out of range.

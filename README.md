@@ -77,7 +77,7 @@ A ring is a level circle round the bottle. The heights in `radius` and `label` l
 - A pixel of height is 1 / cos(tilt) on the bottle. The artwork spans the label's true length down the side, and has its true proportions at the widest ring.
 - Only what's less than a quarter turn from the middle is painted. Even that is hidden where it faces away from the camera, or is behind another part of the bottle between the label's top and bottom rings. Wording is reported as out of sight if any of it is hidden.
 - Where the radius grows by S for each pixel of height, wording keeps (1 + S sin(tilt) cos A) / √(S² + 1 / cos²(tilt)) of its height. The smallest share anywhere in its box counts. So at 45 degrees, all wording on a straight side is down to 70%.
-- What the next section says of a row holds for each ring. So the lid and the table don't change the label's light, and highlights stay where they were photographed.
+- What the next section says of a row holds for each ring. So the lid and the table don't change the label's light, and highlights stay where they were photographed. A broad reflection that runs out of sight round a beveled foot is only shading there, and counts as a pale strip.
 
 There are two limits:
 
@@ -208,7 +208,7 @@ A tilt of 0 is treated as a level camera. With any other:
 - On drawn jars and boxes, the percentage that's reported is the one that a model in floats gives.
 - On bottles and bands of random colors, a band within the limit shines on black ink and leaves a white label at 230 or more. A broad band past the limit, or a streak that's no brighter than the bottle, only shades the label. Black ink comes out as a mix of white and the photo's color.
 - With a tilt, on drawn jars that have bulges, waists and ledges, a model that follows single rays (src/rays.tests) agrees on what's hidden, on each pixel's share to within 5%, on which part of the artwork it shows, and on the wording's size. Artwork that no ray reaches never shows, a hairline shows wherever it's in sight, and the bottle is bare beside a short label.
-- With a tilt, no pixel outside the label changes its light, a pixel that the label fills shines only if the photo has a highlight there, and a striped cylinder is lit exactly as for a level camera. On drawn cut-outs of any of those shapes, radii that are too large leave no rim, even under the foot, and all clear glass inside the outline gets its label.
+- With a tilt, no pixel outside the label changes its light, a pixel that the label fills shines only if the photo has a highlight there, and a striped cylinder is lit exactly as for a level camera. White paper stays at 230 or more on drawn beveled jars with a highlight within the limit, and on any jar where a stretch of the side that's under a twentieth of the label is pale. On drawn cut-outs of any of those shapes, radii that are too large leave no rim, even under the foot, and all clear glass inside the outline gets its label.
 - Saved pictures have the photo's pixels outside the label, on bottles of any shape. Python's zlib reads back a 24-megapixel batch and pictures of the greatest width and height, each level and tilted, a picture with a short label, and the widest cut-out.
 - A label's picture doesn't depend on the rest of the batch, doesn't replace an input, and is saved whole or not at all.
 - Every box in a label's file is read, whatever the case of its .txt and however its lines end. In drawn folders, each file of boxes is read, is reported or has its label refused.

@@ -112,9 +112,14 @@ pub data Split { mattes: List<Light>, glints: List<Glint> }
 
 // Returns the shade at each pixel of each row, given its matte light.
 pub fn shades(rows: [Row], mattes: [List<Light>]) -> List<List<Light>> {
-  require rows.size > 0, mattes.size == rows.size
+  shades_against(mattes.map(row => row[..]), rows, mattes)
+}
 
-  fully_lit = fully_lit_brightness(mattes)
+// The same, where `seen` is a fair sample of the matte light that's in the photo.
+pub fn shades_against(seen: [[Light]], rows: [Row], mattes: [List<Light>]) -> List<List<Light>> {
+  require seen.size > 0, mattes.size == rows.size
+
+  fully_lit = fully_lit_brightness(seen)
   var shade_of = List.filled(light.full + 1, u16(light.full))
   for matte in 0..fully_lit {
     shade_of[matte] = u16((matte + faint) * light.full / (fully_lit + faint))
@@ -673,7 +678,7 @@ inline fn add_each(mattes: [Light], edit totals: [u32]) {
   for x in 0..totals.size { totals[x] += u32(mattes[x]) }
 }
 
-fn fully_lit_brightness(rows: [List<Light>]) -> Int {
+fn fully_lit_brightness(rows: [[Light]]) -> Int {
   counts = parallel.fold(
     rows.size,
     min(rows.size.ceil_div(256), 4),

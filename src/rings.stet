@@ -15,8 +15,13 @@ import ./tiling { Tile, Tiling, depth_of }
 // The photo's pixels in each of a tiling's rows.
 pub data Photo { rows: List<[u8]>, samples: Samples }
 
-// The rings of one segment between two heights. They're about a pixel apart in the photo.
-data Hoop { segment: Int, top: F64, bottom: F64 }
+// The rings of one segment between two heights, which are at most about a pixel apart.
+data Hoop {
+  segment: Int,
+  top: F64,
+  bottom: F64,
+  thickness: F64,  // How high its middle is in the photo.
+}
 
 fn Hoop.middle(self) -> F64 { (@top + @bottom) / 2.0 }
 
@@ -25,6 +30,8 @@ data Ring {
   left: Int,   // The column of its first pixel.
   pixels: List<Pixel>,
   floors: List<Levels>,
+  thickness: F64,
+  hidden: Int,  // How many columns are out of sight at each end.
 }
 
 // The lists go from the label's top down. A ring's shades are for its whole width, from its
@@ -43,8 +50,25 @@ pub fn Rings.new(tiling: Tiling, photo: Photo) -> Rings {
     mattes.push(matte)
   }
 
-  shades = if rows.is_empty() { [] } else { lighting.shades(rows, mattes) }
+  seen = fair_sample(rings, mattes)
+  shades = if rows.is_empty() { [] } else { lighting.shades_against(seen, rows, mattes) }
   Rings { rings, lefts: rows.map(row => Int(row.left)), shades }
+}
+
+// Returns the matte light in proportion to how much of the photo it covers. Where the side turns
+// away, many rings crowd into a sliver, which one highlight may fill and so pass for a lit side.
+fn fair_sample(rings: [Ring], mattes: [List<Light>]) -> List<[Light]> {
+  thickest = rings.map(ring => ring.thickness).max() else return []
+  var sample = List<[Light]>(), owed = thickest / 2.0
+  for i, ring in rings {
+    owed += ring.thickness
+    if owed >= thickest {
+      sample.push(mattes[i][ring.hidden..mattes[i].size - ring.hidden])
+      owed -= thickest
+    }
+  }
+
+  sample
 }
 
 // If any of a ring is in sight, its middle is.
@@ -54,9 +78,14 @@ fn hoops_in_sight(profile: Profile) -> List<Hoop> {
     segment = profile.segments[index]
     (top, bottom) = (profile.ring_at(segment, 0.0, from), profile.ring_at(segment, 0.0, to))
     count = max(whole(max(bottom - top, to - from) + 0.5), 1)
-    step = (bottom - top) / F64(count)
+    (step, thickness) = ((bottom - top) / F64(count), (to - from) / F64(count))
     for k in 0..count {
-      hoops.push(Hoop { segment: index, top: top + F64(k) * step, bottom: top + F64(k + 1) * step })
+      hoops.push(Hoop {
+        segment: index,
+        top: top + F64(k) * step,
+        bottom: top + F64(k + 1) * step,
+        thickness,
+      })
     }
   })
 
@@ -94,7 +123,9 @@ fn measure(hoop: Hoop, tiling: Tiling, photo: Photo) -> (Ring, Row, List<Light>)
   (mattes, floors) = lighting.split_ring(pixels, row)
   depth = depth_of(profile, segment, if profile.is_mirrored { hoop.bottom } else { hoop.top })
   across = List.filled_by(row.width(), x => nearest(mattes, row.left + x - left))
-  (Ring { depth, left, pixels, floors }, row, across)
+  hidden =
+    whole(segment.radius_at(hoop.middle()) - profile.half_in_sight(hoop.segment, hoop.middle()))
+  (Ring { depth, left, pixels, floors, thickness: hoop.thickness, hidden }, row, across)
 }
 
 fn in_subpixels(length: F64) -> Int { whole(length * F64(subpixels) + 0.5) }
