@@ -1056,6 +1056,57 @@ test "radii that are a little too large leave no rim under a cut-out's foot" wit
   })
 }
 
+// A clear cut-out of that cylinder for a level camera. Its left wall is missing in `gap`'s rows.
+fn two_walls(x: Int, y: Int, gap: (Int, Int)) -> Pixel {
+  if 20 <= x <= 22 and not (gap.0 <= y < gap.1) or 217 <= x <= 219 { wall } else { see_through }
+}
+
+fn brand_is_on_backdrop() -> CommandResult {
+  CommandResult {
+    exit_code: 1,
+    stdout: "en.png: warning: \"Brand\" falls on the photo's backdrop\n",
+  }
+}
+
+test "wording is reported if clear glass was measured inside its walls" with scenarios {
+  scenarios.run(main, autostart: false, () => {
+    write_jar(cylinder_of(97), (x, y) => two_walls(x, y, (0, 0)), (_, _) => red)
+    write_file("labels/en.txt", brand)
+    for options in ["", " --limit 0"] {
+      expect run_command("{command}{options}") == brand_is_on_backdrop()
+      expect saved("out/en.png") == saved("photo.png")
+    }
+
+    // Wording only gets one warning.
+    expect run_command("{command} --limit 100").stdout
+      == "en.png: warning: \"Brand\" is squeezed to 97%, and the limit is 100%\n"
+    write_file("labels/en.txt", "0 20 400 20 Wide")
+    expect run_command(command).stdout == "en.png: warning: \"Wide\" curves out of sight\n"
+  })
+}
+
+test "a gap in a wall is reported only if it crosses the wording" with scenarios {
+  gap = each((0, 0), (100, 110), (99, 100), (70, 80), (80, 81))
+  scenarios.run(main, autostart: false, () => {
+    write_jar(cylinder, (x, y) => two_walls(x, y, gap), (_, _) => red)
+    write_file("labels/en.txt", brand)
+    expect run_command(command)
+      == if 80 <= gap.0 < 100 {
+        brand_is_on_backdrop()
+      } else {
+        CommandResult { stdout: en_is_readable }
+      }
+  })
+}
+
+test "with a tilt, wording is reported on a photo that's all backdrop" with scenarios {
+  scenarios.run(main, autostart: false, () => {
+    write_jar(cylinder_of(each(97, 100), 20), (_, _) => see_through, (_, _) => red)
+    write_file("labels/en.txt", brand)
+    expect run_command(command) == brand_is_on_backdrop()
+  })
+}
+
 test "a bad bleed is refused before the photo is read" with scenarios {
   (bleed, complaint) = each(
     ("-1", "--bleed must be 0 to 32767"),
