@@ -406,3 +406,81 @@ test "at any tilt, a cut-out of any shape that's measured too large has no rim" 
     expect_label_only_inside(inside, cut_out(inside, is_clear), measured)
   }
 }
+
+// The backdrop is a notch that runs in from one side of a white photo. Painting a box in black on
+// the photo without its notch shows where that box falls.
+test "level or tilted, wording is reported just when some of it falls on the backdrop" (seed: Int) {
+  set_time_limit(120s)
+  var rng = random.new(seed), jar = rays.any_jar(edit rng)
+  if rng.below(2) == 0 { jar.tilt = 0.0 }
+  (top, rows, depth, is_left) =
+    (20 + rng.below(70), 1 << rng.below(6), rng.below(100), rng.below(2) == 0)
+  notched = rays.photo_of((x, y) => {
+    from_side = if is_left { x } else { photo_side - 1 - x }
+    if top <= y < top + rows and from_side < depth { [0; 4] } else { [255; 4] }
+  })
+
+  [whole, cut] = [rays.photo_of((_, _) => [255; 4]), notched].map(photo => {
+    Studio(pictures.open(pictures.encode(photo)), jar.measured())
+  }) else panic("there are two")
+
+  // The boxes are near each other, and may be on both sides of the seam.
+  (girth, height) = (jar.girth(12), 12)
+  first = rng.below(girth)
+  marks = List.filled_by(4, number => {
+    (left, row) = ((first + rng.below(girth / 4)) % girth, rng.below(height))
+    (across, down) = (min(girth - left, 4), min(height - row, 4))
+    Mark {
+      name: "{number}",
+      left,
+      top: row,
+      width: 1 + rng.below(across),
+      height: 1 + rng.below(down),
+    }
+  })
+
+  for mark in marks {
+    artwork = pictures.encode(black_box(mark, girth, height))
+    trouble = trouble_with(mark, cut, artwork, marks)
+    if trouble_with(mark, whole, artwork, marks) is some(other) {
+      expect trouble == other
+      continue
+    }
+
+    // A sliver of a box may be too thin to darken its pixel, so the pixels beside that count too.
+    painted = pictures.decode(picture_file(whole, artwork, marks))
+    if trouble is none {
+      expect not has_ink_on_backdrop(painted, notched, reach: 0)
+    } else {
+      expect has_ink_on_backdrop(painted, notched, reach: 1)
+    }
+  }
+}
+
+fn black_box(mark: Mark, width: Int, height: Int) -> Picture {
+  pixels = List<Pixel>.filled_by(width * height, i => {
+    is_inside = 0 <= i % width - mark.left < mark.width and 0 <= i / width - mark.top < mark.height
+    [0, 0, 0, if is_inside { 255 } else { 0 }]
+  })
+
+  Picture { width, height, pixels }
+}
+
+fn trouble_with(mark: Mark, studio: Studio, artwork: [u8], marks: [Mark]) -> Trouble? {
+  file = pictures.open(artwork)
+  wrapped = studio.wrap(Artwork.cut_from(file, 0) else panic("it has no bleed"), marks, 30)
+  wrapped.warnings.first_where(warning => warning.name == mark.name)?.trouble
+}
+
+fn has_ink_on_backdrop(painted: Picture, photo: Picture, reach: Int) -> Bool {
+  for i, pixel in painted.pixels {
+    if pixel == [255; 4] { continue }
+    for down in -reach..=reach {
+      for across in -reach..=reach {
+        if photo.pixels.get(i + down * photo_side + across) == [0; 4] { return true }
+      }
+    }
+  }
+
+  false
+}
