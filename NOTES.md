@@ -7,7 +7,7 @@
 1. At any tilt, every pixel outside the label is exactly as it was photographed, and those above and below it don't change its light.
 2. Artwork that the camera can't see never shows, whether it's on the back, faces away or is behind another part of the bottle.
 3. The marked wording is in the middle of the bottle.
-4. Wording that's squeezed past the limit, hidden or out of sight is always reported, and no other wording is.
+4. Wording that's squeezed past the limit, hidden, out of sight or on a cut-out's backdrop is always reported, and no other wording is.
 5. Artwork that crowds into one pixel is averaged, down and across, so no thin line that the camera can see is skipped.
 6. A highlight within the limit that README.md gives shines on the label, and doesn't blacken the rest of it.
 7. The photo's light never gives black ink a color that the photo doesn't have there.
@@ -24,6 +24,7 @@
 - With a tilt, a ring's light is found only as far as it's in sight. A streak's width is still compared with the whole ring's. In finding where the bottle is best lit, rings count by how much of the photo they cover.
 - With a tilt, a pixel shines only if it's a highlight compared with its own ring and the one on each side, so a liquid's level doesn't glitter. A pixel that the label only partly covers is lit as the nearest that it fills.
 - With a tilt, a pixel that the label covers less than about a hundredth of may be left as photographed.
+- A box falls on the backdrop if any of it is in a backdrop pixel, however thin the sliver and even if the artwork is transparent there.
 - A `tilt` line with no number, or with more than one word after it, is refused as a tilt that's out of range.
 - A photo or a piece of artwork can be at most 65,535 pixels wide and high, bleed included, because the integer tables need a bound.
 - A 16-bit photo is refused, since its pixels couldn't be kept. 16-bit artwork is rounded to 8 bits.

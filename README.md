@@ -34,7 +34,7 @@ That saves a picture for each label in tmp/pictures, and prints:
     # LEFT TOP WIDTH HEIGHT NAME
     333 204 376 60 Day Cream
 
-Wording is reported if any of it is narrower or lower than 50% of its flat size, or the share that `--limit` gives. With `--limit 0`, only wording that's out of sight or hidden is.
+Wording is reported if any of it is narrower or lower than 50% of its flat size, or the share that `--limit` gives. With `--limit 0`, only wording that's out of sight, hidden or on a cut-out's backdrop is.
 
 A .txt in LABELS that belongs to no artwork is reported on standard error, before anything else, unless it's BOTTLE or its name begins with a dot. Every picture is still made.
 
@@ -79,10 +79,7 @@ A ring is a level circle round the bottle. The heights in `radius` and `label` l
 - Where the radius grows by S for each pixel of height, wording keeps (1 + S sin(tilt) cos A) / √(S² + 1 / cos²(tilt)) of its height. The smallest share anywhere in its box counts. So at 45 degrees, all wording on a straight side is down to 70%.
 - What the next section says of a row holds for each ring. So the lid and the table don't change the label's light, and highlights stay where they were photographed. A broad reflection that runs out of sight round a beveled foot is only shading there, and counts as a pale strip.
 
-There are two limits:
-
-- Wording that falls on a cut-out's backdrop isn't reported, with or without a tilt. That's a mistake in measuring.
-- A lid that overhangs the label doesn't hide it, since only the bottle between the label's rings is looked at. The label is painted over the lid.
+A lid that overhangs the label doesn't hide it, since only the bottle between the label's rings is looked at. The label is painted over the lid.
 
 ## How to light the bottle
 
@@ -114,11 +111,15 @@ With a tilt, the rule is the same for each row of the photo, and the edges are t
 
 That rule has limits. A gap in a wall takes those rows out of the label. A gap in the middle of a clear bottle's foot may leave a rim under it. So may anything else that's inside the outline, since it counts as a wall.
 
+Level or tilted, wording that gets no other warning is reported if any of its box falls on the backdrop. The picture is still made.
+
+    en.png: warning: "Brand" falls on the photo's backdrop
+
 Everywhere else the label lies on top of the photo, so it's as opaque as its artwork, even on clear glass. If ink covers a share C of a pixel and the photo's opacity there is A, the opacity becomes C + (1 − C) × A. The color mixes the light of the lit ink and of the photo, as C to (1 − C) × A.
 
 For shade and shine, every pixel counts as it looks on a white page, backdrop included. Each channel is (value × opacity + 255 × (255 − opacity)) / 255, rounded, in the file's own numbers, and the rules above about light hold for the photo as it looks that way. So the color that's hidden in a fully transparent pixel doesn't matter.
 
-A cut-out can't say whether a half-transparent pixel is glass or a soft edge, and it's taken for glass. So measure just inside a soft edge.
+A cut-out can't say whether a half-transparent pixel is glass or a soft edge, and it's taken for glass. So measure just inside a soft edge. But on clear glass, include the walls: if you measure inside them, the glass is taken for backdrop and gets no label.
 
 ## How it works
 
@@ -162,7 +163,8 @@ In the rules below, the artwork is what's left inside the bleed.
 
 **Warnings**
 - Wording is called out of sight exactly when some of it is a quarter turn or more from the middle.
-- Other wording is reported exactly when the curve, the taper or the slope takes it under the limit, in any row of the photo that it touches. The percentage is the smallest that it has, rounded down. Both are exact to a millionth of a percent.
+- Other wording is called squeezed exactly when the curve, the taper or the slope takes it under the limit, in any row of the photo that it touches. The percentage is the smallest that it has, rounded down. Both are exact to a millionth of a percent.
+- Wording with neither warning is reported exactly when some of its box is in a pixel that was found to be backdrop. In each row, those are just the pixels that the painter leaves as backdrop.
 - A label's warnings are for the turn that it's painted with. Each gets a line, and calls for exit code 1. The line's words, and the exit code of a whole batch, are only tested.
 
 **Light**
@@ -189,7 +191,8 @@ A tilt of 0 is treated as a level camera. With any other:
 - That highlights aren't missed and don't darken the label, and that pixels outside the label don't change its light, are only tested.
 - A pixel that's found to be outside the label, or to have no ink, is as photographed. Finding the label's outline is only tested. So is leaving out artwork that faces away or is behind another part of the bottle.
 - In each row, the backdrop that's found is exactly the fully transparent pixels that run in from the outline, and only backdrop is taken out of the label. Finding that outline, and letting clear glass go on past the last ring, are only tested.
-- Wording is called out of sight exactly when some of it is a quarter turn or more from the middle, or was found to be hidden. Other wording is reported exactly when the smallest size that was found for it is under the limit. Finding what's hidden, and those sizes, is only tested.
+- Wording is called out of sight exactly when some of it is a quarter turn or more from the middle, or was found to be hidden. Other wording is called squeezed exactly when the smallest size that was found for it is under the limit. Finding what's hidden, and those sizes, is only tested.
+- Wording with neither warning is reported exactly when it was found to fall on the backdrop. Finding that is only tested.
 - A label's warnings are for the turn that it's painted with, and each gets a line.
 
 ## What's checked as it runs
@@ -206,6 +209,7 @@ A tilt of 0 is treated as a level camera. With any other:
 - On drawn artwork and boxes, with anything in the bleed, the saved file and the report are exactly those of the artwork cropped by hand, level or tilted. The greatest bleed leaves just the middle pixel of the largest artwork.
 - Repainting the back of a label changes nothing, and no hairline on the front is skipped.
 - On drawn jars and boxes, the percentage that's reported is the one that a model in floats gives.
+- On drawn cut-outs, level or tilted, a box is reported if any of its ink would be on the backdrop, and isn't if all of it is over a pixel away. On an empty photo, even a speck of wording is never readable.
 - On bottles and bands of random colors, a band within the limit shines on black ink and leaves a white label at 230 or more. A broad band past the limit, or a streak that's no brighter than the bottle, only shades the label. Black ink comes out as a mix of white and the photo's color.
 - With a tilt, on drawn jars that have bulges, waists and ledges, a model that follows single rays (src/rays.tests) agrees on what's hidden, on each pixel's share to within 5%, on which part of the artwork it shows, and on the wording's size. Artwork that no ray reaches never shows, a hairline shows wherever it's in sight, and the bottle is bare beside a short label.
 - With a tilt, no pixel outside the label changes its light, a pixel that the label fills shines only if the photo has a highlight there, and a striped cylinder is lit exactly as for a level camera. White paper stays at 230 or more on drawn beveled jars with a highlight within the limit, and on any jar where a stretch of the side that's under a twentieth of the label is pale. On drawn cut-outs of any of those shapes, radii that are too large leave no rim, even under the foot, and all clear glass inside the outline gets its label.

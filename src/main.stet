@@ -434,6 +434,7 @@ fn describe(warning: Warning, limit: Percent) -> Text {
   match warning.trouble {
     :out_of_sight => "\"{warning.name}\" curves out of sight"
     :squeezed(size) => "\"{warning.name}\" is squeezed to {size}%, and the limit is {limit}%"
+    :on_backdrop => "\"{warning.name}\" falls on the photo's backdrop"
   }
 }
 

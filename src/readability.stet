@@ -1,17 +1,20 @@
 // Finds the wording that a shopper couldn't read in the finished picture.
 part proofs/readability
 
-import math { pi }
+import math { pi, tau }
+import ./angles { full_turn }
 import ./bottle { Radius, subpixels }
 import ./picture { Side }
-import ./profile { Profile, hair }
+import ./png/writer { Span }
+import ./profile { Profile, hair, whole }
 import ./surface { Row, Surface }
+import ./tiling { Tile, TiledRow, Tiling, block_width, full_depth }
 import ./turn { Turn }
 import ./wording { Mark }
 
 pub type Percent = Int where 0 <= it <= 100
 
-pub type Trouble = out_of_sight | squeezed(to: Percent)
+pub type Trouble = out_of_sight | squeezed(to: Percent) | on_backdrop
 
 // Returns what's wrong with the wording, if any of it is narrower or lower than `limit` percent of
 // its flat size.
@@ -27,6 +30,7 @@ pub fn check(
   // Whatever the limit, wording is called out of sight exactly when some of it is.
   claim (result is some(:out_of_sight)) == not is_between_horizons(mark, turn)
   claim if result is some(:squeezed(size)) { size < limit }
+  claim result is not some(:on_backdrop)
 
   // Wording that's under the limit in any of its rows is reported, and other wording in sight
   // isn't.
@@ -146,6 +150,7 @@ pub fn check_tilted(
   claim (result is some(:out_of_sight))
     == (not is_between_horizons(mark, turn)
       or any piece in pieces_of(mark, turn, profile, artwork_height) { piece.is_hidden })
+  claim result is not some(:on_backdrop)
 
   // Other wording is reported exactly when some of it is under the limit, with its smallest size.
   claim if result is none {
@@ -194,4 +199,124 @@ fn pieces_of(mark: Mark, turn: Turn, profile: Profile, artwork_height: Side) -> 
   }
 
   pieces
+}
+
+// Whether any of the wording is in a pixel that's outside its row's body.
+pub fn is_on_backdrop(
+  mark: Mark,
+  turn: Turn,
+  surface: Surface,
+  bodies: [Span],
+  artwork_height: Side,
+) -> Bool {
+  require bodies.size == surface.rows.size
+  claim result == any i, row in surface.rows {
+    has_some_of(row, mark, surface.length, artwork_height)
+      and meets_backdrop(angles_of(mark, turn), row, bodies[i])
+  }
+
+  ends = angles_of(mark, turn)
+  for i, row in surface.rows {
+    if shows(row, mark, surface.length, artwork_height) and leaves_body(ends, row, bodies[i]) {
+      return true
+    }
+  }
+
+  false
+}
+
+spec fn meets_backdrop(ends: (Int, Int), row: Row, body: Span) -> Bool {
+  any x in 0..row.width() {
+    row.angles.all[x + 1] > ends.0 and row.angles.all[x] < ends.1 and not body.has(row.left + x)
+  }
+}
+
+fn leaves_body(ends: (Int, Int), row: Row, body: Span) -> Bool {
+  claim result == meets_backdrop(ends, row, body)
+
+  first = max(row.angles.count_below(ends.0 + 1) - 1, 0)
+  last = min(row.angles.count_below(ends.1), row.width()) - 1
+  first <= last and not (body.has(row.left + first) and body.has(row.left + last))
+}
+
+// Returns how far the wording's two ends are from the left horizon, in an Angle's units. They're
+// rounded outward.
+fn angles_of(mark: Mark, turn: Turn) -> (Int, Int) {
+  // Wording that's in sight is measured the short way around. The lengths are in quarter columns.
+  claim every lap in -1..=1 {
+    left = 4 * (mark.left + lap * turn.girth) - 2 * turn.middle + turn.girth
+    right = left + 4 * mark.width
+    if 0 < left and right < 2 * turn.girth {
+      result.0 == (left * (full_turn / 4)).floor_div(turn.girth)
+        and result.1 == (right * (full_turn / 4)).ceil_div(turn.girth)
+    }
+  }
+
+  apart = 2 * mark.left - turn.middle
+  lap = if apart > turn.girth { -turn.girth } else if apart < -turn.girth { turn.girth } else { 0 }
+  left = 2 * apart + 4 * lap + turn.girth
+  right = left + 4 * mark.width
+  ((left * (full_turn / 4)).floor_div(turn.girth), (right * (full_turn / 4)).ceil_div(turn.girth))
+}
+
+// This is `is_on_backdrop` for a tilted camera, and wording that's all in sight.
+pub fn is_on_backdrop_tilted(
+  mark: Mark,
+  turn: Turn,
+  tiling: Tiling,
+  bodies: [Span],
+  artwork_height: Side,
+) -> Bool {
+  require bodies.size == tiling.rows.size
+
+  (left, right) = angles_of(mark, turn)
+  box = Tile {
+    left: u32(left),
+    right: u32(right),
+    top: u32(mark.top * full_depth / artwork_height),
+    bottom: u32(((mark.top + mark.height) * full_depth).ceil_div(artwork_height)),
+  }
+
+  // A box that's much smaller than a pixel may slip between the tiles, so its middle is tried too.
+  (x, y) = middle_of(box, tiling.profile)
+  for i, row in tiling.rows {
+    if tiling.top + i == y and not bodies[i].has(x) { return true }
+
+    (from, to) = (bodies[i].from - row.left, bodies[i].to - row.left)
+    if is_in_pixels(box, row, 0, min(from, row.width()))
+        or is_in_pixels(box, row, max(to, 0), row.width()) {
+      return true
+    }
+  }
+
+  false
+}
+
+// Returns the column and the row of the photo that the middle of a box is in.
+fn middle_of(box: Tile, profile: Profile) -> (Int, Int) {
+  share = F64(box.top + box.bottom) / F64(2 * full_depth)
+  depth = profile.length * if profile.is_mirrored { 1.0 - share } else { share }
+  segment = profile.segments[profile.segments.partition_point(above => above.depth <= depth) - 1]
+  height = segment.height_at(depth)
+  across = -segment.radius_at(height) * (tau * F64(box.left + box.right) / F64(2 * full_turn)).cos()
+  (
+    whole(profile.axis + across),
+    profile.mirrored_row(whole(profile.seen_at(segment, height, across))),
+  )
+}
+
+fn is_in_pixels(box: Tile, row: TiledRow, from: Int, to: Int) -> Bool {
+  var x = from
+  while x < to {
+    end = min((x + 1).round_up(block_width), to)
+    if row.bounds[x / block_width] is some(bound)
+        and bound.overlaps(box)
+        and row.tiles_in(x, end).any(tile => tile.overlaps(box)) {
+      return true
+    }
+
+    x = end
+  }
+
+  false
 }

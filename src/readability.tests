@@ -173,7 +173,7 @@ test "at any tilt, wording is reported just as rays find it" (seed: Int) {
     // The points are just inside the box, so they may be a little larger than its corner is.
     size = match check_tilted(mark, turn, profile, artwork_height, 100) {
       some(:squeezed(to)) => to
-      some(:out_of_sight) => panic("it's in sight")
+      some(:out_of_sight) | some(:on_backdrop) => panic("it's in sight")
       none => 100
     }
 

@@ -75,11 +75,48 @@ pub fn Site.girth(self, artwork_height: Side) -> Int {
   }
 }
 
-pub fn Site.check(self, mark: Mark, turn: Turn, artwork_height: Side, limit: Percent) -> Trouble? {
+// `bodies` says where each of the site's rows has the bottle, and not a cut-out's backdrop.
+pub fn Site.check(
+  self,
+  mark: Mark,
+  turn: Turn,
+  bodies: [Span],
+  artwork_height: Side,
+  limit: Percent,
+) -> Trouble? {
+  require mark.left + mark.width <= turn.girth
+
+  // Wording that gets no other warning is reported exactly when some of it is on the backdrop.
+  claim if @check_curve(mark, turn, artwork_height, limit) is some(trouble) {
+    result == trouble
+  } else if @is_on_backdrop(mark, turn, bodies, artwork_height) {
+    result is some(:on_backdrop)
+  } else {
+    result is none
+  }
+
+  if @check_curve(mark, turn, artwork_height, limit) is some(trouble) { return trouble }
+  if @is_on_backdrop(mark, turn, bodies, artwork_height) { :on_backdrop } else { none }
+}
+
+fn Site.check_curve(
+  self,
+  mark: Mark,
+  turn: Turn,
+  artwork_height: Side,
+  limit: Percent,
+) -> Trouble? {
   require mark.left + mark.width <= turn.girth
 
   match self {
     :level(surface) => readability.check(mark, turn, surface, artwork_height, limit)
     :tilted(tiling) => readability.check_tilted(mark, turn, tiling.profile, artwork_height, limit)
+  }
+}
+
+fn Site.is_on_backdrop(self, mark: Mark, turn: Turn, bodies: [Span], artwork_height: Side) -> Bool {
+  match self {
+    :level(surface) => readability.is_on_backdrop(mark, turn, surface, bodies, artwork_height)
+    :tilted(tiling) => readability.is_on_backdrop_tilted(mark, turn, tiling, bodies, artwork_height)
   }
 }

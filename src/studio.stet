@@ -86,13 +86,14 @@ pub fn Studio.wrap(self, artwork: Artwork, marks: [Mark], limit: Percent) -> Wra
     turn = Turn(marks, artwork.width, @site.girth(height))
     result.front.has_columns_of(Front(turn))
       and (every mark in marks {
-        if @site.check(mark, turn, height, limit) is some(trouble) {
+        if @site.check(mark, turn, @backdrop.bodies, height, limit) is some(trouble) {
           result.warnings.has(Warning { name: mark.name, trouble })
         }
       })
       and every warning in result.warnings {
         any mark in marks {
-          mark.name == warning.name and @site.check(mark, turn, height, limit) == warning.trouble
+          mark.name == warning.name
+            and @site.check(mark, turn, @backdrop.bodies, height, limit) == warning.trouble
         }
       }
   }
@@ -108,7 +109,10 @@ pub fn Studio.wrap(self, artwork: Artwork, marks: [Mark], limit: Percent) -> Wra
   })
 
   warnings = marks.filter_map(mark => {
-    Warning { name: mark.name, trouble: try @site.check(mark, turn, height, limit) }
+    Warning {
+      name: mark.name,
+      trouble: try @site.check(mark, turn, @backdrop.bodies, height, limit),
+    }
   })
 
   Wrapped { front, warnings }

@@ -425,7 +425,7 @@ test "level or tilted, wording is reported just when some of it falls on the bac
   }) else panic("there are two")
 
   // The boxes are near each other, and may be on both sides of the seam.
-  (girth, height) = (jar.girth(12), 12)
+  (girth, height) = (whole.site.girth(12), 12)
   first = rng.below(girth)
   marks = List.filled_by(4, number => {
     (left, row) = ((first + rng.below(girth / 4)) % girth, rng.below(height))
@@ -452,7 +452,7 @@ test "level or tilted, wording is reported just when some of it falls on the bac
     if trouble is none {
       expect not has_ink_on_backdrop(painted, notched, reach: 0)
     } else {
-      expect has_ink_on_backdrop(painted, notched, reach: 1)
+      expect trouble == :on_backdrop and has_ink_on_backdrop(painted, notched, reach: 1)
     }
   }
 }
@@ -483,4 +483,24 @@ fn has_ink_on_backdrop(painted: Picture, photo: Picture, reach: Int) -> Bool {
   }
 
   false
+}
+
+test "a speck of wording is never readable on an empty photo, nor on a full one's backdrop" (
+  seed: Int,
+) {
+  set_time_limit(120s)
+  var rng = random.new(seed), jar = rays.any_jar(edit rng)
+  if rng.below(4) == 0 { jar.tilt = 0.0 }
+  for opacity in [u8(0), 255] {
+    photo = rays.photo_of((_, _) => [9, 9, 9, opacity])
+    studio = Studio(pictures.open(pictures.encode(photo)), jar.measured())
+    girth = studio.site.girth(3000)
+    turn = Turn([], girth, girth)
+    for _ in 0..300 {
+      left = girth / 4 + rng.below(girth / 2)
+      mark = Mark { name: "speck", left, top: rng.below(3000), width: 1, height: 1 }
+      trouble = studio.site.check(mark, turn, studio.backdrop.bodies, 3000, 0)
+      expect if opacity == 0 { trouble is not none } else { trouble != :on_backdrop }
+    }
+  }
 }

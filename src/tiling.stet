@@ -17,6 +17,10 @@ pub type Depth = u32 where it <= full_depth
 pub data Tile { left: Angle, right: Angle, top: Depth, bottom: Depth }
   where left < right, top < bottom
 
+pub fn Tile.overlaps(self, other: Tile) -> Bool {
+  @left < other.right and other.left < @right and @top < other.bottom and other.top < @bottom
+}
+
 // How much of a pixel the label's rings cover, in subpixels.
 pub type Share = u16 where it <= subpixels
 
