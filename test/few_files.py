@@ -9,13 +9,14 @@ from pathlib import Path
 EXAMPLE = Path(__file__).resolve().parent.parent / "example"
 
 
-def batch(cores, limit=None):
+def batch(cores, limit=None, inherited=()):
     """Returns the exit code, the report and every file that's left in OUT, and then standard error."""
     shutil.rmtree("out", ignore_errors=True)
     ran = subprocess.run(
         [os.environ["PROGRAM"], EXAMPLE / "jar.png", EXAMPLE / "jar.txt", "labels", "out"],
         env={**os.environ, "STET_CORES": str(cores)},
         preexec_fn=limit and (lambda: resource.setrlimit(resource.RLIMIT_NOFILE, (limit, limit))),
+        pass_fds=inherited,
         capture_output=True,
         text=True,
     )
@@ -31,3 +32,11 @@ assert expected[0] == 0 and len(expected[2]) == 100
 
 found, errors = batch(4, limit=64)
 assert found == expected and not errors, f"{len(found[2])} pictures were made: {errors[-100:]}"
+
+# Whatever starts the program may have used up most of its limit. Eight spare files are enough for one label.
+held = [os.open(os.devnull, os.O_RDONLY) for _ in range(150)]
+for cores in 1, 4, 11, 64:
+    for limit, spare in (11, 8), (24, 21), (64, 61), (64, 8), (128, 125), (150, 30):
+        found, errors = batch(cores, limit, inherited=held[: limit - 3 - spare])
+        assert found == expected, f"{len(found[2])} pictures on {cores} cores with {spare} of {limit} files to spare"
+        assert "labelwrap" not in errors
