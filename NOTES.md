@@ -46,6 +46,7 @@
 - A file of boxes belongs to the artwork with its name, so one that other files only link to is still reported. So is a link to BOTTLE, unless it's the one that's given as BOTTLE. On a disk that ignores case, De.txt belongs to de.png.
 - Files in LABELS whose names begin with a dot are ignored, and a folder with no artwork is an error.
 - A picture from an earlier run is replaced, but it stays if its label is now refused.
+- If few files may be open, fewer labels are made at once. One at a time takes about eight.
 - OUT can't be the same folder as LABELS.
 - Artwork in OUT is reported before any mistake in BOTTLE. If OUT is there but can't be listed, the run is refused, since it might hold artwork.
 - A label is refused if its picture would replace the photo, the bottle, any artwork or any file of boxes, by whatever link that's reached.

@@ -215,6 +215,7 @@ A tilt of 0 is treated as a level camera. With any other:
 - With a tilt, no pixel outside the label changes its light, a pixel that the label fills shines only if the photo has a highlight there, and a striped cylinder is lit exactly as for a level camera. White paper stays at 230 or more on drawn beveled jars with a highlight within the limit, and on any jar where a stretch of the side that's under a twentieth of the label is pale. On drawn cut-outs of any of those shapes, radii that are too large leave no rim, even under the foot, and all clear glass inside the outline gets its label.
 - Saved pictures have the photo's pixels outside the label, on bottles of any shape. Python's zlib reads back a 24-megapixel batch and pictures of the greatest width and height, each level and tilted, a picture with a short label, and the widest cut-out.
 - A label's picture doesn't depend on the rest of the batch, doesn't replace an input, and is saved whole or not at all.
+- A batch of 100 labels gives the same pictures when as few as 11 files may be open, on 1 to 64 cores.
 - Every box in a label's file is read, whatever the case of its .txt and however its lines end. In drawn folders, each file of boxes is read, is reported or has its label refused.
 - With drawn files in OUT, a run is refused exactly when it would replace artwork that has boxes, and then every file is as it was.
 - Damaged files are refused with a message.

@@ -8,6 +8,7 @@ import io
 import printf
 import semaphore
 import tasks
+import unix { Process }
 import ./artwork { Artwork, Bleed }
 import ./bottle
 import ./front { Front }
@@ -80,9 +81,9 @@ fn main() -> u8 {
 
 fn run(job: Job) -> u8 {
   // Until OUT has been checked for artwork, the photo isn't read and no file is changed.
-  claim before set_up(_) { refuse_to_replace_artwork returned _ }
+  claim before set_up(_, _) { refuse_to_replace_artwork returned _ }
   claim before io.make_folders(_, _) { refuse_to_replace_artwork returned _ }
-  claim before make_pictures(_, _, made, _) { refuse_to_replace_artwork(names: made) returned _ }
+  claim before make_pictures(_, _, _, made, _) { refuse_to_replace_artwork(names: made) returned _ }
   claim never uses files except [files.read, io.make_folders, make_pictures]
 
   listed = io.list_names(job.labels)
@@ -93,13 +94,14 @@ fn run(job: Job) -> u8 {
 
   names = artwork_names(job, listed)
   refuse_to_replace_artwork(job, names)
-  studio = set_up(job)
+  plan = plan_work(job, names.size)
+  studio = set_up(job, plan)
   if io.is_same_file(job.labels, job.out) {
     fail refusal(job.out, "the pictures would replace the artwork")
   }
 
   io.make_folders(job.out)
-  outcomes = make_pictures(job, studio, names, find_inputs(job, names, strays, listed))
+  outcomes = make_pictures(job, plan, studio, names, find_inputs(job, names, strays, listed))
   var exit_code = if strays.is_empty() { all_readable } else { some_not_made }
   for i, name in names { exit_code = max(exit_code, report(job, name, outcomes[i])) }
   exit_code
@@ -213,13 +215,13 @@ fn refuse_to_replace_an_input(out_path: Path, job: Job, artwork_path: Path, inpu
   }
 }
 
-fn set_up(job: Job) -> Studio {
+fn set_up(job: Job, plan: Plan) -> Studio {
   measured = bottle.parse(io.read_text(job.bottle)) catch lines.Mistake(mistake) {
     fail refusal(job.bottle, "{mistake}")
   }
 
   {
-    photo = Png(read_in_pieces(job.photo))
+    photo = Png(read_in_pieces(job.photo, plan))
     if photo.layout.depth == 16 {
       photo.check()
       fail refusal(job.photo, "its pixels can't be kept exactly: save it with 8 bits per channel")
@@ -236,9 +238,12 @@ fn set_up(job: Job) -> Studio {
 const piece_size = 1 << 21
 
 // `io.read` deals with whatever else it may be, such as a pipe, or a file that changes meanwhile.
-fn read_in_pieces(path: Path) -> Pieces {
+fn read_in_pieces(path: Path, plan: Plan) -> Pieces {
   pieces = {
-    if io.stat(path) is some(found) and found.kind is :file and found.size > piece_size {
+    if plan.may_start_all_cores
+        and io.stat(path) is some(found)
+        and found.kind is :file
+        and found.size > piece_size {
       read_on_all_cores(io.open(path))
     } else {
       none
@@ -277,14 +282,64 @@ fn Progress.outcomes_so_far(self) -> List<Outcome?> { @outcomes }
 // another label while it waits, until about this many are under way.
 const most_under_way = 32
 
+// The most files that each holds open. A core keeps its own until the program ends.
+const files_per_core = 2
+const files_per_label = 3
+const files_for_runtime = 4  // It opens these partway through a long run.
+
+// How much is done at once, so that the files it needs can all be open.
+data Plan {
+  may_start_all_cores: Bool,
+  core_count: Int,  // How many make pictures.
+  lane_count: Int,  // How many labels each of those may have under way.
+}
+
+fn plan_work(job: Job, label_count: Int) -> Plan {
+  (all_cores, under_way) = (cores.count(), min(label_count, most_under_way))
+  per_busy_core = files_per_core + files_per_label
+  wanted = all_cores * per_busy_core + under_way * files_per_label
+  spare = count_spare_files(job, wanted + files_for_runtime) - files_for_runtime
+  most_cores = (spare / per_busy_core).clamp(1, all_cores)
+  core_count = min(min(most_cores, label_count), cores.most_threads)
+  most_lanes = (spare - most_cores * files_per_core) / files_per_label / core_count
+  Plan {
+    may_start_all_cores: most_cores == all_cores,
+    core_count,
+    lane_count: most_lanes.clamp(1, under_way.ceil_div(core_count)),
+  }
+}
+
+// The runtime complains if the system's limit on open files is reached, so counting stops this far
+// short of it.
+const limit_margin = 8
+
+// Returns how many more files may be open at once, up to `wanted`. It has to try, since any that
+// the program inherited count toward the limit.
+fn count_spare_files(job: Job, wanted: Int) -> Int {
+  var most = wanted, held = List<io.Folder>()
+  if Process.resource_limit(:files) is :ok(limit, _) { most = min(most, limit - limit_margin) }
+
+  // Whatever the failure, having fewer labels under way does no harm.
+  while held.size < most {
+    held.push(io.Folder.open_to_read(job.labels) catch _ { break })
+  }
+
+  held.size
+}
+
 // A core reads one label's artwork at a time, since that may take a lot of memory.
 shared port Reading = semaphore.Semaphore
 
-fn make_pictures(job: Job, studio: Studio, names: [Text], inputs: Inputs) -> List<Outcome> {
-  core_count = min(min(cores.count(), names.size), cores.most_threads)
-  lanes = List.filled(min(names.size, most_under_way).ceil_div(core_count), ())
+fn make_pictures(
+  job: Job,
+  plan: Plan,
+  studio: Studio,
+  names: [Text],
+  inputs: Inputs,
+) -> List<Outcome> {
+  lanes = List.filled(plan.lane_count, ())
   with Labels = Progress { outcomes: names.map(_ => none) } {
-    cores.each(core_count, _ => {
+    cores.each(plan.core_count, _ => {
       with Reading = semaphore.Semaphore.new(1) {
         _ = tasks.map(lanes, _ => while make_next(job, studio, names, inputs) {})
       }

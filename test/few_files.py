@@ -3,17 +3,19 @@
 import os
 import resource
 import shutil
+import struct
 import subprocess
+import zlib
 from pathlib import Path
 
 EXAMPLE = Path(__file__).resolve().parent.parent / "example"
 
 
-def batch(cores, limit=None, inherited=()):
+def batch(cores, limit=None, inherited=(), photo=EXAMPLE / "jar.png"):
     """Returns the exit code, the report and every file that's left in OUT, and then standard error."""
     shutil.rmtree("out", ignore_errors=True)
     ran = subprocess.run(
-        [os.environ["PROGRAM"], EXAMPLE / "jar.png", EXAMPLE / "jar.txt", "labels", "out"],
+        [os.environ["PROGRAM"], photo, EXAMPLE / "jar.txt", "labels", "out"],
         env={**os.environ, "STET_CORES": str(cores)},
         preexec_fn=limit and (lambda: resource.setrlimit(resource.RLIMIT_NOFILE, (limit, limit))),
         pass_fds=inherited,
@@ -40,3 +42,10 @@ for cores in 1, 4, 11, 64:
         found, errors = batch(cores, limit, inherited=held[: limit - 3 - spare])
         assert found == expected, f"{len(found[2])} pictures on {cores} cores with {spare} of {limit} files to spare"
         assert "labelwrap" not in errors
+
+# A large photo is read on many cores, which need files too. This one is padded with a comment.
+small, comment = (EXAMPLE / "jar.png").read_bytes(), b"tEXtComment\0" + b" " * (40 << 20)
+padding = struct.pack(">I", len(comment) - 4) + comment + struct.pack(">I", zlib.crc32(comment))
+Path("large.png").write_bytes(small[:33] + padding + small[33:])
+for cores, limit in (4, 11), (4, 32), (4, 64), (64, 24):
+    assert batch(cores, limit, photo="large.png") == (expected, ""), f"on {cores} cores with {limit} files"
