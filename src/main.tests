@@ -801,6 +801,10 @@ test "a bad tilt is refused before the photo is read" with scenarios {
     ("tilt 45.5", "bottle.txt: line 5: a tilt has to be from -45 to 45 degrees"),
     ("tilt nan", "bottle.txt: line 5: a tilt has to be from -45 to 45 degrees"),
     ("tilt 0\ntilt 12.5", "bottle.txt: line 6: there's already a tilt"),
+    (
+      "tlit 15",
+      "bottle.txt: line 5: expected `axis X`, `radius Y RADIUS`, `label TOP BOTTOM` or `tilt DEGREES`",
+    ),
     ("tilt -45", "photo.png: it isn't a PNG file"),
   )
 
