@@ -816,6 +816,18 @@ test "a bad tilt is refused before the photo is read" with scenarios {
   })
 }
 
+test "an unknown line is told every kind of line that the help gives for BOTTLE" with scenarios {
+  with_shop(() => {
+    write_file("bottle.txt", "unknown 1")
+    (complaint, help) = (run_command(command).stderr, run_command("--help").stdout)
+
+    // They're in backticks, and begin with a small letter where a box's line has a capital.
+    for i, form in help.words().list().join(" ").split('`').list() {
+      if i % 2 == 1 and form[0] is 'a'..='z' { expect complaint.contains("`{form}`") }
+    }
+  })
+}
+
 const pale: Pixel = [200, 200, 200, 255]
 const black_ink: Pixel = [0, 0, 0, 255]
 const white_ink: Pixel = [255; 4]
