@@ -50,7 +50,9 @@ pub fn parse(text: Str) -> Bottle fails Mistake {
         if tilt is not none { fail line.mistake("there's already a tilt") }
         tilt = parse_tilt(line) else fail line.mistake("a tilt has to be from -45 to 45 degrees")
       }
-      else => fail line.mistake("expected `axis X`, `radius Y RADIUS` or `label TOP BOTTOM`")
+      else => fail line.mistake(
+        "expected `axis X`, `radius Y RADIUS`, `label TOP BOTTOM` or `tilt DEGREES`"
+      )
     }
   }
 

@@ -20,7 +20,7 @@ test complaint {
   "label 1 2\nlabel 1 2"                => "line 2: there's already a label"
   "radius 1 2\n\nradius 1.0 3"          => "line 3: there's already a radius at this height"
   "radius 1 0.9"                        => "line 1: a radius has to be at least 1 pixel"
-  "axis"                                => "line 1: expected `axis X`, `radius Y RADIUS` or `label TOP BOTTOM`"
+  "axis"                                => "line 1: expected `axis X`, `radius Y RADIUS`, `label TOP BOTTOM` or `tilt DEGREES`"
 }
 
 test "a number that's out of range is refused" {
