@@ -1,7 +1,7 @@
 # Notes
 
 ## Open questions about the spec
-- What should happen to a box that reaches into the bleed? The ticket doesn't say. For now its label is refused, with the box's line and name, as it would be if the artwork had been cropped by hand or the box were under the seam. Trimming the box instead could call wording readable when part of it is cut off (rule 4).
+None.
 
 ## Rules that must always hold
 1. At any tilt, every pixel outside the label is exactly as it was photographed, and those above and below it don't change its light.

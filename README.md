@@ -121,6 +121,19 @@ For shade and shine, every pixel counts as it looks on a white page, backdrop in
 
 A cut-out can't say whether a half-transparent pixel is glass or a soft edge, and it's taken for glass. So measure just inside a soft edge. But on clear glass, include the walls: if you measure inside them, the glass is taken for backdrop and gets no label.
 
+## What else to watch for
+
+The program doesn't warn of any of these.
+
+- **A pale strip over more than a tenth of the label darkens the rest.** Move the label's top or bottom to leave it out, or retouch it in the photo.
+- **With a tilt, a tapered jar's outline is wider than its rings,** so radii that are read off it put some label on the background. If the outline moves in or out by S for each pixel of height, divide them by √(1 + S² sin²(tilt)).
+- **Radii that are traced in whole pixels at every row widen the artwork and give false warnings,** since each step counts as a slope. Give a radius only where the side bends, or use decimals.
+- **Marking the back's wording turns the front away,** since all of the boxes are centered together. Mark only what should be in the picture.
+- **Tiny wording isn't reported,** since only its squeezing is judged. Look at the picture at the size that shoppers will see.
+- **Artwork that isn't a PNG is passed over,** unless it has a file of boxes to report. Export it as a PNG.
+- **Colors are taken as sRGB, and EXIF orientation is ignored.** Convert the photo and the artwork to sRGB, and save them with their pixels upright.
+- **A tilt takes gigabytes on a 100-megapixel photo,** up to about six. Crop the photo or scale it down before you measure.
+
 ## How it works
 
 Once for the batch, it builds an integer table of the angle at each pixel's edge (src/surface.stet, src/angles.stet). It reads the photo a few rows at a time (src/backdrop.stet), keeps the bottle's part of them (src/band.stet), finds a cut-out's backdrop (src/cutout.stet), splits the light into shading and shine (src/lighting.stet), and compresses everything around the label (src/png/writer.stet). For each label, it cuts off the bleed (src/artwork.stet), chooses the turn (src/turn.stet), keeps the half that faces the camera as runs of one color (src/front.stet), averages what falls in each pixel (src/ink.stet) and lights it (src/paint.stet). Each row is joined to the rest of the photo (src/canvas.stet), compressed (src/png/deflate.stet) and written as it's painted, and a core starts on its next label while the disk syncs.
