@@ -27,23 +27,40 @@ pub fn body_of(row: [u8], samples: Samples, outline: Span) -> Span {
 }
 
 // Takes the backdrop out of a tiling's shares, given the body in each of its rows.
-//
-// A label dips past the height of its last ring, where the walls may have ended or spread out. So
-// there, clear glass goes on along the axis until it meets something, and the body grows to match.
 pub fn remove_backdrop(edit tiling: Tiling, edit bodies: [Span], photo: Photo) {
+  require bodies.size == tiling.rows.size
+
+  // A pixel only loses its share if it's outside the body that was given, and none gains one.
+  claim tiling.rows.size == (old tiling).rows.size
+    and every i, row in tiling.rows { keeps((old bodies)[i], (old tiling).rows[i], row) }
+
+  for i, is_glass in glass_without_walls(tiling, bodies, photo) {
+    edit row = tiling.rows[i]
+    if is_glass { bodies[i] = Span { from: row.left, to: row.right() } }
+    keep_only(bodies[i], edit row)
+  }
+}
+
+spec fn keeps(body: Span, before: TiledRow, after: TiledRow) -> Bool {
+  after.width() == before.width() and every i, share in after.shares {
+    share == before.shares[i] or share == 0 and not body.has(before.left + i)
+  }
+}
+
+// A label dips past the height of its last ring, where the walls may have ended or spread out. So
+// there, clear glass goes on along the axis until it meets something. This says in which rows.
+fn glass_without_walls(tiling: Tiling, bodies: [Span], photo: Photo) -> List<Bool> {
   (axis, count) = (whole(tiling.profile.axis), tiling.rows.size)
-  var was_glass = false
+  var found = List.filled(count, false), was_glass = false
   for step in 0..count {
     i = if tiling.profile.is_mirrored { count - 1 - step } else { step }
     is_past_rings = F64(tiling.profile.mirrored_row(tiling.top + i)) >= tiling.profile.bottom
     is_clear = photo.at(tiling, axis, tiling.top + i)[alpha] == 0
-    if is_past_rings and was_glass and is_clear and not bodies[i].has(axis) {
-      bodies[i] = Span { from: tiling.rows[i].left, to: tiling.rows[i].right() }
-    }
-
-    was_glass = is_clear and bodies[i].has(axis)
-    keep_only(bodies[i], edit tiling.rows[i])
+    found[i] = is_past_rings and was_glass and is_clear and not bodies[i].has(axis)
+    was_glass = is_clear and (found[i] or bodies[i].has(axis))
   }
+
+  found
 }
 
 fn keep_only(body: Span, edit row: TiledRow) {

@@ -61,6 +61,9 @@ pub fn Site.columns(self, index: Int) -> Span {
 pub fn Site.outline(self, index: Int) -> Span {
   require 0 <= index < @height()
 
+  // So a level camera's backdrop is looked for in just the columns that the painter is given.
+  claim result.covers(@columns(index)) and if self is :level(_) { result == @columns(index) }
+
   match self {
     :level(_) => @columns(index)
     :tilted(tiling) => @columns(index).joined(tiling.profile.silhouette[tiling.top + index])
