@@ -123,8 +123,6 @@ A cut-out can't say whether a half-transparent pixel is glass or a soft edge, an
 
 ## What else to watch for
 
-The program doesn't warn of any of these.
-
 - **A pale strip over more than a tenth of the label darkens the rest.** Move the label's top or bottom to leave it out, or retouch it in the photo.
 - **With a tilt, a tapered jar's outline is wider than its rings,** so radii that are read off it put some label on the background. If the outline moves in or out by S for each pixel of height, divide them by √(1 + S² sin²(tilt)).
 - **Radii that are traced in whole pixels at every row widen the artwork and give false warnings,** since each step counts as a slope. Give a radius only where the side bends, or use decimals.
@@ -225,7 +223,7 @@ A tilt of 0 is treated as a level camera. With any other:
 - On drawn cut-outs, level or tilted, a box is reported if any of its ink would be on the backdrop, and isn't if all of it is over a pixel away. On an empty photo, even a speck of wording is never readable.
 - On bottles and bands of random colors, a band within the limit shines on black ink and leaves a white label at 230 or more. A broad band past the limit, or a streak that's no brighter than the bottle, only shades the label. Black ink comes out as a mix of white and the photo's color.
 - With a tilt, on drawn jars that have bulges, waists and ledges, a model that follows single rays (src/rays.tests) agrees on what's hidden, on each pixel's share to within 5%, on which part of the artwork it shows, and on the wording's size. Artwork that no ray reaches never shows, a hairline shows wherever it's in sight, and the bottle is bare beside a short label.
-- With a tilt, no pixel outside the label changes its light, a pixel that the label fills shines only if the photo has a highlight there, and a striped cylinder is lit exactly as for a level camera. White paper stays at 230 or more on drawn beveled jars with a highlight within the limit, and on any jar where a stretch of the side that's under a twentieth of the label is pale. On drawn cut-outs of any of those shapes, radii that are too large leave no rim, even under the foot, and all clear glass inside the outline gets its label.
+- With a tilt, no pixel outside the label changes its light, a pixel that the label fills shines only if the photo has a highlight there, and a striped cylinder is lit exactly as for a level camera. White paper stays at 230 or more on drawn beveled jars with a highlight within the limit, and on drawn jars where a stretch of the side that's under a twentieth of the label is pale. On drawn cut-outs of any of those shapes, radii that are too large leave no rim, even under the foot, and all clear glass inside the outline gets its label.
 - Saved pictures have the photo's pixels outside the label, on bottles of any shape. Python's zlib reads back a 24-megapixel batch and pictures of the greatest width and height, each level and tilted, a picture with a short label, and the widest cut-out.
 - A label's picture doesn't depend on the rest of the batch, doesn't replace an input, and is saved whole or not at all.
 - A batch of 100 labels gives the same pictures when as few as 11 files may be open, on 1 to 64 cores.
