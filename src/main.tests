@@ -1324,3 +1324,115 @@ test "level or tilted, a bleed gives the same file and report as cropping by han
     expect read_file_bytes("out/en.png") == read_file_bytes("by-hand/en.png")
   })
 }
+
+// Runs the command on just these files, and expects it to leave them as they were.
+fn expect_refusal_of(files: [(Str, Str)], message: Str) {
+  scenarios.run(main, autostart: false, () => {
+    for (path, contents) in files { write_file(path, contents) }
+    before = all_files()
+    expect_refusal(command, message)
+    expect all_files() == before
+  })
+}
+
+const junk = "not a picture\n"
+
+test "artwork in OUT is reported before a mistake in BOTTLE" with scenarios {
+  expect_refusal_of(
+    [
+      ("photo.png", junk),
+      ("bottle.txt", "axis wide\n"),
+      ("labels/en.png", junk),
+      ("out/en.png", "artwork\n"),
+      ("out/en.txt", "180 20 40 20 Brand\n"),
+    ],
+    looks_like_artwork("out/en.png"),
+  )
+}
+
+test "a mistake in BOTTLE is reported with its line, before the photo is read" with scenarios {
+  (measurements, mistake): (Text, Text) = each(
+    (
+      "# The tall jar\raxis 120\r\rradius 60 100\rradius 60.0 90\rradius 160 100\rlabel 60 160\r",
+      "line 5: there's already a radius at this height",
+    ),
+    ("{cylinder}tilt 15 degrees\n", "line 5: a tilt has to be from -45 to 45 degrees"),
+    (
+      "axis 120\nradius 60 100\nradius 160 100\nlabel 60.5 160\n",
+      "line 4: expected two whole numbers from 0 to 65535, with the top less than the bottom",
+    ),
+  )
+
+  expect_refusal_of(
+    [("photo.png", junk), ("bottle.txt", measurements), ("labels/en.png", junk)],
+    "bottle.txt: {mistake}",
+  )
+}
+
+test "a folder with only hidden files has no artwork, and no boxes to report" with scenarios {
+  expect_refusal_of(
+    [
+      ("photo.png", junk),
+      ("bottle.txt", cylinder),
+      ("labels/._en.png", junk),
+      ("labels/._de.txt", "0 0 10 10 Name\n"),
+    ],
+    "labels: there are no .png files in this folder",
+  )
+}
+
+test "a second run replaces a picture, unless its label is now refused" with scenarios {
+  with_pale_cylinder(() => {
+    for stem in ["a", "b"] {
+      write_file("labels/{stem}.png", png_of(400, 100, (_, _) => red))
+    }
+
+    expect run_command(command).exit_code == 0
+    first = read_file_bytes("out/a.png") else panic("not saved")
+
+    for stem in ["a", "b"] {
+      write_file("labels/{stem}.png", png_of(400, 100, (_, _) => blue))
+    }
+
+    write_file("labels/a.txt", "junk\n")
+    expect run_command(command) == CommandResult {
+      exit_code: 2,
+      stdout: "b.png: no wording is marked, so none was checked\n",
+      stderr: "labelwrap: labels/a.txt: line 1: expected `LEFT TOP WIDTH HEIGHT NAME`\n",
+    }
+
+    expect read_file_bytes("out/a.png") == first and saved("out/b.png").row(100)[120] == blue
+  })
+}
+
+test "wording at both ends of a label turns its seam to the front" with scenarios {
+  with_pale_cylinder(() => {
+    write_file("labels/a.png", png_of(600, 100, (x, _) => if x < 300 { red } else { blue }))
+    write_file("labels/a.txt", "0 20 40 20 Left\n560 20 40 20 Right\n")
+    expect run_command(command)
+      == CommandResult { stdout: "a.png: all of the marked wording is readable\n" }
+    row = saved("out/a.png").row(100).list()
+    for (first, last, color) in [(20, 104, blue), (106, 133, pale), (135, 219, red)] {
+      expect row[first..last + 1].all(pixel => pixel == color)
+    }
+
+    warnings = ["Left", "Right"].map(name => {
+      "a.png: warning: \"{name}\" is squeezed to 85%, and the limit is 90%\n"
+    })
+
+    expect run_command("{command} --limit 90")
+      == CommandResult { exit_code: 1, stdout: warnings.join("") }
+  })
+}
+
+test "with a bleed, a gap in a wall is reported in just the wording's rows" with scenarios {
+  (row, is_reported) = each((79, false), (80, true), (99, true), (100, false))
+  scenarios.run(main, autostart: false, () => {
+    write_file("photo.png", png_of(240, 240, (x, y) => two_walls(x, y, (row, row + 1))))
+    write_file("bottle.txt", cylinder)
+    write_file("labels/en.png", png_of(420, 120, (_, _) => red))
+    write_file("labels/en.txt", "190 30 40 20 Brand")
+    expect run_command("{command} --bleed 10")
+      == if is_reported { brand_is_on_backdrop() } else { CommandResult { stdout: en_is_readable } }
+  })
+}
