@@ -5,7 +5,6 @@ import cli
 import cores
 import file_changes
 import io
-import printf
 import semaphore
 import tasks
 import unix { Process }
@@ -17,7 +16,8 @@ import ./png/chunks { Problem }
 import ./png/pieces { Pieces }
 import ./png/reader { Png }
 import ./readability { Percent }
-import ./studio { Studio, Warning, Wrapped }
+import ./report { Outcome, Refusal, refusal, refusal_for }
+import ./studio { Studio, Wrapped }
 import ./wording
 
 // Wraps each PNG in the folder LABELS around a bottle, and saves the pictures in the folder OUT.
@@ -45,19 +45,6 @@ Options is cli.Cli {
 
 data Job { photo: Path, bottle: Path, labels: Path, out: Path, limit: Percent, bleed: Bleed }
 
-// What to tell the user about something that couldn't be done.
-data Refusal { message: Text }
-
-fn refusal(path: Path, reason: Str) -> Refusal { Refusal { message: "{path}: {reason}" } }
-
-fn refusal_for(error: io.Error) -> Refusal { Refusal { message: "{error.unquoted()}" } }
-
-type Outcome = checked(List<Warning>) | unmarked | refused(Refusal)
-
-const all_readable: u8 = 0
-const some_unreadable: u8 = 1
-const some_not_made: u8 = 2
-
 fn main() -> u8 {
   options = cli.read<Options>("labelwrap") catch e { return cli.report(e) }
   job = Job {
@@ -70,12 +57,12 @@ fn main() -> u8 {
   }
 
   run(job) catch e {
-    complain(match e {
+    report.complain(match e {
       Refusal(refused) => refused.message
       io.Error(error) => "{error.unquoted()}"
     })
 
-    some_not_made
+    report.some_not_made
   }
 }
 
@@ -89,7 +76,7 @@ fn run(job: Job) -> u8 {
   listed = io.list_names(job.labels)
   strays = stray_boxes(job, listed)
   for name in strays {
-    complain("{job.labels}/{name}: there is no {stem_of(name)}.png for these boxes")
+    report.complain("{job.labels}/{name}: there is no {stem_of(name)}.png for these boxes")
   }
 
   names = artwork_names(job, listed)
@@ -102,8 +89,11 @@ fn run(job: Job) -> u8 {
 
   io.make_folders(job.out)
   outcomes = make_pictures(job, plan, studio, names, find_inputs(job, names, strays, listed))
-  var exit_code = if strays.is_empty() { all_readable } else { some_not_made }
-  for i, name in names { exit_code = max(exit_code, report(job, name, outcomes[i])) }
+  var exit_code = if strays.is_empty() { report.all_readable } else { report.some_not_made }
+  for i, name in names {
+    exit_code = max(exit_code, report.print(name, outcomes[i], job.limit))
+  }
+
   exit_code
 }
 
@@ -453,48 +443,4 @@ fn wrap(
   } catch lines.Mistake(mistake) {
     fail refusal(marks_path, "{mistake}")
   }
-}
-
-// Returns the exit code that this label calls for.
-fn report(job: Job, name: Str, outcome: Outcome) -> u8 {
-  claim result == match outcome {
-    :refused(_) => 2
-    :checked(warnings) if warnings.size > 0 => 1
-    else => 0
-  }
-
-  // Each warning gets a line, and then no line says that all is well.
-  claim if outcome is :checked(warnings) and warnings.size > 0 {
-    say.calls.size == warnings.size and every each in warnings { describe(warning: each) called }
-  }
-
-  match outcome {
-    :refused(refused) => {
-      complain(refused.message)
-      some_not_made
-    }
-    :unmarked => {
-      say("{name}: no wording is marked, so none was checked")
-      all_readable
-    }
-    :checked(warnings) => {
-      if warnings.is_empty() { say("{name}: all of the marked wording is readable") }
-      for warning in warnings { say("{name}: warning: {describe(warning, job.limit)}") }
-      if warnings.is_empty() { all_readable } else { some_unreadable }
-    }
-  }
-}
-
-fn describe(warning: Warning, limit: Percent) -> Text {
-  match warning.trouble {
-    :out_of_sight => "\"{warning.name}\" curves out of sight"
-    :squeezed(size) => "\"{warning.name}\" is squeezed to {size}%, and the limit is {limit}%"
-    :on_backdrop => "\"{warning.name}\" falls on the photo's backdrop"
-  }
-}
-
-fn say(line: Str) { Console.print(printf.replace_control_chars(line)) }
-
-fn complain(message: Str) {
-  io.print_error("labelwrap: {printf.replace_control_chars(message)}")
 }
