@@ -60,8 +60,8 @@ fn main() -> u8 {
 
   run(job) catch e {
     report.complain(match e {
-      Refusal(refused) => refused.message
-      io.Error(error) => "{error.unquoted()}"
+      Refusal(refused) => refused
+      io.Error(error) => refusal_for(error)
     })
 
     report.some_not_made
@@ -72,28 +72,31 @@ fn run(job: Job) -> u8 {
   // Until OUT has been checked for artwork, the photo isn't read and no file is changed.
   claim before set_up(_, _) { refuse_to_replace_artwork returned _ }
   claim before io.make_folders(_, _) { refuse_to_replace_artwork returned _ }
-  claim before make_pictures(_, _, _, made, _) { refuse_to_replace_artwork(names: made) returned _ }
+  claim before make_pictures(_, _, _, made, _) {
+    refuse_to_replace_artwork(labels: made) returned _
+  }
+
   claim never uses files except [files.read, io.make_folders, make_pictures]
 
-  listed = io.list_names(job.labels)
-  strays = stray_boxes(job, listed)
-  for name in strays {
-    report.complain("{job.labels}/{name}: there is no {stem_of(name)}.png for these boxes")
+  listing = list_labels(job)
+  for name in listing.strays { report.complain(stray_refusal(job, name)) }
+  if listing.labels.is_empty() {
+    fail refusal(job.labels, "there are no .png files in this folder")
   }
 
-  names = artwork_names(job, listed)
-  refuse_to_replace_artwork(job, names)
-  plan = plan_work(job, names.size)
+  refuse_to_replace_artwork(job, listing.labels)
+
+  plan = plan_work(job, listing.labels.size)
   studio = set_up(job, plan)
-  if io.is_same_file(job.labels, job.out) {
-    fail refusal(job.out, "the pictures would replace the artwork")
-  }
 
+  refuse_to_save_in_labels(job)
   io.make_folders(job.out)
-  outcomes = make_pictures(job, plan, studio, names, find_inputs(job, names, strays, listed))
-  var exit_code = if strays.is_empty() { report.all_readable } else { report.some_not_made }
-  for i, name in names {
-    exit_code = max(exit_code, report.print(name, outcomes[i], job.limit))
+  inputs = find_inputs(job, listing)
+  outcomes = make_pictures(job, plan, studio, listing.labels, inputs)
+
+  var exit_code = if listing.strays.is_empty() { report.all_readable } else { report.some_not_made }
+  for i, label in listing.labels {
+    exit_code = max(exit_code, report.print(label.name, outcomes[i], job.limit))
   }
 
   exit_code

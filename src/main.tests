@@ -531,8 +531,9 @@ test "a file that the disk can't look up isn't taken for no file"
     bleed: 0,
   }
 
+  listing = list_labels(job)
   FileInfo.stat.answer_next(:failed(:other))
-  expect find_inputs(job, ["en.png"], [], ["en.png"]) fails io.Error { reason: :other, .. }
+  expect find_inputs(job, listing) fails io.Error { reason: :other, .. }
 }
 
 test "a picture that can't be saved is reported, and the others are still made" with scenarios {

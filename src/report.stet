@@ -32,7 +32,7 @@ pub fn print(name: Str, outcome: Outcome, limit: Percent) -> u8 {
 
   match outcome {
     :refused(refused) => {
-      complain(refused.message)
+      complain(refused)
       some_not_made
     }
     :unmarked => {
@@ -57,6 +57,6 @@ fn describe(warning: Warning, limit: Percent) -> Text {
 
 fn say(line: Str) { Console.print(printf.replace_control_chars(line)) }
 
-pub fn complain(message: Str) {
-  io.print_error("labelwrap: {printf.replace_control_chars(message)}")
+pub fn complain(refused: Refusal) {
+  io.print_error("labelwrap: {printf.replace_control_chars(refused.message)}")
 }

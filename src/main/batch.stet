@@ -22,14 +22,14 @@ fn make_pictures(
   job: Job,
   plan: Plan,
   studio: Studio,
-  names: [Text],
+  labels: [Label],
   inputs: Inputs,
 ) -> List<Outcome> {
   lanes = List.filled(plan.lane_count, ())
-  with Labels = Progress { outcomes: names.map(_ => none) } {
+  with Labels = Progress { outcomes: labels.map(_ => none) } {
     cores.each(plan.core_count, _ => {
       with Reading = semaphore.Semaphore.new(1) {
-        _ = tasks.map(lanes, _ => while make_next(job, studio, names, inputs) {})
+        _ = tasks.map(lanes, _ => while make_next(job, studio, labels, inputs) {})
       }
     })
 
@@ -41,13 +41,13 @@ fn make_pictures(
 data Draft { outcome: Outcome, unsaved: Front? = none }
 
 // Returns false if no label was left.
-fn make_next(job: Job, studio: Studio, names: [Text], inputs: Inputs) -> Bool {
+fn make_next(job: Job, studio: Studio, labels: [Label], inputs: Inputs) -> Bool {
   // No picture is saved until its path has been checked against the inputs.
   claim before save_picture(path, _, _) { refuse_to_replace_an_input(out_path: path) returned _ }
 
   next = semaphore.with_permit(Reading, () => {
     index = try Labels.take_next()
-    draft = start_picture(job, studio, names[index], inputs) catch e {
+    draft = start_picture(job, studio, labels[index], inputs) catch e {
       Draft {
         outcome: :refused(match e {
           Refusal(refused) => refused
@@ -63,7 +63,7 @@ fn make_next(job: Job, studio: Studio, names: [Text], inputs: Inputs) -> Bool {
 
   (index, Draft { outcome, unsaved }) = take next else return false
   if take unsaved is some(front) {
-    save_picture("{job.out}/{names[index]}", studio, take front) catch error {
+    save_picture("{job.out}/{labels[index].name}", studio, take front) catch error {
       Labels.record(index, :refused(refusal_for(error)))
       return true
     }
@@ -76,19 +76,19 @@ fn make_next(job: Job, studio: Studio, names: [Text], inputs: Inputs) -> Bool {
 // A front with more runs than this is painted at once, so that a core never has several waiting.
 const most_runs_waiting = 1 << 19
 
-fn start_picture(job: Job, studio: Studio, name: Str, inputs: Inputs) -> Draft {
-  artwork_path: Path = "{job.labels}/{name}"
-  marks_names = inputs.texts.marks_names(name)
-  marks_path: Path = "{job.labels}/{marks_names[0]}"
-  out_path: Path = "{job.out}/{name}"
+fn start_picture(job: Job, studio: Studio, label: Label, inputs: Inputs) -> Draft {
+  artwork_path: Path = "{job.labels}/{label.name}"
+  marks_path: Path = "{job.labels}/{label.boxes_to_try()[0]}"
+  out_path: Path = "{job.out}/{label.name}"
   refuse_to_replace_an_input(out_path, job, artwork_path, inputs)
-  if marks_names.size > 1 {
-    fail refusal(marks_path, "{marks_names[1]} marks the same label")
+  if label.boxes.size > 1 {
+    fail refusal(marks_path, "{label.boxes[1]} marks the same label")
   }
 
   // By now, a link that was broken may lead to another label's picture.
-  if inputs.broken_links.has(name) { fail io.error(artwork_path, :missing) }
-  if inputs.broken_links.has(marks_names[0]) { fail io.error(marks_path, :missing) }
+  for name in [label.name] + label.boxes {
+    if inputs.missing.has(name) { fail io.error("{job.labels}/{name}", :missing) }
+  }
 
   (wrapped, is_marked) = {
     file = Png(Pieces([io.read(artwork_path)]))

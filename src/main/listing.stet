@@ -1,28 +1,43 @@
 // Matches the artwork in LABELS with its files of boxes, by their names.
 part of main
 
-// Leaves out hidden files, such as the ._NAME.png that a Mac adds.
-fn names_ending(ending: Str, listed: [Text]) -> List<Text> {
-  listed.filter(name => has_ending(name, ending) and not name.starts_with("."))
+// What's in LABELS. The strays are the files of boxes that belong to no artwork.
+data Listing { labels: List<Label>, strays: List<Text> }
+
+// The names of some artwork, and of the files of boxes that are listed beside it.
+data Label { name: Text, boxes: List<Text> }
+
+// If none is listed it's still worth trying NAME.txt, which some disks find in another spelling.
+fn Label.boxes_to_try(self) -> List<Text> {
+  if @boxes.is_empty() { ["{stem_of(@name)}.txt"] } else { @boxes }
 }
 
-fn artwork_names(job: Job, listed: [Text]) -> List<Text> {
+fn list_labels(job: Job) -> Listing {
+  listed = io.list_names(job.labels)
   names = names_ending(".png", listed)
-  if names.is_empty() {
-    fail refusal(job.labels, "there are no .png files in this folder")
-  }
-
-  names
-}
-
-// The files of boxes that belong to no artwork.
-fn stray_boxes(job: Job, listed: [Text]) -> List<Text> {
-  stems = Set.of(names_ending(".png", listed).map(stem_of))
-  names_ending(".txt", listed).filter(name => {
+  stems = Set.of(names.map(stem_of))
+  strays = names_ending(".txt", listed).filter(name => {
     // If the disk can't say, it's safer to report the file.
     has_artwork = stems.has(stem_of(name)) or (finds_artwork(job, name) catch _ { false })
     not has_artwork and not (is_bottle(job, "{job.labels}/{name}") catch _ { false })
   })
+
+  Listing { labels: with_boxes(names, listed), strays }
+}
+
+fn stray_refusal(job: Job, name: Str) -> Refusal {
+  Refusal { message: "{job.labels}/{name}: there is no {stem_of(name)}.png for these boxes" }
+}
+
+// Gives each name the files of boxes that it has among those that are listed in a folder.
+fn with_boxes(names: [Text], listed: [Text]) -> List<Label> {
+  by_stem = names_ending(".txt", listed).group_by(stem_of)
+  names.map(name => Label { name, boxes: by_stem.get(stem_of(name)) else [] })
+}
+
+// Leaves out hidden files, such as the ._NAME.png that a Mac adds.
+fn names_ending(ending: Str, listed: [Text]) -> List<Text> {
+  listed.filter(name => has_ending(name, ending) and not name.starts_with("."))
 }
 
 // A disk that ignores case finds de.png as De.png, and so reads De.txt for it too.
@@ -40,16 +55,3 @@ fn is_bottle(job: Job, path: Path) -> Bool {
 fn has_ending(name: Str, ending: Str) -> Bool { name.bytes.ends_with_no_case_ascii(ending) }
 
 fn stem_of(name: Str) -> Text { name.cut_last('.').0 }
-
-// The names in a folder that end in .txt.
-type Texts { by_stem: Map<Text, List<Text>> }
-
-fn Texts.new(listed: [Text]) -> Texts {
-  Texts { by_stem: listed.filter(name => has_ending(name, ".txt")).group_by(stem_of) }
-}
-
-// If none is listed it's still worth trying NAME.txt, which some disks find in another spelling.
-fn Texts.marks_names(self, artwork_name: Str) -> List<Text> {
-  stem = stem_of(artwork_name)
-  @by_stem.get(stem) else ["{stem}.txt"]
-}

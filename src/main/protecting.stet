@@ -3,34 +3,39 @@ part of main
 
 // A picture has no boxes, so a file in OUT that does is taken for artwork. LABELS and OUT may have
 // been swapped.
-fn refuse_to_replace_artwork(job: Job, names: [Text]) {
+fn refuse_to_replace_artwork(job: Job, labels: [Label]) {
   // If OUT is a file, or is LABELS itself, it gets a refusal of its own later.
   if io.stat(job.out)?.kind != :folder or io.is_same_file(job.labels, job.out) { return }
 
-  texts = Texts(io.list_names(job.out))
-  for name in names {
-    has_boxes = texts.marks_names(name).any(marks_name => {
-      marks_path: Path = "{job.out}/{marks_name}"
-      io.exists(marks_path) and not is_bottle(job, marks_path)
+  for in_out in with_boxes(labels.map(label => label.name), io.list_names(job.out)) {
+    has_boxes = in_out.boxes_to_try().any(name => {
+      boxes_path: Path = "{job.out}/{name}"
+      io.exists(boxes_path) and not is_bottle(job, boxes_path)
     })
 
-    if has_boxes and io.exists("{job.out}/{name}") {
-      fail refusal("{job.out}/{name}", "this looks like artwork, since it has a file of boxes")
+    out_path: Path = "{job.out}/{in_out.name}"
+    if has_boxes and io.exists(out_path) {
+      fail refusal(out_path, "this looks like artwork, since it has a file of boxes")
     }
+  }
+}
+
+fn refuse_to_save_in_labels(job: Job) {
+  if io.is_same_file(job.labels, job.out) {
+    fail refusal(job.out, "the pictures would replace the artwork")
   }
 }
 
 // The labels' files before any picture is saved. Some may be links to where a picture would go.
 type Inputs {
-  texts: Texts,
   ids: Set<(Int, Int)> = Set(),  // Each one's device and inode, by whatever link it's reached.
-  broken_links: Set<Text> = Set(),
+  missing: Set<Text> = Set(),    // The names that lead to no file.
 }
 
-fn find_inputs(job: Job, names: [Text], strays: [Text], listed: [Text]) -> Inputs {
-  var inputs = Inputs { texts: Texts(listed) }
-  in_folder = Set.of(listed)
-  for name in names + strays + names.flat_map(artwork => inputs.texts.marks_names(artwork)) {
+fn find_inputs(job: Job, listing: Listing) -> Inputs {
+  var inputs = Inputs {}
+  artworks = listing.labels.map(label => label.name)
+  for name in artworks + listing.strays + listing.labels.flat_map(label => label.boxes_to_try()) {
     // A link may leave LABELS and come back. The limits still decide where it may end.
     path: Path = "{job.labels}/{name}"
     found = io.stat(path.any_links()) catch e {
@@ -41,8 +46,8 @@ fn find_inputs(job: Job, names: [Text], strays: [Text], listed: [Text]) -> Input
 
     if found is some(file) {
       inputs.ids.add((file.device, file.inode))
-    } else if in_folder.has(name) {
-      inputs.broken_links.add(name)
+    } else {
+      inputs.missing.add(name)
     }
   }
 
