@@ -1,7 +1,7 @@
 // labelwrap PHOTO BOTTLE LABELS OUT
 //
 // Only this module reads and writes files. `run` has the steps, and each part has one job.
-part main/listing, main/protecting, main/planning, main/setting_up, main/batch
+part main/listing, main/protecting, main/planning, main/setting_up, main/batch, main/label
 
 import cli
 import cores

@@ -60,3 +60,10 @@ fn refuse_to_replace_an_input(out_path: Path, job: Job, artwork_path: Path, inpu
     fail refusal(out_path, "the picture would replace an input")
   }
 }
+
+// By now, a link that was broken may lead to another label's picture.
+fn refuse_broken_links(job: Job, label: Label, inputs: Inputs) {
+  for name in [label.name] + label.boxes {
+    if inputs.missing.has(name) { fail io.error("{job.labels}/{name}", :missing) }
+  }
+}
