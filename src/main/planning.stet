@@ -19,17 +19,21 @@ data Plan {
 
 fn plan_work(job: Job, label_count: Int) -> Plan {
   (all_cores, under_way) = (cores.count(), min(label_count, most_under_way))
-  per_busy_core = files_per_core + files_per_label
-  wanted = all_cores * per_busy_core + under_way * files_per_label
+
+  // That many labels are shared out among the cores, and rounding up may give each one more.
+  wanted = all_cores * files_per_core + (under_way + all_cores) * files_per_label
   spare = count_spare_files(job, wanted + files_for_runtime) - files_for_runtime
-  most_cores = (spare / per_busy_core).clamp(1, all_cores)
+
+  // A core is only started if it can have a label open too. One is tried however few files are
+  // left.
+  most_cores = (spare / (files_per_core + files_per_label)).clamp(1, all_cores)
   core_count = min(min(most_cores, label_count), cores.most_threads)
-  most_lanes = (spare - most_cores * files_per_core) / files_per_label / core_count
-  Plan {
-    may_start_all_cores: most_cores == all_cores,
-    core_count,
-    lane_count: most_lanes.clamp(1, under_way.ceil_div(core_count)),
-  }
+
+  // Reading the photo may start all of those cores, even if fewer make pictures. The lanes share
+  // the files that they leave.
+  most_labels = (spare - most_cores * files_per_core) / files_per_label
+  lane_count = (most_labels / core_count).clamp(1, under_way.ceil_div(core_count))
+  Plan { may_start_all_cores: most_cores == all_cores, core_count, lane_count }
 }
 
 // The runtime complains if the system's limit on open files is reached, so counting stops this far
