@@ -7,8 +7,9 @@ import ./picture
 import ./png/chunks { Problem }
 import ./png/layout { Layout }
 import ./png/reader { Inflater, Png }
-import ./png/writer { Format, Span, Strip }
+import ./png/writer { Format, Strip }
 import ./site { Site }
+import ./span { Span }
 
 // Each list goes from the top down.
 pub data Backdrop {

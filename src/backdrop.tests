@@ -5,8 +5,9 @@ import ./lighting { Glint }
 import ./picture { Pixel }
 import ./png/chunks
 import ./png/pictures { Picture }
-import ./png/writer { Span }
+import ./png/writer
 import ./samples
+import ./span { Span }
 
 fn read_file(file: [u8]) -> (Backdrop, List<List<Light>>) {
   photo = pictures.open(file)

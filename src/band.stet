@@ -1,10 +1,11 @@
 // What's kept of the photo's rows that have the label.
-import ./lighting { Glint, Split }
 import ./light { Light }
+import ./lighting { Glint, Split }
 import ./picture { Samples }
-import ./png/writer { Format, Gap, Span, row_of, up_line }
+import ./png/writer { Format, Gap, row_of, up_line }
 import ./rings { Rings, RowLight }
 import ./site { Site }
+import ./span { Span }
 import ./tiling { Tiling }
 
 // One row.

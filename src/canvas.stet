@@ -4,7 +4,8 @@
 // only right if no picture differs from the photo there or just above it.
 import ./band { Bare }
 import ./picture { Samples }
-import ./png/writer { Span, Writer, up_line }
+import ./png/writer { Writer, up_line }
+import ./span { Span }
 
 // The two buffers have room for whole rows, but only the kept columns are filled in.
 pub data Canvas {

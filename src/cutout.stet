@@ -3,9 +3,9 @@
 // A row's body runs from the bottle's left wall to its right one, and the rest is backdrop.
 import ./paint { is_backdrop }
 import ./picture { Samples, alpha }
-import ./png/writer { Span }
 import ./profile { whole }
 import ./rings { Photo }
+import ./span { Span }
 import ./tiling { TiledRow, Tiling }
 
 // `row` is a whole row of the photo, and the bottle was measured to be inside `outline`.

@@ -8,8 +8,8 @@ import math { tau }
 import ./bottle { Bottle, in_pixels }
 import ./lines { Mistake }
 import ./picture { Side }
-import ./png/writer { Span }
 import ./silhouette
+import ./span { Span }
 import ./surface
 
 // A straight stretch of the side, and so a slice of a cone.
@@ -46,8 +46,9 @@ pub type Profile {
   pub readonly length: F64,  // The label's true length down the side.
   pub readonly top: F64,
   pub readonly bottom: F64,
-  pub readonly lowest: F64,             // As far down the photo as any ring dips.
-  pub readonly silhouette: List<Span>,  // The whole bottle's columns, in each row of the photo.
+  pub readonly lowest: F64,  // As far down the photo as any ring dips.
+  // The whole bottle's columns, in each row of the photo.
+  pub readonly silhouette: List<Span>,
 }
 
 // Lengths that are this close only differ by rounding.

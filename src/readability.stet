@@ -5,8 +5,8 @@ import math { pi, tau }
 import ./angles { full_turn }
 import ./bottle { Radius, subpixels }
 import ./picture { Side }
-import ./png/writer { Span }
 import ./profile { Profile, hair, whole }
+import ./span { Span }
 import ./surface { Row, Surface }
 import ./tiling { Tile, TiledRow, Tiling, block_width, full_depth }
 import ./turn { Turn }

@@ -4,8 +4,8 @@
 // that's wider than the ring at the same height, and may be set by one that's beyond the label.
 import ./bottle { Bottle, in_pixels }
 import ./picture { Side }
-import ./png/writer { Span }
 import ./profile { hair }
+import ./span { Span }
 
 // Returns the columns that the bottle reaches into, halfway down each of the photo's rows. Its side
 // is taken to go straight on past the first and last radii.

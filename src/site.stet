@@ -3,9 +3,9 @@
 import ./bottle { Bottle }
 import ./lines { Mistake }
 import ./picture { Edge, Side }
-import ./png/writer { Span }
 import ./profile { Profile }
 import ./readability { Percent, Trouble }
+import ./span { Span }
 import ./surface { Surface }
 import ./tiling { Tiling }
 import ./turn { Turn }

@@ -16,11 +16,12 @@ import ./paint { Ground }
 import ./picture { Samples }
 import ./png/chunks { Problem }
 import ./png/reader { Png }
-import ./png/writer { Span, Writer }
+import ./png/writer { Writer }
 import ./readability { Percent, Trouble }
 import ./rings { Photo, Rings }
 import ./sampler { Sampler }
 import ./site { Site }
+import ./span { Span }
 import ./tiling { Tiling }
 import ./turn { Turn }
 import ./wording { Mark }

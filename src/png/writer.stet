@@ -3,6 +3,7 @@
 // pixels that differ.
 import gzip
 import ../picture { Samples, Side }
+import ../span { Span }
 import ./chunks
 import ./deflate { Deflater }
 import ./filters { Filter }
@@ -94,20 +95,8 @@ fn is_worth_searching(sample: [u8], quick_size: Size) -> Bool {
   8 * blocks_of(sample, :default).size < 7 * quick_size
 }
 
-// The pixels of a row that may differ between pictures, or be below one that does.
-pub data Span { from: Size, to: Size } where from <= to
-
-pub fn Span.width(self) -> Size { @to - @from }
-pub fn Span.has(self, x: Int) -> Bool { @from <= x < @to }
-
-// Returns the shortest span that covers both.
-pub fn Span.joined(self, other: Span) -> Span {
-  Span { from: min(@from, other.from), to: max(@to, other.to) }
-}
-
-pub fn Span.covers(self, other: Span) -> Bool { @from <= other.from and other.to <= @to }
-
-// The filtered bytes from the end of one span to the start of the next.
+// The filtered bytes from the end of one row's span to the start of the next. Here a row's span has
+// the pixels that may differ between pictures, or be below one that does.
 pub type Gap {
   bytes: List<u8>,
   is_compressed: Bool,

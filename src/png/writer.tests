@@ -1,6 +1,7 @@
 import random
 import ../picture { Pixel }
 import ../samples
+import ../span { Span }
 import ./pictures { Picture }
 import ./pieces { Pieces }
 
