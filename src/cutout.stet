@@ -4,7 +4,7 @@
 import ./paint { is_backdrop }
 import ./picture { Samples, alpha }
 import ./profile { whole }
-import ./rings { Photo }
+import ./rings { TiledPhoto }
 import ./span { Span }
 import ./tiling { TiledRow, Tiling }
 
@@ -27,7 +27,7 @@ pub fn body_of(row: [u8], samples: Samples, outline: Span) -> Span {
 }
 
 // Takes the backdrop out of a tiling's shares, given the body in each of its rows.
-pub fn remove_backdrop(edit tiling: Tiling, edit bodies: [Span], photo: Photo) {
+pub fn remove_backdrop(edit tiling: Tiling, edit bodies: [Span], photo: TiledPhoto) {
   require bodies.size == tiling.rows.size
 
   // A pixel only loses its share if it's outside the body that was given, and none gains one.
@@ -49,7 +49,7 @@ spec fn keeps(body: Span, before: TiledRow, after: TiledRow) -> Bool {
 
 // A label dips past the height of its last ring, where the walls may have ended or spread out. So
 // there, clear glass goes on along the axis until it meets something. This says in which rows.
-fn glass_without_walls(tiling: Tiling, bodies: [Span], photo: Photo) -> List<Bool> {
+fn glass_without_walls(tiling: Tiling, bodies: [Span], photo: TiledPhoto) -> List<Bool> {
   (axis, count) = (whole(tiling.profile.axis), tiling.rows.size)
   var found = List.filled(count, false), was_glass = false
   for step in 0..count {

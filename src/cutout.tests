@@ -14,7 +14,7 @@ fn backdrop_of(tiling: Tiling, picture: Picture) -> Set<(Int, Int)> {
   lines = List.filled_by(count, i => samples.bytes_of(picture.row(tiling.top + i), 4))
   rows = List.filled_by(count, i => lines[i][4 * tiling.rows[i].left..4 * tiling.rows[i].right()])
   var kept = copy tiling, bodies = List.filled_by(count, i => body_of(lines[i], 4, site.outline(i)))
-  remove_backdrop(edit kept, edit bodies, Photo { rows, samples: 4 })
+  remove_backdrop(edit kept, edit bodies, TiledPhoto { rows, samples: 4 })
   var found = Set<(Int, Int)>()
   for i, row in tiling.rows {
     for x, share in kept.rows[i].shares {

@@ -13,7 +13,7 @@ import ./surface { Row }
 import ./tiling { Tile, Tiling, depth_of }
 
 // The photo's pixels in each of a tiling's rows.
-pub data Photo { rows: List<[u8]>, samples: Samples }
+pub data TiledPhoto { rows: List<[u8]>, samples: Samples }
 
 // The rings of one segment between two heights, which are at most about a pixel apart.
 data Hoop {
@@ -38,7 +38,7 @@ data Ring {
 // `lefts`.
 pub type Rings { rings: List<Ring>, lefts: List<Int>, shades: List<List<Light>> }
 
-pub fn Rings.new(tiling: Tiling, photo: Photo) -> Rings {
+pub fn Rings.new(tiling: Tiling, photo: TiledPhoto) -> Rings {
   var measured = parallel.map(hoops_in_sight(tiling.profile), hoop => measure(hoop, tiling, photo))
   if tiling.profile.is_mirrored { measured.reverse() }
 
@@ -97,7 +97,7 @@ data Sample { x: Int, y: Int }
 
 // Also returns the ring as a row, and the matte light all across that. It's none if too little of
 // the ring is in sight.
-fn measure(hoop: Hoop, tiling: Tiling, photo: Photo) -> (Ring, Row, List<Light>)? {
+fn measure(hoop: Hoop, tiling: Tiling, photo: TiledPhoto) -> (Ring, Row, List<Light>)? {
   (profile, segment) = (tiling.profile, tiling.profile.segments[hoop.segment])
   samples = samples_along(hoop, tiling)
   if samples.is_empty() { return none }
@@ -158,7 +158,7 @@ inline fn filled_row(sample: Sample, tiling: Tiling) -> Int? {
   none
 }
 
-pub inline fn Photo.at(self, tiling: Tiling, x: Int, y: Int) -> Pixel {
+pub inline fn TiledPhoto.at(self, tiling: Tiling, x: Int, y: Int) -> Pixel {
   pixel_at(@rows[y - tiling.top], @samples, x - tiling.rows[y - tiling.top].left)
 }
 

@@ -18,7 +18,7 @@ data LitPixel { x: Int, y: Int, shade: Light, shine: [Light; 3] }
 fn light_on(tiling: Tiling, picture: Picture) -> List<LitPixel> {
   rows = rows_of(tiling, picture)
   borrowed = rows.map(row => row[..])
-  rings = Rings(tiling, Photo { rows: borrowed, samples: 4 })
+  rings = Rings(tiling, TiledPhoto { rows: borrowed, samples: 4 })
   var pixels = List<LitPixel>()
   for i, row in tiling.rows {
     lit = rings.light_row(tiling, i, rows[i], 4)

@@ -2,7 +2,7 @@
 // `Studio.new`, and each label of a batch only reads it.
 import parallel
 import ./artwork { Artwork }
-import ./backdrop { Backdrop }
+import ./prepared { Prepared }
 import ./band { Band, Bare, are_in_order, bands_follow, rows_before }
 import ./bottle { Bottle }
 import ./canvas { Canvas, lines_of }
@@ -18,7 +18,7 @@ import ./png/chunks { Problem }
 import ./png/reader { Png }
 import ./png/writer { Writer }
 import ./readability { Percent, Trouble }
-import ./rings { Photo, Rings }
+import ./rings { TiledPhoto, Rings }
 import ./sampler { Sampler }
 import ./site { Site }
 import ./span { Span }
@@ -26,7 +26,7 @@ import ./tiling { Tiling }
 import ./turn { Turn }
 import ./wording { Mark }
 
-pub type Studio { site: Site, backdrop: Backdrop, shades: List<List<Light>> }
+pub type Studio { site: Site, photo: Prepared, shades: List<List<Light>> }
 
 pub data Warning { name: Text, trouble: Trouble }
 
@@ -34,27 +34,23 @@ pub data Warning { name: Text, trouble: Trouble }
 pub data Wrapped { front: Front, warnings: List<Warning> }
 
 pub fn Studio.new(
-  take photo: Png,
+  take file: Png,
   bottle: Bottle,
-  batch_pixels: Int = backdrop.best_batch_pixels,
+  batch_pixels: Int = prepared.best_batch_pixels,
 ) -> Studio fails Mistake | Problem {
-  var site = Site(bottle, photo.layout.width, photo.layout.height) catch mistake {
-    photo.check()  // Damage to a file is reported before anything else.
+  var site = Site(bottle, file.layout.width, file.layout.height) catch mistake {
+    file.check()  // Damage to a file is reported before anything else.
     fail mistake
   }
 
-  var (backdrop, mattes) = backdrop.read(take photo, site, batch_pixels)
+  var (photo, mattes) = prepared.read(take file, site, batch_pixels)
   shades = match edit site {
     :level(surface) => lighting.shades(surface.rows, mattes)
-    :tilted(tiling) => light_along_rings(
-      edit tiling,
-      edit backdrop.bands,
-      edit backdrop.bodies,
-      backdrop.format.samples,
-    )
+    :tilted(tiling) =>
+      light_along_rings(edit tiling, edit photo.bands, edit photo.bodies, photo.format.samples)
   }
 
-  Studio { site, backdrop, shades }
+  Studio { site, photo, shades }
 }
 
 // Gives the bands their glints, takes a cut-out's backdrop out of the tiling, and returns the
@@ -74,9 +70,9 @@ fn light_along_rings(
   shades.flat_map(band => band)
 }
 
-fn photo_in(bands: [Band], samples: Samples) -> Photo {
+fn photo_in(bands: [Band], samples: Samples) -> TiledPhoto {
   rows = bands.flat_map(band => List.filled_by(band.rows.size, y => band.on_bottle(y)))
-  Photo { rows, samples }
+  TiledPhoto { rows, samples }
 }
 
 pub fn Studio.wrap(self, artwork: Artwork, marks: [Mark], limit: Percent) -> Wrapped
@@ -87,14 +83,14 @@ pub fn Studio.wrap(self, artwork: Artwork, marks: [Mark], limit: Percent) -> Wra
     turn = Turn(marks, artwork.width, @site.girth(height))
     result.front.has_columns_of(Front(turn))
       and (every mark in marks {
-        if @site.check(mark, turn, @backdrop.bodies, height, limit) is some(trouble) {
+        if @site.check(mark, turn, @photo.bodies, height, limit) is some(trouble) {
           result.warnings.has(Warning { name: mark.name, trouble })
         }
       })
       and every warning in result.warnings {
         any mark in marks {
           mark.name == warning.name
-            and @site.check(mark, turn, @backdrop.bodies, height, limit) == warning.trouble
+            and @site.check(mark, turn, @photo.bodies, height, limit) == warning.trouble
         }
       }
   }
@@ -110,10 +106,7 @@ pub fn Studio.wrap(self, artwork: Artwork, marks: [Mark], limit: Percent) -> Wra
   })
 
   warnings = marks.filter_map(mark => {
-    Warning {
-      name: mark.name,
-      trouble: try @site.check(mark, turn, @backdrop.bodies, height, limit),
-    }
+    Warning { name: mark.name, trouble: try @site.check(mark, turn, @photo.bodies, height, limit) }
   })
 
   Wrapped { front, warnings }
@@ -121,12 +114,10 @@ pub fn Studio.wrap(self, artwork: Artwork, marks: [Mark], limit: Percent) -> Wra
 
 // Passes `add` the start of a finished PNG file, as far down as every picture is the same.
 pub fn Studio.begin<E>(self, add: fn([u8]) fails E) -> Writer fails E {
-  claim if succeeds {
-    result.lines == @backdrop.above.flat_map(strip => strip.lines)
-  }
+  claim if succeeds { result.lines == @photo.above.flat_map(strip => strip.lines) }
 
-  var begun = @backdrop.format.begin(add)
-  begun.add_strips(@backdrop.above, add)
+  var begun = @photo.format.begin(add)
+  begun.add_strips(@photo.above, add)
   begun
 }
 
@@ -136,14 +127,10 @@ pub fn Studio.finish<E>(self, edit file: Writer, front: Front, add: fn([u8]) fai
   claim if succeeds and @is_in_order() {
     any picture: Rows {
       picture.rows.size == 1 + @site.height()
-        and picture.rows[0] == @backdrop.last_row_above
-        and (every band in @backdrop.bands {
-          @keeps_photo(band, band.rows.size, picture.rows, front)
-        })
+        and picture.rows[0] == @photo.last_row_above
+        and (every band in @photo.bands { @keeps_photo(band, band.rows.size, picture.rows, front) })
         and file.lines
-          == (old file).lines
-            + lines_of(picture.rows)
-            + @backdrop.below.flat_map(strip => strip.lines)
+          == (old file).lines + lines_of(picture.rows) + @photo.below.flat_map(strip => strip.lines)
     }
   }
 
@@ -153,32 +140,32 @@ pub fn Studio.finish<E>(self, edit file: Writer, front: Front, add: fn([u8]) fai
     sampler: if @site is :tilted(_) { Sampler(front) } else { none },
   }
 
-  var canvas = Canvas(@backdrop.last_row_above, file)
-  for i, band in @backdrop.bands {
+  var canvas = Canvas(@photo.last_row_above, file)
+  for i, band in @photo.bands {
     invariant canvas.earlier_lines == (old file).lines
     invariant if @is_in_order() {
-      canvas.rows.size == 1 + rows_before(@backdrop.bands, i)
-        and canvas.rows[0] == @backdrop.last_row_above
+      canvas.rows.size == 1 + rows_before(@photo.bands, i)
+        and canvas.rows[0] == @photo.last_row_above
         and canvas.is_in(file, [])
-        and (i == @backdrop.bands.size
-          or canvas.is_ready_for(@backdrop.bands[i].rows[0], @backdrop.format.samples))
+        and (i == @photo.bands.size
+          or canvas.is_ready_for(@photo.bands[i].rows[0], @photo.format.samples))
         and every j in 0..i {
-          @keeps_photo(@backdrop.bands[j], @backdrop.bands[j].rows.size, canvas.rows, front)
+          @keeps_photo(@photo.bands[j], @photo.bands[j].rows.size, canvas.rows, front)
         }
     }
 
     @add_band(band, front, palette, edit canvas, edit file, add)
-    proof if @is_in_order() and i + 1 < @backdrop.bands.size {
-      bands_follow(@backdrop.bands, @site, band.samples, @backdrop.last_row_above, i + 1)
+    proof if @is_in_order() and i + 1 < @photo.bands.size {
+      bands_follow(@photo.bands, @site, band.samples, @photo.last_row_above, i + 1)
     }
   }
 
   spec picture = Rows { rows: canvas.rows }
-  file.add_strips(@backdrop.below, add)
+  file.add_strips(@photo.below, add)
   file.finish(add)
   prove if @is_in_order() {
     file.lines
-      == (old file).lines + lines_of(picture.rows) + @backdrop.below.flat_map(strip => strip.lines)
+      == (old file).lines + lines_of(picture.rows) + @photo.below.flat_map(strip => strip.lines)
   }
 }
 
@@ -189,8 +176,8 @@ spec data Rows { rows: List<List<u8>> }
 
 // Reading the photo is meant to leave it so, but that's only tested.
 spec fn Studio.is_in_order(self) -> Bool {
-  are_in_order(@backdrop.bands, @site, @backdrop.format.samples, @backdrop.last_row_above)
-    and @backdrop.last_row_above.size == @backdrop.format.row_size()
+  are_in_order(@photo.bands, @site, @photo.format.samples, @photo.last_row_above)
+    and @photo.last_row_above.size == @photo.format.row_size()
 }
 
 // Whether a picture has the band's first `count` rows as photographed, outside the label. The

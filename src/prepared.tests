@@ -9,7 +9,7 @@ import ./png/writer
 import ./samples
 import ./span { Span }
 
-fn read_file(file: [u8]) -> (Backdrop, List<List<Light>>) {
+fn read_file(file: [u8]) -> (Prepared, List<List<Light>>) {
   photo = pictures.open(file)
   measured = bottle.parse("axis 2\nradius 0 2\nradius 3 1\nlabel 1 3")
   read(photo, Site(measured, photo.layout.width, photo.layout.height))
@@ -22,10 +22,10 @@ test "alpha is kept only if some pixel needs it, however late that comes" {
   var pixels = List<Pixel>.filled(wide * 9, [1, 2, 3, 255])
   clear = each(-1, 0, 2 * wide, pixels.size - 1)
   if clear >= 0 { pixels[clear][3] = 254 }
-  (backdrop, mattes) = read_file(pictures.encode(Picture { width: wide, height: 9, pixels }))
-  expect backdrop.format.samples == if clear >= 0 { 4 } else { 3 }
-  expect backdrop.last_row_above == samples.bytes_of(pixels[..wide], backdrop.format.samples)
-  expect (backdrop.above.size, backdrop.bands.size, backdrop.below.size, mattes.size)
+  (prepared, mattes) = read_file(pictures.encode(Picture { width: wide, height: 9, pixels }))
+  expect prepared.format.samples == if clear >= 0 { 4 } else { 3 }
+  expect prepared.last_row_above == samples.bytes_of(pixels[..wide], prepared.format.samples)
+  expect (prepared.above.size, prepared.bands.size, prepared.below.size, mattes.size)
     == (1, 1, 3, 2)
 }
 
@@ -49,11 +49,11 @@ test "damage is found in every stage, and after a pixel that needs alpha" {
   expect read_file(indexed_file([0, 1, 2, 0], is_interlaced: true)) fails :bad_pixels
 }
 
-// A Backdrop has values that only proofs can read, and so has no `==`. This is its strips and gaps.
-fn around_spans(backdrop: Backdrop) -> List<u8> {
-  var file = List<u8>(), writer = backdrop.format.begin(bytes => file.extend(bytes))
-  for strip in backdrop.above { writer.add_strip(strip, bytes => file.extend(bytes)) }
-  for band in backdrop.bands {
+// A Prepared has values that only proofs can read, and so has no `==`. This is its strips and gaps.
+fn around_spans(prepared: Prepared) -> List<u8> {
+  var file = List<u8>(), writer = prepared.format.begin(bytes => file.extend(bytes))
+  for strip in prepared.above { writer.add_strip(strip, bytes => file.extend(bytes)) }
+  for band in prepared.bands {
     for bare in band.rows {
       writer.add_gap(bare.gap, bytes => file.extend(bytes))
       zeros = List.filled(bare.span.width() * band.samples, u8(0))
@@ -63,14 +63,14 @@ fn around_spans(backdrop: Backdrop) -> List<u8> {
     writer.add_gap(band.last_gap, bytes => file.extend(bytes))
   }
 
-  for strip in backdrop.below { writer.add_strip(strip, bytes => file.extend(bytes)) }
+  for strip in prepared.below { writer.add_strip(strip, bytes => file.extend(bytes)) }
   writer.finish(bytes => file.extend(bytes))
   file
 }
 
 // And this is the rest of it.
-fn kept_rows(backdrop: Backdrop) -> List<(Size, [Span; 3], List<Glint>, List<u8>)> {
-  backdrop.bands.flat_map(band => band.rows.map(bare => {
+fn kept_rows(prepared: Prepared) -> List<(Size, [Span; 3], List<Glint>, List<u8>)> {
+  prepared.bands.flat_map(band => band.rows.map(bare => {
     (band.first, [bare.bottle, bare.span, bare.kept], bare.glints, copy band.bytes[bare.start..])
   }))
 }
@@ -108,8 +108,8 @@ test "the stages give the same, in whatever order their jobs finish" (seed: Int)
     stages.finish(run(under_way.remove(rng.below(under_way.size)), layout, format, site, ranges))
   }
 
-  (backdrop, mattes) = gathered(format, stages.into_digests())
-  expect backdrop.last_row_above == expected.last_row_above and mattes == expected_mattes
-  expect around_spans(backdrop) == around_spans(expected)
-    and kept_rows(backdrop) == kept_rows(expected)
+  (prepared, mattes) = gathered(format, stages.into_digests())
+  expect prepared.last_row_above == expected.last_row_above and mattes == expected_mattes
+  expect around_spans(prepared) == around_spans(expected)
+    and kept_rows(prepared) == kept_rows(expected)
 }

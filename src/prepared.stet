@@ -12,7 +12,7 @@ import ./site { Site }
 import ./span { Span }
 
 // Each list goes from the top down.
-pub data Backdrop {
+pub data Prepared {
   format: Format,
   above: List<Strip> = [],
   last_row_above: List<u8> = [],  // It's zeros if the label starts at the top.
@@ -30,14 +30,14 @@ type Digest =
   | labeled(Band, bodies: List<Span>, mattes: List<List<Light>>, row_above: List<u8>)
 
 // What stops the photo from being read in some format.
-type Trouble = damaged | needs_alpha
+type Obstacle = damaged | needs_alpha
 
 // Also returns the matte light in each of the site's rows, if it's measured as they go by.
 pub fn read(
   take photo: Png,
   site: Site,
   batch_pixels: Int = best_batch_pixels,
-) -> (Backdrop, List<List<Light>>) fails Problem {
+) -> (Prepared, List<List<Light>>) fails Problem {
   (width, height) = (photo.layout.width, photo.layout.height)
   opaque = Format { width, height, samples: 3, color_chunks: photo.color_chunks }
   ranges = batches(opaque, site, batch_pixels)
@@ -46,8 +46,8 @@ pub fn read(
   }
 
   // Pictures have alpha only if some pixel needs it, and one that does is usually in the first row.
-  read_as(photo, opaque, site, ranges) catch trouble {
-    if trouble is :damaged { fail :bad_pixels }
+  read_as(photo, opaque, site, ranges) catch obstacle {
+    if obstacle is :damaged { fail :bad_pixels }
     read_as(take photo, Format { ..opaque, samples: 4 }, site, ranges) catch _ { fail :bad_pixels }
   }
 }
@@ -57,7 +57,7 @@ fn read_as(
   format: Format,
   site: Site,
   ranges: [(Int, Int)],
-) -> (Backdrop, List<List<Light>>) fails Trouble {
+) -> (Prepared, List<List<Light>>) fails Obstacle {
   digests = if photo.layout.is_interlaced {
     read_whole(photo, format, site, ranges)
   } else {
@@ -68,32 +68,32 @@ fn read_as(
   gathered(format, digests)
 }
 
-fn gathered(format: Format, take digests: List<Digest>) -> (Backdrop, List<List<Light>>) {
-  var backdrop = Backdrop { format }, all_mattes = List<List<Light>>()
+fn gathered(format: Format, take digests: List<Digest>) -> (Prepared, List<List<Light>>) {
+  var prepared = Prepared { format }, all_mattes = List<List<Light>>()
   for digest in take digests {
     match take digest {
       :unlabeled(strip) => {
-        if backdrop.bands.is_empty() {
-          backdrop.above.push(strip)
+        if prepared.bands.is_empty() {
+          prepared.above.push(strip)
         } else {
-          backdrop.below.push(strip)
+          prepared.below.push(strip)
         }
       }
       :labeled(band, bodies, mattes, row_above) => {
-        backdrop.bands.push(band)
-        backdrop.bodies.append(bodies)
-        backdrop.last_row_above.append(row_above)
+        prepared.bands.push(band)
+        prepared.bodies.append(bodies)
+        prepared.last_row_above.append(row_above)
         all_mattes.append(mattes)
       }
     }
   }
 
-  (backdrop, all_mattes)
+  (prepared, all_mattes)
 }
 
 // No row of an interlaced photo is complete until most of the file has been read.
 fn read_whole(photo: Png, format: Format, site: Site, ranges: [(Int, Int)]) -> List<Digest>
-    fails Trouble {
+    fails Obstacle {
   size = format.row_size()
   var rows = List.filled(size, u8(0)), fits = true
   photo.each_row((pixels, _) => {
@@ -122,7 +122,7 @@ type Stages {
   unfiltered: Deque<Batch> = Deque(),
   digests: List<Digest?>,
   spare_lines: List<List<u8>> = [],  // New memory is slow to write to.
-  trouble: Trouble? = none,
+  obstacle: Obstacle? = none,
 }
 
 type Job = inflate(Inflater, Batch) | unfilter(above: List<u8>, Batch) | digest(Batch)
@@ -131,7 +131,7 @@ type Done =
   | inflated(Inflater, Batch)
   | unfiltered(above: List<u8>, Batch)
   | digested(Batch, Digest)
-  | stopped(Trouble)
+  | stopped(Obstacle)
 
 // Decompressing pauses when this many batches are waiting, to save memory.
 const most_waiting = 6
@@ -144,13 +144,13 @@ fn read_in_stages(
   format: Format,
   site: Site,
   ranges: [(Int, Int)],
-) -> List<Digest> fails Trouble {
+) -> List<Digest> fails Obstacle {
   end = parallel.work_through(
     Stages(layout, take inflater, ranges.size),
     at_once: most_jobs,
     next: stages => stages.next_job(),
     run: job => run(job, layout, format, site, ranges) catch e {
-      Done.stopped(if e is Trouble(trouble) { trouble } else { :damaged })
+      Done.stopped(if e is Obstacle(obstacle) { obstacle } else { :damaged })
     },
     finish: (stages, done) => stages.finish(done),
   )
@@ -166,14 +166,14 @@ fn Stages.new(layout: Layout, take inflater: Inflater, batch_count: Size) -> Sta
   }
 }
 
-fn Stages.into_digests(take self) -> List<Digest> fails Trouble {
-  if @trouble is some(trouble) { fail trouble }
+fn Stages.into_digests(take self) -> List<Digest> fails Obstacle {
+  if @obstacle is some(obstacle) { fail obstacle }
   var digests = take @digests
   List.filled_by(digests.size, i => digests[i].take() else panic("every job was done"))
 }
 
 fn Stages.next_job(edit self) -> Job? {
-  if @trouble is not none { return none }
+  if @obstacle is not none { return none }
 
   // Decompressing is the slowest stage, so the core that has just done some goes straight on.
   has_room = @filtered.size + @unfiltered.size < most_waiting
@@ -203,12 +203,12 @@ fn Stages.finish(edit self, take done: Done) {
       @digests[batch.number] = digest
       @spare_lines.push(batch.lines)
     }
-    :stopped(trouble) => @trouble = trouble
+    :stopped(obstacle) => @obstacle = obstacle
   }
 }
 
 fn run(take job: Job, layout: Layout, format: Format, site: Site, ranges: [(Int, Int)]) -> Done
-    fails Problem | Trouble {
+    fails Problem | Obstacle {
   line_size = layout.line_size()
   match take job {
     :inflate(given, spare) => {
@@ -233,7 +233,7 @@ fn run(take job: Job, layout: Layout, format: Format, site: Site, ranges: [(Int,
       for y in Int(top == 0)..rows.size / size {
         line = batch.lines.chunk(y, line_size)
         fits = layout.repack(line[1..], format.samples, edit rows.chunk(y, size))
-        if not fits { fail Trouble.needs_alpha }
+        if not fits { fail Obstacle.needs_alpha }
       }
 
       :digested(batch, digest(format, site, top, rows[..size], rows[size..]))
