@@ -114,7 +114,7 @@ pub fn Bottle.bends(self) -> List<(F64, F64)> {
 
 // Returns the height and the radius, in pixels, at the label's top, wherever the side may bend
 // below that, and at its bottom.
-pub fn Bottle.outline(self) -> List<(F64, F64)> {
+pub fn Bottle.bends_under_label(self) -> List<(F64, F64)> {
   all = @bends()
   (top, bottom) = (F64(@top), F64(@bottom))
   (from, to) =

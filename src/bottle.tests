@@ -42,7 +42,8 @@ test "any other tilt is refused, and so is a second" {
   expect complaint("tilt 0\ntilt {value}") == "line 2: there's already a tilt"
 }
 
-test "the outline runs from the label's top to its bottom" {
-  expect parse(jar).outline() == [(10.0, 35.0), (20.0, 40.0), (40.0, 20.0)]
-  expect parse("axis 9\nradius 1 2\nradius 5 3\nlabel 1 2").outline() == [(1.0, 2.0), (2.0, 2.25)]
+test "the bends under the label run from its top to its bottom" {
+  expect parse(jar).bends_under_label() == [(10.0, 35.0), (20.0, 40.0), (40.0, 20.0)]
+  expect parse("axis 9\nradius 1 2\nradius 5 3\nlabel 1 2").bends_under_label()
+    == [(1.0, 2.0), (2.0, 2.25)]
 }

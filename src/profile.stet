@@ -7,8 +7,8 @@
 import math { tau }
 import ./bottle { Bottle, in_pixels }
 import ./lines { Mistake }
+import ./outline
 import ./picture { Side }
-import ./silhouette
 import ./span { Span }
 import ./surface
 
@@ -48,7 +48,7 @@ pub type Profile {
   pub readonly bottom: F64,
   pub readonly lowest: F64,  // As far down the photo as any ring dips.
   // The whole bottle's columns, in each row of the photo.
-  pub readonly silhouette: List<Span>,
+  pub readonly outline: List<Span>,
 }
 
 // Lengths that are this close only differ by rounding.
@@ -62,9 +62,9 @@ pub inline fn whole(length: F64) -> Int {
 pub fn Profile.new(bottle: Bottle, photo_width: Side, photo_height: Side) -> Profile fails Mistake {
   (tilt, is_mirrored) = (bottle.tilt.abs().to_radians(), bottle.tilt < 0.0)
   bends = if is_mirrored {
-    bottle.outline().reversed().map(((height, radius)) => (-height, radius))
+    bottle.bends_under_label().reversed().map(((height, radius)) => (-height, radius))
   } else {
-    bottle.outline()
+    bottle.bends_under_label()
   }
 
   var segments = List<Segment>(), depth = 0.0
@@ -94,7 +94,7 @@ pub fn Profile.new(bottle: Bottle, photo_width: Side, photo_height: Side) -> Pro
     top: bends[0].0,
     bottom: bends[bends.size - 1].0,
     lowest: bends.map(bend => bend.0 + dip * bend.1).max() else panic("a label has two rings"),
-    silhouette: silhouette.spans(bottle, photo_width, photo_height),
+    outline: outline.spans(bottle, photo_width, photo_height),
   }
 
   if bottle.bottom > photo_height or profile.lowest > F64(photo_height) + hair {

@@ -147,7 +147,7 @@ fn samples_along(hoop: Hoop, tiling: Tiling) -> List<Sample> {
   samples
 }
 
-// A pixel that the label's outline crosses may have some of the lid or the background in it. So
+// A pixel that the label's edge crosses may have some of the lid or the background in it. So
 // this returns the nearest one in its column that the label fills, if that's no further than the
 // next.
 inline fn filled_row(sample: Sample, tiling: Tiling) -> Int? {

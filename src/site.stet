@@ -66,7 +66,7 @@ pub fn Site.outline(self, index: Int) -> Span {
 
   match self {
     :level(_) => @columns(index)
-    :tilted(tiling) => @columns(index).joined(tiling.profile.silhouette[tiling.top + index])
+    :tilted(tiling) => @columns(index).joined(tiling.profile.outline[tiling.top + index])
   }
 }
 

@@ -58,7 +58,7 @@ pub inline fn Tiling.share_at(self, x: Int, y: Int) -> Share {
   row.shares.get(x - row.left) else 0
 }
 
-// A pixel that the label's outline may cross has this many slices.
+// A pixel that the label's edge may cross has this many slices.
 const finest = 64
 
 // Any other has enough that a ring rises by at most this much in each, up to a limit.

@@ -2,7 +2,7 @@ import random
 import ./rays { photo_side }
 
 // The jar's ends go straight up and down, to the photo's edges.
-test "on any jar, the silhouette is the one that its rings' ovals make" (seed: Int) {
+test "on any jar, the outline is the one that its rings' ovals make" (seed: Int) {
   var rng = random.new(seed), jar = rays.any_jar(edit rng)
   (first, last) = (jar.rings[0], jar.rings[jar.rings.size - 1])
   jar.rings =

@@ -1,6 +1,6 @@
 // How far the whole bottle reaches to each side, as a tilted camera sees it.
 //
-// Each ring is seen as an oval, and the silhouette goes around them all. Where the side tapers,
+// Each ring is seen as an oval, and the outline goes around them all. Where the side tapers,
 // that's wider than the ring at the same height, and may be set by one that's beyond the label.
 import ./bottle { Bottle, in_pixels }
 import ./picture { Side }
