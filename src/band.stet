@@ -1,4 +1,5 @@
 // What's kept of the photo's rows that have the label.
+import ./cutout
 import ./light { Light }
 import ./lighting { Glint, Split }
 import ./picture { Samples }
@@ -10,10 +11,12 @@ import ./tiling { Tiling }
 
 // One row.
 pub data Bare {
-  bottle: Span,  // The bottle's columns in this row.
-  span: Span,    // Those, and its columns in the row above.
-  kept: Span,    // Those, and its columns in the row below.
-  start: Size,   // Where the kept columns are in the band's bytes.
+  bottle: Span,   // The bottle's columns in this row.
+  span: Span,     // Those, and its columns in the row above.
+  kept: Span,     // Those, and its columns in the row below.
+  start: Size,    // Where the kept columns are in the band's bytes.
+  outline: Span,  // Where the bottle's walls were looked for.
+  body: Span,     // From wall to wall. The rest of the outline is a cut-out's backdrop.
   glints: List<Glint>,
   gap: Gap,
   photo: ProofOnly<List<u8>>,  // The whole row, as it was photographed.
@@ -30,6 +33,9 @@ pub type Band {
 }
   // The bytes that are kept are the photo's own.
   claim every bare in @rows { bare.is_kept_in(@bytes, @samples) }
+
+  // The backdrop that was found is the photo's.
+  claim every bare in @rows { bare.has_true_body(@samples) }
 
   // The shine at each pixel is true to the photo's color at that same place.
   claim every bare in @rows { bare.has_true_glints(@samples) }
@@ -86,6 +92,11 @@ pub spec fn Bare.is_kept_in(self, bytes: [u8], samples: Samples) -> Bool {
     and bytes[@start..@start + to - from] == @photo[from..to]
 }
 
+pub spec fn Bare.has_true_body(self, samples: Samples) -> Bool {
+  (from, to) = (@outline.from * samples, @outline.to * samples)
+  to <= @photo.size and cutout.is_body(@body, @outline, @photo[from..to], samples)
+}
+
 pub spec fn Bare.has_true_glints(self, samples: Samples) -> Bool {
   (from, to) = (@bottle.from * samples, @bottle.to * samples)
   to <= @photo.size and lighting.are_true_to(@glints, @photo[from..to], samples)
@@ -122,12 +133,14 @@ pub fn Band.read(
     invariant every i, bare in bares { has_all_glints(bare, samples, site, first + i) }
     invariant bares.size == y and every i, bare in bares {
       bare.is_kept_in(bytes, samples)
+        and bare.has_true_body(samples)
         and bare.has_true_glints(samples)
         and is_read_from(bare, site, first + i, row_of(above, rows, i - 1), row_of(above, rows, i))
     }
 
     (photo, bottle, kept) =
       (rows.chunk(y, above.size), bottle_at(site, first + y), kept_at(site, first + y))
+    outline = site.outline(first + y)
     split = match site {
       :level(surface) => lighting.split_row(
         photo[bottle.from * samples..bottle.to * samples],
@@ -143,6 +156,8 @@ pub fn Band.read(
       span: spans[y],
       kept,
       start: bytes.size,
+      outline,
+      body: cutout.body_of(photo, samples, outline),
       glints: split.glints,
       gap,
       photo: proof_only(photo),
@@ -188,6 +203,7 @@ spec fn has_all_glints(bare: Bare, samples: Samples, site: Site, index: Int) -> 
 spec fn has_columns_at(bare: Bare, site: Site, index: Int) -> Bool {
   0 <= index < site.height()
     and bare.bottle == site.columns(index)
+    and bare.outline == site.outline(index)
     and bare.span == span_at(site, index)
     and bare.kept == kept_at(site, index)
 }

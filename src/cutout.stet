@@ -1,22 +1,31 @@
 // Tells a cut-out's backdrop from its clear glass, though both are fully transparent.
 //
-// A row's body runs from the bottle's left wall to its right one, and the rest is backdrop.
-import ./paint { is_backdrop }
+// A row's body runs from the bottle's left wall to its right one, and the rest is backdrop. It's
+// found once, as the photo is read, and both the painting and the warnings go by it.
 import ./picture { Samples, alpha }
-import ./profile { whole }
-import ./rings { TiledPhoto }
 import ./span { Span }
-import ./tiling { TiledRow, Tiling }
+
+// Whether a pixel is in a fully transparent stretch that runs in from one of the bottle's edges.
+pub spec fn is_backdrop(bare: [u8], samples: Samples, x: Int) -> Bool {
+  samples == 4
+    and 0 <= x < bare.size / 4
+    and ((every i in 0..x + 1 { bare[4 * i + alpha] == 0 })
+      or every i in x..bare.size / 4 { bare[4 * i + alpha] == 0 })
+}
+
+// Whether the body is all of the outline but its backdrop. `bare` is the photo inside the outline.
+pub spec fn is_body(body: Span, outline: Span, bare: [u8], samples: Samples) -> Bool {
+  outline.covers(body) and every x in outline.from..outline.to {
+    body.has(x) != is_backdrop(bare, samples, x - outline.from)
+  }
+}
 
 // `row` is a whole row of the photo, and the bottle was measured to be inside `outline`.
 pub fn body_of(row: [u8], samples: Samples, outline: Span) -> Span {
   require outline.to * samples <= row.size
 
   // It leaves out exactly the fully transparent pixels that run in from either side of the outline.
-  claim outline.covers(result) and every x in outline.from..outline.to {
-    bare = row[outline.from * samples..outline.to * samples]
-    result.has(x) != is_backdrop(bare, samples, x - outline.from)
-  }
+  claim is_body(result, outline, row[outline.from * samples..outline.to * samples], samples)
 
   if samples == 3 { return outline }
 
@@ -24,52 +33,4 @@ pub fn body_of(row: [u8], samples: Samples, outline: Span) -> Span {
   while from < to and row[4 * from + alpha] == 0 { from += 1 }
   while from < to and row[4 * (to - 1) + alpha] == 0 { to -= 1 }
   Span { from, to }
-}
-
-// Takes the backdrop out of a tiling's shares, given the body in each of its rows.
-pub fn remove_backdrop(edit tiling: Tiling, edit bodies: [Span], photo: TiledPhoto) {
-  require bodies.size == tiling.rows.size
-
-  // A pixel only loses its share if it's outside the body that was given, and none gains one.
-  claim tiling.rows.size == (old tiling).rows.size
-    and every i, row in tiling.rows { keeps((old bodies)[i], (old tiling).rows[i], row) }
-
-  for i, is_glass in glass_without_walls(tiling, bodies, photo) {
-    edit row = tiling.rows[i]
-    if is_glass { bodies[i] = Span { from: row.left, to: row.right() } }
-    keep_only(bodies[i], edit row)
-  }
-}
-
-spec fn keeps(body: Span, before: TiledRow, after: TiledRow) -> Bool {
-  after.width() == before.width() and every i, share in after.shares {
-    share == before.shares[i] or share == 0 and not body.has(before.left + i)
-  }
-}
-
-// A label dips past the height of its last ring, where the walls may have ended or spread out. So
-// there, clear glass goes on along the axis until it meets something. This says in which rows.
-fn glass_without_walls(tiling: Tiling, bodies: [Span], photo: TiledPhoto) -> List<Bool> {
-  (axis, count) = (whole(tiling.profile.axis), tiling.rows.size)
-  var found = List.filled(count, false), was_glass = false
-  for step in 0..count {
-    i = if tiling.profile.is_mirrored { count - 1 - step } else { step }
-    is_past_rings = F64(tiling.profile.mirrored_row(tiling.top + i)) >= tiling.profile.bottom
-    is_clear = photo.at(tiling, axis, tiling.top + i)[alpha] == 0
-    found[i] = is_past_rings and was_glass and is_clear and not bodies[i].has(axis)
-    was_glass = is_clear and (found[i] or bodies[i].has(axis))
-  }
-
-  found
-}
-
-fn keep_only(body: Span, edit row: TiledRow) {
-  // Just the pixels outside the body lose their shares, and none gains one.
-  claim row.width() == (old row).width() and every i, share in row.shares {
-    share == if body.has(row.left + i) { (old row).shares[i] } else { 0 }
-  }
-
-  (from, to) = (body.from - row.left, body.to - row.left)
-  row.shares[..from.clamp(0, row.width())].fill(0)
-  row.shares[to.clamp(0, row.width())..].fill(0)
 }

@@ -6,11 +6,13 @@ part proofs/paint
 
 import cpu/simd
 import ./bottle { subpixels }
+import ./cutout { is_backdrop }
 import ./front { Front }
 import ./ink { Ink, Stroke, no_ink }
 import ./light { Light }
 import ./lighting { Glint, Lit, no_shine, shine_at }
 import ./picture { Pixel, Samples, alpha, on_white, pixel_at }
+import ./span { Span }
 import ./surface { Coverage, Row }
 import ./tiling { Share }
 
@@ -95,6 +97,7 @@ pub fn paint_row(
   bare: [u8],
   samples: Samples,
   row: Row,
+  body: Span,
   strokes: [Stroke],
   lit: Lit,
   ground: Ground,
@@ -103,6 +106,7 @@ pub fn paint_row(
   require lit.shades.size == row.width()
   proved require lighting.are_true_to(lit.glints, bare, samples)
   proved require ink.fill_a_row(strokes, row.width())
+  proved require cutout.is_body(body, row.columns(), bare, samples)
 
   // Whatever the shortcuts, each pixel but the backdrop comes out as `paint_pixel` says.
   claim every x in 0..row.width() {
@@ -182,7 +186,9 @@ pub fn paint_row(
   )
   put_pixel(edit painted, samples, 0, first_pixel)
   put_pixel(edit painted, samples, last, last_pixel)
-  if samples == 4 { restore_backdrop(edit painted, bare) }
+  if samples == 4 {
+    restore_beside(edit painted, bare, body.from - row.left, body.to - row.left)
+  }
 }
 
 // This is `paint_row` for a tilted camera, where the label may cover any share of any pixel.
@@ -320,24 +326,14 @@ fn shine_in(glints: [Glint], x: Int) -> [Light; 3] {
   shine_if_at(glints.get(glints.partition_point(glint => glint.x < x)), x)
 }
 
-// Whether a pixel is in a fully transparent stretch that runs in from one of the bottle's edges.
-pub spec fn is_backdrop(bare: [u8], samples: Samples, x: Int) -> Bool {
-  samples == 4
-    and 0 <= x < bare.size / 4
-    and ((every i in 0..x + 1 { bare[4 * i + alpha] == 0 })
-      or every i in x..bare.size / 4 { bare[4 * i + alpha] == 0 })
-}
-
-fn restore_backdrop(edit painted: [u8], bare: [u8]) {
-  require painted.size == bare.size, bare.size % 4 == 0
+// Puts the photo back on both sides of the pixels from `from` to `to`.
+fn restore_beside(edit painted: [u8], bare: [u8], from: Size, to: Size) {
+  require painted.size == bare.size, bare.size % 4 == 0, from <= to <= bare.size / 4
   claim every x in 0..bare.size / 4 {
     pixel_at(painted, 4, x)
-      == if is_backdrop(bare, 4, x) { pixel_at(bare, 4, x) } else { pixel_at(old painted, 4, x) }
+      == if from <= x < to { pixel_at(old painted, 4, x) } else { pixel_at(bare, 4, x) }
   }
 
-  var from = 0, to = bare.size / 4
-  while from < to and bare[4 * from + alpha] == 0 { from += 1 }
-  while from < to and bare[4 * (to - 1) + alpha] == 0 { to -= 1 }
   painted[..4 * from].copy_from(bare[..4 * from])
   painted[4 * to..].copy_from(bare[4 * to..])
 }

@@ -56,7 +56,17 @@ fn label_rows(
     edit on_bottle = pixels.chunk(i, photo.width)[row.left..row.right()]
     bare = samples.bytes_of(on_bottle, count)
     var painted = List.filled(bare.size, u8(99))
-    paint_row(edit painted, bare, count, row, ink.average(front, row, surface.length), lit, ground)
+    body = cutout.body_of(samples.bytes_of(photo.row(surface.top + i), count), count, row.columns())
+    paint_row(
+      edit painted,
+      bare,
+      count,
+      row,
+      body,
+      ink.average(front, row, surface.length),
+      lit,
+      ground,
+    )
     for x, edit pixel in on_bottle { pixel[..count].copy_from(painted.chunk(x, count)) }
   }
 

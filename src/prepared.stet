@@ -1,7 +1,6 @@
 // The photo, in the form that each picture of a batch needs. Most of it is only kept compressed.
 import parallel
 import ./band { Band }
-import ./cutout
 import ./light { Light }
 import ./picture
 import ./png/chunks { Problem }
@@ -9,7 +8,6 @@ import ./png/layout { Layout }
 import ./png/reader { Inflater, Png }
 import ./png/writer { Format, Strip }
 import ./site { Site }
-import ./span { Span }
 
 // Each list goes from the top down.
 pub data Prepared {
@@ -17,7 +15,6 @@ pub data Prepared {
   above: List<Strip> = [],
   last_row_above: List<u8> = [],  // It's zeros if the label starts at the top.
   bands: List<Band> = [],
-  bodies: List<Span> = [],  // From wall to wall, in each of the site's rows.
   below: List<Strip> = [],
 }
 
@@ -25,9 +22,7 @@ pub data Prepared {
 pub const best_batch_pixels = 1 << 17
 
 // What's made of a batch of rows, which all have the label or all don't.
-type Digest =
-  | unlabeled(Strip)
-  | labeled(Band, bodies: List<Span>, mattes: List<List<Light>>, row_above: List<u8>)
+type Digest = unlabeled(Strip) | labeled(Band, mattes: List<List<Light>>, row_above: List<u8>)
 
 // What stops the photo from being read in some format.
 type Obstacle = damaged | needs_alpha
@@ -79,9 +74,8 @@ fn gathered(format: Format, take digests: List<Digest>) -> (Prepared, List<List<
           prepared.below.push(strip)
         }
       }
-      :labeled(band, bodies, mattes, row_above) => {
+      :labeled(band, mattes, row_above) => {
         prepared.bands.push(band)
-        prepared.bodies.append(bodies)
         prepared.last_row_above.append(row_above)
         all_mattes.append(mattes)
       }
@@ -278,10 +272,7 @@ fn digest(format: Format, site: Site, top: Int, above: [u8], rows: [u8]) -> Dige
   if not (site.top() <= top < site.bottom()) { return :unlabeled(format.compress(rows)) }
 
   (band, mattes) = Band.read(format, site, top - site.top(), above, rows)
-  bodies = List.filled_by(band.rows.size, y => {
-    cutout.body_of(rows.chunk(y, above.size), format.samples, site.outline(band.first + y))
-  })
 
   // Only the first band's row above is needed.
-  :labeled(band, bodies, mattes, if top == site.top() { copy above } else { [] })
+  :labeled(band, mattes, if top == site.top() { copy above } else { [] })
 }

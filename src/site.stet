@@ -52,8 +52,8 @@ pub fn Site.columns(self, index: Int) -> Span {
   }
 
   match self {
-    :level(surface) => Span { from: surface.rows[index].left, to: surface.rows[index].right() }
-    :tilted(tiling) => Span { from: tiling.rows[index].left, to: tiling.rows[index].right() }
+    :level(surface) => surface.rows[index].columns()
+    :tilted(tiling) => tiling.rows[index].columns()
   }
 }
 

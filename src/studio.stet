@@ -2,12 +2,12 @@
 // `Studio.new`, and each label of a batch only reads it.
 import parallel
 import ./artwork { Artwork }
-import ./prepared { Prepared }
 import ./band { Band, Bare, are_in_order, bands_follow, rows_before }
 import ./bottle { Bottle }
 import ./canvas { Canvas, lines_of }
 import ./cutout
 import ./front { Front }
+import ./glass
 import ./ink
 import ./light { Light }
 import ./lighting { Lit }
@@ -17,8 +17,9 @@ import ./picture { Samples }
 import ./png/chunks { Problem }
 import ./png/reader { Png }
 import ./png/writer { Writer }
+import ./prepared { Prepared }
 import ./readability { Percent, Trouble }
-import ./rings { TiledPhoto, Rings }
+import ./rings { Rings, TiledPhoto }
 import ./sampler { Sampler }
 import ./site { Site }
 import ./span { Span }
@@ -26,7 +27,8 @@ import ./tiling { Tiling }
 import ./turn { Turn }
 import ./wording { Mark }
 
-pub type Studio { site: Site, photo: Prepared, shades: List<List<Light>> }
+// The shades and the bodies are for each of the site's rows.
+pub type Studio { site: Site, photo: Prepared, shades: List<List<Light>>, bodies: List<Span> }
 
 pub data Warning { name: Text, trouble: Trouble }
 
@@ -44,13 +46,14 @@ pub fn Studio.new(
   }
 
   var (photo, mattes) = prepared.read(take file, site, batch_pixels)
+  var bodies = photo.bands.flat_map(band => band.rows.map(bare => bare.body))
   shades = match edit site {
     :level(surface) => lighting.shades(surface.rows, mattes)
     :tilted(tiling) =>
-      light_along_rings(edit tiling, edit photo.bands, edit photo.bodies, photo.format.samples)
+      light_along_rings(edit tiling, edit photo.bands, edit bodies, photo.format.samples)
   }
 
-  Studio { site, photo, shades }
+  Studio { site, photo, shades, bodies }
 }
 
 // Gives the bands their glints, takes a cut-out's backdrop out of the tiling, and returns the
@@ -66,7 +69,7 @@ fn light_along_rings(
     List.filled_by(one[0].rows.size, y => one[0].light_row(y, rings, tiling))
   })
 
-  cutout.remove_backdrop(edit tiling, edit bodies, photo_in(bands, samples))
+  glass.remove_backdrop(edit tiling, edit bodies, photo_in(bands, samples))
   shades.flat_map(band => band)
 }
 
@@ -83,14 +86,14 @@ pub fn Studio.wrap(self, artwork: Artwork, marks: [Mark], limit: Percent) -> Wra
     turn = Turn(marks, artwork.width, @site.girth(height))
     result.front.has_columns_of(Front(turn))
       and (every mark in marks {
-        if @site.check(mark, turn, @photo.bodies, height, limit) is some(trouble) {
+        if @site.check(mark, turn, @bodies, height, limit) is some(trouble) {
           result.warnings.has(Warning { name: mark.name, trouble })
         }
       })
       and every warning in result.warnings {
         any mark in marks {
           mark.name == warning.name
-            and @site.check(mark, turn, @photo.bodies, height, limit) == warning.trouble
+            and @site.check(mark, turn, @bodies, height, limit) == warning.trouble
         }
       }
   }
@@ -106,7 +109,7 @@ pub fn Studio.wrap(self, artwork: Artwork, marks: [Mark], limit: Percent) -> Wra
   })
 
   warnings = marks.filter_map(mark => {
-    Warning { name: mark.name, trouble: try @site.check(mark, turn, @photo.bodies, height, limit) }
+    Warning { name: mark.name, trouble: try @site.check(mark, turn, @bodies, height, limit) }
   })
 
   Wrapped { front, warnings }
@@ -233,8 +236,8 @@ spec fn is_bare(
   x: Int,
 ) -> Bool {
   match site {
-    :level(surface) =>
-      ink.is_beside_label(front, surface.rows[index], x) or paint.is_backdrop(on_bottle, samples, x)
+    :level(surface) => ink.is_beside_label(front, surface.rows[index], x)
+      or cutout.is_backdrop(on_bottle, samples, x)
     :tilted(tiling) => tiling.rows[index].shares.get(x) == 0
   }
 }
@@ -302,6 +305,8 @@ fn Studio.add_band<E>(
 // Fills in the columns that the band keeps of one of its rows, with the label on them.
 fn Studio.paint_row(self, band: Band, y: Int, front: Front, palette: Palette, edit painted: [u8]) {
   require 0 <= y < band.rows.size, band.first + y < @site.height()
+  require band.rows[y].bottle == @site.columns(band.first + y)
+  require band.rows[y].outline == @site.outline(band.first + y)
 
   // Pixels beside the bottle, beside the label or in the backdrop are exactly as photographed.
   claim band.rows[y].kept.to * band.samples <= painted.size
@@ -332,6 +337,7 @@ fn Studio.paint_row(self, band: Band, y: Int, front: Front, palette: Palette, ed
         photo[from..to],
         samples,
         row,
+        bare.body,
         strokes,
         lit,
         palette.ground,

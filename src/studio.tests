@@ -499,7 +499,7 @@ test "a speck of wording is never readable on an empty photo, nor on a full one'
     for _ in 0..300 {
       left = girth / 4 + rng.below(girth / 2)
       mark = Mark { name: "speck", left, top: rng.below(3000), width: 1, height: 1 }
-      trouble = studio.site.check(mark, turn, studio.photo.bodies, 3000, 0)
+      trouble = studio.site.check(mark, turn, studio.bodies, 3000, 0)
       expect if opacity == 0 { trouble is not none } else { trouble != :on_backdrop }
     }
   }

@@ -6,6 +6,7 @@ import ./angles { Angles }
 import ./bottle { Bottle, Radius, subpixels }
 import ./lines { Mistake }
 import ./picture { Edge, Side }
+import ./span { Span }
 
 // How much of a pixel the bottle covers, in subpixels.
 pub type Coverage = Int where 1 <= it <= subpixels
@@ -23,6 +24,7 @@ pub data Row {
 
 pub fn Row.width(self) -> Int { @angles.count - 1 }
 pub fn Row.right(self) -> Int { @left + @width() }
+pub fn Row.columns(self) -> Span { Span { from: @left, to: @right() } }
 
 // How far into the first pixel the left horizon is, in subpixels.
 pub fn Row.inset(self) -> Int { subpixels - @first_coverage }

@@ -8,6 +8,7 @@ import ./angles { Angle, full_turn }
 import ./bottle { subpixels }
 import ./picture { Edge }
 import ./profile { Profile, Segment, hair, whole }
+import ./span { Span }
 
 // How far down the label a point is, in these parts of its length.
 pub const full_depth = 1 << 30
@@ -37,6 +38,7 @@ pub data TiledRow {
 
 pub fn TiledRow.width(self) -> Int { @shares.size }
 pub fn TiledRow.right(self) -> Int { @left + @width() }
+pub fn TiledRow.columns(self) -> Span { Span { from: @left, to: @right() } }
 
 // The tiles of some neighboring pixels. A pixel that the tables give a share has at least one.
 pub inline fn TiledRow.tiles_in(self, from: Int, to: Int) -> [Tile] {

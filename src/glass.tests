@@ -1,4 +1,5 @@
 import random
+import ./cutout { body_of }
 import ./picture { Pixel }
 import ./png/pictures { Picture }
 import ./profile { Profile }
