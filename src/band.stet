@@ -4,10 +4,10 @@ import ./light { Light }
 import ./lighting { Glint, Split }
 import ./picture { Samples }
 import ./png/writer { Format, Gap, row_of, up_line }
-import ./rings { Rings, RowLight }
 import ./site { Site }
 import ./span { Span }
-import ./tiling { Tiling }
+import ./tilted/rings { Rings, RowLight }
+import ./tilted/tiling { Tiling }
 
 // One row.
 pub data Bare {

@@ -8,7 +8,7 @@ import ./angles { full_turn }
 import ./front { Front, Patch, Run }
 import ./light
 import ./picture { Pixel, alpha }
-import ./surface { Row }
+import ./row { Row }
 import ./turn { Girth }
 
 // The light that a piece of label reflects in red, green and blue, and then its opacity, all from 0

@@ -1,10 +1,10 @@
 import random
 import ./bottle
-import ./png/pictures { Picture }
+import ./level/surface { Surface }
 import ./plain/front as plain_front
 import ./plain/ink as plain_ink
+import ./png/pictures { Picture }
 import ./samples
-import ./surface { Surface }
 import ./turn { Turn }
 
 fn inks_of(front: Front, row: Row, label_length: Size) -> List<Ink> {

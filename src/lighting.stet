@@ -14,7 +14,7 @@ import ./bottle { subpixels }
 import ./light { Light }
 import ./opening { open }
 import ./picture { Pixel, Samples, on_white, pixel_at }
-import ./surface { Row }
+import ./row { Row }
 
 // A streak is a highlight if it's narrower than this fraction of the bottle.
 const streaks_across = 4

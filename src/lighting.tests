@@ -1,10 +1,8 @@
 import random
-import ./bottle
+import ./level/surface { Surface }
 import ./plain/lighting as plain_lighting
-import ./picture { Pixel }
 import ./png/pictures { Picture }
 import ./samples
-import ./surface { Surface }
 
 // Returns the lighting at each pixel of each row.
 fn measure_pixels(photo: Picture, surface: Surface) -> List<List<plain_lighting.Lit>> {

@@ -12,9 +12,9 @@ import ./ink { Ink, Stroke, no_ink }
 import ./light { Light }
 import ./lighting { Glint, Lit, no_shine, shine_at }
 import ./picture { Pixel, Samples, alpha, on_white, pixel_at }
+import ./row { Coverage, Row }
 import ./span { Span }
-import ./surface { Coverage, Row }
-import ./tiling { Share }
+import ./tilted/tiling { Share }
 
 type Color = [u8; 3]
 

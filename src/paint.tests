@@ -1,14 +1,12 @@
 import math { tau }
 import random
-import ./bottle
-import ./picture { Pixel }
-import ./png/pictures { Picture }
+import ./level/surface { Surface }
 import ./plain/front as plain_front
 import ./plain/ink as plain_ink
 import ./plain/lighting as plain_lighting
 import ./plain/paint as plain_paint
+import ./png/pictures { Picture }
 import ./samples { decoded, encoded, luminance, overlap }
-import ./surface { Surface }
 import ./turn { Turn }
 
 const gray: Pixel = [120, 120, 120, 255]

@@ -4,11 +4,12 @@ part proofs/readability
 import math { pi, tau }
 import ./angles { full_turn }
 import ./bottle { Radius, subpixels }
+import ./level/surface { Surface }
 import ./picture { Side }
-import ./profile { Profile, hair, whole }
+import ./row { Row }
 import ./span { Span }
-import ./surface { Row, Surface }
-import ./tiling { Tile, TiledRow, Tiling, block_width, full_depth }
+import ./tilted/profile { Profile, hair, whole }
+import ./tilted/tiling { Tile, TiledRow, Tiling, block_width, full_depth }
 import ./turn { Turn }
 import ./wording { Mark }
 

@@ -2,11 +2,11 @@
 import random
 import ./bottle { Bottle }
 import ./front { Front }
+import ./level/surface { Surface }
 import ./light { Light }
 import ./lighting { Glint }
 import ./picture { Pixel, Samples }
 import ./png/pictures { Picture }
-import ./surface { Surface }
 import ./turn { Turn }
 
 // Channels are often at their ends, and so is the opacity.

@@ -1,13 +1,13 @@
 // Where the label goes in the photo. A level camera sees each ring as one row, and so has simpler
 // tables than a tilted one.
 import ./bottle { Bottle }
+import ./level/surface { Surface }
 import ./lines { Mistake }
 import ./picture { Edge, Side }
-import ./profile { Profile }
 import ./readability { Percent, Trouble }
 import ./span { Span }
-import ./surface { Surface }
-import ./tiling { Tiling }
+import ./tilted/profile { Profile }
+import ./tilted/tiling { Tiling }
 import ./turn { Turn }
 import ./wording { Mark }
 

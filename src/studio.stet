@@ -7,7 +7,6 @@ import ./bottle { Bottle }
 import ./canvas { Canvas, lines_of }
 import ./cutout
 import ./front { Front }
-import ./glass
 import ./ink
 import ./light { Light }
 import ./lighting { Lit }
@@ -19,11 +18,12 @@ import ./png/reader { Png }
 import ./png/writer { Writer }
 import ./prepared { Prepared }
 import ./readability { Percent, Trouble }
-import ./rings { Rings, TiledPhoto }
-import ./sampler { Sampler }
 import ./site { Site }
 import ./span { Span }
-import ./tiling { Tiling }
+import ./tilted/glass
+import ./tilted/rings { Rings, TiledPhoto }
+import ./tilted/sampler { Sampler }
+import ./tilted/tiling { Tiling }
 import ./turn { Turn }
 import ./wording { Mark }
 

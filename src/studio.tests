@@ -1,5 +1,6 @@
 import math { tau }
 import random
+import ./level/surface { Surface }
 import ./picture { Pixel }
 import ./plain/front as plain_front
 import ./plain/lighting as plain_lighting
@@ -8,7 +9,6 @@ import ./png/pictures { Picture }
 import ./rays { Jar, photo_side }
 import ./samples
 import ./scenes
-import ./surface { Surface }
 
 fn noise(width: Int, height: Int, edit rng: random.Rng) -> Picture {
   pixels = List<Pixel>.filled_by(width * height, _ => u32(rng.below(1 << 32)).le_bytes())

@@ -1,11 +1,11 @@
 // The plain version of ../ink.stet, which averages every pixel in the same way.
 import ../angles { Angle, full_turn }
-import ./front { Front }
 import ../light
 import ../picture { Pixel, alpha }
 import ../png/pictures { Picture }
-import ../surface { Row }
+import ../row { Row }
 import ../turn { Girth }
+import ./front { Front }
 
 // The light that a piece of label reflects in red, green and blue, and then its opacity, all from 0
 // to `light.full`. The colors are already multiplied by the opacity.

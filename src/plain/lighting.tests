@@ -1,10 +1,11 @@
 // The plain version of ../lighting.stet, which measures each pixel by itself.
 import ../bottle { subpixels }
+import ../level/surface { Surface }
 import ../light { Light }
 import ../picture { Pixel }
 import ../png/pictures { Picture }
+import ../row { Row }
 import ../samples
-import ../surface { Row, Surface }
 
 // A streak is a highlight if it's narrower than this fraction of the bottle.
 const streaks_across = 4

@@ -1,12 +1,13 @@
 // The plain version of ../paint.stet, which paints every pixel in the same way.
 import ../bottle { subpixels }
-import ./front { Front }
-import ./ink { Ink }
+import ../level/surface { Surface }
 import ../light
-import ./lighting { Lit }
 import ../picture { Pixel, alpha }
 import ../png/pictures { Picture }
-import ../surface { Coverage, Row, Surface }
+import ../row { Coverage, Row }
+import ./front { Front }
+import ./ink { Ink }
+import ./lighting { Lit }
 
 // Returns the photo's rows from the label's top to its bottom, with the label on them.
 pub fn label_rows(

@@ -1,4 +1,4 @@
-import ./angles { full_turn }
+import ../angles { full_turn }
 
 fn surface_of(text: Str, width: Side = 100) -> Surface { Surface(bottle.parse(text), width, 100) }
 
@@ -20,15 +20,6 @@ test "a sloping side is longer than it is high" {
   expect surface.length == 50 * subpixels  // The sides of a right triangle are 30, 40 and 50.
   expect (surface.top, surface.bottom()) == (10, 50)
   expect surface.girth(100) == 498  // 2 * pi * 39.625 pixels, with two columns for each.
-}
-
-test "the angles rise from one horizon to the other" (radius: Radius, slack: u8) {
-  // A bottle that goes outside the widest photo is refused before its rows are mapped.
-  fitting = max((radius - Int(slack)) / 2, subpixels)
-  row = map_row(fitting + Int(slack), fitting, 0, subpixels)
-  expect row.angles.at(0) == 0 and row.angles.at(row.width()) == full_turn / 2
-  expect every x in 0..row.width() { row.angles.at(x) < row.angles.at(x + 1) }
-  expect List.filled_by(row.width(), x => Int(row.coverage(x))).sum() == 2 * fitting
 }
 
 test "the label has to be inside the photo" {

@@ -4,11 +4,11 @@
 // A ring slopes across a pixel, so the pixel is cut into upright slices in which it's nearly level.
 // What's in sight in a slice is then a rectangle of the label, for each segment of the side.
 import parallel
-import ./angles { Angle, full_turn }
-import ./bottle { subpixels }
-import ./picture { Edge }
+import ../angles { Angle, full_turn }
+import ../bottle { subpixels }
+import ../picture { Edge }
+import ../span { Span }
 import ./profile { Profile, Segment, hair, whole }
-import ./span { Span }
 
 // How far down the label a point is, in these parts of its length.
 pub const full_depth = 1 << 30

@@ -5,12 +5,12 @@
 // A camera that looks up sees the mirror image of what one that looks down does. So here the camera
 // always looks down, and heights are negated if it really looks up.
 import math { tau }
-import ./bottle { Bottle, in_pixels }
-import ./lines { Mistake }
+import ../bottle { Bottle, in_pixels }
+import ../level/surface
+import ../lines { Mistake }
+import ../picture { Side }
+import ../span { Span }
 import ./outline
-import ./picture { Side }
-import ./span { Span }
-import ./surface
 
 // A straight stretch of the side, and so a slice of a cone.
 pub data Segment {

@@ -1,7 +1,6 @@
 import math { tau }
 import random
-import ./bottle
-import ./rays { Jar, Point, photo_side }
+import ../rays { Jar, Point, photo_side }
 
 fn tiling_of(jar: Jar) -> Tiling { Tiling(Profile(jar.measured(), photo_side, photo_side)) }
 

@@ -1,7 +1,8 @@
 import random
-import ./png/pictures { Picture }
-import ./rays { Jar, gray, photo_of, photo_side }
-import ./samples
+import ../level/surface
+import ../png/pictures { Picture }
+import ../rays { Jar, gray, photo_of, photo_side }
+import ../samples
 import ./tiling { full_depth }
 
 fn tiling_of(jar: Jar) -> Tiling { Tiling(Profile(jar.measured(), photo_side, photo_side)) }

@@ -2,11 +2,11 @@
 //
 // Most blocks of pixels lie inside one color, and just take that. For the rest, it adds up the runs
 // that each of a pixel's tiles covers.
-import ./front { Front, Patch }
-import ./ink { Ink, Stroke, Sums, column, no_ink }
-import ./picture { Pixel }
+import ../front { Front, Patch }
+import ../ink { Ink, Stroke, Sums, column, no_ink }
+import ../picture { Pixel }
+import ../turn { Girth }
 import ./tiling { Tile, TiledRow, block_width, full_depth }
-import ./turn { Girth }
 
 // For 64 columns of a row, a bit for each one that a run ends with, and how many runs end before.
 data Word { ends: u64 = 0, earlier: u16 = 0 }

@@ -2,10 +2,10 @@
 //
 // Each ring is seen as an oval, and the outline goes around them all. Where the side tapers,
 // that's wider than the ring at the same height, and may be set by one that's beyond the label.
-import ./bottle { Bottle, in_pixels }
-import ./picture { Side }
+import ../bottle { Bottle, in_pixels }
+import ../picture { Side }
+import ../span { Span }
 import ./profile { hair }
-import ./span { Span }
 
 // Returns the columns that the bottle reaches into, halfway down each of the photo's rows. Its side
 // is taken to go straight on past the first and last radii.

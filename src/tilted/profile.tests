@@ -1,5 +1,5 @@
 import random
-import ./rays { Point, photo_side }
+import ../rays { Point, photo_side }
 
 fn profile_of(radii: Str, tilt: F64, width: Side = 240, height: Side = 240) -> Profile {
   Profile(bottle.parse("axis 120\nlabel 60 160\ntilt {tilt}\n{radii}"), width, height)

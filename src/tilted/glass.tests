@@ -1,11 +1,11 @@
 import random
-import ./cutout { body_of }
-import ./picture { Pixel }
-import ./png/pictures { Picture }
+import ../cutout { body_of }
+import ../picture { Pixel }
+import ../png/pictures { Picture }
+import ../rays { Jar, gray, narrowed, photo_of, photo_side }
+import ../samples
+import ../site { Site }
 import ./profile { Profile }
-import ./rays { Jar, gray, narrowed, photo_of, photo_side }
-import ./samples
-import ./site { Site }
 
 fn tiling_of(jar: Jar) -> Tiling { Tiling(Profile(jar.measured(), photo_side, photo_side)) }
 

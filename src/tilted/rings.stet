@@ -4,12 +4,12 @@
 // as a row for ./lighting, and each of the label's pixels is then compared with the ring that it's
 // on.
 import parallel
-import ./bottle { subpixels }
-import ./light { Light }
-import ./lighting { Glint, Levels }
-import ./picture { Pixel, Samples, pixel_at }
+import ../bottle { subpixels }
+import ../light { Light }
+import ../lighting { Glint, Levels }
+import ../picture { Pixel, Samples, pixel_at }
+import ../row { Row, map_row }
 import ./profile { Profile, whole }
-import ./surface { Row }
 import ./tiling { Tile, Tiling, depth_of }
 
 // The photo's pixels in each of a tiling's rows.
@@ -114,7 +114,7 @@ fn measure(hoop: Hoop, tiling: Tiling, photo: TiledPhoto) -> (Ring, Row, List<Li
     pixels.grow_to(sample.x + 1 - left, photo.at(tiling, sample.x, y))
   }
 
-  row = surface.map_row(
+  row = map_row(
     in_subpixels(profile.axis),
     in_subpixels(segment.radius_at(hoop.middle())),
     in_subpixels(segment.depth_at(hoop.top)),

@@ -1,8 +1,8 @@
 // Takes a cut-out's backdrop out of a tilted label, and leaves its clear glass in.
-import ./picture { alpha }
+import ../picture { alpha }
+import ../span { Span }
 import ./profile { whole }
 import ./rings { TiledPhoto }
-import ./span { Span }
 import ./tiling { TiledRow, Tiling }
 
 // Takes the backdrop out of a tiling's shares, given the body in each of its rows.

@@ -2,36 +2,10 @@
 // on the bottle, so a whole batch shares them.
 import math { tau }
 import parallel
-import ./angles { Angles }
-import ./bottle { Bottle, Radius, subpixels }
-import ./lines { Mistake }
-import ./picture { Edge, Side }
-import ./span { Span }
-
-// How much of a pixel the bottle covers, in subpixels.
-pub type Coverage = Int where 1 <= it <= subpixels
-
-// One row of the photo, from the bottle's left horizon to its right.
-pub data Row {
-  left: Edge,  // The first column that the bottle reaches into.
-  angles: Angles,
-  first_coverage: Coverage,
-  last_coverage: Coverage,
-  radius: Radius,
-  from: Size,  // How far down the bottle's side the row starts, from the label's top.
-  to: Size,    // This is more than a pixel further if the side slopes.
-} where from < to
-
-pub fn Row.width(self) -> Int { @angles.count - 1 }
-pub fn Row.right(self) -> Int { @left + @width() }
-pub fn Row.columns(self) -> Span { Span { from: @left, to: @right() } }
-
-// How far into the first pixel the left horizon is, in subpixels.
-pub fn Row.inset(self) -> Int { subpixels - @first_coverage }
-
-pub inline fn Row.coverage(self, x: Int) -> Coverage {
-  if x == 0 { @first_coverage } else if x == @width() - 1 { @last_coverage } else { subpixels }
-}
+import ../bottle { Bottle, Radius, subpixels }
+import ../lines { Mistake }
+import ../picture { Edge, Side }
+import ../row { Row, map_row }
 
 pub type Surface {
   pub readonly top: Edge,
@@ -85,12 +59,6 @@ pub fn outside_photo(width: Side) -> Mistake {
   Mistake { message: "the bottle goes outside the photo, which is {width} pixels wide" }
 }
 
-// Whether the row's first and last pixels hold these two horizons, and are covered as far as them.
-spec fn Row.spans(self, left: Int, right: Int) -> Bool {
-  (@left + 1) * subpixels - @first_coverage == left
-    and (@right() - 1) * subpixels + @last_coverage == right
-}
-
 pub fn Surface.bottom(self) -> Int { @top + @rows.size }
 
 // Returns the distance from the label's top to each row's top, and then to the label's bottom.
@@ -105,24 +73,6 @@ fn depths_along_side(bottle: Bottle) -> List<Size> {
   }
 
   depths
-}
-
-pub fn map_row(axis: Int, radius: Radius, from: Size, to: Size) -> Row {
-  require radius <= axis
-  claim (result.from, result.to) == (from, to)
-  claim result.radius == radius and result.spans(axis - radius, axis + radius)
-
-  left = (axis - radius) / subpixels
-  right = (axis + radius).ceil_div(subpixels)
-  Row {
-    left,
-    angles: Angles(left * subpixels - axis, right - left + 1, radius),
-    first_coverage: (left + 1) * subpixels - (axis - radius),
-    last_coverage: axis + radius - (right - 1) * subpixels,
-    radius,
-    from,
-    to,
-  }
 }
 
 // Returns how many columns would go once around the bottle, in artwork with this many rows. The

@@ -1,5 +1,5 @@
 import random
-import ./rays { photo_side }
+import ../rays { photo_side }
 
 // The jar's ends go straight up and down, to the photo's edges.
 test "on any jar, the outline is the one that its rings' ovals make" (seed: Int) {

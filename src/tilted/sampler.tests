@@ -1,13 +1,13 @@
 import math { tau }
 import random
-import ./angles { full_turn }
-import ./light
-import ./png/pictures { Picture }
+import ../angles { full_turn }
+import ../light
+import ../png/pictures { Picture }
+import ../rays { Jar, Point, photo_side }
+import ../samples { decoded, overlap }
+import ../turn { Turn }
 import ./profile { Profile }
-import ./rays { Jar, Point, photo_side }
-import ./samples { decoded, overlap }
 import ./tiling { Tiling }
-import ./turn { Turn }
 
 fn tiling_of(jar: Jar) -> Tiling { Tiling(Profile(jar.measured(), photo_side, photo_side)) }
 
