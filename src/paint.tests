@@ -1,5 +1,6 @@
 import math { tau }
 import random
+import ./level/averaging
 import ./level/surface { Surface }
 import ./plain/front as plain_front
 import ./plain/ink as plain_ink
@@ -61,7 +62,7 @@ fn label_rows(
       count,
       row,
       body,
-      ink.average(front, row, surface.length),
+      averaging.average(front, row, surface.length),
       lit,
       ground,
     )
@@ -425,7 +426,7 @@ test "whatever share of each pixel the label covers, it's exactly src/plain's" (
   artwork = samples.any_artwork(1 + rng.below(min(2 * girth, 1000)), 4, edit rng)
   front = samples.front_of(artwork, Turn([], artwork.width, girth))
   (strokes, measured) =
-    (ink.average(front, row, surface.length), samples.lits_of(photo, surface, count)[0])
+    (averaging.average(front, row, surface.length), samples.lits_of(photo, surface, count)[0])
   shares = List<Share>.filled_by(row.width(), _ => u16((rng.below(768) - 256).clamp(0, subpixels)))
   bare = samples.bytes_of(photo.row(0)[row.left..row.right()], count)
   var painted = List.filled(bare.size, u8(99)), inks = List<Ink>()

@@ -7,7 +7,7 @@ import ./bottle { Bottle }
 import ./canvas { Canvas, lines_of }
 import ./cutout
 import ./front { Front }
-import ./ink
+import ./level/averaging
 import ./light { Light }
 import ./lighting { Lit }
 import ./lines { Mistake }
@@ -236,7 +236,7 @@ spec fn is_bare(
   x: Int,
 ) -> Bool {
   match site {
-    :level(surface) => ink.is_beside_label(front, surface.rows[index], x)
+    :level(surface) => averaging.is_beside_label(front, surface.rows[index], x)
       or cutout.is_backdrop(on_bottle, samples, x)
     :tilted(tiling) => tiling.rows[index].shares.get(x) == 0
   }
@@ -331,7 +331,7 @@ fn Studio.paint_row(self, band: Band, y: Int, front: Front, palette: Palette, ed
   match @site {
     :level(surface) => {
       row = surface.rows[band.first + y]
-      strokes = ink.average(front, row, surface.length)
+      strokes = averaging.average(front, row, surface.length)
       paint.paint_row(
         edit kept[from..to],
         photo[from..to],

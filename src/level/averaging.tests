@@ -1,11 +1,13 @@
 import random
-import ./bottle
-import ./level/surface { Surface }
-import ./plain/front as plain_front
-import ./plain/ink as plain_ink
-import ./png/pictures { Picture }
-import ./samples
-import ./turn { Turn }
+import ../bottle
+import ../light
+import ../picture { alpha }
+import ../plain/front as plain_front
+import ../plain/ink as plain_ink
+import ../png/pictures { Picture }
+import ../samples
+import ../turn { Turn }
+import ./surface { Surface }
 
 fn inks_of(front: Front, row: Row, label_length: Size) -> List<Ink> {
   var inks = List<Ink>()
