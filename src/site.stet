@@ -1,12 +1,14 @@
 // Where the label goes in the photo. A level camera sees each ring as one row, and so has simpler
 // tables than a tilted one.
 import ./bottle { Bottle }
+import ./level/readability as level_readability
 import ./level/surface { Surface }
 import ./lines { Mistake }
 import ./picture { Edge, Side }
 import ./readability { Percent, Trouble }
 import ./span { Span }
 import ./tilted/profile { Profile }
+import ./tilted/readability as tilted_readability
 import ./tilted/tiling { Tiling }
 import ./turn { Turn }
 import ./wording { Mark }
@@ -112,14 +114,14 @@ fn Site.check_curve(
   require mark.left + mark.width <= turn.girth
 
   match self {
-    :level(surface) => readability.check(mark, turn, surface, artwork_height, limit)
-    :tilted(tiling) => readability.check_tilted(mark, turn, tiling.profile, artwork_height, limit)
+    :level(surface) => level_readability.check(mark, turn, surface, artwork_height, limit)
+    :tilted(tiling) => tilted_readability.check(mark, turn, tiling.profile, artwork_height, limit)
   }
 }
 
 fn Site.is_on_backdrop(self, mark: Mark, turn: Turn, bodies: [Span], artwork_height: Side) -> Bool {
   match self {
-    :level(surface) => readability.is_on_backdrop(mark, turn, surface, bodies, artwork_height)
-    :tilted(tiling) => readability.is_on_backdrop_tilted(mark, turn, tiling, bodies, artwork_height)
+    :level(surface) => level_readability.is_on_backdrop(mark, turn, surface, bodies, artwork_height)
+    :tilted(tiling) => tilted_readability.is_on_backdrop(mark, turn, tiling, bodies, artwork_height)
   }
 }
