@@ -29,11 +29,11 @@ spec fn keeps(body: Span, before: TiledRow, after: TiledRow) -> Bool {
 // A label dips past the height of its last ring, where the walls may have ended or spread out. So
 // there, clear glass goes on along the axis until it meets something. This says in which rows.
 fn glass_without_walls(tiling: Tiling, bodies: [Span], photo: TiledPhoto) -> List<Bool> {
-  (axis, count) = (whole(tiling.profile.axis), tiling.rows.size)
-  var found = List.filled(count, false), was_glass = false
-  for step in 0..count {
-    i = if tiling.profile.is_mirrored { count - 1 - step } else { step }
-    is_past_rings = F64(tiling.profile.mirrored_row(tiling.top + i)) >= tiling.profile.bottom
+  (axis, (from, to)) = (whole(tiling.profile.axis), tiling.profile.rows())
+  var found = List.filled(tiling.rows.size, false), was_glass = false
+  for y in from..to {
+    i = tiling.profile.mirrored_row(y) - tiling.top
+    is_past_rings = F64(y) >= tiling.profile.bottom
     is_clear = photo.at(tiling, axis, tiling.top + i)[alpha] == 0
     found[i] = is_past_rings and was_glass and is_clear and not bodies[i].has(axis)
     was_glass = is_clear and (found[i] or bodies[i].has(axis))

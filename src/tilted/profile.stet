@@ -3,7 +3,8 @@
 // Lengths are in the photo's pixels. A point's facing is the cosine of its angle from the middle.
 //
 // A camera that looks up sees the mirror image of what one that looks down does. So here the camera
-// always looks down, and heights are negated if it really looks up.
+// always looks down, and heights are negated if it really looks up. Only the methods at the end of
+// this file turn them back.
 import math { tau }
 import ../bottle { Bottle, in_pixels }
 import ../level/surface
@@ -40,7 +41,7 @@ pub fn Segment.height_at(self, depth: F64) -> F64 {
 pub type Profile {
   pub readonly axis: F64,
   pub readonly dip: F64,  // The sine of the tilt. A ring's middle dips by this share of its radius.
-  pub readonly is_mirrored: Bool,
+  is_mirrored: Bool,
   pub readonly segments: List<Segment>,  // From the top down.
   pub readonly widest: F64,
   pub readonly length: F64,  // The label's true length down the side.
@@ -237,4 +238,40 @@ pub inline fn Profile.each_sight(
 // Turns a row of the photo into one of the profile's, and back.
 pub fn Profile.mirrored_row(self, y: Int) -> Int {
   if @is_mirrored { -1 - y } else { y }
+}
+
+// Returns the first of the profile's rows that the label reaches, and the one after the last.
+pub fn Profile.rows(self) -> (Int, Int) { (whole(@top), -whole(hair - @lowest)) }
+
+// Returns the first of the photo's rows that it reaches.
+pub fn Profile.first_photo_row(self) -> Int {
+  (from, to) = @rows()
+  if @is_mirrored { -to } else { from }
+}
+
+// Turns a share of the way down the label into one of the way down the profile, and back.
+pub inline fn Profile.mirrored_share(self, share: F64) -> F64 {
+  if @is_mirrored { 1.0 - share } else { share }
+}
+
+// Returns the depths between which the artwork's rows from `top` to `bottom` lie.
+pub fn Profile.depths_of(self, top: Int, bottom: Int, artwork_height: Side) -> (F64, F64) {
+  (from, to) = if @is_mirrored {
+    (artwork_height - bottom, artwork_height - top)
+  } else {
+    (top, bottom)
+  }
+
+  row = @length / F64(artwork_height)
+  (F64(from) * row, F64(to) * row)
+}
+
+// Returns whichever end of a stretch of the profile is nearer to the label's top.
+pub fn Profile.upper_end(self, top: F64, bottom: F64) -> F64 {
+  if @is_mirrored { bottom } else { top }
+}
+
+// Reorders items that go down the profile, so that they go down the label.
+pub fn Profile.put_in_label_order<T>(self, edit items: [T]) {
+  if @is_mirrored { items.reverse() }
 }

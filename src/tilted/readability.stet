@@ -1,14 +1,13 @@
 // Checks wording for a tilted camera: first its size, and then whether it's on a cut-out's
 // backdrop.
-import math { pi, tau }
-import ../angles { full_turn }
+import math { pi }
 import ../picture { Side }
 import ../readability { Percent, Trouble, angles_of, facing, is_between_horizons }
 import ../span { Span }
 import ../turn { Turn }
 import ../wording { Mark }
-import ./profile { Profile, hair, whole }
-import ./tiling { Tile, TiledRow, Tiling, block_width, full_depth }
+import ./profile { Profile, hair }
+import ./tiling { Tile, Tiling, full_depth }
 
 // Returns what's wrong with the wording, if any of it is hidden, or is narrower or lower than
 // `limit` percent of its flat size.
@@ -53,9 +52,7 @@ pub fn check(
 data Piece { is_hidden: Bool, size: Percent }
 
 fn pieces_of(mark: Mark, turn: Turn, profile: Profile, artwork_height: Side) -> List<Piece> {
-  row = profile.length / F64(artwork_height)
-  above = if profile.is_mirrored { artwork_height - mark.top - mark.height } else { mark.top }
-  (from, to) = (F64(above) * row, F64(above + mark.height) * row)
+  (from, to) = profile.depths_of(mark.top, mark.top + mark.height, artwork_height)
   inner_reach = max(turn.reach(mark) - 2 * mark.width, 0)
   (outer, inner) = (facing(mark, turn), (pi * F64(inner_reach) / F64(turn.girth)).cos())
   var pieces = List<Piece>()
@@ -97,44 +94,15 @@ pub fn is_on_backdrop(
   }
 
   // A box that's much smaller than a pixel may slip between the tiles, so its middle is tried too.
-  (x, y) = middle_of(box, tiling.profile)
+  (x, y) = tiling.middle_of(box)
   for i, row in tiling.rows {
     if tiling.top + i == y and not bodies[i].has(x) { return true }
 
     (from, to) = (bodies[i].from - row.left, bodies[i].to - row.left)
-    if is_in_pixels(box, row, 0, min(from, row.width()))
-        or is_in_pixels(box, row, max(to, 0), row.width()) {
+    if row.shows_any_of(box, 0, min(from, row.width()))
+        or row.shows_any_of(box, max(to, 0), row.width()) {
       return true
     }
-  }
-
-  false
-}
-
-// Returns the column and the row of the photo that the middle of a box is in.
-fn middle_of(box: Tile, profile: Profile) -> (Int, Int) {
-  share = F64(box.top + box.bottom) / F64(2 * full_depth)
-  depth = profile.length * if profile.is_mirrored { 1.0 - share } else { share }
-  segment = profile.segments[profile.segments.partition_point(above => above.depth <= depth) - 1]
-  height = segment.height_at(depth)
-  across = -segment.radius_at(height) * (tau * F64(box.left + box.right) / F64(2 * full_turn)).cos()
-  (
-    whole(profile.axis + across),
-    profile.mirrored_row(whole(profile.seen_at(segment, height, across))),
-  )
-}
-
-fn is_in_pixels(box: Tile, row: TiledRow, from: Int, to: Int) -> Bool {
-  var x = from
-  while x < to {
-    end = min((x + 1).round_up(block_width), to)
-    if row.bounds[x / block_width] is some(bound)
-        and bound.overlaps(box)
-        and row.tiles_in(x, end).any(tile => tile.overlaps(box)) {
-      return true
-    }
-
-    x = end
   }
 
   false

@@ -40,7 +40,7 @@ pub type Rings { rings: List<Ring>, lefts: List<Int>, shades: List<List<Light>> 
 
 pub fn Rings.new(tiling: Tiling, photo: TiledPhoto) -> Rings {
   var measured = parallel.map(hoops_in_sight(tiling.profile), hoop => measure(hoop, tiling, photo))
-  if tiling.profile.is_mirrored { measured.reverse() }
+  tiling.profile.put_in_label_order(edit measured)
 
   var rings = List<Ring>(), rows = List<Row>(), mattes = List<List<Light>>()
   for found in take measured {
@@ -121,7 +121,7 @@ fn measure(hoop: Hoop, tiling: Tiling, photo: TiledPhoto) -> (Ring, Row, List<Li
     in_subpixels(segment.depth_at(hoop.bottom)) + 1,
   )
   (mattes, floors) = lighting.split_ring(pixels, row)
-  depth = depth_of(profile, segment, if profile.is_mirrored { hoop.bottom } else { hoop.top })
+  depth = depth_of(profile, segment, profile.upper_end(hoop.top, hoop.bottom))
   across = List.filled_by(row.width(), x => nearest(mattes, row.left + x - left))
   hidden =
     whole(segment.radius_at(hoop.middle()) - profile.half_in_sight(hoop.segment, hoop.middle()))

@@ -3,6 +3,7 @@
 //
 // A ring slopes across a pixel, so the pixel is cut into upright slices in which it's nearly level.
 // What's in sight in a slice is then a rectangle of the label, for each segment of the side.
+import math { tau }
 import parallel
 import ../angles { Angle, full_turn }
 import ../bottle { subpixels }
@@ -45,11 +46,27 @@ pub inline fn TiledRow.tiles_in(self, from: Int, to: Int) -> [Tile] {
   @tiles[@starts[from]..@starts[to]]
 }
 
+// Whether any of a rectangle is in the pixels from `from` to `to`.
+pub fn TiledRow.shows_any_of(self, box: Tile, from: Int, to: Int) -> Bool {
+  var x = from
+  while x < to {
+    end = min((x + 1).round_up(block_width), to)
+    if @bounds[x / block_width] is some(bound)
+        and bound.overlaps(box)
+        and @tiles_in(x, end).any(tile => tile.overlaps(box)) {
+      return true
+    }
+
+    x = end
+  }
+
+  false
+}
+
 pub data Tiling { profile: Profile, top: Edge, rows: List<TiledRow> }
 
 pub fn Tiling.new(take profile: Profile) -> Tiling {
-  (from, to) = (whole(profile.top), -whole(hair - profile.lowest))
-  top = if profile.is_mirrored { -to } else { from }
+  ((from, to), top) = (profile.rows(), profile.first_photo_row())
   rows = parallel.filled_by(to - from, i => tile_row(profile, F64(profile.mirrored_row(top + i))))
   Tiling { profile, top, rows }
 }
@@ -58,6 +75,16 @@ pub fn Tiling.new(take profile: Profile) -> Tiling {
 pub inline fn Tiling.share_at(self, x: Int, y: Int) -> Share {
   row = @rows.get(y - @top) else return 0
   row.shares.get(x - row.left) else 0
+}
+
+// Returns the column and the row of the photo that the middle of a rectangle is in.
+pub fn Tiling.middle_of(self, box: Tile) -> (Int, Int) {
+  depth = @profile.length * @profile.mirrored_share(F64(box.top + box.bottom) / F64(2 * full_depth))
+  segment = @profile.segments[@profile.segments.partition_point(above => above.depth <= depth) - 1]
+  height = segment.height_at(depth)
+  across = -segment.radius_at(height) * (tau * F64(box.left + box.right) / F64(2 * full_turn)).cos()
+  down = @profile.seen_at(segment, height, across)
+  (whole(@profile.axis + across), @profile.mirrored_row(whole(down)))
 }
 
 // A pixel that the label's edge may cross has this many slices.
@@ -260,12 +287,8 @@ inline fn sines_of(segment: Segment, left: F64, right: F64, top: F64, height: F6
 }
 
 pub inline fn depth_of(profile: Profile, segment: Segment, height: F64) -> Depth {
-  share = segment.depth_at(height) * (1.0 / profile.length)
-  u32(
-    (
-      (if profile.is_mirrored { 1.0 - share } else { share }) * F64(full_depth) + 0.5
-    ).to_int_clamped(0, full_depth)
-  )
+  share = profile.mirrored_share(segment.depth_at(height) * (1.0 / profile.length))
+  u32((share * F64(full_depth) + 0.5).to_int_clamped(0, full_depth))
 }
 
 // Rounding may leave nothing of a tile, though its pixel needs ink. Then it grows toward the
