@@ -107,6 +107,9 @@ pub fn Bottle.radius_at(self, y: Int) -> Radius {
   above.radius + (below.radius - above.radius) * (y - above.y) / (below.y - above.y)
 }
 
+// The sine of the tilt. A ring's middle dips or rises by this share of its radius.
+pub fn Bottle.dip(self) -> F64 { @tilt.abs().to_radians().sin() }
+
 // Returns each height that was measured and its radius, in pixels, even beyond the label.
 pub fn Bottle.bends(self) -> List<(F64, F64)> {
   @measures.map(measure => (in_pixels(measure.y), in_pixels(measure.radius)))

@@ -7,7 +7,6 @@ import ./lines { Mistake }
 import ./picture { Edge, Side }
 import ./readability { Percent, Trouble }
 import ./span { Span }
-import ./tilted/profile { Profile }
 import ./tilted/readability as tilted_readability
 import ./tilted/tiling { Tiling }
 import ./turn { Turn }
@@ -20,7 +19,7 @@ pub fn Site.new(bottle: Bottle, photo_width: Side, photo_height: Side) -> Site f
   claim if succeeds { (result is :level(_)) == (bottle.tilt == 0.0) }
 
   if bottle.tilt == 0.0 { return :level(Surface(bottle, photo_width, photo_height)) }
-  :tilted(Tiling(Profile(bottle, photo_width, photo_height)))
+  :tilted(Tiling(bottle, photo_width, photo_height))
 }
 
 // The first of the photo's rows that has the label.
@@ -68,7 +67,7 @@ pub fn Site.outline(self, index: Int) -> Span {
 
   match self {
     :level(_) => @columns(index)
-    :tilted(tiling) => @columns(index).joined(tiling.profile.outline[tiling.top + index])
+    :tilted(tiling) => @columns(index).joined(tiling.outline[tiling.top + index])
   }
 }
 

@@ -3,6 +3,7 @@
 import math { tau }
 import parallel
 import ../bottle { Bottle, Radius, subpixels }
+import ../fit { below_photo, outside_photo }
 import ../lines { Mistake }
 import ../picture { Edge, Side }
 import ../row { Row, map_row }
@@ -49,14 +50,6 @@ pub fn Surface.new(bottle: Bottle, photo_width: Side, photo_height: Side) -> Sur
   depths = depths_along_side(bottle)
   rows = parallel.filled_by(count, i => map_row(bottle.axis, radii[i], depths[i], depths[i + 1]))
   Surface { top: bottle.top, rows, widest, length: depths[count] }
-}
-
-pub fn below_photo(height: Side) -> Mistake {
-  Mistake { message: "the label goes below the photo, which is {height} pixels high" }
-}
-
-pub fn outside_photo(width: Side) -> Mistake {
-  Mistake { message: "the bottle goes outside the photo, which is {width} pixels wide" }
 }
 
 pub fn Surface.bottom(self) -> Int { @top + @rows.size }

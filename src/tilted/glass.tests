@@ -5,9 +5,8 @@ import ../png/pictures { Picture }
 import ../rays { Jar, gray, narrowed, photo_of, photo_side }
 import ../samples
 import ../site { Site }
-import ./profile { Profile }
 
-fn tiling_of(jar: Jar) -> Tiling { Tiling(Profile(jar.measured(), photo_side, photo_side)) }
+fn tiling_of(jar: Jar) -> Tiling { Tiling(jar.measured(), photo_side, photo_side) }
 
 // Returns the pixels that the label would cover, and that are taken for backdrop.
 fn backdrop_of(tiling: Tiling, picture: Picture) -> Set<(Int, Int)> {

@@ -10,7 +10,7 @@ import ./profile { hair }
 // Returns the columns that the bottle reaches into, halfway down each of the photo's rows. Its side
 // is taken to go straight on past the first and last radii.
 pub fn spans(bottle: Bottle, photo_width: Side, photo_height: Side) -> List<Span> {
-  (bends, dip) = (bottle.bends(), bottle.tilt.abs().to_radians().sin())
+  (bends, dip) = (bottle.bends(), bottle.dip())
   var halves = List.filled(photo_height, 0.0)
   for i in 1..bends.size {
     ((top, radius), (bottom, last_radius)) = (bends[i - 1], bends[i])

@@ -7,11 +7,9 @@
 // this file turn them back.
 import math { tau }
 import ../bottle { Bottle, in_pixels }
-import ../level/surface
+import ../fit { above_photo, below_photo, outside_photo }
 import ../lines { Mistake }
 import ../picture { Side }
-import ../span { Span }
-import ./outline
 
 // A straight stretch of the side, and so a slice of a cone.
 pub data Segment {
@@ -40,7 +38,7 @@ pub fn Segment.height_at(self, depth: F64) -> F64 {
 
 pub type Profile {
   pub readonly axis: F64,
-  pub readonly dip: F64,  // The sine of the tilt. A ring's middle dips by this share of its radius.
+  pub readonly dip: F64,
   is_mirrored: Bool,
   pub readonly segments: List<Segment>,  // From the top down.
   pub readonly widest: F64,
@@ -49,7 +47,6 @@ pub type Profile {
   pub readonly bottom: F64,
   pub readonly lowest: F64,  // As far down the photo as any ring dips.
   // The whole bottle's columns, in each row of the photo.
-  pub readonly outline: List<Span>,
 }
 
 // Lengths that are this close only differ by rounding.
@@ -60,14 +57,41 @@ pub inline fn whole(length: F64) -> Int {
   length.floor().to_int() else panic("a length is bounded")
 }
 
-pub fn Profile.new(bottle: Bottle, photo_width: Side, photo_height: Side) -> Profile fails Mistake {
-  (tilt, is_mirrored) = (bottle.tilt.abs().to_radians(), bottle.tilt < 0.0)
-  bends = if is_mirrored {
-    bottle.bends_under_label().reversed().map(((height, radius)) => (-height, radius))
-  } else {
-    bottle.bends_under_label()
+// Refuses a label if the front half of any of its rings leaves the photo. It needs no Profile,
+// whose shadows may take long to work out.
+pub fn check_fit(bottle: Bottle, photo_width: Side, photo_height: Side) fails Mistake {
+  (bends, axis) = (bends_of(bottle), in_pixels(bottle.axis))
+  lowest = lowest_of(bends, bottle.dip())
+  if bottle.bottom > photo_height or lowest > F64(photo_height) + hair {
+    fail below_photo(photo_height)
   }
 
+  if bottle.tilt < 0.0 and lowest > hair { fail above_photo() }
+  if widest_of(bends) > min(axis, F64(photo_width) - axis) + hair {
+    fail outside_photo(photo_width)
+  }
+}
+
+// Returns the height and the radius at each end of each segment, from the profile's top down.
+fn bends_of(bottle: Bottle) -> List<(F64, F64)> {
+  bends = bottle.bends_under_label()
+  if bottle.tilt < 0.0 {
+    bends.reversed().map(((height, radius)) => (-height, radius))
+  } else {
+    bends
+  }
+}
+
+fn widest_of(bends: [(F64, F64)]) -> F64 {
+  bends.map(((_, radius)) => radius).max() else panic("a label has two rings")
+}
+
+fn lowest_of(bends: [(F64, F64)], dip: F64) -> F64 {
+  bends.map(((height, radius)) => height + dip * radius).max() else panic("a label has two rings")
+}
+
+pub fn Profile.new(bottle: Bottle) -> Profile {
+  (bends, tilt) = (bends_of(bottle), bottle.tilt.abs().to_radians())
   var segments = List<Segment>(), depth = 0.0
   for i in 1..bends.size {
     ((top, radius), (bottom, next_radius)) = (bends[i - 1], bends[i])
@@ -84,30 +108,16 @@ pub fn Profile.new(bottle: Bottle, photo_width: Side, photo_height: Side) -> Pro
     depth = segments[i - 1].depth_at(bottom)
   }
 
-  dip = tilt.sin()
   var profile = Profile {
     axis: in_pixels(bottle.axis),
-    dip,
-    is_mirrored,
+    dip: bottle.dip(),
+    is_mirrored: bottle.tilt < 0.0,
     segments,
-    widest: bends.map(bend => bend.1).max() else panic("a label has two rings"),
+    widest: widest_of(bends),
     length: depth,
     top: bends[0].0,
     bottom: bends[bends.size - 1].0,
-    lowest: bends.map(bend => bend.0 + dip * bend.1).max() else panic("a label has two rings"),
-    outline: outline.spans(bottle, photo_width, photo_height),
-  }
-
-  if bottle.bottom > photo_height or profile.lowest > F64(photo_height) + hair {
-    fail surface.below_photo(photo_height)
-  }
-
-  if is_mirrored and profile.lowest > hair {
-    fail Mistake { message: "the label goes above the photo" }
-  }
-
-  if profile.widest > min(profile.axis, F64(photo_width) - profile.axis) + hair {
-    fail surface.outside_photo(photo_width)
+    lowest: lowest_of(bends, bottle.dip()),
   }
 
   for i in 0..profile.segments.size {

@@ -1,25 +1,25 @@
 import random
-import ../rays { Point, photo_side }
+import ../rays { Point }
 
-fn profile_of(radii: Str, tilt: F64, width: Side = 240, height: Side = 240) -> Profile {
-  Profile(bottle.parse("axis 120\nlabel 60 160\ntilt {tilt}\n{radii}"), width, height)
+fn bottle_of(radii: Str, tilt: F64) -> Bottle {
+  bottle.parse("axis 120\nlabel 60 160\ntilt {tilt}\n{radii}")
 }
 
 const cylinder = "radius 60 100\nradius 160 100"
 const cone = "radius 60 100\nradius 160 50"
 
 test "a tilted label is longer than it is high" {
-  profile = profile_of(cylinder, each(30.0, -30.0))
+  profile = Profile(bottle_of(cylinder, each(30.0, -30.0)))
   expect profile.length.is_near(115.47, 0.01) and profile.girth(100) == 545
 }
 
 test "a side that narrows faces away from a camera above it, and not from one below" {
-  expect profile_of(cone, 30.0).shadow_at(0, 100.0).acos().to_degrees().is_near(75.5, 0.1)
-  expect profile_of(cone, -30.0).shadow_at(0, -100.0) == 0.0
+  expect Profile(bottle_of(cone, 30.0)).shadow_at(0, 100.0).acos().to_degrees().is_near(75.5, 0.1)
+  expect Profile(bottle_of(cone, -30.0)).shadow_at(0, -100.0) == 0.0
 }
 
 fn complaint(radii: Str, tilt: F64, width: Side, height: Side) -> Text {
-  _ = profile_of(radii, tilt, width, height) catch mistake { return "{mistake}" }
+  check_fit(bottle_of(radii, tilt), width, height) catch mistake { return "{mistake}" }
   "none"
 }
 
@@ -39,7 +39,7 @@ test complaint {
 test "on any jar, a ring is in sight just as far round as rays reach it" (seed: Int) {
   var rng = random.new(seed)
   jar = rays.any_jar(edit rng)
-  profile = Profile(jar.measured(), photo_side, photo_side)
+  profile = Profile(jar.measured())
   for i, segment in profile.segments {
     for _ in 0..20 {
       height = segment.top + (segment.bottom - segment.top) * (0.001 + 0.998 * rng.float())

@@ -1,10 +1,10 @@
 import random
 import ../bottle
-import ../rays { Jar, Point, photo_side }
+import ../rays { Jar, Point }
 
 // The artwork is 100 rows high and has a column for each degree, with column 180 in the middle.
 fn trouble(radii: Str, tilt: Int, box: (Int, Int, Int, Int), limit: Percent) -> Trouble? {
-  profile = Profile(bottle.parse("axis 200\nlabel 100 200\ntilt {tilt}\n{radii}"), 400, 400)
+  profile = Profile(bottle.parse("axis 200\nlabel 100 200\ntilt {tilt}\n{radii}"))
   (left, top, width, height) = box
   turn = Turn { girth: 360, outer_width: 360, middle: 360 }
   check(Mark { name: "words", left, top, width, height }, turn, profile, 100, limit)
@@ -57,7 +57,7 @@ fn traced_size(mark: Mark, turn: Turn, jar: Jar, artwork_height: Int) -> F64? {
 test "at any tilt, wording is reported just as rays find it" (seed: Int) {
   var rng = random.new(seed)
   jar = rays.any_jar(edit rng)
-  profile = Profile(jar.measured(), photo_side, photo_side)
+  profile = Profile(jar.measured())
   (girth, artwork_height) = (1 + rng.below(200), 1 + rng.below(60))
   for _ in 0..10 {
     (left, top) = (rng.below(girth), rng.below(artwork_height))

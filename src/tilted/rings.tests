@@ -5,7 +5,7 @@ import ../rays { Jar, gray, photo_of, photo_side }
 import ../samples
 import ./tiling { full_depth }
 
-fn tiling_of(jar: Jar) -> Tiling { Tiling(Profile(jar.measured(), photo_side, photo_side)) }
+fn tiling_of(jar: Jar) -> Tiling { Tiling(jar.measured(), photo_side, photo_side) }
 
 fn rows_of(tiling: Tiling, picture: Picture) -> List<List<u8>> {
   List.filled_by(tiling.rows.size, i => {

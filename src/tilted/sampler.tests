@@ -6,10 +6,9 @@ import ../png/pictures { Picture }
 import ../rays { Jar, Point, photo_side }
 import ../samples { decoded, overlap }
 import ../turn { Turn }
-import ./profile { Profile }
 import ./tiling { Tiling }
 
-fn tiling_of(jar: Jar) -> Tiling { Tiling(Profile(jar.measured(), photo_side, photo_side)) }
+fn tiling_of(jar: Jar) -> Tiling { Tiling(jar.measured(), photo_side, photo_side) }
 
 fn inks_of(sampler: Sampler, front: Front, row: TiledRow) -> List<Ink> {
   var inks = List<Ink>()

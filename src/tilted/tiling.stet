@@ -6,10 +6,12 @@
 import math { tau }
 import parallel
 import ../angles { Angle, full_turn }
-import ../bottle { subpixels }
-import ../picture { Edge }
+import ../bottle { Bottle, subpixels }
+import ../lines { Mistake }
+import ../picture { Edge, Side }
 import ../span { Span }
-import ./profile { Profile, Segment, hair, whole }
+import ./outline
+import ./profile { Profile, Segment, check_fit, hair, whole }
 
 // How far down the label a point is, in these parts of its length.
 pub const full_depth = 1 << 30
@@ -63,12 +65,19 @@ pub fn TiledRow.shows_any_of(self, box: Tile, from: Int, to: Int) -> Bool {
   false
 }
 
-pub data Tiling { profile: Profile, top: Edge, rows: List<TiledRow> }
+pub data Tiling {
+  profile: Profile,
+  top: Edge,
+  rows: List<TiledRow>,
+  outline: List<Span>,  // The whole bottle's columns, in each row of the photo.
+}
 
-pub fn Tiling.new(take profile: Profile) -> Tiling {
+pub fn Tiling.new(bottle: Bottle, photo_width: Side, photo_height: Side) -> Tiling fails Mistake {
+  check_fit(bottle, photo_width, photo_height)
+  profile = Profile(bottle)
   ((from, to), top) = (profile.rows(), profile.first_photo_row())
   rows = parallel.filled_by(to - from, i => tile_row(profile, F64(profile.mirrored_row(top + i))))
-  Tiling { profile, top, rows }
+  Tiling { profile, top, rows, outline: outline.spans(bottle, photo_width, photo_height) }
 }
 
 // The label covers none of a pixel that's outside the tables.

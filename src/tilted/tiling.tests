@@ -1,13 +1,12 @@
-import math { tau }
 import random
 import ../rays { Jar, Point, photo_side }
 
-fn tiling_of(jar: Jar) -> Tiling { Tiling(Profile(jar.measured(), photo_side, photo_side)) }
+fn tiling_of(jar: Jar) -> Tiling { Tiling(jar.measured(), photo_side, photo_side) }
 
 test "a ring dips in the middle, or rises if the camera looks up" {
   (tilt, rows, middle) = each((30, (60, 150), (110, 210)), (-30, (10, 150), (10, 110)))
   text = "axis 120\nradius 60 100\nradius 160 100\nlabel 60 160\ntilt {tilt}"
-  tiling = Tiling(Profile(bottle.parse(text), 240, 240))
+  tiling = Tiling(bottle.parse(text), 240, 240)
   expect (tiling.top, tiling.rows.size) == rows
   for y in 0..240 {
     expect tiling.share_at(120, y) == if middle.0 <= y < middle.1 { 256 } else { 0 }
@@ -68,7 +67,7 @@ test "the shortcut for an even block gives the same tiles" (seed: Int) {
   (small, scale) = (rays.any_jar(edit rng), F64(1 + rng.below(12)))
   rings =
     small.rings.map(ring => rays.Ring { height: scale * ring.height, radius: scale * ring.radius })
-  profile = Profile(Jar { ..small, axis: scale * small.axis, rings }.measured(), 2000, 2000)
+  profile = Profile(Jar { ..small, axis: scale * small.axis, rings }.measured())
   y = (profile.top + (profile.lowest - profile.top - 1.0) * rng.float()).floor()
   (quick, plain) = (tile_row(profile, y), tile_row(profile, y, takes_shortcuts: false))
   expect (quick.left, quick.shares, quick.starts) == (plain.left, plain.shares, plain.starts)
