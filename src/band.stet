@@ -1,23 +1,20 @@
 // What's kept of the photo's rows that have the label.
 import ./cutout
-import ./light { Light }
-import ./lighting { Glint, Split }
+import ./lighting { Glint }
 import ./picture { Samples }
 import ./png/writer { Format, Gap, row_of, up_line }
 import ./site { Site }
 import ./span { Span }
-import ./tilted/rings { Rings, RowLight }
-import ./tilted/tiling { Tiling }
 
 // One row.
 pub data Bare {
-  bottle: Span,   // The bottle's columns in this row.
-  span: Span,     // Those, and its columns in the row above.
-  kept: Span,     // Those, and its columns in the row below.
-  start: Size,    // Where the kept columns are in the band's bytes.
-  outline: Span,  // Where the bottle's walls were looked for.
-  body: Span,     // From wall to wall. The rest of the outline is a cut-out's backdrop.
-  glints: List<Glint>,
+  bottle: Span,              // The bottle's columns in this row.
+  span: Span,                // Those, and its columns in the row above.
+  kept: Span,                // Those, and its columns in the row below.
+  start: Size,               // Where the kept columns are in the band's bytes.
+  outline: Span,             // Where the bottle's walls were looked for.
+  body: Span,                // From wall to wall. The rest of the outline is a cut-out's backdrop.
+  glints: List<Glint> = [],  // It has none until its light is measured.
   gap: Gap,
   photo: ProofOnly<List<u8>>,  // The whole row, as it was photographed.
   above: ProofOnly<List<u8>>,  // And the one above it.
@@ -102,35 +99,24 @@ pub spec fn Bare.has_true_glints(self, samples: Samples) -> Bool {
   to <= @photo.size and lighting.are_true_to(@glints, @photo[from..to], samples)
 }
 
-// `rows` starts with the site's row `first`. It also returns the matte light in each of them.
-// A tilted camera's rings cross many bands, so its light is left to be measured when all are read.
-pub fn Band.read(
-  format: Format,
-  site: Site,
-  first: Size,
-  above: [u8],
-  rows: [u8],
-) -> (Band, List<List<Light>>) {
+// `rows` starts with the site's row `first`.
+pub fn Band.read(format: Format, site: Site, first: Size, above: [u8], rows: [u8]) -> Band {
   require above.size == format.row_size(), rows.size % above.size == 0, rows.size > 0
   require first + rows.size / above.size <= site.height()
-  claim result.0.first == first and result.0.samples == format.samples
-  claim result.0.rows.size == rows.size / above.size
-  claim every y, bare in result.0.rows {
+  claim result.first == first and result.samples == format.samples
+  claim result.rows.size == rows.size / above.size
+  claim every y, bare in result.rows {
     is_read_from(bare, site, first + y, row_of(above, rows, y - 1), row_of(above, rows, y))
   }
 
-  // No highlight that's measured is dropped.
-  claim every y, bare in result.0.rows { has_all_glints(bare, format.samples, site, first + y) }
-
   (count, samples) = (rows.size / above.size, format.samples)
   spans = List.filled_by(count, y => span_at(site, first + y))
-  var gaps = format.gaps(above, rows, spans), bares = List<Bare>(), mattes = List<List<Light>>()
+  var gaps = format.gaps(above, rows, spans), bares = List<Bare>()
   var bytes = List<u8>()
   bytes.reserve_exact(List.filled_by(count, y => kept_at(site, first + y).width()).sum() * samples)
   last_gap = gaps.pop() else panic("there's one more gap than rows")
   for y, gap in take gaps {
     invariant are_joined(bares, samples)
-    invariant every i, bare in bares { has_all_glints(bare, samples, site, first + i) }
     invariant bares.size == y and every i, bare in bares {
       bare.is_kept_in(bytes, samples)
         and bare.has_true_body(samples)
@@ -141,16 +127,6 @@ pub fn Band.read(
     (photo, bottle, kept) =
       (rows.chunk(y, above.size), bottle_at(site, first + y), kept_at(site, first + y))
     outline = site.outline(first + y)
-    split = match site {
-      :level(surface) => lighting.split_row(
-        photo[bottle.from * samples..bottle.to * samples],
-        samples,
-        surface.rows[first + y],
-      )
-      :tilted(_) => Split { mattes: [], glints: [] }
-    }
-
-    mattes.push(split.mattes)
     bares.push(Bare {
       bottle,
       span: spans[y],
@@ -158,7 +134,6 @@ pub fn Band.read(
       start: bytes.size,
       outline,
       body: cutout.body_of(photo, samples, outline),
-      glints: split.glints,
       gap,
       photo: proof_only(photo),
       above: proof_only(row_of(above, rows, y - 1)),
@@ -167,7 +142,7 @@ pub fn Band.read(
     bytes.extend(photo[kept.from * samples..kept.to * samples])
   }
 
-  (Band { first, samples, rows: bares, bytes, last_gap }, mattes)
+  Band { first, samples, rows: bares, bytes, last_gap }
 }
 
 // The photo in the bottle's columns of one of the rows.
@@ -180,24 +155,26 @@ pub fn Band.on_bottle(self, y: Int) -> [u8] {
   @bytes[start..start + bare.bottle.width() * @samples]
 }
 
-// Measures a tilted camera's glints in one of the rows, and returns its shades.
-pub fn Band.light_row(edit self, y: Int, rings: Rings, tiling: Tiling) -> List<Light> {
+pub fn Band.set_glints(edit self, y: Int, take glints: List<Glint>) {
   require 0 <= y < @rows.size
+  proved require lighting.are_true_to(glints, @on_bottle(y), @samples)
+  claim @differs_only_in_glints(old self)
+  claim every i, bare in @rows {
+    bare.glints == if i == y { glints } else { (old @rows)[i].glints }
+  }
 
-  RowLight { shades, glints } = rings.light_row(tiling, @first + y, @on_bottle(y), @samples)
   @rows[y].glints = glints
-  shades
+}
+
+pub spec fn Band.differs_only_in_glints(self, other: Band) -> Bool {
+  (@first, @samples, @rows.size) == (other.first, other.samples, other.rows.size)
+    and every y, bare in @rows {
+      identical(bare, Bare { ..other.rows[y], glints: bare.glints })
+    }
 }
 
 spec fn is_read_from(bare: Bare, site: Site, index: Int, above: [u8], photo: [u8]) -> Bool {
   bare.photo == photo and bare.above == above and has_columns_at(bare, site, index)
-}
-
-spec fn has_all_glints(bare: Bare, samples: Samples, site: Site, index: Int) -> Bool {
-  :level(surface) = site else return true
-  row = surface.rows[index]
-  bytes = bare.photo[row.left * samples..row.right() * samples]
-  bare.glints == lighting.split_row(bytes, samples, row).glints
 }
 
 spec fn has_columns_at(bare: Bare, site: Site, index: Int) -> Bool {

@@ -1,13 +1,13 @@
 // The photo, in the form that each picture of a batch needs. Most of it is only kept compressed.
 import parallel
 import ./band { Band }
-import ./light { Light }
 import ./picture
 import ./png/chunks { Problem }
 import ./png/layout { Layout }
 import ./png/reader { Inflater, Png }
 import ./png/writer { Format, Strip }
 import ./site { Site }
+import ./span { Span }
 
 // Each list goes from the top down.
 pub data Prepared {
@@ -18,53 +18,67 @@ pub data Prepared {
   below: List<Strip> = [],
 }
 
+// Returns the body in each of the site's rows.
+pub fn Prepared.bodies(self) -> List<Span> {
+  @bands.flat_map(band => band.rows.map(bare => bare.body))
+}
+
 // Longer batches compress no better to speak of, and this many pixels fit in a core's cache.
 pub const best_batch_pixels = 1 << 17
 
 // What's made of a batch of rows, which all have the label or all don't.
-type Digest = unlabeled(Strip) | labeled(Band, mattes: List<List<Light>>, row_above: List<u8>)
+type Digest<M> = unlabeled(Strip) | labeled(Band, measured: M, row_above: List<u8>)
 
 // What stops the photo from being read in some format.
 type Obstacle = damaged | needs_alpha
 
-// Also returns the matte light in each of the site's rows, if it's measured as they go by.
-pub fn read(
+pub fn read(take photo: Png, site: Site, batch_pixels: Int) -> Prepared fails Problem {
+  read_measuring(take photo, site, batch_pixels, _ => {}).0
+}
+
+// Calls `measure` on each band as soon as it's read, on whichever core read it. Also returns what
+// that gave, from the top down.
+pub fn read_measuring<M: Owned>(
   take photo: Png,
   site: Site,
-  batch_pixels: Int = best_batch_pixels,
-) -> (Prepared, List<List<Light>>) fails Problem {
+  batch_pixels: Int,
+  measure: pure fn(edit Band) -> M,
+) -> (Prepared, List<M>) fails Problem {
   (width, height) = (photo.layout.width, photo.layout.height)
   opaque = Format { width, height, samples: 3, color_chunks: photo.color_chunks }
   ranges = batches(opaque, site, batch_pixels)
   if not photo.layout.may_have_alpha() {
-    return read_as(take photo, opaque, site, ranges) catch _ { fail :bad_pixels }
+    return read_as(take photo, opaque, site, ranges, measure) catch _ { fail :bad_pixels }
   }
 
   // Pictures have alpha only if some pixel needs it, and one that does is usually in the first row.
-  read_as(photo, opaque, site, ranges) catch obstacle {
+  read_as(photo, opaque, site, ranges, measure) catch obstacle {
     if obstacle is :damaged { fail :bad_pixels }
-    read_as(take photo, Format { ..opaque, samples: 4 }, site, ranges) catch _ { fail :bad_pixels }
+    read_as(take photo, Format { ..opaque, samples: 4 }, site, ranges, measure) catch _ {
+      fail :bad_pixels
+    }
   }
 }
 
-fn read_as(
+fn read_as<M: Owned>(
   take photo: Png,
   format: Format,
   site: Site,
   ranges: [(Int, Int)],
-) -> (Prepared, List<List<Light>>) fails Obstacle {
+  measure: pure fn(edit Band) -> M,
+) -> (Prepared, List<M>) fails Obstacle {
   digests = if photo.layout.is_interlaced {
-    read_whole(photo, format, site, ranges)
+    read_whole(photo, format, site, ranges, measure)
   } else {
     (layout, inflater) = photo.into_inflater()
-    read_in_stages(layout, take inflater, format, site, ranges)
+    read_in_stages(layout, take inflater, format, site, ranges, measure)
   }
 
   gathered(format, digests)
 }
 
-fn gathered(format: Format, take digests: List<Digest>) -> (Prepared, List<List<Light>>) {
-  var prepared = Prepared { format }, all_mattes = List<List<Light>>()
+fn gathered<M>(format: Format, take digests: List<Digest<M>>) -> (Prepared, List<M>) {
+  var prepared = Prepared { format }, measures = List<M>()
   for digest in take digests {
     match take digest {
       :unlabeled(strip) => {
@@ -74,20 +88,25 @@ fn gathered(format: Format, take digests: List<Digest>) -> (Prepared, List<List<
           prepared.below.push(strip)
         }
       }
-      :labeled(band, mattes, row_above) => {
+      :labeled(band, measured, row_above) => {
         prepared.bands.push(band)
         prepared.last_row_above.append(row_above)
-        all_mattes.append(mattes)
+        measures.push(measured)
       }
     }
   }
 
-  (prepared, all_mattes)
+  (prepared, measures)
 }
 
 // No row of an interlaced photo is complete until most of the file has been read.
-fn read_whole(photo: Png, format: Format, site: Site, ranges: [(Int, Int)]) -> List<Digest>
-    fails Obstacle {
+fn read_whole<M: Owned>(
+  photo: Png,
+  format: Format,
+  site: Site,
+  ranges: [(Int, Int)],
+  measure: pure fn(edit Band) -> M,
+) -> List<Digest<M>> fails Obstacle {
   size = format.row_size()
   var rows = List.filled(size, u8(0)), fits = true
   photo.each_row((pixels, _) => {
@@ -99,7 +118,14 @@ fn read_whole(photo: Png, format: Format, site: Site, ranges: [(Int, Int)]) -> L
 
   if not fits { fail :needs_alpha }
   parallel.map(ranges, ((from, to)) => {
-    digest(format, site, from, rows.chunk(from, size), rows[(from + 1) * size..(to + 1) * size])
+    digest(
+      format,
+      site,
+      from,
+      rows.chunk(from, size),
+      rows[(from + 1) * size..(to + 1) * size],
+      measure,
+    )
   })
 }
 
@@ -108,23 +134,23 @@ data Batch { number: Size, lines: List<u8> }
 
 // Decompressing and unfiltering each have to go in order, but can run beside each other. Any number
 // of batches can be digested at once. A stage's state is none while a job has it.
-type Stages {
+type Stages<M> {
   inflater: Inflater?,
   inflated: Size = 0,
   filtered: Deque<Batch> = Deque(),
   above: List<u8>?,
   unfiltered: Deque<Batch> = Deque(),
-  digests: List<Digest?>,
+  digests: List<Digest<M>?>,
   spare_lines: List<List<u8>> = [],  // New memory is slow to write to.
   obstacle: Obstacle? = none,
 }
 
 type Job = inflate(Inflater, Batch) | unfilter(above: List<u8>, Batch) | digest(Batch)
 
-type Done =
+type Done<M> =
   | inflated(Inflater, Batch)
   | unfiltered(above: List<u8>, Batch)
-  | digested(Batch, Digest)
+  | digested(Batch, Digest<M>)
   | stopped(Obstacle)
 
 // Decompressing pauses when this many batches are waiting, to save memory.
@@ -132,19 +158,20 @@ const most_waiting = 6
 
 const most_jobs = 16
 
-fn read_in_stages(
+fn read_in_stages<M: Owned>(
   layout: Layout,
   take inflater: Inflater,
   format: Format,
   site: Site,
   ranges: [(Int, Int)],
-) -> List<Digest> fails Obstacle {
+  measure: pure fn(edit Band) -> M,
+) -> List<Digest<M>> fails Obstacle {
   end = parallel.work_through(
-    Stages(layout, take inflater, ranges.size),
+    Stages<M>(layout, take inflater, ranges.size),
     at_once: most_jobs,
     next: stages => stages.next_job(),
-    run: job => run(job, layout, format, site, ranges) catch e {
-      Done.stopped(if e is Obstacle(obstacle) { obstacle } else { :damaged })
+    run: job => run(job, layout, format, site, ranges, measure) catch e {
+      Done<M>.stopped(if e is Obstacle(obstacle) { obstacle } else { :damaged })
     },
     finish: (stages, done) => stages.finish(done),
   )
@@ -152,7 +179,7 @@ fn read_in_stages(
   end.into_digests()
 }
 
-fn Stages.new(layout: Layout, take inflater: Inflater, batch_count: Size) -> Stages {
+fn Stages.new(layout: Layout, take inflater: Inflater, batch_count: Size) -> Stages<M> {
   Stages {
     inflater,
     above: List.filled(layout.line_size(), u8(0)),
@@ -160,7 +187,7 @@ fn Stages.new(layout: Layout, take inflater: Inflater, batch_count: Size) -> Sta
   }
 }
 
-fn Stages.into_digests(take self) -> List<Digest> fails Obstacle {
+fn Stages.into_digests(take self) -> List<Digest<M>> fails Obstacle {
   if @obstacle is some(obstacle) { fail obstacle }
   var digests = take @digests
   List.filled_by(digests.size, i => digests[i].take() else panic("every job was done"))
@@ -182,7 +209,7 @@ fn Stages.next_job(edit self) -> Job? {
   :digest(try @unfiltered.pop_front())
 }
 
-fn Stages.finish(edit self, take done: Done) {
+fn Stages.finish(edit self, take done: Done<M>) {
   match take done {
     :inflated(inflater, batch) => {
       @inflater = inflater
@@ -201,8 +228,14 @@ fn Stages.finish(edit self, take done: Done) {
   }
 }
 
-fn run(take job: Job, layout: Layout, format: Format, site: Site, ranges: [(Int, Int)]) -> Done
-    fails Problem | Obstacle {
+fn run<M: Owned>(
+  take job: Job,
+  layout: Layout,
+  format: Format,
+  site: Site,
+  ranges: [(Int, Int)],
+  measure: pure fn(edit Band) -> M,
+) -> Done<M> fails Problem | Obstacle {
   line_size = layout.line_size()
   match take job {
     :inflate(given, spare) => {
@@ -230,7 +263,7 @@ fn run(take job: Job, layout: Layout, format: Format, site: Site, ranges: [(Int,
         if not fits { fail Obstacle.needs_alpha }
       }
 
-      :digested(batch, digest(format, site, top, rows[..size], rows[size..]))
+      :digested(batch, digest(format, site, top, rows[..size], rows[size..], measure))
     }
   }
 }
@@ -268,11 +301,19 @@ spec fn are_batches_to(end: Int, ranges: [(Int, Int)], site: Site) -> Bool {
 }
 
 // `rows` is a batch that starts at row `top` of the photo.
-fn digest(format: Format, site: Site, top: Int, above: [u8], rows: [u8]) -> Digest {
+fn digest<M>(
+  format: Format,
+  site: Site,
+  top: Int,
+  above: [u8],
+  rows: [u8],
+  measure: pure fn(edit Band) -> M,
+) -> Digest<M> {
   if not (site.top() <= top < site.bottom()) { return :unlabeled(format.compress(rows)) }
 
-  (band, mattes) = Band.read(format, site, top - site.top(), above, rows)
+  var band = Band.read(format, site, top - site.top(), above, rows)
+  measured = measure(edit band)
 
   // Only the first band's row above is needed.
-  :labeled(band, mattes, if top == site.top() { copy above } else { [] })
+  :labeled(band, measured, if top == site.top() { copy above } else { [] })
 }

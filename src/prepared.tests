@@ -1,18 +1,26 @@
 import gzip
 import random
 import ./bottle
+import ./level/metering
+import ./light { Light }
 import ./lighting { Glint }
 import ./picture { Pixel }
-import ./png/chunks
 import ./png/pictures { Picture }
-import ./png/writer
 import ./samples
-import ./span { Span }
 
-fn read_file(file: [u8]) -> (Prepared, List<List<Light>>) {
+// The matte light in each of a band's rows.
+type Mattes = List<List<Light>>
+
+fn read_file(file: [u8]) -> (Prepared, List<Mattes>) {
   photo = pictures.open(file)
   measured = bottle.parse("axis 2\nradius 0 2\nradius 3 1\nlabel 1 3")
-  read(photo, Site(measured, photo.layout.width, photo.layout.height))
+  site = Site(measured, photo.layout.width, photo.layout.height)
+  read_measuring(photo, site, best_batch_pixels, band => split(edit band, site))
+}
+
+fn split(edit band: Band, site: Site) -> Mattes {
+  :level(surface) = site else panic("the camera is level")
+  metering.split_band(edit band, surface)
 }
 
 // At this width, a batch has only two rows.
@@ -25,7 +33,7 @@ test "alpha is kept only if some pixel needs it, however late that comes" {
   (prepared, mattes) = read_file(pictures.encode(Picture { width: wide, height: 9, pixels }))
   expect prepared.format.samples == if clear >= 0 { 4 } else { 3 }
   expect prepared.last_row_above == samples.bytes_of(pixels[..wide], prepared.format.samples)
-  expect (prepared.above.size, prepared.bands.size, prepared.below.size, mattes.size)
+  expect (prepared.above.size, prepared.bands.size, prepared.below.size, mattes[0].size)
     == (1, 1, 3, 2)
 }
 
@@ -98,14 +106,24 @@ test "the stages give the same, in whatever order their jobs finish" (seed: Int)
 
   format = Format { width: picture.width, height: picture.height, samples: 4, color_chunks: [] }
   ranges = batches(format, site, picture.width * (1 + rng.below(3)))
-  (expected, expected_mattes) = gathered(format, read_whole(photo, format, site, ranges))
+  (expected, expected_mattes) =
+    gathered(format, read_whole(photo, format, site, ranges, band => split(edit band, site)))
   (layout, inflater) = photo.into_inflater()
-  var stages = Stages(layout, inflater, ranges.size), under_way = List<Job>()
+  var stages = Stages<Mattes>(layout, inflater, ranges.size), under_way = List<Job>()
   cores = 1 + rng.below(most_jobs)
   loop {
     while under_way.size < cores and stages.next_job() is some(job) { under_way.push(job) }
     if under_way.is_empty() { break }
-    stages.finish(run(under_way.remove(rng.below(under_way.size)), layout, format, site, ranges))
+    stages.finish(
+      run(
+        under_way.remove(rng.below(under_way.size)),
+        layout,
+        format,
+        site,
+        ranges,
+        band => split(edit band, site),
+      )
+    )
   }
 
   (prepared, mattes) = gathered(format, stages.into_digests())

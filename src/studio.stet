@@ -1,6 +1,5 @@
 // Makes finished pictures. All that depends only on the photo and the bottle is done once, in
 // `Studio.new`, and each label of a batch only reads it.
-import parallel
 import ./artwork { Artwork }
 import ./band { Band, Bare, are_in_order, bands_follow, rows_before }
 import ./bottle { Bottle }
@@ -8,6 +7,7 @@ import ./canvas { Canvas, lines_of }
 import ./cutout
 import ./front { Front }
 import ./level/averaging
+import ./level/metering as level_metering
 import ./light { Light }
 import ./lighting { Lit }
 import ./lines { Mistake }
@@ -21,9 +21,9 @@ import ./readability { Percent, Trouble }
 import ./site { Site }
 import ./span { Span }
 import ./tilted/glass
-import ./tilted/rings { Rings, TiledPhoto }
+import ./tilted/metering as tilted_metering
 import ./tilted/sampler { Sampler }
-import ./tilted/tiling { Tiling }
+import ./tilted/tiled_photo { TiledPhoto }
 import ./turn { Turn }
 import ./wording { Mark }
 
@@ -45,37 +45,19 @@ pub fn Studio.new(
     fail mistake
   }
 
-  var (photo, mattes) = prepared.read(take file, site, batch_pixels)
-  var bodies = photo.bands.flat_map(band => band.rows.map(bare => bare.body))
-  shades = match edit site {
-    :level(surface) => lighting.shades(surface.rows, mattes)
-    :tilted(tiling) =>
-      light_along_rings(edit tiling, edit photo.bands, edit bodies, photo.format.samples)
+  (photo, shades) = match site {
+    :level(surface) => level_metering.read(take file, site, surface, batch_pixels)
+    :tilted(tiling) => tilted_metering.read(take file, site, tiling, batch_pixels)
+  }
+
+  // A level row is painted inside its body. A tilted one is painted by its shares, so those have to
+  // lose the backdrop.
+  var bodies = photo.bodies()
+  if edit site is :tilted(tiling) {
+    glass.remove_backdrop(edit tiling, edit bodies, TiledPhoto(photo))
   }
 
   Studio { site, photo, shades, bodies }
-}
-
-// Gives the bands their glints, takes a cut-out's backdrop out of the tiling, and returns the
-// shades.
-fn light_along_rings(
-  edit tiling: Tiling,
-  edit bands: [Band],
-  edit bodies: [Span],
-  samples: Samples,
-) -> List<List<Light>> {
-  rings = Rings(tiling, photo_in(bands, samples))
-  shades = parallel.map_parts(edit bands, List.filled_by(bands.size + 1, i => i), (_, edit one) => {
-    List.filled_by(one[0].rows.size, y => one[0].light_row(y, rings, tiling))
-  })
-
-  glass.remove_backdrop(edit tiling, edit bodies, photo_in(bands, samples))
-  shades.flat_map(band => band)
-}
-
-fn photo_in(bands: [Band], samples: Samples) -> TiledPhoto {
-  rows = bands.flat_map(band => List.filled_by(band.rows.size, y => band.on_bottle(y)))
-  TiledPhoto { rows, samples }
 }
 
 pub fn Studio.wrap(self, artwork: Artwork, marks: [Mark], limit: Percent) -> Wrapped

@@ -2,7 +2,7 @@
 import ../picture { alpha }
 import ../span { Span }
 import ./profile { whole }
-import ./rings { TiledPhoto }
+import ./tiled_photo { TiledPhoto }
 import ./tiling { TiledRow, Tiling }
 
 // Takes the backdrop out of a tiling's shares, given the body in each of its rows.

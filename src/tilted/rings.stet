@@ -1,19 +1,17 @@
 // Measures the blank bottle's light for a tilted camera, along its rings.
 //
 // A row of the photo may cross both the label and the lid. So the pixels along each ring are taken
-// as a row for ./lighting, and each of the label's pixels is then compared with the ring that it's
+// as a row for ../lighting, and each of the label's pixels is then compared with the ring that it's
 // on.
 import parallel
 import ../bottle { subpixels }
 import ../light { Light }
 import ../lighting { Glint, Levels }
-import ../picture { Pixel, Samples, pixel_at }
+import ../picture { Pixel, Samples }
 import ../row { Row, map_row }
 import ./profile { Profile, whole }
+import ./tiled_photo { TiledPhoto }
 import ./tiling { Tile, Tiling, depth_of }
-
-// The photo's pixels in each of a tiling's rows.
-pub data TiledPhoto { rows: List<[u8]>, samples: Samples }
 
 // The rings of one segment between two heights, which are at most about a pixel apart.
 data Hoop {
@@ -156,10 +154,6 @@ inline fn filled_row(sample: Sample, tiling: Tiling) -> Int? {
   }
 
   none
-}
-
-pub inline fn TiledPhoto.at(self, tiling: Tiling, x: Int, y: Int) -> Pixel {
-  pixel_at(@rows[y - tiling.top], @samples, x - tiling.rows[y - tiling.top].left)
 }
 
 // How one row of the photo is lit.
