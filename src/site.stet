@@ -1,5 +1,8 @@
 // Where the label goes in the photo. A level camera sees each ring as one row, and so has simpler
 // tables than a tilted one.
+//
+// Each camera's own code is in level/ or tilted/, and they share the rest. Only this module and
+// studio.stet choose between them.
 import ./bottle { Bottle }
 import ./level/readability as level_readability
 import ./level/surface { Surface }

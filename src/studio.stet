@@ -8,6 +8,7 @@ import ./cutout
 import ./front { Front }
 import ./level/averaging
 import ./level/metering as level_metering
+import ./level/surface { Surface }
 import ./light { Light }
 import ./lighting { Lit }
 import ./lines { Mistake }
@@ -24,6 +25,7 @@ import ./tilted/glass
 import ./tilted/metering as tilted_metering
 import ./tilted/sampler { Sampler }
 import ./tilted/tiled_photo { TiledPhoto }
+import ./tilted/tiling { Tiling }
 import ./turn { Turn }
 import ./wording { Mark }
 
@@ -119,12 +121,7 @@ pub fn Studio.finish<E>(self, edit file: Writer, front: Front, add: fn([u8]) fai
     }
   }
 
-  area = List.filled_by(@site.height(), i => @site.columns(i).width()).sum()
-  palette = Palette {
-    ground: if area >= paint.pixels_worth_a_ground { Ground(front) } else { Ground.bare() },
-    sampler: if @site is :tilted(_) { Sampler(front) } else { none },
-  }
-
+  palette = Palette(@site, front)
   var canvas = Canvas(@photo.last_row_above, file)
   for i, band in @photo.bands {
     invariant canvas.earlier_lines == (old file).lines
@@ -154,8 +151,26 @@ pub fn Studio.finish<E>(self, edit file: Writer, front: Front, add: fn([u8]) fai
   }
 }
 
-// What's worked out once for a label, to paint its rows more quickly.
-data Palette { ground: Ground, sampler: Sampler? }
+// A site's tables, with what's worked out once for a label to paint its rows more quickly.
+type Palette = level(read Surface, Ground) | tilted(read Tiling, Ground, Sampler)
+
+fn Palette.new(site: Site, front: Front) -> Palette {
+  claim result.is_for(site)
+
+  area = List.filled_by(site.height(), i => site.columns(i).width()).sum()
+  ground = if area >= paint.pixels_worth_a_ground { Ground(front) } else { Ground.bare() }
+  match site {
+    :level(surface) => :level(surface, ground)
+    :tilted(tiling) => :tilted(tiling, ground, Sampler(front))
+  }
+}
+
+spec fn Palette.is_for(self, site: Site) -> Bool {
+  match self {
+    :level(surface, _) => site is :level(own) and identical(surface, own)
+    :tilted(tiling, _, _) => site is :tilted(own) and identical(tiling, own)
+  }
+}
 
 spec data Rows { rows: List<List<u8>> }
 
@@ -233,6 +248,7 @@ fn Studio.add_band<E>(
   edit file: Writer,
   add: fn([u8]) fails E,
 ) fails E {
+  proved require palette.is_for(@site)
   claim if succeeds {
     canvas.earlier_lines == (old canvas).earlier_lines
       and (old canvas).rows.is_prefix_of(canvas.rows)
@@ -289,6 +305,7 @@ fn Studio.paint_row(self, band: Band, y: Int, front: Front, palette: Palette, ed
   require 0 <= y < band.rows.size, band.first + y < @site.height()
   require band.rows[y].bottle == @site.columns(band.first + y)
   require band.rows[y].outline == @site.outline(band.first + y)
+  proved require palette.is_for(@site)
 
   // Pixels beside the bottle, beside the label or in the backdrop are exactly as photographed.
   claim band.rows[y].kept.to * band.samples <= painted.size
@@ -310,8 +327,8 @@ fn Studio.paint_row(self, band: Band, y: Int, front: Front, palette: Palette, ed
   kept[to..].copy_from(photo[to..])
   lit = Lit { shades: @shades[band.first + y], glints: bare.glints }
   prove photo[from..to] == bare.photo[bare.bottle.from * samples..bare.bottle.to * samples]
-  match @site {
-    :level(surface) => {
+  match palette {
+    :level(surface, ground) => {
       row = surface.rows[band.first + y]
       strokes = averaging.average(front, row, surface.length)
       paint.paint_row(
@@ -322,12 +339,11 @@ fn Studio.paint_row(self, band: Band, y: Int, front: Front, palette: Palette, ed
         bare.body,
         strokes,
         lit,
-        palette.ground,
+        ground,
       )
     }
-    :tilted(tiling) => {
+    :tilted(tiling, ground, sampler) => {
       row = tiling.rows[band.first + y]
-      sampler = palette.sampler else panic("a tilted label has one")
       strokes = sampler.average(front, row)
       paint.paint_shares(
         edit kept[from..to],
@@ -336,7 +352,7 @@ fn Studio.paint_row(self, band: Band, y: Int, front: Front, palette: Palette, ed
         row.shares,
         strokes,
         lit,
-        palette.ground,
+        ground,
       )
     }
   }
