@@ -21,6 +21,13 @@ pub spec fn fill_a_row(strokes: [Stroke], width: Int) -> Bool {
     and every i in 1..strokes.size { strokes[i - 1].end < strokes[i].end }
 }
 
+pub proof fn strokes_rise(strokes: [Stroke]) {
+  require every i in 1..strokes.size { strokes[i - 1].end < strokes[i].end }
+  claim every j in 0..strokes.size {
+    every i in 0..j { strokes[i].end < strokes[j].end }
+  }
+}
+
 // The ink of the stroke that a pixel is in.
 pub spec fn at(strokes: [Stroke], x: Int) -> Ink {
   if strokes.find_where(stroke => x < stroke.end) is some(i) { strokes[i].ink } else { no_ink }

@@ -67,6 +67,13 @@ pub spec fn are_in_order(glints: [Glint], width: Int) -> Bool {
   every i, glint in glints { glint.x < width and (i == 0 or glints[i - 1].x < glint.x) }
 }
 
+pub proof fn glints_rise(glints: [Glint]) {
+  require every i in 1..glints.size { glints[i - 1].x < glints[i].x }
+  claim every j in 0..glints.size {
+    every i in 0..j { glints[i].x < glints[j].x }
+  }
+}
+
 // Whether these could be the glints on these pixels of the photo.
 pub spec fn are_true_to(glints: [Glint], bytes: [u8], samples: Samples) -> Bool {
   are_in_order(glints, bytes.size / samples)

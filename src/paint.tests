@@ -1,5 +1,6 @@
 import math { tau }
 import random
+import ./front { Front }
 import ./level/averaging
 import ./level/surface { Surface }
 import ./plain/front as plain_front
@@ -89,16 +90,6 @@ test "with a ground or without, every pixel is exactly src/plain's" (seed: Int, 
   front = samples.front_of(artwork, turn)
   expect label_rows(photo, surface, front, count, Ground(front)) == plain
   expect label_rows(photo, surface, front, count, Ground.bare()) == plain
-}
-
-test "a ground's table has its ink's exact color at every shade" {
-  color: Pixel = each([255; 4], [0, 1, 254, 255], [9, 130, 222, 255])
-  artwork = Picture { width: 1, height: 1, pixels: [color] }
-  ground = Ground(samples.front_of(artwork, Turn { girth: 9, outer_width: 1, middle: 1 }))
-  for shade in 0..=light.full {
-    expected = paint_pixel([0; 4], ink.of_color(color), subpixels, u16(shade), no_shine)
-    expect color_in(ground.colors[shade / 4], u32(shade)).le_bytes()[..3] == expected[..3]
-  }
 }
 
 // This version works in floats, and visits every pixel of the artwork for each of the photo's.
@@ -201,21 +192,6 @@ test "on any cut-out, the label lies on top of the photo and leaves the backdrop
       }
     }
   }
-}
-
-test "on a white page, no ink dims a highlight on see-through glass" (
-  seed: Int,
-  coverage: Coverage,
-  shade: Light,
-) {
-  var rng = random.new(seed)
-  (glass, color) = (samples.any_pixel(edit rng), samples.any_pixel(edit rng))
-
-  // This is the most that the shine can be.
-  seen = samples.on_white_page(glass)
-  shine = [light.from_srgb(seen[0]), light.from_srgb(seen[1]), light.from_srgb(seen[2])]
-  painted = samples.on_white_page(paint_pixel(glass, ink.of_color(color), coverage, shade, shine))
-  for k in 0..3 { expect painted[k] >= Int(seen[k]) - 1 }
 }
 
 test "repainting the back changes nothing" (seed: Int, height: ArtworkHeight, choice: u16) {

@@ -12,7 +12,8 @@ import ./level/surface { Surface }
 import ./light { Light }
 import ./lighting { Lit }
 import ./lines { Mistake }
-import ./paint { Ground }
+import ./paint
+import ./paint/ground { Ground }
 import ./picture { Samples }
 import ./png/chunks { Problem }
 import ./png/reader { Png }
@@ -158,7 +159,7 @@ fn Palette.new(site: Site, front: Front) -> Palette {
   claim result.is_for(site)
 
   area = List.filled_by(site.height(), i => site.columns(i).width()).sum()
-  ground = if area >= paint.pixels_worth_a_ground { Ground(front) } else { Ground.bare() }
+  ground = if area >= ground.pixels_worth_a_ground { Ground(front) } else { Ground.bare() }
   match site {
     :level(surface) => :level(surface, ground)
     :tilted(tiling) => :tilted(tiling, ground, Sampler(front))

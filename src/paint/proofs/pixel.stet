@@ -1,27 +1,11 @@
-// The lemmas that ../paint.stet uses.
-part of paint
+// The lemmas that ../pixel.stet uses.
+part of pixel
 
-proof fn near_shades_have_near_colors(factors: [Factor; 3], dim: Int, bright: Int) {
-  require 0 <= dim <= bright <= min(dim + 3, light.full)
-  claim every k in 0..3 {
-    (low, high) = (
-      under_opaque_ink(factors, u16(dim), no_shine)[k],
-      under_opaque_ink(factors, u16(bright), no_shine)[k],
-    )
-    low <= high <= low + 1
-  } by {
-    light.near_lights_have_near_codes(
-      opaque_light(factors[k], u16(dim), 0),
-      opaque_light(factors[k], u16(bright), 0),
-    )
-  }
-}
-
-spec fn light_of(color: Color) -> [Light; 3] {
+pub spec fn light_of(color: Color) -> [Light; 3] {
   [light.from_srgb(color[0]), light.from_srgb(color[1]), light.from_srgb(color[2])]
 }
 
-proof fn light_is_fair(
+pub proof fn light_is_fair(
   photographed: Pixel,
   ink: Ink,
   coverage: Coverage,
@@ -186,21 +170,7 @@ proof fn clear_glass_adds_nothing(
     == partly_under_ink(other, 0, color, opacity, coverage, shade, shine)
 }
 
-proof fn strokes_rise(strokes: [Stroke]) {
-  require every i in 1..strokes.size { strokes[i - 1].end < strokes[i].end }
-  claim every j in 0..strokes.size {
-    every i in 0..j { strokes[i].end < strokes[j].end }
-  }
-}
-
-proof fn glints_rise(glints: [Glint]) {
-  require every i in 1..glints.size { glints[i - 1].x < glints[i].x }
-  claim every j in 0..glints.size {
-    every i in 0..j { glints[i].x < glints[j].x }
-  }
-}
-
-proof fn opaque_ink_is_painted_alike(ink: Ink) {
+pub proof fn opaque_ink_is_painted_alike(ink: Ink) {
   require ink[alpha] == light.full
   claim every bare: Pixel, shade: Light, shine: [Light; 3] {
     opaque(under_opaque_ink(factors_of(ink), shade, shine))
