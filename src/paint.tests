@@ -1,14 +1,19 @@
 import math { tau }
 import random
+import ./cutout { is_backdrop }
 import ./front { Front }
 import ./level/averaging
+import ./level/painter as level_painter
 import ./level/surface { Surface }
+import ./picture { on_white }
 import ./plain/front as plain_front
 import ./plain/ink as plain_ink
 import ./plain/lighting as plain_lighting
 import ./plain/paint as plain_paint
 import ./png/pictures { Picture }
 import ./samples { decoded, encoded, luminance, overlap }
+import ./tilted/painter as tilted_painter
+import ./tilted/tiling { Share }
 import ./turn { Turn }
 
 const gray: Pixel = [120, 120, 120, 255]
@@ -57,7 +62,7 @@ fn label_rows(
     bare = samples.bytes_of(on_bottle, count)
     var painted = List.filled(bare.size, u8(99))
     body = cutout.body_of(samples.bytes_of(photo.row(surface.top + i), count), count, row.columns())
-    paint_row(
+    level_painter.paint_row(
       edit painted,
       bare,
       count,
@@ -407,7 +412,7 @@ test "whatever share of each pixel the label covers, it's exactly src/plain's" (
   bare = samples.bytes_of(photo.row(0)[row.left..row.right()], count)
   var painted = List.filled(bare.size, u8(99)), inks = List<Ink>()
   lit = Lit { shades: measured.shades, glints: measured.glints }
-  paint_shares(edit painted, bare, count, shares, strokes, lit, Ground(front))
+  tilted_painter.paint_row(edit painted, bare, count, shares, strokes, lit, Ground(front))
   for stroke in strokes { inks.grow_to(stroke.end, stroke.ink) }
   for x, share in shares {
     var expected = pixel_at(bare, count, x)

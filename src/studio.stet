@@ -8,11 +8,11 @@ import ./cutout
 import ./front { Front }
 import ./level/averaging
 import ./level/metering as level_metering
+import ./level/painter as level_painter
 import ./level/surface { Surface }
 import ./light { Light }
 import ./lighting { Lit }
 import ./lines { Mistake }
-import ./paint
 import ./paint/ground { Ground }
 import ./picture { Samples }
 import ./png/chunks { Problem }
@@ -24,6 +24,7 @@ import ./site { Site }
 import ./span { Span }
 import ./tilted/glass
 import ./tilted/metering as tilted_metering
+import ./tilted/painter as tilted_painter
 import ./tilted/sampler { Sampler }
 import ./tilted/tiled_photo { TiledPhoto }
 import ./tilted/tiling { Tiling }
@@ -332,7 +333,7 @@ fn Studio.paint_row(self, band: Band, y: Int, front: Front, palette: Palette, ed
     :level(surface, ground) => {
       row = surface.rows[band.first + y]
       strokes = averaging.average(front, row, surface.length)
-      paint.paint_row(
+      level_painter.paint_row(
         edit kept[from..to],
         photo[from..to],
         samples,
@@ -346,7 +347,7 @@ fn Studio.paint_row(self, band: Band, y: Int, front: Front, palette: Palette, ed
     :tilted(tiling, ground, sampler) => {
       row = tiling.rows[band.first + y]
       strokes = sampler.average(front, row)
-      paint.paint_shares(
+      tilted_painter.paint_row(
         edit kept[from..to],
         photo[from..to],
         samples,

@@ -1,9 +1,10 @@
+import ../picture { Pixel }
 import ../png/pictures { Picture }
 import ../samples
 import ../turn { Turn }
 
 test "a ground's table has its ink's exact color at every shade" {
-  color: picture.Pixel = each([255; 4], [0, 1, 254, 255], [9, 130, 222, 255])
+  color: Pixel = each([255; 4], [0, 1, 254, 255], [9, 130, 222, 255])
   artwork = Picture { width: 1, height: 1, pixels: [color] }
   ground = Ground(samples.front_of(artwork, Turn { girth: 9, outer_width: 1, middle: 1 }))
   for shade in 0..=light.full {
