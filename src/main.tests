@@ -1,12 +1,12 @@
 // These tests run the real main on a simulated machine.
-import server/scenarios {
-  CommandResult, check_all_or_nothing, check_concurrent, main_host, read_file_bytes, run_command,
-  write_file,
-}
 import file_details
 import gzip
 import random
 import system { FakeDisk }
+import server/scenarios {
+  CommandResult, check_all_or_nothing, check_concurrent, main_host, read_file_bytes, run_command,
+  write_file,
+}
 import ./png/chunks
 import ./picture { Pixel }
 import ./png/pictures { Picture }

@@ -5,6 +5,7 @@ import ./front { Front }
 import ./level/surface { Surface }
 import ./light { Light }
 import ./lighting { Glint }
+import ./lighting/shading
 import ./picture { Pixel, Samples }
 import ./png/pictures { Picture }
 import ./turn { Turn }
@@ -125,7 +126,7 @@ pub fn lits_of(photo: Picture, surface: Surface, count: Samples = 4) -> List<Mea
     )
   })
 
-  shades = lighting.shades(surface.rows, splits.map(split => split.mattes))
+  shades = shading.shades(surface.rows, splits.map(split => split.mattes))
   List.filled_by(splits.size, i => Measured { shades: shades[i], glints: splits[i].glints })
 }
 

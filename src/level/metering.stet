@@ -3,6 +3,7 @@
 import ../band { Band }
 import ../light { Light }
 import ../lighting
+import ../lighting/shading
 import ../png/chunks { Problem }
 import ../png/reader { Png }
 import ../prepared { Prepared }
@@ -20,7 +21,7 @@ pub fn read(
     prepared.read_measuring(take file, site, batch_pixels, band => split_band(edit band, surface))
   var mattes = List<List<Light>>()
   for rows in take by_band { mattes.append(rows) }
-  (photo, lighting.shades(surface.rows, mattes))
+  (photo, shading.shades(surface.rows, mattes))
 }
 
 // Gives the band its glints, and returns the matte light in each of its rows.

@@ -13,19 +13,3 @@ proof fn light_over_low_floor_shines(
     color[k] - floor[k] - grain_over(floor) >= brightness_of(color) - most_matte(left, right)
   }
 }
-
-proof fn opening_keeps_band(
-  levels: [Light],
-  width: Int,
-  left: Int,
-  right: Int,
-  x: Int,
-  least: Int,
-) {
-  require 0 <= left < x < right < levels.size, 1 <= width < right - left
-  require every i in left + 1..right { levels[i] >= least }
-  claim open(levels, width)[x] >= least
-
-  spec start = min(x, right - width)
-  prove any i in start..start + width { open(levels, width)[x] >= levels[i] }
-}

@@ -6,7 +6,9 @@
 import parallel
 import ../bottle { subpixels }
 import ../light { Light }
-import ../lighting { Glint, Levels }
+import ../lighting { Glint }
+import ../lighting/planes { Levels }
+import ../lighting/shading
 import ../picture { Pixel, Samples }
 import ../row { Row, map_row }
 import ./profile { Profile, whole }
@@ -49,7 +51,7 @@ pub fn Rings.new(tiling: Tiling, photo: TiledPhoto) -> Rings {
   }
 
   seen = fair_sample(rings, mattes)
-  shades = if rows.is_empty() { [] } else { lighting.shades_against(seen, rows, mattes) }
+  shades = if rows.is_empty() { [] } else { shading.shades_against(seen, rows, mattes) }
   Rings { rings, lefts: rows.map(row => Int(row.left)), shades }
 }
 
