@@ -105,8 +105,7 @@ pub fn split_row(bytes: [u8], samples: Samples, row: Row) -> Split {
   count = row.width()
   seen = levels_on(bytes, samples, row)
   floors = floors_of(seen, count, row.radius.ceil_div(subpixels))
-  var mattes = List.filled(count, u16(0)), excesses = List.filled(count.round_up(64), u16(0))
-  find_excesses(seen[bright], floors, edit mattes, edit excesses[..count])
+  Divided { mattes, excesses } = divide(seen[bright], floors)
   glints = glints_of(bytes, samples, seen, floors, excesses)
   prove every left in 0..count, right in left..count, x in left + 1..right {
     if row.coverage(left) == subpixels
@@ -139,11 +138,9 @@ pub fn split_ring(pixels: [Pixel], row: Row) -> (List<Light>, List<Levels>) {
 
   var bytes = List.filled(4 * pixels.size, u8(0))
   _ = picture.pack(pixels, 4, edit bytes)
-  seen = planes_of<4>(bytes)
+  seen = planes_of(bytes, 4)
   floors = floors_of(seen, row.width(), min(row.radius.ceil_div(subpixels), pixels.size))
-  var mattes = List.filled(pixels.size, u16(0)), excesses = copy mattes
-  find_excesses(seen[bright], floors, edit mattes, edit excesses)
-  (mattes, List.filled_by(pixels.size, x => levels_at(floors, x)))
+  (divide(seen[bright], floors).mattes, List.filled_by(pixels.size, x => levels_at(floors, x)))
 }
 
 // Returns the glints in a row of the photo whose floors were found along other lines. Each pixel is
@@ -152,17 +149,14 @@ pub fn glints_over(bytes: [u8], lit_as: [u8], samples: Samples, levels: [Levels]
   require bytes.size == samples * levels.size, lit_as.size == bytes.size
   claim are_true_to(result, bytes, samples)
 
-  count = levels.size
-  seen = if samples == 3 { planes_of<3>(lit_as) } else { planes_of<4>(lit_as) }
+  seen = planes_of(lit_as, samples)
   floors = [
     levels.map(floor => floor[0]),
     levels.map(floor => floor[1]),
     levels.map(floor => floor[2]),
     levels.map(floor => floor[bright]),
   ]
-  var mattes = List.filled(count, u16(0)), excesses = List.filled(count.round_up(64), u16(0))
-  find_excesses(seen[bright], floors, edit mattes, edit excesses[..count])
-  glints_of(bytes, samples, seen, floors, excesses)
+  glints_of(bytes, samples, seen, floors, divide(seen[bright], floors).excesses)
 }
 
 spec fn brights_of(bytes: [u8], samples: Samples) -> [Light] {
@@ -181,7 +175,7 @@ fn levels_on(bytes: [u8], samples: Samples, row: Row) -> Planes {
   }
 
   last = row.width() - 1
-  var seen = if samples == 3 { planes_of<3>(bytes) } else { planes_of<4>(bytes) }
+  var seen = planes_of(bytes, samples)
   if row.first_coverage < subpixels {
     set_levels(edit seen, 0, levels_of(color_at(bytes, samples, 1)))
   }
@@ -201,7 +195,7 @@ fn glints_of(
   excesses: [Light],
 ) -> List<Glint> {
   proved require bytes.size == samples * seen[0].size
-    and excesses.size % 64 == 0
+    and excesses.size % block_size == 0
     and seen[0].size <= excesses.size
   proved require every k in 0..4 {
     seen[k].size == seen[0].size and floors[k].size == seen[0].size
@@ -229,7 +223,22 @@ fn glints_of(
   })
 }
 
-// Divides each pixel's brightness into what's matte, and the excess that makes it shine.
+// Shiny pixels are looked for this many at a time, with a bit for each in one word.
+const block_size = 64
+
+// Each pixel's brightness, as what's matte and the excess that makes it shine. Zeros pad the
+// excesses to whole blocks, so that a row's end needs no search of its own.
+data Divided { mattes: List<Light>, excesses: List<Light> }
+
+fn divide(seen: [Light], floors: Planes) -> Divided {
+  proved require every plane in floors { plane.size == seen.size }
+
+  var mattes = List.filled(seen.size, u16(0))
+  var excesses = List.filled(seen.size.round_up(block_size), u16(0))
+  find_excesses(seen, floors, edit mattes, edit excesses[..seen.size])
+  Divided { mattes, excesses }
+}
+
 simd fn find_excesses(seen: [Light], floors: Planes, edit mattes: [Light], edit excesses: [Light]) {
   require mattes.size == seen.size, excesses.size == seen.size
   proved require every plane in floors { plane.size == seen.size }
@@ -251,22 +260,23 @@ simd fn find_excesses(seen: [Light], floors: Planes, edit mattes: [Light], edit 
 }
 
 simd fn shiny_columns(excesses: [Light]) -> List<u16> {
-  proved require excesses.size % 64 == 0
+  proved require excesses.size % block_size == 0
   claim are_shiny_before(result, excesses, excesses.size)
 
   var columns = List<u16>()
-  for number in 0..excesses.size / 64 {
-    block = excesses.chunk(number, 64)
+  for number in 0..excesses.size / block_size {
+    block = excesses.chunk(number, block_size)
     var shiny = masks.bitmask_x64(k => block[k] > 0)
     spec var from = 0
     while shiny != 0 {
-      invariant 0 <= from <= 64 and are_shiny_before(columns, excesses, 64 * number + from)
-      invariant every k in 0..64 {
-        has_bit(shiny, k) == (k >= from and excesses[64 * number + k] > 0)
+      invariant 0 <= from <= block_size
+        and are_shiny_before(columns, excesses, block_size * number + from)
+      invariant every k in 0..block_size {
+        has_bit(shiny, k) == (k >= from and excesses[block_size * number + k] > 0)
       }
 
       spec from = masks.first_set_bit(shiny) + 1
-      columns.push(u16(64 * number + masks.first_set_bit(shiny)))
+      columns.push(u16(block_size * number + masks.first_set_bit(shiny)))
       shiny = masks.clear_first_set_bit(shiny)
     }
   }

@@ -28,7 +28,11 @@ pub fn levels_of(color: [Light; 3]) -> Levels {
   [color[0], color[1], color[2], brightness_of(color)]
 }
 
-pub simd fn planes_of<samples>(bytes: [u8]) -> Planes {
+pub fn planes_of(bytes: [u8], samples: Samples) -> Planes {
+  if samples == 3 { planes_in<3>(bytes) } else { planes_in<4>(bytes) }
+}
+
+simd fn planes_in<samples>(bytes: [u8]) -> Planes {
   proved require samples == 3 or samples == 4
   claim every plane in result { plane.size == bytes.size / samples }
   claim every x in 0..bytes.size / samples {
