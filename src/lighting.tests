@@ -2,7 +2,7 @@ import random
 import ./level/surface { Surface }
 import ./plain/lighting as plain_lighting
 import ./png/pictures { Picture }
-import ./samples
+import ./samples { gray }
 
 // Returns the lighting at each pixel of each row.
 fn measure_pixels(photo: Picture, surface: Surface) -> List<List<plain_lighting.Lit>> {
@@ -26,8 +26,6 @@ fn lighting_of(color: fn(Int) -> Pixel, radius: Str = "20") -> List<plain_lighti
   surface = Surface(bottle.parse("axis 20\nradius 0 {radius}\nradius 1 {radius}\nlabel 0 1"), 40, 1)
   measure_pixels(Picture { width: 40, height: 1, pixels: List.filled_by(40, color) }, surface)[0]
 }
-
-fn gray(level: Int) -> Pixel { [u8(level), u8(level), u8(level), 255] }
 
 const plain = plain_lighting.Lit { shade: light.full, shine: [0; 3] }
 

@@ -11,12 +11,11 @@ import ./plain/ink as plain_ink
 import ./plain/lighting as plain_lighting
 import ./plain/paint as plain_paint
 import ./png/pictures { Picture }
-import ./samples { decoded, encoded, luminance, overlap }
+import ./samples { decoded, encoded, gray, luminance, noise, overlap }
 import ./tilted/painter as tilted_painter
 import ./tilted/tiling { Share }
 import ./turn { Turn }
 
-const gray: Pixel = [120, 120, 120, 255]
 const photo_width = 40
 
 // A bottle with straight sides, whose label is all of the photo's 4 rows.
@@ -29,15 +28,6 @@ fn Jar.surface(self) -> Surface {
 
 fn photo_of(color: fn(Int) -> Pixel) -> Picture {
   Picture { width: photo_width, height: 4, pixels: List.filled_by(4 * photo_width, color) }
-}
-
-fn noise(width: Int, height: Int, seed: Int) -> Picture {
-  var rng = random.new(seed)
-  pixels = List<Pixel>.filled_by(width * height, _ => {
-    [u8(rng.below(256)), u8(rng.below(256)), u8(rng.below(256)), u8(min(rng.below(512), 255))]
-  })
-
-  Picture { width, height, pixels }
 }
 
 fn wrap(photo: Picture, jar: Jar, artwork: Picture, middle: Int) -> List<Pixel> {
@@ -129,8 +119,7 @@ fn plain_girth(jar: Jar, artwork_height: Int) -> F64 {
 }
 
 // These lengths and slopes are exact in 256ths of a pixel, so both versions see the same bottle.
-fn any_jar(seed: Int) -> Jar {
-  var rng = random.new(seed)
+fn any_jar(edit rng: random.Rng) -> Jar {
   Jar {
     axis: 19.0 + F64(rng.below(32)) / 16.0,
     top_radius: 9.0 + F64(rng.below(32)) / 16.0,
@@ -146,9 +135,11 @@ test "every pixel is within one level of the version in floats" (
   height: ArtworkHeight,
   choice: u16,
 ) {
-  (jar, artwork) = (any_jar(seed), noise(Int(width) % 150 + 1, height, seed))
+  var rng = random.new(seed)
+  jar = any_jar(edit rng)
+  artwork = noise(Int(width) % 150 + 1, height, edit rng, opacities: 512)
   middle = Int(choice) % (2 * jar.surface().girth(height))
-  for i, pixel in wrap(photo_of(_ => gray), jar, artwork, middle) {
+  for i, pixel in wrap(photo_of(_ => gray(120)), jar, artwork, middle) {
     plain = plain_pixel(jar, artwork, F64(middle) / 2.0, F64(i % photo_width), F64(i / photo_width))
     for k in 0..3 { expect (F64(pixel[k]) - plain[k]).abs() < 1.0 }
   }
@@ -200,9 +191,11 @@ test "on any cut-out, the label lies on top of the photo and leaves the backdrop
 }
 
 test "repainting the back changes nothing" (seed: Int, height: ArtworkHeight, choice: u16) {
-  (jar, photo) = (any_jar(seed), noise(photo_width, 4, seed))
+  var rng = random.new(seed)
+  (jar, photo) = (any_jar(edit rng), noise(photo_width, 4, edit rng, opacities: 512))
   girth = jar.surface().girth(height)
-  (artwork, middle) = (noise(girth, height, seed), Int(choice) % (2 * girth))
+  artwork = noise(girth, height, edit rng, opacities: 512)
+  middle = Int(choice) % (2 * girth)
   var repainted = copy artwork
   for i in 0..artwork.pixels.size {
     // A column is on the back if both of its edges are a quarter turn or more from the middle.
@@ -224,9 +217,11 @@ fn flat(width: Int, color: Pixel) -> Picture {
 }
 
 test "only the pixels under a short label change" (seed: Int) {
+  var rng = random.new(seed)
+  photo = noise(photo_width, 4, edit rng, opacities: 512)
+
   // 16 columns are half a radian to each side, which is 7.6 pixels.
-  photo = noise(photo_width, 4, seed)
-  for i, pixel in wrap(photo, can, flat(16, gray), 16) {
+  for i, pixel in wrap(photo, can, flat(16, gray(120)), 16) {
     if not (12 <= i % photo_width < 28) { expect pixel == photo.pixels[i] }
     expect pixel[alpha] >= photo.pixels[i][alpha]
   }
@@ -241,7 +236,7 @@ test "a highlight shines on black ink" {
 }
 
 test "a shadow falls on white ink" {
-  photo = photo_of(i => if i % photo_width < 24 { [200, 200, 200, 255] } else { gray })
+  photo = photo_of(i => if i % photo_width < 24 { gray(200) } else { gray(120) })
   painted = wrap(photo, can, flat(101, [255; 4]), 101)
   expect painted[23..25] == [[255; 4], [157, 157, 157, 255]]
 }
@@ -258,11 +253,7 @@ fn lit_label(ink: Pixel, columns: [Pixel], jar: Jar = wide_can) -> List<Pixel> {
 }
 
 // Channels are often at their ends, or nearly, since that's where a photo is hardest to read.
-fn any_color(edit rng: random.Rng) -> Pixel {
-  var color = black
-  for k in 0..3 { color[k] = u8((rng.below(320) - 32).clamp(0, 255)) }
-  color
-}
+fn any_color(edit rng: random.Rng) -> Pixel { samples.any_pixel(edit rng, is_opaque: true) }
 
 fn is_neutral(color: Pixel) -> Bool { color[0] == color[1] and color[1] == color[2] }
 

@@ -14,8 +14,6 @@ pub fn photo_of(color: fn(Int, Int) -> Pixel) -> Picture {
   Picture { width: photo_side, height: photo_side, pixels }
 }
 
-pub fn gray(level: Int) -> Pixel { [u8(level), u8(level), u8(level), 255] }
-
 // The first ring is the label's top, and the last is its bottom.
 pub data Jar { axis: F64, tilt: F64, rings: List<Ring> }
 pub data Ring { height: F64, radius: F64 }

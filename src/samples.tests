@@ -10,12 +10,25 @@ import ./picture { Pixel, Samples }
 import ./png/pictures { Picture }
 import ./turn { Turn }
 
+pub fn gray(level: Int) -> Pixel { [u8(level), u8(level), u8(level), 255] }
+
 // Channels are often at their ends, and so is the opacity.
 pub fn any_pixel(edit rng: random.Rng, is_opaque: Bool = false) -> Pixel {
   var pixel = [u8(255); 4]
   for k in 0..3 { pixel[k] = u8((rng.below(320) - 32).clamp(0, 255)) }
   if not is_opaque { pixel[3] = u8((rng.below(768) - 128).clamp(0, 255)) }
   pixel
+}
+
+// Every byte is random. The opacity is drawn below `opacities` and then held to 255, so with 512,
+// half of the pixels are opaque.
+pub fn noise(width: Int, height: Int, edit rng: random.Rng, opacities: Int = 256) -> Picture {
+  pixels = List<Pixel>.filled_by(width * height, _ => {
+    opacity = min(rng.below(opacities), 255)
+    [u8(rng.below(256)), u8(rng.below(256)), u8(rng.below(256)), u8(opacity)]
+  })
+
+  Picture { width, height, pixels }
 }
 
 // Upright stripes of any widths and colors, with no grain, a little or nothing else.

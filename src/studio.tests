@@ -1,19 +1,13 @@
 import math { tau }
 import random
-import ./level/surface { Surface }
 import ./picture { Pixel }
 import ./plain/front as plain_front
 import ./plain/lighting as plain_lighting
 import ./plain/paint as plain_paint
 import ./png/pictures { Picture }
 import ./rays { Jar, photo_side }
-import ./samples
+import ./samples { noise }
 import ./scenes
-
-fn noise(width: Int, height: Int, edit rng: random.Rng) -> Picture {
-  pixels = List<Pixel>.filled_by(width * height, _ => u32(rng.below(1 << 32)).le_bytes())
-  Picture { width, height, pixels }
-}
 
 fn wrap(
   photo: Picture,

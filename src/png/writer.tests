@@ -1,20 +1,20 @@
 import random
 import ../picture { Pixel }
 import ../samples
-import ../span { Span }
 import ./pictures { Picture }
 import ./pieces { Pieces }
 
 type Small = Int where 1 <= it <= 40
 
-fn noise(width: Side, height: Side, has_alpha: Bool, seed: Int) -> Picture {
-  var rng = random.new(seed)
-  pixels = List<Pixel>.filled_by(width * height, _ => {
-    opacity = if has_alpha { rng.below(256) } else { 255 }
-    [u8(rng.below(256)), u8(rng.below(4)), u8(rng.below(256)), u8(opacity)]
-  })
+// Its green has only four levels, so that it's worth compressing.
+fn any_picture(width: Side, height: Side, has_alpha: Bool, seed: Int) -> Picture {
+  var rng = random.new(seed), picture = samples.noise(width, height, edit rng)
+  for edit pixel in picture.pixels {
+    pixel[1] %= 4
+    if not has_alpha { pixel[3] = 255 }
+  }
 
-  Picture { width, height, pixels }
+  picture
 }
 
 fn format_of(picture: Picture, has_alpha: Bool, color_chunks: List<u8> = []) -> Format {
@@ -56,7 +56,7 @@ test "a picture reads back, wherever its strips, spans and gaps meet" (
   seed: Int,
 ) {
   var rng = random.new(seed)
-  picture = noise(width * each(1, 10), height, has_alpha, seed)
+  picture = any_picture(width * each(1, 10), height, has_alpha, seed)
   top = rng.below(height + 1)
   spans = List.filled_by(rng.below(height - top + 1), _ => {
     from = rng.below(picture.width + 1)
@@ -67,7 +67,7 @@ test "a picture reads back, wherever its strips, spans and gaps meet" (
 }
 
 test "a picture with several chunks of spans reads back, with its color chunks" {
-  picture = noise(700, 400, false, 1)
+  picture = any_picture(700, 400, false, 1)
   var color_chunks = List<u8>()
   chunks.add(edit color_chunks, "sRGB", [0])
   spans = List.filled(380, Span { from: 100, to: 500 })

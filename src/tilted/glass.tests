@@ -2,11 +2,10 @@ import random
 import ../cutout { body_of }
 import ../picture { Pixel }
 import ../png/pictures { Picture }
-import ../rays { Jar, gray, narrowed, photo_of, photo_side }
-import ../samples
+import ../rays { Jar, narrowed, photo_of, photo_side }
+import ../samples { gray }
 import ../site { Site }
-
-fn tiling_of(jar: Jar) -> Tiling { Tiling(jar.measured(), photo_side, photo_side) }
+import ./tiling { tiling_of }
 
 // Returns the pixels that the label would cover, and that are taken for backdrop.
 fn backdrop_of(tiling: Tiling, picture: Picture) -> Set<(Int, Int)> {

@@ -1,11 +1,9 @@
 import random
 import ../level/surface
 import ../png/pictures { Picture }
-import ../rays { Jar, gray, photo_of, photo_side }
-import ../samples
-import ./tiling { full_depth }
-
-fn tiling_of(jar: Jar) -> Tiling { Tiling(jar.measured(), photo_side, photo_side) }
+import ../rays { Jar, photo_of, photo_side }
+import ../samples { gray }
+import ./tiling { full_depth, tiling_of }
 
 fn rows_of(tiling: Tiling, picture: Picture) -> List<List<u8>> {
   List.filled_by(tiling.rows.size, i => {

@@ -3,12 +3,10 @@ import random
 import ../angles { full_turn }
 import ../light
 import ../png/pictures { Picture }
-import ../rays { Jar, Point, photo_side }
+import ../rays { Jar, Point }
 import ../samples { decoded, overlap }
 import ../turn { Turn }
-import ./tiling { Tiling }
-
-fn tiling_of(jar: Jar) -> Tiling { Tiling(jar.measured(), photo_side, photo_side) }
+import ./tiling { tiling_of }
 
 fn inks_of(sampler: Sampler, front: Front, row: TiledRow) -> List<Ink> {
   var inks = List<Ink>()

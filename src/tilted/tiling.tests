@@ -1,7 +1,7 @@
 import random
 import ../rays { Jar, Point, photo_side }
 
-fn tiling_of(jar: Jar) -> Tiling { Tiling(jar.measured(), photo_side, photo_side) }
+pub fn tiling_of(jar: Jar) -> Tiling { Tiling(jar.measured(), photo_side, photo_side) }
 
 test "a ring dips in the middle, or rises if the camera looks up" {
   (tilt, rows, middle) = each((30, (60, 150), (110, 210)), (-30, (10, 150), (10, 110)))
