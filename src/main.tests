@@ -1,6 +1,5 @@
 // These tests run the real main on a simulated machine.
 import file_details
-import gzip
 import random
 import system { FakeDisk }
 import server/scenarios {
@@ -587,10 +586,7 @@ test "each kind of bad input is named in the refusal" with scenarios {
 }
 
 test "16 bits are refused in a photo, and rounded in artwork" with scenarios {
-  var deep = copy chunks.signature[..]
-  chunks.add(edit deep, "IHDR", [0, 0, 0, 1, 0, 0, 0, 1, 16, 2, 0, 0, 0])
-  chunks.add(edit deep, "IDAT", gzip.compress([0, 255, 250, 0, 5, 0, 5], :zlib))
-  chunks.add(edit deep, "IEND", [])
+  deep = pictures.raw_file(1, 1, [16, 2, 0, 0, 0], [0, 255, 250, 0, 5, 0, 5])
   with_shop(() => {
     write_file("deep/en.png", deep)
     expect_refusal(
@@ -621,10 +617,7 @@ test "a photo that's read in several pieces gives the same picture" with scenari
 }
 
 test "damaged pixels are reported before anything else that's wrong" with scenarios {
-  var damaged = copy chunks.signature[..]
-  chunks.add(edit damaged, "IHDR", [0, 0, 0, 1, 0, 0, 0, 1, each(u8(8), 16), 0, 0, 0, 0])
-  chunks.add(edit damaged, "IDAT", gzip.compress([0], :zlib))
-  chunks.add(edit damaged, "IEND", [])
+  damaged = pictures.raw_file(1, 1, [each(u8(8), 16), 0, 0, 0, 0], [0])
   with_shop(() => {
     write_file("labels/en.png", damaged)
     message = "labels/en.png: the PNG file is damaged: its pixels can't be read"
@@ -1248,12 +1241,8 @@ test "artwork that's all bleed is refused before any mistake in its boxes" with 
 }
 
 test "damage is reported even if it's in the bleed, or nothing else is left" with scenarios {
-  var damaged = copy chunks.signature[..]
-  chunks.add(edit damaged, "IHDR", [0, 0, 0, 3, 0, 0, 0, 3, 8, 0, 0, 0, 0])
-
   // The last row's filter doesn't exist.
-  chunks.add(edit damaged, "IDAT", gzip.compress([0, 1, 1, 1, 0, 1, 1, 1, 5, 1, 1, 1], :zlib))
-  chunks.add(edit damaged, "IEND", [])
+  damaged = pictures.raw_file(3, 3, [8, 0, 0, 0, 0], [0, 1, 1, 1, 0, 1, 1, 1, 5, 1, 1, 1])
   with_shop(() => {
     write_file("bad/en.png", damaged)
     expect_refusal(

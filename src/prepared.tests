@@ -1,10 +1,10 @@
-import gzip
 import random
 import ./bottle
 import ./level/metering
 import ./light { Light }
 import ./lighting { Glint }
 import ./picture { Pixel }
+import ./png/chunks { Chunk }
 import ./png/pictures { Picture }
 import ./samples
 
@@ -39,13 +39,12 @@ test "alpha is kept only if some pixel needs it, however late that comes" {
 
 // A row of 4 pixels takes one byte, and `indexes` has one for each row.
 fn indexed_file(indexes: [u8], filter: u8 = 0, is_interlaced: Bool = false) -> List<u8> {
-  var file = copy chunks.signature[..]
-  chunks.add(edit file, "IHDR", [0, 0, 0, 4, 0, 0, 0, 4, 2, 3, 0, 0, u8(Int(is_interlaced))])
-  chunks.add(edit file, "PLTE", [1, 2, 3, 4, 5, 6, 7, 8, 9])
-  chunks.add(edit file, "tRNS", [255, 255, 0])
-  chunks.add(edit file, "IDAT", gzip.compress(indexes.flat_map(row => [filter, row]), :zlib))
-  chunks.add(edit file, "IEND", [])
-  file
+  palette = [
+    Chunk { kind: "PLTE", body: [1, 2, 3, 4, 5, 6, 7, 8, 9] },
+    Chunk { kind: "tRNS", body: [255, 255, 0] },
+  ]
+  lines = indexes.flat_map(row => [filter, row])
+  pictures.raw_file(4, 4, [2, 3, 0, 0, u8(Int(is_interlaced))], lines, palette)
 }
 
 test "damage is found in every stage, and after a pixel that needs alpha" {

@@ -4,6 +4,7 @@ import ./picture { Pixel }
 import ./plain/front as plain_front
 import ./plain/lighting as plain_lighting
 import ./plain/paint as plain_paint
+import ./png/chunks { Chunk }
 import ./png/pictures { Picture }
 import ./rays { Jar, photo_side }
 import ./samples { noise }
@@ -14,7 +15,7 @@ fn wrap(
   measured: Bottle,
   artwork: Picture,
   marks: [Mark],
-  extra: [u8] = [],
+  extra: [Chunk] = [],
 ) -> List<u8> {
   has_alpha = photo.pixels.any(pixel => pixel[3] < 255) or photo.width % 2 == 0
   studio = Studio(pictures.open(pictures.encode(photo, has_alpha, extra)), measured)
@@ -60,7 +61,13 @@ test "a picture keeps the photo's color chunks" {
   var rng = random.new(1)
   srgb = concat([[0, 0, 0, 1], "sRGB", [0, 0xae, 0xce, 0x1c, 0xe9]])
   measured = bottle.parse("axis 2\nlabel 0 1\nradius 0 1\nradius 1 1")
-  file = wrap(noise(4, 2, edit rng), measured, noise(3, 3, edit rng), [], srgb)
+  file = wrap(
+    noise(4, 2, edit rng),
+    measured,
+    noise(3, 3, edit rng),
+    [],
+    [Chunk { kind: "sRGB", body: [0] }],
+  )
   expect pictures.open(file).color_chunks == srgb
 }
 

@@ -2,7 +2,7 @@
 import gzip
 import random
 import ../picture { Pixel, Side }
-import ./chunks
+import ./chunks { Chunk }
 import ./filters { Filter }
 import ./pieces { Pieces }
 import ./reader { Png }
@@ -40,8 +40,7 @@ pub fn decode(file: [u8]) -> Picture {
   Picture { width: png.layout.width, height: png.layout.height, pixels }
 }
 
-// `extra` is whole chunks.
-pub fn encode(picture: Picture, has_alpha: Bool = true, extra: [u8] = []) -> List<u8> {
+pub fn encode(picture: Picture, has_alpha: Bool = true, extra: [Chunk] = []) -> List<u8> {
   var lines = List<u8>()
   for i, pixel in picture.pixels {
     if i % picture.width == 0 { lines.push(0) }
@@ -89,17 +88,30 @@ fn file_of(
   has_alpha: Bool,
   is_interlaced: Bool,
   lines: [u8],
-  extra: [u8],
+  extra: [Chunk],
+) -> List<u8> {
+  kind = [u8(8), if has_alpha { 6 } else { 2 }, 0, 0, u8(Int(is_interlaced))]
+  raw_file(picture.width, picture.height, kind, lines, extra)
+}
+
+// Its checksums are right, but nothing else needs to be. `kind` is the header's last five bytes:
+// the depth, the color type, two zeros and whether it's interlaced. Each line begins with its
+// filter.
+pub fn raw_file(
+  width: Int,
+  height: Int,
+  kind: [u8],
+  lines: [u8],
+  extra: [Chunk] = [],
+  chunk_size: Int = 1 << 30,
 ) -> List<u8> {
   var file = copy chunks.signature[..]
-  (width, height) = (u32(picture.width).be_bytes(), u32(picture.height).be_bytes())
-  chunks.add(edit file, "IHDR", concat([
-    width,
-    height,
-    [8, if has_alpha { 6 } else { 2 }, 0, 0, u8(Int(is_interlaced))],
-  ]))
-  file.extend(extra)
-  chunks.add(edit file, "IDAT", gzip.compress(lines, :zlib))
+  chunks.add(edit file, "IHDR", concat([u32(width).be_bytes(), u32(height).be_bytes(), kind]))
+  for chunk in extra { chunks.add(edit file, chunk.kind, chunk.body) }
+  for piece in gzip.compress(lines, :zlib).chunks(chunk_size) {
+    chunks.add(edit file, "IDAT", piece)
+  }
+
   chunks.add(edit file, "IEND", [])
   file
 }

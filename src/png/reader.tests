@@ -3,12 +3,7 @@ import sim
 import ./pictures { Picture, decode }
 
 fn file_of(width: u32, height: u32, kind: [u8], filtered: [u8], extra: [Chunk] = []) -> List<u8> {
-  var file = copy chunks.signature[..]
-  chunks.add(edit file, "IHDR", concat([width.be_bytes(), height.be_bytes(), kind]))
-  for chunk in extra { chunks.add(edit file, chunk.kind, chunk.body) }
-  for piece in gzip.compress(filtered, :zlib).chunks(5) { chunks.add(edit file, "IDAT", piece) }
-  chunks.add(edit file, "IEND", [])
-  file
+  pictures.raw_file(width, height, kind, filtered, extra, chunk_size: 5)
 }
 
 const gray: [u8; 5] = [8, 0, 0, 0, 0]
