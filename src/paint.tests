@@ -11,7 +11,7 @@ import ./plain/ink as plain_ink
 import ./plain/lighting as plain_lighting
 import ./plain/paint as plain_paint
 import ./png/pictures { Picture }
-import ./samples { decoded, encoded, gray, luminance, noise, overlap }
+import ./samples { Wrapping, decoded, encoded, gray, luminance, noise, overlap }
 import ./tilted/painter as tilted_painter
 import ./tilted/tiling { Share }
 import ./turn { Turn }
@@ -75,11 +75,7 @@ test "with a ground or without, every pixel is exactly src/plain's" (seed: Int, 
     for edit pixel in photo.pixels { pixel[alpha] = 255 }
   }
 
-  surface = Surface(samples.any_bottle(photo, edit rng), photo.width, photo.height)
-  height = 1 + rng.below(8)
-  girth = surface.girth(height)
-  artwork = samples.any_artwork(1 + rng.below(min(2 * girth, 1000)), height, edit rng)
-  turn = Turn { girth, outer_width: min(artwork.width, girth), middle: rng.below(2 * girth) }
+  Wrapping { surface, artwork, turn, .. } = samples.any_wrapping(photo, 1 + rng.below(8), edit rng)
   lits = plain_lighting.measure(photo, surface)
   plain = plain_paint.label_rows(photo, surface, lits, plain_front.Front(artwork, turn))
   front = samples.front_of(artwork, turn)
@@ -166,11 +162,7 @@ fn plain_layers(photographed: Pixel, ink: Ink, covered: F64, lit: plain_lighting
 test "on any cut-out, the label lies on top of the photo and leaves the backdrop" (seed: Int) {
   var rng = random.new(seed)
   photo = samples.any_cut_out(4 + rng.below(100), 1 + rng.below(8), edit rng)
-  surface = Surface(samples.any_bottle(photo, edit rng), photo.width, photo.height)
-  height = 1 + rng.below(8)
-  girth = surface.girth(height)
-  artwork = samples.any_artwork(1 + rng.below(min(2 * girth, 1000)), height, edit rng)
-  turn = Turn { girth, outer_width: min(artwork.width, girth), middle: rng.below(2 * girth) }
+  Wrapping { surface, artwork, turn, .. } = samples.any_wrapping(photo, 1 + rng.below(8), edit rng)
   front = samples.front_of(artwork, turn)
   labeled = label_rows(photo, surface, front, 4, each(Ground(front), Ground.bare()))
   for y, lits in plain_lighting.measure(photo, surface) {
@@ -393,10 +385,8 @@ test "whatever share of each pixel the label covers, it's exactly src/plain's" (
 ) {
   var rng = random.new(seed)
   photo = samples.any_cut_out(4 + rng.below(100), 1, edit rng)
-  surface = Surface(samples.any_bottle(photo, edit rng), photo.width, 1)
-  (row, girth) = (surface.rows[0], surface.girth(4))
-  artwork = samples.any_artwork(1 + rng.below(min(2 * girth, 1000)), 4, edit rng)
-  front = samples.front_of(artwork, Turn([], artwork.width, girth))
+  Wrapping { surface, artwork, turn, .. } = samples.any_wrapping(photo, 4, edit rng)
+  (row, front) = (surface.rows[0], samples.front_of(artwork, turn))
   (strokes, measured) =
     (averaging.average(front, row, surface.length), samples.lits_of(photo, surface, count)[0])
   shares = List<Share>.filled_by(row.width(), _ => u16((rng.below(768) - 256).clamp(0, subpixels)))

@@ -103,6 +103,30 @@ pub fn any_artwork(width: Int, height: Int, edit rng: random.Rng) -> Picture {
   Picture { width, height, pixels }
 }
 
+// A label on a level camera's bottle.
+pub data Wrapping { bottle: Bottle, surface: Surface, artwork: Picture, turn: Turn }
+
+pub fn any_wrapping(photo: Picture, artwork_height: Int, edit rng: random.Rng) -> Wrapping {
+  any_wrapping_of(any_bottle(photo, edit rng), photo, artwork_height, edit rng)
+}
+
+// The artwork may be short or overlap itself, and any of its columns may face the camera.
+pub fn any_wrapping_of(
+  measured: Bottle,
+  photo: Picture,
+  artwork_height: Int,
+  edit rng: random.Rng,
+) -> Wrapping {
+  surface = Surface(measured, photo.width, photo.height) catch e { panic("{e}") }
+  girth = surface.girth(artwork_height)
+  artwork = any_artwork(1 + rng.below(min(2 * girth, 1000)), artwork_height, edit rng)
+  Wrapping { bottle: measured, surface, turn: any_turn(artwork, girth, edit rng), artwork }
+}
+
+pub fn any_turn(artwork: Picture, girth: Int, edit rng: random.Rng) -> Turn {
+  Turn { girth, outer_width: min(artwork.width, girth), middle: rng.below(2 * girth) }
+}
+
 // Surrounds artwork with a margin, which may be anything or may carry its edges on outward.
 pub fn with_bleed(label: Picture, bleed: Int, edit rng: random.Rng) -> Picture {
   (width, height) = (label.width + 2 * bleed, label.height + 2 * bleed)

@@ -7,7 +7,7 @@ import ./plain/paint as plain_paint
 import ./png/chunks { Chunk }
 import ./png/pictures { Picture }
 import ./rays { Jar, photo_side }
-import ./samples { noise }
+import ./samples { Wrapping, noise }
 import ./scenes
 
 fn wrap(
@@ -20,6 +20,10 @@ fn wrap(
   has_alpha = photo.pixels.any(pixel => pixel[3] < 255) or photo.width % 2 == 0
   studio = Studio(pictures.open(pictures.encode(photo, has_alpha, extra)), measured)
   picture_file(studio, pictures.encode(artwork), marks)
+}
+
+fn studio_of(photo: Picture, measured: Bottle) -> Studio {
+  Studio(pictures.open(pictures.encode(photo)), measured)
 }
 
 fn picture_file(studio: Studio, artwork: [u8], marks: [Mark], bleed: Int = 0) -> List<u8> {
@@ -85,61 +89,48 @@ fn expect_plain_picture(photo: Picture, measured: Bottle, artwork: Picture, mark
   expect saved == plain_picture(photo, measured, artwork, marks)
 }
 
-// The artwork may be short or overlap itself, and any of its columns may face the camera.
+// Wording that turns any one of the artwork's columns to the camera.
+fn any_dot(drawn: Wrapping, edit rng: random.Rng) -> Mark {
+  (left, height) = (rng.below(drawn.turn.outer_width), 1 + rng.below(drawn.artwork.height))
+  Mark { name: "dot", left, top: 0, width: 1, height }
+}
+
 test "a picture is exactly the plain version's" (seed: Int) {
   var rng = random.new(seed)
   photo = samples.any_photo(4 + rng.below(1 << rng.below(9)), 1 + rng.below(20), edit rng)
-  measured = samples.any_bottle(photo, edit rng)
-  height = 1 + rng.below(1 << rng.below(6))
-  girth = Surface(measured, photo.width, photo.height).girth(height)
-  artwork = samples.any_artwork(1 + rng.below(min(girth * 3 / 2, 1000)), height, edit rng)
-  mark = Mark { name: "dot", left: rng.below(min(artwork.width, girth)), top: 0, width: 1, height }
-  expect_plain_picture(photo, measured, artwork, [mark])
+  drawn = samples.any_wrapping(photo, 1 + rng.below(1 << rng.below(6)), edit rng)
+  expect_plain_picture(photo, drawn.bottle, drawn.artwork, [any_dot(drawn, edit rng)])
 }
 
 fn expect_plain_from_any_files(
   photo: Picture,
-  measured: Bottle,
-  artwork_height: Int,
+  drawn: Wrapping,
   batch_pixels: Int,
   edit rng: random.Rng,
 ) {
-  girth = Surface(measured, photo.width, photo.height).girth(artwork_height)
-  artwork = samples.any_artwork(1 + rng.below(min(girth * 3 / 2, 1000)), artwork_height, edit rng)
-  mark = Mark {
-    name: "dot",
-    left: rng.below(min(artwork.width, girth)),
-    top: 0,
-    width: 1,
-    height: 1,
-  }
-
-  studio = Studio(pictures.open(pictures.any_file(photo, edit rng)), measured, batch_pixels)
-  saved = pictures.decode(picture_file(studio, pictures.any_file(artwork, edit rng), [mark]))
-  expect saved == plain_picture(photo, measured, artwork, [mark])
+  marks = [any_dot(drawn, edit rng)]
+  studio = Studio(pictures.open(pictures.any_file(photo, edit rng)), drawn.bottle, batch_pixels)
+  saved = pictures.decode(picture_file(studio, pictures.any_file(drawn.artwork, edit rng), marks))
+  expect saved == plain_picture(photo, drawn.bottle, drawn.artwork, marks)
 }
 
 // With a few rows in each batch, a small photo has as many strips and bands as a large one.
 test "it's the plain version's wherever the batches meet, from any kind of file" (seed: Int) {
   var rng = random.new(seed)
   photo = samples.any_photo(4 + rng.below(1 << rng.below(10)), 1 + rng.below(30), edit rng)
-  measured = samples.any_bottle(photo, edit rng)
+  drawn = samples.any_wrapping(photo, 1 + rng.below(12), edit rng)
   batch_pixels = photo.width * (1 + rng.below(1 << rng.below(4)))
-  expect_plain_from_any_files(photo, measured, 1 + rng.below(12), batch_pixels, edit rng)
+  expect_plain_from_any_files(photo, drawn, batch_pixels, edit rng)
 }
 
 test "with a bleed, it's the plain version's picture of what's left" (seed: Int) {
   var rng = random.new(seed)
   photo = samples.any_photo(4 + rng.below(1 << rng.below(8)), 1 + rng.below(20), edit rng)
-  measured = samples.any_bottle(photo, edit rng)
-  (height, bleed) = (1 + rng.below(12), 1 + rng.below(12))
-  girth = Surface(measured, photo.width, photo.height).girth(height)
-  label = samples.any_artwork(1 + rng.below(min(girth * 3 / 2, 500)), height, edit rng)
-  mark = Mark { name: "dot", left: rng.below(min(label.width, girth)), top: 0, width: 1, height }
-  file = pictures.any_file(samples.with_bleed(label, bleed, edit rng), edit rng)
-  studio = Studio(pictures.open(pictures.encode(photo)), measured)
-  expect pictures.decode(picture_file(studio, file, [mark], bleed))
-    == plain_picture(photo, measured, label, [mark])
+  drawn = samples.any_wrapping(photo, 1 + rng.below(12), edit rng)
+  (marks, bleed) = ([any_dot(drawn, edit rng)], 1 + rng.below(12))
+  file = pictures.any_file(samples.with_bleed(drawn.artwork, bleed, edit rng), edit rng)
+  expect pictures.decode(picture_file(studio_of(photo, drawn.bottle), file, marks, bleed))
+    == plain_picture(photo, drawn.bottle, drawn.artwork, marks)
 }
 
 // These have two or more bands, a ground, compressed gaps, and enough rows to count in parts.
@@ -152,13 +143,8 @@ test "a large photo's picture is exactly the plain version's" (seed: Int) {
   measured = bottle.parse(
     "axis {F64(200 * 256 + rng.below(200 * 256)) / 256.0}\n{label}\n{radii.join("\n")}"
   )
-  expect_plain_from_any_files(
-    photo,
-    measured,
-    150 + rng.below(200),
-    prepared.best_batch_pixels,
-    edit rng,
-  )
+  drawn = samples.any_wrapping_of(measured, photo, 150 + rng.below(200), edit rng)
+  expect_plain_from_any_files(photo, drawn, prepared.best_batch_pixels, edit rng)
 }
 
 test "on a tapered, shaded and shiny jar, a picture is the one that floats give" (seed: Int) {
@@ -244,7 +230,7 @@ test "at any tilt, the file has the photo's pixels outside the label, wherever t
   batch_pixels = photo_side * (1 + rng.below(1 << rng.below(6)))
   studio = Studio(pictures.open(pictures.any_file(photo, edit rng)), jar.measured(), batch_pixels)
   saved = pictures.decode(picture_file(studio, artwork, []))
-  whole = Studio(pictures.open(pictures.encode(photo)), jar.measured())
+  whole = studio_of(photo, jar.measured())
   expect saved == pictures.decode(picture_file(whole, artwork, []))
   :tilted(tiling) = whole.site else panic("the jar is tilted")
   for i, pixel in saved.pixels {
@@ -379,7 +365,7 @@ fn with_any_label(jar: Jar, edit rng: random.Rng) -> Bottle {
 
 // Wraps opaque artwork all the way round, and expects it on just the pixels inside the outline.
 fn expect_label_only_inside(inside: [Bool], photo: Picture, measured: Bottle) {
-  studio = Studio(pictures.open(pictures.encode(photo)), measured)
+  studio = studio_of(photo, measured)
   :tilted(tiling) = Site(measured, photo_side, photo_side) else panic("the jar is tilted")
   artwork = Picture { width: 300, height: 1, pixels: List.filled(300, [255, 0, 0, 255]) }
   for i, pixel in pictures.decode(picture_file(studio, pictures.encode(artwork), [])).pixels {
@@ -422,7 +408,7 @@ test "level or tilted, wording is reported just when some of it falls on the bac
   })
 
   [whole, cut] = [rays.photo_of((_, _) => [255; 4]), notched].map(photo => {
-    Studio(pictures.open(pictures.encode(photo)), jar.measured())
+    studio_of(photo, jar.measured())
   }) else panic("there are two")
 
   // The boxes are near each other, and may be on both sides of the seam.
@@ -494,7 +480,7 @@ test "a speck of wording is never readable on an empty photo, nor on a full one'
   if rng.below(4) == 0 { jar.tilt = 0.0 }
   for opacity in [u8(0), 255] {
     photo = rays.photo_of((_, _) => [9, 9, 9, opacity])
-    studio = Studio(pictures.open(pictures.encode(photo)), jar.measured())
+    studio = studio_of(photo, jar.measured())
     girth = studio.site.girth(3000)
     turn = Turn([], girth, girth)
     for _ in 0..300 {

@@ -5,7 +5,7 @@ import ../picture { alpha }
 import ../plain/front as plain_front
 import ../plain/ink as plain_ink
 import ../png/pictures { Picture }
-import ../samples
+import ../samples { Wrapping }
 import ../turn { Turn }
 import ./surface { Surface }
 
@@ -19,11 +19,8 @@ fn inks_of(front: Front, row: Row, label_length: Size) -> List<Ink> {
 test "every ink is exactly the plain version's" (seed: Int) {
   var rng = random.new(seed)
   photo = samples.any_photo(4 + rng.below(1 << rng.below(9)), 1 + rng.below(12), edit rng)
-  surface = Surface(samples.any_bottle(photo, edit rng), photo.width, photo.height)
   height = 1 + rng.below(1 << rng.below(6))
-  girth = surface.girth(height)
-  artwork = samples.any_artwork(1 + rng.below(min(2 * girth, 1000)), height, edit rng)
-  turn = Turn { girth, outer_width: min(artwork.width, girth), middle: rng.below(2 * girth) }
+  Wrapping { surface, artwork, turn, .. } = samples.any_wrapping(photo, height, edit rng)
   (front, plain) = (samples.front_of(artwork, turn), plain_front.Front(artwork, turn))
   for row in surface.rows {
     expect inks_of(front, row, surface.length) == plain_ink.average(plain, row, surface.length)

@@ -45,7 +45,7 @@ test "every ink is the average of the artwork in its pixel's tiles" (seed: Int) 
   height = 1 + rng.below(1 << rng.below(8))
   girth = jar.girth(height)
   artwork = samples.any_artwork(1 + rng.below(2 * girth), height, edit rng)
-  turn = Turn { girth, outer_width: min(artwork.width, girth), middle: rng.below(2 * girth) }
+  turn = samples.any_turn(artwork, girth, edit rng)
   (front, tiling) = (samples.front_of(artwork, turn), tiling_of(jar))
   sampler = Sampler(front)
   for _ in 0..8 {
