@@ -14,8 +14,6 @@ pub const cylinder = "axis 120\nradius 60 100\nradius 160 100\nlabel 60 160\n"
 pub const pale: Pixel = [200, 200, 200, 255]
 pub const black_ink: Pixel = [0, 0, 0, 255]
 pub const white_ink: Pixel = [255; 4]
-pub const wall: Pixel = [120, 120, 120, 255]
-pub const see_through: Pixel = [0; 4]
 pub const brand = "180 20 40 20 Brand"
 pub const not_a_png = "not a picture\n"
 
@@ -99,14 +97,6 @@ pub fn expect_column(picture: Picture, x: Int, first: Int, last: Int, photo: Pix
     if first <= y <= last { expect picture.row(y)[x] == black_ink }
     if y < first - 1 or y > last + 1 { expect picture.row(y)[x] == photo }
   }
-}
-
-// A cut-out of a cylinder whose radius is 100.
-pub fn tub(x: Int, y: Int, tilt: Int) -> Pixel {
-  (across, down) = (F64(x) + 0.5 - 120.0, F64(y) + 0.5 - 110.0)
-  if across.abs() >= 100.0 { return see_through }
-  dip = F64(tilt).to_radians().sin().abs() * (10_000.0 - across * across).sqrt()
-  if down.abs() < 50.0 + dip { wall } else { see_through }
 }
 
 pub fn with_pale_cylinder(scene: fn()) {

@@ -2,10 +2,12 @@
 import server/scenarios { CommandResult, run_command, write_file }
 import ../main {
   Color, black_ink, brand, command, cylinder, en_is_readable, expect_column, pale, png_of, red,
-  saved, see_through, tub, wall, with_empty_disk, wrap_jar, write_jar,
+  saved, with_empty_disk, wrap_jar, write_jar,
 }
 import ../picture { Pixel }
 
+const wall: Pixel = [120, 120, 120, 255]
+const see_through: Pixel = [0; 4]
 const glass: Pixel = [90, 90, 90, 64]
 
 // The bottle is columns 10 to 109, and all rows are alike. The rest is fully transparent.
@@ -32,6 +34,14 @@ fn CutOut.under(self, ink: Pixel) -> List<Pixel> {
 
 fn cylinder_of(radius: Int, tilt: Int = 0) -> Text {
   "axis 120\nradius 60 {radius}\nradius 160 {radius}\nlabel 60 160\ntilt {tilt}"
+}
+
+// A cut-out of a cylinder whose radius is 100.
+fn tub(x: Int, y: Int, tilt: Int) -> Pixel {
+  (across, down) = (F64(x) + 0.5 - 120.0, F64(y) + 0.5 - 110.0)
+  if across.abs() >= 100.0 { return see_through }
+  dip = F64(tilt).to_radians().sin().abs() * (10_000.0 - across * across).sqrt()
+  if down.abs() < 50.0 + dip { wall } else { see_through }
 }
 
 // A clear cut-out of that cylinder for a level camera. Its left wall is missing in `gap`'s rows.
