@@ -15,6 +15,9 @@ from pathlib import Path
 MAX_SIDE = 65_535
 GRAY = bytes([180, 180, 180])
 TEAL = bytes([20, 140, 130])
+BARE_ROW = GRAY * MAX_SIDE
+WIDEST_BOTTLE = "axis 32767.5\nradius 0 32767.5\nradius 3 32767.5\nlabel 1 2"
+WIDEST_TILTED_SIDE = "axis 32767.5\nradius 0 32767.5\nradius 9 32767.5\ntilt 0.01\n"
 rng = random.Random(1)
 
 
@@ -181,63 +184,92 @@ def extreme(name, photo_size, bottle, artwork_size):
     return rows[1:]
 
 
+def widest():
+    """The rows above and below a label on the widest bottle stay as they were."""
+    assert extreme("widest", (MAX_SIDE, 3), WIDEST_BOTTLE, (MAX_SIDE, 1))[::2] == [BARE_ROW, BARE_ROW]
+
+
+def finest():
+    """With 100 columns of artwork in each pixel, 65,535 of them are 655.35 pixels wide."""
+    row = extreme("finest", (MAX_SIDE, 3), WIDEST_BOTTLE, (MAX_SIDE, 100))[1]
+    edge = bytes([166, 174, 173])  # 17% teal
+    assert row == GRAY * 32439 + edge + TEAL * 655 + edge + GRAY * 32439
+
+
+def thinnest():
+    """This has the greatest girth. The artwork covers too little of any pixel to show."""
+    assert extreme("thinnest", (MAX_SIDE, 3), WIDEST_BOTTLE, (2, MAX_SIDE)) == [BARE_ROW] * 3
+
+
+def broadest_highlight():
+    """It's on the widest bottle. The black label is 655 pixels wide."""
+    glare = bytes([20] * 3) * 16384 + bytes([150] * 3) * 32767 + bytes([20] * 3) * 16384
+    lines = wrap("glare", [glare] * 3, WIDEST_BOTTLE, [bytes(3) * MAX_SIDE] * 100, "")
+    row = unfilter(lines[1], unfilter(lines[0], bytes(len(glare))))
+    assert row[3 * 32440 : 3 * 33095] == bytes([148] * 3) * 655
+
+
+def busy_front():
+    """This front has too many runs to be kept waiting. Its stripes are far finer than the photo's pixels."""
+    stripes = (bytes(3) + b"\xff" * 3) * 1500
+    lines = wrap("busy", [GRAY * 4] * 2, "axis 2\nradius 0 1\nradius 2 1\nlabel 0 2", [stripes] * 800, "", count=6)
+    row = unfilter(lines[0], bytes(12))
+    assert row[:3] == row[9:] == GRAY and all(187 <= level <= 188 for level in row[3:9])
+
+
+def widest_cut_out():
+    """It's measured 1,000 pixels too wide, and is under black ink of opacity 128."""
+    backdrop, hole = bytes([255, 0, 0, 0]) * 1000, bytes([0, 255, 0, 0]) * 1535
+    glass, inked = bytes([90, 90, 90, 64]) * 31_000, bytes([39, 39, 39, 160]) * 31_000
+    cut_out = backdrop + glass + hole + glass + backdrop
+    bottle = "axis 32767.5\nradius 0 32767.5\nradius 9 32767.5\nlabel 1 9"
+    lines = wrap("cut-out", [cut_out] * 9, bottle, [bytes([0, 0, 0, 128]) * MAX_SIDE], "", step=4)
+    row = cut_out
+    for line in lines[1:]:
+        row = unfilter_up(line, row)
+        assert row.startswith(backdrop + inked) and row.endswith(inked + backdrop)
+        assert row[4 * 32_000 + 3 : 4 * 33_535 : 4] == bytes([128]) * 1535
+
+
+def highest():
+    """The label is as high as a photo may be, with the lowest artwork and the highest."""
+    bottle = f"axis 2\nradius 0 1\nradius {MAX_SIDE} 1\nlabel 0 {MAX_SIDE}"
+    for artwork_size in [(1, 1), (7, MAX_SIDE)]:
+        rows = extreme(f"highest-{artwork_size[1]}", (4, MAX_SIDE), bottle, artwork_size)
+        assert rows == [GRAY + TEAL * 2 + GRAY] * MAX_SIDE
+
+
+def widest_tilted():
+    """The widest bottle's rings dip by 5.7 pixels."""
+    rows = extreme("widest-tilted", (MAX_SIDE, 15), WIDEST_TILTED_SIDE + "label 1 9", (MAX_SIDE, 1))
+    assert [row[3 * 32767 : 3 * 32768] == TEAL for row in rows] == [7 <= y < 14 for y in range(15)]
+    assert rows[0] == BARE_ROW and rows[8] == TEAL * MAX_SIDE
+
+
+def thinnest_tilted():
+    """Its girth is the greatest, as in `thinnest`."""
+    bottle = WIDEST_TILTED_SIDE + "label 1 2"
+    assert extreme("thinnest-tilted", (MAX_SIDE, 8), bottle, (2, MAX_SIDE)) == [BARE_ROW] * 8
+
+
+def highest_tilted():
+    """This is the highest label, with a radius at every row, seen from below."""
+    radii = "".join(f"radius {y} 1\n" for y in range(MAX_SIDE + 1))
+    rows = extreme("highest-tilted", (4, MAX_SIDE), f"axis 2\n{radii}label 1 {MAX_SIDE}\ntilt -45", (7, MAX_SIDE))
+    assert rows[1:-1] == [GRAY + TEAL * 2 + GRAY] * (MAX_SIDE - 2)
+
+
 large_batch()
 tilted_batch()
 short_label()
 greatest_bleed()
-
-widest = "axis 32767.5\nradius 0 32767.5\nradius 3 32767.5\nlabel 1 2"
-bare = GRAY * MAX_SIDE
-assert extreme("widest", (MAX_SIDE, 3), widest, (MAX_SIDE, 1))[::2] == [bare, bare]
-
-# With 100 columns of artwork in each pixel, 65,535 of them are 655.35 pixels wide.
-row = extreme("finest", (MAX_SIDE, 3), widest, (MAX_SIDE, 100))[1]
-edge = bytes([166, 174, 173])  # 17% teal
-assert row == GRAY * 32439 + edge + TEAL * 655 + edge + GRAY * 32439
-
-# This has the greatest girth. The artwork covers too little of any pixel to show.
-assert extreme("thinnest", (MAX_SIDE, 3), widest, (2, MAX_SIDE)) == [bare] * 3
-
-# This is the broadest highlight, on the widest bottle. The black label is 655 pixels wide.
-glare = bytes([20] * 3) * 16384 + bytes([150] * 3) * 32767 + bytes([20] * 3) * 16384
-lines = wrap("glare", [glare] * 3, widest, [bytes(3) * MAX_SIDE] * 100, "")
-row = unfilter(lines[1], unfilter(lines[0], bytes(len(glare))))
-assert row[3 * 32440 : 3 * 33095] == bytes([148] * 3) * 655
-
-# This front has too many runs to be kept waiting. Its stripes are far finer than the photo's pixels.
-stripes = (bytes(3) + b"\xff" * 3) * 1500
-lines = wrap("busy", [GRAY * 4] * 2, "axis 2\nradius 0 1\nradius 2 1\nlabel 0 2", [stripes] * 800, "", count=6)
-row = unfilter(lines[0], bytes(12))
-assert row[:3] == row[9:] == GRAY and all(187 <= level <= 188 for level in row[3:9])
-
-# This is the widest cut-out, measured 1,000 pixels too wide, under black ink of opacity 128.
-backdrop, hole = bytes([255, 0, 0, 0]) * 1000, bytes([0, 255, 0, 0]) * 1535
-glass, inked = bytes([90, 90, 90, 64]) * 31_000, bytes([39, 39, 39, 160]) * 31_000
-cut_out = backdrop + glass + hole + glass + backdrop
-bottle = "axis 32767.5\nradius 0 32767.5\nradius 9 32767.5\nlabel 1 9"
-lines = wrap("cut-out", [cut_out] * 9, bottle, [bytes([0, 0, 0, 128]) * MAX_SIDE], "", step=4)
-row = cut_out
-for line in lines[1:]:
-    row = unfilter_up(line, row)
-    assert row.startswith(backdrop + inked) and row.endswith(inked + backdrop)
-    assert row[4 * 32_000 + 3 : 4 * 33_535 : 4] == bytes([128]) * 1535
-
-highest = f"axis 2\nradius 0 1\nradius {MAX_SIDE} 1\nlabel 0 {MAX_SIDE}"
-for artwork_size in [(1, 1), (7, MAX_SIDE)]:
-    rows = extreme(f"highest-{artwork_size[1]}", (4, MAX_SIDE), highest, artwork_size)
-    assert rows == [GRAY + TEAL * 2 + GRAY] * MAX_SIDE
-
-# This is the widest bottle, whose rings dip by 5.7 pixels.
-widest = "axis 32767.5\nradius 0 32767.5\nradius 9 32767.5\nlabel 1 9\ntilt 0.01"
-rows = extreme("widest-tilted", (MAX_SIDE, 15), widest, (MAX_SIDE, 1))
-assert [row[3 * 32767 : 3 * 32768] == TEAL for row in rows] == [7 <= y < 14 for y in range(15)]
-assert rows[0] == bare and rows[8] == TEAL * MAX_SIDE
-
-# Its girth is the greatest, as in "thinnest".
-thinnest = widest.replace("label 1 9", "label 1 2")
-assert extreme("thinnest-tilted", (MAX_SIDE, 8), thinnest, (2, MAX_SIDE)) == [bare] * 8
-
-# This is the highest label, with a radius at every row, seen from below.
-radii = "".join(f"radius {y} 1\n" for y in range(MAX_SIDE + 1))
-rows = extreme("highest-tilted", (4, MAX_SIDE), f"axis 2\n{radii}label 1 {MAX_SIDE}\ntilt -45", (7, MAX_SIDE))
-assert rows[1:-1] == [GRAY + TEAL * 2 + GRAY] * (MAX_SIDE - 2)
+widest()
+finest()
+thinnest()
+broadest_highlight()
+busy_front()
+widest_cut_out()
+highest()
+widest_tilted()
+thinnest_tilted()
+highest_tilted()
