@@ -1,4 +1,4 @@
-// The plain version of ../ink.stet, which averages every pixel in the same way.
+// The plain version of ../level/averaging.stet, which averages every pixel in the same way.
 import ../angles { Angle, full_turn }
 import ../light
 import ../picture { Pixel, alpha }

@@ -1,4 +1,4 @@
-// The plain version of ../paint.stet, which paints every pixel in the same way.
+// The plain version of ../level/painter.stet, which paints every pixel in the same way.
 import ../bottle { subpixels }
 import ../level/surface { Surface }
 import ../light

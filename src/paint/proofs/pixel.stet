@@ -1,7 +1,7 @@
 // The lemmas that ../pixel.stet uses.
 part of pixel
 
-pub spec fn light_of(color: Color) -> [Light; 3] {
+spec fn light_of(color: Color) -> [Light; 3] {
   [light.from_srgb(color[0]), light.from_srgb(color[1]), light.from_srgb(color[2])]
 }
 
