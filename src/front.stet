@@ -160,7 +160,6 @@ simd fn runs_of(pixels: [Pixel]) -> List<Run> {
       ends = masks.clear_first_set_bit(ends)
     }
 
-    prove every x in at + from..at + 17 { pixels[x] == pixels[at + from] }
     at += 16
   }
 

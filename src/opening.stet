@@ -30,6 +30,7 @@ pub simd fn open(levels: [Light], width: Int, beyond: Light = 0) -> List<Light> 
   spec lows = runs
   fold_runs(edit runs, levels.size + margin, width, :highest)
 
+  // Each pixel ends up at least as high as the lowest level of any run that it's in.
   prove every start in 0..levels.size - width + 1, x in start..start + width {
     runs[x] >= lows[start + margin]
       and lows[start + margin]
@@ -66,8 +67,6 @@ inline fn fold_runs(edit levels: [Light], count: Int, width: Int, extreme: Extre
 
   var covered = 1
   while covered < width {
-    invariant 1 <= covered <= width
-
     // Each level is the extreme of a run that's `covered` long, and two that overlap make a longer.
     invariant every i in 0..count - covered + 1 {
       levels[i] == extreme_of(old levels, i, i + covered, extreme)

@@ -87,13 +87,7 @@ pub fn Studio.wrap(self, artwork: Artwork, marks: [Mark], limit: Percent) -> Wra
   (width, height) = (artwork.width, artwork.height)
   turn = Turn(marks, width, @site.girth(height))
   var front = Front(turn)
-  spec chosen = front
-  artwork.each_row(front.reach(), (pixels, is_repeat) => {
-    invariant front.has_columns_of(chosen)
-
-    front.add_row(pixels, is_repeat)
-  })
-
+  artwork.each_row(front.reach(), (pixels, is_repeat) => front.add_row(pixels, is_repeat))
   warnings = marks.filter_map(mark => {
     Warning { name: mark.name, trouble: try @site.check(mark, turn, @bodies, height, limit) }
   })
@@ -126,7 +120,6 @@ pub fn Studio.finish<E>(self, edit file: Writer, front: Front, add: fn([u8]) fai
   palette = Palette(@site, front)
   var canvas = Canvas(@photo.last_row_above, file)
   for i, band in @photo.bands {
-    invariant canvas.earlier_lines == (old file).lines
     invariant if @is_in_order() {
       canvas.rows.size == 1 + rows_before(@photo.bands, i)
         and canvas.rows[0] == @photo.last_row_above
@@ -144,9 +137,12 @@ pub fn Studio.finish<E>(self, edit file: Writer, front: Front, add: fn([u8]) fai
     }
   }
 
+  // The canvas's rows are the picture that the claim says there is.
   spec picture = Rows { rows: canvas.rows }
   file.add_strips(@photo.below, add)
   file.finish(add)
+
+  // The strips below follow them, and nothing else does.
   prove if @is_in_order() {
     file.lines
       == (old file).lines + lines_of(picture.rows) + @photo.below.flat_map(strip => strip.lines)

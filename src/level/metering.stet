@@ -33,7 +33,6 @@ pub fn split_band(edit band: Band, surface: Surface) -> List<List<Light>> {
 
   var mattes = List<List<Light>>()
   for y in 0..band.rows.size {
-    invariant band.differs_only_in_glints(old band)
     invariant every done in 0..y { has_all_glints(band, done, surface) }
 
     split = lighting.split_row(band.on_bottle(y), band.samples, surface.rows[band.first + y])

@@ -49,8 +49,6 @@ pub fn paint_row(
   last = row.width() - 1
   (first_shine, last_shine) =
     (shine_if_at(lit.glints.first(), 0), shine_if_at(lit.glints.last(), last))
-  proof ink.strokes_rise(strokes)
-  proof lighting.glints_rise(lit.glints)
   prove first_shine == shine_at(lit.glints, 0) and last_shine == shine_at(lit.glints, last)
   prove strokes[0].ink == ink.at(strokes, 0)
     and strokes[strokes.size - 1].ink == ink.at(strokes, last)

@@ -128,6 +128,7 @@ inline fn coat<samples>(edit painted: [u8], shades: [Light], colors: [u32]) {
   simd.enable_gathers()
   var done: Size = 0
   while samples == 3 and 3 * done + 64 <= painted.size {
+    // A store runs past its sixteen pixels, but never back into those that are done.
     invariant done <= shades.size
       and every x in 0..done { is_coated_at(painted, samples, x, shades, colors) }
 
